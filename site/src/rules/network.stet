@@ -3,8 +3,8 @@
 // A network records, for every two points, how much later the second has to be than the first.
 // Point 0 is the origin, from which minutes are counted, so a date is a limit like any other.
 
-// This is a little over two thousand years.
-pub const horizon = 1_060_000_000
+// There are minutes for two thousand years, and for one more day on either side.
+pub const horizon = 730_487 * 24 * 60 - 1
 pub const origin = 0
 
 pub type Minute = Int where 0 <= it <= horizon
