@@ -1,6 +1,7 @@
 // Days, and the loose dates that sources give, such as "May 1912" or "before 1921".
 import time
 import ./network { Minute, horizon }
+import ./typed_period
 
 pub const first_year = 1000
 pub const last_year = 2999
@@ -35,6 +36,12 @@ pub fn day_at(minute: Minute) -> Day { minute / minutes_per_day }
 
 // A period includes both of its ends.
 pub data Period { first: Day, last: Day } where first <= last
+
+// A saved file has its dates in words, so that a person can read it.
+pub Period is Shown, FromText {
+  fn text(self) -> Text { @written() }
+  fn read(text: Str) -> Period? { typed_period.parse(text) }
+}
 
 pub const all_time = Period { first: distant_past, last: distant_future }
 

@@ -1,0 +1,45 @@
+// A clip is one unbroken spell with one owner, with one keeper or in one place. It has no dates of
+// its own, since those all come from evidence.
+import json { Json }
+
+pub table Track | title: Str  | role: Str {
+  ownership     | "Ownership" | "Owner"
+  custody       | "Custody"   | "Keeper"
+  place         | "Place"     | "Place"
+}
+
+// A clip's kind decides its track, so there's no way to write down a loan that confers ownership.
+pub table Kind | track: Track | label: Str {
+  acquisition  | :ownership   | "Means unknown"
+  purchase     | :ownership   | "Purchase"
+  inheritance  | :ownership   | "Inheritance"
+  gift         | :ownership   | "Gift"
+  restitution  | :ownership   | "Restitution"
+  artist       | :ownership   | "The artist"
+  possession   | :custody     | "Possession"
+  loan         | :custody     | "Loan"
+  consignment  | :custody     | "Consignment"
+  storage      | :custody     | "Storage"
+  seizure      | :custody     | "Seizure"
+  location     | :place       | "Location"
+}
+
+pub type Name = Text where not it.is_blank(), "must not be blank"
+
+pub data Clip is Json { key id: Int, name: Name, kind: Kind }
+
+pub fn Clip.track(self) -> Track { @kind.track }
+
+// Names the spell itself, for use in a sentence.
+pub fn Clip.noun(self) -> Text {
+  match @kind {
+    :possession => "custody with {@name}"
+    :loan => "the loan to {@name}"
+    :consignment => "the consignment to {@name}"
+    :storage => "storage with {@name}"
+    :seizure => "the seizure by {@name}"
+    :location => "the stay in {@name}"
+    :acquisition | :purchase | :inheritance | :gift | :restitution | :artist =>
+      "ownership by {@name}"
+  }
+}
