@@ -1,0 +1,74 @@
+// Works out what follows from the evidence. Clips are named here by their positions in the list.
+import ./clip { Clip, Track }
+import ./evidence { Statement }
+import ./limits { end, in_order, start }
+import ./meaning { is_allowed }
+import ./network { Minute, Network, origin }
+import ./period { Period, day_at }
+
+// The days on which a clip may have begun, and those on which it may have ended.
+pub data Span { start: Period, end: Period }
+
+pub fn Span.certain(self) -> Period? { Period.of(@start.last, @end.first) }
+pub fn Span.possible(self) -> Period { Period { first: @start.first, last: @end.last } }
+
+pub type Chronology { pub readonly clips: List<Clip>, pub readonly network: Network }
+  claim @network.leads.size == 2 * @clips.size + 1
+
+// Returns none if the evidence contradicts itself.
+pub fn work_out(clips: [Clip], statements: [Statement]) -> Chronology? {
+  claim if result is some(found) { found.clips == clips }
+  claim every times: List<Minute> {
+    if is_allowed(times, clips, statements) {
+      result is some(found) and found.network.allows(times)
+    }
+  }
+
+  settled = try Network(limits.point_count(clips)).settled(limits.rules(clips, statements))
+  Chronology { clips, network: settled }
+}
+
+pub fn Chronology.span(self, at: Size) -> Span {
+  require at < @clips.size
+  claim every times: List<Minute> {
+    if @network.allows(times) {
+      result.start.has(day_at(meaning.start(times, at)))
+        and result.end.has(day_at(meaning.end(times, at)))
+    }
+  }
+
+  Span { start: @range(start(at)), end: @range(end(at)) }
+}
+
+fn Chronology.range(self, point: Size) -> Period {
+  Period {
+    first: day_at(@network.leads[origin][point]),
+    last: day_at(-@network.leads[point][origin]),
+  }
+}
+
+pub fn Chronology.comes_before(self, a: Size, b: Size) -> Bool {
+  claim every times: List<Minute> {
+    if result and @network.allows(times) { meaning.are_linked(times, a, :before, b) }
+  }
+
+  @network.implies(in_order(end(a), start(b)))
+}
+
+spec fn includes(wide: Period, narrow: Period) -> Bool {
+  wide.first <= narrow.first and narrow.last <= wide.last
+}
+
+pub proof fn less_evidence_never_narrows(
+  clips: [Clip],
+  more: [Statement],
+  less: [Statement],
+  at: Size,
+) {
+  require at < clips.size and every statement in less { more.has(statement) }
+  claim if work_out(clips, more) is some(before) {
+    work_out(clips, less) is some(after)
+      and includes(after.span(at).start, before.span(at).start)
+      and includes(after.span(at).end, before.span(at).end)
+  }
+}

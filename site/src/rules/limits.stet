@@ -1,0 +1,124 @@
+// Turns clips and facts into rules for a network.
+import ./clip { Clip }
+import ./dossier { position }
+import ./evidence { DateVerb, Fact, LinkVerb, Statement }
+import ./meaning
+import ./network { Limit, Minute, Rule, all_fit, fits, follows_all, is_dating, meets, origin }
+import ./period { Day, Period, first_minute, last_minute }
+
+pub fn point_count(clips: [Clip]) -> Size { 2 * clips.size + 1 }
+pub fn start(at: Size) -> Size { 2 * at + 1 }
+pub fn end(at: Size) -> Size { 2 * at + 2 }
+
+pub fn on_or_after(point: Size, day: Day) -> Limit {
+  Limit { from: origin, to: point, lead: first_minute(day) }
+}
+
+pub fn on_or_before(point: Size, day: Day) -> Limit {
+  Limit { from: point, to: origin, lead: -last_minute(day) }
+}
+
+pub fn in_order(from: Size, to: Size) -> Limit { Limit { from, to, lead: 0 } }
+fn strictly_in_order(from: Size, to: Size) -> Limit { Limit { from, to, lead: 1 } }
+
+pub fn rules(clips: [Clip], statements: [Statement]) -> List<Rule> {
+  claim all_fit(result, 2 * clips.size + 1)
+  claim every times: List<Minute> {
+    if is_dating(times, 2 * clips.size + 1) {
+      follows_all(times, result) == meaning.is_allowed(times, clips, statements)
+    }
+  }
+
+  track_rules(clips) + statements.flat_map(statement => fact_rules(clips, statement.fact))
+}
+
+pub fn track_rules(clips: [Clip]) -> List<Rule> {
+  claim all_fit(result, 2 * clips.size + 1)
+  claim every times: List<Minute> {
+    if is_dating(times, 2 * clips.size + 1) {
+      follows_all(times, result) == meaning.is_orderly(times, clips)
+    }
+  }
+
+  var found = List<Rule>()
+  for a in 0..clips.size {
+    invariant every times: List<Minute> {
+      if is_dating(times, 2 * clips.size + 1) {
+        follows_all(times, found)
+          == every done in 0..a { meaning.is_apart(times, clips, done, clips.size) }
+      }
+    }
+
+    found.append(clip_rules(clips, a))
+  }
+
+  found
+}
+
+fn clip_rules(clips: [Clip], a: Size) -> List<Rule> {
+  require a < clips.size
+  claim all_fit(result, 2 * clips.size + 1)
+  claim every times: List<Minute> {
+    if is_dating(times, 2 * clips.size + 1) {
+      follows_all(times, result) == meaning.is_apart(times, clips, a, clips.size)
+    }
+  }
+
+  var found: List<Rule> = [:always(strictly_in_order(start(a), end(a)))]
+  for b in 0..clips.size {
+    invariant every times: List<Minute> {
+      if is_dating(times, 2 * clips.size + 1) {
+        follows_all(times, found) == meaning.is_apart(times, clips, a, b)
+      }
+    }
+
+    if a != b and clips[a].track() == clips[b].track() {
+      found.push(:either(in_order(end(a), start(b)), in_order(end(b), start(a))))
+    }
+  }
+
+  found
+}
+
+pub fn fact_rules(clips: [Clip], fact: Fact) -> List<Rule> {
+  claim all_fit(result, 2 * clips.size + 1)
+  claim every times: List<Minute> {
+    if is_dating(times, 2 * clips.size + 1) {
+      follows_all(times, result) == meaning.is_true(times, clips, fact)
+    }
+  }
+
+  match fact {
+    :made(dates) =>
+      List.filled_by(clips.size, at => Rule.always(on_or_after(start(at), dates.first)))
+    :dated(clip, verb, dates) => date_rules(position(clips, clip) else return [], verb, dates)
+    :linked(clip, verb, other) => {
+      a = position(clips, clip) else return []
+      b = position(clips, other) else return []
+      link_rules(a, verb, b)
+    }
+  }
+}
+
+pub fn date_rules(at: Size, verb: DateVerb, dates: Period) -> List<Rule> {
+  match verb {
+    :seen => both(on_or_before(start(at), dates.last), on_or_after(end(at), dates.first))
+    :throughout => both(on_or_before(start(at), dates.first), on_or_after(end(at), dates.last))
+    :began => both(on_or_after(start(at), dates.first), on_or_before(start(at), dates.last))
+    :ended => both(on_or_after(end(at), dates.first), on_or_before(end(at), dates.last))
+  }
+}
+
+fn link_rules(a: Size, verb: LinkVerb, b: Size) -> List<Rule> {
+  match verb {
+    :passed_to => both(in_order(end(a), start(b)), in_order(start(b), end(a)))
+    :before => [:always(in_order(end(a), start(b)))]
+    :within => both(in_order(start(b), start(a)), in_order(end(a), end(b)))
+    :began_with => both(in_order(start(a), start(b)), in_order(start(b), start(a)))
+    :ended_with => both(in_order(end(a), end(b)), in_order(end(b), end(a)))
+    :began_during => both(in_order(start(b), start(a)), strictly_in_order(start(a), end(b)))
+    :ended_during => both(strictly_in_order(start(b), end(a)), in_order(end(a), end(b)))
+  }
+}
+
+fn both(first: Limit, second: Limit) -> List<Rule> { [:always(first), :always(second)] }

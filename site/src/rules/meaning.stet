@@ -1,0 +1,76 @@
+// Says what "a dating allowed by the evidence" means. Nothing here runs in the page. It's the
+// standard that the code is proved against, so it's written to be read.
+import ./clip { Clip }
+import ./dossier { position }
+import ./evidence { DateVerb, Fact, LinkVerb, Statement }
+import ./network { Minute, is_dating }
+import ./period { Day, Period, day_at }
+
+// A dating lists a zero, and then the exact start and end of each clip in turn.
+pub spec fn start(times: [Minute], at: Int) -> Minute { times.get(2 * at + 1) else 0 }
+pub spec fn end(times: [Minute], at: Int) -> Minute { times.get(2 * at + 2) else 0 }
+
+pub spec fn is_allowed(times: [Minute], clips: [Clip], statements: [Statement]) -> Bool {
+  is_orderly(times, clips)
+    and every statement in statements { is_true(times, clips, statement.fact) }
+}
+
+// These are the only things taken for granted: each clip takes some time, and a painting has one
+// owner, one keeper and one place at a time.
+pub spec fn is_orderly(times: [Minute], clips: [Clip]) -> Bool {
+  is_dating(times, 2 * clips.size + 1)
+    and every a in 0..clips.size { is_apart(times, clips, a, clips.size) }
+}
+
+// Clip `a` takes some time, and overlaps no clip of its track among the first `count`.
+pub spec fn is_apart(times: [Minute], clips: [Clip], a: Int, count: Int) -> Bool {
+  require 0 <= a < clips.size and count <= clips.size
+
+  start(times, a) < end(times, a) and every b in 0..count {
+    if a != b and clips[a].track() == clips[b].track() {
+      end(times, a) <= start(times, b) or end(times, b) <= start(times, a)
+    }
+  }
+}
+
+// Any part of a day counts, so both the seller and the buyer hold a painting on the day of a sale.
+pub spec fn holds_on(times: [Minute], at: Int, day: Day) -> Bool {
+  day_at(start(times, at)) <= day <= day_at(end(times, at))
+}
+
+pub spec fn is_true(times: [Minute], clips: [Clip], fact: Fact) -> Bool {
+  match fact {
+    :made(dates) => every at in 0..clips.size { day_at(start(times, at)) >= dates.first }
+    :dated(clip, verb, dates) => {
+      at = position(clips, clip) else return true
+      has_dates(times, at, verb, dates)
+    }
+    :linked(clip, verb, other) => {
+      a = position(clips, clip) else return true
+      b = position(clips, other) else return true
+      are_linked(times, a, verb, b)
+    }
+  }
+}
+
+pub spec fn has_dates(times: [Minute], at: Int, verb: DateVerb, dates: Period) -> Bool {
+  (began, ended) = (day_at(start(times, at)), day_at(end(times, at)))
+  match verb {
+    :seen => began <= dates.last and ended >= dates.first
+    :throughout => began <= dates.first and ended >= dates.last
+    :began => dates.first <= began <= dates.last
+    :ended => dates.first <= ended <= dates.last
+  }
+}
+
+pub spec fn are_linked(times: [Minute], a: Int, verb: LinkVerb, b: Int) -> Bool {
+  match verb {
+    :passed_to => end(times, a) == start(times, b)
+    :before => end(times, a) <= start(times, b)
+    :within => start(times, b) <= start(times, a) and end(times, a) <= end(times, b)
+    :began_with => start(times, a) == start(times, b)
+    :ended_with => end(times, a) == end(times, b)
+    :began_during => start(times, b) <= start(times, a) < end(times, b)
+    :ended_during => start(times, b) < end(times, a) <= end(times, b)
+  }
+}
