@@ -55,6 +55,23 @@ pub fn Chronology.comes_before(self, a: Size, b: Size) -> Bool {
   @network.implies(in_order(end(a), start(b)))
 }
 
+pub fn Chronology.hands_over(self, a: Size, b: Size) -> Bool {
+  claim every times: List<Minute> {
+    if result and @network.allows(times) { meaning.are_linked(times, a, :passed_to, b) }
+  }
+
+  @comes_before(a, b) and @network.implies(in_order(start(b), end(a)))
+}
+
+pub fn Chronology.on_track(self, track: Track) -> List<Size> {
+  List.filled_by(@clips.size, at => Size(at)).filter(at => @clips[at].track() == track)
+}
+
+// Finds the clip that's known to follow this one directly on its track.
+pub fn Chronology.successor(self, at: Size) -> Size? {
+  @on_track(@clips[at].track()).first_where(other => @hands_over(at, other))
+}
+
 spec fn includes(wide: Period, narrow: Period) -> Bool {
   wide.first <= narrow.first and narrow.last <= wide.last
 }

@@ -1,0 +1,128 @@
+// Says who certainly or possibly had the painting on a day.
+import ./chronology { Chronology, work_out }
+import ./clip { Clip, Track }
+import ./evidence { Statement }
+import ./limits
+import ./meaning { holds_on, is_allowed, is_orderly }
+import ./network { Minute }
+import ./period { Day, Period }
+
+pub type Standing = certain | possible | ruled_out
+
+pub fn standing(chronology: Chronology, at: Size, day: Day) -> Standing {
+  require at < chronology.clips.size
+  claim every times: List<Minute> {
+    if chronology.network.allows(times) and is_orderly(times, chronology.clips) {
+      if holds_on(times, at, day) { result != :ruled_out } else { result != :certain }
+    }
+  }
+
+  span = chronology.span(at)
+  if span.start.last <= day <= span.end.first { return :certain }
+  if not span.possible().has(day) { return :ruled_out }
+
+  // The day is within the clip's outer limits, but others may leave no room for it. So try it
+  // there.
+  supposed = limits.date_rules(at, :seen, Period { first: day, last: day })
+  outcome = chronology.network.settled(supposed + limits.track_rules(chronology.clips))
+  if outcome is none { :ruled_out } else { :possible }
+}
+
+// The lists hold positions of clips. In a gap, the holder may be someone who has no clip at all.
+pub data Holders { certain: List<Size> = [], possible: List<Size> = [], is_in_gap: Bool }
+
+pub fn on_day(chronology: Chronology, track: Track, day: Day) -> Holders {
+  spec clips = chronology.clips
+  claim every at in result.certain + result.possible {
+    at < clips.size and clips[at].track() == track
+  }
+
+  claim every at in result.certain {
+    every times: List<Minute> {
+      if chronology.network.allows(times) and is_orderly(times, clips) { holds_on(times, at, day) }
+    }
+  }
+
+  claim every at in 0..clips.size {
+    every times: List<Minute> {
+      if chronology.network.allows(times)
+          and is_orderly(times, clips)
+          and clips[at].track() == track
+          and holds_on(times, at, day) {
+        result.certain.has(at) or result.possible.has(at)
+      }
+    }
+  }
+
+  var certain = List<Size>(), possible = List<Size>()
+  for at, clip in chronology.clips {
+    if clip.track() != track { continue }
+    match standing(chronology, at, day) {
+      :certain => certain.push(at)
+      :possible => possible.push(at)
+      :ruled_out => {}
+    }
+  }
+
+  is_covered = chronology.on_track(track).any(at => leads_past(chronology, at, day))
+  Holders { certain, possible, is_in_gap: not is_covered }
+}
+
+// Whether this clip had surely begun by the day, and direct handovers carry on from it until then.
+fn leads_past(chronology: Chronology, first: Size, day: Day) -> Bool {
+  if chronology.span(first).start.last > day { return false }
+  var last = first
+  while chronology.span(last).end.first < day {
+    last = chronology.successor(last) else return false
+  }
+
+  true
+}
+
+// A holder is certain only when every dating that the evidence allows agrees, and nobody who holds
+// the painting in such a dating is left out.
+pub proof fn every_dating_agrees(
+  clips: [Clip],
+  statements: [Statement],
+  times: List<Minute>,
+  at: Size,
+  day: Day,
+) {
+  require at < clips.size and is_allowed(times, clips, statements)
+  claim if work_out(clips, statements) returns some(found) {
+    if on_day(found, clips[at].track(), day) returns shown {
+      if holds_on(times, at, day) {
+        shown.certain.has(at) or shown.possible.has(at)
+      } else {
+        not shown.certain.has(at)
+      }
+    }
+  }
+}
+
+pub proof fn a_borrower_is_never_an_owner(chronology: Chronology, at: Size, day: Day) {
+  require at < chronology.clips.size and chronology.clips[at].kind == :loan
+  claim if on_day(chronology, :ownership, day) returns owners {
+    not owners.certain.has(at) and not owners.possible.has(at)
+  }
+}
+
+// More evidence, about a loan or anything else, leaves a certain owner certain, or else is reported
+// as a contradiction.
+pub proof fn certainty_is_kept(
+  clips: [Clip],
+  more: [Statement],
+  less: [Statement],
+  at: Size,
+  day: Day,
+) {
+  require at < clips.size and every statement in less { more.has(statement) }
+  claim if work_out(clips, less) returns some(before)
+      and work_out(clips, more) returns some(after) {
+    if standing(before, at, day) returns was and standing(after, at, day) returns now {
+      if was == :certain { now == :certain }
+    }
+  }
+
+  chronology.less_evidence_never_narrows(clips, more, less, at)
+}
