@@ -1,0 +1,109 @@
+// Finds the statements behind a contradiction, or behind a limit on a date.
+import ./chronology { Chronology, work_out }
+import ./clip { Clip }
+import ./evidence { DateVerb, Fact, Statement }
+import ./meaning { is_allowed }
+import ./network { Minute }
+import ./period { Period, distant_future, distant_past }
+
+pub spec fn is_impossible(clips: [Clip], statements: [Statement]) -> Bool {
+  every times: List<Minute> { not is_allowed(times, clips, statements) }
+}
+
+// Returns a few of the statements that can't all be true, of which none can be spared, or none if
+// the statements agree.
+pub fn contradiction(clips: [Clip], statements: [Statement]) -> List<Statement>? {
+  claim if result is some(named) {
+    is_impossible(clips, named) and every statement in named { statements.has(statement) }
+  }
+
+  if work_out(clips, statements) is not none { return none }
+
+  // Most statements are innocent, so they're let off in batches, which shrink to one at a time.
+  var named: List<Statement> = statements
+  var batch = named.size
+  while batch > 1 {
+    invariant is_impossible(clips, named) and every statement in named { statements.has(statement) }
+
+    batch = batch.ceil_div(2)
+    var at: Size = 0
+    while at < named.size {
+      invariant is_impossible(clips, named)
+        and every statement in named { statements.has(statement) }
+
+      rest = named[..at] + named[min(at + batch, named.size)..]
+      if work_out(clips, rest) is none { named = rest } else { at += batch }
+    }
+  }
+
+  named
+}
+
+// While there's a contradiction, no dating is allowed, so no dates are shown. The `sketch` leaves
+// out the newest statement of each, and serves only to keep the timeline's rows where they were.
+pub type Verdict =
+  | agreed(Chronology)
+  | disputed(contradictions: List<List<Statement>>, sketch: Chronology)
+
+pub fn weigh(clips: [Clip], statements: [Statement]) -> Verdict {
+  claim match result {
+    :agreed(found) => work_out(clips, statements) == found
+    :disputed(contradictions, _) => not contradictions.is_empty()
+      and every named in contradictions {
+        is_impossible(clips, named) and every statement in named { statements.has(statement) }
+      }
+  }
+
+  if work_out(clips, statements) is some(found) { return :agreed(found) }
+
+  var contradictions = List<List<Statement>>()
+  var rest: List<Statement> = statements
+  while contradiction(clips, rest) is some(named) {
+    newest = named.last() else panic("clips alone can't contradict each other")
+    rest.retain(statement => statement != newest)
+    contradictions.push(named)
+  }
+
+  :disputed(contradictions, work_out(clips, rest) else panic("no contradiction is left"))
+}
+
+// These are the ids of the sources that keep an edge from being any earlier, and any later.
+pub data Grounds { earliest: List<Int>, latest: List<Int> }
+
+// `verb` says which edge of the clip is meant, and `range` is what was worked out for it.
+pub fn grounds(
+  clips: [Clip],
+  statements: [Statement],
+  clip: Int,
+  verb: DateVerb,
+  range: Period,
+) -> Grounds {
+  var found = Grounds { earliest: [], latest: [] }
+  if range.has_start() {
+    earlier = Period { first: distant_past, last: range.first - 1 }
+    found.earliest = sources_against(clips, statements, :dated(clip, verb, earlier))
+  }
+
+  if range.has_end() {
+    later = Period { first: range.last + 1, last: distant_future }
+    found.latest = sources_against(clips, statements, :dated(clip, verb, later))
+  }
+
+  found
+}
+
+// Supposes that the fact is true, and sees which sources object.
+fn sources_against(clips: [Clip], statements: [Statement], fact: Fact) -> List<Int> {
+  supposed = Statement { source: 0, fact }
+  named = contradiction(clips, statements + [supposed]) else panic("the fact is outside the range")
+  source_ids(named.filter(statement => statement != supposed))
+}
+
+pub fn source_ids(statements: [Statement]) -> List<Int> {
+  var ids = List<Int>()
+  for statement in statements {
+    if not ids.has(statement.source) { ids.push(statement.source) }
+  }
+
+  ids
+}

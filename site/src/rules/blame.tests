@@ -1,0 +1,53 @@
+import ./dossier { Dossier }
+import ./helpers { dated, dossier_of }
+import ./worlds { SmallFact, world }
+
+fn sale(extra: List<Fact>) -> Dossier {
+  facts: List<Fact> = [
+    dated(3, :seen, "1895"), :linked(3, :within, 1), dated(1, :began, "1880"),
+    :linked(1, :passed_to, 2), dated(2, :began, "by 1921"),
+  ]
+  dossier_of([("Ann", :purchase), ("Bea", :purchase), ("Museum", :loan)], facts + extra)
+}
+
+fn titles(dossier: Dossier, ids: [Int]) -> Text {
+  ids.filter_map(id => dossier.source(id)).map(source => "{source.title}").join(" ")
+}
+
+fn blamed(dossier: Dossier) -> List<Text> {
+  :disputed(contradictions, _) = weigh(dossier.clips, dossier.statements()) else return []
+  contradictions.map(named => titles(dossier, source_ids(named)))
+}
+
+test "a contradiction names every source along the chain, and no bystander" {
+  expect blamed(sale([])).is_empty()
+  expect blamed(sale([dated(2, :began, "1890")])) == ["S1 S2 S4 S6"]
+}
+
+test "separate contradictions are each named" {
+  expect blamed(sale([dated(1, :began, "1882"), dated(2, :began, "1925")])).sorted()
+    == ["S3 S6", "S5 S7"]
+}
+
+test "each end of a range has its grounds" {
+  dossier = sale([])
+  found = grounds(dossier.clips, dossier.statements(), 2, :began, helpers.dates("1895 to 1921"))
+  expect titles(dossier, found.earliest) == "S1 S2 S4"
+  expect titles(dossier, found.latest) == "S5"
+}
+
+test "no statement of a contradiction can be spared" (facts: List<SmallFact>) {
+  dossier = world(facts)
+  named = contradiction(dossier.clips, dossier.statements()) else return
+  for spared in named {
+    expect work_out(dossier.clips, named.filter(other => other != spared)) is not none
+  }
+}
+
+test "every limit rests on some source" (facts: List<SmallFact>, id: worlds.SmallId) {
+  dossier = world(facts)
+  range = (work_out(dossier.clips, dossier.statements()) else return).span(id - 1).end
+  found = grounds(dossier.clips, dossier.statements(), id, :ended, range)
+  expect found.earliest.is_empty() != range.has_start()
+  expect found.latest.is_empty() != range.has_end()
+}
