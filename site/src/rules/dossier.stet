@@ -64,6 +64,11 @@ pub fn objection(clips: [Clip], fact: Fact) -> Refusal? {
 pub fn Dossier.clip(self, id: Int) -> Clip? { @clips.first_where(clip => clip.id == id) }
 pub fn Dossier.source(self, id: Int) -> Source? { @sources.first_where(source => source.id == id) }
 
+// Sources are numbered from 1 wherever they're cited.
+pub fn Dossier.number_of(self, source_id: Int) -> Int {
+  (@sources.find_where(source => source.id == source_id) else panic("no source has this id")) + 1
+}
+
 // Lists what the sources say, apart from those that are set aside.
 pub fn Dossier.statements(self) -> List<Statement> {
   claim every statement in result {

@@ -83,7 +83,7 @@ pub fn Period.last_text(self) -> Text {
 }
 
 // A period that's exactly one day, one month or one year has a name.
-fn Period.name(self) -> Text? {
+pub fn Period.name(self) -> Text? {
   if @first == @last { return day_text(@first) }
   date = date_of(@first)
   if self == years(date.year, date.year) { return "{date.year}" }
