@@ -35,6 +35,13 @@ pub fn Fact.mentions(self, id: Int) -> Bool {
   }
 }
 
+pub fn Fact.dates(self) -> Period? {
+  match self {
+    :made(dates) | :dated(_, _, dates) => dates
+    :linked(_, _, _) => none
+  }
+}
+
 // A source that's set aside stays on file, but limits nothing.
 pub data Source is Json {
   key id: Int,

@@ -1,0 +1,16 @@
+// Steps and questions that the page tests share.
+import test_tabs { BrowserTab, css }
+
+// Measures a drawn piece against the ruler's own labels, and gives the years at its two ends.
+pub fn drawn_years(tab: BrowserTab, selector: Str) -> (Int, Int) {
+  labels = tab.texts(css(".tick"))
+  (first, last) = (labels[0], labels[labels.size - 1])
+  origin = tab.bounding_box(css(".tick", text: first)).x
+  (first_year, last_year) = (first.to_float() else 0.0, last.to_float() else 0.0)
+  year_width = (tab.bounding_box(css(".tick", text: last)).x - origin) / (last_year - first_year)
+  piece = tab.bounding_box(css(selector))
+  years = [piece.x, piece.x + piece.width].map(
+    x => (first_year + (x - origin) / year_width).floor().to_int_clamped(0, 9999)
+  )
+  (years[0], years[1])
+}

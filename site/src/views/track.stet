@@ -1,0 +1,95 @@
+// One track: a heading with its gaps, and then a row for each clip.
+import ../rules/chain
+import ../rules/chronology { Span }
+import ../rules/clip { Clip, Track }
+import ../rules/period { Period }
+import ../rules/provenance
+import ../state/desk
+import ../state/viewport
+
+// A clip has no span while the evidence contradicts itself.
+data Row { key id: Int, clip: Clip, span: Span?, is_unplaced: Bool }
+
+fn rows(track: Track) -> List<Row> {
+  match desk.verdict {
+    :agreed(found) | :disputed(_, found) => {
+      order = chain.of(found, track)
+      (order.placed + order.unplaced).map(at => {
+        clip = found.clips[at]
+        span = desk.chronology?.span(at)
+        Row { id: clip.id, clip, span, is_unplaced: span is not none and order.unplaced.has(at) }
+      })
+    }
+  }
+}
+
+// The gaps before the first clip and after the last are plain to see without a mark.
+fn inner_gaps(track: Track) -> List<Period> {
+  found = desk.chronology else return []
+  gaps = chain.of(found, track).gaps(found, desk.dossier.made())
+  gaps.filter(gap => gap.after is not none and gap.before is not none).map(gap => gap.dates)
+}
+
+pub view TrackRows(track: Track) {
+  live listed = rows(track)
+  live gaps = inner_gaps(track)
+
+  <section class="track" data-track={track} aria-label={track.title}>
+    <div class="line heading">
+      <div class="name"><h3>{track.title}</h3></div>
+      <div class="lane">
+        for i, dates in @gaps key i {
+          <Stretch dates={dates} class="gap" data-tip="Gap {provenance.stretch(dates)}"/>
+        }
+      </div>
+    </div>
+    for row in @listed { <ClipRow row={row}/> }
+  </section>
+}
+
+view ClipRow(row: Row) {
+  <div class="line clip" data-clip={row.clip.name}>
+    <div class="name">
+      <span>{row.clip.name}</span>
+      if row.is_unplaced {
+        <small>"Order open"</small>
+      } else if row.clip.track() == :custody and row.clip.kind != :possession {
+        <small>{row.clip.kind.label}</small>
+      }
+    </div>
+    <div class="lane">
+      if row.span is some(span) { <Bar span={span}/> }
+    </div>
+  </div>
+}
+
+// Each uncertain edge is a wedge, like a fade in a film editor, and what's certain is solid.
+view Bar(span: Span) {
+  live summary = "Began {span.start.phrase()}. Ended {span.end.phrase()}."
+
+  <div class="bar" role="img" aria-label={@summary}>
+    <Stretch
+      dates={span.start}
+      class="edge starting"
+      class.open={not span.start.has_start()}
+      data-tip="Began {span.start.phrase()}"
+    />
+    <Stretch
+      dates={span.end}
+      class="edge ending"
+      class.open={not span.end.has_end()}
+      data-tip="Ended {span.end.phrase()}"
+    />
+    if span.certain() is some(dates) {
+      <Stretch dates={dates} class="solid" data-tip="Certain: {dates}"/>
+    }
+  </div>
+}
+
+view Stretch(dates: Period, ...div) {
+  <div
+    style.left="{viewport.shown.left(dates)}%"
+    style.width="{viewport.shown.width(dates)}%"
+    ...
+  ></div>
+}

@@ -1,0 +1,76 @@
+.timeline { --names: 13.5rem }
+.tracks { position: relative; user-select: none }
+.line { display: grid; grid-template-columns: var(--names) minmax(0, 1fr); min-height: 25px }
+.lane { position: relative; overflow: clip }
+
+.overlay { position: absolute; inset: 0 0 0 var(--names); overflow: clip; pointer-events: none }
+.overlay > * { position: absolute; inset-block: 0 }
+.era { background: var(--era) }
+.gridline { border-left: 1px solid var(--rule); opacity: .7 }
+
+.ruler { min-height: 30px }
+.tick { position: absolute; bottom: 3px; padding-left: 5px; color: var(--muted-foreground); font-size: .75rem }
+
+.track { border-top: 1px solid var(--rule); padding-bottom: 5px }
+.track .heading { min-height: 30px }
+.track h3 {
+  margin: 0;
+  color: var(--hue);
+  font: 700 .72rem var(--font-sans);
+  letter-spacing: .09em;
+  text-transform: uppercase;
+}
+
+.name { display: flex; align-items: center; justify-content: space-between; gap: 6px; min-width: 0; padding: 0 8px 0 16px }
+.name > span { overflow: hidden; font-size: .82rem; text-overflow: ellipsis; white-space: nowrap }
+.name > small { flex: none; color: var(--muted-foreground); font-size: .68rem }
+
+.bar > *, .gap { position: absolute; inset-block: 4px; transition: left .45s ease, width .45s ease }
+.solid { min-width: 3px; background: var(--hue) }
+
+.edge, .key-possible {
+  background: repeating-linear-gradient(
+    120deg,
+    color-mix(in srgb, var(--hue) 55%, transparent) 0 1.5px,
+    color-mix(in srgb, var(--hue) 20%, transparent) 1.5px 5px
+  );
+}
+
+.bar:not(:has(.solid)) .edge { min-width: 3px }
+.starting { clip-path: polygon(0 36%, 100% 0, 100% 100%, 0 64%) }
+.ending { clip-path: polygon(0 0, 100% 36%, 100% 64%, 0 100%) }
+.starting.open { mask-image: linear-gradient(to left, black, #0003) }
+.ending.open { mask-image: linear-gradient(to right, black, #0003) }
+
+/* A gap is a dimension line, as on a drawing. */
+.gap, .key-gap {
+  border-inline: 1.5px solid var(--alarm);
+  background: repeating-linear-gradient(to right, var(--alarm) 0 3px, transparent 3px 6px) center / 100% 1.5px no-repeat;
+}
+.gap { inset-block: 10px }
+
+.legend {
+  --hue: var(--muted-foreground);
+  display: flex;
+  flex-wrap: wrap;
+  gap: 4px 16px;
+  margin: 0;
+  padding: 9px 16px;
+  border-top: 1px solid var(--rule);
+  color: var(--muted-foreground);
+  font-size: .75rem;
+}
+.legend li { display: flex; align-items: center; gap: 6px; margin: 0 }
+.legend i { width: 22px; height: 11px }
+.key-certain { background: var(--hue) }
+.key-era { background: var(--era); outline: 1px solid var(--rule) }
+
+@media (prefers-reduced-motion: reduce) {
+  .bar > *, .gap { transition: none }
+}
+
+@media (max-width: 44rem) {
+  .timeline { --names: 8.5rem }
+  .name { padding-inline: 10px 4px }
+  .name > small, .tick:nth-child(even) { display: none }
+}
