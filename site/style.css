@@ -1,6 +1,7 @@
 @import "stet/look";
 @import "./styles/frame.css";
 @import "./styles/timeline.css";
+@import "./styles/readout.css";
 
 @palette { color: #8c3b2e; gray: warm; buttons: ink }
 

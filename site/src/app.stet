@@ -1,5 +1,7 @@
+import widgets/toasts
 import widgets/tooltips
 import ./state/desk
+import ./views/readout { Readout }
 import ./views/timeline { Timeline }
 
 view Page() {
@@ -10,7 +12,8 @@ view Page() {
         <p>{desk.dossier.painting.artist}</p>
       </hgroup>
     </header>
-    <main><Timeline/></main>
+    <main><Readout/><Timeline/></main>
+    <toasts.ToastList/>
     <tooltips.Tooltips/>
   </div>
 }

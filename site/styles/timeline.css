@@ -1,19 +1,29 @@
 .timeline { --names: 13.5rem }
 .tracks { position: relative; user-select: none }
 .line { display: grid; grid-template-columns: var(--names) minmax(0, 1fr); min-height: 25px }
-.lane { position: relative; overflow: clip }
+.lane { position: relative; overflow: clip; cursor: col-resize; touch-action: pan-y; outline-offset: -2px }
 
 .overlay { position: absolute; inset: 0 0 0 var(--names); overflow: clip; pointer-events: none }
 .overlay > * { position: absolute; inset-block: 0 }
 .era { background: var(--era) }
 .gridline { border-left: 1px solid var(--rule); opacity: .7 }
+.playhead { width: 0; outline: 1px solid var(--foreground) }
+.playhead::before {
+  content: "";
+  position: absolute;
+  left: -7px;
+  width: 14px;
+  height: 13px;
+  background: var(--foreground);
+  clip-path: polygon(0 0, 100% 0, 100% 45%, 50% 100%, 0 45%);
+}
 
 .ruler { min-height: 30px }
 .tick { position: absolute; bottom: 3px; padding-left: 5px; color: var(--muted-foreground); font-size: .75rem }
 
 .track { border-top: 1px solid var(--rule); padding-bottom: 5px }
 .track .heading { min-height: 30px }
-.track h3 {
+[data-track] > h3, .track h3 {
   margin: 0;
   color: var(--hue);
   font: 700 .72rem var(--font-sans);

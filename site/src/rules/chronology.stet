@@ -4,7 +4,7 @@ import ./evidence { Statement }
 import ./limits { end, in_order, start }
 import ./meaning { is_allowed }
 import ./network { Minute, Network, origin }
-import ./period { Period, day_at }
+import ./period { Day, Period, day_at }
 
 // The days on which a clip may have begun, and those on which it may have ended.
 pub data Span { start: Period, end: Period }
@@ -45,6 +45,18 @@ fn Chronology.range(self, point: Size) -> Period {
     first: day_at(@network.leads[origin][point]),
     last: day_at(-@network.leads[point][origin]),
   }
+}
+
+// Lists in order the days at which some edge's range begins or ends.
+pub fn Chronology.milestones(self) -> List<Day> {
+  var days = List<Day>()
+  for point in 1..@network.leads.size {
+    range = @range(point)
+    if range.has_start() { days.push(range.first) }
+    if range.has_end() { days.push(range.last) }
+  }
+
+  days.sorted()
 }
 
 pub fn Chronology.comes_before(self, a: Size, b: Size) -> Bool {

@@ -33,6 +33,16 @@ pub fn Scale.days(self) -> Period {
   period.years(@first, @last) else panic("a scale is in the calendar")
 }
 
+pub fn Scale.includes(self, part: Scale) -> Bool { @first <= part.first and part.last <= @last }
+
+pub fn Scale.reaching(self, day: Day) -> Scale {
+  year = date_of(day).year
+  Scale { first: min(@first, year), last: max(@last, year) }
+}
+
+// This is where the playhead waits until it's first moved.
+pub fn Scale.opening_day(self) -> Day { starting_at(@first + @year_count() / 5, 1).days().first }
+
 // Returns a part of this scale, as nearly centered on the day as it can be.
 pub fn Scale.part_around(self, day: Day, year_count: Int) -> Scale {
   count = year_count.clamp(1, @year_count())

@@ -1,5 +1,6 @@
 // Steps and questions that the page tests share.
 import test_tabs { BrowserTab, css }
+import ../rules/clip { Track }
 
 // Measures a drawn piece against the ruler's own labels, and gives the years at its two ends.
 pub fn drawn_years(tab: BrowserTab, selector: Str) -> (Int, Int) {
@@ -13,4 +14,14 @@ pub fn drawn_years(tab: BrowserTab, selector: Str) -> (Int, Int) {
     x => (first_year + (x - origin) / year_width).floor().to_int_clamped(0, 9999)
   )
   (years[0], years[1])
+}
+
+pub fn go_to(tab: BrowserTab, date: Str) {
+  tab.type("Playhead date", date)
+  tab.press("enter")
+}
+
+pub fn held(tab: BrowserTab, track: Track) -> Text {
+  cell = ".holders[data-track={track.name}]"
+  tab.texts(css("{cell} .standing, {cell} p")).join(" / ")
 }

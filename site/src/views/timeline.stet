@@ -1,39 +1,60 @@
 // The three tracks under a ruler.
 import ../rules/chain
 import ../rules/clip { Track }
+import ../rules/period
 import ../state/viewport
+import ./lane { Lane, Stretch }
 import ./track { TrackRows }
 
 pub view Timeline() {
   <section class="timeline" aria-label="Timeline">
     <div class="tracks">
-      <Backdrop/>
+      <div class="overlay" aria-hidden="true">
+        <Stretch class="era" dates={chain.nazi_era}/>
+        for tick in viewport.shown.ticks() {
+          <div class="gridline" style.left="{tick.left}%"></div>
+        }
+      </div>
       <Ruler/>
       for track in Track.all { <TrackRows track={track}/> }
+      <div class="overlay" aria-hidden="true">
+        <div class="playhead" style.left="{viewport.shown.middle(viewport.day)}%"></div>
+      </div>
     </div>
     <Legend/>
   </section>
 }
 
-view Backdrop() {
-  <div class="overlay" aria-hidden="true">
-    <div
-      class="era"
-      style.left="{viewport.shown.left(chain.nazi_era)}%"
-      style.width="{viewport.shown.width(chain.nazi_era)}%"
-    ></div>
-    for tick in viewport.shown.ticks() { <div class="gridline" style.left="{tick.left}%"></div> }
-  </div>
+fn step_by_key(event: KeyEvent) {
+  months = if event.shift { 1 } else { 12 }
+  match event.key {
+    "ArrowLeft" => viewport.step_months(-months)
+    "ArrowRight" => viewport.step_months(months)
+    "Home" => viewport.go_to(viewport.shown.days().first)
+    "End" => viewport.go_to(viewport.shown.days().last)
+    else => return
+  }
+
+  event.prevent_default()
 }
 
 view Ruler() {
   <div class="line ruler">
     <div></div>
-    <div class="lane">
+    <Lane
+      role="slider"
+      tabindex="0"
+      aria-label="Playhead"
+      aria-valuemin={viewport.whole.first}
+      aria-valuemax={viewport.whole.last}
+      aria-valuenow={period.date_of(viewport.day).year}
+      aria-valuetext={period.day_text(viewport.day)}
+      on.keydown={step_by_key(event)}
+    >
       for tick in viewport.shown.ticks() {
         <span class="tick" style.left="{tick.left}%">{tick.label}</span>
       }
-    </div>
+    </Lane>
   </div>
 }
 

@@ -1,5 +1,5 @@
 import test_tabs { css, open_tab }
-import ./browsing { drawn_years }
+import ./browsing { drawn_years, go_to }
 
 with test_tabs
 
@@ -11,4 +11,24 @@ test "clips and gaps are drawn over the years that the evidence gives them" {
   expect drawn_years(tab, `[data-clip="Ernst Lindauer"] .solid`) == (1926, 1936)
   expect drawn_years(tab, `[data-clip="Ernst Lindauer"] .ending`) == (1936, 1951)
   expect drawn_years(tab, "[data-track=ownership] .gap") == (1936, 1951)
+}
+
+test "the playhead follows a drag, and stays when it's let go" {
+  tab = open_tab("/")
+  year_width = tab.bounding_box("Playhead").width / 163.0
+  tab.point_at("Playhead", 5.0, 10.0)
+  tab.pointer_down()
+  tab.point_at("Playhead", (1940.5 - 1869.0) * year_width, 10.0)
+  tab.pointer_up()
+  tab.point_at("Playhead", 5.0, 10.0)
+  expect tab.value("Playhead date").ends_with("1940")
+  expect drawn_years(tab, ".playhead") == (1940, 1940)
+}
+
+test "the arrow keys move the playhead by a year, or with Shift by a month" {
+  tab = open_tab("/")
+  go_to(tab, "5 May 1900")
+  tab.press_in("Playhead", "right")
+  tab.press_in("Playhead", "shift+left")
+  expect tab.value("Playhead date") == "5 April 1901"
 }

@@ -5,7 +5,7 @@ import ../rules/clip { Clip, Track }
 import ../rules/period { Period }
 import ../rules/provenance
 import ../state/desk
-import ../state/viewport
+import ./lane { Lane, Stretch }
 
 // A clip has no span while the evidence contradicts itself.
 data Row { key id: Int, clip: Clip, span: Span?, is_unplaced: Bool }
@@ -57,9 +57,9 @@ view ClipRow(row: Row) {
         <small>{row.clip.kind.label}</small>
       }
     </div>
-    <div class="lane">
+    <Lane>
       if row.span is some(span) { <Bar span={span}/> }
-    </div>
+    </Lane>
   </div>
 }
 
@@ -84,12 +84,4 @@ view Bar(span: Span) {
       <Stretch dates={dates} class="solid" data-tip="Certain: {dates}"/>
     }
   </div>
-}
-
-view Stretch(dates: Period, ...div) {
-  <div
-    style.left="{viewport.shown.left(dates)}%"
-    style.width="{viewport.shown.width(dates)}%"
-    ...
-  ></div>
 }

@@ -1,0 +1,31 @@
+.readout {
+  display: grid;
+  grid-template-columns: 13.5rem repeat(3, minmax(0, 1fr));
+  border-bottom: 1px solid var(--rule);
+}
+
+.transport { display: grid; align-content: center; justify-items: center; gap: 6px; padding: 10px 12px }
+.transport input { width: 100%; padding-inline: 4px; font: 500 1.15rem var(--font-heading); text-align: center }
+
+/* The height is fixed, so that the timeline doesn't move under a pointer that's dragging. */
+.holders { height: 6.75rem; padding: 11px 14px 4px; overflow-y: auto; border-left: 1px solid var(--rule) }
+.holders h3 { display: flex; align-items: center; gap: 8px; height: 20px }
+.holders p { margin: 3px 0 0; font: italic 1.05rem/1.2 var(--font-heading); overflow-wrap: anywhere }
+.holders p.certain { font-style: normal; font-weight: 600 }
+.holders p.unknown { color: var(--muted-foreground); font: .82rem/1.4 var(--font-sans) }
+
+.standing {
+  padding: 1px 8px;
+  border: 1px dashed var(--hue);
+  border-radius: 10px;
+  font-weight: 500;
+  letter-spacing: 0;
+  text-transform: none;
+}
+.standing.certain { border-style: solid; background: var(--hue); color: var(--sheet) }
+
+@media (max-width: 44rem) {
+  .readout { grid-template-columns: minmax(0, 1fr) }
+  .transport { grid-template-columns: 1fr auto; align-items: center }
+  .holders { height: 5.1rem; padding-top: 7px; border-top: 1px solid var(--rule); border-left: 0 }
+}
