@@ -2,6 +2,7 @@
 @import "./styles/frame.css";
 @import "./styles/timeline.css";
 @import "./styles/readout.css";
+@import "./styles/evidence.css";
 
 @palette { color: #8c3b2e; gray: warm; buttons: ink }
 

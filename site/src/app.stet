@@ -1,7 +1,9 @@
 import widgets/toasts
 import widgets/tooltips
 import ./state/desk
+import ./views/contradictions { Contradictions }
 import ./views/readout { Readout }
+import ./views/sources { Sources }
 import ./views/timeline { Timeline }
 
 view Page() {
@@ -13,6 +15,7 @@ view Page() {
       </hgroup>
     </header>
     <main><Readout/><Timeline/></main>
+    <aside aria-label="Research"><Contradictions/><Sources/></aside>
     <toasts.ToastList/>
     <tooltips.Tooltips/>
   </div>

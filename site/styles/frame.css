@@ -2,7 +2,7 @@
 
 .app {
   display: grid;
-  grid-template-columns: minmax(0, 1fr);
+  grid-template-columns: minmax(0, 1fr) clamp(22rem, 29vw, 32rem);
   gap: 12px 16px;
   max-width: 120rem;
   margin-inline: auto;
@@ -14,9 +14,21 @@
 .masthead h1 { margin: 0; font-size: 1.75rem; font-style: italic; font-weight: 500; line-height: 1.2 }
 .masthead p { margin: 0; color: var(--muted-foreground) }
 
-.app > main {
+.app > main, .app > aside {
   align-self: start;
   border: 1px solid var(--rule);
   border-radius: 10px;
   background: var(--sheet);
+}
+
+.app > aside { position: relative; overflow-wrap: anywhere }
+.hint { margin: 0; padding: 10px 16px; color: var(--muted-foreground); font-size: .82rem }
+
+/* The evidence scrolls by itself, so that the timeline stays in sight as sources are switched. */
+@media screen and (width > 68rem) {
+  .app > aside { position: sticky; top: 12px; max-height: calc(100dvh - 6.2rem); overflow-y: auto }
+}
+
+@media print, (width <= 68rem) {
+  .app { grid-template-columns: minmax(0, 1fr); padding-inline: 10px }
 }

@@ -52,6 +52,32 @@
 .starting.open { mask-image: linear-gradient(to left, black, #0003) }
 .ending.open { mask-image: linear-gradient(to right, black, #0003) }
 
+.pin { position: absolute; top: 50%; width: 0; height: 1px }
+.pin::before {
+  content: "";
+  position: absolute;
+  width: 8px;
+  height: 8px;
+  border: 1.5px solid var(--hue);
+  background: var(--sheet);
+  translate: -50% -50%;
+  rotate: 45deg;
+}
+.pin.disputed::before {
+  content: attr(data-number);
+  z-index: 1;
+  width: 20px;
+  height: 20px;
+  border: 0;
+  border-radius: 50%;
+  background: var(--alarm);
+  color: var(--sheet);
+  font: 700 .7rem/20px var(--font-sans);
+  text-align: center;
+  rotate: none;
+}
+.clip.disputed { background: var(--era); color: var(--alarm) }
+
 /* A gap is a dimension line, as on a drawing. */
 .gap, .key-gap {
   border-inline: 1.5px solid var(--alarm);
@@ -72,6 +98,7 @@
 }
 .legend li { display: flex; align-items: center; gap: 6px; margin: 0 }
 .legend i { width: 22px; height: 11px }
+.legend .pin { position: relative; top: 0; left: 4px; width: 10px; height: 0 }
 .key-certain { background: var(--hue) }
 .key-era { background: var(--era); outline: 1px solid var(--rule) }
 

@@ -62,6 +62,11 @@ pub fn Period.overlaps(self, other: Period) -> Bool {
 pub fn Period.has_start(self) -> Bool { @first != distant_past }
 pub fn Period.has_end(self) -> Bool { @last != distant_future }
 
+// Returns the middle day, or the only end that the period has.
+pub fn Period.landmark(self) -> Day {
+  if not @has_start() { @last } else if not @has_end() { @first } else { (@first + @last) / 2 }
+}
+
 pub fn day_text(day: Day) -> Text { "{date_of(day).day} {month_text(day)}" }
 
 fn month_text(day: Day) -> Text {

@@ -25,3 +25,8 @@ pub fn held(tab: BrowserTab, track: Track) -> Text {
   cell = ".holders[data-track={track.name}]"
   tab.texts(css("{cell} .standing, {cell} p")).join(" / ")
 }
+
+pub fn edges(tab: BrowserTab, clip_name: Str) -> Text {
+  tab.attribute(css("[data-clip=\"{clip_name}\"] .bar"), "aria-label")
+    else panic("a bar has a label")
+}

@@ -10,6 +10,7 @@ test "clips and gaps are drawn over the years that the evidence gives them" {
   expect drawn_years(tab, `[data-clip="Clara Lindauer"] .starting`) == (1895, 1921)
   expect drawn_years(tab, `[data-clip="Ernst Lindauer"] .solid`) == (1926, 1936)
   expect drawn_years(tab, `[data-clip="Ernst Lindauer"] .ending`) == (1936, 1951)
+  expect drawn_years(tab, `[data-clip="Spedition Kranz"] .pin`) == (1936, 1936)
   expect drawn_years(tab, "[data-track=ownership] .gap") == (1936, 1951)
 }
 

@@ -2,10 +2,13 @@
 import ../rules/chain
 import ../rules/chronology { Span }
 import ../rules/clip { Clip, Track }
+import ../rules/evidence { Statement }
 import ../rules/period { Period }
 import ../rules/provenance
+import ../rules/wording
 import ../state/desk
 import ./lane { Lane, Stretch }
+import ../state/viewport
 
 // A clip has no span while the evidence contradicts itself.
 data Row { key id: Int, clip: Clip, span: Span?, is_unplaced: Bool }
@@ -48,9 +51,12 @@ pub view TrackRows(track: Track) {
 }
 
 view ClipRow(row: Row) {
-  <div class="line clip" data-clip={row.clip.name}>
+  live statements = desk.statements.filter(statement => statement.fact.mentions(row.id))
+  live is_disputed = @statements.any(statement => desk.is_disputed(statement))
+
+  <div class="line clip" class.disputed={@is_disputed} data-clip={row.clip.name}>
     <div class="name">
-      <span>{row.clip.name}</span>
+      <span>"{row.clip.name}{wording.repeat_mark(desk.dossier, row.clip)}"</span>
       if row.is_unplaced {
         <small>"Order open"</small>
       } else if row.clip.track() == :custody and row.clip.kind != :possession {
@@ -59,8 +65,23 @@ view ClipRow(row: Row) {
     </div>
     <Lane>
       if row.span is some(span) { <Bar span={span}/> }
+      for i, statement in @statements key i { <Pin statement={statement}/> }
     </Lane>
   </div>
+}
+
+// A pin marks the date that a source gives, or the middle of a loose one.
+view Pin(statement: Statement) {
+  dates = statement.fact.dates() else return
+  source = desk.dossier.source(statement.source) else return
+
+  <div
+    class="pin"
+    class.disputed={desk.is_disputed(statement)}
+    style.left="{viewport.shown.middle(dates.landmark())}%"
+    data-number={desk.dossier.number_of(source.id)}
+    data-tip="{source.title}: {wording.sentence(desk.dossier, statement.fact)}"
+  ></div>
 }
 
 // Each uncertain edge is a wedge, like a fade in a film editor, and what's certain is solid.

@@ -1,0 +1,29 @@
+// Puts clips and facts into words.
+import ./clip { Clip }
+import ./dossier { Dossier }
+import ./evidence { Fact }
+
+// Two stays in Paris would read alike, so the second one that was added gets " (2)".
+pub fn repeat_mark(dossier: Dossier, clip: Clip) -> Text {
+  number = dossier.clips.count(other => other.id <= clip.id and other.noun() == clip.noun())
+  if number > 1 { " ({number})" } else { "" }
+}
+
+pub fn noun(dossier: Dossier, id: Int) -> Text {
+  clip = dossier.clip(id) else return "a clip that has been removed"
+  "{clip.noun()}{repeat_mark(dossier, clip)}"
+}
+
+pub fn subject(dossier: Dossier, id: Int) -> Text {
+  words = noun(dossier, id)
+  "{words[..1].upper_ascii()}{words[1..]}"
+}
+
+pub fn sentence(dossier: Dossier, fact: Fact) -> Text {
+  match fact {
+    :made(dates) => "The painting was made {dates.phrase()}."
+    :dated(clip, :throughout, dates) => "{subject(dossier, clip)} lasted throughout {dates}."
+    :dated(clip, verb, dates) => "{subject(dossier, clip)} {verb.words} {dates.phrase()}."
+    :linked(clip, verb, other) => "{subject(dossier, clip)} {verb.words} {noun(dossier, other)}."
+  }
+}
