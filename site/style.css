@@ -3,8 +3,9 @@
 @import "./styles/timeline.css";
 @import "./styles/readout.css";
 @import "./styles/evidence.css";
+@import "./styles/draft.css";
 
-@palette { color: #8c3b2e; gray: warm; buttons: ink }
+@palette { color: #35508c; gray: warm; buttons: ink }
 
 :root {
   --font-heading: "Iowan Old Style", "Palatino Linotype", Palatino, Charter, Georgia, serif;

@@ -1,9 +1,8 @@
 import widgets/toasts
 import widgets/tooltips
 import ./state/desk
-import ./views/contradictions { Contradictions }
 import ./views/readout { Readout }
-import ./views/sources { Sources }
+import ./views/side_panel { SidePanel }
 import ./views/timeline { Timeline }
 
 view Page() {
@@ -15,7 +14,7 @@ view Page() {
       </hgroup>
     </header>
     <main><Readout/><Timeline/></main>
-    <aside aria-label="Research"><Contradictions/><Sources/></aside>
+    <SidePanel/>
     <toasts.ToastList/>
     <tooltips.Tooltips/>
   </div>

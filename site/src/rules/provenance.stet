@@ -22,7 +22,7 @@ pub fn draft(dossier: Dossier, chronology: Chronology) -> List<Section> {
       lines: owners.unplaced.map(at => entry(dossier, chronology, at)),
     },
     Section {
-      heading: "Custody that didn't change the owner",
+      heading: "Loans and other custody",
       lines: away.map(at => entry(dossier, chronology, at)),
     },
     Section { heading: "Sources", lines: bibliography(dossier) },

@@ -19,7 +19,7 @@ test "the sample's provenance states its gap, and keeps borrowers apart from own
     "Walter Amsler, acquired between 2 October 1936 and April 1951. [7, 8]",
     "Whitlock family, purchased from the above on 21 November 1968; until at least 2026. [8, 9]",
     "[No later owner is established. Others may have owned it from 2026 on.]",
-    "Custody that didn't change the owner",
+    "Loans and other custody",
     "Northgate Gallery, borrowed on 4 May 1895; until 27 July 1895. [2]",
     "Spedition Kranz, taken into storage on 2 October 1936; until sometime between 2 October 1936 and April 1951. [6]",
     "Kunsthalle Seefeld, borrowed in April 1951; until 1962. [7]",
