@@ -28,3 +28,12 @@
 .contradiction > p { margin: 4px 0 0; font-size: .82rem }
 .contradiction > ul > li { margin-top: 10px }
 .contradiction .facts { color: inherit }
+
+.inspector { padding: 10px 16px 14px; border-bottom: 1px solid var(--rule); background: color-mix(in srgb, var(--hue) 7%, transparent) }
+.inspector header { display: flex; align-items: center }
+.inspector h2 { flex: 1; margin: 0; font-size: 1.15rem; line-height: 1.2 }
+.inspector[data-track] > h3 { margin-top: 10px }
+.limits { display: grid; grid-template-columns: 1fr 1fr; gap: 12px }
+.limit { display: grid; align-content: start; justify-items: start; gap: 3px; font-size: .75rem; line-height: 1.25 }
+.limit small { margin-top: 4px; color: var(--muted-foreground); font-size: inherit }
+.limit :is(button, em) { font-family: var(--font-heading); font-size: 1.05rem }

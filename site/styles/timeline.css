@@ -32,6 +32,10 @@
 }
 
 .name { display: flex; align-items: center; justify-content: space-between; gap: 6px; min-width: 0; padding: 0 8px 0 16px }
+button.name { width: 100%; min-height: 0; border-radius: 0; color: inherit; outline-offset: -2px }
+.clip:hover { background: color-mix(in srgb, var(--hue) 5%, transparent) }
+.clip.selected { background: color-mix(in srgb, var(--hue) 11%, transparent); box-shadow: inset 3px 0 var(--hue) }
+.bar { cursor: pointer }
 .name > span { overflow: hidden; font-size: .82rem; text-overflow: ellipsis; white-space: nowrap }
 .name > small { flex: none; color: var(--muted-foreground); font-size: .68rem }
 

@@ -3,6 +3,7 @@ import widgets/tabs
 import ../state/panel
 import ./contradictions { Contradictions }
 import ./draft { ProvenanceDraft }
+import ./inspector { Inspector }
 import ./sources { Sources }
 
 pub view SidePanel() {
@@ -19,8 +20,10 @@ pub view SidePanel() {
       </tabs.Tabs>
     </header>
     <tabs.Panel id="research" key={panel.tab}>
-      <div id="panel-top"></div>
-      <Contradictions/>
+      <div id="panel-top">
+        <Contradictions/>
+        if panel.tab == :evidence and panel.selected is some(clip) { <Inspector clip={clip}/> }
+      </div>
       match panel.tab {
         :evidence => <Sources/>
         :provenance => <ProvenanceDraft/>

@@ -2,11 +2,17 @@
 import ../rules/evidence { Source }
 import ../rules/wording
 import ../state/desk
+import ../state/panel
 
 pub view Sources() {
   live set_aside = desk.dossier.sources.count(source => source.is_set_aside)
+  live listed = desk.dossier.sources.filter(
+    source => panel.selected.map(clip => source.mentions(clip.id)) else true
+  )
 
-  if desk.dossier.sources.is_empty() {
+  if panel.selected is not none {
+    <p class="hint">"{@listed.size.with_noun("source mentions", "sources mention")} this clip."</p>
+  } else if desk.dossier.sources.is_empty() {
     <p class="hint">
       "Add the catalogues, letters, labels and wills that mention the painting. Every date on the timeline comes from them."
     </p>
@@ -21,7 +27,7 @@ pub view Sources() {
   }
 
   <ul class="sources" tabindex="-1">
-    for source in desk.dossier.sources.reversed() { <SourceCard source={source}/> }
+    for source in @listed.reversed() { <SourceCard source={source}/> }
   </ul>
 }
 

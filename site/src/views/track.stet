@@ -7,8 +7,9 @@ import ../rules/period { Period }
 import ../rules/provenance
 import ../rules/wording
 import ../state/desk
-import ./lane { Lane, Stretch }
+import ../state/panel
 import ../state/viewport
+import ./lane { Lane, Stretch }
 
 // A clip has no span while the evidence contradicts itself.
 data Row { key id: Int, clip: Clip, span: Span?, is_unplaced: Bool }
@@ -52,19 +53,32 @@ pub view TrackRows(track: Track) {
 
 view ClipRow(row: Row) {
   live statements = desk.statements.filter(statement => statement.fact.mentions(row.id))
+  live is_selected = panel.selected?.id == row.id
   live is_disputed = @statements.any(statement => desk.is_disputed(statement))
 
-  <div class="line clip" class.disputed={@is_disputed} data-clip={row.clip.name}>
-    <div class="name">
+  <div
+    class="line clip"
+    class.disputed={@is_disputed}
+    class.selected={@is_selected}
+    data-clip={row.clip.name}
+  >
+    <button
+      class="plain name"
+      aria-label={wording.subject(desk.dossier, row.id)}
+      aria-pressed={@is_selected}
+      on.click={if @is_selected { panel.deselect() } else { panel.select(row.id) }}
+    >
       <span>"{row.clip.name}{wording.repeat_mark(desk.dossier, row.clip)}"</span>
       if row.is_unplaced {
         <small>"Order open"</small>
       } else if row.clip.track() == :custody and row.clip.kind != :possession {
         <small>{row.clip.kind.label}</small>
       }
-    </div>
+    </button>
     <Lane>
-      if row.span is some(span) { <Bar span={span}/> }
+      if row.span is some(span) {
+        <Bar span={span} on.pointerdown={event.stop_propagation()} on.click={panel.select(row.id)}/>
+      }
       for i, statement in @statements key i { <Pin statement={statement}/> }
     </Lane>
   </div>
@@ -85,10 +99,10 @@ view Pin(statement: Statement) {
 }
 
 // Each uncertain edge is a wedge, like a fade in a film editor, and what's certain is solid.
-view Bar(span: Span) {
+view Bar(span: Span, ...div) {
   live summary = "Began {span.start.phrase()}. Ended {span.end.phrase()}."
 
-  <div class="bar" role="img" aria-label={@summary}>
+  <div class="bar" role="img" aria-label={@summary} ...>
     <Stretch
       dates={span.start}
       class="edge starting"

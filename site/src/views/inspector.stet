@@ -1,0 +1,58 @@
+// Shows the selected clip's limits, and the sources that each one rests on.
+import icons { Icon }
+import ../rules/blame
+import ../rules/chronology { Span }
+import ../rules/clip { Clip }
+import ../rules/dossier { position }
+import ../rules/evidence { DateVerb }
+import ../rules/period { Day, Period }
+import ../rules/wording
+import ../state/desk
+import ../state/panel
+import ../state/viewport
+import ./parts { IconButton }
+import ./sources { Citation }
+
+fn span_of(clip: Clip) -> Span? {
+  found = try desk.chronology
+  found.span(try position(found.clips, clip.id))
+}
+
+pub view Inspector(clip: Clip) {
+  <section class="inspector" data-track={clip.track()} aria-label="Selected clip">
+    <header>
+      <h2>{wording.subject(desk.dossier, clip.id)}</h2>
+      <IconButton label="Show all the evidence" icon={icons.x} on.click={panel.deselect()}/>
+    </header>
+    if span_of(clip) is some(span) {
+      <Edge clip={clip.id} verb={:began} range={span.start}/>
+      <Edge clip={clip.id} verb={:ended} range={span.end}/>
+    }
+  </section>
+}
+
+view Edge(clip: Int, verb: DateVerb, range: Period) {
+  live grounds = blame.grounds(desk.dossier.clips, desk.statements, clip, verb, range)
+
+  <h3>{verb.words}</h3>
+  <div class="limits">
+    <Limit label="No earlier than" day={range.first} sources={@grounds.earliest}/>
+    <Limit label="No later than" day={range.last} sources={@grounds.latest}/>
+  </div>
+}
+
+view Limit(label: Str, day: Day, sources: List<Int>) {
+  <div class="limit">
+    <small>{label}</small>
+    if sources.is_empty() {
+      <em>"No limit yet"</em>
+    } else {
+      <button class="link" data-tip="Move the playhead here" on.click={viewport.go_to(day)}>
+        {period.day_text(day)}
+      </button>
+      for source in sources.filter_map(id => desk.dossier.source(id)) {
+        <Citation source={source}/>
+      }
+    }
+  </div>
+}
