@@ -89,6 +89,9 @@ button.name { width: 100%; min-height: 0; border-radius: 0; color: inherit; outl
 }
 .gap { inset-block: 10px }
 
+.zoom { align-items: center; padding: 4px 16px 4px 0; border-top: 1px solid var(--rule) }
+.zoom .name > div { display: flex }
+
 .legend {
   --hue: var(--muted-foreground);
   display: flex;
@@ -113,5 +116,5 @@ button.name { width: 100%; min-height: 0; border-radius: 0; color: inherit; outl
 @media (max-width: 44rem) {
   .timeline { --names: 8.5rem }
   .name { padding-inline: 10px 4px }
-  .name > small, .tick:nth-child(even) { display: none }
+  .name > small, .zoom .name > span, .tick:nth-child(even) { display: none }
 }

@@ -36,6 +36,13 @@ pub fn step_months(months: Int) {
   go_to((period.day_of(date.year, date.month, date.day) else return).clamp(days.first, days.last))
 }
 
+pub fn show(part: Scale) {
+  @zoom = if part == @whole { none } else { part }
+}
+
+pub fn zoom_in() { show(@whole.part_around(@day, @shown.year_count() / 2)) }
+pub fn zoom_out() { show(@whole.part_around(@day, @shown.year_count() * 2 + 1)) }
+
 pub fn play_or_pause() { @is_playing = not @is_playing }
 
 task play {

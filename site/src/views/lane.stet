@@ -25,8 +25,10 @@ pub view Lane(children: view(), ...div) {
   </div>
 }
 
+// A stretch glides when the evidence moves it. Its key makes it jump with the ruler at a zoom.
 pub view Stretch(dates: Period, ...div) {
   <div
+    key={viewport.shown}
     style.left="{viewport.shown.left(dates)}%"
     style.width="{viewport.shown.width(dates)}%"
     ...

@@ -5,6 +5,7 @@ import ../rules/period
 import ../state/viewport
 import ./lane { Lane, Stretch }
 import ./track { TrackRows }
+import ./zoom { ZoomBar }
 
 pub view Timeline() {
   <section class="timeline" aria-label="Timeline">
@@ -21,6 +22,7 @@ pub view Timeline() {
         <div class="playhead" style.left="{viewport.shown.middle(viewport.day)}%"></div>
       </div>
     </div>
+    <ZoomBar/>
     <Legend/>
   </section>
 }
