@@ -12,7 +12,9 @@
 .masthead { grid-column: 1 / -1; display: flex; flex-wrap: wrap; align-items: center; gap: 8px 16px }
 .masthead hgroup { flex: 1 1 16rem; min-width: 0; overflow-wrap: anywhere }
 .masthead h1 { margin: 0; font-size: 1.75rem; font-style: italic; font-weight: 500; line-height: 1.2 }
-.masthead p { margin: 0; color: var(--muted-foreground) }
+.masthead .tools { --gap: 4px }
+.masthead .alert { flex-basis: 100% }
+.masthead hgroup p { margin: 0; color: var(--muted-foreground) }
 
 .app > main, .app > aside {
   align-self: start;

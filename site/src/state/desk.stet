@@ -1,10 +1,24 @@
 // The dossier that's open, and what follows from it.
+import storage
+import extra/undo
 import ../rules/blame
 import ../rules/chronology { Chronology }
+import ../rules/dossier { Dossier }
 import ../rules/evidence { Statement }
 import ../rules/sample
+import ../rules/shelf { Folder, Shelf }
 
-pub var dossier = sample.ferry()
+var history = undo.History<Dossier>.new()
+live store = storage.slot("paintings", Shelf(sample.ferry()), on.outside_change: @history.clear())
+
+// Each tab has its own painting open.
+var wanted_id = @store.value.last_opened
+live folder = @store.value.folder_or_first(@wanted_id)
+
+pub live dossier = @folder.dossier
+pub live is_unreadable = @store.is_unreadable
+pub live can_undo = @history.can_undo()
+pub live can_redo = @history.can_redo()
 
 pub live statements = @dossier.statements()
 pub live verdict = blame.weigh(@dossier.clips, @statements)
@@ -20,4 +34,35 @@ pub fn is_disputed(statement: Statement) -> Bool {
   @contradictions.any(named => named.has(statement))
 }
 
-pub fn set_aside(source: Int, is_set_aside: Bool) { @dossier.set_aside(source, is_set_aside) }
+// Makes a change as one step of Undo. One that fails leaves the dossier as it was.
+pub fn change<E>(make_change: fn(edit Dossier) fails E) fails E {
+  var changed = newest()
+  make_change(edit changed)
+  if changed == @dossier { return }
+  @history.record(@dossier)
+  save(changed)
+}
+
+pub fn undo_change() {
+  var changed = newest()
+  if @history.undo(edit changed) { save(changed) }
+}
+
+pub fn redo_change() {
+  var changed = newest()
+  if @history.redo(edit changed) { save(changed) }
+}
+
+pub fn set_aside(source: Int, is_set_aside: Bool) {
+  change(it => it.set_aside(source, is_set_aside))
+}
+
+fn newest() -> Dossier {
+  @store.read_again()
+  @dossier
+}
+
+fn save(changed: Dossier) {
+  updated = Folder { id: @folder.id, dossier: changed }
+  @store.change(shelf => shelf.put_back(updated))
+}
