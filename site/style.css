@@ -4,6 +4,7 @@
 @import "./styles/readout.css";
 @import "./styles/evidence.css";
 @import "./styles/draft.css";
+@import "./styles/forms.css";
 
 @palette { color: #35508c; gray: warm; buttons: ink }
 

@@ -1,5 +1,8 @@
+import widgets/dialog
 import widgets/toasts
 import widgets/tooltips
+import ./forms/source_form { SourceForm }
+import ./state/editor
 import ./views/masthead { Masthead }
 import ./views/readout { Readout }
 import ./views/side_panel { SidePanel }
@@ -10,7 +13,15 @@ view Page() {
     <Masthead/>
     <main><Readout/><Timeline/></main>
     <SidePanel/>
+    if editor.form is some(form) { <OpenForm form={form}/> }
+    <dialog.ConfirmDialog/>
     <toasts.ToastList/>
     <tooltips.Tooltips/>
   </div>
+}
+
+view OpenForm(form: editor.Form) {
+  match form {
+    :source(original) => <SourceForm key={original?.id} original={original}/>
+  }
 }

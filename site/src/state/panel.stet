@@ -20,6 +20,13 @@ pub fn select(clip: Int) {
 
 pub fn deselect() { @selected_id = none }
 
+pub fn show_newest_source() {
+  newest = desk.dossier.sources.last() else return
+  if @selected_id is some(clip) and not newest.mentions(clip) { deselect() }
+  @tab = :evidence
+  reveal_top()
+}
+
 // The panel may have been scrolled, and on a phone it's below the timeline.
 pub fn reveal_top() { Window.scroll_into_view("panel-top") }
 

@@ -4,6 +4,8 @@ import ../rules/blame
 import ../rules/evidence { Statement }
 import ../rules/wording
 import ../state/desk
+import ../state/editor
+import ./parts { IconButton }
 import ./sources { Citation }
 
 pub view Contradictions() {
@@ -30,6 +32,11 @@ view Contradiction(named: List<Statement>) {
         <li>
           <header>
             <h3><Citation source={source}/></h3>
+            <IconButton
+              label="Correct {source.title}"
+              icon={icons.pencil}
+              on.click={editor.open(:source(source))}
+            />
             <button
               class="small"
               aria-label="Set aside {source.title}"

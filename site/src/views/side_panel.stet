@@ -1,5 +1,7 @@
 // The panel beside the timeline.
+import icons { Icon }
 import widgets/tabs
+import ../state/editor
 import ../state/panel
 import ./contradictions { Contradictions }
 import ./draft { ProvenanceDraft }
@@ -18,6 +20,9 @@ pub view SidePanel() {
       >
         view label(tab) { {tab.title} }
       </tabs.Tabs>
+      <button class="primary small" on.click={editor.open(:source(none))}>
+        <Icon name={icons.plus}/>"Add evidence"
+      </button>
     </header>
     <tabs.Panel id="research" key={panel.tab}>
       <div id="panel-top">

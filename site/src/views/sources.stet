@@ -1,8 +1,12 @@
 // The list of sources, each of which can be switched off to see what rests on it.
+import icons
+import widgets/toasts
 import ../rules/evidence { Source }
 import ../rules/wording
 import ../state/desk
+import ../state/editor
 import ../state/panel
+import ./parts { IconButton }
 
 pub view Sources() {
   live set_aside = desk.dossier.sources.count(source => source.is_set_aside)
@@ -31,6 +35,13 @@ pub view Sources() {
   </ul>
 }
 
+// The next card slides under the pointer, so the second half of a double click is ignored.
+fn delete(source: Source, click: PointerEvent) {
+  if click.click_count > 1 { return }
+  toasts.show("“{source.title}” was deleted. Undo brings it back.")
+  desk.change(it => it.remove_source(source.id))
+}
+
 view SourceCard(source: Source) {
   live is_disputed =
     desk.contradictions.any(named => named.any(statement => statement.source == source.id))
@@ -38,6 +49,16 @@ view SourceCard(source: Source) {
   <li class="source" class.set-aside={source.is_set_aside} class.disputed={@is_disputed}>
     <header>
       <h3><Citation source={source}/></h3>
+      <IconButton
+        label="Edit {source.title}"
+        icon={icons.pencil}
+        on.click={editor.open(:source(source))}
+      />
+      <IconButton
+        label="Delete {source.title}"
+        icon={icons.trash_2}
+        on.click={delete(source, event)}
+      />
       <input
         type="checkbox"
         role="switch"

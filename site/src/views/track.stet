@@ -77,7 +77,14 @@ view ClipRow(row: Row) {
     </button>
     <Lane>
       if row.span is some(span) {
-        <Bar span={span} on.pointerdown={event.stop_propagation()} on.click={panel.select(row.id)}/>
+        // The row's name is the same control for the keyboard.
+        <div
+          role="presentation"
+          on.pointerdown={event.stop_propagation()}
+          on.click={panel.select(row.id)}
+        >
+          <Bar span={span}/>
+        </div>
       }
       for i, statement in @statements key i { <Pin statement={statement}/> }
     </Lane>
@@ -99,10 +106,10 @@ view Pin(statement: Statement) {
 }
 
 // Each uncertain edge is a wedge, like a fade in a film editor, and what's certain is solid.
-view Bar(span: Span, ...div) {
+view Bar(span: Span) {
   live summary = "Began {span.start.phrase()}. Ended {span.end.phrase()}."
 
-  <div class="bar" role="img" aria-label={@summary} ...>
+  <div class="bar" role="img" aria-label={@summary}>
     <Stretch
       dates={span.start}
       class="edge starting"

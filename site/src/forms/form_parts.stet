@@ -1,0 +1,50 @@
+// The frame and the fields that the forms share.
+import widgets/dialog
+import ../rules/period { Period, day_text }
+import ../rules/typed_period
+import ../state/editor
+
+// A stray click or Escape mustn't throw away what has been typed.
+pub view FormDialog(title: Str, has_changes: Bool, problem: Text?, on.save, children: view()) {
+  action leave() {
+    skip if running
+
+    if not has_changes
+        or await dialog.confirm(
+          "Discard what you've entered?",
+          accept: "Discard",
+          decline: "Keep editing",
+        ) {
+      editor.close()
+    }
+  }
+
+  <dialog.AlertDialog class="editor" aria-label={title} on.close={leave()}>
+    <form autocomplete="off" on.submit={on.save()}>
+      <h2>{title}</h2>
+      children()
+      if problem is some(message) { <p class="mistake" role="alert">{message}</p> }
+      <footer>
+        <button type="button" on.click={editor.close()}>"Cancel"</button>
+        <button class="primary">"Save"</button>
+      </footer>
+    </form>
+  </dialog.AlertDialog>
+}
+
+fn reading(dates: Period) -> Text {
+  if not dates.has_start() { return "Up to {day_text(dates.last)}" }
+  if not dates.has_end() { return "From {day_text(dates.first)}" }
+  if dates.first == dates.last { return day_text(dates.first) }
+  "{day_text(dates.first)} to {day_text(dates.last)}"
+}
+
+// Shows under the field the exact days that a loose date is taken to mean.
+pub view DateField(edit typed: Text, ...input) {
+  <span class="date-field">
+    <input value={edit @typed} .../>
+    <small>
+      if typed_period.parse(@typed) is some(dates) { {reading(dates)} }
+    </small>
+  </span>
+}

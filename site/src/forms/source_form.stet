@@ -1,0 +1,85 @@
+// Adds a source with its facts, or edits one.
+import icons { Icon }
+import ../rules/clip { Name }
+import ../rules/dossier { Dossier, Refusal }
+import ../rules/evidence { Source }
+import ../rules/fact_entry { FactEntry, Mistake }
+import ../state/desk
+import ../state/editor
+import ../state/panel
+import ./fact_row { FactRow }
+import ./form_parts { FormDialog }
+
+data Fields { title: Text = "", note: Text = "", entries: List<FactEntry> }
+
+fn first_fields(original: Source?) -> Fields {
+  source = original else return Fields { entries: [FactEntry { subject: panel.selected?.id }] }
+  Fields {
+    title: source.title,
+    note: source.note,
+    entries: source.facts.map(fact => FactEntry.of(fact)),
+  }
+}
+
+fn enter(edit dossier: Dossier, original: Source?, title: Name, fields: Fields) {
+  facts = fact_entry.read_all(fields.entries, dossier.clips)
+  if original is some(source) {
+    dossier.replace_source(Source { ..source, title, note: fields.note.trim(), facts })
+  } else {
+    _ = dossier.add_source(title, fields.note.trim(), facts)
+  }
+}
+
+pub view SourceForm(original: Source?) {
+  var fields = first_fields(original)
+  var has_tried = false
+  var problem: Text? = none
+
+  fn save() {
+    (@has_tried, @problem) = (true, none)
+    title = Name.of(@fields.title.trim()) else {
+      @problem = "Give the source a title, so that it can be cited."
+      return
+    }
+
+    desk.change(it => enter(edit it, original, title, @fields)) catch failure {
+      // A mistake in a fact is shown beside that fact.
+      if failure is Refusal(refusal) { @problem = refusal.message }
+      return
+    }
+
+    editor.close()
+    if original is none { panel.show_newest_source() }
+  }
+
+  <FormDialog
+    title={if original is none { "Add evidence" } else { "Edit evidence" }}
+    has_changes={@fields != first_fields(original)}
+    problem={@problem}
+    on.save={save()}
+  >
+    <label>
+      "Source"
+      <input
+        autofocus
+        placeholder="A catalogue, a letter, a label, a will…"
+        value={edit @fields.title}
+      />
+    </label>
+    <label>"Quotation or note" <textarea rows="2" value={edit @fields.note}></textarea></label>
+    <h3>"What it shows"</h3>
+    <ul class="fact-rows" tabindex="-1">
+      for i in 0..@fields.entries.size {
+        <FactRow
+          entry={edit @fields.entries[i]}
+          number={i + 1}
+          shows_mistake={@has_tried}
+          on.remove={_ = @fields.entries.remove(i)}
+        />
+      }
+    </ul>
+    <button type="button" class="small add-fact" on.click={@fields.entries.push(FactEntry {})}>
+      <Icon name={icons.plus}/>"Add a fact"
+    </button>
+  </FormDialog>
+}

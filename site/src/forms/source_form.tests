@@ -1,0 +1,71 @@
+import test_tabs { BrowserTab, css, open_tab }
+import ../views/browsing { edges }
+
+with test_tabs
+
+fn begin(subject: Str, verb: Str) -> BrowserTab {
+  tab = open_tab("/")
+  tab.click("Add evidence")
+  tab.type("Source", "Photograph")
+  tab.type("Subject of fact 1", subject)
+  tab.type("Verb of fact 1", verb)
+  tab
+}
+
+test "new evidence about a place tightens an owner's edge" {
+  tab = begin("The stay in Vienna", "is recorded")
+  tab.type("Date of fact 1", "c. 1905")
+  expect tab.is_visible("1 January 1900 to 31 December 1910")
+  tab.click("Add a fact")
+  tab.click("Save")
+  expect tab.texts(css(".source:first-child .facts li"))
+    == ["The stay in Vienna is recorded between 1900 and 1910."]
+  expect edges(tab, "Clara Lindauer").starts_with("Began between 27 July 1895 and 1910.")
+  tab.click("Delete Photograph")
+  expect edges(tab, "Clara Lindauer").starts_with("Began between 27 July 1895 and 9 June 1921.")
+}
+
+test "an owner can't be followed by a borrower" {
+  tab = begin("Ownership by Walter Amsler", "was directly followed by")
+  tab.click("Save")
+  expect tab.texts(css(".mistake")) == ["Choose the other clip."]
+  tab.type("Other clip of fact 1", "The loan to Kunsthalle Seefeld")
+  tab.click("Save")
+  expect tab.has_text(css(".mistake"), "a loan never changes the owner")
+  tab.click("Cancel")
+  expect tab.count(css(".source")) == 11
+}
+
+test "a half filled form says what's missing, and Escape asks before discarding it" {
+  tab = begin("The stay in Vienna", "began")
+  tab.type("Source", " ")
+  tab.type("Date of fact 1", "3/4/1912")
+  tab.click("Save")
+  expect tab.texts(css(".mistake")).map(text => "{text.first_bytes(12)}")
+    == ["Write a date", "Give the sou"]
+  tab.press("escape")
+  tab.click("Keep editing")
+  expect tab.value("Date of fact 1") == "3/4/1912"
+  tab.press("escape")
+  tab.click("Discard")
+  expect tab.count(css("dialog")) == 0 and tab.is_disabled("Undo")
+}
+
+test "removing a fact leaves the next one as it was" {
+  tab = open_tab("/")
+  tab.click("Edit Probate file, Vienna, 1926")
+  tab.click("Remove fact 1")
+  tab.click("Save")
+  expect edges(tab, "Ernst Lindauer").starts_with("Began between 9 June 1921 and 2 October 1936.")
+  expect tab.is_visible(
+    "Ownership by Clara Lindauer was directly followed by ownership by Ernst Lindauer."
+  )
+}
+
+test "a source that another tab has deleted can't be saved" {
+  (tab, other) = (open_tab("/"), open_tab("/"))
+  tab.click("Edit Probate file, Vienna, 1926")
+  other.click("Delete Probate file, Vienna, 1926")
+  tab.click("Save")
+  expect tab.texts(css(".mistake")) == ["That source is no longer on file."]
+}

@@ -1,0 +1,69 @@
+// A fact as it stands in a form, where it may be half filled in.
+import ./clip { Clip }
+import ./dossier { objection }
+import ./evidence { DateVerb, Fact, LinkVerb }
+import ./period { Period }
+import ./typed_period
+
+// This stands in for a clip's id when the fact is about when the painting was made.
+pub const the_painting = 0
+
+pub data Mistake { message: Text }
+
+// `verb` is the name of a DateVerb or of a LinkVerb.
+pub data FactEntry {
+  subject: Int? = none,
+  verb: Text = "seen",
+  dates: Text = "",
+  other: Int? = none,
+}
+
+pub fn FactEntry.of(fact: Fact) -> FactEntry {
+  match fact {
+    :made(dates) => FactEntry { subject: the_painting, dates: dates.written() }
+    :dated(clip, verb, dates) => FactEntry {
+      subject: clip,
+      verb: verb.name,
+      dates: dates.written(),
+    }
+    :linked(clip, verb, other) => FactEntry { subject: clip, verb: verb.name, other }
+  }
+}
+
+pub fn FactEntry.link_verb(self) -> LinkVerb? {
+  if @subject == the_painting { none } else { LinkVerb.from_name(@verb) }
+}
+
+fn FactEntry.fact(self) -> Fact {
+  clip = @subject else fail Mistake { message: "Choose what this fact is about." }
+  if clip == the_painting { return :made(read_dates(@dates)) }
+  if @link_verb() is some(verb) {
+    return :linked(clip, verb, @other else fail Mistake { message: "Choose the other clip." })
+  }
+
+  :dated(
+    clip,
+    DateVerb.from_name(@verb) else panic("the form has no other verbs"),
+    read_dates(@dates),
+  )
+}
+
+pub fn read_dates(typed: Str) -> Period {
+  typed_period.parse(typed) else fail Mistake {
+    message: "Write a date such as 1912, 14 May 1912, 1910 to 1914, before 1921 or c. 1912.",
+  }
+}
+
+// Passes over any row that's still empty.
+pub fn read_all(entries: [FactEntry], clips: [Clip]) -> List<Fact> {
+  entries.filter(entry => entry != FactEntry {}).map(entry => {
+    fact = entry.fact()
+    if objection(clips, fact) is some(refusal) { fail Mistake { message: refusal.message } }
+    fact
+  })
+}
+
+pub fn FactEntry.mistake(self, clips: [Clip]) -> Text? {
+  _ = read_all([self], clips) catch mistake { return mistake.message }
+  none
+}
