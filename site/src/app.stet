@@ -1,6 +1,7 @@
 import widgets/dialog
 import widgets/toasts
 import widgets/tooltips
+import ./forms/clip_form { EditClipForm, NewClipForm }
 import ./forms/source_form { SourceForm }
 import ./state/editor
 import ./views/masthead { Masthead }
@@ -23,5 +24,7 @@ view Page() {
 view OpenForm(form: editor.Form) {
   match form {
     :source(original) => <SourceForm key={original?.id} original={original}/>
+    :new_clip(blank) => <NewClipForm key={blank} blank={blank}/>
+    :clip(original) => <EditClipForm key={original.id} original={original}/>
   }
 }

@@ -1,4 +1,4 @@
-dialog.editor { width: 34rem; max-width: calc(100vw - 20px) }
+dialog.editor { width: 40rem; max-width: calc(100vw - 20px) }
 dialog.editor:has(.fact-rows) { width: 56rem }
 .editor form { max-width: none }
 .editor h2 { margin: 0; font-size: 1.35rem }
@@ -6,6 +6,8 @@ dialog.editor:has(.fact-rows) { width: 56rem }
 .editor textarea { min-height: 3.5rem }
 .editor :is(input, select) { width: 100%; min-width: 0; text-overflow: ellipsis }
 .editor .mistake { margin: 0; color: var(--alarm); font-size: .85rem }
+
+.side-by-side { display: grid; grid-template-columns: repeat(auto-fit, minmax(9rem, 1fr)); align-items: start; gap: 4px 12px }
 
 .date-field { display: grid; gap: 2px }
 .date-field small { min-height: 1lh; color: var(--muted-foreground); font-size: .72rem; font-weight: 400 }

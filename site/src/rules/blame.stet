@@ -67,6 +67,19 @@ pub fn weigh(clips: [Clip], statements: [Statement]) -> Verdict {
   :disputed(contradictions, work_out(clips, rest) else panic("no contradiction is left"))
 }
 
+// The same sources may disagree in several ways, which a reader takes as one dispute.
+pub fn merged(contradictions: [List<Statement>]) -> List<List<Statement>> {
+  var by_sources = Map<List<Int>, List<Statement>>()
+  for named in contradictions {
+    edit dispute = by_sources.get_or_insert(source_ids(named), [])
+    for statement in named {
+      if not dispute.has(statement) { dispute.push(statement) }
+    }
+  }
+
+  by_sources.values()
+}
+
 // These are the ids of the sources that keep an edge from being any earlier, and any later.
 pub data Grounds { earliest: List<Int>, latest: List<Int> }
 

@@ -24,6 +24,8 @@ pub table Kind | track: Track | label: Str {
   location     | :place       | "Location"
 }
 
+pub fn Track.kinds(self) -> List<Kind> { Kind.all.filter(kind => kind.track == self) }
+
 pub type Name = Text where not it.is_blank(), "must not be blank"
 
 pub data Clip is Json { key id: Int, name: Name, kind: Kind }

@@ -24,10 +24,9 @@ pub live statements = @dossier.statements()
 pub live verdict = blame.weigh(@dossier.clips, @statements)
 pub live chronology: Chronology? = if @verdict is :agreed(found) { found } else { none }
 
-pub live contradictions: List<List<Statement>> = if @verdict is :disputed(named, _) {
-  named
-} else {
-  []
+pub live contradictions: List<List<Statement>> = match @verdict {
+  :agreed(_) => []
+  :disputed(named, _) => blame.merged(named)
 }
 
 pub fn is_disputed(statement: Statement) -> Bool {

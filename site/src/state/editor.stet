@@ -1,7 +1,9 @@
 // Which form is open, if any.
+import ../rules/clip { Clip }
+import ../rules/clip_entry { ClipEntry }
 import ../rules/evidence { Source }
 
-pub type Form = source(Source?)
+pub type Form = source(Source?) | new_clip(ClipEntry) | clip(Clip)
 
 pub var form: Form? = none
 

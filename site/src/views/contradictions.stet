@@ -25,7 +25,7 @@ view Contradiction(named: List<Statement>) {
       }
     </h2>
     <p>
-      "No dating fits all of this, with one owner, one keeper and one place at a time. Correct a source or set one aside."
+      "No dating fits all of this, with one owner, one keeper and one place at a time. Correct a source, or set one aside. If the painting left and came back, its return needs a clip of its own."
     </p>
     <ul>
       for source in @sources {

@@ -1,5 +1,6 @@
 // Shows the selected clip's limits, and the sources that each one rests on.
-import icons { Icon }
+import icons
+import widgets/toasts
 import ../rules/blame
 import ../rules/chronology { Span }
 import ../rules/clip { Clip }
@@ -8,6 +9,7 @@ import ../rules/evidence { DateVerb }
 import ../rules/period { Day, Period }
 import ../rules/wording
 import ../state/desk
+import ../state/editor
 import ../state/panel
 import ../state/viewport
 import ./parts { IconButton }
@@ -18,10 +20,17 @@ fn span_of(clip: Clip) -> Span? {
   found.span(try position(found.clips, clip.id))
 }
 
+fn delete(clip: Clip) {
+  toasts.show("{clip.name} was deleted, with the facts about it. Undo brings them back.")
+  desk.change(it => it.remove_clip(clip.id))
+}
+
 pub view Inspector(clip: Clip) {
   <section class="inspector" data-track={clip.track()} aria-label="Selected clip">
     <header>
       <h2>{wording.subject(desk.dossier, clip.id)}</h2>
+      <IconButton label="Edit this clip" icon={icons.pencil} on.click={editor.open(:clip(clip))}/>
+      <IconButton label="Delete this clip" icon={icons.trash_2} on.click={delete(clip)}/>
       <IconButton label="Show all the evidence" icon={icons.x} on.click={panel.deselect()}/>
     </header>
     if span_of(clip) is some(span) {

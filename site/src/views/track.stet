@@ -1,15 +1,19 @@
 // One track: a heading with its gaps, and then a row for each clip.
+import icons
 import ../rules/chain
 import ../rules/chronology { Span }
 import ../rules/clip { Clip, Track }
+import ../rules/clip_entry { ClipEntry }
 import ../rules/evidence { Statement }
 import ../rules/period { Period }
 import ../rules/provenance
 import ../rules/wording
 import ../state/desk
+import ../state/editor
 import ../state/panel
 import ../state/viewport
 import ./lane { Lane, Stretch }
+import ./parts { IconButton }
 
 // A clip has no span while the evidence contradicts itself.
 data Row { key id: Int, clip: Clip, span: Span?, is_unplaced: Bool }
@@ -40,7 +44,14 @@ pub view TrackRows(track: Track) {
 
   <section class="track" data-track={track} aria-label={track.title}>
     <div class="line heading">
-      <div class="name"><h3>{track.title}</h3></div>
+      <div class="name">
+        <h3>{track.title}</h3>
+        <IconButton
+          label="Add {track.role.lower_ascii()}"
+          icon={icons.plus}
+          on.click={editor.open(:new_clip(ClipEntry(track)))}
+        />
+      </div>
       <div class="lane">
         for i, dates in @gaps key i {
           <Stretch dates={dates} class="gap" data-tip="Gap {provenance.stretch(dates)}"/>

@@ -1,0 +1,123 @@
+// Lays a new clip on a track, or renames one.
+import text_search
+import widgets/combobox { Combobox }
+import ../rules/clip { Clip, Kind, Track }
+import ../rules/clip_entry { ClipEntry, read_name }
+import ../rules/dossier { Dossier, Refusal }
+import ../rules/fact_entry { Mistake }
+import ../rules/wording
+import ../state/desk
+import ../state/editor
+import ../state/panel
+import ./form_parts { DateField, FormDialog }
+
+// Makes the change and closes the form, or else returns what's wrong.
+fn attempt(make_change: fn(edit Dossier) fails Mistake | Refusal) -> Text? {
+  desk.change(make_change) catch failure {
+    return match failure {
+      Mistake(mistake) => mistake.message
+      Refusal(refusal) => refusal.message
+    }
+  }
+
+  editor.close()
+  none
+}
+
+pub view NewClipForm(blank: ClipEntry) {
+  var entry = blank
+  var problem: Text? = none
+  live track = blank.kind.track
+  live titles = desk.dossier.sources
+    .map(source => "{source.title}")
+    .filter(title => text_search.contains(title, @entry.source))
+
+  fn save() {
+    @problem = attempt(it => @entry.lay(edit it))
+    if @problem is none and desk.dossier.clips.last() is some(clip) { panel.select(clip.id) }
+  }
+
+  <FormDialog
+    title="Add {@track.role.lower_ascii()}"
+    has_changes={@entry != blank}
+    problem={@problem}
+    on.save={save()}
+  >
+    <NameAndKind name={edit @entry.name} kind={edit @entry.kind}/>
+    <h3>"What's known so far, if anything"</h3>
+    <div class="side-by-side">
+      <label>
+        "Began" <DateField aria-label="Began" placeholder="after 1895" typed={edit @entry.began}/>
+      </label>
+      <label>
+        "Recorded"
+        <DateField aria-label="Recorded" placeholder="9 June 1921" typed={edit @entry.seen}/>
+      </label>
+      <label>
+        "Ended" <DateField aria-label="Ended" placeholder="1925 to 1930" typed={edit @entry.ended}/>
+      </label>
+    </div>
+    <div class="side-by-side">
+      <ClipChoice label="Directly follows" track={@track} chosen={edit @entry.previous}/>
+      if @track == :custody {
+        <ClipChoice label="Owned all the while by" track={:ownership} chosen={edit @entry.owner}/>
+      }
+    </div>
+    <label>
+      "According to"
+      <Combobox
+        placeholder="A new source, or one on file"
+        text={@entry.source}
+        options={@titles}
+        on.input={@entry.source = value}
+        on.pick={@entry.source = value}
+      >
+        view row(title) { {title} }
+      </Combobox>
+    </label>
+  </FormDialog>
+}
+
+pub view EditClipForm(original: Clip) {
+  var name: Text = original.name
+  var kind = original.kind
+  var problem: Text? = none
+
+  <FormDialog
+    title="Edit {original.track().role.lower_ascii()}"
+    has_changes={@name != original.name or @kind != original.kind}
+    problem={@problem}
+    on.save={@problem =
+      attempt(it => it.replace_clip(Clip { id: original.id, name: read_name(@name), kind: @kind }))}
+  >
+    <NameAndKind name={edit @name} kind={edit @kind}/>
+  </FormDialog>
+}
+
+view NameAndKind(edit name: Text, edit kind: Kind) {
+  live choices = @kind.track.kinds()
+
+  <div class="side-by-side">
+    <label>"Name" <input autofocus value={edit @name}/></label>
+    if @choices.size > 1 {
+      <label>
+        "How they came to have it"
+        <select value={edit @kind}>
+          for choice in @choices { <option value={choice.name}>{choice.label}</option> }
+        </select>
+      </label>
+    }
+  </div>
+}
+
+view ClipChoice(label: Str, track: Track, edit chosen: Int?) {
+  <label>
+    {label}
+    <select value={edit @chosen}>
+      <option value="">"Not known"</option>
+      for clip in desk.dossier.clips.filter(it => it.track() == track) {
+        <option value={clip.id}>"{clip.name}{wording.repeat_mark(desk.dossier, clip)}"</option>
+      }
+    </select>
+  </label>
+}

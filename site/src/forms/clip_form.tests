@@ -1,0 +1,72 @@
+import test_tabs { css, open_tab, role }
+import ../views/browsing { edges, go_to, held }
+
+with test_tabs
+
+test "a new owner takes its place in the chain, and tightens its neighbors" {
+  tab = open_tab("/")
+  tab.click("Add owner")
+  tab.type("Name", "Galerie Voss")
+  tab.type("Recorded", "1942")
+  tab.type("Directly follows", "Ernst Lindauer")
+  tab.type("According to", "Stock book")
+  tab.click("Save")
+  expect tab.texts(css("[data-track=ownership] .clip .name span"))[3..6]
+    == ["Ernst Lindauer", "Galerie Voss", "Walter Amsler"]
+  expect edges(tab, "Ernst Lindauer").ends_with("Ended between 2 October 1936 and 1942.")
+  expect tab.attribute(css("[data-track=ownership] .gap"), "data-tip")
+    == "Gap between 1942 and April 1951"
+}
+
+test "a new loan changes the keeper and not the owner" {
+  tab = open_tab("/")
+  tab.click("Add keeper")
+  tab.type("Name", "Harbor Museum")
+  tab.type("How they came to have it", "Loan")
+  tab.type("Began", "1980")
+  tab.type("Ended", "1990")
+  tab.type("Owned all the while by", "Whitlock family")
+  tab.type("According to", "papers")
+  tab.click(role(:option, "Whitlock family papers"))
+  tab.click("Save")
+
+  // The household's one unbroken spell leaves no room, until its 2026 record is taken off it.
+  expect tab.texts(css(".contradiction h2")) == ["This source contradicts itself"]
+  tab.click("Correct Whitlock family papers")
+  tab.click("Remove fact 5")
+  tab.click("Save")
+  go_to(tab, "1985")
+  expect held(tab, :custody) == "Certain / Harbor Museum (on loan)"
+  expect held(tab, :ownership) == "Certain / Whitlock family"
+  expect tab.texts(css(".source .citation b")) == ["9"]
+  expect tab.is_visible("The loan to Harbor Museum fell within ownership by Whitlock family.")
+}
+
+test "a clip that's refused leaves nothing behind" {
+  tab = open_tab("/")
+  tab.click("Add place")
+  tab.click("Save")
+  expect tab.texts(css(".mistake")) == ["Enter a name."]
+  tab.type("Name", "Linz")
+  tab.type("Began", "1940")
+  tab.click("Save")
+  expect tab.has_text(css(".mistake"), "Name the source")
+  tab.type("Began", "")
+  tab.click("Save")
+  expect tab.texts(css("[data-clip=Linz] small")) == ["Order open"]
+}
+
+test "a clip can be renamed, deleted and brought back with its evidence" {
+  tab = open_tab("/")
+  tab.click("The loan to Northgate Gallery")
+  tab.click("Edit this clip")
+  expect tab.texts(css("dialog option"))
+    == ["Possession", "Loan", "Consignment", "Storage", "Seizure"]
+  tab.type("Name", "Guildhall")
+  tab.click("Save")
+  expect tab.is_visible("The loan to Guildhall began on 4 May 1895.")
+  tab.click("Delete this clip")
+  expect edges(tab, "Clara Lindauer").starts_with("Began between 12 March 1881 and")
+  tab.click("Undo")
+  expect edges(tab, "Clara Lindauer").starts_with("Began between 27 July 1895 and")
+}
