@@ -89,6 +89,14 @@ button.name { width: 100%; min-height: 0; border-radius: 0; color: inherit; outl
 }
 .gap { inset-block: 10px }
 
+.laying { cursor: crosshair }
+.invitation { position: absolute; right: 10px; color: var(--muted-foreground); font-size: .72rem; line-height: 30px; opacity: 0 }
+.track:is(:hover, :not(:has(.clip))) .invitation { opacity: 1 }
+.track:not(:has(.clip)) .heading { min-height: 64px }
+.track:not(:has(.clip)) .invitation { inset: 17px 10px; border: 1px dashed; border-radius: 4px; text-align: center }
+.sketch { position: absolute; inset-block: 5px; border: 1px solid var(--hue); background: color-mix(in srgb, var(--hue) 20%, var(--sheet)) }
+.sketch::after { content: attr(data-years); position: absolute; left: 4px; font-size: .75rem; white-space: nowrap }
+
 .zoom { align-items: center; padding: 4px 16px 4px 0; border-top: 1px solid var(--rule) }
 .zoom .name > div { display: flex }
 

@@ -13,6 +13,7 @@ import ../state/editor
 import ../state/panel
 import ../state/viewport
 import ./lane { Lane, Stretch }
+import ./laying { LayingLane }
 import ./parts { IconButton }
 
 // A clip has no span while the evidence contradicts itself.
@@ -52,11 +53,11 @@ pub view TrackRows(track: Track) {
           on.click={editor.open(:new_clip(ClipEntry(track)))}
         />
       </div>
-      <div class="lane">
+      <LayingLane track={track}>
         for i, dates in @gaps key i {
           <Stretch dates={dates} class="gap" data-tip="Gap {provenance.stretch(dates)}"/>
         }
-      </div>
+      </LayingLane>
     </div>
     for row in @listed { <ClipRow row={row}/> }
   </section>
