@@ -2,6 +2,7 @@ import widgets/dialog
 import widgets/toasts
 import widgets/tooltips
 import ./forms/clip_form { EditClipForm, NewClipForm }
+import ./forms/painting_form { PaintingForm }
 import ./forms/source_form { SourceForm }
 import ./state/editor
 import ./views/masthead { Masthead }
@@ -25,6 +26,7 @@ view OpenForm(form: editor.Form) {
   match form {
     :source(original) => <SourceForm key={original?.id} original={original}/>
     :new_clip(blank) => <NewClipForm key={blank} blank={blank}/>
+    :painting(original) => <PaintingForm key={original} original={original}/>
     :clip(original) => <EditClipForm key={original.id} original={original}/>
   }
 }

@@ -1,6 +1,6 @@
 // A shelf has all of a researcher's dossiers, and is what the browser saves.
 import json { Json }
-import ./dossier { Dossier }
+import ./dossier { Dossier, Painting }
 
 pub data Folder { key id: Int, dossier: Dossier }
 
@@ -21,4 +21,17 @@ pub fn Shelf.folder_or_first(self, id: Int) -> Folder {
 pub fn Shelf.put_back(edit self, take folder: Folder) {
   at = @folders.find_where(other => other.id == folder.id) else return
   @folders[at] = folder
+}
+
+pub fn Shelf.add(edit self, take dossier: Dossier) -> Int {
+  id = @next_id
+  @next_id += 1
+  @folders.push(Folder { id, dossier })
+  id
+}
+
+pub fn Shelf.remove(edit self, id: Int) {
+  at = @folders.find_where(folder => folder.id == id) else return
+  if @folders.size == 1 { _ = @add(Dossier(Painting { title: "Untitled painting" })) }
+  _ = @folders.remove(at)
 }

@@ -15,6 +15,8 @@ live store = storage.slot("paintings", Shelf(sample.ferry()), on.outside_change:
 var wanted_id = @store.value.last_opened
 live folder = @store.value.folder_or_first(@wanted_id)
 
+pub live folders = @store.value.folders
+pub live open_id = @folder.id
 pub live dossier = @folder.dossier
 pub live is_unreadable = @store.is_unreadable
 pub live can_undo = @history.can_undo()
@@ -35,7 +37,13 @@ pub fn is_disputed(statement: Statement) -> Bool {
 
 // Makes a change as one step of Undo. One that fails leaves the dossier as it was.
 pub fn change<E>(make_change: fn(edit Dossier) fails E) fails E {
+  meant_id = @open_id
   var changed = newest()
+
+  // Another tab has only just deleted this painting, and the change mustn't land on a different
+  // one.
+  if @open_id != meant_id { return }
+
   make_change(edit changed)
   if changed == @dossier { return }
   @history.record(@dossier)
@@ -54,6 +62,19 @@ pub fn redo_change() {
 
 pub fn set_aside(source: Int, is_set_aside: Bool) {
   change(it => it.set_aside(source, is_set_aside))
+}
+
+pub fn open(id: Int) {
+  if id != @open_id { @history.clear() }
+  @wanted_id = id
+  @store.change(shelf => shelf.last_opened = id)
+}
+
+pub fn add(added: Dossier) { open(@store.change(shelf => shelf.add(added))) }
+
+pub fn remove(id: Int) {
+  @history.clear()
+  @store.change(shelf => shelf.remove(id))
 }
 
 fn newest() -> Dossier {

@@ -31,3 +31,9 @@ pub fn show_newest_source() {
 pub fn reveal_top() { Window.scroll_into_view("panel-top") }
 
 pub fn show(chosen: Tab) { @tab = chosen }
+
+task start_afresh {
+  restart on desk.open_id
+
+  (@tab, @selected_id) = (:evidence, none)
+}

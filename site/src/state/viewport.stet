@@ -63,3 +63,9 @@ task play {
 
   @is_playing = false
 }
+
+task start_afresh {
+  restart on desk.open_id
+
+  (@zoom, @chosen_day, @far_day, @is_playing) = (none, none, none, false)
+}

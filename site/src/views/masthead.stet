@@ -1,6 +1,7 @@
 // The painting's title, and the tools that apply to its whole dossier.
 import icons
 import ../state/desk
+import ./paintings { PaintingTools }
 import ./parts { IconButton }
 
 pub view Masthead() {
@@ -24,6 +25,7 @@ pub view Masthead() {
         disabled={not desk.can_redo}
         on.click={desk.redo_change()}
       />
+      <PaintingTools/>
     </div>
     if desk.is_unreadable {
       <p class="alert warning" role="alert">
