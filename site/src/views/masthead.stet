@@ -1,5 +1,6 @@
 // The painting's title, and the tools that apply to its whole dossier.
 import icons
+import ../state/commands
 import ../state/desk
 import ./paintings { PaintingTools }
 import ./parts { IconButton }
@@ -13,6 +14,7 @@ pub view Masthead() {
       <p>{[@painting.artist, @painting.details].filter(part => not part.is_empty()).join(" · ")}</p>
     </hgroup>
     <div class="row tools">
+      <button class="ghost small" on.click={commands.run(:help)}>"How it works"</button>
       <IconButton
         label="Undo"
         icon={icons.undo_2}
