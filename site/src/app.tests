@@ -1,4 +1,7 @@
+import json
 import test_tabs { css, open_tab }
+import ./rules/large
+import ./views/browsing { edges, go_to, held }
 
 with test_tabs
 
@@ -28,4 +31,21 @@ test "random use never panics" {
   tab = open_tab("/")
   tab.set_frame_rate(4)
   tab.run_random_steps(200)
+}
+
+test "a dossier of 84 clips is dated, explained and disputed" {
+  set_time_limit(120s)
+  tab = open_tab("/")
+  tab.add_file("large.json", "application/json", json.encode(large.well_travelled()))
+  tab.type("Open a dossier", "large.json")
+  expect edges(tab, "Owner 5").starts_with("Began between July 1786 and May 1800.")
+  go_to(tab, "1790")
+  expect held(tab, :ownership) == "Possible / Owner 4 or Owner 5 / or one that isn't recorded"
+  tab.click("Ownership by Owner 0")
+
+  // The last limit needs two sources, one of which shows that Owner 1 came later.
+  expect tab.texts(css(".limit cite"))
+    == ["Catalogue 1650", "Catalogue 1666", "Catalogue 1666", "Catalogue 1680"]
+  tab.click("Use Rumor")
+  expect tab.texts(css(".contradiction cite")).last() == "Rumor"
 }

@@ -124,6 +124,9 @@ fn Network.tighten(edit self, limit: Limit) {
   Limit { from, to, lead } = limit
   size = @leads.size
   onward = copy @leads[to]
+
+  // Only these points end up further from `from`, and so only they can from any other point.
+  pushed = pushed_points(@leads[from], lead, onward)
   for a in 0..size {
     invariant @leads.size == size
     invariant every done in 0..a {
@@ -136,16 +139,43 @@ fn Network.tighten(edit self, limit: Limit) {
 
     // A point that gains nothing on the way to `to` gains nothing beyond it either.
     head_start = @leads[a][from] + lead
-    if head_start > @leads[a][to] { @leads[a] = raised(@leads[a], head_start, onward) }
+    if head_start > @leads[a][to] { raise(edit @leads[a], head_start, onward, pushed) }
   }
 }
 
-fn raised(row: [Lead], head_start: Lead, onward: [Lead]) -> List<Lead> {
+fn pushed_points(row: [Lead], lead: Lead, onward: [Lead]) -> List<Size> {
   require row.size == onward.size
-  claim result.size == row.size
-  claim every b in 0..row.size { result[b] == max(row[b], head_start + onward[b]) }
+  claim every b in result { b < row.size }
+  claim every b in 0..row.size { result.has(b) or lead + onward[b] <= row[b] }
 
-  List.filled_by(row.size, b => Lead(max(row[b], head_start + onward[b])))
+  var points = List<Size>()
+  for b in 0..row.size {
+    if lead + onward[b] > row[b] { points.push(b) }
+  }
+
+  points
+}
+
+fn raise(edit row: List<Lead>, head_start: Lead, onward: [Lead], points: [Size]) {
+  require row.size == onward.size
+  claim row.size == onward.size
+  claim every b in 0..row.size {
+    row[b] == if points.has(b) { max((old row)[b], head_start + onward[b]) } else { (old row)[b] }
+  }
+
+  for done, point in points {
+    invariant row.size == onward.size
+    invariant every b in 0..row.size {
+      row[b]
+        == if points[..done].has(b) {
+          max((old row)[b], head_start + onward[b])
+        } else {
+          (old row)[b]
+        }
+    }
+
+    row[point] = max(row[point], head_start + onward[point])
+  }
 }
 
 // Applies the rules until none adds anything. Returns none if they contradict each other.
