@@ -42,8 +42,8 @@ fn best_known_first(chronology: Chronology, track: Track) -> List<Size> {
 // another. A gap at either end of the chain lacks one of the two.
 pub data Gap { after: Size?, before: Size?, dates: Period }
 
-// `made` is the first day on which the painting may have existed.
-pub fn Chain.gaps(self, chronology: Chronology, made: Day) -> List<Gap> {
+pub fn Chain.gaps(self, chronology: Chronology) -> List<Gap> {
+  made = chronology.made().first
   first = @placed.first() else return [Gap { after: none, before: none, dates: onward_from(made) }]
   var gaps = List<Gap>()
   if chronology.clips[first].kind != :artist {

@@ -14,7 +14,7 @@ test "owners go in order of evidence, with a gap wherever no handover is shown" 
   found = work_out(dossier.clips, dossier.statements()) else panic("these agree")
   owners = of(found, :ownership)
   expect owners == Chain { placed: [3, 2, 1], unplaced: [0] }
-  gaps = owners.gaps(found, dossier.made())
+  gaps = owners.gaps(found)
   expect gaps.map(gap => "{gap.dates}") == ["1870 to 1880", "1932 to 1946", "1946 or later"]
   expect gaps.map(gap => gap.touches_nazi_era()) == [false, true, false]
 }
@@ -32,6 +32,6 @@ test "a day that the playhead can't account for is in a stated gap" (
   }
 
   if holders.on_day(found, :ownership, day).is_in_gap {
-    expect owners.gaps(found, dossier.made()).any(gap => gap.dates.has(day))
+    expect owners.gaps(found).any(gap => gap.dates.has(day))
   }
 }

@@ -13,7 +13,7 @@ pub fn Span.certain(self) -> Period? { Period.of(@start.last, @end.first) }
 pub fn Span.possible(self) -> Period { Period { first: @start.first, last: @end.last } }
 
 pub type Chronology { pub readonly clips: List<Clip>, pub readonly network: Network }
-  claim @network.leads.size == 2 * @clips.size + 1
+  claim @network.leads.size == 2 * @clips.size + 2
 
 // Returns none if the evidence contradicts itself.
 pub fn work_out(clips: [Clip], statements: [Statement]) -> Chronology? {
@@ -39,6 +39,8 @@ pub fn Chronology.span(self, at: Size) -> Span {
 
   Span { start: @range(start(at)), end: @range(end(at)) }
 }
+
+pub fn Chronology.made(self) -> Period { @range(limits.making) }
 
 fn Chronology.range(self, point: Size) -> Period {
   Period {

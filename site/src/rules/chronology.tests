@@ -41,3 +41,7 @@ test "contradictions need no dates" {
   expect edges([:linked(1, :before, 2), :linked(2, :before, 1)]) == ["contradiction"]
   expect edges([:linked(3, :within, 1), :linked(3, :within, 2)]) == ["contradiction"]
 }
+
+test "two sources can disagree about when the painting was made" {
+  expect edges([:made(helpers.dates("1874")), :made(helpers.dates("1880"))]) == ["contradiction"]
+}

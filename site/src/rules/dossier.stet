@@ -2,7 +2,6 @@
 import json { Json }
 import ./clip { Clip, Kind, Name }
 import ./evidence { Fact, Source, Statement }
-import ./period { Day, distant_past }
 
 pub table Refusal | message: Str {
   missing_clip    | "That clip is no longer on the timeline."
@@ -86,16 +85,6 @@ pub fn Dossier.statements(self) -> List<Statement> {
   @sources
     .filter(source => not source.is_set_aside)
     .flat_map(source => source.facts.map(fact => Statement { source: source.id, fact }))
-}
-
-// Returns the first day on which the painting may have existed.
-pub fn Dossier.made(self) -> Day {
-  var day: Day = distant_past
-  for statement in @statements() {
-    if statement.fact is :made(dates) { day = max(day, dates.first) }
-  }
-
-  day
 }
 
 pub fn Dossier.add_clip(edit self, take name: Name, kind: Kind) -> Int {

@@ -6,9 +6,12 @@ import ./meaning
 import ./network { Limit, Minute, Rule, all_fit, fits, follows_all, is_dating, meets, origin }
 import ./period { Day, Period, first_minute, last_minute }
 
-pub fn point_count(clips: [Clip]) -> Size { 2 * clips.size + 1 }
-pub fn start(at: Size) -> Size { 2 * at + 1 }
-pub fn end(at: Size) -> Size { 2 * at + 2 }
+// This point is when the painting was made. Each clip has two more.
+pub const making = 1
+
+pub fn point_count(clips: [Clip]) -> Size { 2 * clips.size + 2 }
+pub fn start(at: Size) -> Size { 2 * at + 2 }
+pub fn end(at: Size) -> Size { 2 * at + 3 }
 
 pub fn on_or_after(point: Size, day: Day) -> Limit {
   Limit { from: origin, to: point, lead: first_minute(day) }
@@ -22,9 +25,9 @@ pub fn in_order(from: Size, to: Size) -> Limit { Limit { from, to, lead: 0 } }
 fn strictly_in_order(from: Size, to: Size) -> Limit { Limit { from, to, lead: 1 } }
 
 pub fn rules(clips: [Clip], statements: [Statement]) -> List<Rule> {
-  claim all_fit(result, 2 * clips.size + 1)
+  claim all_fit(result, 2 * clips.size + 2)
   claim every times: List<Minute> {
-    if is_dating(times, 2 * clips.size + 1) {
+    if is_dating(times, 2 * clips.size + 2) {
       follows_all(times, result) == meaning.is_allowed(times, clips, statements)
     }
   }
@@ -33,9 +36,9 @@ pub fn rules(clips: [Clip], statements: [Statement]) -> List<Rule> {
 }
 
 pub fn track_rules(clips: [Clip]) -> List<Rule> {
-  claim all_fit(result, 2 * clips.size + 1)
+  claim all_fit(result, 2 * clips.size + 2)
   claim every times: List<Minute> {
-    if is_dating(times, 2 * clips.size + 1) {
+    if is_dating(times, 2 * clips.size + 2) {
       follows_all(times, result) == meaning.is_orderly(times, clips)
     }
   }
@@ -43,7 +46,7 @@ pub fn track_rules(clips: [Clip]) -> List<Rule> {
   var found = List<Rule>()
   for a in 0..clips.size {
     invariant every times: List<Minute> {
-      if is_dating(times, 2 * clips.size + 1) {
+      if is_dating(times, 2 * clips.size + 2) {
         follows_all(times, found)
           == every done in 0..a { meaning.is_apart(times, clips, done, clips.size) }
       }
@@ -57,17 +60,17 @@ pub fn track_rules(clips: [Clip]) -> List<Rule> {
 
 fn clip_rules(clips: [Clip], a: Size) -> List<Rule> {
   require a < clips.size
-  claim all_fit(result, 2 * clips.size + 1)
+  claim all_fit(result, 2 * clips.size + 2)
   claim every times: List<Minute> {
-    if is_dating(times, 2 * clips.size + 1) {
+    if is_dating(times, 2 * clips.size + 2) {
       follows_all(times, result) == meaning.is_apart(times, clips, a, clips.size)
     }
   }
 
-  var found: List<Rule> = [:always(strictly_in_order(start(a), end(a)))]
+  var found = both(in_order(making, start(a)), strictly_in_order(start(a), end(a)))
   for b in 0..clips.size {
     invariant every times: List<Minute> {
-      if is_dating(times, 2 * clips.size + 1) {
+      if is_dating(times, 2 * clips.size + 2) {
         follows_all(times, found) == meaning.is_apart(times, clips, a, b)
       }
     }
@@ -81,16 +84,15 @@ fn clip_rules(clips: [Clip], a: Size) -> List<Rule> {
 }
 
 pub fn fact_rules(clips: [Clip], fact: Fact) -> List<Rule> {
-  claim all_fit(result, 2 * clips.size + 1)
+  claim all_fit(result, 2 * clips.size + 2)
   claim every times: List<Minute> {
-    if is_dating(times, 2 * clips.size + 1) {
+    if is_dating(times, 2 * clips.size + 2) {
       follows_all(times, result) == meaning.is_true(times, clips, fact)
     }
   }
 
   match fact {
-    :made(dates) =>
-      List.filled_by(clips.size, at => Rule.always(on_or_after(start(at), dates.first)))
+    :made(dates) => both(on_or_after(making, dates.first), on_or_before(making, dates.last))
     :dated(clip, verb, dates) => date_rules(position(clips, clip) else return [], verb, dates)
     :linked(clip, verb, other) => {
       a = position(clips, clip) else return []

@@ -6,27 +6,28 @@ import ./evidence { DateVerb, Fact, LinkVerb, Statement }
 import ./network { Minute, is_dating }
 import ./period { Day, Period, day_at }
 
-// A dating lists a zero, and then the exact start and end of each clip in turn.
-pub spec fn start(times: [Minute], at: Int) -> Minute { times.get(2 * at + 1) else 0 }
-pub spec fn end(times: [Minute], at: Int) -> Minute { times.get(2 * at + 2) else 0 }
+// A dating lists a zero, the moment when the painting was made, and each clip's start and end.
+pub spec fn made(times: [Minute]) -> Minute { times.get(1) else 0 }
+pub spec fn start(times: [Minute], at: Int) -> Minute { times.get(2 * at + 2) else 0 }
+pub spec fn end(times: [Minute], at: Int) -> Minute { times.get(2 * at + 3) else 0 }
 
 pub spec fn is_allowed(times: [Minute], clips: [Clip], statements: [Statement]) -> Bool {
   is_orderly(times, clips)
     and every statement in statements { is_true(times, clips, statement.fact) }
 }
 
-// These are the only things taken for granted: each clip takes some time, and a painting has one
-// owner, one keeper and one place at a time.
+// These are the only things taken for granted: each clip takes some time, none begins before the
+// painting was made, and there's one owner, one keeper and one place at a time.
 pub spec fn is_orderly(times: [Minute], clips: [Clip]) -> Bool {
-  is_dating(times, 2 * clips.size + 1)
+  is_dating(times, 2 * clips.size + 2)
     and every a in 0..clips.size { is_apart(times, clips, a, clips.size) }
 }
 
-// Clip `a` takes some time, and overlaps no clip of its track among the first `count`.
+// Says that of clip `a`, comparing it with only the first `count` clips.
 pub spec fn is_apart(times: [Minute], clips: [Clip], a: Int, count: Int) -> Bool {
   require 0 <= a < clips.size and count <= clips.size
 
-  start(times, a) < end(times, a) and every b in 0..count {
+  made(times) <= start(times, a) < end(times, a) and every b in 0..count {
     if a != b and clips[a].track() == clips[b].track() {
       end(times, a) <= start(times, b) or end(times, b) <= start(times, a)
     }
@@ -40,7 +41,7 @@ pub spec fn holds_on(times: [Minute], at: Int, day: Day) -> Bool {
 
 pub spec fn is_true(times: [Minute], clips: [Clip], fact: Fact) -> Bool {
   match fact {
-    :made(dates) => every at in 0..clips.size { day_at(start(times, at)) >= dates.first }
+    :made(dates) => dates.first <= day_at(made(times)) <= dates.last
     :dated(clip, verb, dates) => {
       at = position(clips, clip) else return true
       has_dates(times, at, verb, dates)

@@ -31,7 +31,7 @@ pub fn draft(dossier: Dossier, chronology: Chronology) -> List<Section> {
 }
 
 fn history(dossier: Dossier, chronology: Chronology, owners: chain.Chain) -> List<Line> {
-  gaps = owners.gaps(chronology, dossier.made())
+  gaps = owners.gaps(chronology)
   var lines = gaps.filter(gap => gap.after is none).map(gap => gap_line(dossier, gap))
   for at in owners.placed {
     next_gap = gaps.first_where(gap => gap.after == at)

@@ -6,7 +6,7 @@ import ./limits { end, on_or_after, on_or_before, start }
 import ./network { Limit, Rule }
 import ./worlds { SmallDay, SmallFact, world }
 
-const points = 13
+const points = 14
 
 fn can_meet(wanted: [Limit]) -> Bool {
   var times = [0; points]

@@ -84,7 +84,7 @@ view Holders(found: Chronology, track: Track) {
   live here = holders.on_day(found, track, viewport.day)
   live certain = names(found, @here.certain)
   live possible = names(found, @here.possible).filter(name => not @certain.has(name))
-  live made = desk.dossier.made()
+  live made = found.made().first
 
   <h3>
     {track.role}

@@ -35,7 +35,7 @@ fn rows(track: Track) -> List<Row> {
 // The gaps before the first clip and after the last are plain to see without a mark.
 fn inner_gaps(track: Track) -> List<Period> {
   found = desk.chronology else return []
-  gaps = chain.of(found, track).gaps(found, desk.dossier.made())
+  gaps = chain.of(found, track).gaps(found)
   gaps.filter(gap => gap.after is not none and gap.before is not none).map(gap => gap.dates)
 }
 
