@@ -3,6 +3,7 @@ import ./dossier { Dossier }
 import ./period { Day, Period, date_of, first_year, last_year }
 
 const most_ticks = 10
+const years_when_empty = 175
 
 pub data Scale { first: Int, last: Int } where first_year <= first <= last <= last_year
 
@@ -13,8 +14,9 @@ fn starting_at(first: Int, count: Int) -> Scale {
   Scale { first: start, last: start + years - 1 }
 }
 
+// The years run up to the present, as a provenance has to.
 // Sources that are set aside count too, so that the timeline holds still when one is switched.
-pub fn fitting(dossier: Dossier) -> Scale {
+pub fn fitting(dossier: Dossier, this_year: Int) -> Scale {
   var years = List<Int>()
   for fact in dossier.sources.flat_map(source => source.facts) {
     dates = fact.dates() else continue
@@ -22,7 +24,8 @@ pub fn fitting(dossier: Dossier) -> Scale {
     if dates.has_end() { years.push(date_of(dates.last).year) }
   }
 
-  (first, last) = (years.min() else 1850, years.max() else 2020)
+  (first, last) =
+    (years.min() else (this_year - years_when_empty), max(years.max() else 0, this_year))
   margin = (last - first) / 40 + 2
   starting_at(first - margin, last - first + 1 + 2 * margin)
 }
@@ -41,7 +44,9 @@ pub fn Scale.reaching(self, day: Day) -> Scale {
 }
 
 // This is where the playhead waits until it's first moved.
-pub fn Scale.opening_day(self) -> Day { starting_at(@first + @year_count() / 5, 1).days().first }
+pub fn Scale.opening_day(self) -> Day {
+  starting_at(@first + @year_count() * 2 / 11, 1).days().first
+}
 
 // Returns a part of this scale, as nearly centered on the day as it can be.
 pub fn Scale.part_around(self, day: Day, year_count: Int) -> Scale {

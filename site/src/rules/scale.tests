@@ -1,8 +1,9 @@
 import ./helpers { dates, day }
 import ./sample
 
-test "the sample's years fit with a margin" {
-  expect fitting(sample.ferry()) == Scale { first: 1869, last: 2031 }
+test "the sample's years fit with a margin, and run on to the present" {
+  expect fitting(sample.ferry(), 2074) == Scale { first: 1867, last: 2081 }
+  expect fitting(sample.ferry(), 2026) == Scale { first: 1869, last: 2031 }
 }
 
 test "ticks fall on round years, or on months when there's room" {

@@ -1,4 +1,5 @@
 // The years that the timeline shows, and the playhead's place among them.
+import time
 import ../rules/period { Day, date_of }
 import ../rules/scale { Scale }
 import ./desk
@@ -6,6 +7,7 @@ import ./desk
 // This is how long the playhead takes to cross the timeline by itself.
 const crossing_ms = 24_000.0
 
+var this_year = time.date(Clock.now()).year
 var zoom: Scale? = none
 var chosen_day: Day? = none
 pub var is_playing = false
@@ -13,7 +15,7 @@ pub var is_playing = false
 // The timeline stretches to reach a date that's asked for beyond the evidence.
 var far_day: Day? = none
 
-live fitted = scale.fitting(desk.dossier)
+live fitted = scale.fitting(desk.dossier, @this_year)
 pub live whole = if @far_day is some(far) { @fitted.reaching(far) } else { @fitted }
 pub live shown = if @zoom is some(part) and @whole.includes(part) { part } else { @whole }
 

@@ -4,7 +4,7 @@ with test_tabs
 
 fn drag_back_from_1945_to_1938(tab: BrowserTab) {
   lane = css("[data-track=custody] .laying")
-  year_width = tab.bounding_box(lane).width / 163.0
+  year_width = tab.bounding_box(lane).width / 164.0
   tab.point_at(lane, (1945.5 - 1869.0) * year_width, 5.0)
   tab.pointer_down()
   tab.point_at(lane, (1938.5 - 1869.0) * year_width, 5.0)

@@ -44,5 +44,5 @@ test "playing runs to the end and stops" {
   wait(2s)
   expect tab.is_visible("Pause")
   wait(24s)
-  expect tab.is_visible("Play") and tab.value("Playhead date") == "31 December 2031"
+  expect tab.is_visible("Play") and tab.value("Playhead date") == "31 December 2032"
 }

@@ -16,7 +16,7 @@ test "clips and gaps are drawn over the years that the evidence gives them" {
 
 test "the playhead follows a drag, and stays when it's let go" {
   tab = open_tab("/")
-  year_width = tab.bounding_box("Playhead").width / 163.0
+  year_width = tab.bounding_box("Playhead").width / 164.0
   tab.point_at("Playhead", 5.0, 10.0)
   tab.pointer_down()
   tab.point_at("Playhead", (1940.5 - 1869.0) * year_width, 10.0)
