@@ -23,6 +23,10 @@
   --era: light-dark(#b3261e12, #ff9a8f14);
 }
 
+@media print {
+  :root { --paper: white; --sheet: white }
+}
+
 [data-track="ownership"] { --hue: var(--ownership) }
 [data-track="custody"] { --hue: var(--custody) }
 [data-track="place"] { --hue: var(--place) }

@@ -1,4 +1,4 @@
-dialog.editor { width: 40rem; max-width: calc(100vw - 20px) }
+dialog.editor { width: 46rem; max-width: calc(100vw - 20px) }
 dialog.editor:has(.fact-rows) { width: 56rem }
 .editor form { max-width: none }
 .editor h2 { margin: 0; font-size: 1.35rem }
@@ -8,6 +8,7 @@ dialog.editor:has(.fact-rows) { width: 56rem }
 .editor .mistake { margin: 0; color: var(--alarm); font-size: .85rem }
 
 .side-by-side { display: grid; grid-template-columns: repeat(auto-fit, minmax(9rem, 1fr)); align-items: start; gap: 4px 12px }
+.side-by-side label { display: flex; flex-direction: column; align-items: stretch; gap: 6px }
 
 .date-field { display: grid; gap: 2px }
 .date-field small { min-height: 1lh; color: var(--muted-foreground); font-size: .72rem; font-weight: 400 }

@@ -18,20 +18,25 @@
 
 .app > main, .app > aside {
   align-self: start;
+  overflow: clip;
   border: 1px solid var(--rule);
   border-radius: 10px;
   background: var(--sheet);
 }
 
-.app > aside { display: flex; flex-direction: column; overflow: clip; overflow-wrap: anywhere }
+.app > aside { display: flex; flex-direction: column; overflow-wrap: anywhere }
 aside > header { display: flex; align-items: center; gap: 8px; padding: 4px 12px 0 16px; border-bottom: 1px solid var(--rule) }
 aside [role="tablist"] { flex: 1; margin: 0; border: 0; box-shadow: none }
 aside [role="tabpanel"] { position: relative; margin: 0; padding: 0; overflow-y: auto; outline-offset: -2px }
 .hint { margin: 0; padding: 10px 16px; color: var(--muted-foreground); font-size: .82rem }
 
+.app-name { color: var(--muted-foreground); font-size: .68rem; font-weight: 700; letter-spacing: .12em; text-transform: uppercase }
+dialog.help { width: 36rem }
+.help li + li { margin-top: 8px }
+
 /* The evidence scrolls by itself, so that the timeline stays in sight as sources are switched. */
 @media screen and (width > 68rem) {
-  .app > aside { position: sticky; top: 12px; max-height: calc(100dvh - 6.2rem) }
+  .app > aside { position: sticky; top: 12px; max-height: calc(100dvh - 7.2rem) }
 }
 
 @media print, (width <= 68rem) {

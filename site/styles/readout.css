@@ -14,6 +14,12 @@
 .holders p.certain { font-style: normal; font-weight: 600 }
 .holders p.unknown { color: var(--muted-foreground); font: .82rem/1.4 var(--font-sans) }
 
+.holders p.many { font-size: .88rem }
+
+.withheld { grid-column: 2 / -1; display: flex; flex-wrap: wrap; align-items: center; gap: 8px 16px; min-height: 6.75rem; padding: 10px 16px; background: var(--era) }
+.withheld p { flex: 1 1 16rem; margin: 0 }
+.withheld b { display: block; color: var(--alarm); font: 600 1.2rem var(--font-heading) }
+
 .standing {
   padding: 1px 8px;
   border: 1px dashed var(--hue);
@@ -26,6 +32,15 @@
 
 @media (max-width: 44rem) {
   .readout { grid-template-columns: minmax(0, 1fr) }
+  .withheld { grid-column: 1 }
   .transport { grid-template-columns: 1fr auto; align-items: center }
   .holders { height: 5.1rem; padding-top: 7px; border-top: 1px solid var(--rule); border-left: 0 }
+}
+
+/* A long timeline scrolls under its readout and its ruler. */
+@media screen and (width > 44rem) and (height > 36rem) {
+  .readout, .ruler { position: sticky; z-index: 2; background: var(--sheet) }
+  .readout { top: 0 }
+  .ruler { top: calc(6.75rem + 1px); box-shadow: 0 1px var(--rule) }
+  .track button { scroll-margin-top: 9rem }
 }

@@ -7,8 +7,8 @@
 .overlay > * { position: absolute; inset-block: 0 }
 .era { background: var(--era) }
 .gridline { border-left: 1px solid var(--rule); opacity: .7 }
-.playhead { width: 0; outline: 1px solid var(--foreground) }
-.playhead::before {
+.playhead { position: absolute; inset-block: 0; width: 0; outline: 1px solid var(--foreground) }
+.ruler .playhead::before {
   content: "";
   position: absolute;
   left: -7px;

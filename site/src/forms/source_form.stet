@@ -68,6 +68,11 @@ pub view SourceForm(original: Source?) {
     </label>
     <label>"Quotation or note" <textarea rows="2" value={edit @fields.note}></textarea></label>
     <h3>"What it shows"</h3>
+    if desk.dossier.clips.is_empty() {
+      <p class="muted">
+        "Most facts are about a clip, and the timeline has none yet. You can save this source now, and come back to it."
+      </p>
+    }
     <ul class="fact-rows" tabindex="-1">
       for i in 0..@fields.entries.size {
         <FactRow

@@ -10,6 +10,7 @@ pub view Masthead() {
 
   <header class="masthead">
     <hgroup>
+      <p class="app-name">"Painting custody timeline"</p>
       <h1>{@painting.title}</h1>
       <p>{[@painting.artist, @painting.details].filter(part => not part.is_empty()).join(" · ")}</p>
     </hgroup>

@@ -7,20 +7,24 @@ import ../rules/holders
 import ../rules/period { Day }
 import ../rules/typed_period
 import ../state/desk
+import ../state/panel
 import ../state/viewport
 import ./parts { IconButton }
 
 pub view Readout() {
   <section class="readout" aria-label="At the playhead">
     <Transport/>
-    for track in Track.all {
-      <div class="holders" data-track={track}>
-        if desk.chronology is some(found) {
-          <Holders found={found} track={track}/>
-        } else {
-          <h3>{track.role}</h3>
-          <p class="unknown">"Can't be said"</p>
-        }
+    if desk.chronology is some(found) {
+      for track in Track.all {
+        <div class="holders" data-track={track}><Holders found={found} track={track}/></div>
+      }
+    } else {
+      <div class="withheld">
+        <p>
+          <b>"The evidence contradicts itself."</b>
+          "No dating fits it, so dates and holders are withheld."
+        </p>
+        <button on.click={panel.reveal_top()}>"Show the sources"</button>
       </div>
     }
   </section>
@@ -100,7 +104,7 @@ view Holders(found: Chronology, track: Track) {
       <p class="unknown">"and possibly {@possible.join(" or ")} that day"</p>
     }
   } else if not @possible.is_empty() {
-    <p>{@possible.join(" or ")}</p>
+    <p class.many={@possible.size > 2}>{@possible.join(" or ")}</p>
     if @here.is_in_gap { <p class="unknown">"or one that isn't recorded"</p> }
   } else {
     <p class="unknown">

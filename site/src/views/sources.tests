@@ -33,7 +33,8 @@ test "a contradiction names its sources, and nothing is dated until it's settled
   expect tab.texts(css(".contradiction .facts li")).last()
     == "Ownership by Clara Lindauer began in 1893."
   expect tab.count(css(".source.disputed")) == 3 and tab.count(css(".pin.disputed")) == 2
-  expect held(tab, :ownership) == "Can't be said" and tab.count(css(".bar")) == 0
+  expect tab.is_visible("The evidence contradicts itself.")
+    and tab.count(css(".holders, .bar")) == 0
 
   tab.click("Set aside Northgate Gallery catalogue, 1895")
   expect tab.count(css(".contradiction")) == 0

@@ -19,12 +19,16 @@ pub view Timeline() {
       <Ruler/>
       for track in Track.all { <TrackRows track={track}/> }
       <div class="overlay" aria-hidden="true">
-        <div class="playhead" style.left="{viewport.shown.middle(viewport.day)}%"></div>
+        <Playhead/>
       </div>
     </div>
     <ZoomBar/>
     <Legend/>
   </section>
+}
+
+view Playhead() {
+  <div class="playhead" style.left="{viewport.shown.middle(viewport.day)}%"></div>
 }
 
 fn step_by_key(event: KeyEvent) {
@@ -56,6 +60,7 @@ view Ruler() {
       for tick in viewport.shown.ticks() {
         <span class="tick" style.left="{tick.left}%">{tick.label}</span>
       }
+      <Playhead/>
     </Lane>
   </div>
 }

@@ -23,7 +23,7 @@ test "the playhead follows a drag, and stays when it's let go" {
   tab.pointer_up()
   tab.point_at("Playhead", 5.0, 10.0)
   expect tab.value("Playhead date").ends_with("1940")
-  expect drawn_years(tab, ".playhead") == (1940, 1940)
+  expect drawn_years(tab, ".overlay .playhead") == (1940, 1940)
 }
 
 test "the arrow keys move the playhead by a year, or with Shift by a month" {
