@@ -41,6 +41,12 @@ pub fn position(clips: [Clip], id: Int) -> Size? { clips.find_where(clip => clip
 
 // Says why a fact makes no sense about these clips. One that's merely untrue gets no objection.
 pub fn objection(clips: [Clip], fact: Fact) -> Refusal? {
+  claim if fact is :linked(giver, :passed_to, taker)
+      and position(clips, giver) is some(a)
+      and position(clips, taker) is some(b) {
+    if clips[a].track() == :ownership and clips[b].kind == :loan { result is not none }
+  }
+
   match fact {
     :made(_) => {}
     :dated(clip, verb, dates) => {
@@ -137,12 +143,29 @@ fn check_facts(clips: [Clip], facts: [Fact]) {
   }
 }
 
+// This is what removing evidence means.
+pub spec fn Dossier.says_no_more_than(self, fuller: Dossier) -> Bool {
+  @clips == fuller.clips
+    and every source in @sources { source.is_set_aside or fuller.sources.has(source) }
+}
+
+pub proof fn fewer_sources_state_less(lesser: Dossier, fuller: Dossier) {
+  require lesser.says_no_more_than(fuller)
+  claim if lesser.statements() returns less and fuller.statements() returns more {
+    every statement in less { more.has(statement) }
+  }
+}
+
 pub fn Dossier.set_aside(edit self, id: Int, is_set_aside: Bool) {
+  claim if is_set_aside { @says_no_more_than(old self) }
+
   at = @sources.find_where(source => source.id == id) else return
   @sources[at].is_set_aside = is_set_aside
 }
 
 pub fn Dossier.remove_source(edit self, id: Int) {
+  claim @says_no_more_than(old self)
+
   at = @sources.find_where(source => source.id == id) else return
   _ = @sources.remove(at)
 }

@@ -89,6 +89,7 @@ pub proof fn every_dating_agrees(
   day: Day,
 ) {
   require at < clips.size and is_allowed(times, clips, statements)
+  claim if work_out(clips, statements) returns outcome { outcome is not none }
   claim if work_out(clips, statements) returns some(found) {
     if on_day(found, clips[at].track(), day) returns shown {
       if holds_on(times, at, day) {
