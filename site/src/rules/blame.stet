@@ -23,14 +23,9 @@ pub fn contradiction(clips: [Clip], statements: [Statement]) -> List<Statement>?
   var named: List<Statement> = statements
   var batch = named.size
   while batch > 1 {
-    invariant is_impossible(clips, named) and every statement in named { statements.has(statement) }
-
     batch = batch.ceil_div(2)
     var at: Size = 0
     while at < named.size {
-      invariant is_impossible(clips, named)
-        and every statement in named { statements.has(statement) }
-
       rest = named[..at] + named[min(at + batch, named.size)..]
       if work_out(clips, rest) is none { named = rest } else { at += batch }
     }

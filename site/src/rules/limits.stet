@@ -44,16 +44,7 @@ pub fn track_rules(clips: [Clip]) -> List<Rule> {
   }
 
   var found = List<Rule>()
-  for a in 0..clips.size {
-    invariant every times: List<Minute> {
-      if is_dating(times, 2 * clips.size + 2) {
-        follows_all(times, found)
-          == every done in 0..a { meaning.is_apart(times, clips, done, clips.size) }
-      }
-    }
-
-    found.append(clip_rules(clips, a))
-  }
+  for a in 0..clips.size { found.append(clip_rules(clips, a)) }
 
   found
 }

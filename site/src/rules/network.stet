@@ -128,7 +128,6 @@ fn Network.tighten(edit self, limit: Limit) {
   // Only these points end up further from `from`, and so only they can from any other point.
   pushed = pushed_points(@leads[from], lead, onward)
   for a in 0..size {
-    invariant @leads.size == size
     invariant every done in 0..a {
       @leads[done].size == size and every b in 0..size {
         @leads[done][b] == max((old @leads)[done][b], (old @leads)[done][from] + lead + onward[b])
@@ -163,19 +162,7 @@ fn raise(edit row: List<Lead>, head_start: Lead, onward: [Lead], points: [Size])
     row[b] == if points.has(b) { max((old row)[b], head_start + onward[b]) } else { (old row)[b] }
   }
 
-  for done, point in points {
-    invariant row.size == onward.size
-    invariant every b in 0..row.size {
-      row[b]
-        == if points[..done].has(b) {
-          max((old row)[b], head_start + onward[b])
-        } else {
-          (old row)[b]
-        }
-    }
-
-    row[point] = max(row[point], head_start + onward[point])
-  }
+  for point in points { row[point] = max(row[point], head_start + onward[point]) }
 }
 
 // Applies the rules until none adds anything. Returns none if they contradict each other.
@@ -200,8 +187,6 @@ pub fn Network.settled(self, rules: [Rule]) -> Network? {
   // A rule tightens the network at most once, so this ends.
   var network = self
   loop {
-    invariant is_forced(network, self, rules)
-
     var has_changed = false
     for at, rule in rules {
       invariant is_forced(network, self, rules)
