@@ -41,11 +41,14 @@ fn FactEntry.fact(self) -> Fact {
     return :linked(clip, verb, @other else fail Mistake { message: "Choose the other clip." })
   }
 
-  :dated(
-    clip,
-    DateVerb.from_name(@verb) else panic("the form has no other verbs"),
-    read_dates(@dates),
-  )
+  verb = DateVerb.from_name(@verb) else panic("the form has no other verbs")
+
+  // Widening a date is cautious for any other verb, but here it would add years of certainty.
+  if verb == :throughout and typed_period.parse_exact(@dates) is none {
+    fail Mistake { message: "For this, write definite dates, such as 1912 or 1910 to 1914." }
+  }
+
+  :dated(clip, verb, read_dates(@dates))
 }
 
 pub fn read_dates(typed: Str) -> Period {

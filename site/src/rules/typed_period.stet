@@ -34,6 +34,9 @@ pub fn parse(typed: Str) -> Period? {
   )
 }
 
+// Reads only a date or a range, with no word such as "before" or "about".
+pub fn parse_exact(typed: Str) -> Period? { parse_range(tidied(typed)) }
+
 fn tidied(typed: Str) -> Text {
   var text = unicode.lower(typed)
   for dash in ["–", "—", " and "] { text = text.replace(dash, " to ") }
