@@ -34,9 +34,11 @@ aside [role="tabpanel"] { position: relative; margin: 0; padding: 0; overflow-y:
 dialog.help { width: 36rem }
 .help li + li { margin-top: 8px }
 
-/* The evidence scrolls by itself, so that the timeline stays in sight as sources are switched. */
+/* The two halves scroll by themselves, so that the timeline and Undo stay in sight as sources are switched. */
 @media screen and (width > 68rem) {
-  .app > aside { position: sticky; top: 12px; max-height: calc(100dvh - 7.2rem) }
+  .app { grid-template-rows: auto minmax(0, 1fr); height: 100dvh }
+  .app > main, .app > aside { position: relative; max-height: 100% }
+  .app > main { overflow: hidden auto }
 }
 
 @media print, (width <= 68rem) {

@@ -14,7 +14,7 @@
 .holders p.certain { font-style: normal; font-weight: 600 }
 .holders p.unknown { color: var(--muted-foreground); font: .82rem/1.4 var(--font-sans) }
 
-.holders p.many { font-size: .88rem }
+.holders p.long { font-size: .88rem }
 
 .withheld { grid-column: 2 / -1; display: flex; flex-wrap: wrap; align-items: center; gap: 8px 16px; min-height: 6.75rem; padding: 10px 16px; background: var(--era) }
 .withheld p { flex: 1 1 16rem; margin: 0 }

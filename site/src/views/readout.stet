@@ -104,7 +104,8 @@ view Holders(found: Chronology, track: Track) {
       <p class="unknown">"and possibly {@possible.join(" or ")} that day"</p>
     }
   } else if not @possible.is_empty() {
-    <p class.many={@possible.size > 2}>{@possible.join(" or ")}</p>
+    choices = @possible.join(" or ")
+    <p class.long={choices.size > 40}>{choices}</p>
     if @here.is_in_gap { <p class="unknown">"or one that isn't recorded"</p> }
   } else {
     <p class="unknown">
