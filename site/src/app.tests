@@ -1,7 +1,6 @@
-import json
 import test_tabs { css, open_tab }
 import ./rules/large
-import ./views/browsing { edges, go_to, held }
+import ./views/browsing { edges, go_to, held, open_dossier }
 
 with test_tabs
 
@@ -36,8 +35,7 @@ test "random use never panics" {
 test "a dossier of 84 clips is dated, explained and disputed" {
   set_time_limit(120s)
   tab = open_tab("/")
-  tab.add_file("large.json", "application/json", json.encode(large.well_travelled()))
-  tab.type("Open a dossier", "large.json")
+  open_dossier(tab, large.well_travelled())
   expect edges(tab, "Owner 5").starts_with("Began between July 1786 and May 1800.")
   go_to(tab, "1790")
   expect held(tab, :ownership) == "Possible / Owner 4 or Owner 5 / or one that isn't recorded"

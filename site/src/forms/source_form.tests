@@ -69,3 +69,11 @@ test "a source that another tab has deleted can't be saved" {
   tab.click("Save")
   expect tab.texts(css(".mistake")) == ["That source is no longer on file."]
 }
+
+test "a source that's set aside stays so when it's edited" {
+  tab = open_tab("/")
+  tab.click("Edit A dealer's memoir, 1957")
+  tab.type("Source", "Gossip")
+  tab.click("Save")
+  expect not tab.is_checked("Use Gossip")
+}

@@ -35,3 +35,12 @@ test "a day that the playhead can't account for is in a stated gap" (
     expect owners.gaps(found).any(gap => gap.dates.has(day))
   }
 }
+
+test "an owner who's certain through the war isn't pushed out by vaguer ones" {
+  dossier = dossier_of(
+    [("Ann", :gift), ("Bea", :gift), ("Cy", :gift)],
+    [:linked(1, :passed_to, 2), dated(3, :throughout, "1930 to 1950")],
+  )
+  found = work_out(dossier.clips, dossier.statements()) else panic("these agree")
+  expect of(found, :ownership) == Chain { placed: [2], unplaced: [0, 1] }
+}

@@ -1,6 +1,8 @@
 // Steps and questions that the page tests share.
+import json
 import test_tabs { BrowserTab, css }
 import ../rules/clip { Track }
+import ../rules/dossier { Dossier }
 
 // Measures a drawn piece against the ruler's own labels, and gives the years at its two ends.
 pub fn drawn_years(tab: BrowserTab, selector: Str) -> (Int, Int) {
@@ -29,4 +31,9 @@ pub fn held(tab: BrowserTab, track: Track) -> Text {
 pub fn edges(tab: BrowserTab, clip_name: Str) -> Text {
   tab.attribute(css("[data-clip=\"{clip_name}\"] .bar"), "aria-label")
     else panic("a bar has a label")
+}
+
+pub fn open_dossier(tab: BrowserTab, dossier: Dossier) {
+  tab.add_file("dossier.json", "application/json", json.encode(dossier))
+  tab.type("Open a dossier", "dossier.json")
 }

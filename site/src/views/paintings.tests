@@ -50,7 +50,9 @@ test "a downloaded dossier opens in another browser, and any other file is refus
   other = open_tab("/", browser: "colleague")
   choose_file(other, `{"clips": 3}`)
   expect other.has_text(css(".toast"), "isn't a dossier")
+  other.click("The stay in Paris")
   choose_file(other, tab.downloads()[0].body)
+  expect other.count(css(".source")) == 11
   expect edges(other, "Clara Lindauer").starts_with("Began between 1908 and")
 }
 

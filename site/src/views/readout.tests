@@ -1,5 +1,6 @@
 import test_tabs { css, open_tab, wait }
-import ./browsing { go_to, held }
+import ../rules/helpers { dated, dossier_of }
+import ./browsing { go_to, held, open_dossier }
 
 with test_tabs
 
@@ -45,4 +46,16 @@ test "playing runs to the end and stops" {
   expect tab.is_visible("Pause")
   wait(24s)
   expect tab.is_visible("Play") and tab.value("Playhead date") == "31 December 2032"
+}
+
+test "a place with two clips is named once" {
+  tab = open_tab("/")
+  open_dossier(
+    tab,
+    dossier_of([("Paris", :location), ("Paris", :location)], [dated(1, :seen, "5 May 1900")]),
+  )
+  go_to(tab, "5 May 1900")
+  expect held(tab, :place) == "Certain / Paris"
+  go_to(tab, "1910")
+  expect held(tab, :place) == "Possible / Paris / or one that isn't recorded"
 }

@@ -1,4 +1,4 @@
-import test_tabs { css, open_tab }
+import test_tabs { browser_only, css, open_tab }
 import ./browsing { edges, go_to, held }
 
 with test_tabs
@@ -39,4 +39,11 @@ test "a contradiction names its sources, and nothing is dated until it's settled
   tab.click("Set aside Northgate Gallery catalogue, 1895")
   expect tab.count(css(".contradiction")) == 0
   expect edges(tab, "Sir Edmund Harcourt") == "Began on 12 March 1881. Ended in 1893."
+}
+
+test "a double click deletes one source" {
+  browser_only()
+  tab = open_tab("/")
+  tab.double_click("Delete A dealer's memoir, 1957")
+  expect tab.count(css(".source")) == 10
 }
