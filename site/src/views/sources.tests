@@ -1,4 +1,4 @@
-import test_tabs { browser_only, css, open_tab }
+import test_tabs { css, open_tab }
 import ./browsing { edges, go_to, held }
 
 with test_tabs
@@ -41,9 +41,10 @@ test "a contradiction names its sources, and nothing is dated until it's settled
   expect edges(tab, "Sir Edmund Harcourt") == "Began on 12 March 1881. Ended in 1893."
 }
 
-test "a double click deletes one source" {
-  browser_only()
+test "a double click deletes one source, though the next slides under the pointer" {
   tab = open_tab("/")
+  spot = tab.bounding_box("Delete A dealer's memoir, 1957")
   tab.double_click("Delete A dealer's memoir, 1957")
   expect tab.count(css(".source")) == 10
+  expect tab.bounding_box("Delete Harcourt House inventory, 1908").overlaps(spot)
 }
