@@ -37,10 +37,11 @@
   .holders { height: 5.1rem; padding-top: 7px; border-top: 1px solid var(--rule); border-left: 0 }
 }
 
-/* A long timeline scrolls under its readout and its ruler. */
+/* A long timeline scrolls under its readout, its ruler and its key. */
 @media screen and (width > 44rem) and (height > 36rem) {
-  .readout, .ruler { position: sticky; z-index: 2; background: var(--sheet) }
+  .readout, .ruler, .timeline > footer { position: sticky; z-index: 2; background: var(--sheet) }
   .readout { top: 0 }
   .ruler { top: calc(6.75rem + 1px); box-shadow: 0 1px var(--rule) }
-  .track button { scroll-margin-top: 9rem }
+  .timeline > footer { bottom: 0 }
+  .track button { scroll-margin-block: 9rem 5rem }
 }

@@ -22,8 +22,7 @@ pub view Timeline() {
         <Playhead/>
       </div>
     </div>
-    <ZoomBar/>
-    <Legend/>
+    <footer><ZoomBar/><Legend/></footer>
   </section>
 }
 
