@@ -35,9 +35,7 @@ pub view Sources() {
   </ul>
 }
 
-// The next card slides under the pointer, so the second half of a double click is ignored.
-fn delete(source: Source, click: PointerEvent) {
-  if click.click_count > 1 { return }
+fn delete(source: Source) {
   toasts.show("“{source.title}” was deleted. Undo brings it back.")
   desk.change(it => it.remove_source(source.id))
 }
@@ -54,11 +52,7 @@ view SourceCard(source: Source) {
         icon={icons.pencil}
         on.click={editor.open(:source(source))}
       />
-      <IconButton
-        label="Delete {source.title}"
-        icon={icons.trash_2}
-        on.click={delete(source, event)}
-      />
+      <IconButton label="Delete {source.title}" icon={icons.trash_2} on.click={delete(source)}/>
       <input
         type="checkbox"
         role="switch"
