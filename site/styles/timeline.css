@@ -121,6 +121,14 @@ button.name { width: 100%; min-height: 0; border-radius: 0; color: inherit; outl
   .bar > *, .gap { transition: none }
 }
 
+/* All three tracks should fit on a laptop. */
+@media screen and (width > 68rem) and (height < 53rem) {
+  .line.clip { min-height: 19px }
+  .track .heading { min-height: 26px }
+  .name > span { line-height: 1.3 }
+  .bar > * { inset-block: 3px }
+}
+
 @media (max-width: 44rem) {
   .timeline { --names: 8.5rem }
   .name { padding-inline: 10px 4px }
