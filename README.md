@@ -53,8 +53,9 @@ A loan *can* tighten an owner's dates, if a source says who lent the painting.
 
 For two neighboring owners, it's also proved that a gap is left out only if every dating has a direct
 handover, and that a gap covers all the time that could lie between them. Putting the owners in order
-is only tested. So is all the rest: reading dates, the wording of the provenance, the sources given for
-a limit, the drawing, the forms, saving, Undo and files.
+and listing their gaps is only tested. So is all the rest: finding a clip by its id, reading dates and
+counting days, the wording of the provenance, the sources given for a limit, the drawing, the forms,
+saving, Undo and files.
 
 ### Limits
 
