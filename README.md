@@ -31,6 +31,8 @@ exactly what each kind of fact means.
   made, and there's one owner, one keeper and one place at a time. So joint owners share a clip, and
   a painting that comes home from a loan needs a second clip for its keeper.
 - Order comes only from evidence. An owner who can't be placed is listed apart in the provenance.
+- An artist can sell a painting and get it back. So there's a gap before the artist too, unless the
+  making and the start of that ownership are dated to the same day.
 - Any part of a day counts, so both the seller and the buyer are certain on the day of a sale.
 - "Before 1921" and "after 1921" both include 1921, and "c. 1912" is five years either side. Years run
   from 1000 to 2999, in the Gregorian calendar. A date with two readings, such as 3/4/1912, is refused.

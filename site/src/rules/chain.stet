@@ -46,8 +46,7 @@ pub fn Chain.gaps(self, chronology: Chronology) -> List<Gap> {
   made = chronology.made().first
   first = @placed.first() else return [Gap { after: none, before: none, dates: onward_from(made) }]
   var gaps = List<Gap>()
-  if chronology.clips[first].kind != :artist {
-    dates = Period { first: made, last: chronology.span(first).start.last }
+  if gap_before(chronology, first) is some(dates) {
     gaps.push(Gap { after: none, before: first, dates })
   }
 
@@ -61,6 +60,13 @@ pub fn Chain.gaps(self, chronology: Chronology) -> List<Gap> {
   last = @placed[@placed.size - 1]
   gaps.push(Gap { after: last, before: none, dates: onward_from(chronology.span(last).end.first) })
   gaps
+}
+
+// An artist can sell a painting and get it back, so being the artist isn't enough. The ownership
+// has to be dated to the very day of the making.
+fn gap_before(chronology: Chronology, first: Size) -> Period? {
+  dates = Period { first: chronology.made().first, last: chronology.span(first).start.last }
+  if chronology.clips[first].kind == :artist and dates.first == dates.last { none } else { dates }
 }
 
 fn onward_from(first: Day) -> Period { Period { first, last: distant_future } }

@@ -1,7 +1,8 @@
 import ./chronology { work_out }
+import ./evidence { DateVerb, Fact }
 import ./helpers { dated, dossier_of }
 import ./holders
-import ./worlds { SmallDay, SmallFact, world }
+import ./worlds { Story, story_days, worked_out }
 
 test "owners go in order of evidence, with a gap wherever no handover is shown" {
   dossier = dossier_of(
@@ -19,21 +20,46 @@ test "owners go in order of evidence, with a gap wherever no handover is shown" 
   expect gaps.map(gap => gap.touches_nazi_era()) == [false, true, false]
 }
 
-test "a day that the playhead can't account for is in a stated gap" (
-  facts: List<SmallFact>,
-  day: SmallDay,
-) {
-  dossier = world(facts)
-  found = work_out(dossier.clips, dossier.statements()) else return
-  owners = of(found, :ownership)
-  expect (owners.placed + owners.unplaced).sorted() == [0, 1, 2]
-  for i in 1..owners.placed.size {
-    expect found.comes_before(owners.placed[i - 1], owners.placed[i])
-  }
+test "a day that the playhead can't account for is in a stated gap" (story: Story) {
+  found = worked_out(story.dossier())
+  for track in Track.all {
+    order = of(found, track)
+    expected: List<Size> = match track {
+      :ownership => [0, 1, 2]
+      :custody => [3, 4]
+      :place => [5]
+    }
 
-  if holders.on_day(found, :ownership, day).is_in_gap {
-    expect owners.gaps(found).any(gap => gap.dates.has(day))
+    expect (order.placed + order.unplaced).sorted() == expected
+    for i in 1..order.placed.size {
+      expect found.comes_before(order.placed[i - 1], order.placed[i])
+    }
+
+    for day in story_days.flat_map(day => [day - 1, day, day + 1]) {
+      // Before the making, the playhead says "Not yet painted".
+      if day >= found.made().first and holders.on_day(found, track, day).is_in_gap {
+        expect order.gaps(found).any(gap => gap.dates.has(day))
+      }
+    }
   }
+}
+
+fn gap_before_the_artist(made: Str?, verb: DateVerb, typed: Str) -> Text {
+  var facts: List<Fact> = [dated(1, verb, typed)]
+  if made is some(date) { facts.push(:made(helpers.dates(date))) }
+  found = worked_out(dossier_of([("Ann", :artist)], facts))
+  gap = of(found, :ownership).gaps(found).first_where(gap => gap.after is none) else return "none"
+  "{gap.dates}"
+}
+
+test gap_before_the_artist {
+  "1925", :began, "1948"                 => "1925 to 1948"
+  "1925", :seen, "1948"                  => "1925 to 1948"
+  none, :began, "1948"                   => "by 1948"
+  "1930 to 1950", :began, "1930 to 1950" => "1930 to 1950"
+  "1874", :began, "1874"                 => "1874"
+  "4 May 1925", :began, "5 May 1925"     => "4 May 1925 to 5 May 1925"
+  "5 May 1925", :began, "5 May 1925"     => "none"
 }
 
 test "an owner who's certain through the war isn't pushed out by vaguer ones" {

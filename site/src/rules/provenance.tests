@@ -11,7 +11,7 @@ fn drafted(dossier: Dossier) -> List<Text> {
 test "the sample's provenance states its gap, and keeps borrowers apart from owners" {
   expect drafted(sample.ferry())[3..18] == [
     "Provenance",
-    "Hélène Marchais, the artist, first owned in 1874. [1]",
+    "Hélène Marchais, the artist, first owned on 3 October 1874. [1]",
     "Sir Edmund Harcourt, purchased from the above on 12 March 1881. [1, 2, 3]",
     "Clara Lindauer, purchased from the above between 27 July 1895 and 9 June 1921. [3, 4, 5]",
     "Ernst Lindauer, inherited from the above on 17 February 1926; until sometime between 2 October 1936 and April 1951. [5, 6]",
@@ -45,5 +45,22 @@ test "an owner who can't be placed isn't given a place" {
 test "an empty dossier is one gap" {
   expect drafted(dossier_of([], []))[2..] == [
     "[Gap: no owner is recorded. Others may have owned it at any time. This overlaps 1933–1945.]",
+  ]
+}
+
+test "an artist who is recorded only long after the making doesn't hide the war years" {
+  dossier = dossier_of(
+    [("Ann", :artist), ("Dealer", :purchase)],
+    [
+      :made(helpers.dates("1925")), dated(1, :began, "1948"), :linked(1, :passed_to, 2),
+      dated(2, :began, "1950"),
+    ],
+  )
+  expect drafted(dossier)[1..6] == [
+    "Provenance",
+    "[Gap: no earlier owner is established. Others may have owned it between 1925 and 1948. This overlaps 1933–1945.]",
+    "Ann, the artist, first owned in 1948. [2, 3]",
+    "Dealer, purchased from the above in 1950. [3, 4]",
+    "[No later owner is established. Others may have owned it from 1950 on.]",
   ]
 }

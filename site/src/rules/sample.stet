@@ -44,13 +44,17 @@ fn build() -> Dossier {
 
   _ = file.add_source(
     "The artist's account book",
-    "“Le Bac, 1874. Sold to Sir E. Harcourt, and sent to London.”",
+    "“Le Bac, finished 3 October 1874. Sold to Sir E. Harcourt, and sent to London.”",
     [
-      :made(dates("1874")), dated(marchais, :began, "1874"),
+      :made(dates("3 October 1874")),
+      dated(marchais, :began, "3 October 1874"),
       :linked(marchais, :passed_to, harcourt),
-      dated(harcourt, :began, "12 March 1881"), :linked(studio, :began_with, marchais),
-      :linked(paris, :began_with, marchais), :linked(studio, :ended_with, paris),
-      dated(paris, :ended, "April 1881"), :linked(paris, :passed_to, london),
+      dated(harcourt, :began, "12 March 1881"),
+      :linked(studio, :began_with, marchais),
+      :linked(paris, :began_with, marchais),
+      :linked(studio, :ended_with, paris),
+      dated(paris, :ended, "April 1881"),
+      :linked(paris, :passed_to, london),
     ],
   )
   _ = file.add_source(

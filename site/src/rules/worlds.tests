@@ -1,8 +1,10 @@
 // Generates small dossiers, in which facts often bear on each other.
+import ./chronology { Chronology, work_out }
+import ./clip { Kind, Track }
 import ./dossier { Dossier, objection }
 import ./evidence { DateVerb, Fact, LinkVerb }
 import ./helpers { dossier_of }
-import ./period { Period }
+import ./period { Day, Period }
 
 pub type SmallId = Int where 1 <= it <= 6
 pub type SmallDay = Int where 1 <= it <= 9
@@ -34,4 +36,52 @@ pub fn world(facts: [SmallFact]) -> Dossier {
   }
 
   dossier
+}
+
+// A story's nine days lie around 1933–1945, and some are right on its edges.
+pub const story_days: List<Day> = [
+  "1 Jan 1925", "31 Dec 1925", "31 Dec 1932", "1 Jan 1933", "12 March 1938", "31 Dec 1945",
+  "1 Jan 1946", "1 May 1948", "31 May 1948",
+].map(typed => helpers.day(typed))
+
+pub const owner_names: List<Text> = ["Ann", "Bea", "Cy"]
+pub const keeper_names: List<Text> = ["Hall", "Museum"]
+
+// A story has the same six clips as a world, but its owners and keepers are of any kind, and it may
+// say when the painting was made.
+pub data Story {
+  owners: [u8; 3],
+  keepers: [u8; 2],
+  made: (SmallDay, SmallDay)?,
+  facts: List<SmallFact>,
+}
+
+fn kind_on(track: Track, choice: u8) -> Kind { track.kinds()[choice % track.kinds().size] }
+
+pub fn Story.dossier(self) -> Dossier {
+  var dossier = dossier_of([], [])
+  for i, name in owner_names { _ = dossier.add_clip(name, kind_on(:ownership, @owners[i])) }
+  for i, name in keeper_names { _ = dossier.add_clip(name, kind_on(:custody, @keepers[i])) }
+  _ = dossier.add_clip("Rome", :location)
+  if @made is some((a, b)) { add_if_it_agrees(edit dossier, :made(story_period(a, b))) }
+  for small in @facts { add_if_it_agrees(edit dossier, small.story_fact()) }
+  dossier
+}
+
+pub fn SmallFact.story_fact(self) -> Fact {
+  if self is :dated(clip, verb, a, b) { :dated(clip, verb, story_period(a, b)) } else { @fact() }
+}
+
+fn story_period(a: SmallDay, b: SmallDay) -> Period {
+  Period { first: story_days[min(a, b) - 1], last: story_days[max(a, b) - 1] }
+}
+
+// Most long lists of facts contradict themselves, which would leave a test nothing to look at.
+pub fn add_if_it_agrees(edit dossier: Dossier, fact: Fact) {
+  id = dossier.add_source("S{dossier.sources.size + 1}", "", [fact]) catch _ { return }
+  if work_out(dossier.clips, dossier.statements()) is none { dossier.remove_source(id) }
+}
+
+pub fn worked_out(dossier: Dossier) -> Chronology {
+  work_out(dossier.clips, dossier.statements()) else panic("these agree")
 }
