@@ -1,19 +1,44 @@
 // Puts a track's clips in the order that the evidence gives them, and finds the gaps between them.
 import ./chronology { Chronology }
-import ./clip { Track }
+import ./clip { Clip, Track }
 import ./meaning
-import ./network { Minute }
+import ./network { Minute, horizon }
 import ./period { Day, Period, day_at, distant_future }
 
 // Each `placed` clip is known to come before the next. An `unplaced` one could go in several
 // places.
 pub data Chain { placed: List<Size>, unplaced: List<Size> }
 
+// The chain has each of the track's clips once, and no others.
+pub spec fn Chain.lists(self, clips: [Clip], track: Track) -> Bool {
+  (every at in @placed + @unplaced { at < clips.size and clips[at].track() == track })
+    and every at in 0..clips.size {
+      if clips[at].track() == track { @placed.count_of(at) + @unplaced.count_of(at) == 1 }
+    }
+}
+
+pub spec fn Chain.is_in_order(self, chronology: Chronology) -> Bool {
+  every i in 1..@placed.size { chronology.comes_before(@placed[i - 1], @placed[i]) }
+}
+
 pub fn of(chronology: Chronology, track: Track) -> Chain {
+  claim result.lists(chronology.clips, track)
+  claim result.is_in_order(chronology)
+
+  // A clip is left out only if its order against a placed one is open.
+  claim every at in result.unplaced {
+    any other in result.placed { not are_ordered(chronology, at, other) }
+  }
+
   var placed = List<Size>(), unplaced = List<Size>()
-  for at in best_known_first(chronology, track) {
+  ranked = best_known_first(chronology, track)
+  for done, at in ranked {
+    invariant is_permutation(placed + unplaced, ranked[..done])
+    invariant every i in 1..placed.size { chronology.comes_before(placed[i - 1], placed[i]) }
+
     if placed.all(other => are_ordered(chronology, at, other)) {
-      placed.insert(placed.count(other => chronology.comes_before(other, at)), at)
+      slot = placed.find_where(other => chronology.comes_before(at, other)) else placed.size
+      placed.insert(slot, at)
     } else {
       unplaced.push(at)
     }
@@ -28,6 +53,8 @@ fn are_ordered(chronology: Chronology, a: Size, b: Size) -> Bool {
 
 // Starting with these keeps one vague clip from pushing the well documented ones out of the chain.
 fn best_known_first(chronology: Chronology, track: Track) -> List<Size> {
+  claim is_permutation(result, chronology.on_track(track))
+
   clips = chronology.on_track(track)
   ranked = clips.map(at => {
     span = chronology.span(at)
@@ -43,23 +70,83 @@ fn best_known_first(chronology: Chronology, track: Track) -> List<Size> {
 pub data Gap { after: Size?, before: Size?, dates: Period }
 
 pub fn Chain.gaps(self, chronology: Chronology) -> List<Gap> {
-  made = chronology.made().first
-  first = @placed.first() else return [Gap { after: none, before: none, dates: onward_from(made) }]
-  var gaps = List<Gap>()
-  if gap_before(chronology, first) is some(dates) {
-    gaps.push(Gap { after: none, before: first, dates })
-  }
-
-  for i in 1..@placed.size {
-    (after, before) = (@placed[i - 1], @placed[i])
-    if gap_between(chronology, after, before) is some(dates) {
-      gaps.push(Gap { after, before, dates })
+  // No day goes unaccounted for, in any dating.
+  claim every times: List<Minute> {
+    every day: Day {
+      if chronology.network.allows(times) and @misses(times, day) {
+        any gap in result { gap.dates.has(day) }
+      }
     }
   }
 
-  last = @placed[@placed.size - 1]
-  gaps.push(Gap { after: last, before: none, dates: onward_from(chronology.span(last).end.first) })
+  var gaps = List<Gap>()
+  for slot in 0..@placed.size + 1 {
+    invariant every times: List<Minute> {
+      every day: Day {
+        if chronology.network.allows(times) and @misses(times, day) {
+          (any gap in gaps { gap.dates.has(day) })
+            or (slot <= @placed.size and day_at(@opens(times, slot)) <= day)
+        }
+      }
+    }
+
+    if @gap_at(chronology, slot) is some(gap) { gaps.push(gap) }
+  }
+
   gaps
+}
+
+// There's a slot before each placed clip, and one after the last. In a dating, it opens when the
+// clip before it ends, and closes when the next begins.
+pub spec fn Chain.opens(self, times: [Minute], slot: Int) -> Minute {
+  require 0 <= slot <= @placed.size
+
+  if slot == 0 { meaning.made(times) } else { meaning.end(times, @placed[slot - 1]) }
+}
+
+pub spec fn Chain.closes(self, times: [Minute], slot: Int) -> Minute {
+  require 0 <= slot <= @placed.size
+
+  if slot == @placed.size { horizon } else { meaning.start(times, @placed[slot]) }
+}
+
+pub fn Chain.gap_at(self, chronology: Chronology, slot: Size) -> Gap? {
+  require slot <= @placed.size
+
+  // A gap covers all that any dating leaves in the slot. There's none only after a direct handover,
+  // or before an artist who owned the painting on the day that it was made.
+  claim every times: List<Minute> {
+    if chronology.network.allows(times) {
+      (opens, closes) = (@opens(times, slot), @closes(times, slot))
+      if result is some(gap) {
+        gap.dates.first <= day_at(opens) and day_at(closes) <= gap.dates.last
+      } else if slot == 0 {
+        day_at(closes) <= day_at(opens)
+      } else {
+        opens == closes
+      }
+    }
+  }
+
+  claim if result is none {
+    slot < @placed.size and (slot > 0 or chronology.clips[@placed[0]].kind == :artist)
+  }
+
+  (after, before) = (@placed.get(slot - 1), @placed.get(slot))
+  dates = match (after, before) {
+    (none, none) => onward_from(chronology.made().first)
+    (none, some(first)) => try gap_before(chronology, first)
+    (some(a), some(b)) => try gap_between(chronology, a, b)
+    (some(last), none) => onward_from(chronology.span(last).end.first)
+  }
+
+  Gap { after, before, dates }
+}
+
+// The painting exists on this day of a dating, and none of the placed clips holds it.
+pub spec fn Chain.misses(self, times: [Minute], day: Day) -> Bool {
+  day_at(meaning.made(times)) <= day
+    and every at in @placed { not meaning.holds_on(times, at, day) }
 }
 
 // An artist can sell a painting and get it back, so being the artist isn't enough. The ownership

@@ -40,7 +40,13 @@ pub fn Chronology.span(self, at: Size) -> Span {
   Span { start: @range(start(at)), end: @range(end(at)) }
 }
 
-pub fn Chronology.made(self) -> Period { @range(limits.making) }
+pub fn Chronology.made(self) -> Period {
+  claim every times: List<Minute> {
+    if @network.allows(times) { result.has(day_at(meaning.made(times))) }
+  }
+
+  @range(limits.making)
+}
 
 fn Chronology.range(self, point: Size) -> Period {
   Period {
@@ -78,6 +84,11 @@ pub fn Chronology.hands_over(self, a: Size, b: Size) -> Bool {
 }
 
 pub fn Chronology.on_track(self, track: Track) -> List<Size> {
+  claim every at in result { at < @clips.size and @clips[at].track() == track }
+  claim every at in 0..@clips.size {
+    if @clips[at].track() == track { result.count_of(at) == 1 }
+  }
+
   List.filled_by(@clips.size, at => Size(at)).filter(at => @clips[at].track() == track)
 }
 
