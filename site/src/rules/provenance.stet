@@ -1,20 +1,60 @@
 // Drafts the ownership history, and says no more than the evidence does.
-import ./chain { Gap }
+import ./chain { Chain, Gap, nazi_era }
 import ./chronology { Chronology }
-import ./clip { Kind }
+import ./clip { Clip, Kind }
 import ./dossier { Dossier }
-import ./period { Period }
+import ./meaning
+import ./network { Minute }
+import ./period { Day, Period, day_at }
 
 pub type Tone = plain | gap | nazi_era_gap
 
-// `notes` has the numbers of the sources that the line cites.
-pub data Line { text: Text, notes: List<Int> = [], tone: Tone = :plain }
+// `notes` has the numbers of the sources that the line cites. An owner's or a keeper's line has the
+// position of its `clip`.
+pub data Line { text: Text, notes: List<Int> = [], tone: Tone = :plain, clip: Size? = none }
 pub data Section { heading: Text, lines: List<Line> }
 
+pub spec fn Line.names(self, clip: Clip) -> Bool {
+  @text.bytes.starts_with(clip.name.bytes + ", " + arrival(clip.kind))
+}
+
+// The line gives these dates as a gap, and warns of them just if they touch 1933–1945.
+pub spec fn Line.states_gap(self, dates: Period) -> Bool {
+  is_flagged = dates.first <= nazi_era.last and nazi_era.first <= dates.last
+  close = if is_flagged { ". This overlaps 1933–1945.]" } else { ".]" }
+  @tone == (if is_flagged { Tone.nazi_era_gap } else { Tone.gap })
+    and stretch(dates) returns _
+    and @text.bytes.ends_with(" Others may have owned it ".bytes + stretch(dates) + close)
+}
+
+pub spec fn has_gap_on(lines: [Line], day: Day) -> Bool {
+  any line in lines {
+    any dates: Period { dates.has(day) and line.states_gap(dates) }
+  }
+}
+
+// The painting exists on this day of a dating, and has no recorded owner.
+pub spec fn is_unowned(times: [Minute], clips: [Clip], day: Day) -> Bool {
+  day_at(meaning.made(times)) <= day and every at in 0..clips.size {
+    clips[at].track() != :ownership or not meaning.holds_on(times, at, day)
+  }
+}
+
 pub fn draft(dossier: Dossier, chronology: Chronology) -> List<Section> {
+  claim result.size > 0 and result[0].heading == "Provenance"
+
+  // A day without a recorded owner, in any dating, lies within a gap that's printed.
+  claim every times: List<Minute> {
+    every day: Day {
+      if chronology.network.allows(times) and is_unowned(times, chronology.clips, day) {
+        has_gap_on(result[0].lines, day)
+      }
+    }
+  }
+
   owners = chain.of(chronology, :ownership)
   keepers = chain.of(chronology, :custody)
-  away = (keepers.placed + keepers.unplaced).filter(at => dossier.clips[at].kind != :possession)
+  away = (keepers.placed + keepers.unplaced).filter(at => chronology.clips[at].kind != :possession)
   sections: List<Section> = [
     Section { heading: "Provenance", lines: history(dossier, chronology, owners) },
     Section {
@@ -30,16 +70,32 @@ pub fn draft(dossier: Dossier, chronology: Chronology) -> List<Section> {
   sections.filter(section => not section.lines.is_empty())
 }
 
-fn history(dossier: Dossier, chronology: Chronology, owners: chain.Chain) -> List<Line> {
-  gaps = owners.gaps(chronology)
-  var lines = gaps.filter(gap => gap.after is none).map(gap => gap_line(dossier, gap))
-  for at in owners.placed {
-    next_gap = gaps.first_where(gap => gap.after == at)
-    is_from_above = owners.placed.any(other => chronology.hands_over(other, at))
-    lines.push(
-      entry(dossier, chronology, at, is_from_above: is_from_above, has_ending: next_gap is not none)
-    )
-    if next_gap is some(gap) { lines.push(gap_line(dossier, gap)) }
+fn history(dossier: Dossier, chronology: Chronology, owners: Chain) -> List<Line> {
+  claim not result.is_empty()
+  claim every times: List<Minute> {
+    every day: Day {
+      if chronology.network.allows(times) and owners.misses(times, day) { has_gap_on(result, day) }
+    }
+  }
+
+  var lines = List<Line>()
+  for slot in 0..owners.placed.size + 1 {
+    invariant slot == 0 or not lines.is_empty()
+    invariant every times: List<Minute> {
+      every day: Day {
+        if chronology.network.allows(times) and owners.misses(times, day) {
+          has_gap_on(lines, day)
+            or (slot <= owners.placed.size and day_at(owners.opens(times, slot)) <= day)
+        }
+      }
+    }
+
+    gap = owners.gap_at(chronology, slot)
+    if gap is some(found) { lines.push(gap_line(chronology.clips, found)) }
+    at = owners.placed.get(slot) else continue
+    is_from_above = slot > 0 and gap is none
+    has_ending = owners.gap_at(chronology, slot + 1) is not none
+    lines.push(entry(dossier, chronology, at, is_from_above: is_from_above, has_ending: has_ending))
   }
 
   lines
@@ -67,13 +123,17 @@ fn entry(
   is_from_above: Bool = false,
   has_ending: Bool = true,
 ) -> Line {
-  clip = dossier.clips[at]
+  require at < chronology.clips.size
+  claim result.clip == at and result.names(chronology.clips[at])
+
+  clip = chronology.clips[at]
   span = chronology.span(at)
   origin = if is_from_above { " from the above" } else { "" }
   until = if has_ending { ending(span) } else { "" }
   Line {
     text: "{clip.name}, {arrival(clip.kind)}{origin} {span.start.phrase()}{until}.",
     notes: citations(dossier, clip.id),
+    clip: at,
   }
 }
 
@@ -86,9 +146,11 @@ fn ending(span: chronology.Span) -> Text {
   if end.name() is some(name) { "; until {name}" } else { "; until sometime {end.phrase()}" }
 }
 
-fn gap_line(dossier: Dossier, gap: Gap) -> Line {
-  after = gap.after.map(at => "{dossier.clips[at].name}")
-  before = gap.before.map(at => "{dossier.clips[at].name}")
+fn gap_line(clips: [Clip], gap: Gap) -> Line {
+  claim result.clip is none and result.states_gap(gap.dates)
+
+  after = gap.after.map(at => "{clips[at].name}")
+  before = gap.before.map(at => "{clips[at].name}")
   finding = match (after, before) {
     (some(from), some(to)) => "Gap: no direct transfer from {from} to {to} is documented."
     (none, some(_)) => "Gap: no earlier owner is established."
@@ -130,13 +192,24 @@ pub fn Line.marks(self) -> Text {
 }
 
 pub fn as_text(dossier: Dossier, sections: [Section]) -> Text {
-  painting = dossier.painting
-  var lines: List<Text> = [painting.artist, painting.title, painting.details]
-  lines.retain(line => not line.is_empty())
-  for section in sections {
-    lines += ["", section.heading]
-    lines += section.lines.map(line => "{line.text}{line.marks()}")
-  }
+  // What's copied has every line of the draft, in order and under its heading.
+  claim result.bytes.ends_with(sections.flat_map(section => section.printed()))
 
-  lines.join("\n") + "\n"
+  painting = dossier.painting
+  caption: List<Text> = [painting.artist, painting.title, painting.details]
+  var body = ""
+  for section in sections { body.add(section.text()) }
+  caption.filter(line => not line.is_empty()).join("\n") + "\n" + body
+}
+
+pub spec fn Section.printed(self) -> [u8] {
+  "\n{@heading}\n".bytes + @lines.flat_map(line => "{line.text}{line.marks()}\n".bytes)
+}
+
+fn Section.text(self) -> Text {
+  claim result.bytes == @printed()
+
+  var text = ""
+  for line in @lines { text.add("{line.text}{line.marks()}\n") }
+  "\n{@heading}\n{text}"
 }

@@ -1,10 +1,10 @@
-import ./chronology { work_out }
 import ./helpers { dated, dossier_of }
+import ./holders
 import ./sample
+import ./worlds { Story, story_days, worked_out }
 
 fn drafted(dossier: Dossier) -> List<Text> {
-  found = work_out(dossier.clips, dossier.statements()) else panic("these agree")
-  text = as_text(dossier, draft(dossier, found))
+  text = as_text(dossier, draft(dossier, worked_out(dossier)))
   text.lines().filter(line => not line.is_empty()).map(line => "{line}")
 }
 
@@ -63,4 +63,46 @@ test "an artist who is recorded only long after the making doesn't hide the war 
     "Dealer, purchased from the above in 1950. [3, 4]",
     "[No later owner is established. Others may have owned it from 1950 on.]",
   ]
+}
+
+// Reads a gap's dates back from its line, as a reader of the catalogue would.
+fn dates_of_gap(line: Str) -> Period? {
+  words = (try line.cut_text("Others may have owned it ").1).cut('.').0
+  if words == "at any time" { return period.all_time }
+  helpers.dates(words.replace("up to ", "by ").replace("from ", "").replace(" on", " or later"))
+}
+
+test "the text has a gap wherever the playhead does, and warns of just those in 1933–1945" (
+  story: Story,
+) {
+  dossier = story.dossier()
+  (found, lines) = (worked_out(dossier), drafted(dossier))
+  gaps = lines.filter_map(line => dates_of_gap(line))
+  for day in story_days.flat_map(day => [day - 1, day, day + 1]) {
+    if day >= found.made().first and holders.on_day(found, :ownership, day).is_in_gap {
+      expect gaps.any(dates => dates.has(day))
+    }
+  }
+
+  for line in lines {
+    dates = dates_of_gap(line) else continue
+    is_in_the_era =
+      period.date_of(dates.first).year <= 1945 and period.date_of(dates.last).year >= 1933
+    expect line.contains("This overlaps 1933–1945.") == is_in_the_era
+  }
+}
+
+fn is_flagged(left: Str, arrived: Str) -> Bool {
+  dossier = dossier_of(
+    [("Ann", :gift), ("Bea", :gift)],
+    [dated(1, :ended, left), dated(2, :began, arrived)],
+  )
+  drafted(dossier).any(line => line.contains("from Ann to Bea") and line.contains("1933–1945"))
+}
+
+test is_flagged {
+  "1930", "31 Dec 1932" => false
+  "1930", "1 Jan 1933"  => true
+  "31 Dec 1945", "1950" => true
+  "1 Jan 1946", "1950"  => false
 }
