@@ -129,7 +129,12 @@ pub fn Chain.gap_at(self, chronology: Chronology, slot: Size) -> Gap? {
   }
 
   claim if result is none {
-    slot < @placed.size and (slot > 0 or chronology.clips[@placed[0]].kind == :artist)
+    slot < @placed.size
+      and if slot == 0 {
+        chronology.clips[@placed[0]].kind == :artist
+      } else {
+        chronology.hands_over(@placed[slot - 1], @placed[slot])
+      }
   }
 
   (after, before) = (@placed.get(slot - 1), @placed.get(slot))

@@ -14,8 +14,16 @@ pub type Tone = plain | gap | nazi_era_gap
 pub data Line { text: Text, notes: List<Int> = [], tone: Tone = :plain, clip: Size? = none }
 pub data Section { heading: Text, lines: List<Line> }
 
+const history_heading = "Provenance"
+const other_owners_heading = "Other owners, whose place in the order isn't known"
+const custody_heading = "Loans and other custody"
+
 pub spec fn Line.names(self, clip: Clip) -> Bool {
   @text.bytes.starts_with(clip.name.bytes + ", " + arrival(clip.kind))
+}
+
+pub spec fn Line.says_from_above(self, clip: Clip) -> Bool {
+  @text.bytes.starts_with(clip.name.bytes + ", " + arrival(clip.kind) + " from the above")
 }
 
 // The line gives these dates as a gap, and warns of them just if they touch 1933–1945.
@@ -40,8 +48,33 @@ pub spec fn is_unowned(times: [Minute], clips: [Clip], day: Day) -> Bool {
   }
 }
 
+pub spec fn has_entry(lines: [Line], at: Int) -> Bool {
+  any line in lines { line.clip == at }
+}
+
+// Each line is about one of the clips at these positions, in the same order.
+spec fn are_entries(lines: [Line], clips: [Clip], positions: [Size]) -> Bool {
+  lines.size == positions.size and every i, at in positions {
+    at < clips.size and lines[i].clip == at and lines[i].names(clips[at])
+  }
+}
+
+// The line is a gap or an owner's. An owner's comes straight after another only where there was a
+// direct handover, and says "from the above" just there.
+pub spec fn belongs_in_history(lines: [Line], i: Int, chronology: Chronology) -> Bool {
+  require 0 <= i < lines.size
+
+  at = lines[i].clip else return lines[i].tone != :plain
+  clip = chronology.clips.get(at) else return false
+  above = if i == 0 { none } else { lines[i - 1].clip }
+  clip.track() == :ownership
+    and lines[i].names(clip)
+    and lines[i].says_from_above(clip) == (above is not none)
+    and if above is some(giver) { chronology.hands_over(giver, at) }
+}
+
 pub fn draft(dossier: Dossier, chronology: Chronology) -> List<Section> {
-  claim result.size > 0 and result[0].heading == "Provenance"
+  claim result.size > 0 and result[0].heading == history_heading
 
   // A day without a recorded owner, in any dating, lies within a gap that's printed.
   claim every times: List<Minute> {
@@ -52,26 +85,68 @@ pub fn draft(dossier: Dossier, chronology: Chronology) -> List<Section> {
     }
   }
 
+  // The history has the owners in the order of the evidence, with gaps and nothing else between.
+  claim result[0].lines.filter_map(line => line.clip) == chain.of(chronology, :ownership).placed
+  claim every i in 0..result[0].lines.size { belongs_in_history(result[0].lines, i, chronology) }
+
+  // No borrower is printed among the owners, and no owner anywhere else.
+  claim every section in result {
+    every line in section.lines {
+      if line.clip is some(at) {
+        at < chronology.clips.size
+          and line.names(chronology.clips[at])
+          and if chronology.clips[at].track() == :ownership {
+            section.heading == history_heading or section.heading == other_owners_heading
+          } else {
+            section.heading == custody_heading
+          }
+      }
+    }
+  }
+
+  // No owner and no loan is left out.
+  claim every at, clip in chronology.clips {
+    if clip.track() == :ownership or clip.kind == :loan {
+      any section in result { has_entry(section.lines, at) }
+    }
+  }
+
   owners = chain.of(chronology, :ownership)
   keepers = chain.of(chronology, :custody)
   away = (keepers.placed + keepers.unplaced).filter(at => chronology.clips[at].kind != :possession)
   sections: List<Section> = [
-    Section { heading: "Provenance", lines: history(dossier, chronology, owners) },
-    Section {
-      heading: "Other owners, whose place in the order isn't known",
-      lines: owners.unplaced.map(at => entry(dossier, chronology, at)),
-    },
-    Section {
-      heading: "Loans and other custody",
-      lines: away.map(at => entry(dossier, chronology, at)),
-    },
+    Section { heading: history_heading, lines: history(dossier, chronology, owners) },
+    Section { heading: other_owners_heading, lines: entries(dossier, chronology, owners.unplaced) },
+    Section { heading: custody_heading, lines: entries(dossier, chronology, away) },
     Section { heading: "Sources", lines: bibliography(dossier) },
   ]
+  prove every at in owners.placed { has_entry(sections[0].lines, at) }
+  prove every at, clip in chronology.clips {
+    if clip.track() == :ownership {
+      has_entry(sections[0].lines, at) or has_entry(sections[1].lines, at)
+    }
+  }
+
+  prove every at, clip in chronology.clips {
+    if clip.kind == :loan { away.has(at) }
+  }
+
+  prove every at in away { has_entry(sections[2].lines, at) }
   sections.filter(section => not section.lines.is_empty())
 }
 
+fn entries(dossier: Dossier, chronology: Chronology, positions: [Size]) -> List<Line> {
+  claim are_entries(result, chronology.clips, positions)
+  claim every at in positions { has_entry(result, at) }
+
+  positions.map(at => entry(dossier, chronology, at))
+}
+
 fn history(dossier: Dossier, chronology: Chronology, owners: Chain) -> List<Line> {
+  proved require owners.lists(chronology.clips, :ownership)
   claim not result.is_empty()
+  claim result.filter_map(line => line.clip) == owners.placed
+  claim every i in 0..result.size { belongs_in_history(result, i, chronology) }
   claim every times: List<Minute> {
     every day: Day {
       if chronology.network.allows(times) and owners.misses(times, day) { has_gap_on(result, day) }
@@ -80,7 +155,13 @@ fn history(dossier: Dossier, chronology: Chronology, owners: Chain) -> List<Line
 
   var lines = List<Line>()
   for slot in 0..owners.placed.size + 1 {
-    invariant slot == 0 or not lines.is_empty()
+    invariant (slot == 0) == lines.is_empty()
+    invariant lines.filter_map(line => line.clip) == owners.placed[..min(slot, owners.placed.size)]
+    invariant if 0 < slot <= owners.placed.size {
+      lines[lines.size - 1].clip == owners.placed[slot - 1]
+    }
+
+    invariant every i in 0..lines.size { belongs_in_history(lines, i, chronology) }
     invariant every times: List<Minute> {
       every day: Day {
         if chronology.network.allows(times) and owners.misses(times, day) {
@@ -125,6 +206,7 @@ fn entry(
 ) -> Line {
   require at < chronology.clips.size
   claim result.clip == at and result.names(chronology.clips[at])
+  claim result.says_from_above(chronology.clips[at]) == is_from_above
 
   clip = chronology.clips[at]
   span = chronology.span(at)
@@ -182,6 +264,8 @@ fn citations(dossier: Dossier, clip: Int) -> List<Int> {
 }
 
 fn bibliography(dossier: Dossier) -> List<Line> {
+  claim every line in result { line.clip is none }
+
   dossier.sources
     .filter(source => not source.is_set_aside and not source.facts.is_empty())
     .map(source => Line { text: "[{dossier.number_of(source.id)}] {source.title}" })

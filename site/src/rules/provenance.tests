@@ -1,7 +1,7 @@
 import ./helpers { dated, dossier_of }
 import ./holders
 import ./sample
-import ./worlds { Story, story_days, worked_out }
+import ./worlds { Story, add_if_it_agrees, owner_names, story_days, worked_out }
 
 fn drafted(dossier: Dossier) -> List<Text> {
   text = as_text(dossier, draft(dossier, worked_out(dossier)))
@@ -105,4 +105,47 @@ test is_flagged {
   "1930", "1 Jan 1933"  => true
   "31 Dec 1945", "1950" => true
   "1 Jan 1946", "1950"  => false
+}
+
+// The text's lines about owners run from the heading "Provenance" to the loans or the sources.
+fn owners_part(dossier: Dossier) -> List<Text> {
+  lines = drafted(dossier)
+  end = lines.find_where(line => line == "Loans and other custody" or line == "Sources")
+  lines[2..end else lines.size]
+}
+
+test "loans with no link to another track change no word about the owners" (story: Story) {
+  unlent = story.facts.filter(small => [4, 5].all(id => not small.fact().mentions(id)))
+  var lent = Story { ..story, facts: unlent }.dossier()
+  var never_lent = copy lent
+  for id in [4, 5] {
+    lent.replace_clip(Clip { ..lent.clips[id - 1], kind: :loan })
+    never_lent.remove_clip(id)
+  }
+
+  for small in story.facts {
+    if [1, 2, 3, 6].all(id => not small.fact().mentions(id)) {
+      add_if_it_agrees(edit lent, small.story_fact())
+    }
+  }
+
+  expect owners_part(lent) == owners_part(never_lent)
+}
+
+test "whatever links keepers to owners, each owner is printed once, and no keeper among them" (
+  story: Story,
+) {
+  dossier = story.dossier()
+  above = owners_part(dossier)
+  below = drafted(dossier)[2 + above.size..]
+  for name in owner_names {
+    expect above.count(line => line.starts_with("{name}, ")) == 1
+    expect not below.any(line => line.contains(name))
+  }
+
+  for keeper in dossier.clips[3..5] {
+    expect not above.any(line => line.contains(keeper.name))
+    expect below.count(line => line.contains(keeper.name)) == Int(keeper.kind != :possession)
+    expect below.any(line => line.starts_with("{keeper.name}, borrowed ")) == (keeper.kind == :loan)
+  }
 }
