@@ -24,6 +24,14 @@ pub fn work_out(clips: [Clip], statements: [Statement]) -> Chronology? {
     }
   }
 
+  // The answer is the loosest network that respects the evidence.
+  claim if result is some(found) { limits.respects(found.network, clips, statements) }
+  claim every other: Network {
+    if other.leads.size == 2 * clips.size + 2 and limits.respects(other, clips, statements) {
+      result is some(found) and other.is_as_tight_as(found.network)
+    }
+  }
+
   settled = try Network(limits.point_count(clips)).settled(limits.rules(clips, statements))
   Chronology { clips, network: settled }
 }
@@ -97,7 +105,7 @@ pub fn Chronology.successor(self, at: Size) -> Size? {
   @on_track(@clips[at].track()).first_where(other => @hands_over(at, other))
 }
 
-spec fn includes(wide: Period, narrow: Period) -> Bool {
+pub spec fn includes(wide: Period, narrow: Period) -> Bool {
   wide.first <= narrow.first and narrow.last <= wide.last
 }
 

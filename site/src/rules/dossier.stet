@@ -37,7 +37,15 @@ pub Dossier is Json
 
 pub fn Dossier.new(take painting: Painting) -> Dossier { Dossier { painting } }
 
-pub fn position(clips: [Clip], id: Int) -> Size? { clips.find_where(clip => clip.id == id) }
+pub fn position(clips: [Clip], id: Int) -> Size? {
+  claim if result is some(at) {
+    at < clips.size and clips[at].id == id
+  } else {
+    every clip in clips { clip.id != id }
+  }
+
+  clips.find_where(clip => clip.id == id)
+}
 
 // Says why a fact makes no sense about these clips. One that's merely untrue gets no objection.
 pub fn objection(clips: [Clip], fact: Fact) -> Refusal? {
@@ -112,6 +120,9 @@ pub fn Dossier.replace_clip(edit self, take clip: Clip) {
 
 // Removes the facts about the clip too, but keeps their sources.
 pub fn Dossier.remove_clip(edit self, id: Int) {
+  claim @says_no_more_than(old self)
+  claim every clip in old @clips { @clips.has(clip) == (clip.id != id) }
+
   at = position(@clips, id) else return
   for edit source in @sources { source.facts.retain(fact => not fact.mentions(id)) }
   _ = @clips.remove(at)
@@ -143,10 +154,16 @@ fn check_facts(clips: [Clip], facts: [Fact]) {
   }
 }
 
-// This is what removing evidence means.
+// This is what removing evidence means: no clip is new, and nor is any fact that's in use.
+// removal.stet proves that no range is then narrower.
 pub spec fn Dossier.says_no_more_than(self, fuller: Dossier) -> Bool {
-  @clips == fuller.clips
-    and every source in @sources { source.is_set_aside or fuller.sources.has(source) }
+  (every clip in @clips { fuller.clips.has(clip) }) and every source in @sources {
+    source.is_set_aside or any former in fuller.sources {
+      former.id == source.id
+        and not former.is_set_aside
+        and every fact in source.facts { former.facts.has(fact) }
+    }
+  }
 }
 
 pub proof fn fewer_sources_state_less(lesser: Dossier, fuller: Dossier) {

@@ -3,7 +3,9 @@ import ./clip { Clip }
 import ./dossier { position }
 import ./evidence { DateVerb, Fact, LinkVerb, Statement }
 import ./meaning
-import ./network { Limit, Minute, Rule, all_fit, fits, follows_all, is_dating, meets, origin }
+import ./network {
+  Limit, Minute, Network, Rule, all_fit, fits, follows_all, is_dating, meets, origin,
+}
 import ./period { Day, Period, first_minute, last_minute }
 
 // This point is when the painting was made. Each clip has two more.
@@ -24,12 +26,50 @@ pub fn on_or_before(point: Size, day: Day) -> Limit {
 pub fn in_order(from: Size, to: Size) -> Limit { Limit { from, to, lead: 0 } }
 fn strictly_in_order(from: Size, to: Size) -> Limit { Limit { from, to, lead: 1 } }
 
+// These say, clip by clip and fact by fact, that a network has taken in all the rules.
+pub spec fn respects(network: Network, clips: [Clip], statements: [Statement]) -> Bool {
+  respects_tracks(network, clips)
+    and every statement in statements { respects_fact(network, clips, statement.fact) }
+}
+
+pub spec fn respects_tracks(network: Network, clips: [Clip]) -> Bool {
+  every a in 0..clips.size { respects_clip(network, clips, a, clips.size) }
+}
+
+pub spec fn respects_clip(network: Network, clips: [Clip], a: Size, count: Int) -> Bool {
+  require a < clips.size and count <= clips.size
+
+  has_lead(network, making, 2 * a + 2, 0)
+    and has_lead(network, 2 * a + 2, 2 * a + 3, 1)
+    and every b in 0..count {
+      if a != b and clips[a].track() == clips[b].track() { keeps_apart(network, a, b) }
+    }
+}
+
+pub spec fn keeps_apart(network: Network, a: Int, b: Int) -> Bool {
+  if has_lead(network, 2 * b + 2, 2 * a + 3, 1) { has_lead(network, 2 * b + 3, 2 * a + 2, 0) }
+}
+
+pub spec fn has_lead(network: Network, from: Int, to: Int, lead: Int) -> Bool {
+  0 <= from < network.leads.size
+    and 0 <= to < network.leads.size
+    and network.leads[from][to] >= lead
+}
+
+pub spec fn respects_fact(network: Network, clips: [Clip], fact: Fact) -> Bool {
+  fact_rules(clips, fact) returns _ and network.is_settled(fact_rules(clips, fact))
+}
+
 pub fn rules(clips: [Clip], statements: [Statement]) -> List<Rule> {
   claim all_fit(result, 2 * clips.size + 2)
   claim every times: List<Minute> {
     if is_dating(times, 2 * clips.size + 2) {
       follows_all(times, result) == meaning.is_allowed(times, clips, statements)
     }
+  }
+
+  claim every network: Network {
+    network.is_settled(result) == respects(network, clips, statements)
   }
 
   track_rules(clips) + statements.flat_map(statement => fact_rules(clips, statement.fact))
@@ -41,6 +81,10 @@ pub fn track_rules(clips: [Clip]) -> List<Rule> {
     if is_dating(times, 2 * clips.size + 2) {
       follows_all(times, result) == meaning.is_orderly(times, clips)
     }
+  }
+
+  claim every network: Network {
+    network.is_settled(result) == respects_tracks(network, clips)
   }
 
   var found = List<Rule>()
@@ -58,12 +102,20 @@ fn clip_rules(clips: [Clip], a: Size) -> List<Rule> {
     }
   }
 
+  claim every network: Network {
+    network.is_settled(result) == respects_clip(network, clips, a, clips.size)
+  }
+
   var found = both(in_order(making, start(a)), strictly_in_order(start(a), end(a)))
   for b in 0..clips.size {
     invariant every times: List<Minute> {
       if is_dating(times, 2 * clips.size + 2) {
         follows_all(times, found) == meaning.is_apart(times, clips, a, b)
       }
+    }
+
+    invariant every network: Network {
+      network.is_settled(found) == respects_clip(network, clips, a, b)
     }
 
     if a != b and clips[a].track() == clips[b].track() {

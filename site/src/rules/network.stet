@@ -95,6 +95,21 @@ pub fn Network.new(size: Size) -> Network {
   Network { leads: List.filled_by(size, a => List.filled_by(size, b => loosest_lead(a, b))) }
 }
 
+// Keeps just these points, with the limits between them. Only proofs use it.
+pub fn Network.restricted(self, points: [Size]) -> Network {
+  require points.size > 0 and points[0] == origin and every point in points { point < @leads.size }
+  require points.size <= 1 << 48
+  claim result.leads.size == points.size
+  claim every a in 0..points.size {
+    every b in 0..points.size { result.leads[a][b] == @leads[points[a]][points[b]] }
+  }
+
+  size = points.size
+  Network {
+    leads: List.filled_by(size, a => List.filled_by(size, b => @leads[points[a]][points[b]])),
+  }
+}
+
 fn loosest_lead(from: Int, to: Int) -> Lead {
   if from == origin or from == to { 0 } else { -horizon }
 }
