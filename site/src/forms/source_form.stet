@@ -1,33 +1,19 @@
 // Adds a source with its facts, or edits one.
 import icons { Icon }
 import ../rules/clip { Name }
-import ../rules/dossier { Dossier, Refusal }
+import ../rules/dossier { Refusal }
 import ../rules/evidence { Source }
 import ../rules/fact_entry { FactEntry, Mistake }
+import ../rules/source_entry { SourceEntry }
 import ../state/desk
 import ../state/editor
 import ../state/panel
 import ./fact_row { FactRow }
 import ./form_parts { FormDialog }
 
-data Fields { title: Text = "", note: Text = "", entries: List<FactEntry> }
-
-fn first_fields(original: Source?) -> Fields {
-  source = original else return Fields { entries: [FactEntry { subject: panel.selected?.id }] }
-  Fields {
-    title: source.title,
-    note: source.note,
-    entries: source.facts.map(fact => FactEntry.of(fact)),
-  }
-}
-
-fn enter(edit dossier: Dossier, original: Source?, title: Name, fields: Fields) {
-  facts = fact_entry.read_all(fields.entries, dossier.clips)
-  if original is some(source) {
-    dossier.replace_source(Source { ..source, title, note: fields.note.trim(), facts })
-  } else {
-    _ = dossier.add_source(title, fields.note.trim(), facts)
-  }
+fn first_fields(original: Source?) -> SourceEntry {
+  source = original else return SourceEntry { rows: [FactEntry { subject: panel.selected?.id }] }
+  SourceEntry.of(source)
 }
 
 pub view SourceForm(original: Source?) {
@@ -42,7 +28,7 @@ pub view SourceForm(original: Source?) {
       return
     }
 
-    desk.change(it => enter(edit it, original, title, @fields)) catch failure {
+    desk.change(it => @fields.save(edit it, original, title)) catch failure {
       // A mistake in a fact is shown beside that fact.
       if failure is Refusal(refusal) { @problem = refusal.message }
       return
@@ -74,16 +60,16 @@ pub view SourceForm(original: Source?) {
       </p>
     }
     <ul class="fact-rows" tabindex="-1">
-      for i in 0..@fields.entries.size {
+      for i in 0..@fields.rows.size {
         <FactRow
-          entry={edit @fields.entries[i]}
+          entry={edit @fields.rows[i]}
           number={i + 1}
           shows_mistake={@has_tried}
-          on.remove={_ = @fields.entries.remove(i)}
+          on.remove={@fields.remove_row(i)}
         />
       }
     </ul>
-    <button type="button" class="small add-fact" on.click={@fields.entries.push(FactEntry {})}>
+    <button type="button" class="small add-fact" on.click={@fields.rows.push(FactEntry {})}>
       <Icon name={icons.plus}/>"Add a fact"
     </button>
   </FormDialog>

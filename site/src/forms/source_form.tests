@@ -77,3 +77,28 @@ test "a source that's set aside stays so when it's edited" {
   tab.click("Save")
   expect not tab.is_checked("Use Gossip")
 }
+
+test "removing a fact doesn't switch on a source that another tab has set aside" {
+  (tab, other) = (open_tab("/"), open_tab("/"))
+  tab.click("Edit Probate file, Vienna, 1926")
+  other.click("Use Probate file, Vienna, 1926")
+  before = edges(other, "Clara Lindauer")
+  tab.click("Remove fact 2")
+  tab.click("Save")
+  expect tab.count(css("dialog")) == 0
+  expect edges(tab, "Clara Lindauer") == before
+  expect not tab.is_checked("Use Probate file, Vienna, 1926")
+}
+
+test "removing a fact doesn't bring back one that another tab has removed" {
+  (tab, other) = (open_tab("/"), open_tab("/"))
+  tab.click("Edit Probate file, Vienna, 1926")
+  other.click("Edit Probate file, Vienna, 1926")
+  other.click("Remove fact 1")
+  other.click("Save")
+  before = edges(other, "Clara Lindauer")
+  tab.click("Remove fact 2")
+  tab.click("Save")
+  expect edges(other, "Clara Lindauer") == before
+  expect tab.has_text(css(".mistake"), "has been changed in another tab")
+}

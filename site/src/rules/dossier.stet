@@ -6,6 +6,7 @@ import ./evidence { Fact, Source, Statement }
 pub table Refusal | message: Str {
   missing_clip    | "That clip is no longer on the timeline."
   missing_source  | "That source is no longer on file."
+  changed_source  | "That source has been changed in another tab. Cancel, and open it again."
   same_clip       | "Choose two different clips."
   across_tracks   | "A clip can be directly followed only by one on its own track, so a loan never changes the owner."
   open_period     | "To last throughout a period, it needs both a first and a last date."

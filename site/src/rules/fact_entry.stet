@@ -57,10 +57,22 @@ pub fn read_dates(typed: Str) -> Period {
   }
 }
 
-// Passes over any row that's still empty.
-pub fn read_all(entries: [FactEntry], clips: [Clip]) -> List<Fact> {
+// Each row is just as the form first showed one of these facts.
+pub spec fn are_untouched(entries: [FactEntry], facts: [Fact]) -> Bool {
+  every entry in entries {
+    any fact in facts { FactEntry.of(fact) returns _ and FactEntry.of(fact) == entry }
+  }
+}
+
+// Passes over any row that's still empty. A row that shows a fact `on_file` isn't read again, so
+// that removing one fact can't alter the others.
+pub fn read_all(entries: [FactEntry], clips: [Clip], on_file: [Fact] = []) -> List<Fact> {
+  claim if succeeds and are_untouched(entries, on_file) {
+    every fact in result { on_file.has(fact) }
+  }
+
   entries.filter(entry => entry != FactEntry {}).map(entry => {
-    fact = entry.fact()
+    fact = on_file.first_where(kept => FactEntry.of(kept) == entry) else entry.fact()
     if objection(clips, fact) is some(refusal) { fail Mistake { message: refusal.message } }
     fact
   })
