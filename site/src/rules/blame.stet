@@ -62,17 +62,59 @@ pub fn weigh(clips: [Clip], statements: [Statement]) -> Verdict {
   :disputed(contradictions, work_out(clips, rest) else panic("no contradiction is left"))
 }
 
+pub spec fn cites(statements: [Statement], source: Int) -> Bool {
+  any statement in statements { statement.source == source }
+}
+
+pub spec fn stands_for(dispute: [Statement], named: [Statement]) -> Bool {
+  (every statement in named { dispute.has(statement) })
+    and every statement in dispute { cites(named, statement.source) }
+}
+
 // The same sources may disagree in several ways, which a reader takes as one dispute.
 pub fn merged(contradictions: [List<Statement>]) -> List<List<Statement>> {
+  // No contradiction is lost, and no dispute has a source that its contradiction doesn't.
+  claim every named in contradictions {
+    any dispute in result { stands_for(dispute, named) }
+  }
+
+  claim every dispute in result {
+    any named in contradictions { stands_for(dispute, named) }
+  }
+
   var by_sources = Map<List<Int>, List<Statement>>()
-  for named in contradictions {
-    edit dispute = by_sources.get_or_insert(source_ids(named), [])
-    for statement in named {
-      if not dispute.has(statement) { dispute.push(statement) }
+  for done, named in contradictions {
+    invariant every ids, dispute in by_sources {
+      (every id: Int { ids.has(id) == cites(dispute, id) })
+        and any earlier in contradictions { stands_for(dispute, earlier) }
     }
+
+    invariant every earlier in contradictions[..done] {
+      any _, dispute in by_sources { stands_for(dispute, earlier) }
+    }
+
+    ids = source_ids(named)
+    by_sources[ids] = united(by_sources.get(ids) else [], named)
   }
 
   by_sources.values()
+}
+
+fn united(dispute: [Statement], named: [Statement]) -> List<Statement> {
+  claim every statement: Statement {
+    result.has(statement) == (dispute.has(statement) or named.has(statement))
+  }
+
+  claim every id: Int {
+    cites(result, id) == (cites(dispute, id) or cites(named, id))
+  }
+
+  var all: List<Statement> = dispute
+  for statement in named {
+    if not all.has(statement) { all.push(statement) }
+  }
+
+  all
 }
 
 // These are the ids of the sources that keep an edge from being any earlier, and any later.
@@ -108,6 +150,8 @@ fn sources_against(clips: [Clip], statements: [Statement], fact: Fact) -> List<I
 }
 
 pub fn source_ids(statements: [Statement]) -> List<Int> {
+  claim every id: Int { result.has(id) == cites(statements, id) }
+
   var ids = List<Int>()
   for statement in statements {
     if not ids.has(statement.source) { ids.push(statement.source) }

@@ -51,3 +51,10 @@ test "every limit rests on some source" (facts: List<SmallFact>, id: worlds.Smal
   expect found.earliest.is_empty() != range.has_start()
   expect found.latest.is_empty() != range.has_end()
 }
+
+test "contradictions with the same sources become one dispute, and others stay apart" {
+  [a, b, c, d] = [(1, "1900"), (2, "1910"), (2, "1920"), (3, "1930")].map(
+    ((source, year)) => Statement { source, fact: dated(1, :began, year) }
+  ) else panic("there are four")
+  expect merged([[a, b], [a, d], [a, c]]) == [[a, b, c], [a, d]]
+}

@@ -9,7 +9,14 @@ import ./period { Day, Period, day_at }
 // The days on which a clip may have begun, and those on which it may have ended.
 pub data Span { start: Period, end: Period }
 
-pub fn Span.certain(self) -> Period? { Period.of(@start.last, @end.first) }
+pub fn Span.certain(self) -> Period? {
+  claim every day: Day {
+    (result is some(dates) and dates.has(day)) == (@start.last <= day <= @end.first)
+  }
+
+  Period.of(@start.last, @end.first)
+}
+
 pub fn Span.possible(self) -> Period { Period { first: @start.first, last: @end.last } }
 
 pub type Chronology { pub readonly clips: List<Clip>, pub readonly network: Network }

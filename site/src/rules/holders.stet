@@ -5,7 +5,7 @@ import ./evidence { Statement }
 import ./limits
 import ./meaning { holds_on, is_allowed, is_orderly }
 import ./network { Minute }
-import ./period { Day, Period }
+import ./period { Day, Period, day_at }
 
 pub type Standing = certain | possible | ruled_out
 
@@ -31,6 +31,10 @@ pub fn standing(chronology: Chronology, at: Size, day: Day) -> Standing {
 // The lists hold positions of clips. In a gap, the holder may be someone who has no clip at all.
 pub data Holders { certain: List<Size> = [], possible: List<Size> = [], is_in_gap: Bool }
 
+pub spec fn is_held(times: [Minute], clips: [Clip], track: Track, day: Day) -> Bool {
+  any at in 0..clips.size { clips[at].track() == track and holds_on(times, at, day) }
+}
+
 pub fn on_day(chronology: Chronology, track: Track, day: Day) -> Holders {
   spec clips = chronology.clips
   claim every at in result.certain + result.possible {
@@ -54,6 +58,13 @@ pub fn on_day(chronology: Chronology, track: Track, day: Day) -> Holders {
     }
   }
 
+  // "Or one that isn't recorded" is left off only if a recorded clip holds it in every dating.
+  claim every times: List<Minute> {
+    if chronology.network.allows(times) and not result.is_in_gap {
+      is_held(times, clips, track, day)
+    }
+  }
+
   var certain = List<Size>(), possible = List<Size>()
   for at, clip in chronology.clips {
     if clip.track() != track { continue }
@@ -70,9 +81,22 @@ pub fn on_day(chronology: Chronology, track: Track, day: Day) -> Holders {
 
 // Whether this clip had surely begun by the day, and direct handovers carry on from it until then.
 fn leads_past(chronology: Chronology, first: Size, day: Day) -> Bool {
+  require first < chronology.clips.size
+  spec track = chronology.clips[first].track()
+  claim every times: List<Minute> {
+    if result and chronology.network.allows(times) { is_held(times, chronology.clips, track, day) }
+  }
+
   if chronology.span(first).start.last > day { return false }
   var last = first
   while chronology.span(last).end.first < day {
+    invariant last < chronology.clips.size and chronology.clips[last].track() == track
+    invariant every times: List<Minute> {
+      if chronology.network.allows(times) {
+        day_at(meaning.start(times, last)) <= day or is_held(times, chronology.clips, track, day)
+      }
+    }
+
     last = chronology.successor(last) else return false
   }
 
