@@ -27,7 +27,9 @@ pub fn of(chronology: Chronology, track: Track) -> Chain {
 
   // A clip is left out only if its order against a placed one is open.
   claim every at in result.unplaced {
-    any other in result.placed { not are_ordered(chronology, at, other) }
+    any other in result.placed {
+      not chronology.comes_before(at, other) and not chronology.comes_before(other, at)
+    }
   }
 
   var placed = List<Size>(), unplaced = List<Size>()

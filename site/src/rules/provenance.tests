@@ -149,3 +149,16 @@ test "whatever links keepers to owners, each owner is printed once, and no keepe
     expect below.any(line => line.starts_with("{keeper.name}, borrowed ")) == (keeper.kind == :loan)
   }
 }
+
+fn line_for(kind: Kind, ended: Str) -> Text {
+  dossier = dossier_of([("Ann", kind)], [dated(1, :began, "1938"), dated(1, :ended, ended)])
+  drafted(dossier).first_where(line => line.starts_with("Ann")) else "no line"
+}
+
+test line_for {
+  :restitution, "1950"       => "Ann, restituted in 1938; until 1950. [1, 2]"
+  :seizure, "by 1945"        => "Ann, seized in 1938; until sometime between 1938 and 1945. [1, 2]"
+  :consignment, "after 1940" => "Ann, taken on consignment in 1938; until at least 1940. [1, 2]"
+  :loan, "after 1938"        => "Ann, borrowed in 1938. [1, 2]"
+  :possession, "1950"        => "no line"
+}

@@ -1,4 +1,6 @@
 import test_tabs { css, open_tab, role }
+import ../rules/helpers { dated, dates, dossier_of }
+import ./browsing { go_to, held, open_dossier }
 
 with test_tabs
 
@@ -31,4 +33,31 @@ test "nothing is drafted from evidence that contradicts itself" {
   expect tab.count(css(".draft")) == 0
   tab.click("Set aside A dealer's memoir, 1957")
   expect tab.count(css(".draft")) == 1
+}
+
+test "the page draws every line under its heading, with a gap where the playhead has no owner" {
+  tab = open_tab("/")
+  open_dossier(
+    tab,
+    dossier_of(
+      [("Museum", :loan), ("Ann", :artist), ("Dealer", :purchase)],
+      [
+        :made(dates("1925")), dated(2, :began, "1948"), :linked(2, :passed_to, 3),
+        dated(3, :began, "1950"), dated(1, :throughout, "1930 to 1947"),
+      ],
+    ),
+  )
+  go_to(tab, "1938")
+  expect held(tab, :ownership) == "None recorded"
+  tab.click(role(:tab, "Provenance"))
+  expect tab.texts(css(".draft h2, .draft p"))[..8] == [
+    "Provenance",
+    "[Gap: no earlier owner is established. Others may have owned it between 1925 and 1948. This overlaps 1933–1945.]",
+    "Ann, the artist, first owned in 1948. [2, 3]",
+    "Dealer, purchased from the above in 1950. [3, 4]",
+    "[No later owner is established. Others may have owned it from 1950 on.]",
+    "Loans and other custody",
+    "Museum, borrowed between 1925 and 1 January 1930; until at least 31 December 1947. [5]",
+    "Sources",
+  ]
 }
