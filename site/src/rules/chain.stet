@@ -64,6 +64,9 @@ fn best_known_first(chronology: Chronology, track: Track) -> List<Size> {
     (span.certain() is none, -neighbors, span.start.last - span.end.first, at)
   })
 
+  // Sorting the ranks only reorders the clips.
+  prove ranked.map(rank => rank.3) == clips
+  proof permutation_map(ranked.sorted(), ranked, rank => rank.3)
   ranked.sorted().map(rank => rank.3)
 }
 

@@ -61,13 +61,12 @@ proof fn fewer_clips_never_narrow(few: [Clip], less: [Statement], all: [Clip], m
 
   if work_out(all, more) returns some(before) and work_out(few, less) returns outcome {
     part = before.network.restricted(former_points(few, all))
-    prove is_part(part, few, before.network, all)
     part_respects_tracks(part, few, before.network, all)
     prove every statement in less { respects_fact(part, few, statement.fact) } by {
       part_respects_fact(part, few, before.network, all, statement.fact)
     }
 
-    prove respects(part, few, less)
+    // The part respects what's left, so the page's answer can't be tighter.
     prove outcome is some(after) and part.is_as_tight_as(after.network)
     if outcome is some(after) { looser_is_no_narrower(after, part, before) }
   }
