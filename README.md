@@ -22,6 +22,8 @@ server: your work is saved in the browser, and a dossier can be downloaded and o
 5. **Copy or print the provenance.** It states a gap wherever no direct transfer is documented, and
    flags any that overlaps 1933–1945.
 
+If another tab changes a source's facts while its form is open, the form refuses to save over them.
+
 ## How it reads the evidence
 
 The brief leaves these open, so they're choices. [meaning.stet](site/src/rules/meaning.stet) says
@@ -46,18 +48,21 @@ show that it will.
 
 | Rule | Proved | Only tested |
 |-|-|-|
-| **A holder is certain only when every allowed dating agrees.** | A clip that's called certain on a day holds it in every dating that the evidence allows. One that holds it in any such dating is listed, as certain or possible. Every such dating lies within the ranges. | That the page isn't more cautious than it has to be, and when it adds "or one that isn't recorded". |
-| **Removing evidence never narrows a date range.** | With the same clips and fewer facts, every range is at least as wide, and no contradiction appears. Switching off or deleting a source only takes facts away. | Removing a fact in the form, and deleting a clip. |
-| **Contradictions name the sources involved.** | The facts that are named come from sources in use, and no dating makes them all true. | That none of them could be left out, that contradictions are noticed at all, and the merging of those that have the same sources. |
-| **A loan never changes the owner.** | The playhead never lists a loan among the owners. No dossier can have an owner directly followed by a loan, and an edit can't move a clip to another track. More evidence leaves a certain owner certain, unless it's reported as a contradiction. | That loans with no link to another track have no effect on the owners, and that the provenance lists borrowers apart. |
+| **A holder is certain only when every allowed dating agrees.** | A clip that's called certain on a day holds it in every dating that the evidence allows. One that holds it in any such dating is listed, as certain or possible. Every such dating lies within the ranges. A day counts as accounted for only if a recorded clip holds it in every such dating. | That the page isn't more cautious than it has to be, and that it adds "or one that isn't recorded" to the possible holders on other days. |
+| **Removing evidence never narrows a date range.** | Switching off or deleting a source, deleting a clip, and saving the form with rows removed and no other row changed all only take evidence away. Every range that's left is then at least as wide, and no contradiction appears (for up to a trillion clips). | That the buttons make those edits, and that no more facts go than were asked for. |
+| **Contradictions name the sources involved.** | The facts that are named come from sources in use, and no dating makes them all true. Merging contradictions into disputes loses no fact and adds no source, and a dispute lists just the sources of its facts. | That none of the facts could be left out, that contradictions are noticed at all, and that those with the same sources are merged. |
+| **A loan never changes the owner.** | Neither the playhead nor the provenance lists a loan among the owners. The provenance has a line for every owner and every loan, with the loans under their own heading. No dossier can have an owner directly followed by a loan, and an edit can't move a clip to another track. More evidence leaves a certain owner certain, unless it's reported as a contradiction. | That loans with no link to another track change no owner's dates, and no word that the provenance says about the owners. |
+| **The provenance states its gaps.** | If an allowed dating leaves the painting with no recorded owner on some day, from its making on, a gap's line covers that day. It warns of 1933–1945 just if its dates overlap those years. Each owner in the history is known to come before the next, and one is listed apart only if the page found no order between it and one of them. Two owners have no gap between them only if every dating has a direct handover, and "from the above" stands just there. The copied text has every line, in order. | That a gap is no wider than it has to be, that every gap at the playhead is in the text too, the names in a gap's line, and the dates and citations in an owner's or a keeper's. |
 
 A loan *can* tighten an owner's dates, if a source says who lent the painting.
 
-For two neighboring owners, it's also proved that a gap is left out only if every dating has a direct
-handover, and that a gap covers all the time that could lie between them. Putting the owners in order
-and listing their gaps is only tested. So is all the rest: finding a clip by its id, reading dates and
-counting days, the wording of the provenance, the sources given for a limit, the drawing, the forms,
-saving, Undo and files.
+The claims share a few helpers with the code, and those are only tested: counting days (and so which
+days are 1933–1945), putting dates into words, the word for each kind of clip, and the marks that cite
+sources. So is all the rest: reading dates, the sources given for a limit, the drawing, the forms'
+controls, saving, Undo and files.
+
+A dossier that's read from a file or from the browser is checked at run time. It's refused if two clips
+or two sources share an id, or if a fact names a missing clip or hands over across tracks.
 
 ### Limits
 
@@ -72,7 +77,7 @@ With 84 clips, finding the sources of a clip's limits takes most of a second.
 
 - site/src/rules has no vars or views. `limits` turns facts into limits between points in time,
   `network` passes them along, and `chronology`, `holders`, `blame`, `chain` and `provenance` read the
-  answers.
+  answers. `removal` has the proof that ranges never narrow.
 - site/src/state has what the page remembers, and site/src/views and site/src/forms draw it.
 
 It uses Stet's look, icons, dialog, toasts, tabs, menus, tooltips, shortcuts, combobox, range slider,
