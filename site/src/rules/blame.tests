@@ -58,3 +58,26 @@ test "contradictions with the same sources become one dispute, and others stay a
   ) else panic("there are four")
   expect merged([[a, b], [a, d], [a, c]]) == [[a, b, c], [a, d]]
 }
+
+// Each of two owners lent it in each of two cities, so the painting must have come back to one of
+// the four. No two clips disagree by themselves, and it takes trying each order to see it.
+fn lent_in_both_cities() -> Dossier {
+  dossier_of(
+    [
+      ("Ann", :gift), ("Bea", :gift), ("Paris", :location), ("London", :location), ("Salon", :loan),
+      ("Academy", :loan), ("Louvre", :loan), ("Tate", :loan),
+    ],
+    [
+      :linked(5, :within, 1), :linked(5, :within, 3), :linked(6, :within, 1),
+      :linked(6, :within, 4), :linked(7, :within, 2), :linked(7, :within, 3),
+      :linked(8, :within, 2), :linked(8, :within, 4), :made(helpers.dates("1870")),
+    ],
+  )
+}
+
+test "a contradiction is named even if it shows only once every order has been tried" {
+  expect blamed(lent_in_both_cities()) == ["S1 S2 S3 S4 S5 S6 S7 S8"]
+  var dossier = lent_in_both_cities()
+  dossier.remove_source(dossier.sources[each(0..8)].id)
+  expect blamed(dossier).is_empty()
+}
