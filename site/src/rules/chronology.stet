@@ -25,6 +25,13 @@ pub type Chronology { pub readonly clips: List<Clip>, pub readonly network: Netw
 // Returns none if the evidence contradicts itself.
 pub fn work_out(clips: [Clip], statements: [Statement]) -> Chronology? {
   claim if result is some(found) { found.clips == clips }
+
+  // No contradiction goes unnoticed, so what's said of every allowed dating is said of at least
+  // one.
+  claim if result is not none {
+    any times: List<Minute> { is_allowed(times, clips, statements) }
+  }
+
   claim every times: List<Minute> {
     if is_allowed(times, clips, statements) {
       result is some(found) and found.network.allows(times)
