@@ -50,7 +50,7 @@ show that it will.
 |-|-|-|
 | **A holder is certain only when every allowed dating agrees.** | A clip that's called certain on a day holds it in every dating that the evidence allows. One that holds it in any such dating is listed, as certain or possible. Every such dating lies within the ranges. A day counts as accounted for only if a recorded clip holds it in every such dating. | That the page isn't more cautious than it has to be, and that it adds "or one that isn't recorded" to the possible holders on other days. |
 | **Removing evidence never narrows a date range.** | Switching off or deleting a source, deleting a clip, and saving the form with rows removed and no other row changed all only take evidence away. Every range that's left is then at least as wide, and no contradiction appears (for up to a trillion clips). | That the buttons make those edits, and that no more facts go than were asked for. |
-| **Contradictions name the sources involved.** | The facts that are named come from sources in use, and no dating makes them all true. Merging contradictions into disputes loses no fact and adds no source, and a dispute lists just the sources of its facts. | That none of the facts could be left out, that contradictions are noticed at all, and that those with the same sources are merged. |
+| **Contradictions name the sources involved.** | Dates are shown only if some dating fits all the evidence, and otherwise there's a contradiction. The facts that it names come from sources in use, and no dating makes them all true. Merging contradictions into disputes loses no fact and adds no source, and a dispute lists just the sources of its facts. | That none of the facts could be left out, and that contradictions with the same sources are merged. |
 | **A loan never changes the owner.** | Neither the playhead nor the provenance lists a loan among the owners. The provenance has a line for every owner and every loan, with the loans under their own heading. No dossier can have an owner directly followed by a loan, and an edit can't move a clip to another track. More evidence leaves a certain owner certain, unless it's reported as a contradiction. | That loans with no link to another track change no owner's dates, and no word that the provenance says about the owners. |
 | **The provenance states its gaps.** | If an allowed dating leaves the painting with no recorded owner on some day, from its making on, a gap's line covers that day. It warns of 1933–1945 just if its dates overlap those years. Each owner in the history is known to come before the next, and one is listed apart only if the page found no order between it and one of them. Two owners have no gap between them only if every dating has a direct handover, and "from the above" stands just there. The copied text has every line, in order. | That a gap is no wider than it has to be, that every gap at the playhead is in the text too, the names in a gap's line, and the dates and citations in an owner's or a keeper's. |
 
@@ -66,18 +66,22 @@ or two sources share an id, or if a fact names a missing clip or hands over acro
 
 ### Limits
 
-The page settles the order of clips two at a time, and doesn't try every order of a whole track. So
-while an order is open, a range can be wider than it has to be, a holder can be called possible who's
-really certain or ruled out, and a contradiction could go unnoticed. A test compares the page with a
-search of every order, on dossiers of six clips.
+To work out a range, the page settles the order of clips two at a time. So while an order is open, a
+range can be wider than it has to be, and a holder can be called possible who's really certain or ruled
+out. Say that two owners both acquired the painting in Paris, and both parted with it after 1920. Then
+it was in Paris until at least 1920, whichever came first, and the page doesn't see that. A test
+compares the page with a search of every order, on dossiers of six clips.
+
+To find a contradiction, it does try whole orders, and goes back only over the choices that give
+trouble. Evidence that was contrived to tangle many open orders together could make that slow.
 
 With 84 clips, finding the sources of a clip's limits takes most of a second.
 
 ## The code
 
 - site/src/rules has no vars or views. `limits` turns facts into limits between points in time,
-  `network` passes them along, and `chronology`, `holders`, `blame`, `chain` and `provenance` read the
-  answers. `removal` has the proof that ranges never narrow.
+  `network` passes them along, and `ordering` checks that some dating fits. `chronology`, `holders`,
+  `blame`, `chain` and `provenance` read the answers. `removal` has the proof that ranges never narrow.
 - site/src/state has what the page remembers, and site/src/views and site/src/forms draw it.
 
 It uses Stet's look, icons, dialog, toasts, tabs, menus, tooltips, shortcuts, combobox, range slider,

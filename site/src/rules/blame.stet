@@ -1,5 +1,5 @@
 // Finds the statements behind a contradiction, or behind a limit on a date.
-import ./chronology { Chronology, work_out }
+import ./chronology { Chronology, plainly_disagree, work_out }
 import ./clip { Clip }
 import ./evidence { DateVerb, Fact, Statement }
 import ./meaning { is_allowed }
@@ -17,7 +17,18 @@ pub fn contradiction(clips: [Clip], statements: [Statement]) -> List<Statement>?
     is_impossible(clips, named) and every statement in named { statements.has(statement) }
   }
 
-  if work_out(clips, statements) is not none { return none }
+  // The quick test can usually let off most of them first.
+  suspects = fewest(statements, rest => plainly_disagree(clips, rest)) else copy statements
+  fewest(suspects, rest => work_out(clips, rest) is none)
+}
+
+// Drops statements for as long as the rest `disagree`. Returns none if they didn't to begin with.
+fn fewest(statements: [Statement], disagree: pure fn([Statement]) -> Bool) -> List<Statement>? {
+  claim if result is some(named) {
+    disagree(named) and every statement in named { statements.has(statement) }
+  }
+
+  if not disagree(statements) { return none }
 
   // Most statements are innocent, so they're let off in batches, which shrink to one at a time.
   var named: List<Statement> = statements
@@ -27,7 +38,7 @@ pub fn contradiction(clips: [Clip], statements: [Statement]) -> List<Statement>?
     var at: Size = 0
     while at < named.size {
       rest = named[..at] + named[min(at + batch, named.size)..]
-      if work_out(clips, rest) is none { named = rest } else { at += batch }
+      if disagree(rest) { named = rest } else { at += batch }
     }
   }
 
@@ -145,7 +156,8 @@ pub fn grounds(
 // Supposes that the fact is true, and sees which sources object.
 fn sources_against(clips: [Clip], statements: [Statement], fact: Fact) -> List<Int> {
   supposed = Statement { source: 0, fact }
-  named = contradiction(clips, statements + [supposed]) else panic("the fact is outside the range")
+  named = fewest(statements + [supposed], rest => plainly_disagree(clips, rest))
+    else panic("the fact is outside the range")
   source_ids(named.filter(statement => statement != supposed))
 }
 

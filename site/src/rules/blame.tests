@@ -1,3 +1,4 @@
+import ./clip { Kind }
 import ./dossier { Dossier }
 import ./helpers { dated, dossier_of }
 import ./worlds { SmallFact, world }
@@ -80,4 +81,14 @@ test "a contradiction is named even if it shows only once every order has been t
   var dossier = lent_in_both_cities()
   dossier.remove_source(dossier.sources[each(0..8)].id)
   expect blamed(dossier).is_empty()
+}
+
+test "clips that have nothing to do with a contradiction don't hold up the search for it" {
+  var crowded = lent_in_both_cities()
+  for i in 0..60 {
+    _ = crowded.add_clip("Clip {i}", [Kind.gift, :loan, :location][i % 3])
+  }
+
+  clips: List<Clip> = if each(true, false) { crowded.clips.reversed() } else { crowded.clips }
+  expect contradiction(clips, crowded.statements()) == crowded.statements()[..8].list()
 }

@@ -4,6 +4,7 @@ import ./evidence { Statement }
 import ./limits { end, in_order, start }
 import ./meaning { is_allowed }
 import ./network { Minute, Network, origin }
+import ./ordering
 import ./period { Day, Period, day_at }
 
 // The days on which a clip may have begun, and those on which it may have ended.
@@ -42,12 +43,24 @@ pub fn work_out(clips: [Clip], statements: [Statement]) -> Chronology? {
   claim if result is some(found) { limits.respects(found.network, clips, statements) }
   claim every other: Network {
     if other.leads.size == 2 * clips.size + 2 and limits.respects(other, clips, statements) {
-      result is some(found) and other.is_as_tight_as(found.network)
+      if result is some(found) { other.is_as_tight_as(found.network) }
     }
   }
 
-  settled = try Network(limits.point_count(clips)).settled(limits.rules(clips, statements))
+  rules = limits.rules(clips, statements)
+  settled = try Network(limits.point_count(clips)).settled(rules)
+  if not ordering.has_dating(settled, rules) { return none }
   Chronology { clips, network: settled }
+}
+
+// This is quicker than `work_out`, since it tries no orders. It can miss a contradiction, but it
+// always sees a date that's outside a range.
+pub fn plainly_disagree(clips: [Clip], statements: [Statement]) -> Bool {
+  claim every times: List<Minute> {
+    if result { not is_allowed(times, clips, statements) }
+  }
+
+  Network(limits.point_count(clips)).settled(limits.rules(clips, statements)) is none
 }
 
 pub fn Chronology.span(self, at: Size) -> Span {

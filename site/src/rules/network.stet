@@ -110,6 +110,13 @@ pub fn Network.restricted(self, points: [Size]) -> Network {
   }
 }
 
+// Puts every point as early as it can go.
+pub fn Network.earliest(self) -> List<Minute> {
+  claim @allows(result)
+
+  @leads[origin].map(lead => Minute(lead))
+}
+
 fn loosest_lead(from: Int, to: Int) -> Lead {
   if from == origin or from == to { 0 } else { -horizon }
 }
@@ -200,7 +207,7 @@ pub fn Network.settled(self, rules: [Rule]) -> Network? {
   }
 
   // A rule tightens the network at most once, so this ends.
-  var network = self
+  var network = copy self
   loop {
     var has_changed = false
     for at, rule in rules {

@@ -9,7 +9,8 @@ import ./clip { Clip }
 import ./dossier { Dossier, position }
 import ./evidence { Fact, Statement }
 import ./limits { respects, respects_fact, respects_tracks }
-import ./network { Network }
+import ./meaning { is_allowed }
+import ./network { Minute, Network }
 
 // The proof builds a list of points, and a list has to have room for them.
 pub const most_clips = 1_000_000_000_000
@@ -66,6 +67,20 @@ proof fn fewer_clips_never_narrow(few: [Clip], less: [Statement], all: [Clip], m
       part_respects_fact(part, few, before.network, all, statement.fact)
     }
 
+    // A dating of the fuller dossier serves for this one too, so there's no contradiction.
+    prove every times: List<Minute> {
+      if is_allowed(times, all, more) { outcome is not none }
+    } by {
+      part_is_allowed(
+        former_points(few, all).map(point => times[point]),
+        few,
+        less,
+        times,
+        all,
+        more,
+      )
+    }
+
     // The part respects what's left, so the page's answer can't be tighter.
     prove outcome is some(after) and part.is_as_tight_as(after.network)
     if outcome is some(after) { looser_is_no_narrower(after, part, before) }
@@ -120,4 +135,19 @@ proof fn looser_is_no_narrower(after: Chronology, part: Network, before: Chronol
   require is_part(part, after.clips, before.network, before.clips)
   require part.is_as_tight_as(after.network)
   claim is_no_narrower(after, before)
+}
+
+proof fn part_is_allowed(
+  part: List<Minute>,
+  few: [Clip],
+  less: [Statement],
+  whole: List<Minute>,
+  all: [Clip],
+  more: [Statement],
+) {
+  require is_among(few, all) and is_allowed(whole, all, more)
+  require every statement in less { more.has(statement) }
+  require part.size == 2 * few.size + 2
+  require every point in 0..part.size { part[point] == whole[former_point(few, all, point)] }
+  claim is_allowed(part, few, less)
 }
