@@ -162,3 +162,21 @@ test line_for {
   :loan, "after 1938"        => "Ann, borrowed in 1938. [1, 2]"
   :possession, "1950"        => "no line"
 }
+
+test "undated owners don't push a documented sale across the war out of the history" {
+  dossier = dossier_of(
+    [("Ann", :gift), ("Bea", :purchase), ("Cy", :gift), ("Di", :gift), ("Ed", :gift)],
+    [
+      :made(helpers.dates("1900")), dated(1, :seen, "1930"), :linked(1, :passed_to, 2),
+      dated(2, :seen, "1950"), :linked(3, :before, 4), :linked(4, :before, 5),
+    ],
+  )
+  expect drafted(dossier)[1..7] == [
+    "Provenance",
+    "[Gap: no earlier owner is established. Others may have owned it between 1900 and 1930.]",
+    "Ann, received as a gift between 1900 and 1930. [2, 3]",
+    "Bea, purchased from the above between 1930 and 1950; until at least 1950. [3, 4]",
+    "[No later owner is established. Others may have owned it from 1950 on.]",
+    "Other owners, whose place in the order isn't known",
+  ]
+}
