@@ -1,7 +1,7 @@
 import ./helpers { dated, dossier_of }
 import ./holders
 import ./sample
-import ./worlds { Story, add_if_it_agrees, owner_names, story_days, worked_out }
+import ./worlds { Lineage, Story, add_if_it_agrees, owner_names, story_days, worked_out }
 
 fn drafted(dossier: Dossier) -> List<Text> {
   text = as_text(dossier, draft(dossier, worked_out(dossier)))
@@ -89,6 +89,33 @@ test "the text has a gap wherever the playhead does, and warns of just those in 
     is_in_the_era =
       period.date_of(dates.first).year <= 1945 and period.date_of(dates.last).year >= 1933
     expect line.contains("This overlaps 1933–1945.") == is_in_the_era
+  }
+}
+
+fn in_stated_gaps(dossier: Dossier, days: [Day]) -> List<Day> {
+  gaps = drafted(dossier).filter_map(line => dates_of_gap(line))
+  days.filter(day => gaps.any(dates => dates.has(day)))
+}
+
+// A gap includes the days on which it opens and closes, so these are days that no source gives.
+const quiet_days: List<Day> = [
+  "1920", "June 1925", "1930", "1935", "1940", "1947", "15 May 1948", "1950",
+].map(typed => helpers.day(typed))
+
+test "the text has no gap where the playhead has none" (lineage: Lineage) {
+  dossier = lineage.dossier()
+  found = worked_out(dossier)
+  expect in_stated_gaps(dossier, quiet_days)
+    == quiet_days.filter(day => holders.on_day(found, :ownership, day).is_in_gap)
+}
+
+test "switching a source off never takes a day out of the stated gaps" (lineage: Lineage) {
+  fuller = lineage.dossier()
+  in_gaps = in_stated_gaps(fuller, quiet_days + story_days)
+  for source in fuller.sources {
+    var lesser = copy fuller
+    lesser.set_aside(source.id, true)
+    expect in_stated_gaps(lesser, in_gaps) == in_gaps
   }
 }
 

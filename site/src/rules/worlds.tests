@@ -85,3 +85,26 @@ pub fn add_if_it_agrees(edit dossier: Dossier, fact: Fact) {
 pub fn worked_out(dossier: Dossier) -> Chronology {
   work_out(dossier.clips, dossier.statements()) else panic("these agree")
 }
+
+// A lineage has three runs of owners, and nothing links one run to another. In a run, each owner
+// comes before the next, and the first and the last may be recorded, on a day or more loosely.
+pub type RunSize = Int where 1 <= it <= 3
+pub data Run { size: RunSize, is_direct: Bool, is_loose: Bool, seen: (SmallDay, SmallDay)? }
+pub data Lineage { runs: [Run; 3] }
+
+pub fn Lineage.dossier(self) -> Dossier {
+  var dossier = dossier_of([], [])
+  for run in @runs {
+    var owners = List<Int>()
+    for _ in 0..run.size { owners.push(dossier.add_clip("Owner {dossier.clips.size + 1}", :gift)) }
+    verb: LinkVerb = if run.is_direct { :passed_to } else { :before }
+    for i in 1..run.size { add_if_it_agrees(edit dossier, :linked(owners[i - 1], verb, owners[i])) }
+    (a, b) = run.seen else continue
+    for (owner, day) in [(owners[0], min(a, b)), (owners[run.size - 1], max(a, b))] {
+      until = if run.is_loose { min(day + 1, 9) } else { day }
+      add_if_it_agrees(edit dossier, :dated(owner, :seen, story_period(day, until)))
+    }
+  }
+
+  dossier
+}
