@@ -53,15 +53,36 @@ fn are_ordered(chronology: Chronology, a: Size, b: Size) -> Bool {
   chronology.comes_before(a, b) or chronology.comes_before(b, a)
 }
 
-// Starting with these keeps one vague clip from pushing the well documented ones out of the chain.
+// Lists the clips that surely hold some day, alone or with those that they're joined to by direct
+// handovers. Their dates put them in order, unless two hold nothing but the same day.
+fn anchored(chronology: Chronology, track: Track) -> List<Size> {
+  clips = chronology.on_track(track)
+  var found = List<Size>()
+  for first in clips {
+    if clips.any(other => chronology.hands_over(other, first)) { continue }
+    var run: List<Size> = [first], last = first
+    while chronology.successor(last) is some(next) {
+      run.push(next)
+      last = next
+    }
+
+    if chronology.span(first).start.last <= chronology.span(last).end.first { found.append(run) }
+  }
+
+  found
+}
+
+// Starting with these keeps vague clips from pushing the well documented ones out of the chain,
+// which would leave a gap over days that are accounted for.
 fn best_known_first(chronology: Chronology, track: Track) -> List<Size> {
   claim is_permutation(result, chronology.on_track(track))
 
   clips = chronology.on_track(track)
+  firm = anchored(chronology, track)
   ranked = clips.map(at => {
     span = chronology.span(at)
     neighbors = clips.count(other => are_ordered(chronology, at, other))
-    (span.certain() is none, -neighbors, span.start.last - span.end.first, at)
+    (not firm.has(at), -neighbors, span.start.last - span.end.first, at)
   })
 
   // Sorting the ranks only reorders the clips.
