@@ -102,3 +102,14 @@ test "removing a fact doesn't bring back one that another tab has removed" {
   expect edges(other, "Clara Lindauer") == before
   expect tab.has_text(css(".mistake"), "has been changed in another tab")
 }
+
+test "removing a fact doesn't erase a note that another tab has written" {
+  (tab, other) = (open_tab("/"), open_tab("/"))
+  tab.click("Edit Probate file, Vienna, 1926")
+  other.click("Edit Probate file, Vienna, 1926")
+  other.type("Quotation or note", "A long transcription")
+  other.click("Save")
+  tab.click("Remove fact 2")
+  tab.click("Save")
+  expect other.is_visible("A long transcription") and tab.count(css("dialog")) == 0
+}
