@@ -22,7 +22,8 @@ server: your work is saved in the browser, and a dossier can be downloaded and o
 5. **Copy or print the provenance.** It states a gap wherever no direct transfer is documented, and
    flags any that overlaps 1933–1945.
 
-If another tab changes a source's facts while its form is open, the form refuses to save over them.
+A form saves only the fields that you changed in it. It refuses to save if another tab has changed one
+of those meanwhile, or the facts of its source.
 
 ## How it reads the evidence
 

@@ -3,26 +3,11 @@ import text_search
 import widgets/combobox { Combobox }
 import ../rules/clip { Clip, Kind, Track }
 import ../rules/clip_entry { ClipEntry, read_name }
-import ../rules/dossier { Dossier, Refusal }
-import ../rules/fact_entry { Mistake }
+import ../rules/revision
 import ../rules/wording
 import ../state/desk
-import ../state/editor
 import ../state/panel
-import ./form_parts { DateField, FormDialog }
-
-// Makes the change and closes the form, or else returns what's wrong.
-fn attempt(make_change: fn(edit Dossier) fails Mistake | Refusal) -> Text? {
-  desk.change(make_change) catch failure {
-    return match failure {
-      Mistake(mistake) => mistake.message
-      Refusal(refusal) => refusal.message
-    }
-  }
-
-  editor.close()
-  none
-}
+import ./form_parts { DateField, FormDialog, attempt }
 
 pub view NewClipForm(blank: ClipEntry) {
   var entry = blank
@@ -83,12 +68,19 @@ pub view EditClipForm(original: Clip) {
   var kind = original.kind
   var problem: Text? = none
 
+  fn save() {
+    @problem = attempt(it => revision.save_clip(edit it, original, Clip {
+      ..original,
+      name: read_name(@name),
+      kind: @kind,
+    }))
+  }
+
   <FormDialog
     title="Edit {original.track().role.lower_ascii()}"
     has_changes={@name != original.name or @kind != original.kind}
     problem={@problem}
-    on.save={@problem =
-      attempt(it => it.replace_clip(Clip { id: original.id, name: read_name(@name), kind: @kind }))}
+    on.save={save()}
   >
     <NameAndKind name={edit @name} kind={edit @kind}/>
   </FormDialog>

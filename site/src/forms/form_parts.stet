@@ -1,8 +1,24 @@
 // The frame and the fields that the forms share.
 import widgets/dialog
+import ../rules/dossier { Dossier, Refusal }
+import ../rules/fact_entry { Mistake }
 import ../rules/period { Period, day_text }
 import ../rules/typed_period
+import ../state/desk
 import ../state/editor
+
+// Makes the change and closes the form, or else returns what's wrong.
+pub fn attempt(make_change: fn(edit Dossier) fails Mistake | Refusal) -> Text? {
+  desk.change(make_change) catch failure {
+    return match failure {
+      Mistake(mistake) => mistake.message
+      Refusal(refusal) => refusal.message
+    }
+  }
+
+  editor.close()
+  none
+}
 
 // A stray click or Escape mustn't throw away what has been typed.
 pub view FormDialog(title: Str, has_changes: Bool, problem: Text?, on.save, children: view()) {

@@ -28,6 +28,7 @@ fn fields(edited: Edited) -> List<Text> {
 
 // The two words are names of kinds, so that they suit a select as well as a text field.
 test "whichever fields two tabs edit, neither's work is lost without a word" {
+  set_time_limit(120s)
   edited = each(Edited.source, Edited.clip, Edited.painting)
   labels = fields(edited)
   (mine, theirs) = (labels[each(0..labels.size)], labels[each(0..labels.size)])

@@ -1,9 +1,10 @@
 // Starts a dossier for another painting, or edits this one's description.
 import ../rules/clip { Name }
 import ../rules/dossier { Dossier, Painting }
+import ../rules/revision
 import ../state/desk
 import ../state/editor
-import ./form_parts { FormDialog }
+import ./form_parts { FormDialog, attempt }
 
 pub view PaintingForm(original: Painting?) {
   live first_fields: (Text, Text, Text) =
@@ -20,13 +21,12 @@ pub view PaintingForm(original: Painting?) {
     }
 
     painting = Painting { title: name, artist: @artist.trim(), details: @details.trim() }
-    if original is none {
-      desk.add(Dossier(painting))
+    if original is some(opened) {
+      @problem = attempt(it => revision.save_painting(edit it, opened, painting))
     } else {
-      desk.change(it => it.painting = painting)
+      desk.add(Dossier(painting))
+      editor.close()
     }
-
-    editor.close()
   }
 
   <FormDialog

@@ -3,14 +3,14 @@ import json { Json }
 import ./clip { Clip, Kind, Name }
 import ./evidence { Fact, Source, Statement }
 
-pub table Refusal | message: Str {
-  missing_clip    | "That clip is no longer on the timeline."
-  missing_source  | "That source is no longer on file."
-  changed_source  | "That source has been changed in another tab. Cancel, and open it again."
-  same_clip       | "Choose two different clips."
-  across_tracks   | "A clip can be directly followed only by one on its own track, so a loan never changes the owner."
-  open_period     | "To last throughout a period, it needs both a first and a last date."
-  changed_track   | "A clip can't move to another track."
+pub table Refusal   | message: Str {
+  missing_clip      | "That clip is no longer on the timeline."
+  missing_source    | "That source is no longer on file."
+  changed_elsewhere | "This has been changed in another tab. Cancel, and open it again."
+  same_clip         | "Choose two different clips."
+  across_tracks     | "A clip can be directly followed only by one on its own track, so a loan never changes the owner."
+  open_period       | "To last throughout a period, it needs both a first and a last date."
+  changed_track     | "A clip can't move to another track."
 }
 
 pub data Painting { title: Name, artist: Text = "", details: Text = "" }

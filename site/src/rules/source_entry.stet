@@ -3,6 +3,7 @@ import ./clip { Name }
 import ./dossier { Dossier, Refusal }
 import ./evidence { Source }
 import ./fact_entry { FactEntry, are_untouched, read_all }
+import ./revision { reconciled }
 
 pub data SourceEntry { title: Text = "", note: Text = "", rows: List<FactEntry> }
 
@@ -34,7 +35,11 @@ pub fn SourceEntry.save(self, edit dossier: Dossier, original: Source?, title: N
   }
 
   on_file = dossier.source(opened.id) else fail Refusal.missing_source
-  if on_file.facts != opened.facts { fail Refusal.changed_source }
-  facts = read_all(@rows, dossier.clips, on_file: on_file.facts)
-  dossier.replace_source(Source { ..on_file, title, note: @note.trim(), facts })
+  if on_file.facts != opened.facts { fail Refusal.changed_elsewhere }
+  dossier.replace_source(Source {
+    ..on_file,
+    title: reconciled(opened.title, title, on_file.title),
+    note: reconciled(opened.note, @note.trim(), on_file.note),
+    facts: read_all(@rows, dossier.clips, on_file: on_file.facts),
+  })
 }

@@ -96,9 +96,15 @@ pub fn Lineage.dossier(self) -> Dossier {
   var dossier = dossier_of([], [])
   for run in @runs {
     var owners = List<Int>()
-    for _ in 0..run.size { owners.push(dossier.add_clip("Owner {dossier.clips.size + 1}", :gift)) }
+    for _ in 0..run.size {
+      owners.push(dossier.add_clip("Owner {dossier.clips.size + 1}", :gift))
+    }
+
     verb: LinkVerb = if run.is_direct { :passed_to } else { :before }
-    for i in 1..run.size { add_if_it_agrees(edit dossier, :linked(owners[i - 1], verb, owners[i])) }
+    for i in 1..run.size {
+      add_if_it_agrees(edit dossier, :linked(owners[i - 1], verb, owners[i]))
+    }
+
     (a, b) = run.seen else continue
     for (owner, day) in [(owners[0], min(a, b)), (owners[run.size - 1], max(a, b))] {
       until = if run.is_loose { min(day + 1, 9) } else { day }
