@@ -1,4 +1,4 @@
-import test_tabs { css, open_tab, role }
+import test_tabs { BrowserTab, css, open_tab, role }
 
 with test_tabs
 
@@ -37,4 +37,20 @@ test "damaged storage is reported" {
   tab = open_tab("/")
   tab.store(:local, "paintings", "[")
   expect tab.has_text(css(".masthead .alert"), "couldn't be read")
+}
+
+fn start_painting(tab: BrowserTab) {
+  tab.click("Paintings")
+  tab.click("New painting…")
+  tab.type("Title", "Pears")
+  tab.click("Save")
+}
+
+test "Undo brings back a deleted source, though another tab has started a painting since" {
+  (tab, other) = (open_tab("/"), open_tab("/"))
+  tab.click("Delete Will of Clara Lindauer, 1921")
+  start_painting(other)
+  expect not tab.is_disabled("Undo")
+  tab.click("Undo")
+  expect tab.is_checked(will) and other.texts(css("h1")) == ["Pears"]
 }
