@@ -9,11 +9,20 @@ import ../rules/sample
 import ../rules/shelf { Folder, Shelf }
 
 var history = undo.History<Dossier>.new()
-live store = storage.slot("paintings", Shelf(sample.ferry()), on.outside_change: @history.clear())
+
+// The history leads back from this. It's no use once another tab has changed or deleted the
+// painting.
+var last_saved: Folder? = none
+
+live store = storage.slot(
+  "paintings",
+  Shelf(sample.ferry()),
+  on.outside_change: if @folder != @last_saved { @history.clear() },
+)
 
 // Each tab has its own painting open.
 var wanted_id = @store.value.last_opened
-live folder = @store.value.folder_or_first(@wanted_id)
+live folder: Folder = @store.value.folder_or_first(@wanted_id)
 
 pub live folders = @store.value.folders
 pub live open_id = @folder.id
@@ -85,4 +94,5 @@ fn newest() -> Dossier {
 fn save(changed: Dossier) {
   updated = Folder { id: @folder.id, dossier: changed }
   @store.change(shelf => shelf.put_back(updated))
+  @last_saved = updated
 }

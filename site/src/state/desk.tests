@@ -36,6 +36,15 @@ test "a change that this tab hasn't heard of yet isn't overwritten" {
   expect tab.is_checked(inventory) and not tab.is_checked(will)
 }
 
+test "Undo doesn't overwrite such a change either" {
+  (tab, elsewhere) = (open_tab("/"), open_tab("/", browser: "other"))
+  tab.click(will)
+  elsewhere.click(inventory)
+  tab.store(:local, "paintings", elsewhere.stored(:local, "paintings"), is_heard: false)
+  tab.click("Undo")
+  expect tab.is_checked(inventory)
+}
+
 test "damaged storage is reported" {
   tab = open_tab("/")
   tab.store(:local, "paintings", "[")
