@@ -50,3 +50,15 @@ test "whichever fields two tabs edit, neither's work is lost without a word" {
     expect other.value(mine).lower_ascii() == "loan" and tab.count(css("dialog")) == 0
   }
 }
+
+test "the browser asks before it reloads or closes a form that has something to lose" {
+  edited = each(Edited.all)
+  tab = open_tab("/")
+  open_form(tab, edited)
+  tab.reload()
+  expect tab.browser_messages().is_empty()
+  open_form(tab, edited)
+  tab.type(fields(edited)[0], "Something new")
+  tab.reload()
+  expect tab.browser_messages() == ["Leave site?"]
+}
