@@ -1,4 +1,5 @@
 // The frame and the fields that the forms share.
+import router
 import widgets/dialog
 import ../rules/dossier { Dossier, Refusal }
 import ../rules/fact_entry { Mistake }
@@ -20,17 +21,21 @@ pub fn attempt(make_change: fn(edit Dossier) fails Mistake | Refusal) -> Text? {
   none
 }
 
-// A stray click or Escape mustn't throw away what has been typed.
+const question = "Discard what you've entered?"
+
+// A stray click, Escape or a reload mustn't throw away what has been typed.
 pub view FormDialog(title: Str, has_changes: Bool, problem: Text?, on.save, children: view()) {
+  task ask_before_reloading {
+    run while has_changes
+
+    await router.ask_before_leaving(question)
+  }
+
   action leave() {
     skip if running
 
     if not has_changes
-        or await dialog.confirm(
-          "Discard what you've entered?",
-          accept: "Discard",
-          decline: "Keep editing",
-        ) {
+        or await dialog.confirm(question, accept: "Discard", decline: "Keep editing") {
       editor.close()
     }
   }
