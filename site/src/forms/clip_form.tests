@@ -1,5 +1,6 @@
 import test_tabs { css, open_tab, role }
-import ../views/browsing { edges, go_to, held }
+import ../rules/helpers { dossier_of }
+import ../views/browsing { edges, go_to, held, open_dossier }
 
 with test_tabs
 
@@ -69,4 +70,19 @@ test "a clip can be renamed, deleted and brought back with its evidence" {
   expect edges(tab, "Clara Lindauer").starts_with("Began between 12 March 1881 and")
   tab.click("Undo")
   expect edges(tab, "Clara Lindauer").starts_with("Began between 27 July 1895 and")
+}
+
+test "a clip's dates go to the source that was picked, though another has the same title" {
+  tab = open_tab("/")
+  var letters = dossier_of([], [])
+  for writer in ["From Ann", "From Bea"] { _ = letters.add_source("Letter", writer, []) }
+  open_dossier(tab, letters)
+  tab.click("Add place")
+  tab.type("Name", "Linz")
+  tab.type("Began", "1940")
+  tab.type("According to", "Let")
+  for key in ["down", "down", "enter"] { tab.press(key) }
+  tab.click("Save")
+  expect tab.texts(css(".source .note, .source .facts li"))
+    == ["From Bea", "The stay in Linz began in 1940."]
 }
