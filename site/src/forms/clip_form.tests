@@ -1,4 +1,5 @@
 import test_tabs { css, open_tab, role }
+import ../rules/dossier { Dossier }
 import ../rules/helpers { dossier_of }
 import ../views/browsing { edges, go_to, held, open_dossier }
 
@@ -85,4 +86,32 @@ test "a clip's dates go to the source that was picked, though another has the sa
   tab.click("Save")
   expect tab.texts(css(".source .note, .source .facts li"))
     == ["From Bea", "The stay in Linz began in 1940."]
+}
+
+// It has two clips of every kind and two sources, and they all have the same name.
+fn namesakes() -> Dossier {
+  var dossier = dossier_of([], [])
+  for kind in Kind.all[..] + Kind.all { _ = dossier.add_clip("Voss", kind) }
+  for _ in 0..2 { _ = dossier.add_source("Voss", "", []) }
+  dossier
+}
+
+test "no two choices in a list read alike, however clips and sources are named" {
+  tab = open_tab("/")
+  open_dossier(tab, namesakes())
+  form = each("Add owner", "Add keeper", "Add place", "Add evidence")
+  tab.click(form)
+  if form != "Add evidence" { tab.type("According to", "Voss") }
+  lists: List<Text> = [
+    "[role=listbox] [role=option]",
+    ".side-by-side label:first-child option",
+    ".side-by-side label:nth-child(2) option",
+    `[aria-label^="Subject"] option`,
+  ]
+  for list in lists {
+    choices = tab.texts(css(list)).filter(choice => choice.contains("Voss"))
+    expect choices.filter(choice => choices.count(other => other == choice) > 1) == []
+  }
+
+  expect tab.texts(role(:option)).any(choice => choice.contains("Voss"))
 }
