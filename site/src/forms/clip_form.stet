@@ -13,9 +13,8 @@ pub view NewClipForm(blank: ClipEntry) {
   var entry = blank
   var problem: Text? = none
   live track = blank.kind.track
-  live titles = desk.dossier.sources
-    .map(source => "{source.title}")
-    .filter(title => text_search.contains(title, @entry.source))
+  live matches =
+    desk.dossier.sources.filter(source => text_search.contains(source.title, @entry.source))
 
   fn save() {
     @problem = attempt(it => @entry.lay(edit it))
@@ -53,11 +52,11 @@ pub view NewClipForm(blank: ClipEntry) {
       <Combobox
         placeholder="A new source, or one on file"
         text={@entry.source}
-        options={@titles}
-        on.input={@entry.source = value}
-        on.pick={@entry.source = value}
+        options={@matches}
+        on.input={(@entry.source, @entry.picked) = (value, none)}
+        on.pick={(@entry.source, @entry.picked) = (value.title, value.id)}
       >
-        view row(title) { {title} }
+        view row(source) { {wording.source_choice(desk.dossier, source)} }
       </Combobox>
     </label>
   </FormDialog>
@@ -108,7 +107,7 @@ view ClipChoice(label: Str, track: Track, edit chosen: Int?) {
     <select value={edit @chosen}>
       <option value="">"Not known"</option>
       for clip in desk.dossier.clips.filter(it => it.track() == track) {
-        <option value={clip.id}>"{clip.name}{wording.repeat_mark(desk.dossier, clip)}"</option>
+        <option value={clip.id}>{wording.clip_choice(desk.dossier, clip)}</option>
       }
     </select>
   </label>

@@ -29,7 +29,7 @@ test "a new loan changes the keeper and not the owner" {
   tab.type("Ended", "1990")
   tab.type("Owned all the while by", "Whitlock family")
   tab.type("According to", "papers")
-  tab.click(role(:option, "Whitlock family papers"))
+  tab.click(role(:option, "[9] Whitlock family papers"))
   tab.click("Save")
 
   // The household's one unbroken spell leaves no room, until its 2026 record is taken off it.
@@ -96,7 +96,7 @@ fn namesakes() -> Dossier {
   dossier
 }
 
-test "no two choices in a list read alike, however clips and sources are named" {
+test "no two choices in a list read alike, though all the clips and sources have one name" {
   tab = open_tab("/")
   open_dossier(tab, namesakes())
   form = each("Add owner", "Add keeper", "Add place", "Add evidence")
@@ -114,4 +114,15 @@ test "no two choices in a list read alike, however clips and sources are named" 
   }
 
   expect tab.texts(role(:option)).any(choice => choice.contains("Voss"))
+}
+
+test "a title that two sources share isn't enough to choose one" {
+  tab = open_tab("/")
+  open_dossier(tab, namesakes())
+  tab.click("Add place")
+  tab.type("Name", "Linz")
+  tab.type("According to", "Voss")
+  tab.press_in("Name", "enter")
+  expect tab.texts(css(".mistake"))
+    == ["More than one source has that title. Pick one from the list."]
 }

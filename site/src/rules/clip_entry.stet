@@ -1,10 +1,12 @@
 // A new clip as it stands in a form, along with the first evidence for it.
 import ./clip { Kind, Name, Track }
-import ./dossier { Dossier }
+import ./dossier { Dossier, Refusal }
 import ./evidence { DateVerb, Fact, Source }
 import ./fact_entry { Mistake, read_dates }
 
 // `previous` is the clip that it follows directly, and `owner` the ownership that it falls within.
+// `source` is a title, which two sources may share. So one that's `picked` from the list has its id
+// too.
 pub data ClipEntry {
   name: Text = "",
   kind: Kind,
@@ -14,6 +16,7 @@ pub data ClipEntry {
   previous: Int? = none,
   owner: Int? = none,
   source: Text = "",
+  picked: Int? = none,
 }
 
 pub fn ClipEntry.new(track: Track) -> ClipEntry { ClipEntry { kind: track.kinds()[0] } }
@@ -30,13 +33,23 @@ fn ClipEntry.facts(self, clip: Int) -> List<Fact> {
   facts
 }
 
-// The facts join the source that has the entry's title, or else start a new one.
+fn ClipEntry.source_on_file(self, dossier: Dossier) -> Source? {
+  if @picked is some(id) { return dossier.source(id) else fail Refusal.missing_source }
+  namesakes = dossier.sources.filter(source => source.title == @source.trim())
+  if namesakes.size > 1 {
+    fail Mistake { message: "More than one source has that title. Pick one from the list." }
+  }
+
+  namesakes.first()
+}
+
+// The facts join the source that the entry names, or else start a new one.
 pub fn ClipEntry.lay(self, edit dossier: Dossier) {
   facts = @facts(dossier.add_clip(read_name(@name), @kind))
   if facts.is_empty() and @source.is_blank() { return }
   title = Name.of(@source.trim())
     else fail Mistake { message: "Name the source, since every date and link has to rest on one." }
-  if dossier.sources.first_where(source => source.title == title) is some(source) {
+  if @source_on_file(dossier) is some(source) {
     dossier.replace_source(Source { ..source, facts: source.facts + facts })
   } else {
     _ = dossier.add_source(title, "", facts)

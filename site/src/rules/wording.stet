@@ -1,12 +1,22 @@
-// Puts clips and facts into words.
+// Puts clips, sources and facts into words.
 import ./clip { Clip }
 import ./dossier { Dossier }
-import ./evidence { Fact }
+import ./evidence { Fact, Source }
 
 // Two stays in Paris would read alike, so the second one that was added gets " (2)".
 pub fn repeat_mark(dossier: Dossier, clip: Clip) -> Text {
   number = dossier.clips.count(other => other.id <= clip.id and other.noun() == clip.noun())
   if number > 1 { " ({number})" } else { "" }
+}
+
+// A dealer may have had it both on consignment and in storage, so a keeper's kind is given too.
+pub fn clip_choice(dossier: Dossier, clip: Clip) -> Text {
+  name = "{clip.name}{repeat_mark(dossier, clip)}"
+  if clip.track() == :custody { "{name}, {clip.kind.label.lower_ascii()}" } else { name }
+}
+
+pub fn source_choice(dossier: Dossier, source: Source) -> Text {
+  "[{dossier.number_of(source.id)}] {source.title}"
 }
 
 pub fn noun(dossier: Dossier, id: Int) -> Text {
