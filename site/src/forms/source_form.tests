@@ -1,5 +1,8 @@
+import json
 import test_tabs { BrowserTab, css, open_tab }
-import ../views/browsing { edges }
+import ../rules/dossier { Dossier }
+import ../rules/helpers { dated, dossier_of }
+import ../views/browsing { edges, open_dossier }
 
 with test_tabs
 
@@ -112,4 +115,16 @@ test "removing a fact doesn't erase a note that another tab has written" {
   tab.click("Remove fact 2")
   tab.click("Save")
   expect other.is_visible("A long transcription") and tab.count(css("dialog")) == 0
+}
+
+test "correcting a date about a file's clip 0 doesn't make it the date of making" {
+  tab = open_tab("/")
+  file = json.encode(dossier_of([("Ann", :gift)], [])).replace(`"id":1`, `"id":0`)
+  var dossier = json.decode<Dossier>(file)
+  _ = dossier.add_source("S1", "", [dated(0, :seen, "1900")])
+  open_dossier(tab, dossier)
+  tab.click("Edit S1")
+  tab.type("Date of fact 1", "1910")
+  tab.click("Save")
+  expect tab.texts(css(".facts li")) == ["Ownership by Ann is recorded in 1910."]
 }
