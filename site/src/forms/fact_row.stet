@@ -2,7 +2,7 @@
 import icons
 import ../rules/clip { Track }
 import ../rules/evidence { DateVerb, LinkVerb }
-import ../rules/fact_entry { FactEntry, the_painting }
+import ../rules/fact_entry { FactEntry }
 import ../rules/wording
 import ../state/desk
 import ../views/parts { IconButton }
@@ -12,10 +12,10 @@ pub view FactRow(edit entry: FactEntry, number: Int, shows_mistake: Bool, on.rem
   <li class="fact-row">
     <select aria-label="Subject of fact {number}" value={edit @entry.subject}>
       <option value="">"Choose…"</option>
-      <option value={the_painting}>"The painting"</option>
+      <option value="painting">"The painting"</option>
       <ClipOptions/>
     </select>
-    if @entry.subject == the_painting {
+    if @entry.subject == :painting {
       <span class="fixed-verb">"was made"</span>
     } else {
       <select aria-label="Verb of fact {number}" value={edit @entry.verb}>

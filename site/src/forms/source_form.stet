@@ -3,7 +3,7 @@ import icons { Icon }
 import ../rules/clip { Name }
 import ../rules/dossier { Refusal }
 import ../rules/evidence { Source }
-import ../rules/fact_entry { FactEntry, Mistake }
+import ../rules/fact_entry { FactEntry, Mistake, Subject }
 import ../rules/source_entry { SourceEntry }
 import ../state/desk
 import ../state/editor
@@ -12,7 +12,10 @@ import ./fact_row { FactRow }
 import ./form_parts { FormDialog }
 
 fn first_fields(original: Source?) -> SourceEntry {
-  source = original else return SourceEntry { rows: [FactEntry { subject: panel.selected?.id }] }
+  source = original else return SourceEntry {
+    rows: [FactEntry { subject: panel.selected.map(clip => Subject.clip(clip.id)) }],
+  }
+
   SourceEntry.of(source)
 }
 

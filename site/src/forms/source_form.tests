@@ -128,3 +128,13 @@ test "correcting a date about a file's clip 0 doesn't make it the date of making
   tab.click("Save")
   expect tab.texts(css(".facts li")) == ["Ownership by Ann is recorded in 1910."]
 }
+
+test "the date of making can be entered, and reads back in the form" {
+  tab = begin("The stay in Vienna", "came before")
+  tab.type("Subject of fact 1", "The painting")
+  tab.type("Date of fact 1", "1874")
+  tab.click("Save")
+  expect tab.texts(css(".source:first-child .facts li")) == ["The painting was made in 1874."]
+  tab.click("Edit Photograph")
+  expect tab.value("Subject of fact 1") == "painting" and tab.is_visible("was made")
+}

@@ -5,14 +5,28 @@ import ./evidence { DateVerb, Fact, LinkVerb }
 import ./period { Period }
 import ./typed_period
 
-// This stands in for a clip's id when the fact is about when the painting was made.
-pub const the_painting = 0
+// A fact about the painting itself says when it was made.
+pub type Subject = painting | clip(id: Int)
+
+// This is the value of its option in a select.
+pub Subject is Shown, FromText {
+  fn text(self) -> Text {
+    match self {
+      :painting => "painting"
+      :clip(id) => "{id}"
+    }
+  }
+
+  fn read(text: Str) -> Subject? {
+    if text == "painting" { :painting } else { :clip(try text.to_int()) }
+  }
+}
 
 pub data Mistake { message: Text }
 
 // `verb` is the name of a DateVerb or of a LinkVerb.
 pub data FactEntry {
-  subject: Int? = none,
+  subject: Subject? = none,
   verb: Text = "seen",
   dates: Text = "",
   other: Int? = none,
@@ -20,23 +34,23 @@ pub data FactEntry {
 
 pub fn FactEntry.of(fact: Fact) -> FactEntry {
   match fact {
-    :made(dates) => FactEntry { subject: the_painting, dates: dates.written() }
+    :made(dates) => FactEntry { subject: :painting, dates: dates.written() }
     :dated(clip, verb, dates) => FactEntry {
-      subject: clip,
+      subject: :clip(clip),
       verb: verb.name,
       dates: dates.written(),
     }
-    :linked(clip, verb, other) => FactEntry { subject: clip, verb: verb.name, other }
+    :linked(clip, verb, other) => FactEntry { subject: :clip(clip), verb: verb.name, other }
   }
 }
 
 pub fn FactEntry.link_verb(self) -> LinkVerb? {
-  if @subject == the_painting { none } else { LinkVerb.from_name(@verb) }
+  if @subject == :painting { none } else { LinkVerb.from_name(@verb) }
 }
 
 fn FactEntry.fact(self) -> Fact {
-  clip = @subject else fail Mistake { message: "Choose what this fact is about." }
-  if clip == the_painting { return :made(read_dates(@dates)) }
+  subject = @subject else fail Mistake { message: "Choose what this fact is about." }
+  :clip(clip) = subject else return :made(read_dates(@dates))
   if @link_verb() is some(verb) {
     return :linked(clip, verb, @other else fail Mistake { message: "Choose the other clip." })
   }

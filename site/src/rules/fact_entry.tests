@@ -19,5 +19,9 @@ test "so is one about clips with any ids that a file can give them" (
 }
 
 test "nothing lasts throughout a rough date" {
-  expect FactEntry { subject: 1, verb: "throughout", dates: "c. 1912" }.fact() fails Mistake { .. }
+  expect FactEntry {
+    subject: :clip(1),
+    verb: "throughout",
+    dates: "c. 1912",
+  }.fact() fails Mistake { .. }
 }

@@ -28,7 +28,6 @@ test "a row that has been changed is read again" {
   expect dossier.sources[0].facts == [dated(1, :seen, "1910")]
 }
 
-// In a form, the id 0 stands for the painting.
 test "removing a row doesn't turn a fact about a file's clip 0 into the date of making" {
   file = json.encode(dossier_of([("Ann", :gift)], [])).replace(`"id":1`, `"id":0`)
   var dossier = json.decode<Dossier>(file)
