@@ -46,3 +46,9 @@ test "a saved dossier reads back, unless it has been changed to break a rule" {
   expect json.try_decode<Dossier>(saved.replace("within", "passed_to")) is none
   expect json.try_decode<Dossier>(saved.replace(`"id":4`, `"id":3`)) is none
 }
+
+test "a file can't say that a clip lasted throughout a rough date" {
+  saved = json.encode(dossier_of([("Ann", :gift)], [dated(1, :throughout, "1938")]))
+  expect json.try_decode<Dossier>(saved) is not none
+  expect json.try_decode<Dossier>(saved.replace("1938", "c. 1938")) is none
+}
