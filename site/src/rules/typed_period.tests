@@ -1,3 +1,5 @@
+import json
+
 fn days(typed: Str) -> Text {
   dates = parse(typed) else return "refused"
   first = if dates.has_start() { "{period.date_of(dates.first)}" } else { "" }
@@ -69,4 +71,5 @@ test "a period that's written out reads back the same" (dates: Period) {
 
   expect parse(dates.written()) == dates
   expect parse(dates.phrase()) == dates
+  expect json.try_decode<Period>(json.encode(dates)) == dates
 }
