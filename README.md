@@ -63,7 +63,8 @@ sources. So is all the rest: reading dates, the sources given for a limit, the d
 controls, saving, Undo and files.
 
 A dossier that's read from a file or from the browser is checked at run time. It's refused if two clips
-or two sources share an id, or if a fact names a missing clip or hands over across tracks.
+or two sources share an id, or if a fact names a missing clip or hands over across tracks. Its dates have
+to be as the page writes them, so "1907 to 1917" and not "c. 1912".
 
 ### Limits
 

@@ -40,7 +40,7 @@ pub data Period { first: Day, last: Day } where first <= last
 // A saved file has its dates in words, so that a person can read it.
 pub Period is Shown, FromText {
   fn text(self) -> Text { @written() }
-  fn read(text: Str) -> Period? { typed_period.parse(text) }
+  fn read(text: Str) -> Period? { typed_period.parse_saved(text) }
 }
 
 pub const all_time = Period { first: distant_past, last: distant_future }

@@ -37,6 +37,13 @@ pub fn parse(typed: Str) -> Period? {
 // Reads only a date or a range, with no word such as "before" or "about".
 pub fn parse_exact(typed: Str) -> Period? { parse_range(tidied(typed)) }
 
+// A file's dates are read without their verbs, and "c. 1912" isn't safe after every verb. So one
+// that has both ends has to be exact.
+pub fn parse_saved(text: Str) -> Period? {
+  dates = try parse(text)
+  if dates.has_start() and dates.has_end() { parse_exact(text) } else { dates }
+}
+
 fn tidied(typed: Str) -> Text {
   var text = unicode.lower(typed)
   for dash in ["–", "—", " and "] { text = text.replace(dash, " to ") }
