@@ -70,7 +70,7 @@ pub fn Scale.day_at(self, fraction: F64) -> Day {
   days.first + (fraction * F64(count)).floor().to_int_clamped(0, count - 1)
 }
 
-pub data Tick { key label: Text, left: F64 }
+pub data Tick { label: Text, left: F64 }
 
 pub fn Scale.ticks(self) -> List<Tick> {
   months = 12 * @year_count()

@@ -12,7 +12,7 @@ pub view Timeline() {
     <div class="tracks">
       <div class="overlay" aria-hidden="true">
         <Stretch class="era" dates={chain.nazi_era}/>
-        for tick in viewport.shown.ticks() {
+        for i, tick in viewport.shown.ticks() key i {
           <div class="gridline" style.left="{tick.left}%"></div>
         }
       </div>
@@ -56,7 +56,7 @@ view Ruler() {
       aria-valuetext={period.day_text(viewport.day)}
       on.keydown={step_by_key(event)}
     >
-      for tick in viewport.shown.ticks() {
+      for i, tick in viewport.shown.ticks() key i {
         <span class="tick" style.left="{tick.left}%">{tick.label}</span>
       }
       <Playhead/>

@@ -29,3 +29,10 @@ test "the slider stretches to reach a date beyond the evidence" {
   expect tab.value("First year") == "1700"
   expect drawn_years(tab, `[data-clip="Clara Lindauer"] .starting`) == (1895, 1921)
 }
+
+test "a view of two years labels the months of both" {
+  tab = open_tab("/")
+  tab.type("First year", "1920")
+  tab.type("Last year", "1921")
+  expect tab.texts(css(".tick")) == ["1920", "Apr", "Jul", "Oct", "1921", "Apr", "Jul", "Oct"]
+}
