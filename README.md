@@ -77,7 +77,8 @@ compares the page with a search of every order, on dossiers of six clips.
 To find a contradiction, it does try whole orders, and goes back only over the choices that give
 trouble. Evidence that was contrived to tangle many open orders together could make that slow.
 
-With 84 clips, finding the sources of a clip's limits takes most of a second.
+With 84 clips, finding the sources of a clip's limits takes a tenth of a second, and naming a
+contradiction up to a second. With 196 clips, they take about one second and four.
 
 ## The code
 

@@ -18,8 +18,14 @@ pub fn contradiction(clips: [Clip], statements: [Statement]) -> List<Statement>?
   }
 
   // The quick test can usually let off most of them first.
-  suspects = fewest(statements, rest => plainly_disagree(clips, rest)) else copy statements
+  suspects =
+    fewest(statements, rest => plainly_disagree(mentioned(clips, rest), rest)) else copy statements
   fewest(suspects, rest => work_out(clips, rest) is none)
+}
+
+// A clip that no statement mentions can go anywhere, and would only slow the test down.
+fn mentioned(clips: [Clip], statements: [Statement]) -> List<Clip> {
+  clips.filter(clip => statements.any(statement => statement.fact.mentions(clip.id)))
 }
 
 // Drops statements for as long as the rest `disagree`. Returns none if they didn't to begin with.
@@ -156,7 +162,7 @@ pub fn grounds(
 // Supposes that the fact is true, and sees which sources object.
 fn sources_against(clips: [Clip], statements: [Statement], fact: Fact) -> List<Int> {
   supposed = Statement { source: 0, fact }
-  named = fewest(statements + [supposed], rest => plainly_disagree(clips, rest))
+  named = fewest(statements + [supposed], rest => plainly_disagree(mentioned(clips, rest), rest))
     else panic("the fact is outside the range")
   source_ids(named.filter(statement => statement != supposed))
 }

@@ -45,6 +45,13 @@ test "no statement of a contradiction can be spared" (facts: List<SmallFact>) {
   }
 }
 
+test "clips that no statement mentions have no part in a contradiction" (facts: List<SmallFact>) {
+  dossier = world(facts)
+  (clips, statements) = (dossier.clips, dossier.statements())
+  expect plainly_disagree(mentioned(clips, statements), statements)
+    == plainly_disagree(clips, statements)
+}
+
 test "every limit rests on some source" (facts: List<SmallFact>, id: worlds.SmallId) {
   dossier = world(facts)
   range = (work_out(dossier.clips, dossier.statements()) else return).span(id - 1).end
