@@ -11,6 +11,23 @@ server: your work is saved in the browser, and a dossier can be downloaded and o
     stet prove          # proves the claims
     stet release        # writes the site to site/dist
 
+## Questions for the owner
+
+The brief doesn't settle these. Each says what the page does now.
+
+- **Should a line cite every source that its dates rest on?** It cites those that mention its clip. So in
+  the example, Clara Lindauer's "27 July 1895" comes from source 2, and her line cites 3, 4 and 5.
+  Clicking her clip shows the rest. Citing those too would make the draft slower.
+- **Should a source be able to say that the artist owned it from the making?** Only a date to the day
+  closes that gap, so "made 1874" and "began 1874" print a gap in 1874. It would take a new kind of fact.
+- **How should an artist's second spell read?** Every clip of the kind "The artist" says "first owned".
+  For a painting that was bought back, choose "Purchase".
+- **Should ranges be as tight as they can be while an order is open?** They err on the wide side (see
+  Limits). Exact ones would take a search for each edge, at every edit.
+- **Should there be a way to rescue saved work that can't be read?** The page says so and shows the
+  example. At the next edit the old text moves to the browser's key "paintings.unread", which the page
+  doesn't offer. A browser that's killed can also lose the last minute's edits.
+
 ## Using it
 
 1. **Lay clips** with a track's +, or by dragging beside its title.
@@ -23,7 +40,8 @@ server: your work is saved in the browser, and a dossier can be downloaded and o
    flags any that overlaps 1933–1945.
 
 A form saves only the fields that you changed in it. It refuses to save if another tab has changed one
-of those meanwhile, or the facts of its source.
+of those meanwhile, or the facts of its source. Undo goes back until you reload or switch paintings, or
+another tab changes the same one.
 
 ## How it reads the evidence
 
@@ -49,11 +67,11 @@ show that it will.
 
 | Rule | Proved | Only tested |
 |-|-|-|
-| **A holder is certain only when every allowed dating agrees.** | A clip that's called certain on a day holds it in every dating that the evidence allows. One that holds it in any such dating is listed, as certain or possible. Every such dating lies within the ranges. A day counts as accounted for only if a recorded clip holds it in every such dating. | That the page isn't more cautious than it has to be, and that it adds "or one that isn't recorded" to the possible holders on other days. |
+| **A holder is certain only when every allowed dating agrees.** | A clip that's called certain on a day holds it in every dating that the evidence allows. One that holds it in any such dating is listed, as certain or possible. Every such dating lies within the ranges. A day counts as accounted for only if a recorded clip holds it in every such dating. | That a holder is called certain or ruled out whenever that's so (on six clips, and see Limits), and that the page adds "or one that isn't recorded" to the possible holders on other days. |
 | **Removing evidence never narrows a date range.** | Switching off or deleting a source, deleting a clip, and saving the form with rows removed and no other row changed all only take evidence away. Every range that's left is then at least as wide, and no contradiction appears (for up to a trillion clips). | That the buttons make those edits, and that no more facts go than were asked for. |
 | **Contradictions name the sources involved.** | Dates are shown only if some dating fits all the evidence, and otherwise there's a contradiction. The facts that it names come from sources in use, and no dating makes them all true. Merging contradictions into disputes loses no fact and adds no source, and a dispute lists just the sources of its facts. | That none of the facts could be left out, and that contradictions with the same sources are merged. |
 | **A loan never changes the owner.** | Neither the playhead nor the provenance lists a loan among the owners. The provenance has a line for every owner and every loan, with the loans under their own heading. No dossier can have an owner directly followed by a loan, and an edit can't move a clip to another track. More evidence leaves a certain owner certain, unless it's reported as a contradiction. | That loans with no link to another track change no owner's dates, and no word that the provenance says about the owners. |
-| **The provenance states its gaps.** | If an allowed dating leaves the painting with no recorded owner on some day, from its making on, a gap's line covers that day. It warns of 1933–1945 just if its dates overlap those years. Each owner in the history is known to come before the next, and one is listed apart only if the page found no order between it and one of them. Two owners have no gap between them only if every dating has a direct handover, and "from the above" stands just there. The copied text has every line, in order. | That the text and the playhead have the same gaps (but for the days on which one opens or closes), that switching a source off doesn't shrink them, the names in a gap's line, and the dates and citations in an owner's or a keeper's. |
+| **The provenance states its gaps.** | If an allowed dating leaves the painting with no recorded owner on some day, from its making on, a gap's line covers that day. It warns of 1933–1945 just if its dates overlap those years. Each owner in the history is known to come before the next, and one is listed apart only if the page found no order between it and one of them. Two owners have no gap between them only if every dating has a direct handover, and "from the above" stands just there. The copied text has every line, in order. | That the text has the same gaps as the playhead, and that switching a source off doesn't shrink them, leaving aside the day on which a gap opens or closes. So are the names in a gap's line, and the dates and citations in an owner's or a keeper's. |
 
 A loan *can* tighten an owner's dates, if a source says who lent the painting.
 
