@@ -11,28 +11,12 @@ server: your work is saved in the browser, and a dossier can be downloaded and o
     stet prove          # proves the claims
     stet release        # writes the site to site/dist
 
-## Questions for the owner
-
-The brief doesn't settle these. Each says what the page does now.
-
-- **Should a line cite every source that its dates rest on?** It cites those that mention its clip. So in
-  the example, Clara Lindauer's "27 July 1895" comes from source 2, and her line cites 3, 4 and 5.
-  Clicking her clip shows the rest. Citing those too would make the draft slower.
-- **Should a source be able to say that the artist owned it from the making?** Only a date to the day
-  closes that gap, so "made 1874" and "began 1874" print a gap in 1874. It would take a new kind of fact.
-- **How should an artist's second spell read?** Every clip of the kind "The artist" says "first owned".
-  For a painting that was bought back, choose "Purchase".
-- **Should ranges be as tight as they can be while an order is open?** They err on the wide side (see
-  Limits). Exact ones would take a search for each edge, at every edit.
-- **Should there be a way to rescue saved work that can't be read?** The page says so and shows the
-  example. At the next edit the old text moves to the browser's key "paintings.unread", which the page
-  doesn't offer. A browser that's killed can also lose the last minute's edits.
-
 ## Using it
 
 1. **Lay clips** with a track's +, or by dragging beside its title.
 2. **Add evidence.** A source can date a clip ("May 1912", "1910 to 1914", "before 1921"), or link it
-   to another ("was directly followed by", "came before", "fell within").
+   to another ("was directly followed by", "came before", "fell within"), or say that it "began with
+   the making".
 3. **Move the playhead** to see who certainly or possibly had the painting.
 4. **Click a clip** to see the sources behind each of its limits. Switch a source off to see what
    rests on it.
@@ -52,8 +36,11 @@ exactly what each kind of fact means.
   made, and there's one owner, one keeper and one place at a time. So joint owners share a clip, and
   a painting that comes home from a loan needs a second clip for its keeper.
 - Order comes only from evidence. An owner who can't be placed is listed apart in the provenance.
-- An artist can sell a painting and get it back. So there's a gap before the artist too, unless the
-  making and the start of that ownership are dated to the same day.
+- A clip on any track can begin with the making. It begins at that very moment, so a limit on either
+  is a limit on both. No gap is printed before an owner who begins then, whether a source says so or it
+  follows from links, and the playhead suggests no unrecorded holder before such a clip.
+- An artist can sell a painting and get it back. So there's otherwise a gap before the artist too, unless
+  the making and the start of that ownership are dated to the same day.
 - Any part of a day counts, so both the seller and the buyer are certain on the day of a sale.
 - "Before 1921" and "after 1921" both include 1921, and "c. 1912" is five years either side. Years run
   from 1000 to 2999, in the Gregorian calendar. A date with two readings, such as 3/4/1912, is refused.
@@ -94,6 +81,8 @@ compares the page with a search of every order, on dossiers of six clips.
 
 To find a contradiction, it does try whole orders, and goes back only over the choices that give
 trouble. Evidence that was contrived to tangle many open orders together could make that slow.
+
+A browser that's killed can lose the last minute's edits.
 
 With 84 clips, finding the sources of a clip's limits takes a tenth of a second, and naming a
 contradiction up to a second. With 196 clips, they take about one second and four.
