@@ -207,3 +207,14 @@ test "undated owners don't push a documented sale across the war out of the hist
     "Other owners, whose place in the order isn't known",
   ]
 }
+
+test "an artist who takes the picture back from a dealer doesn't own it first" {
+  var dossier = dossier_of([("Painter", :artist), ("Dealer", :purchase), ("Painter", :artist)], [])
+  _ = dossier.add_source("S1", "", [:made(helpers.dates("1925")), dated(1, :began, "1925")])
+  _ = dossier.add_source("S2", "", [:linked(1, :passed_to, 2), dated(2, :began, "1927")])
+  _ = dossier.add_source("S3", "", [:linked(2, :passed_to, 3), dated(3, :began, "1931")])
+  expect drafted(dossier).filter(line => line.starts_with("Painter")) == [
+    "Painter, the artist, first owned in 1925. [1, 2]",
+    "Painter, the artist, acquired from the above in 1931. [3]",
+  ]
+}
