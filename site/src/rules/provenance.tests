@@ -218,3 +218,15 @@ test "an artist who takes the picture back from a dealer doesn't own it first" {
     "Painter, the artist, acquired from the above in 1931. [3]",
   ]
 }
+
+test "an artist is said to have owned it first just if no owner is known to come before" (
+  story: Story,
+) {
+  var dossier = story.dossier()
+  artist = Clip { ..dossier.clips[each(0..3)], kind: :artist }
+  dossier.replace_clip(artist)
+  found = worked_out(dossier)
+  is_later = [0, 1, 2].any(other => found.comes_before(other, artist.id - 1))
+  opening = "{artist.name}, the artist, {if is_later { "acquired" } else { "first owned" }} "
+  expect drafted(dossier).count(line => line.starts_with(opening)) == 1
+}
