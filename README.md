@@ -41,6 +41,8 @@ exactly what each kind of fact means.
   follows from links, and the playhead suggests no unrecorded holder before such a clip.
 - An artist can sell a painting and get it back. So there's otherwise a gap before the artist too, unless
   the making and the start of that ownership are dated to the same day.
+- An artist who's known to come after any other clip of ownership "acquired" the painting. Any other
+  artist "first owned" it.
 - Any part of a day counts, so both the seller and the buyer are certain on the day of a sale.
 - "Before 1921" and "after 1921" both include 1921, and "c. 1912" is five years either side. Years run
   from 1000 to 2999, in the Gregorian calendar. A date with two readings, such as 3/4/1912, is refused.

@@ -132,6 +132,13 @@ pub fn Chronology.successor(self, at: Size) -> Size? {
   @on_track(@clips[at].track()).first_where(other => @hands_over(at, other))
 }
 
+// Whether some clip on its track is known to come before this one, directly or not.
+pub fn Chronology.follows_another(self, at: Size) -> Bool {
+  require at < @clips.size
+
+  @on_track(@clips[at].track()).any(other => @comes_before(other, at))
+}
+
 pub spec fn includes(wide: Period, narrow: Period) -> Bool {
   wide.first <= narrow.first and narrow.last <= wide.last
 }

@@ -18,12 +18,21 @@ const history_heading = "Provenance"
 const other_owners_heading = "Other owners, whose place in the order isn't known"
 const custody_heading = "Loans and other custody"
 
-pub spec fn Line.names(self, clip: Clip) -> Bool {
-  @text.bytes.starts_with(clip.name.bytes + ", " + arrival(clip.kind))
+// A clip's line opens with its name, and how it came by the painting.
+pub spec fn opening(chronology: Chronology, at: Size) -> [u8] {
+  require at < chronology.clips.size
+
+  clip = chronology.clips[at]
+  clip.name.bytes + ", " + arrival(clip.kind, chronology.follows_another(at))
 }
 
-pub spec fn Line.says_from_above(self, clip: Clip) -> Bool {
-  @text.bytes.starts_with(clip.name.bytes + ", " + arrival(clip.kind) + " from the above")
+pub spec fn Line.names(self, chronology: Chronology, at: Size) -> Bool {
+  at < chronology.clips.size and @text.bytes.starts_with(opening(chronology, at))
+}
+
+pub spec fn Line.says_from_above(self, chronology: Chronology, at: Size) -> Bool {
+  at < chronology.clips.size
+    and @text.bytes.starts_with(opening(chronology, at) + " from the above")
 }
 
 // The line gives these dates as a gap, and warns of them just if they touch 1933–1945.
@@ -53,10 +62,9 @@ pub spec fn has_entry(lines: [Line], at: Int) -> Bool {
 }
 
 // Each line is about one of the clips at these positions, in the same order.
-spec fn are_entries(lines: [Line], clips: [Clip], positions: [Size]) -> Bool {
-  lines.size == positions.size and every i, at in positions {
-    at < clips.size and lines[i].clip == at and lines[i].names(clips[at])
-  }
+spec fn are_entries(lines: [Line], chronology: Chronology, positions: [Size]) -> Bool {
+  lines.size == positions.size
+    and every i, at in positions { lines[i].clip == at and lines[i].names(chronology, at) }
 }
 
 // The line is a gap or an owner's. An owner's comes straight after another only where there was a
@@ -68,8 +76,8 @@ pub spec fn belongs_in_history(lines: [Line], i: Int, chronology: Chronology) ->
   clip = chronology.clips.get(at) else return false
   above = if i == 0 { none } else { lines[i - 1].clip }
   clip.track() == :ownership
-    and lines[i].names(clip)
-    and lines[i].says_from_above(clip) == (above is not none)
+    and lines[i].names(chronology, at)
+    and lines[i].says_from_above(chronology, at) == (above is not none)
     and if above is some(giver) { chronology.hands_over(giver, at) }
 }
 
@@ -93,8 +101,7 @@ pub fn draft(dossier: Dossier, chronology: Chronology) -> List<Section> {
   claim every section in result {
     every line in section.lines {
       if line.clip is some(at) {
-        at < chronology.clips.size
-          and line.names(chronology.clips[at])
+        line.names(chronology, at)
           and if chronology.clips[at].track() == :ownership {
             section.heading == history_heading or section.heading == other_owners_heading
           } else {
@@ -136,7 +143,7 @@ pub fn draft(dossier: Dossier, chronology: Chronology) -> List<Section> {
 }
 
 fn entries(dossier: Dossier, chronology: Chronology, positions: [Size]) -> List<Line> {
-  claim are_entries(result, chronology.clips, positions)
+  claim are_entries(result, chronology, positions)
   claim every at in positions { has_entry(result, at) }
 
   positions.map(at => entry(dossier, chronology, at))
@@ -182,18 +189,19 @@ fn history(dossier: Dossier, chronology: Chronology, owners: Chain) -> List<Line
   lines
 }
 
-table arrival(kind: Kind) -> Str {
-  :acquisition             => "acquired"
-  :purchase                => "purchased"
-  :inheritance             => "inherited"
-  :gift                    => "received as a gift"
-  :restitution             => "restituted"
-  :artist                  => "the artist, first owned"
-  :loan                    => "borrowed"
-  :consignment             => "taken on consignment"
-  :storage                 => "taken into storage"
-  :seizure                 => "seized"
-  :possession or :location => "received"
+table arrival(kind: Kind, follows_another: Bool) -> Str {
+  :acquisition             | _     => "acquired"
+  :purchase                | _     => "purchased"
+  :inheritance             | _     => "inherited"
+  :gift                    | _     => "received as a gift"
+  :restitution             | _     => "restituted"
+  :artist                  | false => "the artist, first owned"
+  :artist                  | true  => "the artist, acquired"
+  :loan                    | _     => "borrowed"
+  :consignment             | _     => "taken on consignment"
+  :storage                 | _     => "taken into storage"
+  :seizure                 | _     => "seized"
+  :possession or :location | _     => "received"
 }
 
 // An owner who hands over directly needs no ending, since the next line has its date.
@@ -205,15 +213,16 @@ fn entry(
   has_ending: Bool = true,
 ) -> Line {
   require at < chronology.clips.size
-  claim result.clip == at and result.names(chronology.clips[at])
-  claim result.says_from_above(chronology.clips[at]) == is_from_above
+  claim result.clip == at and result.names(chronology, at)
+  claim result.says_from_above(chronology, at) == is_from_above
 
   clip = chronology.clips[at]
   span = chronology.span(at)
+  means = arrival(clip.kind, chronology.follows_another(at))
   origin = if is_from_above { " from the above" } else { "" }
   until = if has_ending { ending(span) } else { "" }
   Line {
-    text: "{clip.name}, {arrival(clip.kind)}{origin} {span.start.phrase()}{until}.",
+    text: "{clip.name}, {means}{origin} {span.start.phrase()}{until}.",
     notes: citations(dossier, clip.id),
     clip: at,
   }
