@@ -23,7 +23,7 @@ dialog.editor:has(.fact-rows) { width: 56rem }
   margin: 0;
 }
 .fact-row .mistake { grid-column: 1 / -1; margin-bottom: 8px }
-.fixed-verb { padding: 6px 10px }
+.fixed-words { padding: 6px 10px }
 .add-fact { justify-self: start; align-self: start }
 
 @media (max-width: 44rem) {

@@ -2,7 +2,7 @@
 import icons
 import ../rules/clip { Track }
 import ../rules/evidence { DateVerb, LinkVerb }
-import ../rules/fact_entry { FactEntry }
+import ../rules/fact_entry { FactEntry, making_verb }
 import ../rules/wording
 import ../state/desk
 import ../views/parts { IconButton }
@@ -16,7 +16,7 @@ pub view FactRow(edit entry: FactEntry, number: Int, shows_mistake: Bool, on.rem
       <ClipOptions/>
     </select>
     if @entry.subject == :painting {
-      <span class="fixed-verb">"was made"</span>
+      <span class="fixed-words">"was made"</span>
     } else {
       <select aria-label="Verb of fact {number}" value={edit @entry.verb}>
         <optgroup label="With a date">
@@ -25,9 +25,14 @@ pub view FactRow(edit entry: FactEntry, number: Int, shows_mistake: Bool, on.rem
         <optgroup label="With another clip">
           for verb in LinkVerb.all { <option value={verb.name}>{verb.words}</option> }
         </optgroup>
+        <optgroup label="With the painting">
+          <option value={making_verb}>"began with the making"</option>
+        </optgroup>
       </select>
     }
-    if @entry.link_verb() is none {
+    if @entry.subject != :painting and @entry.verb == making_verb {
+      <span class="fixed-words">"of the painting"</span>
+    } else if @entry.link_verb() is none {
       <DateField
         aria-label="Date of fact {number}"
         placeholder="May 1912, before 1921…"

@@ -1,7 +1,7 @@
 import json
 import test_tabs { BrowserTab, css, open_tab }
 import ../rules/dossier { Dossier }
-import ../rules/helpers { dated, dossier_of }
+import ../rules/helpers { dated, dates, dossier_of }
 import ../views/browsing { edges, open_dossier }
 
 with test_tabs
@@ -137,4 +137,41 @@ test "the date of making can be entered, and reads back in the form" {
   expect tab.texts(css(".source:first-child .facts li")) == ["The painting was made in 1874."]
   tab.click("Edit Photograph")
   expect tab.value("Subject of fact 1") == "painting" and tab.is_visible("was made")
+}
+
+test "a source can say that a clip began with the making, and that's kept like any other fact" {
+  tab = open_tab("/")
+  open_dossier(tab, dossier_of([("Paris", :location)], [:made(dates("1902"))]))
+  tab.click("Add evidence")
+  tab.type("Source", "Diary")
+  tab.type("Subject of fact 1", "The stay in Paris")
+  tab.type("Verb of fact 1", "began with the making")
+  expect tab.count(css(".fact-row :is(input, select)")) == 2
+  tab.click("Save")
+  tab.reload()
+  expect tab.texts(css(".source:first-child .facts li"))
+    == ["The stay in Paris began with the making of the painting."]
+  expect edges(tab, "Paris").starts_with("Began in 1902.")
+  tab.click("Edit Diary")
+  expect tab.value("Verb of fact 1") == "began_with_making"
+  tab.click("Cancel")
+
+  for removal in ["Use Diary", "Delete Diary"] {
+    tab.click(removal)
+    expect edges(tab, "Paris").starts_with("Began no earlier than 1902.")
+    tab.click("Undo")
+  }
+
+  tab.click("The stay in Paris")
+  expect tab.texts(css(".limit cite"))[..3] == ["S1", "S1", "Diary"]
+  tab.click("Delete this clip")
+  expect tab.texts(css(".source:first-child .facts li")) == ["No facts have been taken from it."]
+}
+
+test "a row that's turned from a clip's beginning to the painting asks for a date" {
+  tab = begin("The stay in Paris", "began with the making")
+  tab.type("Subject of fact 1", "The painting")
+  tab.type("Date of fact 1", "1874")
+  tab.click("Save")
+  expect tab.texts(css(".source:first-child .facts li")) == ["The painting was made in 1874."]
 }

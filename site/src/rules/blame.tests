@@ -99,3 +99,20 @@ test "clips that have nothing to do with a contradiction don't hold up the searc
   clips: List<Clip> = if each(true, false) { crowded.clips.reversed() } else { crowded.clips }
   expect contradiction(clips, crowded.statements()) == crowded.statements()[..8].list()
 }
+
+test "a date that reaches the making through links is blamed with all of them" {
+  dossier = dossier_of(
+    [("Paris", :location), ("Lady Ashe", :purchase)],
+    [
+      :began_with_making(1), :linked(2, :began_with, 1), dated(2, :began, "1902"),
+      :made(helpers.dates("1899")),
+    ],
+  )
+  expect blamed(dossier) == ["S1 S2 S3 S4"]
+}
+
+test "two owners can't both have begun with the making, though an owner and a keeper can" {
+  facts: List<Fact> = [:began_with_making(1), :began_with_making(2)]
+  expect blamed(dossier_of([("Ann", :artist), ("Bea", :purchase)], facts)) == ["S1 S2"]
+  expect blamed(dossier_of([("Ann", :artist), ("Studio", :possession)], facts)).is_empty()
+}

@@ -45,3 +45,15 @@ test "contradictions need no dates" {
 test "two sources can disagree about when the painting was made" {
   expect edges([:made(helpers.dates("1874")), :made(helpers.dates("1880"))]) == ["contradiction"]
 }
+
+test "limits pass both ways between the making and a clip that began with it" {
+  from_making: List<Fact> = [:began_with_making(3)]
+  expect edges(from_making + [:made(helpers.dates("1937"))])[2] == "1937 / 1937 or later"
+  expect edges(from_making + [dated(3, :began, "1902")])[0] == "1902 or later / 1902 or later"
+  expect edges(from_making + [dated(1, :seen, "1910")])[2] == "by 1910 / any time"
+}
+
+test "an owner who began with the making comes before every other" {
+  expect edges([:began_with_making(2), dated(1, :seen, "1950")])[1] == "by 1950 / by 1950"
+  expect edges([:began_with_making(2), :linked(1, :before, 2)]) == ["contradiction"]
+}

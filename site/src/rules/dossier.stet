@@ -70,6 +70,7 @@ pub fn objection(clips: [Clip], fact: Fact) -> Refusal? {
         return :across_tracks
       }
     }
+    :began_with_making(clip) => if position(clips, clip) is none { return :missing_clip }
   }
 
   none

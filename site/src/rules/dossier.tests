@@ -22,6 +22,7 @@ test "an owner can't hand over to a borrower, and a loan can't be edited into a 
 test "a fact that makes no sense is refused" {
   clips = lent().clips
   expect objection(clips, dated(9, :seen, "1900")) == :missing_clip
+  expect objection(clips, :began_with_making(9)) == :missing_clip
   expect objection(clips, :linked(1, :before, 1)) == :same_clip
   expect objection(clips, dated(1, :throughout, "by 1900")) == :open_period
 }

@@ -26,11 +26,12 @@ pub type Fact =
   | made(dates: Period)
   | dated(clip: Int, verb: DateVerb, dates: Period)
   | linked(clip: Int, verb: LinkVerb, other: Int)
+  | began_with_making(clip: Int)
 
 pub fn Fact.mentions(self, id: Int) -> Bool {
   match self {
     :made(_) => false
-    :dated(clip, _, _) => clip == id
+    :dated(clip, _, _) | :began_with_making(clip) => clip == id
     :linked(clip, _, other) => clip == id or other == id
   }
 }
@@ -38,7 +39,7 @@ pub fn Fact.mentions(self, id: Int) -> Bool {
 pub fn Fact.dates(self) -> Period? {
   match self {
     :made(dates) | :dated(_, _, dates) => dates
-    :linked(_, _, _) => none
+    :linked(_, _, _) | :began_with_making(_) => none
   }
 }
 

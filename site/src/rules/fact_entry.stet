@@ -24,7 +24,10 @@ pub Subject is Shown, FromText {
 
 pub data Mistake { message: Text }
 
-// `verb` is the name of a DateVerb or of a LinkVerb.
+// This verb takes neither a date nor another clip.
+pub const making_verb = "began_with_making"
+
+// `verb` is the name of a DateVerb or of a LinkVerb, or else `making_verb`.
 pub data FactEntry {
   subject: Subject? = none,
   verb: Text = "seen",
@@ -41,6 +44,7 @@ pub fn FactEntry.of(fact: Fact) -> FactEntry {
       dates: dates.written(),
     }
     :linked(clip, verb, other) => FactEntry { subject: :clip(clip), verb: verb.name, other }
+    :began_with_making(clip) => FactEntry { subject: :clip(clip), verb: making_verb }
   }
 }
 
@@ -51,6 +55,7 @@ pub fn FactEntry.link_verb(self) -> LinkVerb? {
 fn FactEntry.fact(self) -> Fact {
   subject = @subject else fail Mistake { message: "Choose what this fact is about." }
   :clip(clip) = subject else return :made(read_dates(@dates))
+  if @verb == making_verb { return :began_with_making(clip) }
   if @link_verb() is some(verb) {
     return :linked(clip, verb, @other else fail Mistake { message: "Choose the other clip." })
   }

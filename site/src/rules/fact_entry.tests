@@ -16,6 +16,7 @@ test "so is one about clips with any ids that a file can give them" (
     :made(dates) => :made(dates)
     :dated(_, verb, dates) => :dated(clip, verb, dates)
     :linked(_, verb, _) => :linked(clip, verb, other)
+    :began_with_making(_) => :began_with_making(clip)
   }
 
   expect FactEntry.of(fact).fact() == fact

@@ -142,6 +142,10 @@ pub fn fact_rules(clips: [Clip], fact: Fact) -> List<Rule> {
       b = position(clips, other) else return []
       link_rules(a, verb, b)
     }
+    :began_with_making(clip) => {
+      at = position(clips, clip) else return []
+      both(in_order(making, start(at)), in_order(start(at), making))
+    }
   }
 }
 

@@ -51,6 +51,10 @@ pub spec fn is_true(times: [Minute], clips: [Clip], fact: Fact) -> Bool {
       b = position(clips, other) else return true
       are_linked(times, a, verb, b)
     }
+    :began_with_making(clip) => {
+      at = position(clips, clip) else return true
+      start(times, at) == made(times)
+    }
   }
 }
 

@@ -142,7 +142,9 @@ fn owners_part(dossier: Dossier) -> List<Text> {
 }
 
 test "loans with no link to another track change no word about the owners" (story: Story) {
-  unlent = story.facts.filter(small => [4, 5].all(id => not small.fact().mentions(id)))
+  // The making is a link between tracks too. search.tests has what loans can do through it.
+  facts = story.facts.filter(small => small.fact() is not :began_with_making(_))
+  unlent = facts.filter(small => [4, 5].all(id => not small.fact().mentions(id)))
   var lent = Story { ..story, facts: unlent }.dossier()
   var never_lent = copy lent
   for id in [4, 5] {
@@ -150,7 +152,7 @@ test "loans with no link to another track change no word about the owners" (stor
     never_lent.remove_clip(id)
   }
 
-  for small in story.facts {
+  for small in facts {
     if [1, 2, 3, 6].all(id => not small.fact().mentions(id)) {
       add_if_it_agrees(edit lent, small.story_fact())
     }

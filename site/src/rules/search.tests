@@ -63,7 +63,7 @@ test "the page agrees with a search of every order" (facts: List<SmallFact>, day
   }
 }
 
-test "the dates and the order of loans have no effect on any owner" (
+test "the dates and the order of loans affect no owner, except by dating the making" (
   facts: List<SmallFact>,
   day: SmallDay,
 ) {
@@ -71,7 +71,12 @@ test "the dates and the order of loans have no effect on any owner" (
   loans = facts.filter(small => [1, 2, 3, 6].all(id => not small.fact().mentions(id)))
   clips = world([]).clips
   after = work_out(clips, world(apart + loans).statements()) else return
-  before = work_out(clips.filter(clip => clip.kind != :loan), world(apart).statements())
+  var unlent = world(apart)
+  if facts.any(small => small.fact() is :began_with_making(_)) {
+    _ = unlent.add_source("All that the loans show", "", [:made(after.made())])
+  }
+
+  before = work_out(clips.filter(clip => clip.kind != :loan), unlent.statements())
     else panic("fewer facts agree too")
   for owner in 0..3 {
     expect after.span(owner) == before.span(owner)

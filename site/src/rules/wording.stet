@@ -35,5 +35,6 @@ pub fn sentence(dossier: Dossier, fact: Fact) -> Text {
     :dated(clip, :throughout, dates) => "{subject(dossier, clip)} lasted throughout {dates}."
     :dated(clip, verb, dates) => "{subject(dossier, clip)} {verb.words} {dates.phrase()}."
     :linked(clip, verb, other) => "{subject(dossier, clip)} {verb.words} {noun(dossier, other)}."
+    :began_with_making(clip) => "{subject(dossier, clip)} began with the making of the painting."
   }
 }

@@ -13,9 +13,12 @@ pub type SmallFact =
   | dated(SmallId, DateVerb, SmallDay, SmallDay)
   | linked(SmallId, LinkVerb, SmallId)
 
+// A clip can't be linked to itself, so that draw links it to the making. A case of its own would
+// come up so often that most dossiers had two first owners.
 pub fn SmallFact.fact(self) -> Fact {
   match self {
     :dated(clip, verb, a, b) => :dated(clip, verb, Period { first: min(a, b), last: max(a, b) })
+    :linked(clip, _, other) if clip == other => :began_with_making(clip)
     :linked(clip, verb, other) => :linked(clip, verb, other)
   }
 }
