@@ -56,11 +56,11 @@ show that it will.
 
 | Rule | Proved | Only tested |
 |-|-|-|
-| **A holder is certain only when every allowed dating agrees.** | A clip that's called certain on a day holds it in every dating that the evidence allows. One that holds it in any such dating is listed, as certain or possible. Every such dating lies within the ranges. A day counts as accounted for only if a recorded clip holds it in every such dating. | That a holder is called certain or ruled out whenever that's so (on six clips, and see Limits), and that the page adds "or one that isn't recorded" to the possible holders on other days. |
+| **A holder is certain only when every allowed dating agrees.** | A clip that's called certain on a day holds it in every dating that the evidence allows. One that holds it in any such dating is listed, as certain or possible. Every such dating lies within the ranges. A day counts as accounted for only if, in every such dating, a recorded clip holds it, or the painting is yet to be made and a recorded clip begins with the making. | That a holder is called certain or ruled out whenever that's so (on six clips, and see Limits), and that the page adds "or one that isn't recorded" to the possible holders on other days. |
 | **Removing evidence never narrows a date range.** | Switching off or deleting a source, deleting a clip, and saving the form with rows removed and no other row changed all only take evidence away. Every range that's left is then at least as wide, and no contradiction appears (for up to a trillion clips). | That the buttons make those edits, and that no more facts go than were asked for. |
 | **Contradictions name the sources involved.** | Dates are worked out only if some dating fits all the evidence, and otherwise there's a contradiction. The facts that it names come from sources in use, and no dating makes them all true. Merging contradictions into disputes loses no fact and adds no source, and a dispute lists just the sources of its facts. | That none of the facts could be left out, and that contradictions with the same sources are merged. |
 | **A loan never changes the owner.** | Neither the playhead nor the provenance lists a loan among the owners. The provenance has a line for every owner and every loan, with the loans under their own heading. No dossier can have an owner directly followed by a loan, and an edit can't move a clip to another track. More evidence leaves a certain owner certain, unless it's reported as a contradiction. | That loans with no link to another track change no owner's dates except by dating the making, and, if no clip began with that, no word that the provenance says about the owners. |
-| **The provenance states its gaps.** | If an allowed dating leaves the painting with no recorded owner on some day, from its making on, a gap's line covers that day. It warns of 1933–1945 just if its dates overlap those years. Each owner in the history is known to come before the next, and one is listed apart only if the page found no order between it and one of them. Two owners have no gap between them only if every dating has a direct handover, and "from the above" stands just there. The copied text has every line, in order. | That the text has the same gaps as the playhead, and that switching a source off doesn't shrink them, leaving aside the day on which a gap opens or closes. Also the names in a gap's line, and the dates and citations in an owner's or a keeper's. |
+| **The provenance states its gaps.** | If an allowed dating leaves the painting with no recorded owner on some day, from its making on, a gap's line covers that day. It warns of 1933–1945 just if its dates overlap those years. Each owner in the history is known to come before the next, and one is listed apart only if the page found no order between it and one of them. Two owners have no gap between them only if every dating has a direct handover, and "from the above" stands just there. The copied text has every line, in order. | That the text has the same gaps as the playhead, and that switching a source off doesn't shrink them, leaving aside the day on which a gap opens or closes. That an owner who begins with the making in every dating comes first, with no gap before. Also the names in a gap's line, and the dates and citations in an owner's or a keeper's. |
 
 A loan *can* tighten an owner's dates, if a source says who lent the painting. It can also date the
 making, if the loan or an owner began with that. A painting that was on loan in 1925 had been made by

@@ -140,7 +140,8 @@ pub fn Chain.gap_at(self, chronology: Chronology, slot: Size) -> Gap? {
   require slot <= @placed.size
 
   // A gap covers all that any dating leaves in the slot. There's none only after a direct handover,
-  // or before an artist who owned the painting on the day that it was made.
+  // before a clip that began with the making, or before an artist who owned the painting on the day
+  // that it was made.
   claim every times: List<Minute> {
     if chronology.network.allows(times) {
       (opens, closes) = (@opens(times, slot), @closes(times, slot))
@@ -157,10 +158,14 @@ pub fn Chain.gap_at(self, chronology: Chronology, slot: Size) -> Gap? {
   claim if result is none {
     slot < @placed.size
       and if slot == 0 {
-        chronology.clips[@placed[0]].kind == :artist
+        chronology.begins_with_making(@placed[0]) or chronology.clips[@placed[0]].kind == :artist
       } else {
         chronology.hands_over(@placed[slot - 1], @placed[slot])
       }
+  }
+
+  claim if slot == 0 and @placed.size > 0 and chronology.begins_with_making(@placed[0]) {
+    result is none
   }
 
   (after, before) = (@placed.get(slot - 1), @placed.get(slot))
@@ -181,8 +186,9 @@ pub spec fn Chain.misses(self, times: [Minute], day: Day) -> Bool {
 }
 
 // An artist can sell a painting and get it back, so being the artist isn't enough. The ownership
-// has to be dated to the very day of the making.
+// has to begin with the making, or be dated to that very day.
 fn gap_before(chronology: Chronology, first: Size) -> Period? {
+  if chronology.begins_with_making(first) { return none }
   dates = Period { first: chronology.made().first, last: chronology.span(first).start.last }
   if chronology.clips[first].kind == :artist and dates.first == dates.last { none } else { dates }
 }

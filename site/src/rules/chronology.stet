@@ -1,7 +1,7 @@
 // Works out what follows from the evidence. Clips are named here by their positions in the list.
 import ./clip { Clip, Track }
 import ./evidence { Statement }
-import ./limits { end, in_order, start }
+import ./limits { end, in_order, making, start }
 import ./meaning { is_allowed }
 import ./network { Minute, Network, origin }
 import ./ordering
@@ -80,7 +80,7 @@ pub fn Chronology.made(self) -> Period {
     if @network.allows(times) { result.has(day_at(meaning.made(times))) }
   }
 
-  @range(limits.making)
+  @range(making)
 }
 
 fn Chronology.range(self, point: Size) -> Period {
@@ -116,6 +116,15 @@ pub fn Chronology.hands_over(self, a: Size, b: Size) -> Bool {
   }
 
   @comes_before(a, b) and @network.implies(in_order(start(b), end(a)))
+}
+
+// The evidence may say this directly, or through links.
+pub fn Chronology.begins_with_making(self, at: Size) -> Bool {
+  claim every times: List<Minute> {
+    if result and @network.allows(times) { meaning.start(times, at) == meaning.made(times) }
+  }
+
+  @network.implies(in_order(making, start(at))) and @network.implies(in_order(start(at), making))
 }
 
 pub fn Chronology.on_track(self, track: Track) -> List<Size> {

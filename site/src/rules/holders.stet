@@ -35,6 +35,17 @@ pub spec fn is_held(times: [Minute], clips: [Clip], track: Track, day: Day) -> B
   any at in 0..clips.size { clips[at].track() == track and holds_on(times, at, day) }
 }
 
+// The painting is yet to be made on this day of a dating, and a recorded clip will begin with it.
+pub spec fn is_awaited(times: [Minute], clips: [Clip], track: Track, day: Day) -> Bool {
+  day < day_at(meaning.made(times)) and any at in 0..clips.size {
+    clips[at].track() == track and meaning.start(times, at) == meaning.made(times)
+  }
+}
+
+pub spec fn is_accounted_for(times: [Minute], clips: [Clip], track: Track, day: Day) -> Bool {
+  is_held(times, clips, track, day) or is_awaited(times, clips, track, day)
+}
+
 pub fn on_day(chronology: Chronology, track: Track, day: Day) -> Holders {
   spec clips = chronology.clips
   claim every at in result.certain + result.possible {
@@ -58,10 +69,10 @@ pub fn on_day(chronology: Chronology, track: Track, day: Day) -> Holders {
     }
   }
 
-  // "Or one that isn't recorded" is left off only if a recorded clip holds it in every dating.
+  // "Or one that isn't recorded" is left off only if no dating has room for one.
   claim every times: List<Minute> {
     if chronology.network.allows(times) and not result.is_in_gap {
-      is_held(times, clips, track, day)
+      is_accounted_for(times, clips, track, day)
     }
   }
 
@@ -79,21 +90,28 @@ pub fn on_day(chronology: Chronology, track: Track, day: Day) -> Holders {
   Holders { certain, possible, is_in_gap: not is_covered }
 }
 
-// Whether this clip had surely begun by the day, and direct handovers carry on from it until then.
+// Whether this clip had surely begun by the day, or began with the making, and direct handovers
+// carry on from it until then.
 fn leads_past(chronology: Chronology, first: Size, day: Day) -> Bool {
   require first < chronology.clips.size
   spec track = chronology.clips[first].track()
   claim every times: List<Minute> {
-    if result and chronology.network.allows(times) { is_held(times, chronology.clips, track, day) }
+    if result and chronology.network.allows(times) {
+      is_accounted_for(times, chronology.clips, track, day)
+    }
   }
 
-  if chronology.span(first).start.last > day { return false }
+  if chronology.span(first).start.last > day and not chronology.begins_with_making(first) {
+    return false
+  }
+
   var last = first
   while chronology.span(last).end.first < day {
     invariant last < chronology.clips.size and chronology.clips[last].track() == track
     invariant every times: List<Minute> {
       if chronology.network.allows(times) {
-        day_at(meaning.start(times, last)) <= day or is_held(times, chronology.clips, track, day)
+        day_at(meaning.start(times, last)) <= day
+          or is_accounted_for(times, chronology.clips, track, day)
       }
     }
 

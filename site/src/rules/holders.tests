@@ -39,3 +39,12 @@ test "during a loan the borrower keeps it and the lender still owns it" {
   expect shown([], :custody, "15 May 1900") == "Museum"
   expect shown([], :ownership, "15 May 1900") == "Ann"
 }
+
+test "nobody unrecorded comes before a clip that began with the making, on its own track" {
+  expect shown([], :ownership, "1890") == "Ann? Cy? gap"
+  expect shown([:began_with_making(1)], :ownership, "1890") == "Ann?"
+  expect shown([:began_with_making(1)], :ownership, "1910") == "Ann? Bea? Cy? gap"
+  expect shown([:began_with_making(1)], :custody, "1890") == "Museum? gap"
+  expect shown([:began_with_making(4)], :custody, "1890") == "Museum?"
+  expect shown([:began_with_making(3), :linked(3, :passed_to, 1)], :ownership, "1890") == "Ann? Cy?"
+}

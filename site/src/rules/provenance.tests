@@ -232,3 +232,12 @@ test "an artist is said to have owned it first just if no owner is known to come
   opening = "{artist.name}, the artist, {if is_later { "acquired" } else { "first owned" }} "
   expect drafted(dossier).count(line => line.starts_with(opening)) == 1
 }
+
+test "an owner who's linked to the making through a place dates it, and has no gap before her" {
+  dossier = dossier_of(
+    [("Paris", :location), ("Lady Ashe", :purchase)],
+    [:began_with_making(1), :linked(2, :began_with, 1), dated(2, :began, "1902")],
+  )
+  expect worked_out(dossier).made() == helpers.dates("1902")
+  expect drafted(dossier)[1..3] == ["Provenance", "Lady Ashe, purchased in 1902. [2, 3]"]
+}

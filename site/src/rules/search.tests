@@ -1,10 +1,12 @@
 // The proofs show that the page never says too much. These tests look for it saying too little, by
 // comparing it with a slow search through every order of the clips.
+import ./chain
 import ./chronology { Chronology, work_out }
+import ./evidence { Fact }
 import ./holders { Standing, standing }
 import ./limits { end, on_or_after, on_or_before, start }
 import ./network { Limit, Rule }
-import ./worlds { SmallDay, SmallFact, world }
+import ./worlds { SmallDay, SmallFact, SmallId, add_if_it_agrees, story_days, worked_out, world }
 
 const points = 14
 
@@ -60,6 +62,31 @@ test "the page agrees with a search of every order" (facts: List<SmallFact>, day
     shown = standing(found, at, day)
     expect (shown != :ruled_out) == can_hold
     if is_in_one_order(found) { expect (shown == :certain) == not can_lack }
+  }
+}
+
+test "nothing comes before a clip just if every order has it begin with the making" (
+  first: SmallId,
+  facts: List<SmallFact>,
+) {
+  var dossier = world([])
+  for fact in [Fact.began_with_making(first)] + facts.map(small => small.story_fact()) {
+    add_if_it_agrees(edit dossier, fact)
+  }
+
+  found = worked_out(dossier)
+  orders = workable_orders(limits.rules(dossier.clips, dossier.statements()))
+  for at, clip in dossier.clips {
+    later = Limit { from: limits.making, to: start(at), lead: 1 }
+    is_from_making = not orders.any(order => can_meet(order + [later]))
+    expect found.begins_with_making(at) == is_from_making
+    if not is_from_making { continue }
+
+    listed = chain.of(found, clip.track())
+    expect listed.placed[0] == at and listed.gap_at(found, 0) is none
+    for day in story_days.filter(day => day <= found.span(at).end.first) {
+      expect not holders.on_day(found, clip.track(), day).is_in_gap
+    }
   }
 }
 

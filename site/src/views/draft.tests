@@ -61,3 +61,31 @@ test "the page draws every line under its heading, with a gap where the playhead
     "Sources",
   ]
 }
+
+test "an artist who began with the making has no gap before him, until that source is switched off" {
+  var dossier = dossier_of(
+    [("Painter", :artist), ("Dealer", :purchase)],
+    [:made(dates("1937")), :began_with_making(1)],
+  )
+  _ = dossier.add_source("S3", "", [:linked(1, :passed_to, 2), dated(2, :began, "1950")])
+  tab = open_tab("/")
+  open_dossier(tab, dossier)
+  go_to(tab, "1 January 1940")
+  expect held(tab, :ownership) == "Certain / Painter"
+  go_to(tab, "1 June 1937")
+  expect held(tab, :ownership) == "Possible / Painter"
+  go_to(tab, "1936")
+  expect held(tab, :ownership) == "Not yet painted"
+  tab.click(role(:tab, "Provenance"))
+  expect tab.texts(css(".draft p"))[0].starts_with("Painter, the artist, first owned in 1937.")
+  expect tab.count(css("[data-tone=nazi_era_gap]")) == 0
+
+  tab.click(role(:tab, "Evidence"))
+  tab.click("Use S2")
+  go_to(tab, "1 January 1940")
+  expect held(tab, :ownership) == "Possible / Painter / or one that isn't recorded"
+  tab.click(role(:tab, "Provenance"))
+  expect tab.texts(css(".draft p"))[0].starts_with(
+    "[Gap: no earlier owner is established. Others may have owned it between 1937 and 1950. This overlaps 1933–1945.]"
+  )
+}
