@@ -4,7 +4,7 @@ dialog.editor:has(.fact-rows) { width: 56rem }
 .editor h2 { margin: 0; font-size: 1.35rem }
 .editor h3 { margin: 0; padding-top: 14px; border-top: 1px solid var(--rule); font: 600 .9rem var(--font-sans) }
 .editor textarea { min-height: 3.5rem }
-.editor :is(input, select) { width: 100%; min-width: 0; text-overflow: ellipsis }
+.editor :is(input:not([type="checkbox"]), select) { width: 100%; min-width: 0; text-overflow: ellipsis }
 .editor .mistake { margin: 0; color: var(--alarm); font-size: .85rem }
 
 .side-by-side { display: grid; grid-template-columns: repeat(auto-fit, minmax(9rem, 1fr)); align-items: start; gap: 4px 12px }

@@ -41,6 +41,10 @@ pub view NewClipForm(blank: ClipEntry) {
         "Ended" <DateField aria-label="Ended" placeholder="1925 to 1930" typed={edit @entry.ended}/>
       </label>
     </div>
+    <label>
+      <input type="checkbox" checked={edit @entry.began_with_making}/>
+      "Began with the making of the painting"
+    </label>
     <div class="side-by-side">
       <ClipChoice label="Directly follows" track={@track} chosen={edit @entry.previous}/>
       if @track == :custody {

@@ -1,6 +1,6 @@
 import test_tabs { css, open_tab, role }
 import ../rules/dossier { Dossier }
-import ../rules/helpers { dossier_of }
+import ../rules/helpers { dates, dossier_of }
 import ../views/browsing { edges, go_to, held, open_dossier }
 
 with test_tabs
@@ -125,4 +125,18 @@ test "a title that two sources share isn't enough to choose one" {
   tab.press_in("Name", "enter")
   expect tab.texts(css(".mistake"))
     == ["More than one source has that title. Pick one from the list."]
+}
+
+test "a new clip on any track can begin with the making, if a source is named for that" {
+  tab = open_tab("/")
+  open_dossier(tab, dossier_of([], [:made(dates("1937"))]))
+  tab.click(each("Add owner", "Add keeper", "Add place"))
+  tab.type("Name", "First")
+  tab.click("Began with the making of the painting")
+  tab.click("Save")
+  expect tab.has_text(css(".mistake"), "Name the source")
+  tab.type("According to", "Contract")
+  tab.press_in("Name", "enter")
+  expect edges(tab, "First").starts_with("Began in 1937.")
+  expect tab.texts(css(".source cite")) == ["Contract"]
 }

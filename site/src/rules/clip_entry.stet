@@ -13,6 +13,7 @@ pub data ClipEntry {
   began: Text = "",
   seen: Text = "",
   ended: Text = "",
+  began_with_making: Bool = false,
   previous: Int? = none,
   owner: Int? = none,
   source: Text = "",
@@ -28,6 +29,7 @@ fn ClipEntry.facts(self, clip: Int) -> List<Fact> {
     if not typed.is_blank() { facts.push(:dated(clip, verb, read_dates(typed))) }
   }
 
+  if @began_with_making { facts.push(:began_with_making(clip)) }
   if @previous is some(previous) { facts.push(:linked(previous, :passed_to, clip)) }
   if @owner is some(owner) { facts.push(:linked(clip, :within, owner)) }
   facts
