@@ -241,3 +241,28 @@ test "an owner who's linked to the making through a place dates it, and has no g
   expect worked_out(dossier).made() == helpers.dates("1902")
   expect drafted(dossier)[1..3] == ["Provenance", "Lady Ashe, purchased in 1902. [2, 3]"]
 }
+
+test "Clara Lindauer's line cites the catalogue that gives its 1895" {
+  expect drafted(sample.ferry()).has(
+    "Clara Lindauer, purchased from the above between 27 July 1895 and 9 June 1921. [2, 3, 4, 5]"
+  )
+}
+
+test "owners, gaps and loans each cite what their dates rest on" {
+  dossier = dossier_of(
+    [("Ann", :purchase), ("Bea", :purchase), ("Academy", :loan)],
+    [
+      dated(1, :seen, "1920"), dated(2, :seen, "1950"), :linked(3, :within, 1),
+      dated(3, :seen, "1931"), dated(2, :seen, "1960"),
+    ],
+  )
+  expect drafted(dossier)[2..9] == [
+    "[Gap: no earlier owner is established. Others may have owned it up to 1920.] [1]",
+    "Ann, purchased by 1920; until sometime between 1931 and 1950. [1, 2, 3, 4]",
+    "[Gap: no direct transfer from Ann to Bea is documented. Others may have owned it between 1931 and 1950. This overlaps 1933–1945.] [2, 3, 4]",
+    "Bea, purchased between 1931 and 1950; until at least 1960. [2, 3, 4, 5]",
+    "[No later owner is established. Others may have owned it from 1960 on.] [5]",
+    "Loans and other custody",
+    "Academy, borrowed by 1931; until sometime between 1931 and 1950. [2, 3, 4]",
+  ]
+}
