@@ -1,7 +1,7 @@
 import ./helpers { dated, dossier_of }
 import ./holders
 import ./sample
-import ./worlds { Lineage, Story, add_if_it_agrees, owner_names, story_days, worked_out }
+import ./worlds { Lineage, RunSize, Story, add_if_it_agrees, owner_names, story_days, worked_out }
 
 fn drafted(dossier: Dossier) -> List<Text> {
   text = as_text(dossier, draft(dossier, worked_out(dossier)))
@@ -265,4 +265,73 @@ test "owners, gaps and loans each cite what their dates rest on" {
     "Loans and other custody",
     "Academy, borrowed by 1931; until sometime between 1931 and 1950. [2, 3, 4]",
   ]
+}
+
+// Switches off all but these sources, as a checker might, and sees if the page still gives the
+// line's dates and any "from the above".
+fn bear_out(numbers: [Int], dossier: Dossier, lines: [Line], i: Int) -> Bool {
+  var cited = copy dossier
+  for at, source in dossier.sources { cited.set_aside(source.id, not numbers.has(at + 1)) }
+  (found, line) = (worked_out(cited), lines[i])
+  (above, below) = (lines.get(i - 1)?.clip, lines.get(i + 1)?.clip)
+  at = line.clip
+    else return dates_of_gap(line.text) == Period {
+      first: above.map(clip => found.span(clip).end.first) else found.made().first,
+      last: below.map(clip => found.span(clip).start.last) else period.distant_future,
+    }
+
+  (span, printed) = (found.span(at), worked_out(dossier).span(at))
+  span.start == printed.start
+    and (span.end == printed.end or not line.text.contains("; until "))
+    and (above.map(giver => found.hands_over(giver, at)) == true
+      or not line.text.contains("from the above"))
+}
+
+fn check_notes(dossier: Dossier) {
+  for section in draft(dossier, worked_out(dossier)).filter(it => it.heading != "Sources") {
+    for i, line in section.lines {
+      var in_use = List<Int>(), mentioning = List<Int>()
+      for at, source in dossier.sources {
+        if source.is_set_aside { continue }
+        in_use.push(at + 1)
+        if line.clip is some(clip) and source.mentions(dossier.clips[clip].id) {
+          mentioning.push(at + 1)
+        }
+      }
+
+      expect line.notes == in_use.filter(number => line.notes.has(number))
+      expect mentioning.all(number => line.notes.has(number))
+      expect bear_out(line.notes, dossier, section.lines, i)
+      for added in line.notes.filter(number => not mentioning.has(number)) {
+        expect not bear_out(line.notes.filter(it => it != added), dossier, section.lines, i)
+      }
+    }
+  }
+}
+
+// Files the facts a few to a source, behind a source that has them all and is switched off.
+fn refiled(dossier: Dossier, per_source: RunSize) -> Dossier {
+  facts = dossier.statements().map(statement => statement.fact)
+  var file = copy dossier
+  for source in dossier.sources { file.remove_source(source.id) }
+  file.set_aside(file.add_source("Monograph", "", facts), true)
+  for few in facts.chunks(per_source) { _ = file.add_source("Paper", "", few) }
+  file
+}
+
+test "a line's sources bear it out alone, and none that was added can be spared" (
+  story: Story,
+  per_source: RunSize,
+) {
+  check_notes(refiled(story.dossier(), per_source))
+}
+
+test "so do those in a longer line of owners" (lineage: Lineage, per_source: RunSize) {
+  check_notes(refiled(lineage.dossier(), per_source))
+}
+
+test "so do the example's, whichever source is switched off" {
+  var dossier = sample.ferry()
+  dossier.set_aside(dossier.sources[each(0..10)].id, true)
+  check_notes(dossier)
 }
