@@ -21,7 +21,10 @@ server: your work is saved in the browser, and a dossier can be downloaded and o
 4. **Click a clip** to see the sources behind each of its limits. Switch a source off to see what
    rests on it.
 5. **Copy or print the provenance.** It states a gap wherever no direct transfer is documented, and
-   flags any that overlaps 1933–1945.
+   flags any that overlaps 1933–1945. A line cites the sources in use that mention its clip, and enough
+   others that, with the rest switched off, the page would still give its dates and any "from the above".
+   A gap cites the sources of its dates. None of the added sources can be spared, and where several would
+   do, one dossier always gets the same ones.
 
 A form saves only the fields that you changed in it. It refuses to save if another tab has changed one
 of those meanwhile, or the facts of its source. Undo goes back until you reload or switch paintings, or
@@ -90,6 +93,11 @@ A browser that's killed can lose the last minute's edits.
 
 With 84 clips, finding the sources of a clip's limits takes a tenth of a second, and naming a
 contradiction up to a second. With 196 clips, they take about one second and four.
+
+While the provenance is showing, it's redrafted at each edit. That takes up to a fifth of a second for 40
+clips and 200 sources, about as long for 84 clips and 36 sources, and a little over a second for 196
+and 84. It's slowest when every line rests on most of the sources, as in one chain of owners that's dated
+only at its two ends. Then 40 owners take one to one and a half seconds, and 84 take half a minute.
 
 ## The code
 

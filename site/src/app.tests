@@ -1,4 +1,4 @@
-import test_tabs { css, open_tab }
+import test_tabs { css, open_tab, role }
 import ./rules/large
 import ./views/browsing { edges, go_to, held, open_dossier }
 
@@ -32,7 +32,7 @@ test "random use never panics" {
   tab.run_random_steps(200)
 }
 
-test "a dossier of 84 clips is dated, explained and disputed" {
+test "a dossier of 84 clips is dated, explained, drafted and disputed" {
   set_time_limit(120s)
   tab = open_tab("/")
   open_dossier(tab, large.well_travelled())
@@ -44,6 +44,11 @@ test "a dossier of 84 clips is dated, explained and disputed" {
   // The last limit needs two sources, one of which shows that Owner 1 came later.
   expect tab.texts(css(".limit cite"))
     == ["Catalogue 1650", "Catalogue 1666", "Catalogue 1666", "Catalogue 1680"]
+  tab.click(role(:tab, "Provenance"))
+  expect tab.texts(css(".draft p")).has(
+    "Owner 5, purchased between July 1786 and May 1800; until sometime between July 1816 and May 1830. [15, 16, 17, 18, 19]"
+  )
+  tab.click(role(:tab, "Evidence"))
   tab.click("Use Rumor")
   expect tab.texts(css(".contradiction cite")).last() == "Rumor"
 }

@@ -1,10 +1,12 @@
 // Drafts the ownership history, and says no more than the evidence does.
 import ./chain { Chain, Gap, nazi_era }
 import ./chronology { Chronology }
+import ./citations { Citer }
 import ./clip { Clip, Kind }
 import ./dossier { Dossier }
+import ./limits { end, in_order, making, on_or_after, on_or_before, start }
 import ./meaning
-import ./network { Minute }
+import ./network { Limit, Minute }
 import ./period { Day, Period, day_at }
 
 pub type Tone = plain | gap | nazi_era_gap
@@ -118,13 +120,14 @@ pub fn draft(dossier: Dossier, chronology: Chronology) -> List<Section> {
     }
   }
 
+  citer = Citer(dossier)
   owners = chain.of(chronology, :ownership)
   keepers = chain.of(chronology, :custody)
   away = (keepers.placed + keepers.unplaced).filter(at => chronology.clips[at].kind != :possession)
   sections: List<Section> = [
-    Section { heading: history_heading, lines: history(dossier, chronology, owners) },
-    Section { heading: other_owners_heading, lines: entries(dossier, chronology, owners.unplaced) },
-    Section { heading: custody_heading, lines: entries(dossier, chronology, away) },
+    Section { heading: history_heading, lines: history(citer, chronology, owners) },
+    Section { heading: other_owners_heading, lines: entries(citer, chronology, owners.unplaced) },
+    Section { heading: custody_heading, lines: entries(citer, chronology, away) },
     Section { heading: "Sources", lines: bibliography(dossier) },
   ]
   prove every at in owners.placed { has_entry(sections[0].lines, at) }
@@ -142,14 +145,14 @@ pub fn draft(dossier: Dossier, chronology: Chronology) -> List<Section> {
   sections.filter(section => not section.lines.is_empty())
 }
 
-fn entries(dossier: Dossier, chronology: Chronology, positions: [Size]) -> List<Line> {
+fn entries(citer: Citer, chronology: Chronology, positions: [Size]) -> List<Line> {
   claim are_entries(result, chronology, positions)
   claim every at in positions { has_entry(result, at) }
 
-  positions.map(at => entry(dossier, chronology, at))
+  positions.map(at => entry(citer, chronology, at))
 }
 
-fn history(dossier: Dossier, chronology: Chronology, owners: Chain) -> List<Line> {
+fn history(citer: Citer, chronology: Chronology, owners: Chain) -> List<Line> {
   proved require owners.lists(chronology.clips, :ownership)
   claim not result.is_empty()
   claim result.filter_map(line => line.clip) == owners.placed
@@ -179,11 +182,11 @@ fn history(dossier: Dossier, chronology: Chronology, owners: Chain) -> List<Line
     }
 
     gap = owners.gap_at(chronology, slot)
-    if gap is some(found) { lines.push(gap_line(chronology.clips, found)) }
+    if gap is some(found) { lines.push(gap_line(citer, chronology, found)) }
     at = owners.placed.get(slot) else continue
-    is_from_above = slot > 0 and gap is none
+    giver = if gap is none { owners.placed.get(slot - 1) } else { none }
     has_ending = owners.gap_at(chronology, slot + 1) is not none
-    lines.push(entry(dossier, chronology, at, is_from_above: is_from_above, has_ending: has_ending))
+    lines.push(entry(citer, chronology, at, giver: giver, has_ending: has_ending))
   }
 
   lines
@@ -204,28 +207,39 @@ table arrival(kind: Kind, follows_another: Bool) -> Str {
   :possession or :location | _     => "received"
 }
 
-// An owner who hands over directly needs no ending, since the next line has its date.
+// `giver` is the owner above, if there was a direct handover. An owner who hands over directly
+// needs no ending, since the next line has its date.
 fn entry(
-  dossier: Dossier,
+  citer: Citer,
   chronology: Chronology,
   at: Size,
-  is_from_above: Bool = false,
+  giver: Size? = none,
   has_ending: Bool = true,
 ) -> Line {
   require at < chronology.clips.size
   claim result.clip == at and result.names(chronology, at)
-  claim result.says_from_above(chronology, at) == is_from_above
+  claim result.says_from_above(chronology, at) == (giver is not none)
 
   clip = chronology.clips[at]
   span = chronology.span(at)
   means = arrival(clip.kind, chronology.follows_another(at))
-  origin = if is_from_above { " from the above" } else { "" }
+  origin = if giver is not none { " from the above" } else { "" }
   until = if has_ending { ending(span) } else { "" }
+  var stated = limits_of(start(at), span.start)
+  if has_ending { stated += limits_of(end(at), span.end) }
+  if giver is some(above) {
+    stated += [in_order(end(above), start(at)), in_order(start(at), end(above))]
+  }
+
   Line {
     text: "{clip.name}, {means}{origin} {span.start.phrase()}{until}.",
-    notes: citations(dossier, clip.id),
+    notes: citer.notes(chronology, clip.id, stated),
     clip: at,
   }
+}
+
+fn limits_of(point: Size, dates: Period) -> List<Limit> {
+  [on_or_after(point, dates.first), on_or_before(point, dates.last)]
 }
 
 fn ending(span: chronology.Span) -> Text {
@@ -237,11 +251,11 @@ fn ending(span: chronology.Span) -> Text {
   if end.name() is some(name) { "; until {name}" } else { "; until sometime {end.phrase()}" }
 }
 
-fn gap_line(clips: [Clip], gap: Gap) -> Line {
+fn gap_line(citer: Citer, chronology: Chronology, gap: Gap) -> Line {
   claim result.clip is none and result.states_gap(gap.dates)
 
-  after = gap.after.map(at => "{clips[at].name}")
-  before = gap.before.map(at => "{clips[at].name}")
+  after = gap.after.map(at => "{chronology.clips[at].name}")
+  before = gap.before.map(at => "{chronology.clips[at].name}")
   finding = match (after, before) {
     (some(from), some(to)) => "Gap: no direct transfer from {from} to {to} is documented."
     (none, some(_)) => "Gap: no earlier owner is established."
@@ -250,10 +264,13 @@ fn gap_line(clips: [Clip], gap: Gap) -> Line {
   }
 
   text = "{finding} Others may have owned it {stretch(gap.dates)}."
+  var stated: List<Limit> = [on_or_after(gap.after.map(at => end(at)) else making, gap.dates.first)]
+  if gap.before is some(at) { stated.push(on_or_before(start(at), gap.dates.last)) }
+  notes = citer.notes(chronology, none, stated)
   if gap.touches_nazi_era() {
-    Line { text: "[{text} This overlaps 1933–1945.]", tone: :nazi_era_gap }
+    Line { text: "[{text} This overlaps 1933–1945.]", notes, tone: :nazi_era_gap }
   } else {
-    Line { text: "[{text}]", tone: :gap }
+    Line { text: "[{text}]", notes, tone: :gap }
   }
 }
 
@@ -264,12 +281,6 @@ pub fn stretch(dates: Period) -> Text {
     (false, true) => "up to {dates.last_text()}"
     (false, false) => "at any time"
   }
-}
-
-fn citations(dossier: Dossier, clip: Int) -> List<Int> {
-  dossier.sources
-    .filter(source => not source.is_set_aside and source.mentions(clip))
-    .map(source => dossier.number_of(source.id))
 }
 
 fn bibliography(dossier: Dossier) -> List<Line> {

@@ -1,3 +1,4 @@
+import ./evidence { LinkVerb }
 import ./helpers { dated, dossier_of }
 import ./holders
 import ./sample
@@ -13,15 +14,15 @@ test "the sample's provenance states its gap, and keeps borrowers apart from own
     "Provenance",
     "Hélène Marchais, the artist, first owned on 3 October 1874. [1]",
     "Sir Edmund Harcourt, purchased from the above on 12 March 1881. [1, 2, 3]",
-    "Clara Lindauer, purchased from the above between 27 July 1895 and 9 June 1921. [3, 4, 5]",
-    "Ernst Lindauer, inherited from the above on 17 February 1926; until sometime between 2 October 1936 and April 1951. [5, 6]",
-    "[Gap: no direct transfer from Ernst Lindauer to Walter Amsler is documented. Others may have owned it between 2 October 1936 and April 1951. This overlaps 1933–1945.]",
-    "Walter Amsler, acquired between 2 October 1936 and April 1951. [7, 8]",
+    "Clara Lindauer, purchased from the above between 27 July 1895 and 9 June 1921. [2, 3, 4, 5]",
+    "Ernst Lindauer, inherited from the above on 17 February 1926; until sometime between 2 October 1936 and April 1951. [5, 6, 7]",
+    "[Gap: no direct transfer from Ernst Lindauer to Walter Amsler is documented. Others may have owned it between 2 October 1936 and April 1951. This overlaps 1933–1945.] [6, 7]",
+    "Walter Amsler, acquired between 2 October 1936 and April 1951. [6, 7, 8]",
     "Whitlock family, purchased from the above on 21 November 1968; until at least 2026. [8, 9]",
-    "[No later owner is established. Others may have owned it from 2026 on.]",
+    "[No later owner is established. Others may have owned it from 2026 on.] [9]",
     "Loans and other custody",
     "Northgate Gallery, borrowed on 4 May 1895; until 27 July 1895. [2]",
-    "Spedition Kranz, taken into storage on 2 October 1936; until sometime between 2 October 1936 and April 1951. [6]",
+    "Spedition Kranz, taken into storage on 2 October 1936; until sometime between 2 October 1936 and April 1951. [6, 7]",
     "Kunsthalle Seefeld, borrowed in April 1951; until 1962. [7]",
     "Sources",
     "[1] The artist's account book",
@@ -32,9 +33,9 @@ test "an owner who can't be placed isn't given a place" {
   expect drafted(dossier_of([("Vague", :gift), ("Ann", :purchase)], [dated(2, :seen, "1950")])) == [
     "Study",
     "Provenance",
-    "[Gap: no earlier owner is established. Others may have owned it up to 1950. This overlaps 1933–1945.]",
+    "[Gap: no earlier owner is established. Others may have owned it up to 1950. This overlaps 1933–1945.] [1]",
     "Ann, purchased by 1950; until at least 1950. [1]",
-    "[No later owner is established. Others may have owned it from 1950 on.]",
+    "[No later owner is established. Others may have owned it from 1950 on.] [1]",
     "Other owners, whose place in the order isn't known",
     "Vague, received as a gift at an unknown date.",
     "Sources",
@@ -58,10 +59,10 @@ test "an artist who is recorded only long after the making doesn't hide the war 
   )
   expect drafted(dossier)[1..6] == [
     "Provenance",
-    "[Gap: no earlier owner is established. Others may have owned it between 1925 and 1948. This overlaps 1933–1945.]",
+    "[Gap: no earlier owner is established. Others may have owned it between 1925 and 1948. This overlaps 1933–1945.] [1, 2]",
     "Ann, the artist, first owned in 1948. [2, 3]",
     "Dealer, purchased from the above in 1950. [3, 4]",
-    "[No later owner is established. Others may have owned it from 1950 on.]",
+    "[No later owner is established. Others may have owned it from 1950 on.] [4]",
   ]
 }
 
@@ -202,10 +203,10 @@ test "undated owners don't push a documented sale across the war out of the hist
   )
   expect drafted(dossier)[1..7] == [
     "Provenance",
-    "[Gap: no earlier owner is established. Others may have owned it between 1900 and 1930.]",
-    "Ann, received as a gift between 1900 and 1930. [2, 3]",
-    "Bea, purchased from the above between 1930 and 1950; until at least 1950. [3, 4]",
-    "[No later owner is established. Others may have owned it from 1950 on.]",
+    "[Gap: no earlier owner is established. Others may have owned it between 1900 and 1930.] [1, 2]",
+    "Ann, received as a gift between 1900 and 1930. [1, 2, 3]",
+    "Bea, purchased from the above between 1930 and 1950; until at least 1950. [2, 3, 4]",
+    "[No later owner is established. Others may have owned it from 1950 on.] [4]",
     "Other owners, whose place in the order isn't known",
   ]
 }
@@ -333,5 +334,18 @@ test "so do those in a longer line of owners" (lineage: Lineage, per_source: Run
 test "so do the example's, whichever source is switched off" {
   var dossier = sample.ferry()
   dossier.set_aside(dossier.sources[each(0..10)].id, true)
+  check_notes(dossier)
+}
+
+test "so do those in a long chain that's dated only at its ends, where each line needs many" {
+  var dossier = dossier_of([], [])
+  for number in 1..=16 { _ = dossier.add_clip("Owner {number}", :purchase) }
+  verb = each(LinkVerb.passed_to, LinkVerb.before)
+  for id in 1..16 {
+    _ = dossier.add_source("Deed", "", [:linked(id, verb, id + 1)])
+  }
+
+  _ = dossier.add_source("Inventory", "", [dated(1, :began, "1600")])
+  _ = dossier.add_source("Sale", "", [dated(16, :began, "2000")])
   check_notes(dossier)
 }

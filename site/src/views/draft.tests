@@ -8,11 +8,12 @@ test "the draft follows the evidence, and is copied with its sources" {
   tab = open_tab("/")
   tab.click("Use Harcourt House inventory, 1908")
   tab.click(role(:tab, "Provenance"))
-  sale = "Clara Lindauer, purchased from the above between 1908 and 9 June 1921. [3, 4, 5]"
+  sale = "Clara Lindauer, purchased from the above between 1908 and 9 June 1921. [3, 4, 5, 10]"
   expect tab.texts(css(".draft p"))[2] == sale
   expect tab.count(css("[data-tone=nazi_era_gap]")) == 1
   tab.click("Copy as text")
   copied = tab.copied() else panic("nothing was copied")
+  expect tab.texts(css(".draft p")).all(line => copied.contains("\n{line}\n"))
   expect copied.contains("\n{sale}\n") and copied.ends_with("[10] Harcourt House inventory, 1908\n")
 }
 
@@ -21,8 +22,8 @@ test "without the letter, the sale becomes a gap" {
   tab.click("Use Undated letter from Clara Lindauer")
   tab.click(role(:tab, "Provenance"))
   expect tab.texts(css(".draft p"))[2..4] == [
-    "[Gap: no direct transfer from Sir Edmund Harcourt to Clara Lindauer is documented. Others may have owned it between 27 July 1895 and 9 June 1921.]",
-    "Clara Lindauer, purchased between 27 July 1895 and 9 June 1921. [4, 5]",
+    "[Gap: no direct transfer from Sir Edmund Harcourt to Clara Lindauer is documented. Others may have owned it between 27 July 1895 and 9 June 1921.] [2, 4]",
+    "Clara Lindauer, purchased between 27 July 1895 and 9 June 1921. [2, 4, 5]",
   ]
 }
 
@@ -52,12 +53,12 @@ test "the page draws every line under its heading, with a gap where the playhead
   tab.click(role(:tab, "Provenance"))
   expect tab.texts(css(".draft h2, .draft p"))[..8] == [
     "Provenance",
-    "[Gap: no earlier owner is established. Others may have owned it between 1925 and 1948. This overlaps 1933–1945.]",
+    "[Gap: no earlier owner is established. Others may have owned it between 1925 and 1948. This overlaps 1933–1945.] [1, 2]",
     "Ann, the artist, first owned in 1948. [2, 3]",
     "Dealer, purchased from the above in 1950. [3, 4]",
-    "[No later owner is established. Others may have owned it from 1950 on.]",
+    "[No later owner is established. Others may have owned it from 1950 on.] [4]",
     "Loans and other custody",
-    "Museum, borrowed between 1925 and 1 January 1930; until at least 31 December 1947. [5]",
+    "Museum, borrowed between 1925 and 1 January 1930; until at least 31 December 1947. [1, 5]",
     "Sources",
   ]
 }
@@ -77,7 +78,7 @@ test "an artist who began with the making has no gap before him, until that sour
   go_to(tab, "1936")
   expect held(tab, :ownership) == "Not yet painted"
   tab.click(role(:tab, "Provenance"))
-  expect tab.texts(css(".draft p"))[0].starts_with("Painter, the artist, first owned in 1937.")
+  expect tab.texts(css(".draft p"))[0] == "Painter, the artist, first owned in 1937. [1, 2, 3]"
   expect tab.count(css("[data-tone=nazi_era_gap]")) == 0
 
   tab.click(role(:tab, "Evidence"))
@@ -85,7 +86,27 @@ test "an artist who began with the making has no gap before him, until that sour
   go_to(tab, "1 January 1940")
   expect held(tab, :ownership) == "Possible / Painter / or one that isn't recorded"
   tab.click(role(:tab, "Provenance"))
-  expect tab.texts(css(".draft p"))[0].starts_with(
-    "[Gap: no earlier owner is established. Others may have owned it between 1937 and 1950. This overlaps 1933–1945.]"
-  )
+  expect tab.texts(css(".draft p"))[0]
+    == "[Gap: no earlier owner is established. Others may have owned it between 1937 and 1950. This overlaps 1933–1945.] [1, 3]"
+}
+
+test "the notes follow an Undo, and a change of painting, while the draft is open" {
+  tab = open_tab("/")
+  tab.click("Delete The artist's account book")
+  tab.click(role(:tab, "Provenance"))
+  expect tab.texts(css(".draft p")).any(line => line.ends_with("9 June 1921. [1, 2, 3, 4]"))
+  tab.click("Undo")
+  expect tab.texts(css(".draft p"))[2].ends_with("9 June 1921. [2, 3, 4, 5]")
+  open_dossier(tab, dossier_of([("Ann", :gift)], [dated(1, :began, "1900")]))
+  tab.click(role(:tab, "Provenance"))
+  expect tab.texts(css(".draft p"))[1] == "Ann, received as a gift in 1900. [1]"
+}
+
+test "a redraft that meets a contradiction gives way to it" {
+  (tab, other) = (open_tab("/"), open_tab("/"))
+  tab.click(role(:tab, "Provenance"))
+  other.click("Use A dealer's memoir, 1957")
+  expect tab.count(css(".draft")) == 0 and tab.count(css(".contradiction")) > 0
+  other.click("Undo")
+  expect tab.texts(css(".draft p"))[2].ends_with("[2, 3, 4, 5]")
 }
