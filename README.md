@@ -63,7 +63,8 @@ show that it will.
 | **Removing evidence never narrows a date range.** | Switching off or deleting a source, deleting a clip, and saving the form with rows removed and no other row changed all only take evidence away. Every range that's left is then at least as wide, and no contradiction appears (for up to a trillion clips). | That the buttons make those edits, and that no more facts go than were asked for. |
 | **Contradictions name the sources involved.** | Dates are worked out only if some dating fits all the evidence, and otherwise there's a contradiction. The facts that it names come from sources in use, and no dating makes them all true. Merging contradictions into disputes loses no fact and adds no source, and a dispute lists just the sources of its facts. | That none of the facts could be left out, and that contradictions with the same sources are merged. |
 | **A loan never changes the owner.** | Neither the playhead nor the provenance lists a loan among the owners. The provenance has a line for every owner and every loan, with the loans under their own heading. No dossier can have an owner directly followed by a loan, and an edit can't move a clip to another track. More evidence leaves a certain owner certain, unless it's reported as a contradiction. | That loans with no link to another track change no owner's dates except by dating the making, and, if no clip began with that, no word that the provenance says about the owners. |
-| **The provenance states its gaps.** | If an allowed dating leaves the painting with no recorded owner on some day, from its making on, a gap's line covers that day. It warns of 1933–1945 just if its dates overlap those years. Each owner in the history is known to come before the next, and one is listed apart only if the page found no order between it and one of them. Two owners have no gap between them only if every dating has a direct handover, and "from the above" stands just there. The copied text has every line, in order. | That the text has the same gaps as the playhead, and that switching a source off doesn't shrink them, leaving aside the day on which a gap opens or closes. That an owner who begins with the making in every dating comes first, with no gap before. Also the names in a gap's line, and the dates and citations in an owner's or a keeper's. |
+| **The provenance states its gaps.** | If an allowed dating leaves the painting with no recorded owner on some day, from its making on, a gap's line covers that day. It warns of 1933–1945 just if its dates overlap those years. Each owner in the history is known to come before the next, and one is listed apart only if the page found no order between it and one of them. Two owners have no gap between them only if every dating has a direct handover, and "from the above" stands just there. The copied text has every line, in order. | That the text has the same gaps as the playhead, and that switching a source off doesn't shrink them, leaving aside the day on which a gap opens or closes. That an owner who begins with the making in every dating comes first, with no gap before. Also the names in a gap's line, and the dates in an owner's or a keeper's. |
+| **The sources that a line cites support its dates.** | Every dating that fits just the cited sources lies within the ranges that the line was written from, and has the handover if it says "from the above". For a gap, every such dating keeps the gap within its dates. The search for a line's sources returns only those in use, with every one that mentions the clip that it's given. | That a line's words give those ranges, that it asks for its own clip's sources, that none of the added ones can be spared, and that the numbers ascend, each once. |
 
 A loan *can* tighten an owner's dates, if a source says who lent the painting. It can also date the
 making, if the loan or an owner began with that. A painting that was on loan in 1925 had been made by

@@ -95,6 +95,13 @@ fn best_known_first(chronology: Chronology, track: Track) -> List<Size> {
 // another. A gap at either end of the chain lacks one of the two.
 pub data Gap { after: Size?, before: Size?, dates: Period }
 
+// The gap's dates take in all that this dating leaves between its two sides.
+pub spec fn Gap.covers(self, times: [Minute]) -> Bool {
+  opens = if @after is some(at) { meaning.end(times, at) } else { meaning.made(times) }
+  closes = if @before is some(at) { meaning.start(times, at) } else { horizon }
+  @dates.first <= day_at(opens) and day_at(closes) <= @dates.last
+}
+
 pub fn Chain.gaps(self, chronology: Chronology) -> List<Gap> {
   // No day goes unaccounted for, in any dating.
   claim every times: List<Minute> {

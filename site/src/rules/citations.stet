@@ -1,17 +1,59 @@
 // Finds the sources that a line of the provenance has to cite. They're named here by their
 // positions in the dossier's list.
-import ./chronology { Chronology }
+import ./chronology { Chronology, work_out }
 import ./dossier { Dossier }
 import ./limits { fact_rules, point_count, track_rules }
-import ./network { Limit, Network, Rule, horizon }
+import ./meaning { is_orderly, is_true }
+import ./network {
+  Limit, Minute, Network, Rule, all_fit, follows_all, is_dating, is_dating, horizon, meets,
+}
 
 // Most lines need only a few of the sources that are nearest in time, so those are tried first.
 const first_batch = 4
 
 // This is what all the lines of a draft share. `blank` is what's known without any source.
-pub type Citer { dossier: Dossier, tracks: List<Rule>, blank: Network }
+pub type Citer { pub readonly dossier: Dossier, tracks: List<Rule>, blank: Network }
+  claim @blank.leads.size == 2 * @dossier.clips.size + 2 and all_fit(@tracks, @blank.leads.size)
+  claim every times: List<Minute> {
+    if is_orderly(times, @dossier.clips) { @blank.allows(times) and follows_all(times, @tracks) }
+  }
+
+spec fn agrees_with(times: [Minute], dossier: Dossier, source: Int) -> Bool {
+  0 <= source < dossier.sources.size
+    and every fact in dossier.sources[source].facts { is_true(times, dossier.clips, fact) }
+}
+
+pub spec fn meets_all(times: [Minute], stated: [Limit]) -> Bool {
+  every limit in stated { meets(times, limit) }
+}
+
+// The dating fits the sources with these numbers, whatever the others say.
+pub spec fn fits_notes(times: [Minute], dossier: Dossier, notes: [Int]) -> Bool {
+  is_orderly(times, dossier.clips)
+    and every number in notes { agrees_with(times, dossier, number - 1) }
+}
+
+// The chronology says nothing that doesn't follow from the dossier's sources in use.
+pub spec fn follows_from(chronology: Chronology, dossier: Dossier) -> Bool {
+  chronology.clips == dossier.clips and every times: List<Minute> {
+    if is_orderly(times, dossier.clips)
+        and (every at, source in dossier.sources {
+          source.is_set_aside or agrees_with(times, dossier, at)
+        }) {
+      chronology.network.allows(times)
+    }
+  }
+}
+
+pub proof fn what_is_worked_out_follows(dossier: Dossier) {
+  claim if dossier.statements() returns all and work_out(dossier.clips, all) returns some(found) {
+    follows_from(found, dossier)
+  }
+}
 
 pub fn Citer.new(dossier: Dossier) -> Citer {
+  claim result.dossier == dossier
+
   tracks = track_rules(dossier.clips)
   blank = Network(point_count(dossier.clips)).settled(tracks)
     else panic("clips alone can't contradict each other")
@@ -21,16 +63,65 @@ pub fn Citer.new(dossier: Dossier) -> Citer {
 // Returns the numbers of the sources in use that mention the `clip` with this id, and of just
 // enough others that together they give the `stated` limits.
 pub fn Citer.notes(self, chronology: Chronology, clip: Int?, stated: [Limit]) -> List<Int> {
+  spec sources = @dossier.sources
+  proved require every times: List<Minute> {
+    if chronology.network.allows(times) { meets_all(times, stated) }
+  }
+
+  claim every number in result {
+    0 < number <= sources.size and not sources[number - 1].is_set_aside
+  }
+
+  claim every at, source in sources {
+    if clip is some(id) and source.mentions(id) and not source.is_set_aside { result.has(at + 1) }
+  }
+
+  claim every times: List<Minute> {
+    if follows_from(chronology, @dossier) and fits_notes(times, @dossier, result) {
+      meets_all(times, stated)
+    }
+  }
+
   var mentioning = List<Size>(), others = List<Size>()
   for at, source in @dossier.sources {
+    invariant every done in mentioning + others { done < at and not sources[done].is_set_aside }
+    invariant every done in 0..at {
+      sources[done].is_set_aside
+        or mentioning.has(done)
+        or (others.has(done) and not (clip is some(id) and sources[done].mentions(id)))
+    }
+
     if source.is_set_aside { continue }
     if clip is some(id) and source.mentions(id) { mentioning.push(at) } else { others.push(at) }
   }
 
-  nearest_first =
-    others.map(at => (@distance(at, stated, chronology.network), at)).sorted().map(rank => rank.1)
-  added = @needed(@with_sources(@blank, mentioning), nearest_first, stated, first_batch)
-  (mentioning + added).sorted().map(at => at + 1)
+  known = @with_sources(@blank, mentioning)
+  candidates = @nearest_first(others, stated, chronology.network)
+  prove if follows_from(chronology, @dossier) { @suffice(known, candidates, stated) }
+  cited = (mentioning + @needed(known, candidates, stated, first_batch)).sorted()
+  numbers = cited.map(at => at + 1)
+  prove every at in cited { numbers.has(at + 1) }
+  numbers
+}
+
+fn Citer.nearest_first(self, sources: [Size], stated: [Limit], network: Network) -> List<Size> {
+  claim is_permutation(result, sources)
+
+  ranked = sources.map(at => (@distance(at, stated, network), at))
+  prove ranked.map(rank => rank.1) == sources
+  proof permutation_map(ranked.sorted(), ranked, rank => rank.1)
+  ranked.sorted().map(rank => rank.1)
+}
+
+// Every dating that `known` allows, and that fits these sources, meets the limits.
+spec fn Citer.suffice(self, known: Network, sources: [Size], stated: [Limit]) -> Bool {
+  every times: List<Minute> {
+    if known.allows(times)
+        and is_orderly(times, @dossier.clips)
+        and (every at in sources { agrees_with(times, @dossier, at) }) {
+      meets_all(times, stated)
+    }
+  }
 }
 
 // Picks the `candidates` without which `known` doesn't give the limits. It takes a batch of them as
@@ -43,6 +134,11 @@ fn Citer.needed(
   stated: [Limit],
   batch: Size,
 ) -> List<Size> {
+  proved require known.leads.size == @blank.leads.size
+  proved require every at in candidates { at < @dossier.sources.size }
+  claim every at in result { candidates.has(at) }
+  claim if @suffice(known, candidates, stated) { @suffice(known, result, stated) }
+
   if stated.all(limit => known.implies(limit)) { return [] }
   if candidates.size <= 1 { return candidates }
 
@@ -53,19 +149,50 @@ fn Citer.needed(
 }
 
 fn Citer.with_sources(self, known: Network, sources: [Size]) -> Network {
-  known.settled(sources.flat_map(at => @rules_of(at)) + @tracks)
-    else panic("the sources in use agree, so any few of them do")
+  proved require known.leads.size == @blank.leads.size
+  proved require every at in sources { at < @dossier.sources.size }
+  claim result.leads.size == known.leads.size
+  claim every times: List<Minute> {
+    if is_orderly(times, @dossier.clips) {
+      result.allows(times)
+        == (known.allows(times) and every at in sources { agrees_with(times, @dossier, at) })
+    }
+  }
+
+  rules = @rules_of(sources)
+  spec given = rules
+  network =
+    known.settled(rules + @tracks) else panic("the sources in use agree, so any few of them do")
+  prove every rule in given { (given + @tracks).has(rule) }
+  prove every times: List<Minute> {
+    if network.allows(times) { follows_all(times, given) }
+  }
+
+  network
 }
 
-fn Citer.rules_of(self, source: Size) -> List<Rule> {
-  @dossier.sources[source].facts.flat_map(fact => fact_rules(@dossier.clips, fact))
+fn Citer.rules_of(self, sources: [Size]) -> List<Rule> {
+  require every at in sources { at < @dossier.sources.size }
+  claim all_fit(result, @blank.leads.size) and every rule in result { rule is :always(_) }
+  claim every times: List<Minute> {
+    if is_dating(times, @blank.leads.size) {
+      follows_all(times, result) == every at in sources { agrees_with(times, @dossier, at) }
+    }
+  }
+
+  var rules = List<Rule>()
+  for at in sources {
+    for fact in @dossier.sources[at].facts { rules.append(fact_rules(@dossier.clips, fact)) }
+  }
+
+  rules
 }
 
 // Estimates the minutes between what a source speaks of and what a line does. Only the speed, and
 // the choice between sources that would both do, depend on this.
 fn Citer.distance(self, source: Size, stated: [Limit], network: Network) -> Int {
   var least = horizon
-  for rule in @rules_of(source) {
+  for rule in @rules_of([source]) {
     :always(given) = rule else continue
     for limit in stated {
       // The higher of a limit's points is never the origin.

@@ -128,6 +128,7 @@ fn clip_rules(clips: [Clip], a: Size) -> List<Rule> {
 
 pub fn fact_rules(clips: [Clip], fact: Fact) -> List<Rule> {
   claim all_fit(result, 2 * clips.size + 2)
+  claim every rule in result { rule is :always(_) }
   claim every times: List<Minute> {
     if is_dating(times, 2 * clips.size + 2) {
       follows_all(times, result) == meaning.is_true(times, clips, fact)

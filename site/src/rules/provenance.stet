@@ -1,7 +1,7 @@
 // Drafts the ownership history, and says no more than the evidence does.
 import ./chain { Chain, Gap, nazi_era }
 import ./chronology { Chronology }
-import ./citations { Citer }
+import ./citations { Citer, fits_notes, follows_from }
 import ./clip { Clip, Kind }
 import ./dossier { Dossier }
 import ./limits { end, in_order, making, on_or_after, on_or_before, start }
@@ -217,8 +217,18 @@ fn entry(
   has_ending: Bool = true,
 ) -> Line {
   require at < chronology.clips.size
+  proved require if giver is some(above) { chronology.hands_over(above, at) }
   claim result.clip == at and result.names(chronology, at)
   claim result.says_from_above(chronology, at) == (giver is not none)
+
+  // The sources that it cites give its dates and its handover, with no help from any other.
+  claim every times: List<Minute> {
+    if follows_from(chronology, citer.dossier) and fits_notes(times, citer.dossier, result.notes) {
+      chronology.span(at).start.has(day_at(meaning.start(times, at)))
+        and (if has_ending { chronology.span(at).end.has(day_at(meaning.end(times, at))) })
+        and if giver is some(above) { meaning.are_linked(times, above, :passed_to, at) }
+    }
+  }
 
   clip = chronology.clips[at]
   span = chronology.span(at)
@@ -252,7 +262,19 @@ fn ending(span: chronology.Span) -> Text {
 }
 
 fn gap_line(citer: Citer, chronology: Chronology, gap: Gap) -> Line {
+  proved require every times: List<Minute> {
+    if chronology.network.allows(times) { gap.covers(times) }
+  }
+
+  proved require if gap.before is none { not gap.dates.has_end() }
   claim result.clip is none and result.states_gap(gap.dates)
+
+  // The sources that it cites keep the gap within its dates, with no help from any other.
+  claim every times: List<Minute> {
+    if follows_from(chronology, citer.dossier) and fits_notes(times, citer.dossier, result.notes) {
+      gap.covers(times)
+    }
+  }
 
   after = gap.after.map(at => "{chronology.clips[at].name}")
   before = gap.before.map(at => "{chronology.clips[at].name}")
