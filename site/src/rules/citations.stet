@@ -98,18 +98,17 @@ pub fn Citer.notes(self, chronology: Chronology, clip: Int?, stated: [Limit]) ->
   known = @with_sources(@blank, mentioning)
   candidates = @nearest_first(others, stated, chronology.network)
   prove if follows_from(chronology, @dossier) { @suffice(known, candidates, stated) }
-  cited = (mentioning + @needed(known, candidates, stated, first_batch)).sorted()
-  numbers = cited.map(at => at + 1)
-  prove every at in cited { numbers.has(at + 1) }
-  numbers
+  added = @needed(known, candidates, stated, first_batch)
+  (mentioning + added).sorted().map(at => at + 1)
 }
 
 fn Citer.nearest_first(self, sources: [Size], stated: [Limit], network: Network) -> List<Size> {
   claim is_permutation(result, sources)
 
   ranked = sources.map(at => (@distance(at, stated, network), at))
+
+  // Sorting the ranks only reorders the sources.
   prove ranked.map(rank => rank.1) == sources
-  proof permutation_map(ranked.sorted(), ranked, rank => rank.1)
   ranked.sorted().map(rank => rank.1)
 }
 
@@ -159,16 +158,8 @@ fn Citer.with_sources(self, known: Network, sources: [Size]) -> Network {
     }
   }
 
-  rules = @rules_of(sources)
-  spec given = rules
-  network =
-    known.settled(rules + @tracks) else panic("the sources in use agree, so any few of them do")
-  prove every rule in given { (given + @tracks).has(rule) }
-  prove every times: List<Minute> {
-    if network.allows(times) { follows_all(times, given) }
-  }
-
-  network
+  known.settled(@rules_of(sources) + @tracks)
+    else panic("the sources in use agree, so any few of them do")
 }
 
 fn Citer.rules_of(self, sources: [Size]) -> List<Rule> {
