@@ -30,6 +30,10 @@ A form saves only the fields that you changed in it. It refuses to save if anoth
 of those meanwhile, or the facts of its source. Undo goes back until you reload or switch paintings, or
 another tab changes the same one.
 
+If the browser's saved work can't be read, the page opens with the example, and a warning offers the
+saved text as a download, exactly as it was. Each such text has its own warning, which stays through edits
+and reloads and isn't printed. Dismissing it deletes the text, so the page asks first.
+
 ## How it reads the evidence
 
 The brief leaves these open, so they're choices. [meaning.stet](site/src/rules/meaning.stet) says

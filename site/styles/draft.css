@@ -13,5 +13,5 @@
 
 @media print {
   .timeline { print-color-adjust: exact }
-  .app :is(.tools, .readout, .hint, .playhead, .invitation, button.icon), aside > header { display: none }
+  .app :is(.tools, .alert, .readout, .hint, .playhead, .invitation, button.icon), aside > header { display: none }
 }

@@ -13,7 +13,8 @@
 .masthead hgroup { flex: 1 1 16rem; min-width: 0; overflow-wrap: anywhere }
 .masthead h1 { margin: 0; font-size: 1.75rem; font-style: italic; font-weight: 500; line-height: 1.2 }
 .masthead .tools { --gap: 4px }
-.masthead .alert { flex-basis: 100% }
+.masthead .alert { flex-basis: 100%; display: flex; flex-wrap: wrap; align-items: center; gap: 8px }
+.masthead .alert p { flex: 1 1 20rem; margin: 0 }
 .masthead hgroup p { margin: 0; color: var(--muted-foreground) }
 
 .app > main, .app > aside {

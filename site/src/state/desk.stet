@@ -8,6 +8,8 @@ import ../rules/evidence { Statement }
 import ../rules/sample
 import ../rules/shelf { Folder, Shelf }
 
+pub const storage_key = "paintings"
+
 var history = undo.History<Dossier>.new()
 
 // The history leads back from this. It's no use once another tab has changed or deleted the
@@ -15,7 +17,7 @@ var history = undo.History<Dossier>.new()
 var last_saved: Folder? = none
 
 live store = storage.slot(
-  "paintings",
+  storage_key,
   Shelf(sample.ferry()),
   on.outside_change: if @folder != @last_saved { @history.clear() },
 )
@@ -84,6 +86,13 @@ pub fn add(added: Dossier) { open(@store.change(shelf => shelf.add(added))) }
 pub fn remove(id: Int) {
   @history.clear()
   @store.change(shelf => shelf.remove(id))
+}
+
+// Saves what's on the desk in place of text that can't be read, and keeps no copy of that text.
+pub fn save_afresh() {
+  shelf = copy @store.value
+  _ = Storage.set(:local, storage_key, none)
+  @store.set(shelf)
 }
 
 fn newest() -> Dossier {

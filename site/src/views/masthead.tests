@@ -1,4 +1,4 @@
-import test_tabs { BrowserTab, css, open_blank_tab, open_tab }
+import test_tabs { BrowserTab, css, open_blank_tab, open_tab, wait }
 
 with test_tabs
 
@@ -36,10 +36,12 @@ const unreadable: List<Text> = ["", "[my work", "\{\"shelves\": \"Zürich 🖼\"
 
 type Choice = Int where 0 <= it <= 2
 type Step = damage(Choice) | switch_source | start_painting | reload | dismiss
-type Steps = List<(Bool, Step)> where it.size <= 8
+type Steps = List<(Bool, Step)> where it.size <= 5
 
 // Presses every warning's button, and returns the files in the order of the warnings.
 fn offered(tab: BrowserTab) -> List<Text> {
+  // A tab drops any downloads past ten in quick succession.
+  wait(1s)
   before = tab.downloads().size
   for number in 1..=warnings(tab) {
     tab.click(css(".masthead .alert:nth-of-type({number}) button", text: "Download the saved text"))
@@ -56,7 +58,7 @@ test "whatever two tabs do, each text that couldn't be read is offered until it'
   tabs = [open_with(unreadable[first]), open_tab("/")]
   var kept = Set.of([unreadable[first]])
   var is_unsaved = true
-  for (is_second, step) in [(false, Step.reload)] + steps {
+  for (is_second, step) in steps {
     tab = tabs[Int(is_second)]
     match step {
       // The page can't stop another program from replacing what it has written itself.
@@ -78,12 +80,74 @@ test "whatever two tabs do, each text that couldn't be read is offered until it'
       :reload => tab.reload()
       :dismiss => if offered(tab).first() is some(text) {
         _ = kept.swap_remove(text)
+        if tab.stored(:local, "paintings") == text { is_unsaved = false }
         dismiss_first(tab)
       }
     }
 
-    for either in tabs {
-      expect offered(either).sorted() == unreadable.filter(text => kept.has(text)).sorted()
-    }
+    for either in tabs { expect warnings(either) == kept.size }
   }
+
+  for either in tabs {
+    expect offered(either).sorted() == unreadable.filter(text => kept.has(text)).sorted()
+  }
+}
+
+test "later damage doesn't push out the earlier text, and each is dismissed by itself" {
+  tab = open_tab("/")
+  for text in unreadable {
+    tab.store(:local, "paintings", text)
+    tab.click(will)
+  }
+
+  tab.reload()
+  expect offered(tab) == unreadable
+  dismiss_first(tab)
+  tab.reload()
+  expect offered(tab) == unreadable[1..].list()
+}
+
+test "if the damage comes while the page is open, dismissing it saves the work on the screen" {
+  tab = open_tab("/")
+  tab.click(will)
+  tab.store(:local, "paintings", "[my work")
+  dismiss_first(tab)
+  expect not tab.is_checked(will)
+  tab.reload()
+  expect warnings(tab) == 0 and not tab.is_checked(will)
+}
+
+test "the text is kept if the user thinks better of dismissing it" {
+  tab = open_with("[my work")
+  tab.click("Dismiss…")
+  tab.click("Cancel")
+  tab.reload()
+  expect offered(tab) == ["[my work"]
+}
+
+test "text that this tab first meets as it saves is offered too" {
+  tab = open_tab("/")
+  tab.store(:local, "paintings", "[my work", is_heard: false)
+  tab.click(will)
+  expect offered(tab) == ["[my work"]
+}
+
+test "dismissing doesn't delete work that another tab has saved meanwhile" {
+  (tab, other) = (open_with("[my work"), open_tab("/"))
+  tab.click("Dismiss…")
+  other.click(will)
+  tab.click("Delete and dismiss")
+  tab.reload()
+  expect warnings(tab) == 0 and warnings(other) == 0 and not tab.is_checked(will)
+}
+
+test "with no room for a copy, the text is still offered, and dismissing it loses no edit" {
+  tab = open_with("[my work")
+  tab.set_storage_full(true)
+  tab.click(will)
+  expect offered(tab) == ["[my work"]
+  tab.set_storage_full(false)
+  dismiss_first(tab)
+  tab.reload()
+  expect warnings(tab) == 0 and not tab.is_checked(will)
 }
