@@ -75,9 +75,9 @@ making, if the loan or an owner began with that. A painting that was on loan in 
 then, so an owner who began with the making had it by 1925.
 
 The claims share a few helpers with the code, and those are only tested: counting days (and so which
-days are 1933–1945), putting dates into words, the word for each kind of clip, and the marks that cite
-sources. So is all the rest: reading dates, the sources given for a limit, the drawing, the forms'
-controls, saving, Undo and files.
+days are 1933–1945), putting dates into words, the word for each kind of clip (and so whether an
+artist "first owned" it), and the marks that cite sources. So is all the rest: reading dates, the sources
+given for a limit, the drawing, the forms' controls, saving, Undo and files.
 
 A dossier that's read from a file or from the browser is checked at run time. It's refused if two clips
 or two sources share an id, or if a fact names a missing clip or hands over across tracks. Its dates have
@@ -108,7 +108,8 @@ only at its two ends. Then 40 owners take one to one and a half seconds, and 84 
 
 - site/src/rules has no vars or views. `limits` turns facts into limits between points in time,
   `network` passes them along, and `ordering` checks that some dating fits. `chronology`, `holders`,
-  `blame`, `chain` and `provenance` read the answers. `removal` has the proof that ranges never narrow.
+  `blame`, `chain` and `provenance` read the answers, and `citations` finds a line's sources. `removal`
+  has the proof that ranges never narrow.
 - site/src/state has what the page remembers, and site/src/views and site/src/forms draw it.
 
 It uses Stet's look, icons, dialog, toasts, tabs, menus, tooltips, shortcuts, combobox, range slider,

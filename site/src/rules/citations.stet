@@ -4,9 +4,7 @@ import ./chronology { Chronology, work_out }
 import ./dossier { Dossier }
 import ./limits { fact_rules, point_count, track_rules }
 import ./meaning { is_orderly, is_true }
-import ./network {
-  Limit, Minute, Network, Rule, all_fit, follows_all, is_dating, is_dating, horizon, meets,
-}
+import ./network { Limit, Minute, Network, Rule, all_fit, follows_all, is_dating, horizon, meets }
 
 // Most lines need only a few of the sources that are nearest in time, so those are tried first.
 const first_batch = 4
@@ -45,6 +43,7 @@ pub spec fn follows_from(chronology: Chronology, dossier: Dossier) -> Bool {
   }
 }
 
+// So the claims about notes apply to the chronology that the page drafts from.
 pub proof fn what_is_worked_out_follows(dossier: Dossier) {
   claim if dossier.statements() returns all and work_out(dossier.clips, all) returns some(found) {
     follows_from(found, dossier)
