@@ -13,7 +13,8 @@ server: your work is saved in the browser, and a dossier can be downloaded and o
 
 ## Using it
 
-1. **Lay clips** with a track's +, or by dragging beside its title.
+1. **Lay clips** with a track's +, or by dragging beside its title. Mark an exhibition or any other trip
+   as [temporary](#temporary-clips), and the painting comes home from it.
 2. **Add evidence.** A source can date a clip ("May 1912", "1910 to 1914", "before 1921"), or link it
    to another ("was directly followed by", "came before", "fell within"), or say that it "began with
    the making".
@@ -41,7 +42,7 @@ exactly what each kind of fact means.
 
 - It takes three things for granted: a clip is one unbroken spell, none begins before the painting was
   made, and there's one owner, one keeper and one place at a time. So joint owners share a clip, and
-  a painting that comes home from a loan needs a second clip for its keeper.
+  someone who had the painting twice needs two, unless it was only away on a temporary clip.
 - Order comes only from evidence. An owner who can't be placed is listed apart in the provenance.
 - A clip on any track can begin with the making. It begins at that very moment, so a limit on either
   is a limit on both. No gap is printed before an owner who begins then, whether a source says so or it
@@ -55,6 +56,33 @@ exactly what each kind of fact means.
   from 1000 to 2999, in the Gregorian calendar. A date with two readings, such as 3/4/1912, is refused.
 - While sources contradict each other, no ranges, holders or provenance are shown. To show any, the
   page would have to pick a side.
+
+### Temporary clips
+
+A keeper's or a place's clip can be marked temporary, when it's laid or later, and unmarked again. An
+owner's can't. The mark needs no source. The other keepers and places are *homes*.
+
+- A temporary clip may overlap any homes. Two temporary clips on one track can't overlap, and nor can two
+  homes.
+- The painting is *away* from every home on that track on the days between a temporary clip's first day
+  and its last. On those two days, both count. Temporary clips that hand over directly make one tour, with
+  no homecoming between them.
+- A home holds the painting on the days of its spell when it isn't away. Its bar is drawn as possible where
+  the painting may be away, and is broken where it surely is. If the spell surely includes such a day, the
+  playhead says "away from" that home.
+- A home that "is recorded" really had the painting. So no one temporary clip on its track can have begun
+  before the record's first day and ended after its last. All other facts about a home speak of its whole
+  spell, absences included.
+- That rule takes one clip at a time, so a record doesn't rule out a tour that changes hands within its
+  dates. If the evidence allows such a tour, the home is only possible, even on the day of its record.
+- No gap is marked, and no unrecorded holder suggested, on days that either sort of clip surely covers. As
+  ever, a gap's dates take in the day on which a home may have ended or begun.
+- The form for a new temporary keeper also asks where it was. A name there lays a temporary place, which
+  began and ended together with the keeper, according to the same source. From then on they're two clips,
+  each with its own mark.
+- The provenance lists temporary loans under "Exhibited", and other temporary keepers at the end of "Loans
+  and other custody", leaving out plain possession. Both are in the order of the evidence, and where that's
+  open, by the latest that each can have begun.
 
 ## The rules, and how far they're proved
 
