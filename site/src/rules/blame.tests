@@ -1,5 +1,6 @@
 import ./clip { Kind }
 import ./dossier { Dossier }
+import ./exhibitions { academy, exhibited, lasted, louvre, summer_show, with_trips }
 import ./helpers { dated, dossier_of }
 import ./worlds { SmallFact, world }
 
@@ -115,4 +116,23 @@ test "two owners can't both have begun with the making, though an owner and a ke
   facts: List<Fact> = [:began_with_making(1), :began_with_making(2)]
   expect blamed(dossier_of([("Ann", :artist), ("Bea", :purchase)], facts)) == ["S1 S2"]
   expect blamed(dossier_of([("Ann", :artist), ("Studio", :possession)], facts)).is_empty()
+}
+
+fn disputes(dossier: Dossier) -> List<Text> {
+  :disputed(contradictions, _) = weigh(dossier.clips, dossier.statements()) else return []
+  merged(contradictions).map(named => titles(dossier, source_ids(named)))
+}
+
+test "a loan in a household's time is a contradiction, unless it's temporary" {
+  var dossier = exhibited([summer_show])
+  expect disputes(dossier).is_empty()
+  dossier.replace_clip(Clip { ..dossier.clips[academy - 1], is_temporary: false })
+  expect disputes(dossier) == ["S1 S2 S3"]
+}
+
+test "two temporary clips can overlap only on different tracks" {
+  expect disputes(exhibited([summer_show, [dated(louvre, :began, "1 July 1912")]])) == ["S3 S4"]
+  sources = [lasted(1, "1910", "1920"), lasted(2, "1915", "1925")]
+  expect disputes(with_trips([], [("Rome", :location), ("Bonn", :location)], sources)) == ["S1 S2"]
+  expect disputes(with_trips([], [("Rome", :location), ("Hall", :loan)], sources)).is_empty()
 }

@@ -28,9 +28,19 @@ pub fn Track.kinds(self) -> List<Kind> { Kind.all.filter(kind => kind.track == s
 
 pub type Name = Text where not it.is_blank(), "must not be blank"
 
-pub data Clip is Json { key id: Int, name: Name, kind: Kind }
+// A temporary clip is a trip, such as to an exhibition. The others are homes, whose spells go on
+// while the painting is away.
+pub data Clip { key id: Int, name: Name, kind: Kind, is_temporary: Bool = false }
+  where not (is_temporary and kind.track == :ownership)
+
+pub Clip is Json
 
 pub fn Clip.track(self) -> Track { @kind.track }
+
+// Two such clips can't overlap.
+pub fn Clip.excludes(self, other: Clip) -> Bool {
+  @track() == other.track() and @is_temporary == other.is_temporary
+}
 
 // Names the spell itself, for use in a sentence.
 pub fn Clip.noun(self) -> Text {

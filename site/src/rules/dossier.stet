@@ -103,10 +103,10 @@ pub fn Dossier.statements(self) -> List<Statement> {
     .flat_map(source => source.facts.map(fact => Statement { source: source.id, fact }))
 }
 
-pub fn Dossier.add_clip(edit self, take name: Name, kind: Kind) -> Int {
+pub fn Dossier.add_clip(edit self, take name: Name, kind: Kind, is_temporary: Bool = false) -> Int {
   id = @next_id
   @next_id += 1
-  @clips.push(Clip { id, name, kind })
+  @clips.push(Clip { id, name, kind, is_temporary })
   id
 }
 

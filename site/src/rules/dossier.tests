@@ -53,3 +53,18 @@ test "a file can't say that a clip lasted throughout a rough date" {
   expect json.try_decode<Dossier>(saved) is not none
   expect json.try_decode<Dossier>(saved.replace("1938", "c. 1938")) is none
 }
+
+test "the temporary mark is saved with its clip, and a file can't give it to an owner" {
+  var dossier = lent()
+  helpers.mark_temporary(edit dossier, 2)
+  saved = json.encode(dossier)
+  expect json.try_decode<Dossier>(saved) == dossier and dossier != lent()
+  expect json.try_decode<Dossier>(saved.replace(`"loan"`, `"storage"`)) is not none
+  expect json.try_decode<Dossier>(saved.replace(`"loan"`, `"purchase"`)) is none
+}
+
+test "a file from before there were temporary clips opens with none" {
+  saved =
+    `{"painting":{"title":"Study"},"clips":[{"id":1,"name":"Hall","kind":"loan"}],"next_id":2}`
+  expect json.try_decode<Dossier>(saved) == dossier_of([("Hall", :loan)], [])
+}

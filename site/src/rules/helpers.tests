@@ -1,4 +1,4 @@
-import ./clip { Kind }
+import ./clip { Clip, Kind }
 import ./dossier { Dossier, Painting }
 import ./evidence { DateVerb, Fact }
 import ./period { Day, Period }
@@ -14,4 +14,8 @@ pub fn dossier_of(clips: [(Str, Kind)], facts: [Fact]) -> Dossier {
   for (name, kind) in clips { _ = dossier.add_clip(name, kind) }
   for i, fact in facts { _ = dossier.add_source("S{i + 1}", "", [fact]) }
   dossier
+}
+
+pub fn mark_temporary(edit dossier: Dossier, id: Int) {
+  dossier.replace_clip(Clip { ..dossier.clip(id) else panic("no such clip"), is_temporary: true })
 }

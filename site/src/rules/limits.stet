@@ -42,7 +42,7 @@ pub spec fn respects_clip(network: Network, clips: [Clip], a: Size, count: Int) 
   has_lead(network, making, 2 * a + 2, 0)
     and has_lead(network, 2 * a + 2, 2 * a + 3, 1)
     and every b in 0..count {
-      if a != b and clips[a].track() == clips[b].track() { keeps_apart(network, a, b) }
+      if a != b and clips[a].excludes(clips[b]) { keeps_apart(network, a, b) }
     }
 }
 
@@ -118,7 +118,7 @@ fn clip_rules(clips: [Clip], a: Size) -> List<Rule> {
       network.is_settled(found) == respects_clip(network, clips, a, b)
     }
 
-    if a != b and clips[a].track() == clips[b].track() {
+    if a != b and clips[a].excludes(clips[b]) {
       found.push(:either(in_order(end(a), start(b)), in_order(end(b), start(a))))
     }
   }

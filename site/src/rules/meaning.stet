@@ -17,7 +17,7 @@ pub spec fn is_allowed(times: [Minute], clips: [Clip], statements: [Statement]) 
 }
 
 // These are the only things taken for granted: each clip takes some time, none begins before the
-// painting was made, and there's one owner, one keeper and one place at a time.
+// painting was made, and a track has at most one home and one temporary clip at a time.
 pub spec fn is_orderly(times: [Minute], clips: [Clip]) -> Bool {
   is_dating(times, 2 * clips.size + 2)
     and every a in 0..clips.size { is_apart(times, clips, a, clips.size) }
@@ -28,7 +28,9 @@ pub spec fn is_apart(times: [Minute], clips: [Clip], a: Int, count: Int) -> Bool
   require 0 <= a < clips.size and count <= clips.size
 
   made(times) <= start(times, a) < end(times, a) and every b in 0..count {
-    if a != b and clips[a].track() == clips[b].track() {
+    if a != b
+        and clips[a].track() == clips[b].track()
+        and clips[a].is_temporary == clips[b].is_temporary {
       end(times, a) <= start(times, b) or end(times, b) <= start(times, a)
     }
   }

@@ -22,6 +22,7 @@ pub fn save_clip(edit dossier: Dossier, opened: Clip, entered: Clip) {
     id: opened.id,
     name: reconciled(opened.name, entered.name, on_file.name),
     kind: reconciled(opened.kind, entered.kind, on_file.kind),
+    is_temporary: reconciled(opened.is_temporary, entered.is_temporary, on_file.is_temporary),
   })
 }
 

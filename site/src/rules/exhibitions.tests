@@ -1,0 +1,49 @@
+// Dossiers in which the painting goes away and comes home, for other tests to share.
+import ./clip { Kind }
+import ./dossier { Dossier }
+import ./evidence { Fact }
+import ./helpers { dated, dossier_of }
+
+// The clips in `homes` get the first ids, and the temporary ones the next. Each list of facts is a
+// source: S1, S2, S3.
+pub fn with_trips(homes: [(Str, Kind)], trips: [(Str, Kind)], sources: [List<Fact>]) -> Dossier {
+  var dossier = dossier_of(homes, [])
+  for (name, kind) in trips { _ = dossier.add_clip(name, kind, is_temporary: true) }
+  for i, facts in sources { _ = dossier.add_source("S{i + 1}", "", facts) }
+  dossier
+}
+
+pub fn lasted(clip: Int, began: Str, ended: Str) -> List<Fact> {
+  [dated(clip, :began, began), dated(clip, :ended, ended)]
+}
+
+pub const house = 1
+pub const academy = 2
+pub const louvre = 3
+pub const summer_show = lasted(academy, "4 May 1912", "27 July 1912")
+
+// Sources 1 and 2 record the House in 1900 and 1930. There's a Louvre only if a source mentions it.
+pub fn exhibited(sources: [List<Fact>]) -> Dossier {
+  var trips: List<(Str, Kind)> = [("Academy", :loan)]
+  if sources.any(facts => facts.any(fact => fact.mentions(louvre))) {
+    trips.push(("Louvre", :loan))
+  }
+
+  records: List<List<Fact>> = [[dated(house, :seen, "1900")], [dated(house, :seen, "1930")]]
+  with_trips([("House", :possession)], trips, records + sources)
+}
+
+pub fn toured() -> Dossier {
+  exhibited([
+    summer_show,
+    [:linked(academy, :passed_to, louvre), dated(louvre, :ended, "30 September 1912")],
+  ])
+}
+
+pub fn lent_on() -> Dossier {
+  with_trips(
+    [("Museum", :loan)],
+    [("Tate", :loan)],
+    [lasted(1, "1950", "1990"), lasted(2, "1970", "1970")],
+  )
+}
