@@ -1,6 +1,6 @@
 import ./clip { Kind }
 import ./dossier { Dossier }
-import ./exhibitions { academy, exhibited, lasted, louvre, summer_show, with_trips }
+import ./exhibitions { academy, exhibited, house, lasted, louvre, summer_show, with_trips }
 import ./helpers { dated, dossier_of }
 import ./worlds { SmallFact, world }
 
@@ -135,4 +135,30 @@ test "two temporary clips can overlap only on different tracks" {
   sources = [lasted(1, "1910", "1920"), lasted(2, "1915", "1925")]
   expect disputes(with_trips([], [("Rome", :location), ("Bonn", :location)], sources)) == ["S1 S2"]
   expect disputes(with_trips([], [("Rome", :location), ("Hall", :loan)], sources)).is_empty()
+}
+
+test "a home can't be recorded on a day that one trip spans, though its spell includes it" {
+  expect disputes(exhibited([summer_show, [dated(house, :seen, "1 June 1912")]])) == ["S3 S4"]
+  fact = each(
+    dated(house, :seen, "1912"),
+    dated(house, :throughout, "1912"),
+    dated(house, :throughout, "1 June 1912"),
+    dated(house, :seen, "4 May 1912"),
+    dated(house, :seen, "27 July 1912"),
+  )
+  expect disputes(exhibited([summer_show, [fact]])).is_empty()
+}
+
+test "a record limits only the trips on its own track, and a trip's own record limits none" {
+  sources: List<List<Fact>> = [lasted(2, "1910", "1920"), [dated(each(1, 2), :seen, "1915")]]
+  expect disputes(with_trips([("Kent", :location)], [("Hall", :loan)], sources)).is_empty()
+}
+
+test "the records of a home are the grounds for a trip's limits" {
+  dossier = exhibited([[dated(academy, :seen, "1912")], [dated(house, :seen, "9 June 1921")]])
+  span = worlds.worked_out(dossier).span(academy - 1)
+  expect "{span.start} / {span.end}" == "1900 to 1912 / 1912 to 9 June 1921"
+  began = grounds(dossier.clips, dossier.statements(), academy, :began, span.start)
+  ended = grounds(dossier.clips, dossier.statements(), academy, :ended, span.end)
+  expect (titles(dossier, began.earliest), titles(dossier, ended.latest)) == ("S1 S3", "S3 S4")
 }

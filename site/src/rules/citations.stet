@@ -9,11 +9,34 @@ import ./network { Limit, Minute, Network, Rule, all_fit, follows_all, is_dating
 // Most lines need only a few of the sources that are nearest in time, so those are tried first.
 const first_batch = 4
 
-// This is what all the lines of a draft share. `blank` is what's known without any source.
-pub type Citer { pub readonly dossier: Dossier, tracks: List<Rule>, blank: Network }
-  claim @blank.leads.size == 2 * @dossier.clips.size + 2 and all_fit(@tracks, @blank.leads.size)
+// What some sources show. The `open` rules are choices that the network hasn't made yet, and that
+// a further source may force.
+type Known { network: Network, open: List<Rule> }
+  claim all_fit(@open, @network.leads.size)
+
+spec fn Known.allows(self, times: [Minute]) -> Bool {
+  @network.allows(times) and follows_all(times, @open)
+}
+
+fn Known.new(start: Network, rules: [Rule]) -> Known {
+  proved require all_fit(rules, start.leads.size)
+  claim result.network.leads.size == start.leads.size
   claim every times: List<Minute> {
-    if is_orderly(times, @dossier.clips) { @blank.allows(times) and follows_all(times, @tracks) }
+    result.allows(times) == (start.allows(times) and follows_all(times, rules))
+  }
+
+  network = start.settled(rules) else panic("the sources in use agree, so any few of them do")
+  open = rules.filter(
+    rule => rule is :either(first, second) and not network.implies(first) and not network.implies(second)
+  )
+  Known { network, open }
+}
+
+// This is what all the lines of a draft share. `blank` is what's known without any source.
+pub type Citer { pub readonly dossier: Dossier, blank: Known }
+  claim @blank.network.leads.size == 2 * @dossier.clips.size + 2
+  claim every times: List<Minute> {
+    if is_orderly(times, @dossier.clips) { @blank.allows(times) }
   }
 
 spec fn agrees_with(times: [Minute], dossier: Dossier, source: Int) -> Bool {
@@ -53,10 +76,7 @@ pub proof fn what_is_worked_out_follows(dossier: Dossier) {
 pub fn Citer.new(dossier: Dossier) -> Citer {
   claim result.dossier == dossier
 
-  tracks = track_rules(dossier.clips)
-  blank = Network(point_count(dossier.clips)).settled(tracks)
-    else panic("clips alone can't contradict each other")
-  Citer { dossier, tracks, blank }
+  Citer { dossier, blank: Known(Network(point_count(dossier.clips)), track_rules(dossier.clips)) }
 }
 
 // Returns the numbers of the sources in use that mention the `clip` with this id, and of just
@@ -112,7 +132,7 @@ fn Citer.nearest_first(self, sources: [Size], stated: [Limit], network: Network)
 }
 
 // Every dating that `known` allows, and that fits these sources, meets the limits.
-spec fn Citer.suffice(self, known: Network, sources: [Size], stated: [Limit]) -> Bool {
+spec fn Citer.suffice(self, known: Known, sources: [Size], stated: [Limit]) -> Bool {
   every times: List<Minute> {
     if known.allows(times)
         and is_orderly(times, @dossier.clips)
@@ -127,17 +147,17 @@ spec fn Citer.suffice(self, known: Network, sources: [Size], stated: [Limit]) ->
 // one's network, which is far quicker than leaving out one source at a time and starting again.
 fn Citer.needed(
   self,
-  known: Network,
+  known: Known,
   candidates: [Size],
   stated: [Limit],
   batch: Size,
 ) -> List<Size> {
-  proved require known.leads.size == @blank.leads.size
+  proved require known.network.leads.size == @blank.network.leads.size
   proved require every at in candidates { at < @dossier.sources.size }
   claim every at in result { candidates.has(at) }
   claim if @suffice(known, candidates, stated) { @suffice(known, result, stated) }
 
-  if stated.all(limit => known.implies(limit)) { return [] }
+  if stated.all(limit => known.network.implies(limit)) { return [] }
   if candidates.size <= 1 { return candidates }
 
   split = min(batch, candidates.size / 2)
@@ -146,10 +166,10 @@ fn Citer.needed(
   @needed(@with_sources(known, from_rest), first, stated, split) + from_rest
 }
 
-fn Citer.with_sources(self, known: Network, sources: [Size]) -> Network {
-  proved require known.leads.size == @blank.leads.size
+fn Citer.with_sources(self, known: Known, sources: [Size]) -> Known {
+  proved require known.network.leads.size == @blank.network.leads.size
   proved require every at in sources { at < @dossier.sources.size }
-  claim result.leads.size == known.leads.size
+  claim result.network.leads.size == known.network.leads.size
   claim every times: List<Minute> {
     if is_orderly(times, @dossier.clips) {
       result.allows(times)
@@ -157,15 +177,14 @@ fn Citer.with_sources(self, known: Network, sources: [Size]) -> Network {
     }
   }
 
-  known.settled(@rules_of(sources) + @tracks)
-    else panic("the sources in use agree, so any few of them do")
+  Known(known.network, @rules_of(sources) + known.open)
 }
 
 fn Citer.rules_of(self, sources: [Size]) -> List<Rule> {
   require every at in sources { at < @dossier.sources.size }
-  claim all_fit(result, @blank.leads.size) and every rule in result { rule is :always(_) }
+  claim all_fit(result, @blank.network.leads.size)
   claim every times: List<Minute> {
-    if is_dating(times, @blank.leads.size) {
+    if is_dating(times, @blank.network.leads.size) {
       follows_all(times, result) == every at in sources { agrees_with(times, @dossier, at) }
     }
   }

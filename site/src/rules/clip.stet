@@ -37,6 +37,8 @@ pub Clip is Json
 
 pub fn Clip.track(self) -> Track { @kind.track }
 
+pub fn Clip.is_trip_on(self, track: Track) -> Bool { @is_temporary and @track() == track }
+
 // Two such clips can't overlap.
 pub fn Clip.excludes(self, other: Clip) -> Bool {
   @track() == other.track() and @is_temporary == other.is_temporary

@@ -1,5 +1,5 @@
 // Turns clips and facts into rules for a network.
-import ./clip { Clip }
+import ./clip { Clip, Track }
 import ./dossier { position }
 import ./evidence { DateVerb, Fact, LinkVerb, Statement }
 import ./meaning
@@ -128,7 +128,6 @@ fn clip_rules(clips: [Clip], a: Size) -> List<Rule> {
 
 pub fn fact_rules(clips: [Clip], fact: Fact) -> List<Rule> {
   claim all_fit(result, 2 * clips.size + 2)
-  claim every rule in result { rule is :always(_) }
   claim every times: List<Minute> {
     if is_dating(times, 2 * clips.size + 2) {
       follows_all(times, result) == meaning.is_true(times, clips, fact)
@@ -137,7 +136,11 @@ pub fn fact_rules(clips: [Clip], fact: Fact) -> List<Rule> {
 
   match fact {
     :made(dates) => both(on_or_after(making, dates.first), on_or_before(making, dates.last))
-    :dated(clip, verb, dates) => date_rules(position(clips, clip) else return [], verb, dates)
+    :dated(clip, verb, dates) => {
+      at = position(clips, clip) else return []
+      if verb != :seen or clips[at].is_temporary { return date_rules(at, verb, dates) }
+      date_rules(at, verb, dates) + presence_rules(clips, clips[at].track(), dates)
+    }
     :linked(clip, verb, other) => {
       a = position(clips, clip) else return []
       b = position(clips, other) else return []
@@ -157,6 +160,26 @@ pub fn date_rules(at: Size, verb: DateVerb, dates: Period) -> List<Rule> {
     :began => both(on_or_after(start(at), dates.first), on_or_before(start(at), dates.last))
     :ended => both(on_or_after(end(at), dates.first), on_or_before(end(at), dates.last))
   }
+}
+
+// The painting was at home at some time within these dates, so no trip on the track spans them.
+fn presence_rules(clips: [Clip], track: Track, dates: Period) -> List<Rule> {
+  claim all_fit(result, 2 * clips.size + 2)
+  claim every times: List<Minute> {
+    if is_dating(times, 2 * clips.size + 2) {
+      follows_all(times, result) == meaning.no_trip_spans(times, clips, track, dates)
+    }
+  }
+
+  var found = List<Rule>()
+  for at, clip in clips {
+    if not clip.is_trip_on(track) { continue }
+    (left_since, back_by) = (on_or_after(start(at), dates.first), on_or_before(end(at), dates.last))
+    found.push(:either(left_since, back_by))
+    found.push(:either(back_by, left_since))
+  }
+
+  found
 }
 
 fn link_rules(a: Size, verb: LinkVerb, b: Size) -> List<Rule> {

@@ -1,6 +1,6 @@
 // Says what "a dating allowed by the evidence" means. Nothing here runs in the page. It's the
 // standard that the code is proved against, so it's written to be read.
-import ./clip { Clip }
+import ./clip { Clip, Track }
 import ./dossier { position }
 import ./evidence { DateVerb, Fact, LinkVerb, Statement }
 import ./network { Minute, is_dating }
@@ -46,7 +46,9 @@ pub spec fn is_true(times: [Minute], clips: [Clip], fact: Fact) -> Bool {
     :made(dates) => dates.first <= day_at(made(times)) <= dates.last
     :dated(clip, verb, dates) => {
       at = position(clips, clip) else return true
-      has_dates(times, at, verb, dates)
+      has_dates(times, at, verb, dates) and if verb == :seen and not clips[at].is_temporary {
+        no_trip_spans(times, clips, clips[at].track(), dates)
+      }
     }
     :linked(clip, verb, other) => {
       a = position(clips, clip) else return true
@@ -67,6 +69,16 @@ pub spec fn has_dates(times: [Minute], at: Int, verb: DateVerb, dates: Period) -
     :throughout => began <= dates.first and ended >= dates.last
     :began => dates.first <= began <= dates.last
     :ended => dates.first <= ended <= dates.last
+  }
+}
+
+// A home that's recorded really had the painting, so no one temporary clip began before the
+// record's first day and ended after its last.
+pub spec fn no_trip_spans(times: [Minute], clips: [Clip], track: Track, dates: Period) -> Bool {
+  every at in 0..clips.size {
+    if clips[at].is_temporary and clips[at].track() == track {
+      not (day_at(start(times, at)) < dates.first and day_at(end(times, at)) > dates.last)
+    }
   }
 }
 

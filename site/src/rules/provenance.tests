@@ -2,7 +2,9 @@ import ./evidence { LinkVerb }
 import ./helpers { dated, dossier_of }
 import ./holders
 import ./sample
-import ./worlds { Lineage, RunSize, Story, add_if_it_agrees, owner_names, story_days, worked_out }
+import ./worlds {
+  Lineage, RunSize, Story, Tale, add_if_it_agrees, owner_names, story_days, worked_out,
+}
 
 fn drafted(dossier: Dossier) -> List<Text> {
   text = as_text(dossier, draft(dossier, worked_out(dossier)))
@@ -329,6 +331,10 @@ test "a line's sources bear it out alone, and none that was added can be spared"
 
 test "so do those in a longer line of owners" (lineage: Lineage, per_source: RunSize) {
   check_notes(refiled(lineage.dossier(), per_source))
+}
+
+test "so do those of trips, which rest on records at home" (tale: Tale, per_source: RunSize) {
+  check_notes(refiled(tale.dossier(), per_source))
 }
 
 test "so do the example's, whichever source is switched off" {

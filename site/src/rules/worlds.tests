@@ -89,6 +89,40 @@ pub fn worked_out(dossier: Dossier) -> Chronology {
   work_out(dossier.clips, dossier.statements()) else panic("these agree")
 }
 
+pub type Trip = Int where 3 <= it <= 5
+
+// The other cases make records at home, dated trips and tours come up more often.
+pub type Episode =
+  | other(SmallFact)
+  | at_home(SmallDay)
+  | trip(Trip, SmallDay, SmallDay)
+  | tour(Trip, Trip)
+
+// A tale has six clips too: two keepers at home, three temporary keepers of any kind, and a place
+// that may be temporary. Its days are nine in a row.
+pub data Tale { kinds: [u8; 3], is_place_temporary: Bool, episodes: List<Episode> }
+
+pub fn Tale.dossier(self) -> Dossier {
+  var dossier = dossier_of([("House", :possession), ("Store", :storage)], [])
+  for i, kind in @kinds {
+    _ = dossier.add_clip("Trip {i + 3}", kind_on(:custody, kind), is_temporary: true)
+  }
+
+  _ = dossier.add_clip("Rome", :location, is_temporary: @is_place_temporary)
+  for episode in @episodes {
+    facts: List<SmallFact> = match episode {
+      :other(small) => [small]
+      :at_home(day) => [:dated(1, :seen, day, day)]
+      :trip(id, a, b) => [:dated(id, :began, a, a), :dated(id, :ended, b, b)]
+      :tour(a, b) => [:linked(a, :passed_to, b)]
+    }
+
+    for small in facts { add_if_it_agrees(edit dossier, small.fact()) }
+  }
+
+  dossier
+}
+
 // A lineage has three runs of owners, and nothing links one run to another. In a run, each owner
 // comes before the next, and the first and the last may be recorded, on a day or more loosely.
 pub type RunSize = Int where 1 <= it <= 3
