@@ -20,12 +20,21 @@ pub fn Span.certain(self) -> Period? {
 
 pub fn Span.possible(self) -> Period { Period { first: @start.first, last: @end.last } }
 
-pub type Chronology { pub readonly clips: List<Clip>, pub readonly network: Network }
+pub type Chronology {
+  pub readonly clips: List<Clip>,
+  pub readonly statements: List<Statement>,
+  pub readonly network: Network,
+}
   claim @network.leads.size == 2 * @clips.size + 2
+
+// The network leaves some choices open, so it allows more datings than the evidence does.
+pub spec fn Chronology.allows(self, times: [Minute]) -> Bool {
+  @network.allows(times) and is_allowed(times, @clips, @statements)
+}
 
 // Returns none if the evidence contradicts itself.
 pub fn work_out(clips: [Clip], statements: [Statement]) -> Chronology? {
-  claim if result is some(found) { found.clips == clips }
+  claim if result is some(found) { found.clips == clips and found.statements == statements }
 
   // No contradiction goes unnoticed, so what's said of every allowed dating is said of at least
   // one.
@@ -50,7 +59,7 @@ pub fn work_out(clips: [Clip], statements: [Statement]) -> Chronology? {
   rules = limits.rules(clips, statements)
   settled = try Network(limits.point_count(clips)).settled(rules)
   if not ordering.has_dating(settled, rules) { return none }
-  Chronology { clips, network: settled }
+  Chronology { clips, statements, network: settled }
 }
 
 // This is quicker than `work_out`, since it tries no orders. It can miss a contradiction, but it
@@ -136,9 +145,25 @@ pub fn Chronology.on_track(self, track: Track) -> List<Size> {
   List.filled_by(@clips.size, at => Size(at)).filter(at => @clips[at].track() == track)
 }
 
-// Finds the clip that's known to follow this one directly on its track.
+// Lists a track's temporary clips, or else its homes.
+pub fn Chronology.of_sort(self, track: Track, is_temporary: Bool) -> List<Size> {
+  claim every at in result {
+    at < @clips.size and @clips[at].track() == track and @clips[at].is_temporary == is_temporary
+  }
+
+  claim every at in 0..@clips.size {
+    if @clips[at].track() == track and @clips[at].is_temporary == is_temporary {
+      result.count_of(at) == 1
+    }
+  }
+
+  @on_track(track).filter(at => @clips[at].is_temporary == is_temporary)
+}
+
+// Finds the clip of the same sort that's known to follow this one directly on its track.
 pub fn Chronology.successor(self, at: Size) -> Size? {
-  @on_track(@clips[at].track()).first_where(other => @hands_over(at, other))
+  clip = @clips[at]
+  @of_sort(clip.track(), clip.is_temporary).first_where(other => @hands_over(at, other))
 }
 
 // Whether some clip on its track is known to come before this one, directly or not.

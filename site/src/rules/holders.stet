@@ -1,11 +1,12 @@
 // Says who certainly or possibly had the painting on a day.
+import ./absences
 import ./chronology { Chronology, work_out }
 import ./clip { Clip, Track }
 import ./evidence { Statement }
 import ./limits
-import ./meaning { holds_on, is_allowed, is_orderly }
+import ./meaning { has_painting, holds_on, is_allowed, is_away, is_orderly }
 import ./network { Minute }
-import ./period { Day, Period, day_at }
+import ./period { Day, Period, any_has, day_at }
 
 pub type Standing = certain | possible | ruled_out
 
@@ -13,13 +14,25 @@ pub fn standing(chronology: Chronology, at: Size, day: Day) -> Standing {
   require at < chronology.clips.size
   claim every times: List<Minute> {
     if chronology.network.allows(times) and is_orderly(times, chronology.clips) {
-      if holds_on(times, at, day) { result != :ruled_out } else { result != :certain }
+      (if has_painting(times, chronology.clips, at, day) { result != :ruled_out })
+        and if result == :certain { holds_on(times, at, day) }
     }
   }
 
-  span = chronology.span(at)
-  if span.start.last <= day <= span.end.first { return :certain }
+  claim every times: List<Minute> {
+    if result == :certain and chronology.allows(times) {
+      has_painting(times, chronology.clips, at, day)
+    }
+  }
+
+  (clip, span) = (chronology.clips[at], chronology.span(at))
   if not span.possible().has(day) { return :ruled_out }
+  is_home = not clip.is_temporary
+  if is_home and any_has(absences.certain(chronology, clip.track()), day) { return :ruled_out }
+  if span.start.last <= day <= span.end.first {
+    may_be_away = is_home and any_has(absences.possible(chronology, clip.track()), day)
+    return if may_be_away { :possible } else { :certain }
+  }
 
   // The day is within the clip's outer limits, but others may leave no room for it. So try it
   // there.
@@ -29,10 +42,17 @@ pub fn standing(chronology: Chronology, at: Size, day: Day) -> Standing {
 }
 
 // The lists hold positions of clips. In a gap, the holder may be someone who has no clip at all.
-pub data Holders { certain: List<Size> = [], possible: List<Size> = [], is_in_gap: Bool }
+pub data Holders {
+  certain: List<Size> = [],
+  possible: List<Size> = [],
+  away_from: List<Size> = [],
+  is_in_gap: Bool,
+}
 
 pub spec fn is_held(times: [Minute], clips: [Clip], track: Track, day: Day) -> Bool {
-  any at in 0..clips.size { clips[at].track() == track and holds_on(times, at, day) }
+  any at in 0..clips.size {
+    clips[at].track() == track and has_painting(times, clips, at, day)
+  }
 }
 
 // The painting is yet to be made on this day of a dating, and a recorded clip will begin with it.
@@ -54,8 +74,23 @@ pub fn on_day(chronology: Chronology, track: Track, day: Day) -> Holders {
 
   claim every at in result.certain {
     every times: List<Minute> {
-      if chronology.network.allows(times) and is_orderly(times, clips) { holds_on(times, at, day) }
+      (if chronology.network.allows(times) and is_orderly(times, clips) {
+        holds_on(times, at, day)
+      }) and if chronology.allows(times) { has_painting(times, clips, at, day) }
     }
+  }
+
+  // "Away from" names only homes whose spells include the day, and only if the painting is away, in
+  // every dating.
+  claim every at in result.away_from {
+    at < clips.size
+      and clips[at].track() == track
+      and not clips[at].is_temporary
+      and every times: List<Minute> {
+        if chronology.network.allows(times) {
+          holds_on(times, at, day) and is_away(times, clips, track, day)
+        }
+      }
   }
 
   claim every at in 0..clips.size {
@@ -63,7 +98,7 @@ pub fn on_day(chronology: Chronology, track: Track, day: Day) -> Holders {
       if chronology.network.allows(times)
           and is_orderly(times, clips)
           and clips[at].track() == track
-          and holds_on(times, at, day) {
+          and has_painting(times, clips, at, day) {
         result.certain.has(at) or result.possible.has(at)
       }
     }
@@ -87,7 +122,17 @@ pub fn on_day(chronology: Chronology, track: Track, day: Day) -> Holders {
   }
 
   is_covered = chronology.on_track(track).any(at => leads_past(chronology, at, day))
-  Holders { certain, possible, is_in_gap: not is_covered }
+  Holders {
+    certain,
+    possible,
+    away_from: away_from(chronology, track, day),
+    is_in_gap: not is_covered,
+  }
+}
+
+fn away_from(chronology: Chronology, track: Track, day: Day) -> List<Size> {
+  if not any_has(absences.certain(chronology, track), day) { return [] }
+  chronology.of_sort(track, false).filter(at => chronology.span(at).certain()?.has(day) == true)
 }
 
 // Whether this clip had surely begun by the day, or began with the making, and direct handovers
@@ -134,7 +179,7 @@ pub proof fn every_dating_agrees(
   claim if work_out(clips, statements) returns outcome { outcome is not none }
   claim if work_out(clips, statements) returns some(found) {
     if on_day(found, clips[at].track(), day) returns shown {
-      if holds_on(times, at, day) {
+      if has_painting(times, clips, at, day) {
         shown.certain.has(at) or shown.possible.has(at)
       } else {
         not shown.certain.has(at)

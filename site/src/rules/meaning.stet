@@ -4,7 +4,7 @@ import ./clip { Clip, Track }
 import ./dossier { position }
 import ./evidence { DateVerb, Fact, LinkVerb, Statement }
 import ./network { Minute, is_dating }
-import ./period { Day, Period, day_at }
+import ./period { Day, Period, day_at, first_minute, last_minute }
 
 // A dating lists a zero, the moment when the painting was made, and each clip's start and end.
 pub spec fn made(times: [Minute]) -> Minute { times.get(1) else 0 }
@@ -36,9 +36,33 @@ pub spec fn is_apart(times: [Minute], clips: [Clip], a: Int, count: Int) -> Bool
   }
 }
 
-// Any part of a day counts, so both the seller and the buyer hold a painting on the day of a sale.
+// A clip's spell includes any day that it has part of, so both the seller and the buyer hold a
+// painting on the day of a sale.
 pub spec fn holds_on(times: [Minute], at: Int, day: Day) -> Bool {
   day_at(start(times, at)) <= day <= day_at(end(times, at))
+}
+
+// Temporary clips cover the whole of this day, and the midnight at either end. So the painting
+// isn't away on a trip's first day or its last, but it is when one trip hands over to the next.
+pub spec fn is_away(times: [Minute], clips: [Clip], track: Track, day: Day) -> Bool {
+  every minute in first_minute(day) - 1..=last_minute(day) { is_out(times, clips, track, minute) }
+}
+
+// The painting is on a trip from this minute to the next.
+pub spec fn is_out(times: [Minute], clips: [Clip], track: Track, minute: Int) -> Bool {
+  any at in 0..clips.size {
+    clips[at].is_temporary
+      and clips[at].track() == track
+      and start(times, at) <= minute < end(times, at)
+  }
+}
+
+// A home has the painting on the days of its spell when it isn't away.
+pub spec fn has_painting(times: [Minute], clips: [Clip], at: Int, day: Day) -> Bool {
+  require 0 <= at < clips.size
+
+  holds_on(times, at, day)
+    and (clips[at].is_temporary or not is_away(times, clips, clips[at].track(), day))
 }
 
 pub spec fn is_true(times: [Minute], clips: [Clip], fact: Fact) -> Bool {

@@ -59,6 +59,38 @@ pub fn Period.overlaps(self, other: Period) -> Bool {
   @first <= other.last and other.first <= @last
 }
 
+// The days after one and before the other.
+pub fn strictly_between(after: Day, before: Day) -> Period? {
+  if before - after < 2 { none } else { Period { first: after + 1, last: before - 1 } }
+}
+
+pub fn Period.shared_with(self, other: Period) -> Period? {
+  Period.of(max(@first, other.first), min(@last, other.last))
+}
+
+pub fn any_has(periods: [Period], day: Day) -> Bool { periods.any(dates => dates.has(day)) }
+
+// Takes the days of the `cuts` out of the periods, which may leave one in several pieces.
+pub fn without(periods: [Period], cuts: [Period]) -> List<Period> {
+  claim every day: Day {
+    any_has(result, day) == (any_has(periods, day) and not any_has(cuts, day))
+  }
+
+  var pieces: List<Period> = periods
+  for cut in cuts { pieces = pieces.flat_map(piece => piece.outside(cut)) }
+
+  pieces
+}
+
+fn Period.outside(self, cut: Period) -> List<Period> {
+  claim every day: Day { any_has(result, day) == (@has(day) and not cut.has(day)) }
+
+  var pieces = List<Period>()
+  if @first < cut.first { pieces.push(Period { first: @first, last: min(@last, cut.first - 1) }) }
+  if cut.last < @last { pieces.push(Period { first: max(@first, cut.last + 1), last: @last }) }
+  pieces
+}
+
 pub fn Period.has_start(self) -> Bool { @first != distant_past }
 pub fn Period.has_end(self) -> Bool { @last != distant_future }
 

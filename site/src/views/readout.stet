@@ -88,6 +88,7 @@ view Holders(found: Chronology, track: Track) {
   live here = holders.on_day(found, track, viewport.day)
   live certain = names(found, @here.certain)
   live possible = names(found, @here.possible).filter(name => not @certain.has(name))
+  live homes = Set.of(@here.away_from.map(at => "{found.clips[at].name}")).keys()
   live made = found.made().first
 
   <h3>
@@ -112,4 +113,5 @@ view Holders(found: Chronology, track: Track) {
       if viewport.day < @made { "Not yet painted" } else { "None recorded" }
     </p>
   }
+  if not @homes.is_empty() { <p class="unknown">"away from {@homes.join(" and ")}"</p> }
 }

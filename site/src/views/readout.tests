@@ -1,4 +1,5 @@
-import test_tabs { css, open_tab, wait }
+import test_tabs { BrowserTab, css, open_tab, wait }
+import ../rules/exhibitions { academy, exhibited, house, lent_on, summer_show, toured }
 import ../rules/helpers { dated, dossier_of }
 import ./browsing { go_to, held, open_dossier }
 
@@ -58,4 +59,51 @@ test "a place with two clips is named once" {
   expect held(tab, :place) == "Certain / Paris"
   go_to(tab, "1910")
   expect held(tab, :place) == "Possible / Paris / or one that isn't recorded"
+}
+
+fn keeper_on(tab: BrowserTab, date: Str) -> Text {
+  go_to(tab, date)
+  held(tab, :custody)
+}
+
+test "the painting goes to an exhibition and comes home, whatever is said of the home's year" {
+  tab = open_tab("/")
+  open_dossier(tab, exhibited([
+    summer_show,
+    each([], [dated(house, :seen, "1912")], [dated(house, :throughout, "1912")]),
+  ]))
+  expect keeper_on(tab, "1 January 1910") == "Certain / House"
+  expect keeper_on(tab, "4 May 1912") == "Certain / House and Academy (on loan)"
+  expect keeper_on(tab, "1 June 1912") == "Certain / Academy (on loan) / away from House"
+  expect keeper_on(tab, "27 July 1912") == "Certain / House and Academy (on loan)"
+  expect keeper_on(tab, "1 January 1920") == "Certain / House"
+}
+
+test "a home is only possible while a trip may have lasted, until a record brings it back" {
+  tab = open_tab("/")
+  open_dossier(tab, exhibited([
+    [dated(academy, :seen, "1912")],
+    [dated(house, :seen, "9 June 1921")],
+  ]))
+  expect keeper_on(tab, "9 June 1921")
+    == "Certain / House / and possibly Academy (on loan) that day"
+  expect keeper_on(tab, "1 January 1925") == "Certain / House"
+  tab.click("Use S4")
+  expect keeper_on(tab, "1 January 1925") == "Possible / House or Academy (on loan)"
+}
+
+test "there's no homecoming within a tour" {
+  tab = open_tab("/")
+  open_dossier(tab, toured())
+  expect keeper_on(tab, "27 July 1912")
+    == "Certain / Academy (on loan) and Louvre (on loan) / away from House"
+  expect keeper_on(tab, "1 October 1912") == "Certain / House"
+}
+
+test "a long loan can be lent on" {
+  tab = open_tab("/")
+  open_dossier(tab, lent_on())
+  expect keeper_on(tab, "31 December 1969") == "Certain / Museum (on loan)"
+  expect keeper_on(tab, "1 June 1970") == "Possible / Museum (on loan) or Tate (on loan)"
+  expect keeper_on(tab, "1 January 1971") == "Certain / Museum (on loan)"
 }

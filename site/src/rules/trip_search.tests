@@ -1,0 +1,153 @@
+// Compares the page with a slow search, on dossiers with temporary clips. What it knows of those is
+// written from README.md's words, and shares nothing with the page.
+import ./blame
+import ./chronology { Chronology }
+import ./clip { Clip }
+import ./dossier { Dossier, objection }
+import ./holders { Standing }
+import ./limits { end, in_order, making, on_or_after, on_or_before, start }
+import ./network { Limit }
+import ./period { Day, first_minute }
+import ./worlds { SmallFact, Tale, worked_out }
+
+// This point is any moment that a question needs, and comes after those of the six clips.
+const moment = 14
+const trips: List<Size> = [2, 3, 4]
+
+// A dating meets all the limits, and one side of each choice.
+data Puzzle { limits: List<Limit> = [], choices: List<(Limit, Limit)> = [] }
+
+fn puzzle_of(dossier: Dossier) -> Puzzle {
+  var puzzle = Puzzle {}
+  for a, clip in dossier.clips {
+    puzzle.limits += [in_order(making, start(a)), Limit { from: start(a), to: end(a), lead: 1 }]
+    for b, other in dossier.clips[..a] {
+      if clip.track() == other.track() and clip.is_temporary == other.is_temporary {
+        puzzle.choices.push((in_order(end(a), start(b)), in_order(end(b), start(a))))
+      }
+    }
+  }
+
+  unmarked = dossier.clips.map(clip => Clip { ..clip, is_temporary: false })
+  for statement in dossier.statements() {
+    for rule in limits.fact_rules(unmarked, statement.fact) {
+      :always(limit) = rule else panic("without trips, no fact is a choice")
+      puzzle.limits.push(limit)
+    }
+
+    // Clips 1 and 2 are the homes. The place has no other clip on its track.
+    :dated(1 | 2, :seen, dates) = statement.fact else continue
+    for at in trips {
+      puzzle.choices.push((on_or_after(start(at), dates.first), on_or_before(end(at), dates.last)))
+    }
+  }
+
+  puzzle
+}
+
+fn Puzzle.can(self, more: [Limit], more_choices: [(Limit, Limit)] = []) -> Bool {
+  wanted = @limits + more
+  var times = [0; moment + 1]
+  for _ in 0..=moment {
+    for limit in wanted {
+      times[limit.to] = max(times[limit.to], times[limit.from] + limit.lead)
+    }
+  }
+
+  if times[0] != 0 or wanted.any(limit => misses(times, limit)) { return false }
+  (a, b) = (@choices + more_choices).first_where(((a, b)) => misses(times, a) and misses(times, b))
+    else return true
+  @can(more + [a], more_choices) or @can(more + [b], more_choices)
+}
+
+fn misses(times: [Int], limit: Limit) -> Bool { times[limit.to] - times[limit.from] < limit.lead }
+
+// Tries each tour that begins with these trips, to see if it can span the day.
+fn Puzzle.can_be_away(self, day: Day, tour: [Size] = []) -> Bool {
+  if tour is [first, ..] {
+    var wanted: List<Limit> = [
+      on_or_before(start(first), day - 1),
+      on_or_after(end(tour[tour.size - 1]), day + 1),
+    ]
+    for i in 1..tour.size {
+      wanted += [
+        in_order(end(tour[i - 1]), start(tour[i])),
+        in_order(start(tour[i]), end(tour[i - 1])),
+      ]
+    }
+
+    if @can(wanted) { return true }
+  }
+
+  trips.any(next => not tour.has(next) and @can_be_away(day, tour + [next]))
+}
+
+// Whether there can be a moment that no trip includes, within the day or just before it.
+fn Puzzle.can_be_home(self, day: Day, more: [Limit]) -> Bool {
+  that_day = [Limit { from: 0, to: moment, lead: first_minute(day) - 1 }, on_or_before(moment, day)]
+  @can(
+    more + that_day,
+    trips.map(at => (in_order(end(at), moment), Limit { from: moment, to: start(at), lead: 1 })),
+  )
+}
+
+fn Puzzle.can_miss(self, at: Size, day: Day) -> Bool {
+  @can([on_or_after(start(at), day + 1)]) or @can([on_or_before(end(at), day - 1)])
+}
+
+fn Puzzle.standing(self, at: Size, day: Day) -> Standing {
+  in_spell = [on_or_before(start(at), day), on_or_after(end(at), day)]
+  is_home = not trips.has(at)
+  if not (if is_home { @can_be_home(day, in_spell) } else { @can(in_spell) }) { return :ruled_out }
+  if @can_miss(at, day) or (is_home and @can_be_away(day)) { :possible } else { :certain }
+}
+
+fn Puzzle.has_no_open_order(self, found: Chronology) -> Bool {
+  @choices.all(((a, b)) => found.network.implies(a) or found.network.implies(b))
+}
+
+// Takes each choice that's open one way or the other, by facts that a source could give.
+fn in_one_order(take dossier: Dossier) -> Dossier {
+  for (a, b) in [(1, 2), (3, 4), (3, 5), (4, 5)] {
+    worlds.add_if_it_agrees(edit dossier, :linked(a, :before, b))
+    worlds.add_if_it_agrees(edit dossier, :linked(b, :before, a))
+  }
+
+  dossier
+}
+
+test "the playhead agrees with a search, or while an order is open says only 'possible'" (
+  tale: Tale,
+  is_ordered: Bool,
+) {
+  dossier = if is_ordered { in_one_order(tale.dossier()) } else { tale.dossier() }
+  (found, puzzle) = (worked_out(dossier), puzzle_of(dossier))
+  is_exact = puzzle.has_no_open_order(found)
+  for day in 1..=10 {
+    shown = holders.on_day(found, :custody, day)
+    for at in 0..5 {
+      truth = puzzle.standing(at, day)
+      if shown.possible.has(at) and not is_exact { continue }
+      expect shown.certain.has(at) == (truth == :certain)
+      expect shown.possible.has(at) == (truth == :possible)
+    }
+
+    away_from =
+      [Size(0), 1].filter(at => not puzzle.can_miss(at, day) and not puzzle.can_be_home(day, []))
+    expect shown.away_from.all(at => away_from.has(at))
+    if is_exact { expect shown.away_from == away_from }
+  }
+}
+
+test "a fact is reported as a contradiction just if the search finds no dating" (
+  tale: Tale,
+  small: SmallFact,
+) {
+  var dossier = tale.dossier()
+  if objection(dossier.clips, small.fact()) is none {
+    _ = dossier.add_source("Last", "", [small.fact()])
+  }
+
+  named = blame.contradiction(dossier.clips, dossier.statements())
+  expect (named is none) == puzzle_of(dossier).can([])
+}
