@@ -36,8 +36,9 @@ button.name { width: 100%; min-height: 0; border-radius: 0; color: inherit; outl
 .clip:hover { background: color-mix(in srgb, var(--hue) 5%, transparent) }
 .clip.selected { background: color-mix(in srgb, var(--hue) 11%, transparent); box-shadow: inset 3px 0 var(--hue) }
 .bar { cursor: pointer }
-.name > span { overflow: hidden; font-size: .82rem; text-overflow: ellipsis; white-space: nowrap }
+.name > span { margin-inline-end: auto; overflow: hidden; font-size: .82rem; text-overflow: ellipsis; white-space: nowrap }
 .name > small { flex: none; color: var(--muted-foreground); font-size: .68rem }
+.name > .temporary { color: var(--hue); font-style: italic }
 
 .bar > *, .gap { position: absolute; inset-block: 4px; transition: left .45s ease, width .45s ease }
 .solid { min-width: 3px; background: var(--hue) }
@@ -132,5 +133,5 @@ button.name { width: 100%; min-height: 0; border-radius: 0; color: inherit; outl
 @media (max-width: 44rem) {
   .timeline { --names: 8.5rem }
   .name { padding-inline: 10px 4px }
-  .name > small, .zoom .name > span, .tick:nth-child(even) { display: none }
+  .name > small:not(.temporary), .zoom .name > span, .tick:nth-child(even) { display: none }
 }

@@ -1,19 +1,25 @@
 // Puts a track's clips in the order that the evidence gives them, and finds the gaps between them.
+// Temporary clips may overlap homes, so each sort has a chain of its own.
 import ./chronology { Chronology }
 import ./clip { Clip, Track }
+import ./limits
 import ./meaning
-import ./network { Minute, horizon }
+import ./network { Minute, horizon, origin }
 import ./period { Day, Period, day_at, distant_future }
 
 // Each `placed` clip is known to come before the next. An `unplaced` one could go in several
 // places.
 pub data Chain { placed: List<Size>, unplaced: List<Size> }
 
-// The chain has each of the track's clips once, and no others.
-pub spec fn Chain.lists(self, clips: [Clip], track: Track) -> Bool {
-  (every at in @placed + @unplaced { at < clips.size and clips[at].track() == track })
+// The chain has each of the track's clips of this sort once, and no others.
+pub spec fn Chain.lists(self, clips: [Clip], track: Track, is_temporary: Bool) -> Bool {
+  (every at in @placed + @unplaced {
+    at < clips.size and clips[at].track() == track and clips[at].is_temporary == is_temporary
+  })
     and every at in 0..clips.size {
-      if clips[at].track() == track { @placed.count_of(at) + @unplaced.count_of(at) == 1 }
+      if clips[at].track() == track and clips[at].is_temporary == is_temporary {
+        @placed.count_of(at) + @unplaced.count_of(at) == 1
+      }
     }
 }
 
@@ -21,8 +27,8 @@ pub spec fn Chain.is_in_order(self, chronology: Chronology) -> Bool {
   every i in 1..@placed.size { chronology.comes_before(@placed[i - 1], @placed[i]) }
 }
 
-pub fn of(chronology: Chronology, track: Track) -> Chain {
-  claim result.lists(chronology.clips, track)
+pub fn of(chronology: Chronology, track: Track, is_temporary: Bool = false) -> Chain {
+  claim result.lists(chronology.clips, track, is_temporary)
   claim result.is_in_order(chronology)
 
   // A clip is left out only if its order against a placed one is open.
@@ -33,7 +39,7 @@ pub fn of(chronology: Chronology, track: Track) -> Chain {
   }
 
   var placed = List<Size>(), unplaced = List<Size>()
-  ranked = best_known_first(chronology, track)
+  ranked = best_known_first(chronology, chronology.of_sort(track, is_temporary))
   for done, at in ranked {
     invariant is_permutation(placed + unplaced, ranked[..done])
     invariant every i in 1..placed.size { chronology.comes_before(placed[i - 1], placed[i]) }
@@ -55,8 +61,7 @@ fn are_ordered(chronology: Chronology, a: Size, b: Size) -> Bool {
 
 // Lists the clips that surely hold some day, alone or with those that they're joined to by direct
 // handovers. Their dates put them in order, unless two hold nothing but the same day.
-fn anchored(chronology: Chronology, track: Track) -> List<Size> {
-  clips = chronology.on_track(track)
+fn anchored(chronology: Chronology, clips: [Size]) -> List<Size> {
   var found = List<Size>()
   for first in clips {
     if clips.any(other => chronology.hands_over(other, first)) { continue }
@@ -74,11 +79,10 @@ fn anchored(chronology: Chronology, track: Track) -> List<Size> {
 
 // Starting with these keeps vague clips from pushing the well documented ones out of the chain,
 // which would leave a gap over days that are accounted for.
-fn best_known_first(chronology: Chronology, track: Track) -> List<Size> {
-  claim is_permutation(result, chronology.on_track(track))
+fn best_known_first(chronology: Chronology, clips: [Size]) -> List<Size> {
+  claim is_permutation(result, clips)
 
-  clips = chronology.on_track(track)
-  firm = anchored(chronology, track)
+  firm = anchored(chronology, clips)
   ranked = clips.map(at => {
     span = chronology.span(at)
     neighbors = clips.count(other => are_ordered(chronology, at, other))
@@ -89,6 +93,16 @@ fn best_known_first(chronology: Chronology, track: Track) -> List<Size> {
   prove ranked.map(rank => rank.3) == clips
   proof permutation_map(ranked.sorted(), ranked, rank => rank.3)
   ranked.sorted().map(rank => rank.3)
+}
+
+// Lists a track's temporary clips by the latest that each can have begun. That keeps every order
+// that's known, even for a clip that a chain couldn't place.
+pub fn trips_in_order(chronology: Chronology, track: Track) -> List<Size> {
+  claim is_permutation(result, chronology.of_sort(track, true))
+
+  var trips = chronology.of_sort(track, true)
+  trips.sort_by(at => -chronology.network.leads[limits.start(at)][origin])
+  trips
 }
 
 // Someone unrecorded may have had the painting within these dates, `after` one clip and `before`

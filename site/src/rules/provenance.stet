@@ -19,6 +19,7 @@ pub data Section { heading: Text, lines: List<Line> }
 const history_heading = "Provenance"
 const other_owners_heading = "Other owners, whose place in the order isn't known"
 const custody_heading = "Loans and other custody"
+const exhibited_heading = "Exhibited"
 
 // A clip's line opens with its name, and how it came by the painting.
 pub spec fn opening(chronology: Chronology, at: Size) -> [u8] {
@@ -106,6 +107,8 @@ pub fn draft(dossier: Dossier, chronology: Chronology) -> List<Section> {
         line.names(chronology, at)
           and if chronology.clips[at].track() == :ownership {
             section.heading == history_heading or section.heading == other_owners_heading
+          } else if chronology.clips[at].is_temporary and chronology.clips[at].kind == :loan {
+            section.heading == exhibited_heading
           } else {
             section.heading == custody_heading
           }
@@ -123,11 +126,17 @@ pub fn draft(dossier: Dossier, chronology: Chronology) -> List<Section> {
   citer = Citer(dossier)
   owners = chain.of(chronology, :ownership)
   keepers = chain.of(chronology, :custody)
-  away = (keepers.placed + keepers.unplaced).filter(at => chronology.clips[at].kind != :possession)
+  trips = chain.trips_in_order(chronology, :custody)
+  shown = trips.filter(at => chronology.clips[at].kind == :loan)
+  other_trips = trips.filter(at => chronology.clips[at].kind != :loan)
+  kept = (keepers.placed + keepers.unplaced + other_trips).filter(
+    at => chronology.clips[at].kind != :possession
+  )
   sections: List<Section> = [
     Section { heading: history_heading, lines: history(citer, chronology, owners) },
     Section { heading: other_owners_heading, lines: entries(citer, chronology, owners.unplaced) },
-    Section { heading: custody_heading, lines: entries(citer, chronology, away) },
+    Section { heading: custody_heading, lines: entries(citer, chronology, kept) },
+    Section { heading: exhibited_heading, lines: entries(citer, chronology, shown) },
     Section { heading: "Sources", lines: bibliography(dossier) },
   ]
   prove every at in owners.placed { has_entry(sections[0].lines, at) }
@@ -138,10 +147,11 @@ pub fn draft(dossier: Dossier, chronology: Chronology) -> List<Section> {
   }
 
   prove every at, clip in chronology.clips {
-    if clip.kind == :loan { away.has(at) }
+    if clip.kind == :loan { kept.has(at) or shown.has(at) }
   }
 
-  prove every at in away { has_entry(sections[2].lines, at) }
+  prove every at in kept { has_entry(sections[2].lines, at) }
+  prove every at in shown { has_entry(sections[3].lines, at) }
   sections.filter(section => not section.lines.is_empty())
 }
 
@@ -153,7 +163,7 @@ fn entries(citer: Citer, chronology: Chronology, positions: [Size]) -> List<Line
 }
 
 fn history(citer: Citer, chronology: Chronology, owners: Chain) -> List<Line> {
-  proved require owners.lists(chronology.clips, :ownership)
+  proved require owners.lists(chronology.clips, :ownership, false)
   claim not result.is_empty()
   claim result.filter_map(line => line.clip) == owners.placed
   claim every i in 0..result.size { belongs_in_history(result, i, chronology) }

@@ -1,4 +1,5 @@
-import ./evidence { LinkVerb }
+import ./evidence { Fact, LinkVerb }
+import ./exhibitions { academy, exhibited, house, lasted, lent_on, summer_show, toured, with_trips }
 import ./helpers { dated, dossier_of }
 import ./holders
 import ./sample
@@ -140,7 +141,7 @@ test is_flagged {
 // The text's lines about owners run from the heading "Provenance" to the loans or the sources.
 fn owners_part(dossier: Dossier) -> List<Text> {
   lines = drafted(dossier)
-  end = lines.find_where(line => line == "Loans and other custody" or line == "Sources")
+  end = lines.find_where(line => line is "Loans and other custody" | "Exhibited" | "Sources")
   lines[2..end else lines.size]
 }
 
@@ -354,4 +355,65 @@ test "so do those in a long chain that's dated only at its ends, where each line
   _ = dossier.add_source("Inventory", "", [dated(1, :began, "1600")])
   _ = dossier.add_source("Sale", "", [dated(16, :began, "2000")])
   check_notes(dossier)
+}
+
+// The lines between the owners and the sources.
+fn keepers_part(dossier: Dossier) -> List<Text> {
+  lines = drafted(dossier)
+  lines[2 + owners_part(dossier).size..lines.find("Sources") else lines.size]
+}
+
+test "a temporary loan is listed as an exhibition" {
+  expect keepers_part(exhibited([summer_show]))
+    == ["Exhibited", "Academy, borrowed on 4 May 1912; until 27 July 1912. [3]"]
+  expect keepers_part(toured()) == [
+    "Exhibited",
+    "Academy, borrowed on 4 May 1912; until 27 July 1912. [3, 4]",
+    "Louvre, borrowed on 27 July 1912; until 30 September 1912. [3, 4]",
+  ]
+  expect keepers_part(lent_on()) == [
+    "Loans and other custody",
+    "Museum, borrowed in 1950; until 1990. [1]",
+    "Exhibited",
+    "Tate, borrowed in 1970; until 1970. [2]",
+  ]
+}
+
+test "an exhibition cites the records at home that limit it" {
+  recorded: List<Fact> = [dated(academy, :seen, "1912")]
+  expect keepers_part(exhibited([recorded]))[1]
+    == "Academy, borrowed between 1900 and 1912; until sometime between 1912 and 1930. [1, 2, 3]"
+  expect keepers_part(exhibited([recorded, [dated(house, :seen, "9 June 1921")]]))[1]
+    == "Academy, borrowed between 1900 and 1912; until sometime between 1912 and 9 June 1921. [1, 3, 4]"
+}
+
+test "other trips end the list of custody, in order and without plain possession" {
+  dossier = with_trips(
+    [("Bank", :storage)],
+    [("Dealer", :consignment), ("Cousin", :possession), ("Police", :seizure)],
+    [lasted(1, "1950", "1960"), lasted(2, "1930", "1931"), lasted(4, "1920", "1921")],
+  )
+  expect keepers_part(dossier).map(line => "{line.cut(',').0}")
+    == ["Loans and other custody", "Bank", "Police", "Dealer"]
+}
+
+test "two exhibitions of one year both come before a later one, though their own order is open" {
+  dossier = with_trips(
+    [],
+    [("Undated", :loan), ("Tate", :loan), ("Academy", :loan), ("Salon", :loan)],
+    [lasted(2, "1920", "1920"), lasted(3, "1912", "1912"), lasted(4, "1912", "1912")],
+  )
+  expect keepers_part(dossier).map(line => "{line.cut(',').0}")
+    == ["Exhibited", "Academy", "Salon", "Tate", "Undated"]
+}
+
+test "no trip is printed above one that's known to come before it" (tale: Tale) {
+  dossier = tale.dossier()
+  found = worked_out(dossier)
+  for section in draft(dossier, found) {
+    trips = section.lines.filter_map(line => line.clip).filter(at => dossier.clips[at].is_temporary)
+    for i, at in trips {
+      expect not trips[..i].any(above => found.comes_before(at, above))
+    }
+  }
 }

@@ -1,4 +1,5 @@
 import test_tabs { css, open_blank_tab, open_tab }
+import ../rules/exhibitions { toured }
 import ../rules/helpers { dated, dossier_of }
 import ./browsing { drawn_years, go_to, open_dossier }
 
@@ -62,4 +63,11 @@ test "a touch that turns into a scroll lets go of the playhead" {
   left_at = tab.value("Playhead date")
   tab.point_at("Playhead", 200.0, 10.0)
   expect tab.value("Playhead date") == left_at
+}
+
+test "a home keeps one row, and each trip's row says that it's temporary" {
+  tab = open_tab("/")
+  open_dossier(tab, toured())
+  expect tab.texts(css(".clip .name > *"))
+    == ["House", "Academy", "Loan", "Temporary", "Louvre", "Loan", "Temporary"]
 }

@@ -22,12 +22,12 @@ data Row { key id: Int, clip: Clip, span: Span?, is_unplaced: Bool }
 fn rows(track: Track) -> List<Row> {
   match desk.verdict {
     :agreed(found) | :disputed(_, found) => {
-      order = chain.of(found, track)
-      (order.placed + order.unplaced).map(at => {
+      orders = [chain.of(found, track), chain.of(found, track, is_temporary: true)]
+      orders.flat_map(order => (order.placed + order.unplaced).map(at => {
         clip = found.clips[at]
         span = desk.chronology?.span(at)
         Row { id: clip.id, clip, span, is_unplaced: span is not none and order.unplaced.has(at) }
-      })
+      }))
     }
   }
 }
@@ -77,6 +77,7 @@ view ClipRow(row: Row) {
     <button
       class="plain name"
       aria-label={wording.subject(desk.dossier, row.id)}
+      aria-description={if row.clip.is_temporary { "Temporary" } else { none }}
       aria-pressed={@is_selected}
       on.click={if @is_selected { panel.deselect() } else { panel.select(row.id) }}
     >
@@ -86,6 +87,7 @@ view ClipRow(row: Row) {
       } else if row.clip.track() == :custody and row.clip.kind != :possession {
         <small>{row.clip.kind.label}</small>
       }
+      if row.clip.is_temporary { <small class="temporary">"Temporary"</small> }
     </button>
     <Lane>
       if row.span is some(span) {
