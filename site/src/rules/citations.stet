@@ -27,7 +27,9 @@ fn Known.new(start: Network, rules: [Rule]) -> Known {
 
   network = start.settled(rules) else panic("the sources in use agree, so any few of them do")
   open = rules.filter(
-    rule => rule is :either(first, second) and not network.implies(first) and not network.implies(second)
+    rule => rule is :either(first, second)
+      and not network.implies(first)
+      and not network.implies(second)
   )
   Known { network, open }
 }

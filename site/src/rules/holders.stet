@@ -6,7 +6,7 @@ import ./evidence { Statement }
 import ./limits
 import ./meaning { has_painting, holds_on, is_allowed, is_away, is_orderly }
 import ./network { Minute }
-import ./period { Day, Period, any_has, day_at }
+import ./period { Day, Period, any_has, day_at, distant_past }
 
 pub type Standing = certain | possible | ruled_out
 
@@ -135,8 +135,8 @@ fn away_from(chronology: Chronology, track: Track, day: Day) -> List<Size> {
   chronology.of_sort(track, false).filter(at => chronology.span(at).certain()?.has(day) == true)
 }
 
-// Whether this clip had surely begun by the day, or began with the making, and direct handovers
-// carry on from it until then.
+// Whether this clip had surely begun by the day, or began with the making, and others carry on from
+// it until then.
 fn leads_past(chronology: Chronology, first: Size, day: Day) -> Bool {
   require first < chronology.clips.size
   spec track = chronology.clips[first].track()
@@ -146,24 +146,59 @@ fn leads_past(chronology: Chronology, first: Size, day: Day) -> Bool {
     }
   }
 
-  if chronology.span(first).start.last > day and not chronology.begins_with_making(first) {
-    return false
-  }
+  day >= covered_since(chronology, first)
+    and run_from(chronology, first).any(at => day <= chronology.span(at).end.first)
+}
 
-  var last = first
-  while chronology.span(last).end.first < day {
-    invariant last < chronology.clips.size and chronology.clips[last].track() == track
-    invariant every times: List<Minute> {
-      if chronology.network.allows(times) {
-        day_at(meaning.start(times, last)) <= day
-          or is_accounted_for(times, chronology.clips, track, day)
-      }
+pub fn covered_since(chronology: Chronology, first: Size) -> Day {
+  if chronology.begins_with_making(first) {
+    distant_past
+  } else {
+    chronology.span(first).start.last
+  }
+}
+
+// Lists this clip, and each that's reached from it with no room for anyone else on the way.
+pub fn run_from(chronology: Chronology, first: Size) -> List<Size> {
+  require first < chronology.clips.size
+  claim every at in result { is_reached(chronology, first, at) }
+
+  clips = chronology.on_track(chronology.clips[first].track())
+  var run: List<Size> = [first], done = 0
+  while done < run.size {
+    invariant every at in run { is_reached(chronology, first, at) }
+
+    for next in clips {
+      if carries_on(chronology, run[done], next) and not run.has(next) { run.push(next) }
     }
 
-    last = chronology.successor(last) else return false
+    done += 1
   }
 
-  true
+  run
+}
+
+// Every day is accounted for, from when `first` had surely begun until `at` begins.
+spec fn is_reached(chronology: Chronology, first: Size, at: Size) -> Bool {
+  require first < chronology.clips.size
+
+  track = chronology.clips[first].track()
+  at < chronology.clips.size
+    and chronology.clips[at].track() == track
+    and every times: List<Minute> {
+      every day: Day {
+        if chronology.network.allows(times) and day >= covered_since(chronology, first) {
+          day_at(meaning.start(times, at)) <= day
+            or is_accounted_for(times, chronology.clips, track, day)
+        }
+      }
+    }
+}
+
+// A home and a trip may overlap, so they need no handover.
+fn carries_on(chronology: Chronology, a: Size, b: Size) -> Bool {
+  chronology.network.implies(limits.in_order(limits.start(b), limits.end(a)))
+    and (chronology.comes_before(a, b) or not chronology.clips[a].excludes(chronology.clips[b]))
 }
 
 // A holder is certain only when every dating that the evidence allows agrees, and nobody who holds

@@ -70,9 +70,10 @@ pub spec fn is_true(times: [Minute], clips: [Clip], fact: Fact) -> Bool {
     :made(dates) => dates.first <= day_at(made(times)) <= dates.last
     :dated(clip, verb, dates) => {
       at = position(clips, clip) else return true
-      has_dates(times, at, verb, dates) and if verb == :seen and not clips[at].is_temporary {
-        no_trip_spans(times, clips, clips[at].track(), dates)
-      }
+      has_dates(times, at, verb, dates)
+        and if verb == :seen and not clips[at].is_temporary {
+          no_trip_spans(times, clips, clips[at].track(), dates)
+        }
     }
     :linked(clip, verb, other) => {
       a = position(clips, clip) else return true

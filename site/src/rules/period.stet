@@ -86,8 +86,14 @@ fn Period.outside(self, cut: Period) -> List<Period> {
   claim every day: Day { any_has(result, day) == (@has(day) and not cut.has(day)) }
 
   var pieces = List<Period>()
-  if @first < cut.first { pieces.push(Period { first: @first, last: min(@last, cut.first - 1) }) }
-  if cut.last < @last { pieces.push(Period { first: max(@first, cut.last + 1), last: @last }) }
+  if @first < cut.first {
+    pieces.push(Period { first: @first, last: min(@last, cut.first - 1) })
+  }
+
+  if cut.last < @last {
+    pieces.push(Period { first: max(@first, cut.last + 1), last: @last })
+  }
+
   pieces
 }
 

@@ -95,6 +95,19 @@ fn Puzzle.can_miss(self, at: Size, day: Day) -> Bool {
   @can([on_or_after(start(at), day + 1)]) or @can([on_or_before(end(at), day - 1)])
 }
 
+// Before the making, a day is accounted for if a keeper will begin with that.
+fn Puzzle.can_be_unheld(self, day: Day) -> Bool {
+  keepers: List<Size> = [0, 1, 2, 3, 4]
+  @can(
+    keepers.map(at => Limit { from: making, to: start(at), lead: 1 })
+      + [on_or_after(making, day + 1)]
+  )
+    or @can(
+      [on_or_before(making, day)],
+      keepers.map(at => (on_or_after(start(at), day + 1), on_or_before(end(at), day - 1))),
+    )
+}
+
 fn Puzzle.standing(self, at: Size, day: Day) -> Standing {
   in_spell = [on_or_before(start(at), day), on_or_after(end(at), day)]
   is_home = not trips.has(at)
@@ -136,6 +149,7 @@ test "the playhead agrees with a search, or while an order is open says only 'po
       [Size(0), 1].filter(at => not puzzle.can_miss(at, day) and not puzzle.can_be_home(day, []))
     expect shown.away_from.all(at => away_from.has(at))
     if is_exact { expect shown.away_from == away_from }
+    if is_exact or not shown.is_in_gap { expect shown.is_in_gap == puzzle.can_be_unheld(day) }
   }
 }
 

@@ -5,6 +5,7 @@ import ../rules/chronology { Span }
 import ../rules/clip { Clip, Track }
 import ../rules/clip_entry { ClipEntry }
 import ../rules/evidence { Statement }
+import ../rules/marked_gaps
 import ../rules/period { Period }
 import ../rules/provenance
 import ../rules/wording
@@ -32,16 +33,9 @@ fn rows(track: Track) -> List<Row> {
   }
 }
 
-// The gaps before the first clip and after the last are plain to see without a mark.
-fn inner_gaps(track: Track) -> List<Period> {
-  found = desk.chronology else return []
-  gaps = chain.of(found, track).gaps(found)
-  gaps.filter(gap => gap.after is not none and gap.before is not none).map(gap => gap.dates)
-}
-
 pub view TrackRows(track: Track) {
   live listed = rows(track)
-  live gaps = inner_gaps(track)
+  live gaps: List<Period> = desk.chronology.map(found => marked_gaps.on_track(found, track)) else []
 
   <section class="track" data-track={track} aria-label={track.title}>
     <div class="line heading">

@@ -1,0 +1,62 @@
+// Finds the gaps that the timeline marks. Those before the first clip and after the last are plain
+// to see without a mark.
+import ./chain { Gap }
+import ./chronology { Chronology }
+import ./clip { Track }
+import ./holders { covered_since, run_from }
+import ./period { Day, Period, strictly_between, without }
+
+// These clips carry on from the `first` with no break, and surely cover the days `from` one `until`
+// another.
+data Run { first: Size, clips: List<Size>, from: Day, until: Day }
+
+fn Run.new(chronology: Chronology, first: Size) -> Run {
+  clips = run_from(chronology, first)
+  until =
+    clips.map(at => chronology.span(at).end.first).max() else panic("a run has its first clip")
+  Run { first, clips, from: covered_since(chronology, first), until }
+}
+
+pub fn on_track(chronology: Chronology, track: Track) -> List<Period> {
+  homes = chain.of(chronology, track)
+  gaps = homes.gaps(chronology)
+  trips = chronology.of_sort(track, true)
+  if trips.is_empty() { return gaps.filter(is_between_homes).map(gap => gap.dates) }
+
+  // A trip may lie beyond the first home or the last.
+  amid = days_amid(chronology, homes.placed + trips)
+  runs = chronology.on_track(track).map(first => Run(chronology, first))
+  open = gaps.filter_map(gap => {
+    dates = try left_open(gap, runs)
+    if is_between_homes(gap) { dates } else { dates.shared_with(try amid) }
+  })
+
+  // A gap keeps the days on which it opens and closes, unless a trip surely includes them.
+  covered = runs.filter_map(run => strictly_between(run.from, run.until))
+    + trips.filter_map(at => chronology.span(at).certain())
+  Set.of(without(open, covered)).keys()
+}
+
+fn is_between_homes(gap: Gap) -> Bool { gap.after is not none and gap.before is not none }
+
+// Trips may carry on from the home on one side of a gap, or lead up to the other, or do both.
+fn left_open(gap: Gap, runs: [Run]) -> Period? {
+  var first = gap.dates.first, last = gap.dates.last
+  for run in runs {
+    (leaves, arrives) = (run.first == gap.after, run.clips.any(at => at == gap.before))
+    if leaves and arrives { return none }
+    if leaves { first = max(first, run.until) }
+    if arrives { last = min(last, run.from) }
+  }
+
+  Period.of(first, last)
+}
+
+// On these days, one of the clips had surely begun, and one had surely yet to end.
+fn days_amid(chronology: Chronology, clips: [Size]) -> Period? {
+  spans = clips.map(at => chronology.span(at))
+  strictly_between(
+    try spans.map(span => span.start.last).min(),
+    try spans.map(span => span.end.first).max(),
+  )
+}
