@@ -43,12 +43,19 @@ button.name { width: 100%; min-height: 0; border-radius: 0; color: inherit; outl
 .bar > *, .gap { position: absolute; inset-block: 4px; transition: left .45s ease, width .45s ease }
 .solid { min-width: 3px; background: var(--hue) }
 
-.edge, .key-possible {
+.edge, .doubtful, .key-possible {
   background: repeating-linear-gradient(
     120deg,
     color-mix(in srgb, var(--hue) 55%, transparent) 0 1.5px,
     color-mix(in srgb, var(--hue) 20%, transparent) 1.5px 5px
   );
+}
+
+/* An absence is drawn over the rest of the bar, and wide enough to see however short it is. */
+.doubtful { min-width: 3px; background-color: var(--sheet) }
+.away { min-width: 3px }
+.away, .key-away {
+  background: repeating-linear-gradient(to right, var(--hue) 0 1px, transparent 1px 3px) center / 100% 1px no-repeat var(--sheet);
 }
 
 .bar:not(:has(.solid)) .edge { min-width: 3px }

@@ -68,6 +68,7 @@ view Legend() {
   <ul class="legend" aria-label="Key">
     <li><i class="key-certain"></i>"Certain"</li>
     <li><i class="key-possible"></i>"Possible"</li>
+    <li><i class="key-away"></i>"Away"</li>
     <li><i class="pin"></i>"Dated evidence"</li>
     <li><i class="key-gap"></i>"Gap"</li>
     <li><i class="key-era"></i>"1933–1945"</li>

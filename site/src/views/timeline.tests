@@ -1,5 +1,5 @@
-import test_tabs { css, open_blank_tab, open_tab }
-import ../rules/exhibitions { toured }
+import test_tabs { BrowserTab, css, open_blank_tab, open_tab }
+import ../rules/exhibitions { lasted, lent_on, toured, with_trips }
 import ../rules/helpers { dated, dossier_of }
 import ./browsing { drawn_years, go_to, open_dossier }
 
@@ -70,4 +70,47 @@ test "a home keeps one row, and each trip's row says that it's temporary" {
   open_dossier(tab, toured())
   expect tab.texts(css(".clip .name > *"))
     == ["House", "Academy", "Loan", "Temporary", "Louvre", "Loan", "Temporary"]
+}
+
+fn tips(tab: BrowserTab, parts: Str) -> List<Text> {
+  List.filled_by(tab.count(css(parts)), i => {
+    tab.attribute(css(":nth-child({i + 1} of {parts})"), "data-tip") else panic("a part has a tip")
+  })
+}
+
+test "a home's bar is broken for the whole of a tour, and has no gap" {
+  tab = open_tab("/")
+  open_dossier(tab, toured())
+  expect tips(tab, "[data-clip=House] :is(.solid, .doubtful, .away)") == [
+    "Certain: 31 December 1900 to 4 May 1912",
+    "Certain: 30 September 1912 to 1 January 1930",
+    "Away: 5 May 1912 to 29 September 1912",
+  ]
+  expect tab.count(css(".gap")) == 0
+  expect tab.bounding_box(css(".away")).width >= 3.0
+}
+
+test "a home's bar is drawn as possible where the painting may be away" {
+  tab = open_tab("/")
+  open_dossier(tab, lent_on())
+  expect tips(tab, "[data-clip=Museum] :is(.solid, .doubtful, .away)") == [
+    "Certain: 31 December 1950 to 1 January 1970",
+    "Certain: 31 December 1970 to 1 January 1990",
+    "May be away: 2 January 1970 to 30 December 1970",
+  ]
+  expect drawn_years(tab, ".doubtful") == (1970, 1970)
+}
+
+test "a home's uncertain edge is broken too, and so is a gap" {
+  tab = open_tab("/")
+  open_dossier(
+    tab,
+    with_trips(
+      [("Kent", :location), ("Fife", :location)],
+      [("London", :location)],
+      [[dated(1, :seen, "1900"), dated(2, :seen, "1950")], lasted(3, "1 July 1920", "1 July 1930")],
+    ),
+  )
+  expect drawn_years(tab, "[data-clip=Kent] .away") == (1920, 1930)
+  expect tips(tab, ".gap") == ["Gap between 1900 and June 1920", "Gap between 2 July 1930 and 1950"]
 }

@@ -8,6 +8,7 @@ import ../rules/evidence { Statement }
 import ../rules/marked_gaps
 import ../rules/period { Period }
 import ../rules/provenance
+import ../rules/shading { Shading }
 import ../rules/wording
 import ../state/desk
 import ../state/editor
@@ -18,7 +19,7 @@ import ./laying { LayingLane }
 import ./parts { IconButton }
 
 // A clip has no span while the evidence contradicts itself.
-data Row { key id: Int, clip: Clip, span: Span?, is_unplaced: Bool }
+data Row { key id: Int, clip: Clip, span: Span?, shading: Shading, is_unplaced: Bool }
 
 fn rows(track: Track) -> List<Row> {
   match desk.verdict {
@@ -27,7 +28,8 @@ fn rows(track: Track) -> List<Row> {
       orders.flat_map(order => (order.placed + order.unplaced).map(at => {
         clip = found.clips[at]
         span = desk.chronology?.span(at)
-        Row { id: clip.id, clip, span, is_unplaced: span is not none and order.unplaced.has(at) }
+        is_unplaced = span is not none and order.unplaced.has(at)
+        Row { id: clip.id, clip, span, shading: shading.of(found, at), is_unplaced }
       }))
     }
   }
@@ -91,7 +93,7 @@ view ClipRow(row: Row) {
           on.pointerdown={event.stop_propagation()}
           on.click={panel.select(row.id)}
         >
-          <Bar span={span}/>
+          <Bar span={span} parts={row.shading}/>
         </div>
       }
       for i, statement in @statements key i { <Pin statement={statement}/> }
@@ -114,8 +116,9 @@ view Pin(statement: Statement) {
 }
 
 // Each uncertain edge is a wedge, like a fade in a film editor, and what's certain is solid.
-view Bar(span: Span) {
-  live summary = "Began {span.start.phrase()}. Ended {span.end.phrase()}."
+view Bar(span: Span, parts: Shading) {
+  live absences = parts.away.map(dates => " Away: {dates}.").join("")
+  live summary = "Began {span.start.phrase()}. Ended {span.end.phrase()}.{@absences}"
 
   <div class="bar" role="img" aria-label={@summary}>
     <Stretch
@@ -130,8 +133,14 @@ view Bar(span: Span) {
       class.open={not span.end.has_end()}
       data-tip="Ended {span.end.phrase()}"
     />
-    if span.certain() is some(dates) {
+    for i, dates in parts.certain key i {
       <Stretch dates={dates} class="solid" data-tip="Certain: {dates}"/>
+    }
+    for i, dates in parts.doubtful key i {
+      <Stretch dates={dates} class="doubtful" data-tip="May be away: {dates}"/>
+    }
+    for i, dates in parts.away key i {
+      <Stretch dates={dates} class="away" data-tip="Away: {dates}"/>
     }
   </div>
 }
