@@ -1,4 +1,4 @@
-// Lays a new clip on a track, or renames one.
+// Lays a new clip on a track, or edits one.
 import text_search
 import widgets/combobox { Combobox }
 import ../rules/clip { Clip, Kind, Track }
@@ -18,7 +18,8 @@ pub view NewClipForm(blank: ClipEntry) {
 
   fn save() {
     @problem = attempt(it => @entry.lay(edit it))
-    if @problem is none and desk.dossier.clips.last() is some(clip) { panel.select(clip.id) }
+    laid = desk.dossier.clips.last_where(clip => clip.track() == @track)
+    if @problem is none and laid is some(clip) { panel.select(clip.id) }
   }
 
   <FormDialog
@@ -28,6 +29,14 @@ pub view NewClipForm(blank: ClipEntry) {
     on.save={save()}
   >
     <NameAndKind name={edit @entry.name} kind={edit @entry.kind}/>
+    <TemporaryMark track={@track} is_set={edit @entry.is_temporary}/>
+    if @entry.asks_venue() {
+      <label>
+        "Where it was"
+        <input aria-label="Where it was" aria-describedby="venue-hint" value={edit @entry.venue}/>
+        <small id="venue-hint">"Leave this blank if the painting stayed in the same place."</small>
+      </label>
+    }
     <h3>"What's known so far, if anything"</h3>
     <div class="side-by-side">
       <label>
@@ -69,6 +78,7 @@ pub view NewClipForm(blank: ClipEntry) {
 pub view EditClipForm(original: Clip) {
   var name: Text = original.name
   var kind = original.kind
+  var is_temporary = original.is_temporary
   var problem: Text? = none
 
   fn save() {
@@ -76,16 +86,20 @@ pub view EditClipForm(original: Clip) {
       ..original,
       name: read_name(@name),
       kind: @kind,
+      is_temporary: @is_temporary,
     }))
   }
 
   <FormDialog
     title="Edit {original.track().role.lower_ascii()}"
-    has_changes={@name != original.name or @kind != original.kind}
+    has_changes={
+      @name != original.name or @kind != original.kind or @is_temporary != original.is_temporary
+    }
     problem={@problem}
     on.save={save()}
   >
     <NameAndKind name={edit @name} kind={edit @kind}/>
+    <TemporaryMark track={original.track()} is_set={edit @is_temporary}/>
   </FormDialog>
 }
 
@@ -103,6 +117,15 @@ view NameAndKind(edit name: Text, edit kind: Kind) {
       </label>
     }
   </div>
+}
+
+view TemporaryMark(track: Track, edit is_set: Bool) {
+  if track != :ownership {
+    <label>
+      <input type="checkbox" checked={edit @is_set}/>
+      "Temporary, such as an exhibition"
+    </label>
+  }
 }
 
 view ClipChoice(label: Str, track: Track, edit chosen: Int?) {

@@ -1,6 +1,7 @@
-import test_tabs { css, open_tab, role }
+import test_tabs { BrowserTab, css, open_tab, role }
 import ../rules/dossier { Dossier }
-import ../rules/helpers { dates, dossier_of }
+import ../rules/exhibitions { academy, exhibited, lent_on, summer_show, with_trips }
+import ../rules/helpers { dated, dates, dossier_of }
 import ../views/browsing { edges, go_to, held, open_dossier }
 
 with test_tabs
@@ -139,4 +140,100 @@ test "a new clip on any track can begin with the making, if a source is named fo
   tab.press_in("Name", "enter")
   expect edges(tab, "First").starts_with("Began in 1937.")
   expect tab.texts(css(".source cite")) == ["Contract"]
+}
+
+const mark = "Temporary, such as an exhibition"
+
+fn edit_clip(tab: BrowserTab, label: Str) {
+  tab.click(label)
+  tab.click("Edit this clip")
+}
+
+test "marking a loan as temporary settles its contradiction, and Undo brings that back" {
+  var dossier = exhibited([summer_show])
+  dossier.replace_clip(Clip { ..dossier.clips[academy - 1], is_temporary: false })
+  tab = open_tab("/")
+  open_dossier(tab, dossier)
+  expect tab.texts(css(".contradiction cite")) == ["S1", "S2", "S3"]
+  edit_clip(tab, "The loan to Academy")
+  tab.click(mark)
+  tab.click("Save")
+  expect tab.count(css(".contradiction")) == 0
+  go_to(tab, "1 June 1912")
+  expect held(tab, :custody) == "Certain / Academy (on loan) / away from House"
+  tab.click("Undo")
+  expect tab.texts(css(".contradiction cite")) == ["S1", "S2", "S3"]
+}
+
+test "the mark outlasts a reload and another tab's renaming, and can be taken off" {
+  (tab, other) = (open_tab("/"), open_tab("/"))
+  open_dossier(tab, lent_on())
+  other.reload()
+  for each_tab in [tab, other] { edit_clip(each_tab, "The loan to Tate") }
+  expect tab.is_checked(mark)
+  tab.click(mark)
+  tab.click("Save")
+  other.type("Name", "Tate Gallery")
+  other.click("Save")
+  tab.reload()
+  expect tab.texts(css(".clip .name > *")) == ["Museum", "Loan", "Tate Gallery", "Loan"]
+  expect tab.texts(css(".contradiction cite")) == ["S1", "S2"]
+}
+
+test "only a keeper's or a place's form offers the mark, and only a new keeper's asks where" {
+  tab = open_tab("/")
+  (form, label) = each(
+    ("Add owner", "Ownership by Clara Lindauer"),
+    ("Add keeper", "Storage with Spedition Kranz"),
+    ("Add place", "The stay in Paris"),
+  )
+  tab.click(form)
+  expect tab.is_visible(mark) == (form != "Add owner") and not tab.is_visible("Where it was")
+  if tab.is_visible(mark) { tab.click(mark) }
+  expect tab.is_visible("Leave this blank if the painting stayed in the same place.")
+    == (form == "Add keeper")
+  tab.click("Cancel")
+  edit_clip(tab, label)
+  expect tab.is_visible(mark) == (form != "Add owner")
+}
+
+fn start_exhibition_from_kent(tab: BrowserTab) {
+  records = ["1900", "1930"].map(year => [dated(1, :seen, year), dated(2, :seen, year)].list())
+  open_dossier(tab, with_trips([("Lord Ashe", :purchase), ("Kent", :location)], [], records))
+  tab.click("Add keeper")
+  tab.type("Name", "Academy")
+  tab.type("How they came to have it", "Loan")
+  tab.click(mark)
+  tab.type("Where it was", "London")
+}
+
+test "one form lays an exhibition and its town, and one Undo takes them back" {
+  tab = open_tab("/")
+  start_exhibition_from_kent(tab)
+  owned = edges(tab, "Lord Ashe")
+  tab.type("Began", "4 May 1912")
+  tab.type("Ended", "27 July 1912")
+  tab.type("According to", "Catalogue")
+  tab.press_in("Name", "enter")
+  expect tab.texts(css(".inspector h2")) == ["The loan to Academy"]
+  go_to(tab, "1 June 1912")
+  expect Track.all.map(track => held(tab, track))
+    == ["Certain / Lord Ashe", "Certain / Academy (on loan)", "Certain / London / away from Kent"]
+  go_to(tab, "1 January 1913")
+  expect held(tab, :place) == "Certain / Kent"
+  expect edges(tab, "Lord Ashe") == owned
+  expect edges(tab, "London") == "Began on 4 May 1912. Ended on 27 July 1912."
+  tab.click("Undo")
+  expect tab.texts(css(".clip .name span")) == ["Lord Ashe", "Kent"]
+  expect tab.texts(css(".source cite")) == ["S2", "S1"]
+}
+
+test "a town needs a source, and isn't laid if it's blank or the mark has been taken off" {
+  tab = open_tab("/")
+  start_exhibition_from_kent(tab)
+  tab.click("Save")
+  expect tab.has_text(css(".mistake"), "Name the source") and tab.count(css(".clip")) == 2
+  if each(true, false) { tab.click(mark) } else { tab.type("Where it was", " ") }
+  tab.click("Save")
+  expect tab.texts(css(".clip .name span")) == ["Lord Ashe", "Academy", "Kent"]
 }

@@ -6,10 +6,12 @@ import ./fact_entry { Mistake, read_dates }
 
 // `previous` is the clip that it follows directly, and `owner` the ownership that it falls within.
 // `source` is a title, which two sources may share. So one that's `picked` from the list has its id
-// too.
+// too. `venue` is where a temporary keeper had the painting.
 pub data ClipEntry {
   name: Text = "",
   kind: Kind,
+  is_temporary: Bool = false,
+  venue: Text = "",
   began: Text = "",
   seen: Text = "",
   ended: Text = "",
@@ -21,6 +23,8 @@ pub data ClipEntry {
 }
 
 pub fn ClipEntry.new(track: Track) -> ClipEntry { ClipEntry { kind: track.kinds()[0] } }
+
+pub fn ClipEntry.asks_venue(self) -> Bool { @is_temporary and @kind.track == :custody }
 
 fn ClipEntry.facts(self, clip: Int) -> List<Fact> {
   var facts = List<Fact>()
@@ -47,7 +51,13 @@ fn ClipEntry.source_on_file(self, dossier: Dossier) -> Source? {
 
 // The facts join the source that the entry names, or else start a new one.
 pub fn ClipEntry.lay(self, edit dossier: Dossier) {
-  facts = @facts(dossier.add_clip(read_name(@name), @kind))
+  clip = dossier.add_clip(read_name(@name), @kind, is_temporary: @is_temporary)
+  var facts = @facts(clip)
+  if @asks_venue() and Name.of(@venue.trim()) is some(name) {
+    place = dossier.add_clip(name, :location, is_temporary: true)
+    facts += [:linked(place, :began_with, clip), :linked(place, :ended_with, clip)]
+  }
+
   if facts.is_empty() and @source.is_blank() { return }
   title = Name.of(@source.trim())
     else fail Mistake { message: "Name the source, since every date and link has to rest on one." }

@@ -1,5 +1,6 @@
 import test_tabs { BrowserTab, css, open_tab, role }
-import ./browsing { edges, held }
+import ../rules/exhibitions { lent_on }
+import ./browsing { edges, held, open_dossier }
 
 with test_tabs
 
@@ -68,4 +69,16 @@ test "a form doesn't outlive a painting that another tab deletes" {
   tab.click("Add owner")
   delete_open_painting(open_tab("/"))
   expect tab.texts(css("h1")) == ["The Ferry at Dusk"] and tab.count(css("dialog")) == 0
+}
+
+test "a temporary clip is still temporary in another browser, and a temporary owner is refused" {
+  tab = open_tab("/")
+  open_dossier(tab, lent_on())
+  tab.click("Download this dossier")
+  file = tab.downloads()[0].body
+  other = open_tab("/", browser: "colleague")
+  choose_file(other, file.replace(`"loan"`, `"purchase"`))
+  expect other.has_text(css(".toast"), "isn't a dossier")
+  choose_file(other, file)
+  expect other.texts(css(".clip .name > *")) == ["Museum", "Loan", "Tate", "Loan", "Temporary"]
 }
