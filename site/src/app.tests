@@ -15,6 +15,7 @@ test "shortcuts work on the page, but not behind a form" {
   expect not tab.is_checked("Use Harcourt House inventory, 1908")
   tab.press("?")
   expect tab.texts(css("dialog h2")) == ["How it works"]
+  expect tab.has_text(css("dialog"), "Mark a trip as temporary")
 }
 
 test "the page and its largest form fit a phone" {

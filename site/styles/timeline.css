@@ -131,7 +131,7 @@ button.name { width: 100%; min-height: 0; border-radius: 0; color: inherit; outl
 
 /* All three tracks should fit on a laptop. */
 @media screen and (width > 68rem) and (height < 53rem) {
-  .line.clip { min-height: 19px }
+  .line.clip { min-height: 18px }
   .track .heading { min-height: 26px }
   .name > span { line-height: 1.3 }
   .bar > * { inset-block: 3px }

@@ -155,6 +155,7 @@ test "marking a loan as temporary settles its contradiction, and Undo brings tha
   tab = open_tab("/")
   open_dossier(tab, dossier)
   expect tab.texts(css(".contradiction cite")) == ["S1", "S2", "S3"]
+  expect tab.has_text(css(".contradiction"), "mark it as temporary")
   edit_clip(tab, "The loan to Academy")
   tab.click(mark)
   tab.click("Save")

@@ -8,7 +8,7 @@ fn open_form(tab: BrowserTab, edited: Edited) {
   match edited {
     :source => tab.click(css(`.source:last-child button[aria-label^="Edit "]`))
     :clip => {
-      tab.click(css("[data-track=custody] .clip:last-child button.name"))
+      tab.click(css("[data-track=custody] .heading + .clip button.name"))
       tab.click("Edit this clip")
     }
     :painting => {

@@ -36,7 +36,7 @@ test "an owner can't be followed by a borrower" {
   tab.click("Save")
   expect tab.has_text(css(".mistake"), "a loan never changes the owner")
   tab.click("Cancel")
-  expect tab.count(css(".source")) == 11
+  expect tab.count(css(".source")) == 12
 }
 
 test "a half filled form says what's missing, and Escape asks before discarding it" {

@@ -13,7 +13,7 @@ fn drafted(dossier: Dossier) -> List<Text> {
 }
 
 test "the sample's provenance states its gap, and keeps borrowers apart from owners" {
-  expect drafted(sample.ferry())[3..18] == [
+  expect drafted(sample.ferry())[3..20] == [
     "Provenance",
     "Hélène Marchais, the artist, first owned on 3 October 1874. [1]",
     "Sir Edmund Harcourt, purchased from the above on 12 March 1881. [1, 2, 3]",
@@ -27,6 +27,8 @@ test "the sample's provenance states its gap, and keeps borrowers apart from own
     "Northgate Gallery, borrowed on 4 May 1895; until 27 July 1895. [2]",
     "Spedition Kranz, taken into storage on 2 October 1936; until sometime between 2 October 1936 and April 1951. [6, 7]",
     "Kunsthalle Seefeld, borrowed in April 1951; until 1962. [7]",
+    "Exhibited",
+    "Lake Museum, borrowed on 17 September 1994; until 23 April 1995. [10]",
     "Sources",
     "[1] The artist's account book",
   ]
@@ -340,7 +342,7 @@ test "so do those of trips, which rest on records at home" (tale: Tale, per_sour
 
 test "so do the example's, whichever source is switched off" {
   var dossier = sample.ferry()
-  dossier.set_aside(dossier.sources[each(0..10)].id, true)
+  dossier.set_aside(dossier.sources[each(0..11)].id, true)
   check_notes(dossier)
 }
 

@@ -35,12 +35,14 @@ fn build() -> Dossier {
   kranz = file.add_clip("Spedition Kranz", :storage)
   kunsthalle = file.add_clip("Kunsthalle Seefeld", :loan)
   whitlock_house = file.add_clip("Whitlock household", :possession)
+  museum = file.add_clip("Lake Museum", :loan, is_temporary: true)
 
   paris = file.add_clip("Paris", :location)
   london = file.add_clip("London", :location)
   vienna = file.add_clip("Vienna", :location)
   zurich = file.add_clip("Zürich", :location)
   boston = file.add_clip("Boston", :location)
+  chicago = file.add_clip("Chicago", :location, is_temporary: true)
 
   _ = file.add_source(
     "The artist's account book",
@@ -113,6 +115,16 @@ fn build() -> Dossier {
       dated(whitlock, :seen, "2026"),
       dated(whitlock_house, :seen, "2026"),
       dated(boston, :seen, "2026"),
+    ],
+  )
+  _ = file.add_source(
+    "Lake Museum catalogue, 1994",
+    "No. 18, “private collection, Boston”.",
+    [
+      dated(museum, :began, "17 September 1994"),
+      dated(museum, :ended, "23 April 1995"),
+      :linked(chicago, :began_with, museum),
+      :linked(chicago, :ended_with, museum),
     ],
   )
 

@@ -25,7 +25,10 @@ view Contradiction(named: List<Statement>) {
       }
     </h2>
     <p>
-      "No dating fits all of this, with one owner, one keeper and one place at a time. Correct a source, or set one aside. If the painting left and came back, its return needs a clip of its own."
+      "No dating fits all of this, with one owner, one keeper and one place at a time. Correct a source, or set one aside."
+    </p>
+    <p>
+      "If the painting went away and came home, as from an exhibition, edit the keeper or place that it visited and mark it as temporary. That may overlap a home, but not another temporary clip, or the whole of a record at home. Any other return needs a clip of its own."
     </p>
     <ul>
       for source in @sources {

@@ -8,13 +8,13 @@ test "the draft follows the evidence, and is copied with its sources" {
   tab = open_tab("/")
   tab.click("Use Harcourt House inventory, 1908")
   tab.click(role(:tab, "Provenance"))
-  sale = "Clara Lindauer, purchased from the above between 1908 and 9 June 1921. [3, 4, 5, 10]"
+  sale = "Clara Lindauer, purchased from the above between 1908 and 9 June 1921. [3, 4, 5, 11]"
   expect tab.texts(css(".draft p"))[2] == sale
   expect tab.count(css("[data-tone=nazi_era_gap]")) == 1
   tab.click("Copy as text")
   copied = tab.copied() else panic("nothing was copied")
   expect tab.texts(css(".draft p")).all(line => copied.contains("\n{line}\n"))
-  expect copied.contains("\n{sale}\n") and copied.ends_with("[10] Harcourt House inventory, 1908\n")
+  expect copied.contains("\n{sale}\n") and copied.ends_with("[11] Harcourt House inventory, 1908\n")
 }
 
 test "without the letter, the sale becomes a gap" {

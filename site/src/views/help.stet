@@ -14,6 +14,10 @@ pub view Help() {
         "Each is one unbroken spell with an owner, with a keeper or in a place. Press a track's +, or drag beside its title. A loan goes on the custody track, and never changes the owner."
       </li>
       <li>
+        <b>"Mark a trip as temporary. "</b>
+        "A temporary keeper or place, such as an exhibition, may overlap the painting's homes. The painting is away from them between its first day and its last, and then comes home. Trips that hand over directly make one tour."
+      </li>
+      <li>
         <b>"Attach evidence. "</b>
         "A source can date a clip, or link it to another. Those limits pass along the chain, and the hatched edges tighten."
       </li>

@@ -41,7 +41,7 @@ test "a painting's description can be edited" {
   tab.click("Edit this painting…")
   tab.type("Medium and size", "Oil on panel")
   tab.click("Save")
-  expect tab.is_visible("Hélène Marchais · Oil on panel") and tab.count(css(".clip")) == 17
+  expect tab.is_visible("Hélène Marchais · Oil on panel") and tab.count(css(".clip")) == 19
 }
 
 test "a downloaded dossier opens in another browser, and any other file is refused" {
@@ -53,7 +53,7 @@ test "a downloaded dossier opens in another browser, and any other file is refus
   expect other.has_text(css(".toast"), "isn't a dossier")
   other.click("The stay in Paris")
   choose_file(other, tab.downloads()[0].body)
-  expect other.count(css(".source")) == 11
+  expect other.count(css(".source")) == 12
   expect edges(other, "Clara Lindauer").starts_with("Began between 1908 and")
 }
 

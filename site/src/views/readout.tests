@@ -107,3 +107,16 @@ test "a long loan can be lent on" {
   expect keeper_on(tab, "1 June 1970") == "Possible / Museum (on loan) or Tate (on loan)"
   expect keeper_on(tab, "1 January 1971") == "Certain / Museum (on loan)"
 }
+
+test "the example goes to an exhibition out of town, and its owner stays the same" {
+  tab = open_tab("/")
+  go_to(tab, "1995")
+  expect Track.all.map(track => held(tab, track)) == [
+    "Certain / Whitlock family",
+    "Certain / Lake Museum (on loan) / away from Whitlock household",
+    "Certain / Chicago / away from Boston",
+  ]
+  go_to(tab, "1996")
+  expect Track.all.map(track => held(tab, track))
+    == ["Certain / Whitlock family", "Certain / Whitlock household", "Certain / Boston"]
+}

@@ -45,6 +45,6 @@ test "a double click deletes one source, though the next slides under the pointe
   tab = open_tab("/")
   spot = tab.bounding_box("Delete A dealer's memoir, 1957")
   tab.double_click("Delete A dealer's memoir, 1957")
-  expect tab.count(css(".source")) == 10
+  expect tab.count(css(".source")) == 11
   expect tab.bounding_box("Delete Harcourt House inventory, 1908").overlaps(spot)
 }
