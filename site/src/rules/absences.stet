@@ -1,13 +1,12 @@
 // Finds the days on which the painting is surely away from a track's homes, and those on which it
 // may be. The periods may overlap.
 import ./chronology { Chronology }
-import ./clip { Track }
-import ./dossier { position }
+import ./clip { Clip, Track }
 import ./evidence { Fact }
-import ./limits { end, in_order, start }
+import ./limits { end, in_order, record_at_home, start }
 import ./meaning { is_away, is_out }
 import ./network { Minute }
-import ./period { Day, Period, any_has, strictly_between, without }
+import ./period { Day, Period, any_has, first_minute, last_minute, strictly_between, without }
 
 pub fn certain(chronology: Chronology, track: Track) -> List<Period> {
   claim every times: List<Minute> {
@@ -49,38 +48,133 @@ fn tour_from(chronology: Chronology, first: Size) -> Period? {
 }
 
 pub fn possible(chronology: Chronology, track: Track) -> List<Period> {
+  claim every day: Day { any_has(result, day) == may_be_away(chronology, track, day) }
+
+  // No absence in any dating is missed.
   claim every times: List<Minute> {
     every day: Day {
       if chronology.allows(times) and is_away(times, chronology.clips, track, day) {
         any_has(result, day)
       }
     }
+  } by {
+    absence_is_seen(chronology, track, times, day)
   }
 
   trips = chronology.of_sort(track, true)
   if trips.is_empty() { return [] }
-
-  // A record of a day at home keeps any one trip from spanning it, even while it's open which side
-  // the trip is on.
-  at_home = chronology.statements.filter_map(it => day_at_home(chronology, track, it.fact))
-  on_one_trip = without(trips.filter_map(at => outer_days(chronology, at, at)), at_home)
-  on_one_trip + trips.flat_map(a => trips.filter_map(b => changeover(chronology, trips, a, b)))
+  on_one_trip(chronology, track, trips) + changeovers(chronology, track, trips)
 }
 
-fn day_at_home(chronology: Chronology, track: Track, fact: Fact) -> Period? {
-  :dated(id, :seen, dates) = fact else return none
-  if dates.first != dates.last { return none }
-  clip = chronology.clips[try position(chronology.clips, id)]
-  if clip.track() == track and not clip.is_temporary { dates } else { none }
+// One trip may span the day, or a tour may change hands on it.
+pub spec fn may_be_away(chronology: Chronology, track: Track, day: Day) -> Bool {
+  may_be_on_one_trip(chronology, track, day) or may_change_hands(chronology, track, day)
 }
 
-// These days may be after the first day of `a` and before the last day of `b`.
+spec fn is_trip(chronology: Chronology, track: Track, at: Int) -> Bool {
+  0 <= at < chronology.clips.size and chronology.clips[at].is_trip_on(track)
+}
+
+spec fn are_the_trips(trips: [Size], chronology: Chronology, track: Track) -> Bool {
+  (every at in trips { is_trip(chronology, track, at) }) and every at in 0..chronology.clips.size {
+    if is_trip(chronology, track, at) { trips.has(at) }
+  }
+}
+
+// A record of a day at home keeps any one trip from spanning it, even while it's open which side
+// the trip is on.
+spec fn may_be_on_one_trip(chronology: Chronology, track: Track, day: Day) -> Bool {
+  (any at in 0..chronology.clips.size {
+    is_trip(chronology, track, at) and may_span(chronology, at, at, day)
+  })
+    and every statement in chronology.statements {
+      day_at_home(chronology.clips, track, statement.fact) != day
+    }
+}
+
+fn on_one_trip(chronology: Chronology, track: Track, trips: [Size]) -> List<Period> {
+  proved require are_the_trips(trips, chronology, track)
+  claim every day: Day {
+    any_has(result, day) == may_be_on_one_trip(chronology, track, day)
+  }
+
+  at_home = chronology.statements.filter_map(it => day_at_home(chronology.clips, track, it.fact))
+  without(
+    trips.filter_map(at => outer_days(chronology, at, at)),
+    at_home.map(day => Period { first: day, last: day }),
+  )
+}
+
+fn day_at_home(clips: [Clip], track: Track, fact: Fact) -> Day? {
+  (recorded_on, dates) = try record_at_home(clips, fact)
+  if recorded_on == track and dates.first == dates.last { dates.first } else { none }
+}
+
+// The day may be after the first day of `a`, and before the last day of `b`.
+spec fn may_span(chronology: Chronology, a: Size, b: Size, day: Day) -> Bool {
+  require a < chronology.clips.size and b < chronology.clips.size
+
+  chronology.span(a).start.first < day < chronology.span(b).end.last
+}
+
 fn outer_days(chronology: Chronology, a: Size, b: Size) -> Period? {
   strictly_between(chronology.span(a).start.first, chronology.span(b).end.last)
 }
 
-// On these days, a tour may have brought the painting in with `a` and taken it on with `b`.
-fn changeover(chronology: Chronology, trips: [Size], a: Size, b: Size) -> Period? {
+spec fn may_change_hands(chronology: Chronology, track: Track, day: Day) -> Bool {
+  any a in 0..chronology.clips.size {
+    any b in 0..chronology.clips.size { may_pass(chronology, track, a, b, day) }
+  }
+}
+
+// On this day, a tour may have brought the painting in with `a` and taken it on with `b`.
+spec fn may_pass(chronology: Chronology, track: Track, a: Size, b: Size, day: Day) -> Bool {
+  is_trip(chronology, track, a)
+    and is_trip(chronology, track, b)
+    and may_precede(chronology, a, b)
+    and chronology.span(a).end.has(day)
+    and chronology.span(b).start.has(day)
+    and may_span(chronology, a, b, day)
+    and any next in 0..chronology.clips.size {
+      is_trip(chronology, track, next) and may_lead_to(chronology, a, next, b)
+    }
+}
+
+fn changeovers(chronology: Chronology, track: Track, trips: [Size]) -> List<Period> {
+  proved require are_the_trips(trips, chronology, track)
+  claim every day: Day {
+    any_has(result, day) == may_change_hands(chronology, track, day)
+  }
+
+  var found = List<Period>()
+  for i, a in trips {
+    invariant every day: Day {
+      any_has(found, day) == any first in trips[..i] {
+        any b in trips { may_pass(chronology, track, first, b, day) }
+      }
+    }
+
+    found += changeovers_from(chronology, track, trips, a)
+  }
+
+  found
+}
+
+fn changeovers_from(chronology: Chronology, track: Track, trips: [Size], a: Size) -> List<Period> {
+  proved require are_the_trips(trips, chronology, track) and trips.has(a)
+  claim every day: Day {
+    any_has(result, day) == any b in trips { may_pass(chronology, track, a, b, day) }
+  }
+
+  trips.filter_map(b => changeover(chronology, track, trips, a, b))
+}
+
+fn changeover(chronology: Chronology, track: Track, trips: [Size], a: Size, b: Size) -> Period? {
+  proved require are_the_trips(trips, chronology, track) and trips.has(a) and trips.has(b)
+  claim every day: Day {
+    (result is some(dates) and dates.has(day)) == may_pass(chronology, track, a, b, day)
+  }
+
   if not may_precede(chronology, a, b) { return none }
   meeting = try chronology.span(a).end.shared_with(chronology.span(b).start)
   if not trips.any(next => may_lead_to(chronology, a, next, b)) { return none }
@@ -96,4 +190,93 @@ fn may_lead_to(chronology: Chronology, a: Size, next: Size, b: Size) -> Bool {
 
 fn may_precede(chronology: Chronology, a: Size, b: Size) -> Bool {
   not chronology.network.rules_out(in_order(end(a), start(b)))
+}
+
+// Take the trips that include the midnights before and after the day. Either one of them spans it,
+// or the first ends within it, and the trip that includes that moment begins then.
+proof fn absence_is_seen(chronology: Chronology, track: Track, times: List<Minute>, day: Day) {
+  require chronology.allows(times) and is_away(times, chronology.clips, track, day)
+  claim may_be_away(chronology, track, day)
+
+  clips = chronology.clips
+  prove is_out(times, clips, track, first_minute(day) - 1)
+    and is_out(times, clips, track, last_minute(day))
+  prove every a in 0..clips.size {
+    every b in 0..clips.size {
+      if includes(times, chronology, track, a, first_minute(day) - 1)
+          and includes(times, chronology, track, b, last_minute(day)) {
+        may_be_away(chronology, track, day)
+      }
+    }
+  } by {
+    if a == b {
+      one_trip_is_seen(chronology, track, times, day, a)
+    } else {
+      tour_is_seen(chronology, track, times, day, a, b)
+    }
+  }
+}
+
+spec fn includes(
+  times: [Minute],
+  chronology: Chronology,
+  track: Track,
+  at: Int,
+  minute: Int,
+) -> Bool {
+  is_trip(chronology, track, at) and meaning.start(times, at) <= minute < meaning.end(times, at)
+}
+
+proof fn one_trip_is_seen(
+  chronology: Chronology,
+  track: Track,
+  times: List<Minute>,
+  day: Day,
+  at: Size,
+) {
+  require chronology.allows(times)
+  require includes(times, chronology, track, at, first_minute(day) - 1)
+  require includes(times, chronology, track, at, last_minute(day))
+  claim may_be_on_one_trip(chronology, track, day)
+
+  prove may_span(chronology, at, at, day)
+}
+
+proof fn tour_is_seen(
+  chronology: Chronology,
+  track: Track,
+  times: List<Minute>,
+  day: Day,
+  a: Size,
+  b: Size,
+) {
+  require chronology.allows(times) and is_away(times, chronology.clips, track, day) and a != b
+  require includes(times, chronology, track, a, first_minute(day) - 1)
+  require includes(times, chronology, track, b, last_minute(day))
+  claim may_pass(chronology, track, a, b, day)
+
+  prove meaning.end(times, a) <= meaning.start(times, b)
+  prove is_out(times, chronology.clips, track, meaning.end(times, a))
+  prove every next in 0..chronology.clips.size {
+    if includes(times, chronology, track, next, meaning.end(times, a)) {
+      may_lead_to(chronology, a, next, b)
+    }
+  } by {
+    prove meaning.start(times, next) == meaning.end(times, a)
+    prove next == b or meaning.end(times, next) <= meaning.start(times, b)
+  }
+}
+
+// More evidence leaves no more room for an absence.
+pub proof fn absences_only_shrink(less: Chronology, more: Chronology, track: Track, day: Day) {
+  require less.clips == more.clips and more.network.is_as_tight_as(less.network)
+  require every statement in less.statements { more.statements.has(statement) }
+  claim if may_be_away(more, track, day) { may_be_away(less, track, day) }
+
+  prove if may_be_on_one_trip(more, track, day) { may_be_on_one_trip(less, track, day) }
+  prove every a in 0..more.clips.size {
+    every b in 0..more.clips.size {
+      if may_pass(more, track, a, b, day) { may_pass(less, track, a, b, day) }
+    }
+  }
 }

@@ -98,7 +98,13 @@ fn best_known_first(chronology: Chronology, clips: [Size]) -> List<Size> {
 // Lists a track's temporary clips by the latest that each can have begun. That keeps every order
 // that's known, even for a clip that a chain couldn't place.
 pub fn trips_in_order(chronology: Chronology, track: Track) -> List<Size> {
-  claim is_permutation(result, chronology.of_sort(track, true))
+  claim every at in result {
+    at < chronology.clips.size and chronology.clips[at].is_trip_on(track)
+  }
+
+  claim every at, clip in chronology.clips {
+    if clip.is_trip_on(track) { result.count_of(at) == 1 }
+  }
 
   var trips = chronology.of_sort(track, true)
   trips.sort_by(at => -chronology.network.leads[limits.start(at)][origin])

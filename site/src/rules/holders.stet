@@ -10,6 +10,14 @@ import ./period { Day, Period, any_has, day_at, distant_past }
 
 pub type Standing = certain | possible | ruled_out
 
+spec fn is_beyond_doubt(chronology: Chronology, at: Size, day: Day) -> Bool {
+  require at < chronology.clips.size
+
+  (clip, span) = (chronology.clips[at], chronology.span(at))
+  span.start.last <= day <= span.end.first
+    and (clip.is_temporary or not absences.may_be_away(chronology, clip.track(), day))
+}
+
 pub fn standing(chronology: Chronology, at: Size, day: Day) -> Standing {
   require at < chronology.clips.size
   claim every times: List<Minute> {
@@ -24,6 +32,9 @@ pub fn standing(chronology: Chronology, at: Size, day: Day) -> Standing {
       has_painting(times, chronology.clips, at, day)
     }
   }
+
+  // Unless it's ruled out, a clip is certain just if nothing leaves room for doubt.
+  claim result == :ruled_out or (result == :certain) == is_beyond_doubt(chronology, at, day)
 
   (clip, span) = (chronology.clips[at], chronology.span(at))
   if not span.possible().has(day) { return :ruled_out }
@@ -169,7 +180,12 @@ pub fn run_from(chronology: Chronology, first: Size) -> List<Size> {
     invariant every at in run { is_reached(chronology, first, at) }
 
     for next in clips {
-      if carries_on(chronology, run[done], next) and not run.has(next) { run.push(next) }
+      invariant done < run.size and every at in run { is_reached(chronology, first, at) }
+
+      if carries_on(chronology, run[done], next) and not run.has(next) {
+        proof is_reached_in_turn(chronology, first, run[done], next)
+        run.push(next)
+      }
     }
 
     done += 1
@@ -193,6 +209,34 @@ spec fn is_reached(chronology: Chronology, first: Size, at: Size) -> Bool {
         }
       }
     }
+}
+
+// On a day after `a` began and before `b` did, the spell of `a` is still going on.
+proof fn is_reached_in_turn(chronology: Chronology, first: Size, a: Size, b: Size) {
+  require first < chronology.clips.size and is_reached(chronology, first, a)
+  require b < chronology.clips.size
+    and chronology.clips[b].track() == chronology.clips[first].track()
+  require carries_on(chronology, a, b)
+  claim is_reached(chronology, first, b)
+
+  prove every times: List<Minute> {
+    every day: Day {
+      if holds_on(times, a, day) {
+        is_held(times, chronology.clips, chronology.clips[a].track(), day)
+      }
+    }
+  } by {
+    a_spell_is_held(times, chronology.clips, a, day)
+  }
+}
+
+// If a home doesn't have the painting on a day of its spell, a trip does.
+proof fn a_spell_is_held(times: List<Minute>, clips: [Clip], at: Size, day: Day) {
+  require at < clips.size and holds_on(times, at, day)
+  claim is_held(times, clips, clips[at].track(), day)
+
+  prove has_painting(times, clips, at, day)
+    or meaning.is_out(times, clips, clips[at].track(), period.last_minute(day))
 }
 
 // A home and a trip may overlap, so they need no handover.
@@ -248,4 +292,13 @@ pub proof fn certainty_is_kept(
   }
 
   chronology.less_evidence_never_narrows(clips, more, less, at)
+  if work_out(clips, less) returns some(before) and work_out(clips, more) returns some(after) {
+    absences.absences_only_shrink(before, after, clips[at].track(), day)
+    prove if is_beyond_doubt(before, at, day) { is_beyond_doubt(after, at, day) }
+
+    // Some dating fits all the evidence, and a holder who was certain isn't ruled out of it.
+    prove every times: List<Minute> {
+      if is_allowed(times, clips, more) { before.allows(times) and after.allows(times) }
+    }
+  }
 }

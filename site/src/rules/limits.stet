@@ -57,7 +57,34 @@ pub spec fn has_lead(network: Network, from: Int, to: Int, lead: Int) -> Bool {
 }
 
 pub spec fn respects_fact(network: Network, clips: [Clip], fact: Fact) -> Bool {
-  fact_rules(clips, fact) returns _ and network.is_settled(fact_rules(clips, fact))
+  spell_rules(clips, fact) returns _
+    and network.is_settled(spell_rules(clips, fact))
+    and if record_at_home(clips, fact) is some((track, dates)) {
+      respects_presence(network, clips, track, dates)
+    }
+}
+
+// Once the network rules out that a trip began since a record at home, it has it over by then, and
+// the other way round.
+pub spec fn respects_presence(
+  network: Network,
+  clips: [Clip],
+  track: Track,
+  dates: Period,
+) -> Bool {
+  every at in 0..clips.size {
+    if clips[at].is_trip_on(track) { keeps_clear(network, at, dates) }
+  }
+}
+
+pub spec fn keeps_clear(network: Network, at: Int, dates: Period) -> Bool {
+  (first, last) = (first_minute(dates.first), last_minute(dates.last))
+  (if has_lead(network, 2 * at + 2, origin, 1 - first) {
+    has_lead(network, 2 * at + 3, origin, -last)
+  })
+    and if has_lead(network, origin, 2 * at + 3, last + 1) {
+      has_lead(network, origin, 2 * at + 2, first)
+    }
 }
 
 pub fn rules(clips: [Clip], statements: [Statement]) -> List<Rule> {
@@ -134,13 +161,28 @@ pub fn fact_rules(clips: [Clip], fact: Fact) -> List<Rule> {
     }
   }
 
+  claim every network: Network {
+    network.is_settled(result) == respects_fact(network, clips, fact)
+  }
+
+  (track, dates) = record_at_home(clips, fact) else return spell_rules(clips, fact)
+  spell_rules(clips, fact) + presence_rules(clips, track, dates)
+}
+
+// Gives the track and the dates, if the fact is that a home "is recorded".
+pub fn record_at_home(clips: [Clip], fact: Fact) -> (Track, Period)? {
+  :dated(id, :seen, dates) = fact else return none
+  clip = clips[try position(clips, id)]
+  if clip.is_temporary { none } else { (clip.track(), dates) }
+}
+
+// These rules take a clip's spell as a whole, absences included.
+fn spell_rules(clips: [Clip], fact: Fact) -> List<Rule> {
+  claim every rule in result { rule is :always(_) }
+
   match fact {
     :made(dates) => both(on_or_after(making, dates.first), on_or_before(making, dates.last))
-    :dated(clip, verb, dates) => {
-      at = position(clips, clip) else return []
-      if verb != :seen or clips[at].is_temporary { return date_rules(at, verb, dates) }
-      date_rules(at, verb, dates) + presence_rules(clips, clips[at].track(), dates)
-    }
+    :dated(clip, verb, dates) => date_rules(position(clips, clip) else return [], verb, dates)
     :linked(clip, verb, other) => {
       a = position(clips, clip) else return []
       b = position(clips, other) else return []
@@ -169,6 +211,10 @@ fn presence_rules(clips: [Clip], track: Track, dates: Period) -> List<Rule> {
     if is_dating(times, 2 * clips.size + 2) {
       follows_all(times, result) == meaning.no_trip_spans(times, clips, track, dates)
     }
+  }
+
+  claim every network: Network {
+    network.is_settled(result) == respects_presence(network, clips, track, dates)
   }
 
   var found = List<Rule>()

@@ -125,13 +125,7 @@ pub fn draft(dossier: Dossier, chronology: Chronology) -> List<Section> {
 
   citer = Citer(dossier)
   owners = chain.of(chronology, :ownership)
-  keepers = chain.of(chronology, :custody)
-  trips = chain.trips_in_order(chronology, :custody)
-  shown = trips.filter(at => chronology.clips[at].kind == :loan)
-  other_trips = trips.filter(at => chronology.clips[at].kind != :loan)
-  kept = (keepers.placed + keepers.unplaced + other_trips).filter(
-    at => chronology.clips[at].kind != :possession
-  )
+  (kept, shown) = (other_custody(chronology), exhibitions(chronology))
   sections: List<Section> = [
     Section { heading: history_heading, lines: history(citer, chronology, owners) },
     Section { heading: other_owners_heading, lines: entries(citer, chronology, owners.unplaced) },
@@ -153,6 +147,35 @@ pub fn draft(dossier: Dossier, chronology: Chronology) -> List<Section> {
   prove every at in kept { has_entry(sections[2].lines, at) }
   prove every at in shown { has_entry(sections[3].lines, at) }
   sections.filter(section => not section.lines.is_empty())
+}
+
+fn is_exhibition(clip: Clip) -> Bool { clip.is_temporary and clip.kind == :loan }
+
+fn is_other_custody(clip: Clip) -> Bool {
+  clip.track() == :custody and clip.kind != :possession and not is_exhibition(clip)
+}
+
+fn exhibitions(chronology: Chronology) -> List<Size> {
+  spec clips = chronology.clips
+  claim every at in result { at < clips.size and is_exhibition(clips[at]) }
+  claim every at, clip in clips {
+    if is_exhibition(clip) { result.has(at) }
+  }
+
+  chain.trips_in_order(chronology, :custody).filter(at => is_exhibition(chronology.clips[at]))
+}
+
+// The homes come first, and then the trips.
+fn other_custody(chronology: Chronology) -> List<Size> {
+  spec clips = chronology.clips
+  claim every at in result { at < clips.size and is_other_custody(clips[at]) }
+  claim every at, clip in clips {
+    if is_other_custody(clip) { result.has(at) }
+  }
+
+  homes = chain.of(chronology, :custody)
+  keepers = homes.placed + homes.unplaced + chain.trips_in_order(chronology, :custody)
+  keepers.filter(at => is_other_custody(chronology.clips[at]))
 }
 
 fn entries(citer: Citer, chronology: Chronology, positions: [Size]) -> List<Line> {

@@ -117,16 +117,12 @@ fn build() -> Dossier {
       dated(boston, :seen, "2026"),
     ],
   )
-  _ = file.add_source(
-    "Lake Museum catalogue, 1994",
-    "No. 18, “private collection, Boston”.",
-    [
-      dated(museum, :began, "17 September 1994"),
-      dated(museum, :ended, "23 April 1995"),
-      :linked(chicago, :began_with, museum),
-      :linked(chicago, :ended_with, museum),
-    ],
-  )
+  _ = file.add_source("Lake Museum catalogue, 1994", "No. 18, “private collection, Boston”.", [
+    dated(museum, :began, "17 September 1994"),
+    dated(museum, :ended, "23 April 1995"),
+    :linked(chicago, :began_with, museum),
+    :linked(chicago, :ended_with, museum),
+  ])
 
   // These two are left for the visitor to try. One tightens the chain, and the other breaks it.
   inventory = file.add_source(
