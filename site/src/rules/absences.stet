@@ -189,6 +189,8 @@ fn may_lead_to(chronology: Chronology, a: Size, next: Size, b: Size) -> Bool {
 }
 
 fn may_precede(chronology: Chronology, a: Size, b: Size) -> Bool {
+  require a < chronology.clips.size and b < chronology.clips.size
+
   not chronology.network.rules_out(in_order(end(a), start(b)))
 }
 
@@ -209,11 +211,7 @@ proof fn absence_is_seen(chronology: Chronology, track: Track, times: List<Minut
       }
     }
   } by {
-    if a == b {
-      one_trip_is_seen(chronology, track, times, day, a)
-    } else {
-      tour_is_seen(chronology, track, times, day, a, b)
-    }
+    if a != b { tour_is_seen(chronology, track, times, day, a, b) }
   }
 }
 
@@ -225,21 +223,6 @@ spec fn includes(
   minute: Int,
 ) -> Bool {
   is_trip(chronology, track, at) and meaning.start(times, at) <= minute < meaning.end(times, at)
-}
-
-proof fn one_trip_is_seen(
-  chronology: Chronology,
-  track: Track,
-  times: List<Minute>,
-  day: Day,
-  at: Size,
-) {
-  require chronology.allows(times)
-  require includes(times, chronology, track, at, first_minute(day) - 1)
-  require includes(times, chronology, track, at, last_minute(day))
-  claim may_be_on_one_trip(chronology, track, day)
-
-  prove may_span(chronology, at, at, day)
 }
 
 proof fn tour_is_seen(
@@ -255,16 +238,8 @@ proof fn tour_is_seen(
   require includes(times, chronology, track, b, last_minute(day))
   claim may_pass(chronology, track, a, b, day)
 
-  prove meaning.end(times, a) <= meaning.start(times, b)
+  // The painting is still out when `a` ends, and only a trip that begins just then can have it.
   prove is_out(times, chronology.clips, track, meaning.end(times, a))
-  prove every next in 0..chronology.clips.size {
-    if includes(times, chronology, track, next, meaning.end(times, a)) {
-      may_lead_to(chronology, a, next, b)
-    }
-  } by {
-    prove meaning.start(times, next) == meaning.end(times, a)
-    prove next == b or meaning.end(times, next) <= meaning.start(times, b)
-  }
 }
 
 // More evidence leaves no more room for an absence.
@@ -273,7 +248,6 @@ pub proof fn absences_only_shrink(less: Chronology, more: Chronology, track: Tra
   require every statement in less.statements { more.statements.has(statement) }
   claim if may_be_away(more, track, day) { may_be_away(less, track, day) }
 
-  prove if may_be_on_one_trip(more, track, day) { may_be_on_one_trip(less, track, day) }
   prove every a in 0..more.clips.size {
     every b in 0..more.clips.size {
       if may_pass(more, track, a, b, day) { may_pass(less, track, a, b, day) }

@@ -91,7 +91,6 @@ fn best_known_first(chronology: Chronology, clips: [Size]) -> List<Size> {
 
   // Sorting the ranks only reorders the clips.
   prove ranked.map(rank => rank.3) == clips
-  proof permutation_map(ranked.sorted(), ranked, rank => rank.3)
   ranked.sorted().map(rank => rank.3)
 }
 

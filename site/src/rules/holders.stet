@@ -180,8 +180,6 @@ pub fn run_from(chronology: Chronology, first: Size) -> List<Size> {
     invariant every at in run { is_reached(chronology, first, at) }
 
     for next in clips {
-      invariant done < run.size and every at in run { is_reached(chronology, first, at) }
-
       if carries_on(chronology, run[done], next) and not run.has(next) {
         proof is_reached_in_turn(chronology, first, run[done], next)
         run.push(next)
@@ -211,32 +209,14 @@ spec fn is_reached(chronology: Chronology, first: Size, at: Size) -> Bool {
     }
 }
 
-// On a day after `a` began and before `b` did, the spell of `a` is still going on.
+// On a day after `a` began and before `b` did, the spell of `a` is still going on. Then either
+// it has the painting, or a trip does.
 proof fn is_reached_in_turn(chronology: Chronology, first: Size, a: Size, b: Size) {
   require first < chronology.clips.size and is_reached(chronology, first, a)
   require b < chronology.clips.size
     and chronology.clips[b].track() == chronology.clips[first].track()
   require carries_on(chronology, a, b)
   claim is_reached(chronology, first, b)
-
-  prove every times: List<Minute> {
-    every day: Day {
-      if holds_on(times, a, day) {
-        is_held(times, chronology.clips, chronology.clips[a].track(), day)
-      }
-    }
-  } by {
-    a_spell_is_held(times, chronology.clips, a, day)
-  }
-}
-
-// If a home doesn't have the painting on a day of its spell, a trip does.
-proof fn a_spell_is_held(times: List<Minute>, clips: [Clip], at: Size, day: Day) {
-  require at < clips.size and holds_on(times, at, day)
-  claim is_held(times, clips, clips[at].track(), day)
-
-  prove has_painting(times, clips, at, day)
-    or meaning.is_out(times, clips, clips[at].track(), period.last_minute(day))
 }
 
 // A home and a trip may overlap, so they need no handover.

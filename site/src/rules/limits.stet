@@ -66,18 +66,13 @@ pub spec fn respects_fact(network: Network, clips: [Clip], fact: Fact) -> Bool {
 
 // Once the network rules out that a trip began since a record at home, it has it over by then, and
 // the other way round.
-pub spec fn respects_presence(
-  network: Network,
-  clips: [Clip],
-  track: Track,
-  dates: Period,
-) -> Bool {
+spec fn respects_presence(network: Network, clips: [Clip], track: Track, dates: Period) -> Bool {
   every at in 0..clips.size {
     if clips[at].is_trip_on(track) { keeps_clear(network, at, dates) }
   }
 }
 
-pub spec fn keeps_clear(network: Network, at: Int, dates: Period) -> Bool {
+spec fn keeps_clear(network: Network, at: Int, dates: Period) -> Bool {
   (first, last) = (first_minute(dates.first), last_minute(dates.last))
   (if has_lead(network, 2 * at + 2, origin, 1 - first) {
     has_lead(network, 2 * at + 3, origin, -last)

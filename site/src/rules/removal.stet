@@ -5,13 +5,12 @@
 // left still respects the remaining evidence. The page finds the loosest network that does, so its
 // ranges are at least as wide.
 import ./chronology { Chronology, includes, work_out }
-import ./clip { Clip, Track }
+import ./clip { Clip }
 import ./dossier { Dossier, position }
 import ./evidence { Fact, Statement }
-import ./limits { respects, respects_fact, respects_presence, respects_tracks }
+import ./limits { respects, respects_fact, respects_tracks }
 import ./meaning { is_allowed }
 import ./network { Minute, Network }
-import ./period { Period }
 
 // The proof builds a list of points, and a list has to have room for them.
 pub const most_clips = 1_000_000_000_000
@@ -130,23 +129,6 @@ proof fn part_respects_tracks(part: Network, few: [Clip], whole: Network, all: [
 proof fn part_respects_fact(part: Network, few: [Clip], whole: Network, all: [Clip], fact: Fact) {
   require is_part(part, few, whole, all) and respects_fact(whole, all, fact)
   claim respects_fact(part, few, fact)
-
-  if limits.record_at_home(few, fact) is some((track, dates)) {
-    prove limits.record_at_home(all, fact) == some((track, dates))
-    part_respects_presence(part, few, whole, all, track, dates)
-  }
-}
-
-proof fn part_respects_presence(
-  part: Network,
-  few: [Clip],
-  whole: Network,
-  all: [Clip],
-  track: Track,
-  dates: Period,
-) {
-  require is_part(part, few, whole, all) and respects_presence(whole, all, track, dates)
-  claim respects_presence(part, few, track, dates)
 }
 
 proof fn looser_is_no_narrower(after: Chronology, part: Network, before: Chronology) {
