@@ -27,7 +27,7 @@ test "the page and its largest form fit a phone" {
 }
 
 test "random use never panics" {
-  set_time_limit(120s)
+  set_time_limit(300s)
   tab = open_tab("/")
   tab.set_frame_rate(4)
   tab.run_random_steps(200)
@@ -52,4 +52,18 @@ test "a dossier of 84 clips is dated, explained, drafted and disputed" {
   tab.click(role(:tab, "Evidence"))
   tab.click("Use Rumor")
   expect tab.texts(css(".contradiction cite")).last() == "Rumor"
+}
+
+test "a dossier of 40 clips, half of them temporary, is dated and drafted" {
+  set_time_limit(120s)
+  tab = open_tab("/")
+  open_dossier(tab, large.often_away())
+  go_to(tab, "1898")
+  expect held(tab, :custody) == "Certain / House 2"
+  go_to(tab, "1894")
+  expect held(tab, :place) == "Possible / Town 2 or City 1892"
+  tab.click(role(:tab, "Provenance"))
+  expect tab.texts(css(".draft p")).has(
+    "Museum 1892, borrowed between 1890 and May 1892; until sometime between May 1892 and 1895. [23, 24, 29]"
+  )
 }

@@ -2,7 +2,7 @@ import ./clip { Kind }
 import ./dossier { Dossier }
 import ./exhibitions { academy, exhibited, house, lasted, louvre, summer_show, with_trips }
 import ./helpers { dated, dossier_of }
-import ./worlds { SmallFact, world }
+import ./worlds { SmallFact, Tale, world }
 
 fn sale(extra: List<Fact>) -> Dossier {
   facts: List<Fact> = [
@@ -161,4 +161,23 @@ test "the records of a home are the grounds for a trip's limits" {
   began = grounds(dossier.clips, dossier.statements(), academy, :began, span.start)
   ended = grounds(dossier.clips, dossier.statements(), academy, :ended, span.end)
   expect (titles(dossier, began.earliest), titles(dossier, ended.latest)) == ("S1 S3", "S3 S4")
+}
+
+test "with trips too, no statement of a contradiction can be spared, and every limit has grounds" (
+  tale: Tale,
+  last: SmallFact,
+  id: worlds.SmallId,
+) {
+  dossier = tale.dossier()
+  (clips, statements) = (dossier.clips, dossier.statements())
+  range = worlds.worked_out(dossier).span(id - 1).end
+  found = grounds(clips, statements, id, :ended, range)
+  expect found.earliest.is_empty() != range.has_start()
+  expect found.latest.is_empty() != range.has_end()
+
+  named =
+    contradiction(clips, statements + [Statement { source: 0, fact: last.fact() }]) else return
+  for spared in named {
+    expect work_out(clips, named.filter(other => other != spared)) is not none
+  }
 }

@@ -30,9 +30,10 @@ test "a day that the playhead can't account for is in a stated gap" (story: Stor
       :place => [5]
     }
 
-    expect (order.placed + order.unplaced).sorted() == expected
-    for i in 1..order.placed.size {
-      expect found.comes_before(order.placed[i - 1], order.placed[i])
+    trips = of(found, track, is_temporary: true)
+    expect (order.placed + order.unplaced + trips.placed + trips.unplaced).sorted() == expected
+    for placed in [order.placed, trips.placed] {
+      for i in 1..placed.size { expect found.comes_before(placed[i - 1], placed[i]) }
     }
 
     for day in story_days.flat_map(day => [day - 1, day, day + 1]) {

@@ -1,8 +1,8 @@
-// A much exhibited painting, with 12 owners, 36 loans and 36 places.
 import ./dossier { Dossier, Painting }
 import ./evidence { Fact }
 import ./helpers { dated }
 
+// A much exhibited painting, with 12 owners, 36 loans and 36 places.
 pub fn well_travelled() -> Dossier {
   var dossier = Dossier(Painting { title: "Well travelled" })
   for number in 0..12 {
@@ -20,5 +20,36 @@ pub fn well_travelled() -> Dossier {
   }
 
   dossier.set_aside(dossier.add_source("Rumor", "", [dated(1, :seen, "1990")]), true)
+  dossier
+}
+
+// Five owners each have a house and a town, and lend it twice out of town. With five keepers of
+// whom nothing is known, that's 40 clips, of which 20 are temporary.
+pub fn often_away() -> Dossier {
+  var dossier = Dossier(Painting { title: "Often away" })
+  for number in 0..5 {
+    first = 1800 + 40 * number
+    homes = [
+      dossier.add_clip("Owner {number}", :purchase),
+      dossier.add_clip("House {number}", :possession),
+      dossier.add_clip("Town {number}", :location),
+    ]
+    _ = dossier.add_clip("Store {number}", :storage)
+    for year in first..first + 40 by 5 {
+      _ = dossier.add_source("Inventory {year}", "", homes.map(id => dated(id, :seen, "{year}")))
+    }
+
+    for year in [first + 12, first + 27] {
+      loan = dossier.add_clip("Museum {year}", :loan, is_temporary: true)
+      city = dossier.add_clip("City {year}", :location, is_temporary: true)
+      facts: List<Fact> = [
+        dated(loan, :seen, "May {year}"),
+        :linked(city, :began_with, loan),
+        :linked(city, :ended_with, loan),
+      ]
+      _ = dossier.add_source("Catalogue {year}", "", facts)
+    }
+  }
+
   dossier
 }

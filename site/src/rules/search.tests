@@ -2,6 +2,7 @@
 // comparing it with a slow search through every order of the clips.
 import ./chain
 import ./chronology { Chronology, work_out }
+import ./clip { Clip }
 import ./evidence { Fact }
 import ./holders { Standing, standing }
 import ./limits { end, on_or_after, on_or_before, start }
@@ -96,7 +97,9 @@ test "the dates and the order of loans affect no owner, except by dating the mak
 ) {
   apart = facts.filter(small => not (small.fact().mentions(4) or small.fact().mentions(5)))
   loans = facts.filter(small => [1, 2, 3, 6].all(id => not small.fact().mentions(id)))
+  marks = each([false, false], [false, true], [true, true])
   clips = world([]).clips
+    .map(clip => Clip { ..clip, is_temporary: clip.kind == :loan and marks[clip.id - 4] })
   after = work_out(clips, world(apart + loans).statements()) else return
   var unlent = world(apart)
   if facts.any(small => small.fact() is :began_with_making(_)) {

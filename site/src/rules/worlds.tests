@@ -51,10 +51,11 @@ pub const owner_names: List<Text> = ["Ann", "Bea", "Cy"]
 pub const keeper_names: List<Text> = ["Hall", "Museum"]
 
 // A story has the same six clips as a world, but its owners and keepers are of any kind, and it may
-// say when the painting was made.
+// say when the painting was made. With `trips`, its keepers and its place may be temporary.
 pub data Story {
   owners: [u8; 3],
   keepers: [u8; 2],
+  trips: [Bool; 3]?,
   made: (SmallDay, SmallDay)?,
   facts: List<SmallFact>,
 }
@@ -66,6 +67,10 @@ pub fn Story.dossier(self) -> Dossier {
   for i, name in owner_names { _ = dossier.add_clip(name, kind_on(:ownership, @owners[i])) }
   for i, name in keeper_names { _ = dossier.add_clip(name, kind_on(:custody, @keepers[i])) }
   _ = dossier.add_clip("Rome", :location)
+  for i, is_trip in @trips else [false; 3] {
+    if is_trip { helpers.mark_temporary(edit dossier, i + 4) }
+  }
+
   if @made is some((a, b)) { add_if_it_agrees(edit dossier, :made(story_period(a, b))) }
   for small in @facts { add_if_it_agrees(edit dossier, small.story_fact()) }
   dossier
