@@ -86,15 +86,15 @@ owner's can't. The mark needs no source. The other keepers and places are *homes
 
 ## The rules, and how far they're proved
 
-The proofs are about the functions in site/src/rules. They cover every call that returns, and don't
-show that it will.
+The proofs are about the functions in site/src/rules. They cover every call that returns, with
+temporary clips or without, and don't show that it will.
 
 | Rule | Proved | Only tested |
 |-|-|-|
-| **A holder is certain only when every allowed dating agrees.** | A clip that's called certain on a day holds it in every dating that the evidence allows. One that holds it in any such dating is listed, as certain or possible. Every such dating lies within the ranges. A day counts as accounted for only if, in every such dating, a recorded clip holds it, or the painting is yet to be made and a recorded clip begins with the making. | That a holder is called certain or ruled out whenever that's so (on six clips, and see Limits), and that the page adds "or one that isn't recorded" to the possible holders on other days. |
+| **A holder is certain only when every allowed dating agrees.** | A clip that's called certain on a day, at the playhead or by the solid part of its bar, holds it in every dating that the evidence allows. So a home isn't certain if any such dating has the painting away. One that holds it in any such dating is listed, as certain or possible. A home is named after "away from", or its bar is broken, only if every such dating has the painting away. Every such dating lies within the ranges. A day counts as accounted for only if, in every such dating, a recorded clip holds it, or the painting is yet to be made and a recorded clip begins with the making. | That a holder is called certain or ruled out whenever that's so (on six clips, and see Limits), and that the page adds "or one that isn't recorded" to the possible holders on other days. Likewise that it says "away from" whenever it should, that the bars agree with the playhead, and where the timeline marks gaps. |
 | **Removing evidence never narrows a date range.** | Switching off or deleting a source, deleting a clip, and saving the form with rows removed and no other row changed all only take evidence away. Every range that's left is then at least as wide, and no contradiction appears (for up to a trillion clips). | That the buttons make those edits, and that no more facts go than were asked for. |
 | **Contradictions name the sources involved.** | Dates are worked out only if some dating fits all the evidence, and otherwise there's a contradiction. The facts that it names come from sources in use, and no dating makes them all true. Merging contradictions into disputes loses no fact and adds no source, and a dispute lists just the sources of its facts. | That none of the facts could be left out, and that contradictions with the same sources are merged. |
-| **A loan never changes the owner.** | Neither the playhead nor the provenance lists a loan among the owners. The provenance has a line for every owner and every loan, with the loans under their own heading. No dossier can have an owner directly followed by a loan, and an edit can't move a clip to another track. More evidence leaves a certain owner certain, unless it's reported as a contradiction. | That loans with no link to another track change no owner's dates except by dating the making, and, if no clip began with that, no word that the provenance says about the owners. |
+| **A loan never changes the owner.** | Neither the playhead nor the provenance lists a loan among the owners. The provenance has a line for every owner and every loan, with temporary loans under "Exhibited" and the rest under "Loans and other custody". No dossier can have an owner directly followed by a loan, and an edit can't move a clip to another track. More evidence leaves a certain owner certain, unless it's reported as a contradiction. | That loans with no link to another track change no owner's dates except by dating the making, and, if no clip began with that, no word that the provenance says about the owners. Also the order in which temporary keepers are printed. |
 | **The provenance states its gaps.** | If an allowed dating leaves the painting with no recorded owner on some day, from its making on, a gap's line covers that day. It warns of 1933–1945 just if its dates overlap those years. Each owner in the history is known to come before the next, and one is listed apart only if the page found no order between it and one of them. Two owners have no gap between them only if every dating has a direct handover, and "from the above" stands just there. The copied text has every line, in order. | That the text has the same gaps as the playhead, and that switching a source off doesn't shrink them, leaving aside the day on which a gap opens or closes. That an owner who begins with the making in every dating comes first, with no gap before. Also the names in a gap's line, and the dates in an owner's or a keeper's. |
 | **The sources that a line cites support its dates.** | Every dating that fits just the cited sources lies within the ranges that the line was written from, and has the handover if it says "from the above". For a gap, every such dating keeps the gap within its dates. The search for a line's sources returns only those in use, with every one that mentions the clip that it's given. | That a line's words give those ranges, that it asks for its own clip's sources, that none of the added ones can be spared, and that the numbers ascend, each once. |
 
@@ -108,8 +108,8 @@ artist "first owned" it), and the marks that cite sources. So is all the rest: r
 given for a limit, the drawing, the forms' controls, saving, Undo and files.
 
 A dossier that's read from a file or from the browser is checked at run time. It's refused if two clips
-or two sources share an id, or if a fact names a missing clip or hands over across tracks. Its dates have
-to be as the page writes them, so "1907 to 1917" and not "c. 1912".
+or two sources share an id, if an owner is temporary, or if a fact names a missing clip or hands over
+across tracks. Its dates have to be as the page writes them, so "1907 to 1917" and not "c. 1912".
 
 ### Limits
 
@@ -118,6 +118,10 @@ range can be wider than it has to be, and a holder can be called possible who's 
 out. Say that two owners both acquired the painting in Paris, and both parted with it after 1920. Then
 it was in Paris until at least 1920, whichever came first, and the page doesn't see that. A test
 compares the page with a search of every order, on dossiers of six clips.
+
+It's an open order too while a temporary clip could lie on either side of a home's record. Say that an
+undated exhibition began and ended together with its town, and the household is recorded on some day.
+Then the painting wasn't out of town on that day either, but its home town is only called possible.
 
 To find a contradiction, it does try whole orders, and goes back only over the choices that give
 trouble. Evidence that was contrived to tangle many open orders together could make that slow.
@@ -132,12 +136,16 @@ clips and 200 sources, about as long for 84 clips and 36 sources, and a little o
 and 84. It's slowest when every line rests on most of the sources, as in one chain of owners that's dated
 only at its two ends. Then 40 owners take one to one and a half seconds, and 84 take half a minute.
 
+With 40 clips, half of them temporary, and up to 200 sources, a redraft usually takes a tenth of a second,
+and the playhead keeps up with every frame. The slowest such lot that was tried took two thirds of a
+second. It had 20 exhibitions in a chain that was dated only at its ends.
+
 ## The code
 
 - site/src/rules has no vars or views. `limits` turns facts into limits between points in time,
-  `network` passes them along, and `ordering` checks that some dating fits. `chronology`, `holders`,
-  `blame`, `chain` and `provenance` read the answers, and `citations` finds a line's sources. `removal`
-  has the proof that ranges never narrow.
+  `network` passes them along, and `ordering` checks that some dating fits. `chronology`, `absences`,
+  `holders`, `blame`, `chain` and `provenance` read the answers, and `citations` finds a line's sources.
+  `shading` and `marked_gaps` say what the timeline draws. `removal` has the proof that ranges never narrow.
 - site/src/state has what the page remembers, and site/src/views and site/src/forms draw it.
 
 It uses Stet's look, icons, dialog, toasts, tabs, menus, tooltips, shortcuts, combobox, range slider,
