@@ -24,8 +24,9 @@ server: your work is saved in the browser, and a dossier can be downloaded and o
 5. **Copy or print the provenance.** It states a gap wherever no direct transfer is documented, and
    flags any that overlaps 1933–1945. A line cites the sources in use that mention its clip, and enough
    others that, with the rest switched off, the page would still give its dates and any "from the above".
-   A gap cites the sources of its dates. None of the added sources can be spared, and where several would
-   do, one dossier always gets the same ones.
+   A gap cites the sources of its dates, and a loan's line gives [its town and its lender](#a-loans-line).
+   None of the added sources can be spared, and where several would do, one dossier always gets the same
+   ones.
 
 A form saves only the fields that you changed in it. It refuses to save if another tab has changed one
 of those meanwhile, or the facts of its source. Undo goes back until you reload or switch paintings, or
@@ -83,6 +84,26 @@ owner's can't. The mark needs no source. The other keepers and places are *homes
 - The provenance lists temporary loans under "Exhibited", and other temporary keepers at the end of "Loans
   and other custody", leaving out plain possession. Both are in the order of the evidence, and where that's
   open, by the latest that each can have begun.
+
+### A loan's line
+
+Every loan's line, under "Exhibited" or "Loans and other custody", gives its town and its lender:
+
+> Northgate Gallery, London, borrowed on 4 May 1895; until 27 July 1895; lent by Sir Edmund Harcourt. [2]
+
+- The lender is the owner who had the painting on every day of the loan, even if another keeper sent it on.
+- The town is the place whose stay included all the loan's days, and where the painting was on every day
+  that the borrower had it. So a long loan keeps its town though the borrower sends the painting on a trip.
+  It loses it if the painting may have left town while it was still with the borrower.
+- Either is named only if that's so in every dating that the evidence allows. No source has to link it to
+  the loan, since dates will do. One undated temporary place can keep every home town out of the draft,
+  until it's dated or linked to the keeper who had the painting there.
+- If a temporary place and a home both fit, the temporary one is named. If two owners fit, or two places of
+  the same sort, neither is. Two temporary places that fit leave no town, even if a home fits too.
+- A part with nothing to name is left out. Names are as they were typed, and a lender such as "Agnew & Co."
+  gets no second full stop.
+- The line also cites enough sources to show that the loan's days fell within that ownership and that stay.
+  It adds none to show that the painting stayed in town, or that nobody else fits.
 
 ## The rules, and how far they're proved
 
