@@ -2,12 +2,36 @@
 // positions in the dossier's list.
 import ./chronology { Chronology, work_out }
 import ./dossier { Dossier }
-import ./limits { fact_rules, point_count, track_rules }
-import ./meaning { is_orderly, is_true }
+import ./limits { fact_rules, point_count, shows_days_within, track_rules }
+import ./meaning { has_days_within, is_orderly, is_true }
 import ./network { Limit, Minute, Network, Rule, all_fit, follows_all, is_dating, horizon, meets }
 
 // Most lines need only a few of the sources that are nearest in time, so those are tried first.
 const first_batch = 4
+
+// What a line says: some limits, and for each pair of clips, that the first one's days fell within
+// the second's. Those can't be put as limits, since links would show it as well as dates.
+pub data Stated { limits: List<Limit>, within: List<(Size, Size)> = [] }
+
+pub spec fn meets_all(times: [Minute], stated: Stated) -> Bool {
+  (every limit in stated.limits { meets(times, limit) })
+    and every pair in stated.within { has_days_within(times, pair.0, pair.1) }
+}
+
+fn Stated.is_shown_by(self, network: Network) -> Bool {
+  claim every times: List<Minute> {
+    if result and network.allows(times) { meets_all(times, self) }
+  }
+
+  @limits.all(limit => network.implies(limit))
+    and @within.all(((inner, outer)) => shows_days_within(network, inner, outer))
+}
+
+// The higher of a limit's points is never the origin.
+fn Stated.points(self) -> List<Size> {
+  @limits.map(limit => max(limit.from, limit.to))
+    + @within.flat_map(((_, outer)) => [limits.start(outer), limits.end(outer)])
+}
 
 // What some sources show. The `open` rules are choices that the network hasn't made yet, and that
 // a further source may force.
@@ -46,10 +70,6 @@ spec fn agrees_with(times: [Minute], dossier: Dossier, source: Int) -> Bool {
     and every fact in dossier.sources[source].facts { is_true(times, dossier.clips, fact) }
 }
 
-pub spec fn meets_all(times: [Minute], stated: [Limit]) -> Bool {
-  every limit in stated { meets(times, limit) }
-}
-
 // The dating fits the sources with these numbers, whatever the others say.
 pub spec fn fits_notes(times: [Minute], dossier: Dossier, notes: [Int]) -> Bool {
   is_orderly(times, dossier.clips)
@@ -82,8 +102,8 @@ pub fn Citer.new(dossier: Dossier) -> Citer {
 }
 
 // Returns the numbers of the sources in use that mention the `clip` with this id, and of just
-// enough others that together they give the `stated` limits.
-pub fn Citer.notes(self, chronology: Chronology, clip: Int?, stated: [Limit]) -> List<Int> {
+// enough others that together they show what's `stated`.
+pub fn Citer.notes(self, chronology: Chronology, clip: Int?, stated: Stated) -> List<Int> {
   spec sources = @dossier.sources
   proved require every times: List<Minute> {
     if chronology.network.allows(times) { meets_all(times, stated) }
@@ -117,24 +137,24 @@ pub fn Citer.notes(self, chronology: Chronology, clip: Int?, stated: [Limit]) ->
   }
 
   known = @with_sources(@blank, mentioning)
-  candidates = @nearest_first(others, stated, chronology.network)
+  candidates = @nearest_first(others, stated.points(), chronology.network)
   prove if follows_from(chronology, @dossier) { @suffice(known, candidates, stated) }
   added = @needed(known, candidates, stated, first_batch)
   (mentioning + added).sorted().map(at => at + 1)
 }
 
-fn Citer.nearest_first(self, sources: [Size], stated: [Limit], network: Network) -> List<Size> {
+fn Citer.nearest_first(self, sources: [Size], points: [Size], network: Network) -> List<Size> {
   claim is_permutation(result, sources)
 
-  ranked = sources.map(at => (@distance(at, stated, network), at))
+  ranked = sources.map(at => (@distance(at, points, network), at))
 
   // Sorting the ranks only reorders the sources.
   prove ranked.map(rank => rank.1) == sources
   ranked.sorted().map(rank => rank.1)
 }
 
-// Every dating that `known` allows, and that fits these sources, meets the limits.
-spec fn Citer.suffice(self, known: Known, sources: [Size], stated: [Limit]) -> Bool {
+// Every dating that `known` allows, and that fits these sources, is as stated.
+spec fn Citer.suffice(self, known: Known, sources: [Size], stated: Stated) -> Bool {
   every times: List<Minute> {
     if known.allows(times)
         and is_orderly(times, @dossier.clips)
@@ -144,14 +164,14 @@ spec fn Citer.suffice(self, known: Known, sources: [Size], stated: [Limit]) -> B
   }
 }
 
-// Picks the `candidates` without which `known` doesn't give the limits. It takes a batch of them as
-// read while it picks from the rest, and then picks from that batch. Each step builds on the last
-// one's network, which is far quicker than leaving out one source at a time and starting again.
+// Picks the `candidates` without which `known` doesn't show what's stated. It takes a batch of them
+// as read while it picks from the rest, and then picks from that batch. Each step builds on the
+// last one's network, which is far quicker than leaving out one source at a time and starting over.
 fn Citer.needed(
   self,
   known: Known,
   candidates: [Size],
-  stated: [Limit],
+  stated: Stated,
   batch: Size,
 ) -> List<Size> {
   proved require known.network.leads.size == @blank.network.leads.size
@@ -159,7 +179,7 @@ fn Citer.needed(
   claim every at in result { candidates.has(at) }
   claim if @suffice(known, candidates, stated) { @suffice(known, result, stated) }
 
-  if stated.all(limit => known.network.implies(limit)) { return [] }
+  if stated.is_shown_by(known.network) { return [] }
   if candidates.size <= 1 { return candidates }
 
   split = min(batch, candidates.size / 2)
@@ -201,13 +221,12 @@ fn Citer.rules_of(self, sources: [Size]) -> List<Rule> {
 
 // Estimates the minutes between what a source speaks of and what a line does. Only the speed, and
 // the choice between sources that would both do, depend on this.
-fn Citer.distance(self, source: Size, stated: [Limit], network: Network) -> Int {
+fn Citer.distance(self, source: Size, points: [Size], network: Network) -> Int {
   var least = horizon
   for rule in @rules_of([source]) {
     :always(given) = rule else continue
-    for limit in stated {
-      // The higher of a limit's points is never the origin.
-      (a, b) = (max(given.from, given.to), max(limit.from, limit.to))
+    a = max(given.from, given.to)
+    for b in points {
       least = min(least, max(network.leads[a][b], network.leads[b][a]))
     }
   }

@@ -6,7 +6,7 @@ import ./meaning
 import ./network {
   Limit, Minute, Network, Rule, all_fit, fits, follows_all, is_dating, meets, origin,
 }
-import ./period { Day, Period, first_minute, last_minute }
+import ./period { Day, Period, day_at, first_minute, last_minute }
 
 // This point is when the painting was made. Each clip has two more.
 pub const making = 1
@@ -25,6 +25,21 @@ pub fn on_or_before(point: Size, day: Day) -> Limit {
 
 pub fn in_order(from: Size, to: Size) -> Limit { Limit { from, to, lead: 0 } }
 fn strictly_in_order(from: Size, to: Size) -> Limit { Limit { from, to, lead: 1 } }
+
+// Links or dates can show this, and one edge may rest on a link while the other rests on dates.
+pub fn shows_days_within(network: Network, inner: Size, outer: Size) -> Bool {
+  claim every times: List<Minute> {
+    if result and network.allows(times) { meaning.has_days_within(times, inner, outer) }
+  }
+
+  is_on_no_later_day(network, start(outer), start(inner))
+    and is_on_no_later_day(network, end(inner), end(outer))
+}
+
+fn is_on_no_later_day(network: Network, a: Size, b: Size) -> Bool {
+  network.implies(in_order(a, b))
+    or day_at(-network.leads[a][origin]) <= day_at(network.leads[origin][b])
+}
 
 // These say, clip by clip and fact by fact, that a network has taken in all the rules.
 pub spec fn respects(network: Network, clips: [Clip], statements: [Statement]) -> Bool {

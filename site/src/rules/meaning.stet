@@ -42,6 +42,13 @@ pub spec fn holds_on(times: [Minute], at: Int, day: Day) -> Bool {
   day_at(start(times, at)) <= day <= day_at(end(times, at))
 }
 
+// Every day of one clip's spell is a day of the other's. That's looser than "fell within", since on
+// a day that they share, either may begin or end first.
+pub spec fn has_days_within(times: [Minute], inner: Int, outer: Int) -> Bool {
+  day_at(start(times, outer)) <= day_at(start(times, inner))
+    and day_at(end(times, inner)) <= day_at(end(times, outer))
+}
+
 // Temporary clips cover the whole of this day, and the midnight at either end. So the painting
 // isn't away on a trip's first day or its last, but it is when one trip hands over to the next.
 pub spec fn is_away(times: [Minute], clips: [Clip], track: Track, day: Day) -> Bool {

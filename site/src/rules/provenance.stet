@@ -1,10 +1,11 @@
 // Drafts the ownership history, and says no more than the evidence does.
 import ./chain { Chain, Gap, nazi_era }
 import ./chronology { Chronology }
-import ./citations { Citer, fits_notes, follows_from }
+import ./citations { Citer, Stated, fits_notes, follows_from }
 import ./clip { Clip, Kind }
 import ./dossier { Dossier }
 import ./limits { end, in_order, making, on_or_after, on_or_before, start }
+import ./loans
 import ./meaning
 import ./network { Limit, Minute }
 import ./period { Day, Period, day_at }
@@ -12,8 +13,15 @@ import ./period { Day, Period, day_at }
 pub type Tone = plain | gap | nazi_era_gap
 
 // `notes` has the numbers of the sources that the line cites. An owner's or a keeper's line has the
-// position of its `clip`.
-pub data Line { text: Text, notes: List<Int> = [], tone: Tone = :plain, clip: Size? = none }
+// position of its `clip`, and a loan's has that of any `lender` that it names.
+pub data Line {
+  text: Text,
+  notes: List<Int> = [],
+  tone: Tone = :plain,
+  clip: Size? = none,
+  lender: Size? = none,
+}
+
 pub data Section { heading: Text, lines: List<Line> }
 
 const history_heading = "Provenance"
@@ -274,11 +282,20 @@ fn entry(
     stated += [in_order(end(above), start(at)), in_order(start(at), end(above))]
   }
 
+  lender = if clip.kind == :loan { loans.lender(chronology, at) } else { none }
+  close = lender.map(owner => lent_by(chronology.clips[owner].name)) else "."
+  within = [lender].filter_map(named => named.map(outer => (at, outer)))
   Line {
-    text: "{clip.name}, {means}{origin} {span.start.phrase()}{until}.",
-    notes: citer.notes(chronology, clip.id, stated),
+    text: "{clip.name}, {means}{origin} {span.start.phrase()}{until}{close}",
+    notes: citer.notes(chronology, clip.id, Stated { limits: stated, within }),
     clip: at,
+    lender,
   }
+}
+
+// A name such as "Agnew & Co." brings its own full stop.
+fn lent_by(name: Str) -> Text {
+  if name.ends_with(".") { "; lent by {name}" } else { "; lent by {name}." }
 }
 
 fn limits_of(point: Size, dates: Period) -> List<Limit> {
@@ -321,7 +338,7 @@ fn gap_line(citer: Citer, chronology: Chronology, gap: Gap) -> Line {
   text = "{finding} Others may have owned it {stretch(gap.dates)}."
   var stated: List<Limit> = [on_or_after(gap.after.map(at => end(at)) else making, gap.dates.first)]
   if gap.before is some(at) { stated.push(on_or_before(start(at), gap.dates.last)) }
-  notes = citer.notes(chronology, none, stated)
+  notes = citer.notes(chronology, none, Stated { limits: stated })
   if gap.touches_nazi_era() {
     Line { text: "[{text} This overlaps 1933–1945.]", notes, tone: :nazi_era_gap }
   } else {

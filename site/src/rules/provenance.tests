@@ -24,11 +24,11 @@ test "the sample's provenance states its gap, and keeps borrowers apart from own
     "Whitlock family, purchased from the above on 21 November 1968; until at least 2026. [8, 9]",
     "[No later owner is established. Others may have owned it from 2026 on.] [9]",
     "Loans and other custody",
-    "Northgate Gallery, borrowed on 4 May 1895; until 27 July 1895. [2]",
+    "Northgate Gallery, borrowed on 4 May 1895; until 27 July 1895; lent by Sir Edmund Harcourt. [2]",
     "Spedition Kranz, taken into storage on 2 October 1936; until sometime between 2 October 1936 and April 1951. [6, 7]",
-    "Kunsthalle Seefeld, borrowed in April 1951; until 1962. [7]",
+    "Kunsthalle Seefeld, borrowed in April 1951; until 1962; lent by Walter Amsler. [7]",
     "Exhibited",
-    "Lake Museum, borrowed on 17 September 1994; until 23 April 1995. [10]",
+    "Lake Museum, borrowed on 17 September 1994; until 23 April 1995; lent by Whitlock family. [8, 9, 10]",
     "Sources",
     "[1] The artist's account book",
   ]
@@ -167,7 +167,7 @@ test "loans with no link to another track change no word about the owners" (stor
   expect owners_part(lent) == owners_part(never_lent)
 }
 
-test "whatever links keepers to owners, each owner is printed once, and no keeper among them" (
+test "whatever links keepers to owners, each owner is listed once, and no keeper among them" (
   story: Story,
 ) {
   dossier = story.dossier()
@@ -175,7 +175,10 @@ test "whatever links keepers to owners, each owner is printed once, and no keepe
   below = drafted(dossier)[2 + above.size..]
   for name in owner_names {
     expect above.count(line => line.starts_with("{name}, ")) == 1
-    expect not below.any(line => line.contains(name))
+    for line in below {
+      is_loan = line.contains(", borrowed ")
+      expect not (if is_loan { line.replace("; lent by {name}.", "") } else { line }).contains(name)
+    }
   }
 
   for keeper in dossier.clips[3..5] {
@@ -269,12 +272,12 @@ test "owners, gaps and loans each cite what their dates rest on" {
     "Bea, purchased between 1931 and 1950; until at least 1960. [2, 3, 4, 5]",
     "[No later owner is established. Others may have owned it from 1960 on.] [5]",
     "Loans and other custody",
-    "Academy, borrowed by 1931; until sometime between 1931 and 1950. [2, 3, 4]",
+    "Academy, borrowed by 1931; until sometime between 1931 and 1950; lent by Ann. [2, 3, 4]",
   ]
 }
 
 // Switches off all but these sources, as a checker might, and sees if the page still gives the
-// line's dates and any "from the above".
+// line's dates and any "from the above", and has a loan's days within the clips that it names.
 fn bear_out(numbers: [Int], dossier: Dossier, lines: [Line], i: Int) -> Bool {
   var cited = copy dossier
   for at, source in dossier.sources { cited.set_aside(source.id, not numbers.has(at + 1)) }
@@ -291,9 +294,12 @@ fn bear_out(numbers: [Int], dossier: Dossier, lines: [Line], i: Int) -> Bool {
     and (span.end == printed.end or not line.text.contains("; until "))
     and (above.map(giver => found.hands_over(giver, at)) == true
       or not line.text.contains("from the above"))
+    and [line.lender].all(
+      named => named.map(outer => limits.shows_days_within(found.network, at, outer)) else true
+    )
 }
 
-fn check_notes(dossier: Dossier) {
+pub fn check_notes(dossier: Dossier) {
   for section in draft(dossier, worked_out(dossier)).filter(it => it.heading != "Sources") {
     for i, line in section.lines {
       var in_use = List<Int>(), mentioning = List<Int>()
