@@ -64,6 +64,6 @@ test "a dossier of 40 clips, half of them temporary, is dated and drafted" {
   expect held(tab, :place) == "Possible / Town 2 or City 1892"
   tab.click(role(:tab, "Provenance"))
   expect tab.texts(css(".draft p")).has(
-    "Museum 1892, borrowed between 1890 and May 1892; until sometime between May 1892 and 1895; lent by Owner 2. [21, 23, 24, 25, 29]"
+    "Museum 1892, City 1892, borrowed between 1890 and May 1892; until sometime between May 1892 and 1895; lent by Owner 2. [21, 23, 24, 25, 29]"
   )
 }

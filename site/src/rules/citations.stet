@@ -33,8 +33,7 @@ fn Stated.points(self) -> List<Size> {
     + @within.flat_map(((_, outer)) => [limits.start(outer), limits.end(outer)])
 }
 
-// What some sources show. The `open` rules are choices that the network hasn't made yet, and that
-// a further source may force.
+// What some sources show, and the choices that they leave `open`.
 type Known { network: Network, open: List<Rule> }
   claim all_fit(@open, @network.leads.size)
 
@@ -50,12 +49,7 @@ fn Known.new(start: Network, rules: [Rule]) -> Known {
   }
 
   network = start.settled(rules) else panic("the sources in use agree, so any few of them do")
-  open = rules.filter(
-    rule => rule is :either(first, second)
-      and not network.implies(first)
-      and not network.implies(second)
-  )
-  Known { network, open }
+  Known { network, open: network.open_choices(rules) }
 }
 
 // This is what all the lines of a draft share. `blank` is what's known without any source.
@@ -167,13 +161,7 @@ spec fn Citer.suffice(self, known: Known, sources: [Size], stated: Stated) -> Bo
 // Picks the `candidates` without which `known` doesn't show what's stated. It takes a batch of them
 // as read while it picks from the rest, and then picks from that batch. Each step builds on the
 // last one's network, which is far quicker than leaving out one source at a time and starting over.
-fn Citer.needed(
-  self,
-  known: Known,
-  candidates: [Size],
-  stated: Stated,
-  batch: Size,
-) -> List<Size> {
+fn Citer.needed(self, known: Known, candidates: [Size], stated: Stated, batch: Size) -> List<Size> {
   proved require known.network.leads.size == @blank.network.leads.size
   proved require every at in candidates { at < @dossier.sources.size }
   claim every at in result { candidates.has(at) }

@@ -24,7 +24,7 @@ pub fn on_or_before(point: Size, day: Day) -> Limit {
 }
 
 pub fn in_order(from: Size, to: Size) -> Limit { Limit { from, to, lead: 0 } }
-fn strictly_in_order(from: Size, to: Size) -> Limit { Limit { from, to, lead: 1 } }
+pub fn strictly_in_order(from: Size, to: Size) -> Limit { Limit { from, to, lead: 1 } }
 
 // Links or dates can show this, and one edge may rest on a link while the other rests on dates.
 pub fn shows_days_within(network: Network, inner: Size, outer: Size) -> Bool {

@@ -1,6 +1,7 @@
-import ./clip { Clip }
+import ./clip { Kind }
+import ./clip_entry { ClipEntry }
 import ./dossier { Dossier }
-import ./evidence { Fact }
+import ./evidence { Fact, LinkVerb }
 import ./exhibitions { lasted, with_trips }
 import ./helpers { dated }
 import ./provenance
@@ -57,7 +58,143 @@ test "a line adds no dated source for a lender that its own source gives" {
   ]) == "Salon, borrowed in 1912; until 1912; lent by Ann. [3]"
 }
 
-test "a keeper who isn't a borrower has no lender" {
-  dossier = with_trips([("Ann", :gift)], [("Bank", :storage)], [[:linked(2, :within, 1)]])
+test "a keeper who isn't a borrower has no town and no lender" {
+  dossier = with_trips(
+    [("Ann", :gift), ("Rome", :location)],
+    [("Bank", :storage)],
+    [[:linked(3, :within, 1), :linked(3, :within, 2)]],
+  )
   expect line_of(dossier, "Bank") == "Bank, taken into storage at an unknown date. [1]"
+}
+
+fn lay_loan(edit dossier: Dossier, name: Str, venue: Str, began: Str, ended: Str) {
+  entry = ClipEntry { name, kind: :loan, is_temporary: true, venue, began, ended, source: name }
+  entry.lay(edit dossier)
+}
+
+const museum = 1
+const basel = 2
+
+// The Museum has it in Basel from 1950 to 1990. Any temporary clips have the ids from 5 on.
+fn long_loan(trips: [(Str, Kind)] = [], sources: [List<Fact>] = []) -> Dossier {
+  given: List<List<Fact>> = [
+    lasted(museum, "1950", "1990") + [:linked(museum, :within, basel)],
+    [
+      dated(3, :began, "1940"), :linked(3, :passed_to, 4), dated(4, :began, "1970"),
+      dated(4, :seen, "2000"),
+    ],
+  ]
+  homes: List<(Str, Kind)> = [
+    ("Museum", :loan), ("Basel", :location), ("Ann", :gift), ("Ben", :gift),
+  ]
+  with_trips(homes, trips, given + sources)
+}
+
+const in_basel = "Museum, Basel, borrowed in 1950; until 1990. [1]"
+const nowhere = "Museum, borrowed in 1950; until 1990. [1]"
+
+test "a loan that outlasts a sale has a town, and no lender" {
+  expect line_of(long_loan(), "Museum") == in_basel
+}
+
+test "a long loan keeps its town when it's lent on, and the owner is the lender of that" {
+  var dossier = long_loan()
+  lay_loan(edit dossier, "Tate", "London", "1 March 1980", "30 June 1980")
+  expect line_of(dossier, "Museum") == in_basel
+  expect line_of(dossier, "Tate")
+    == "Tate, London, borrowed on 1 March 1980; until 30 June 1980; lent by Ben. [2, 3]"
+}
+
+test "it keeps it however loosely its trips are dated" {
+  var dossier = long_loan()
+  (began, ended) = each(("1980", "1980"), ("after 1960", ""), ("", ""))
+  lay_loan(edit dossier, "Tate", "London", began, ended)
+  lay_loan(edit dossier, "Louvre", "Paris", began, ended)
+  expect line_of(dossier, "Museum") == in_basel
+}
+
+fn keeps_town(left: Str, came_back: Str) -> Bool {
+  dossier = long_loan(
+    [("Tate", :loan), ("London", :location)],
+    [lasted(5, "1 March 1980", "30 June 1980"), lasted(6, left, came_back)],
+  )
+  line_of(dossier, "Museum") == in_basel
+}
+
+// The painting isn't away on a trip's first day or its last, so a night out of town doesn't count.
+test keeps_town {
+  "1 March 1980", "30 June 1980"     => true
+  "29 February 1980", "30 June 1980" => false
+  "1 March 1980", "1 July 1980"      => false
+  "April 1980", "May 1980"           => true
+  "1 May 1985", "2 May 1985"         => true
+  "1 May 1985", "3 May 1985"         => false
+  "1900", "1 January 1950"           => true
+  "1900", "2 January 1950"           => false
+}
+
+test "a stay out of town may span a tour, but not a homecoming" {
+  (verb, line) = each((LinkVerb.passed_to, in_basel), (LinkVerb.before, nowhere))
+  dossier = long_loan(
+    [("Tate", :loan), ("Academy", :loan), ("London", :location)],
+    [[:linked(5, verb, 6), :linked(7, :began_with, 5), :linked(7, :ended_with, 6)]],
+  )
+  expect line_of(dossier, "Museum") == line
+}
+
+test "two nights out of town may make a day away, unless they're a day apart" {
+  (left, came_back, line) =
+    each(("2 May 1985", "3 May 1985", nowhere), ("3 May 1985", "4 May 1985", in_basel))
+  dossier = long_loan(
+    [("Bern", :location), ("Chur", :location)],
+    [lasted(5, "1 May 1985", "2 May 1985"), lasted(6, left, came_back)],
+  )
+  expect line_of(dossier, "Museum") == line
+}
+
+test "a home town isn't named while an undated trip may fall within the loan" {
+  expect line_of(long_loan([("Nice", :location)]), "Museum") == nowhere
+  expect line_of(long_loan([("Nice", :location)], [[:linked(5, :before, museum)]]), "Museum")
+    == "Museum, Basel, borrowed in 1950; until 1990. [1, 3]"
+}
+
+test "an exhibition at home keeps its town beside an undated one elsewhere, which can't overlap it" {
+  var dossier = long_loan()
+  lay_loan(edit dossier, "Fair", "", "1 March 1980", "30 June 1980")
+  lay_loan(edit dossier, "Tate", "London", "", "")
+  expect line_of(dossier, "Fair")
+    == "Fair, Basel, borrowed on 1 March 1980; until 30 June 1980; lent by Ben. [1, 2, 3]"
+}
+
+fn day_of_sale() -> Dossier {
+  with_trips(
+    [("Ann", :purchase), ("Ben", :purchase), ("Kent", :location)],
+    [],
+    [[:linked(1, :passed_to, 2), dated(2, :began, "5 May 1960"), dated(3, :throughout, "1960")]],
+  )
+}
+
+test "on the day of a sale neither owner is the lender, and a temporary place beats a home" {
+  var dossier = day_of_sale()
+  lay_loan(edit dossier, "Fair", "Paris", "5 May 1960", "5 May 1960")
+  expect line_of(dossier, "Fair") == "Fair, Paris, borrowed on 5 May 1960; until 5 May 1960. [2]"
+}
+
+test "two temporary places that fit leave no town, though the home fits too" {
+  var dossier = day_of_sale()
+  lay_loan(edit dossier, "Fair", "Paris", "5 May 1960", "5 May 1960")
+  lay_loan(edit dossier, "Salon", "Lille", "5 May 1960", "5 May 1960")
+  expect line_of(dossier, "Fair") == "Fair, borrowed on 5 May 1960; until 5 May 1960. [2]"
+}
+
+test "nor is either of two homes named on the day of a move" {
+  dossier = with_trips(
+    [("Kent", :location), ("Bath", :location)],
+    [("Fair", :loan)],
+    [
+      [:linked(1, :passed_to, 2), dated(2, :began, "5 May 1960")],
+      lasted(3, "5 May 1960", "5 May 1960"),
+    ],
+  )
+  expect line_of(dossier, "Fair") == "Fair, borrowed on 5 May 1960; until 5 May 1960. [2]"
 }

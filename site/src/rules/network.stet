@@ -110,6 +110,19 @@ pub fn Network.restricted(self, points: [Size]) -> Network {
   }
 }
 
+// Adds points of which nothing is known.
+pub fn Network.widened(self, extra: Size) -> Network {
+  size = @leads.size + extra
+  Network { leads: List.filled_by(size, a => List.filled_by(size, b => @lead_or_loosest(a, b))) }
+}
+
+// A point that the network lacks could be as early as the origin, or as late as the horizon.
+fn Network.lead_or_loosest(self, from: Size, to: Size) -> Lead {
+  if from == to { return 0 }
+  target = if to < @leads.size { to } else { origin }
+  if from < @leads.size { @leads[from][target] } else { @leads[origin][target] - horizon }
+}
+
 // Puts every point as early as it can go.
 pub fn Network.earliest(self) -> List<Minute> {
   claim @allows(result)
@@ -129,6 +142,13 @@ pub fn Network.implies(self, limit: Limit) -> Bool {
 
 pub fn Network.rules_out(self, limit: Limit) -> Bool {
   @has(limit) and @leads[limit.to][limit.from] + limit.lead > 0
+}
+
+// Keeps the choices that the network hasn't made yet, and that a further limit may force.
+pub fn Network.open_choices(self, rules: [Rule]) -> List<Rule> {
+  rules.filter(
+    rule => rule is :either(first, second) and not @implies(first) and not @implies(second)
+  )
 }
 
 // Adds one limit, and with it every chain of limits that runs through it.

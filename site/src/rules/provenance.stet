@@ -13,12 +13,13 @@ import ./period { Day, Period, day_at }
 pub type Tone = plain | gap | nazi_era_gap
 
 // `notes` has the numbers of the sources that the line cites. An owner's or a keeper's line has the
-// position of its `clip`, and a loan's has that of any `lender` that it names.
+// position of its `clip`, and a loan's has those of any `town` and `lender` that it names.
 pub data Line {
   text: Text,
   notes: List<Int> = [],
   tone: Tone = :plain,
   clip: Size? = none,
+  town: Size? = none,
   lender: Size? = none,
 }
 
@@ -29,21 +30,27 @@ const other_owners_heading = "Other owners, whose place in the order isn't known
 const custody_heading = "Loans and other custody"
 const exhibited_heading = "Exhibited"
 
-// A clip's line opens with its name, and how it came by the painting.
-pub spec fn opening(chronology: Chronology, at: Size) -> [u8] {
+// A clip's line opens with its name, any town, and how it came by the painting.
+pub spec fn Line.opening(self, chronology: Chronology, at: Size) -> [u8] {
   require at < chronology.clips.size
 
   clip = chronology.clips[at]
-  clip.name.bytes + ", " + arrival(clip.kind, chronology.follows_another(at))
+  venue = if @town is some(place) and chronology.clips.get(place) is some(stay) {
+    stay.name.bytes + ", "
+  } else {
+    []
+  }
+
+  clip.name.bytes + ", " + venue + arrival(clip.kind, chronology.follows_another(at))
 }
 
 pub spec fn Line.names(self, chronology: Chronology, at: Size) -> Bool {
-  at < chronology.clips.size and @text.bytes.starts_with(opening(chronology, at))
+  at < chronology.clips.size and @text.bytes.starts_with(@opening(chronology, at))
 }
 
 pub spec fn Line.says_from_above(self, chronology: Chronology, at: Size) -> Bool {
   at < chronology.clips.size
-    and @text.bytes.starts_with(opening(chronology, at) + " from the above")
+    and @text.bytes.starts_with(@opening(chronology, at) + " from the above")
 }
 
 // The line gives these dates as a gap, and warns of them just if they touch 1933–1945.
@@ -282,13 +289,16 @@ fn entry(
     stated += [in_order(end(above), start(at)), in_order(start(at), end(above))]
   }
 
+  town = if clip.kind == :loan { loans.town(chronology, at) } else { none }
   lender = if clip.kind == :loan { loans.lender(chronology, at) } else { none }
+  venue = town.map(place => "{chronology.clips[place].name}, ") else ""
   close = lender.map(owner => lent_by(chronology.clips[owner].name)) else "."
-  within = [lender].filter_map(named => named.map(outer => (at, outer)))
+  within = [town, lender].filter_map(named => named.map(outer => (at, outer)))
   Line {
-    text: "{clip.name}, {means}{origin} {span.start.phrase()}{until}{close}",
+    text: "{clip.name}, {venue}{means}{origin} {span.start.phrase()}{until}{close}",
     notes: citer.notes(chronology, clip.id, Stated { limits: stated, within }),
     clip: at,
+    town,
     lender,
   }
 }

@@ -24,11 +24,11 @@ test "the sample's provenance states its gap, and keeps borrowers apart from own
     "Whitlock family, purchased from the above on 21 November 1968; until at least 2026. [8, 9]",
     "[No later owner is established. Others may have owned it from 2026 on.] [9]",
     "Loans and other custody",
-    "Northgate Gallery, borrowed on 4 May 1895; until 27 July 1895; lent by Sir Edmund Harcourt. [2]",
+    "Northgate Gallery, London, borrowed on 4 May 1895; until 27 July 1895; lent by Sir Edmund Harcourt. [2]",
     "Spedition Kranz, taken into storage on 2 October 1936; until sometime between 2 October 1936 and April 1951. [6, 7]",
-    "Kunsthalle Seefeld, borrowed in April 1951; until 1962; lent by Walter Amsler. [7]",
+    "Kunsthalle Seefeld, Zürich, borrowed in April 1951; until 1962; lent by Walter Amsler. [7]",
     "Exhibited",
-    "Lake Museum, borrowed on 17 September 1994; until 23 April 1995; lent by Whitlock family. [8, 9, 10]",
+    "Lake Museum, Chicago, borrowed on 17 September 1994; until 23 April 1995; lent by Whitlock family. [8, 9, 10]",
     "Sources",
     "[1] The artist's account book",
   ]
@@ -184,7 +184,8 @@ test "whatever links keepers to owners, each owner is listed once, and no keeper
   for keeper in dossier.clips[3..5] {
     expect not above.any(line => line.contains(keeper.name))
     expect below.count(line => line.contains(keeper.name)) == Int(keeper.kind != :possession)
-    expect below.any(line => line.starts_with("{keeper.name}, borrowed ")) == (keeper.kind == :loan)
+    expect below.any(line => line.replace(", Rome,", ",").starts_with("{keeper.name}, borrowed "))
+      == (keeper.kind == :loan)
   }
 }
 
@@ -294,7 +295,7 @@ fn bear_out(numbers: [Int], dossier: Dossier, lines: [Line], i: Int) -> Bool {
     and (span.end == printed.end or not line.text.contains("; until "))
     and (above.map(giver => found.hands_over(giver, at)) == true
       or not line.text.contains("from the above"))
-    and [line.lender].all(
+    and [line.town, line.lender].all(
       named => named.map(outer => limits.shows_days_within(found.network, at, outer)) else true
     )
 }
