@@ -103,6 +103,8 @@ test "a long loan keeps its town when it's lent on, and the owner is the lender 
   expect line_of(dossier, "Museum") == in_basel
   expect line_of(dossier, "Tate")
     == "Tate, London, borrowed on 1 March 1980; until 30 June 1980; lent by Ben. [2, 3]"
+  expect provenance.as_text(dossier, provenance.draft(dossier, worked_out(dossier)))
+    .contains("\nExhibited\nTate, London, ")
 }
 
 test "it keeps it however loosely its trips are dated" {

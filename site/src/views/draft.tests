@@ -1,4 +1,5 @@
-import test_tabs { css, open_tab, role }
+import test_tabs { BrowserTab, css, open_tab, role }
+import ../rules/exhibitions { with_trips }
 import ../rules/helpers { dated, dates, dossier_of }
 import ./browsing { go_to, held, open_dossier }
 
@@ -109,4 +110,46 @@ test "a redraft that meets a contradiction gives way to it" {
   expect tab.count(css(".draft")) == 0 and tab.count(css(".contradiction")) > 0
   other.click("Undo")
   expect tab.texts(css(".draft p"))[2].ends_with("[2, 3, 4, 5]")
+}
+
+fn loan_lines(tab: BrowserTab) -> List<Text> {
+  tab.click(role(:tab, "Provenance"))
+  tab.texts(css(".draft p")).filter(line => line.contains(", borrowed "))
+}
+
+test "the example's loans are shown and copied with their towns and lenders" {
+  tab = open_tab("/")
+  lines = loan_lines(tab)
+  expect lines == [
+    "Northgate Gallery, London, borrowed on 4 May 1895; until 27 July 1895; lent by Sir Edmund Harcourt. [2]",
+    "Kunsthalle Seefeld, Zürich, borrowed in April 1951; until 1962; lent by Walter Amsler. [7]",
+    "Lake Museum, Chicago, borrowed on 17 September 1994; until 23 April 1995; lent by Whitlock family. [8, 9, 10]",
+  ]
+  tab.click("Copy as text")
+  copied = tab.copied() else panic("nothing was copied")
+  expect lines.all(line => copied.contains("\n{line}\n"))
+}
+
+test "a loan that's laid with only its dates gets a town and a lender, whose name it follows" {
+  (venue, town) = each(("", "Kent"), ("London", "London"))
+  records = ["1900", "1930"].map(year => [dated(1, :seen, year), dated(2, :seen, year)].list())
+  tab = open_tab("/")
+  open_dossier(tab, with_trips([("Lord Ashe", :purchase), ("Kent", :location)], [], records))
+  tab.click("Add keeper")
+  tab.type("Name", "Academy")
+  tab.type("How they came to have it", "Loan")
+  tab.click("Temporary, such as an exhibition")
+  tab.type("Where it was", venue)
+  tab.type("Began", "4 May 1912")
+  tab.type("Ended", "27 July 1912")
+  tab.type("According to", "Catalogue")
+  tab.press_in("Name", "enter")
+  loan = "Academy, {town}, borrowed on 4 May 1912; until 27 July 1912"
+  expect loan_lines(tab) == ["{loan}; lent by Lord Ashe. [1, 2, 3]"]
+
+  tab.click("Ownership by Lord Ashe")
+  tab.click("Edit this clip")
+  tab.type("Name", "the 3rd Lord Ashe")
+  tab.click("Save")
+  expect loan_lines(tab) == ["{loan}; lent by the 3rd Lord Ashe. [1, 2, 3]"]
 }
