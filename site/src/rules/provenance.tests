@@ -323,7 +323,7 @@ pub fn check_notes(dossier: Dossier) {
 }
 
 // Files the facts a few to a source, behind a source that has them all and is switched off.
-fn refiled(dossier: Dossier, per_source: RunSize) -> Dossier {
+pub fn refiled(dossier: Dossier, per_source: RunSize) -> Dossier {
   facts = dossier.statements().map(statement => statement.fact)
   var file = copy dossier
   for source in dossier.sources { file.remove_source(source.id) }

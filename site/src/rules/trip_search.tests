@@ -10,15 +10,15 @@ import ./network { Limit }
 import ./period { Day, first_minute }
 import ./worlds { SmallFact, Tale, worked_out }
 
-// This point is any moment that a question needs, and comes after those of the six clips.
-const moment = 14
-const trips: List<Size> = [2, 3, 4]
+// These are a tale's temporary keepers.
+const tale_trips: List<Size> = [2, 3, 4]
 
-// A dating meets all the limits, and one side of each choice.
-data Puzzle { limits: List<Limit> = [], choices: List<(Limit, Limit)> = [] }
+// A dating meets all the limits, and one side of each choice. The point `moment` is any that a
+// question needs, and comes after those of the clips.
+pub data Puzzle { moment: Size, limits: List<Limit> = [], choices: List<(Limit, Limit)> = [] }
 
-fn puzzle_of(dossier: Dossier) -> Puzzle {
-  var puzzle = Puzzle {}
+pub fn puzzle_of(dossier: Dossier) -> Puzzle {
+  var puzzle = Puzzle { moment: 2 * dossier.clips.size + 2 }
   for a, clip in dossier.clips {
     puzzle.limits += [in_order(making, start(a)), Limit { from: start(a), to: end(a), lead: 1 }]
     for b, other in dossier.clips[..a] {
@@ -35,9 +35,10 @@ fn puzzle_of(dossier: Dossier) -> Puzzle {
       puzzle.limits.push(limit)
     }
 
-    // Clips 1 and 2 are the homes. The place has no other clip on its track.
-    :dated(1 | 2, :seen, dates) = statement.fact else continue
-    for at in trips {
+    :dated(id, :seen, dates) = statement.fact else continue
+    recorded = dossier.clips[id - 1]
+    for at, clip in dossier.clips {
+      if recorded.is_temporary or not clip.is_temporary or clip.track() != recorded.track() { continue }
       puzzle.choices.push((on_or_after(start(at), dates.first), on_or_before(end(at), dates.last)))
     }
   }
@@ -45,10 +46,10 @@ fn puzzle_of(dossier: Dossier) -> Puzzle {
   puzzle
 }
 
-fn Puzzle.can(self, more: [Limit], more_choices: [(Limit, Limit)] = []) -> Bool {
+pub fn Puzzle.can(self, more: [Limit], more_choices: [(Limit, Limit)] = []) -> Bool {
   wanted = @limits + more
-  var times = [0; moment + 1]
-  for _ in 0..=moment {
+  var times = List.filled(@moment + 1, 0)
+  for _ in 0..=@moment {
     for limit in wanted {
       times[limit.to] = max(times[limit.to], times[limit.from] + limit.lead)
     }
@@ -62,8 +63,8 @@ fn Puzzle.can(self, more: [Limit], more_choices: [(Limit, Limit)] = []) -> Bool 
 
 fn misses(times: [Int], limit: Limit) -> Bool { times[limit.to] - times[limit.from] < limit.lead }
 
-// Tries each tour that begins with these trips, to see if it can span the day.
-fn Puzzle.can_be_away(self, day: Day, tour: [Size] = []) -> Bool {
+// Tries each tour of the trips that begins like this one, to see if it can span the day.
+pub fn Puzzle.can_be_away(self, trips: [Size], day: Day, tour: [Size] = []) -> Bool {
   if tour is [first, ..] {
     var wanted: List<Limit> = [
       on_or_before(start(first), day - 1),
@@ -79,19 +80,20 @@ fn Puzzle.can_be_away(self, day: Day, tour: [Size] = []) -> Bool {
     if @can(wanted) { return true }
   }
 
-  trips.any(next => not tour.has(next) and @can_be_away(day, tour + [next]))
+  trips.any(next => not tour.has(next) and @can_be_away(trips, day, tour + [next]))
 }
 
-// Whether there can be a moment that no trip includes, within the day or just before it.
-fn Puzzle.can_be_home(self, day: Day, more: [Limit]) -> Bool {
+// Adds that there's a moment that no trip includes, within the day or just before it.
+pub fn Puzzle.at_home(self, trips: [Size], day: Day) -> Puzzle {
+  moment = @moment
   that_day = [Limit { from: 0, to: moment, lead: first_minute(day) - 1 }, on_or_before(moment, day)]
-  @can(
-    more + that_day,
-    trips.map(at => (in_order(end(at), moment), Limit { from: moment, to: start(at), lead: 1 })),
-  )
+  apart = trips.map(at => (in_order(end(at), moment), Limit { from: moment, to: start(at), lead: 1 }))
+  Puzzle { moment, limits: @limits + that_day, choices: @choices + apart }
 }
 
-fn Puzzle.can_miss(self, at: Size, day: Day) -> Bool {
+fn Puzzle.can_be_home(self, day: Day, more: [Limit]) -> Bool { @at_home(tale_trips, day).can(more) }
+
+pub fn Puzzle.can_miss(self, at: Size, day: Day) -> Bool {
   @can([on_or_after(start(at), day + 1)]) or @can([on_or_before(end(at), day - 1)])
 }
 
@@ -110,12 +112,12 @@ fn Puzzle.can_be_unheld(self, day: Day) -> Bool {
 
 fn Puzzle.standing(self, at: Size, day: Day) -> Standing {
   in_spell = [on_or_before(start(at), day), on_or_after(end(at), day)]
-  is_home = not trips.has(at)
+  is_home = not tale_trips.has(at)
   if not (if is_home { @can_be_home(day, in_spell) } else { @can(in_spell) }) { return :ruled_out }
-  if @can_miss(at, day) or (is_home and @can_be_away(day)) { :possible } else { :certain }
+  if @can_miss(at, day) or (is_home and @can_be_away(tale_trips, day)) { :possible } else { :certain }
 }
 
-fn Puzzle.has_no_open_order(self, found: Chronology) -> Bool {
+pub fn Puzzle.has_no_open_order(self, found: Chronology) -> Bool {
   @choices.all(((a, b)) => found.network.implies(a) or found.network.implies(b))
 }
 
