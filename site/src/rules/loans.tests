@@ -200,3 +200,18 @@ test "nor is either of two homes named on the day of a move" {
   )
   expect line_of(dossier, "Fair") == "Fair, borrowed on 5 May 1960; until 5 May 1960. [2]"
 }
+
+// Trying every order of the trips, to see if they could lead up to the night away, would never end.
+test "a loan keeps its town after many undated trips, which can't run on into a night away" {
+  var dossier = long_loan([("Bern", :location)], [lasted(5, "1 January 1950", "2 January 1950")])
+  _ = dossier.add_source("Letter", "", [:linked(5, :within, museum)])
+  store = dossier.add_clip("Store", :storage)
+  _ = dossier.add_source("Receipt", "", [:linked(store, :before, museum)])
+  for number in 1..=18 {
+    trip = dossier.add_clip("Spa {number}", :location, is_temporary: true)
+    _ = dossier.add_source("Diary", "", [:linked(trip, :before, store)])
+  }
+
+  expect line_of(dossier, "Museum")
+    == "Museum, Basel, borrowed on 1 January 1950; until 1990. [1, 3, 4, 5]"
+}

@@ -53,25 +53,47 @@ fn excluding(trip: Size, point: Size) -> List<Rule> {
   [:either(is_over, is_to_come), :either(is_to_come, is_over)]
 }
 
-// Whether these trips may cover the whole day. Starting with the one that has its last minute saves
-// trying tours that could never get that far.
+// Whether these trips may cover the whole day, with one at its `night` and one at its `eve`.
 fn Supposition.may_be_away(self, trips: [Size]) -> Bool {
-  trips.any(last => @during(last, @night()) is some(out) and out.may_tour(trips, @eve(), last))
+  trips.any(last => {
+    late = @during(last, @night()) else return false
+
+    // This is less exact than supposing each first trip in turn, but far quicker.
+    if not late.may_tour(trips, [@eve()], last) { return false }
+    trips.any(first => {
+      out = late.during(first, @eve()) else return false
+      out.may_tour(trips, [end(first)], last)
+    })
+  })
 }
 
-// Whether these trips may cover every minute from a point until the `last` of them begins.
-fn Supposition.may_tour(self, trips: [Size], from: Size, last: Size) -> Bool {
-  @given([in_order(start(last), from)]) is not none
-    or trips.any(at => @during(at, from) is some(out) and out.may_tour(trips, end(at), last))
+// Whether these trips may carry on from one of the points `reached` until the `last` one begins. It
+// takes each handover by itself, since undated trips can go in too many orders to try.
+fn Supposition.may_tour(self, trips: [Size], reached: [Size], last: Size) -> Bool {
+  if reached.any(point => @given([in_order(start(last), point)]) is not none) { return true }
+  further = trips.filter(
+    at => at != last
+      and not reached.has(end(at))
+      and reached.any(point => @has_room_for(including(at, point)))
+  )
+  not further.is_empty() and @may_tour(trips, reached + further.map(at => end(at)), last)
+}
+
+fn including(clip: Size, point: Size) -> List<Limit> {
+  [in_order(start(clip), point), strictly_in_order(point, end(clip))]
+}
+
+fn Supposition.has_room_for(self, supposed: [Limit]) -> Bool {
+  supposed.all(limit => not @network.rules_out(limit))
 }
 
 fn Supposition.during(self, clip: Size, point: Size) -> Supposition? {
-  @given([in_order(start(clip), point), strictly_in_order(point, end(clip))])
+  @given(including(clip, point))
 }
 
 // Returns none if the evidence has no room for these limits too.
 fn Supposition.given(self, supposed: [Limit]) -> Supposition? {
-  if supposed.any(limit => @network.rules_out(limit)) { return none }
+  if not @has_room_for(supposed) { return none }
   network = try @network.settled(supposed.map(limit => Rule.always(limit)) + @open)
   narrowed = Supposition { network, open: network.open_choices(@open) }
 
