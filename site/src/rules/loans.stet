@@ -2,14 +2,60 @@
 import ./chronology { Chronology }
 import ./clip { Track }
 import ./limits { shows_days_within }
+import ./meaning { has_days_within, has_it_throughout }
+import ./network { Minute }
 import ./outings
+import ./period { Day, last_minute }
+
+// The clip is on this track, and had the painting throughout the loan in every dating.
+pub spec fn fits(chronology: Chronology, loan: Size, at: Size, track: Track) -> Bool {
+  clips = chronology.clips
+  loan < clips.size
+    and at < clips.size
+    and clips[at].track() == track
+    and every times: List<Minute> {
+      (if chronology.network.allows(times) { has_days_within(times, loan, at) })
+        and if chronology.allows(times) { has_it_throughout(times, clips, at, loan) }
+    }
+}
+
+// No clip of the same sort is seen to include the loan's days too, and nor is a temporary one.
+spec fn has_no_rival(chronology: Chronology, loan: Size, at: Size) -> Bool {
+  require at < chronology.clips.size
+
+  named = chronology.clips[at]
+  every other, clip in chronology.clips {
+    if other != at
+        and clip.track() == named.track()
+        and (clip.is_temporary or not named.is_temporary) {
+      not shows_days_within(chronology.network, loan, other)
+    }
+  }
+}
 
 pub fn lender(chronology: Chronology, loan: Size) -> Size? {
+  require loan < chronology.clips.size
+  claim if result is some(at) {
+    fits(chronology, loan, at, :ownership) and has_no_rival(chronology, loan, at)
+  }
+
+  // No owner is temporary, so the painting is never away from one.
+  prove every times: List<Minute> {
+    every day: Day {
+      not meaning.is_out(times, chronology.clips, :ownership, last_minute(day))
+    }
+  }
+
   only(around(chronology, loan, :ownership, false))
 }
 
 // A temporary place has the painting throughout its stay, but a home may not.
 pub fn town(chronology: Chronology, loan: Size) -> Size? {
+  require loan < chronology.clips.size and chronology.clips[loan].kind == :loan
+  claim if result is some(at) {
+    fits(chronology, loan, at, :place) and has_no_rival(chronology, loan, at)
+  }
+
   visited = around(chronology, loan, :place, true)
   if not visited.is_empty() { return only(visited) }
   home = try only(around(chronology, loan, :place, false))

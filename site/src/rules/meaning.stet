@@ -72,6 +72,15 @@ pub spec fn has_painting(times: [Minute], clips: [Clip], at: Int, day: Day) -> B
     and (clips[at].is_temporary or not is_away(times, clips, clips[at].track(), day))
 }
 
+// This is what a loan's line says of its town and of its lender.
+pub spec fn has_it_throughout(times: [Minute], clips: [Clip], at: Int, loan: Int) -> Bool {
+  require 0 <= at < clips.size and 0 <= loan < clips.size
+
+  has_days_within(times, loan, at) and every day: Day {
+    if has_painting(times, clips, loan, day) { has_painting(times, clips, at, day) }
+  }
+}
+
 pub spec fn is_true(times: [Minute], clips: [Clip], fact: Fact) -> Bool {
   match fact {
     :made(dates) => dates.first <= day_at(made(times)) <= dates.last

@@ -112,6 +112,11 @@ pub fn Network.restricted(self, points: [Size]) -> Network {
 
 // Adds points of which nothing is known.
 pub fn Network.widened(self, extra: Size) -> Network {
+  claim result.leads.size == @leads.size + extra
+  claim every times: List<Minute> {
+    if times.size == result.leads.size and @allows(times[..@leads.size]) { result.allows(times) }
+  }
+
   size = @leads.size + extra
   Network { leads: List.filled_by(size, a => List.filled_by(size, b => @lead_or_loosest(a, b))) }
 }

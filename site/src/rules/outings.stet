@@ -5,26 +5,122 @@
 // that there is such a day, and sees whether the evidence has room for it.
 import ./chronology { Chronology }
 import ./limits { end, in_order, on_or_before, start, strictly_in_order }
-import ./network { Limit, Network, Rule, origin }
-import ./period { day_at, first_minute, last_minute }
+import ./meaning { has_painting, holds_on, is_away, is_out }
+import ./network { Limit, Minute, Network, Rule, all_fit, fits, follows_all, meets, origin }
+import ./period { Day, day_at, first_minute, last_minute }
 
 const one_day = first_minute(1)
 
 // The network has three more points than the chronology's. `eve` is the minute before the day,
 // `night` is its last, and `moment` is any from the one to the other.
 type Supposition { network: Network, open: List<Rule> }
+  claim @network.leads.size > 3 and all_fit(@open, @network.leads.size)
 
 fn Supposition.eve(self) -> Size { @network.leads.size - 3 }
 fn Supposition.night(self) -> Size { @network.leads.size - 2 }
 fn Supposition.moment(self) -> Size { @network.leads.size - 1 }
 
+// A scene is a dating with those three points added, in which the day runs from one midnight to the
+// next.
+spec fn marks_a_day(scene: [Minute]) -> Bool {
+  scene.size > 3
+    and scene[scene.size - 2] == last_minute(day_at(scene[scene.size - 2]))
+    and scene[scene.size - 3] == scene[scene.size - 2] - one_day
+}
+
+spec fn Supposition.allows(self, scene: [Minute]) -> Bool {
+  @network.allows(scene) and follows_all(scene, @open) and marks_a_day(scene)
+}
+
+spec fn Supposition.has(self, clips: [Size]) -> Bool {
+  every at in clips { 2 * at + 3 < @network.leads.size }
+}
+
+spec fn includes(scene: [Minute], at: Int, minute: Int) -> Bool {
+  meaning.start(scene, at) <= minute < meaning.end(scene, at)
+}
+
+spec fn cover(scene: [Minute], trips: [Size], from: Int, until: Int) -> Bool {
+  every minute in from..until {
+    any at in trips { includes(scene, at, minute) }
+  }
+}
+
+// The scene's moment shows that the keeper has the painting on its day.
+spec fn is_kept(scene: [Minute], chronology: Chronology, keeper: Size) -> Bool {
+  require keeper < chronology.clips.size and scene.size > 3
+
+  (eve, night, moment) = (scene[scene.size - 3], scene[scene.size - 2], scene[scene.size - 1])
+  eve <= moment <= night
+    and holds_on(scene, keeper, day_at(night))
+    and if chronology.clips[keeper].is_temporary {
+      includes(scene, keeper, moment)
+    } else {
+      not is_out(scene, chronology.clips, :custody, moment)
+    }
+}
+
+spec fn leaves_town(scene: [Minute], chronology: Chronology, keeper: Size) -> Bool {
+  require keeper < chronology.clips.size
+
+  size = chronology.network.leads.size
+  scene.size == size + 3
+    and marks_a_day(scene)
+    and chronology.allows(scene[..size])
+    and is_kept(scene, chronology, keeper)
+    and is_away(scene, chronology.clips, :place, day_at(scene[size + 1]))
+}
+
 pub fn may_leave_town(chronology: Chronology, keeper: Size) -> Bool {
+  require keeper < chronology.clips.size and chronology.clips[keeper].track() == :custody
+  spec clips = chronology.clips
+
+  // No such day in any dating is missed.
+  claim every times: List<Minute> {
+    every day: Day {
+      if chronology.allows(times)
+          and has_painting(times, clips, keeper, day)
+          and is_away(times, clips, :place, day) {
+        result
+      }
+    }
+  }
+
   outings = chronology.of_sort(:place, true)
   if outings.is_empty() { return false }
   rules = limits.rules(chronology.clips, chronology.statements)
   blank = Supposition {
     network: chronology.network.widened(3),
     open: chronology.network.open_choices(rules),
+  }
+
+  prove every times: List<Minute> {
+    every day: Day {
+      if chronology.allows(times)
+          and has_painting(times, clips, keeper, day)
+          and is_away(times, clips, :place, day) {
+        any scene: List<Minute> { leaves_town(scene, chronology, keeper) }
+      }
+    }
+  } by {
+    day_has_a_scene(chronology, keeper, times, day)
+  }
+
+  prove every scene: List<Minute> {
+    if leaves_town(scene, chronology, keeper) {
+      blank.allows(scene) and cover(scene, outings, scene[blank.eve()], scene[blank.night()] + 1)
+    }
+  } by {
+    spec times = scene[..chronology.network.leads.size]
+    prove follows_all(times, rules)
+    prove follows_all(scene, rules)
+    prove blank.allows(scene)
+  }
+
+  prove every scene: List<Minute> {
+    if leaves_town(scene, chronology, keeper) {
+      any at in outings { includes(scene, at, scene[blank.moment()]) }
+    }
   }
 
   kept = blank.with_keeper(chronology, keeper) else return false
@@ -34,6 +130,15 @@ pub fn may_leave_town(chronology: Chronology, keeper: Size) -> Bool {
 // The keeper has the painting that day, and a `moment` shows it. For a temporary keeper, that's a
 // minute of its spell, and for a home, it's a minute that no trip includes.
 fn Supposition.with_keeper(self, chronology: Chronology, keeper: Size) -> Supposition? {
+  proved require @network.leads.size == chronology.network.leads.size + 3
+  proved require keeper < chronology.clips.size
+  claim if result is some(kept) { kept.network.leads.size == @network.leads.size }
+  claim every scene: List<Minute> {
+    if @allows(scene) and is_kept(scene, chronology, keeper) {
+      result is some(kept) and kept.allows(scene)
+    }
+  }
+
   (eve, night, moment) = (@eve(), @night(), @moment())
   day = try @given([
     Limit { from: eve, to: night, lead: one_day },
@@ -45,38 +150,127 @@ fn Supposition.with_keeper(self, chronology: Chronology, keeper: Size) -> Suppos
   ])
   if chronology.clips[keeper].is_temporary { return day.during(keeper, moment) }
   at_home = chronology.of_sort(:custody, true).flat_map(trip => excluding(trip, moment))
+  prove every scene: List<Minute> {
+    if @allows(scene) and is_kept(scene, chronology, keeper) { follows_all(scene, at_home) }
+  }
+
   Supposition { ..day, open: at_home + day.open }.given([])
 }
 
 fn excluding(trip: Size, point: Size) -> List<Rule> {
+  claim every scene: List<Minute> {
+    if 2 * trip + 3 < scene.size
+        and point < scene.size
+        and not includes(scene, trip, scene[point]) {
+      follows_all(scene, result)
+    }
+  }
+
   (is_over, is_to_come) = (in_order(end(trip), point), strictly_in_order(point, start(trip)))
   [:either(is_over, is_to_come), :either(is_to_come, is_over)]
 }
 
-// Whether these trips may cover the whole day, with one at its `night` and one at its `eve`.
+// Whether these trips may cover the whole day.
 fn Supposition.may_be_away(self, trips: [Size]) -> Bool {
-  trips.any(last => {
-    late = @during(last, @night()) else return false
+  proved require @has(trips)
+  claim every scene: List<Minute> {
+    if @allows(scene) and cover(scene, trips, scene[@eve()], scene[@night()] + 1) { result }
+  }
 
-    // This is less exact than supposing each first trip in turn, but far quicker.
-    if not late.may_tour(trips, [@eve()], last) { return false }
-    trips.any(first => {
-      out = late.during(first, @eve()) else return false
-      out.may_tour(trips, [end(first)], last)
-    })
-  })
+  prove every scene: List<Minute> {
+    if @allows(scene) and cover(scene, trips, scene[@eve()], scene[@night()] + 1) {
+      any last in trips { includes(scene, last, scene[@night()]) }
+    }
+  }
+
+  trips.any(last => @during(last, @night()) is some(late) and late.may_lead_up_to(trips, last))
+}
+
+// Whether these trips may cover the day from its `eve` until the `last` one begins.
+fn Supposition.may_lead_up_to(self, trips: [Size], last: Size) -> Bool {
+  proved require @has(trips) and trips.has(last)
+  claim every scene: List<Minute> {
+    if @allows(scene)
+        and includes(scene, last, scene[@night()])
+        and cover(scene, trips, scene[@eve()], scene[@night()] + 1) {
+      result
+    }
+  }
+
+  prove every scene: List<Minute> {
+    if @allows(scene) and cover(scene, trips, scene[@eve()], scene[@night()] + 1) {
+      any first in trips { includes(scene, first, scene[@eve()]) }
+    }
+  }
+
+  // This is less exact than supposing each first trip in turn, but far quicker.
+  if not @may_tour(trips, [@eve()], last) { return false }
+  trips.any(
+    first => @during(first, @eve()) is some(out) and out.may_tour(trips, [end(first)], last)
+  )
 }
 
 // Whether these trips may carry on from one of the points `reached` until the `last` one begins. It
 // takes each handover by itself, since undated trips can go in too many orders to try.
 fn Supposition.may_tour(self, trips: [Size], reached: [Size], last: Size) -> Bool {
+  proved require @has(trips) and trips.has(last)
+  proved require every point in reached { point < @network.leads.size }
+  claim every scene: List<Minute> {
+    every point in reached {
+      if @allows(scene) and cover(scene, trips, scene[point], meaning.start(scene, last)) { result }
+    }
+  }
+
   if reached.any(point => @given([in_order(start(last), point)]) is not none) { return true }
   further = trips.filter(
     at => at != last
       and not reached.has(end(at))
       and reached.any(point => @has_room_for(including(at, point)))
   )
-  not further.is_empty() and @may_tour(trips, reached + further.map(at => end(at)), last)
+  if not further.is_empty() {
+    return @may_tour(trips, reached + further.map(at => end(at)), last)
+  }
+
+  // A tour can't get past the latest point that was reached.
+  prove every scene: List<Minute> {
+    every point in reached {
+      if @allows(scene) {
+        not cover(scene, trips, scene[point], meaning.start(scene, last))
+      }
+    }
+  } by {
+    prove every at in trips {
+      every from in reached {
+        if includes(scene, at, scene[from]) { reached.has(2 * at + 3) }
+      }
+    }
+
+    tour_falls_short(scene, trips, reached, point, meaning.start(scene, last))
+  }
+
+  false
+}
+
+proof fn tour_falls_short(
+  scene: [Minute],
+  trips: [Size],
+  reached: [Size],
+  point: Size,
+  until: Int,
+) {
+  require reached.has(point) and every from in reached { from < scene.size and scene[from] < until }
+  require every at in trips {
+    every from in reached {
+      if includes(scene, at, scene[from]) { reached.has(2 * at + 3) }
+    }
+  }
+
+  decreases until - scene[point]
+  claim not cover(scene, trips, scene[point], until)
+
+  if trips.first_where(at => includes(scene, at, scene[point])) is some(at) {
+    tour_falls_short(scene, trips, reached, 2 * at + 3, until)
+  }
 }
 
 fn including(clip: Size, point: Size) -> List<Limit> {
@@ -88,11 +282,27 @@ fn Supposition.has_room_for(self, supposed: [Limit]) -> Bool {
 }
 
 fn Supposition.during(self, clip: Size, point: Size) -> Supposition? {
+  proved require 2 * clip + 3 < @network.leads.size and point < @network.leads.size
+  claim if result is some(next) { next.network.leads.size == @network.leads.size }
+  claim every scene: List<Minute> {
+    if @allows(scene) and includes(scene, clip, scene[point]) {
+      result is some(next) and next.allows(scene)
+    }
+  }
+
   @given(including(clip, point))
 }
 
 // Returns none if the evidence has no room for these limits too.
 fn Supposition.given(self, supposed: [Limit]) -> Supposition? {
+  proved require every limit in supposed { fits(limit, @network.leads.size) }
+  claim if result is some(next) { next.network.leads.size == @network.leads.size }
+  claim every scene: List<Minute> {
+    if @allows(scene) and (every limit in supposed { meets(scene, limit) }) {
+      result is some(next) and next.allows(scene)
+    }
+  }
+
   if not @has_room_for(supposed) { return none }
   network = try @network.settled(supposed.map(limit => Rule.always(limit)) + @open)
   narrowed = Supposition { network, open: network.open_choices(@open) }
@@ -105,4 +315,24 @@ fn Supposition.given(self, supposed: [Limit]) -> Supposition? {
     on_or_before(@night(), last),
   ]
   if rounded.all(limit => network.implies(limit)) { narrowed } else { narrowed.given(rounded) }
+}
+
+proof fn day_has_a_scene(chronology: Chronology, keeper: Size, times: List<Minute>, day: Day) {
+  require keeper < chronology.clips.size and chronology.clips[keeper].track() == :custody
+  require chronology.allows(times) and has_painting(times, chronology.clips, keeper, day)
+  require is_away(times, chronology.clips, :place, day) and times.size + 3 <= Size.max_items()
+  claim any scene: List<Minute> { leaves_town(scene, chronology, keeper) }
+
+  prove is_out(times, chronology.clips, :place, first_minute(day) - 1)
+
+  if chronology.clips[keeper].is_temporary {
+    moment = max(meaning.start(times, keeper), first_minute(day) - 1)
+    prove leaves_town(times + [first_minute(day) - 1, last_minute(day), moment], chronology, keeper)
+  } else {
+    prove every moment in first_minute(day) - 1..=last_minute(day) {
+      if not is_out(times, chronology.clips, :custody, moment) {
+        leaves_town(times + [first_minute(day) - 1, last_minute(day), moment], chronology, keeper)
+      }
+    }
+  }
 }

@@ -53,6 +53,41 @@ pub spec fn Line.says_from_above(self, chronology: Chronology, at: Size) -> Bool
     and @text.bytes.starts_with(@opening(chronology, at) + " from the above")
 }
 
+// Only a loan's line names a town or a lender, and a lender ends the sentence. Each had the
+// painting throughout the loan, and the line's sources show that the loan's days fell within
+// theirs.
+pub spec fn Line.credits(self, dossier: Dossier, chronology: Chronology, at: Size) -> Bool {
+  require at < chronology.clips.size
+
+  (chronology.clips[at].kind == :loan or (@town is none and @lender is none))
+    and (if @town is some(place) {
+      loans.fits(chronology, at, place, :place) and @bears_out(dossier, chronology, at, place)
+    })
+    and if @lender is some(owner) {
+      loans.fits(chronology, at, owner, :ownership)
+        and @bears_out(dossier, chronology, at, owner)
+        and @ends_with_lender(chronology.clips[owner].name)
+    }
+}
+
+spec fn Line.bears_out(
+  self,
+  dossier: Dossier,
+  chronology: Chronology,
+  loan: Size,
+  at: Size,
+) -> Bool {
+  every times: List<Minute> {
+    if follows_from(chronology, dossier) and fits_notes(times, dossier, @notes) {
+      meaning.has_days_within(times, loan, at)
+    }
+  }
+}
+
+spec fn Line.ends_with_lender(self, name: Str) -> Bool {
+  @text.bytes.ends_with("; lent by ".bytes + name + if name.ends_with(".") { "" } else { "." })
+}
+
 // The line gives these dates as a gap, and warns of them just if they touch 1933–1945.
 pub spec fn Line.states_gap(self, dates: Period) -> Bool {
   is_flagged = dates.first <= nazi_era.last and nazi_era.first <= dates.last
@@ -83,6 +118,14 @@ pub spec fn has_entry(lines: [Line], at: Int) -> Bool {
 spec fn are_entries(lines: [Line], chronology: Chronology, positions: [Size]) -> Bool {
   lines.size == positions.size
     and every i, at in positions { lines[i].clip == at and lines[i].names(chronology, at) }
+}
+
+pub spec fn give_due_credit(lines: [Line], dossier: Dossier, chronology: Chronology) -> Bool {
+  every line in lines {
+    if line.clip is some(at) {
+      at < chronology.clips.size and line.credits(dossier, chronology, at)
+    }
+  }
 }
 
 // The line is a gap or an owner's. An owner's comes straight after another only where there was a
@@ -130,6 +173,9 @@ pub fn draft(dossier: Dossier, chronology: Chronology) -> List<Section> {
       }
     }
   }
+
+  // What a line says of a town or a lender is true, and rests on the sources that it cites.
+  claim every section in result { give_due_credit(section.lines, dossier, chronology) }
 
   // No owner and no loan is left out.
   claim every at, clip in chronology.clips {
@@ -195,6 +241,7 @@ fn other_custody(chronology: Chronology) -> List<Size> {
 
 fn entries(citer: Citer, chronology: Chronology, positions: [Size]) -> List<Line> {
   claim are_entries(result, chronology, positions)
+  claim give_due_credit(result, citer.dossier, chronology)
   claim every at in positions { has_entry(result, at) }
 
   positions.map(at => entry(citer, chronology, at))
@@ -202,7 +249,7 @@ fn entries(citer: Citer, chronology: Chronology, positions: [Size]) -> List<Line
 
 fn history(citer: Citer, chronology: Chronology, owners: Chain) -> List<Line> {
   proved require owners.lists(chronology.clips, :ownership, false)
-  claim not result.is_empty()
+  claim not result.is_empty() and give_due_credit(result, citer.dossier, chronology)
   claim result.filter_map(line => line.clip) == owners.placed
   claim every i in 0..result.size { belongs_in_history(result, i, chronology) }
   claim every times: List<Minute> {
@@ -213,7 +260,7 @@ fn history(citer: Citer, chronology: Chronology, owners: Chain) -> List<Line> {
 
   var lines = List<Line>()
   for slot in 0..owners.placed.size + 1 {
-    invariant (slot == 0) == lines.is_empty()
+    invariant (slot == 0) == lines.is_empty() and give_due_credit(lines, citer.dossier, chronology)
     invariant lines.filter_map(line => line.clip) == owners.placed[..min(slot, owners.placed.size)]
     invariant if 0 < slot <= owners.placed.size {
       lines[lines.size - 1].clip == owners.placed[slot - 1]
@@ -268,6 +315,7 @@ fn entry(
   proved require if giver is some(above) { chronology.hands_over(above, at) }
   claim result.clip == at and result.names(chronology, at)
   claim result.says_from_above(chronology, at) == (giver is not none)
+  claim result.credits(citer.dossier, chronology, at)
 
   // The sources that it cites give its dates and its handover, with no help from any other.
   claim every times: List<Minute> {

@@ -38,7 +38,10 @@ pub fn puzzle_of(dossier: Dossier) -> Puzzle {
     :dated(id, :seen, dates) = statement.fact else continue
     recorded = dossier.clips[id - 1]
     for at, clip in dossier.clips {
-      if recorded.is_temporary or not clip.is_temporary or clip.track() != recorded.track() { continue }
+      if recorded.is_temporary or not clip.is_temporary or clip.track() != recorded.track() {
+        continue
+      }
+
       puzzle.choices.push((on_or_after(start(at), dates.first), on_or_before(end(at), dates.last)))
     }
   }
@@ -87,7 +90,8 @@ pub fn Puzzle.can_be_away(self, trips: [Size], day: Day, tour: [Size] = []) -> B
 pub fn Puzzle.at_home(self, trips: [Size], day: Day) -> Puzzle {
   moment = @moment
   that_day = [Limit { from: 0, to: moment, lead: first_minute(day) - 1 }, on_or_before(moment, day)]
-  apart = trips.map(at => (in_order(end(at), moment), Limit { from: moment, to: start(at), lead: 1 }))
+  apart =
+    trips.map(at => (in_order(end(at), moment), Limit { from: moment, to: start(at), lead: 1 }))
   Puzzle { moment, limits: @limits + that_day, choices: @choices + apart }
 }
 
@@ -114,7 +118,11 @@ fn Puzzle.standing(self, at: Size, day: Day) -> Standing {
   in_spell = [on_or_before(start(at), day), on_or_after(end(at), day)]
   is_home = not tale_trips.has(at)
   if not (if is_home { @can_be_home(day, in_spell) } else { @can(in_spell) }) { return :ruled_out }
-  if @can_miss(at, day) or (is_home and @can_be_away(tale_trips, day)) { :possible } else { :certain }
+  if @can_miss(at, day) or (is_home and @can_be_away(tale_trips, day)) {
+    :possible
+  } else {
+    :certain
+  }
 }
 
 pub fn Puzzle.has_no_open_order(self, found: Chronology) -> Bool {
