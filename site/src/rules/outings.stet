@@ -111,16 +111,7 @@ pub fn may_leave_town(chronology: Chronology, keeper: Size) -> Bool {
       blank.allows(scene) and cover(scene, outings, scene[blank.eve()], scene[blank.night()] + 1)
     }
   } by {
-    spec times = scene[..chronology.network.leads.size]
-    prove follows_all(times, rules)
-    prove follows_all(scene, rules)
     prove blank.allows(scene)
-  }
-
-  prove every scene: List<Minute> {
-    if leaves_town(scene, chronology, keeper) {
-      any at in outings { includes(scene, at, scene[blank.moment()]) }
-    }
   }
 
   kept = blank.with_keeper(chronology, keeper) else return false
@@ -175,12 +166,6 @@ fn Supposition.may_be_away(self, trips: [Size]) -> Bool {
   proved require @has(trips)
   claim every scene: List<Minute> {
     if @allows(scene) and cover(scene, trips, scene[@eve()], scene[@night()] + 1) { result }
-  }
-
-  prove every scene: List<Minute> {
-    if @allows(scene) and cover(scene, trips, scene[@eve()], scene[@night()] + 1) {
-      any last in trips { includes(scene, last, scene[@night()]) }
-    }
   }
 
   trips.any(last => @during(last, @night()) is some(late) and late.may_lead_up_to(trips, last))
