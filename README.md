@@ -118,6 +118,7 @@ temporary clips or without, and don't show that it will.
 | **A loan never changes the owner.** | Neither the playhead nor the provenance lists a loan among the owners. The provenance has a line for every owner and every loan, with temporary loans under "Exhibited" and the rest under "Loans and other custody". No dossier can have an owner directly followed by a loan, and an edit can't move a clip to another track. More evidence leaves a certain owner certain, unless it's reported as a contradiction. | That loans with no link to another track change no owner's dates except by dating the making, and, if no clip began with that, no word that the provenance says about the owners. Also the order in which temporary keepers are printed. |
 | **The provenance states its gaps.** | If an allowed dating leaves the painting with no recorded owner on some day, from its making on, a gap's line covers that day. It warns of 1933–1945 just if its dates overlap those years. Each owner in the history is known to come before the next, and one is listed apart only if the page found no order between it and one of them. Two owners have no gap between them only if every dating has a direct handover, and "from the above" stands just there. The copied text has every line, in order. | That the text has the same gaps as the playhead, and that switching a source off doesn't shrink them, leaving aside the day on which a gap opens or closes. That an owner who begins with the making in every dating comes first, with no gap before. Also the names in a gap's line, and the dates in an owner's or a keeper's. |
 | **The sources that a line cites support its dates.** | Every dating that fits just the cited sources lies within the ranges that the line was written from, and has the handover if it says "from the above". For a gap, every such dating keeps the gap within its dates. The search for a line's sources returns only those in use, with every one that mentions the clip that it's given. | That a line's words give those ranges, that it asks for its own clip's sources, that none of the added ones can be spared, and that the numbers ascend, each once. |
+| **A loan's town and lender are true, and its sources support them.** | Only a loan's line names either. In every allowed dating, the lender is an owner who had the painting on every day of the loan. The town is a place whose stay included those days, and where the painting was whenever the borrower had it. In every dating that fits just the cited sources, the loan's days fall within both. Neither is named if the page finds that another of its sort includes those days too, nor a home if a temporary place does. The town follows the borrower's name, and the lender ends the sentence. | That a town or a lender is named whenever it should be, and that the page finds every other that fits (on nine clips, and see Limits). Also that none of the added sources can be spared. |
 
 A loan *can* tighten an owner's dates, if a source says who lent the painting. It can also date the
 making, if the loan or an owner began with that. A painting that was on loan in 1925 had been made by
@@ -144,6 +145,11 @@ It's an open order too while a temporary clip could lie on either side of a home
 undated exhibition began and ended together with its town, and the household is recorded on some day.
 Then the painting wasn't out of town on that day either, but its home town is only called possible.
 
+For the same reason, a loan can go without a town or a lender that fits in every order, or get one of two
+that fit. That's rare. Of 300,000 drawn loans, two had a different town than a search of every order gave
+them, and none a different lender. The page also takes one at a time the handovers between temporary places
+within a single day, so it may withhold a home town for a tour that couldn't all have happened.
+
 To find a contradiction, it does try whole orders, and goes back only over the choices that give
 trouble. Evidence that was contrived to tangle many open orders together could make that slow.
 
@@ -157,15 +163,17 @@ clips and 200 sources, about as long for 84 clips and 36 sources, and a little o
 and 84. It's slowest when every line rests on most of the sources, as in one chain of owners that's dated
 only at its two ends. Then 40 owners take one to one and a half seconds, and 84 take half a minute.
 
-With 40 clips, half of them temporary, and up to 200 sources, a redraft usually takes a tenth of a second,
-and the playhead keeps up with every frame. The slowest such lot that was tried took two thirds of a
-second. It had 20 exhibitions in a chain that was dated only at its ends.
+With 40 clips, half of them temporary, and up to 200 sources, a redraft usually takes a tenth or a fifth of
+a second, and the playhead keeps up with every frame. The slowest such lots that were tried took two thirds
+of a second. One had 20 exhibitions in a chain that was dated only at its ends. Another had 17 undated loans,
+ten undated trips, and ten more trips that all began on one day.
 
 ## The code
 
 - site/src/rules has no vars or views. `limits` turns facts into limits between points in time,
   `network` passes them along, and `ordering` checks that some dating fits. `chronology`, `absences`,
   `holders`, `blame`, `chain` and `provenance` read the answers, and `citations` finds a line's sources.
+  `loans` finds a loan's town and lender, and `outings` whether the painting may have left town meanwhile.
   `shading` and `marked_gaps` say what the timeline draws. `removal` has the proof that ranges never narrow.
 - site/src/state has what the page remembers, and site/src/views and site/src/forms draw it.
 
