@@ -107,27 +107,35 @@ Every loan's line, under "Exhibited" or "Loans and other custody", gives its tow
 
 ## The rules, and how far they're proved
 
-The proofs are about the functions in site/src/rules. They cover every call that returns, with
-temporary clips or without, and don't show that it will.
+A *dating* gives an exact time to the making, and to each clip's start and end. It's *allowed* if it fits
+every source in use, as [the page reads them](#how-it-reads-the-evidence). A dating has only the clips that
+were laid, so a trip that nobody entered counts as time at home.
 
 | Rule | Proved | Only tested |
 |-|-|-|
-| **A holder is certain only when every allowed dating agrees.** | A clip that's called certain on a day, at the playhead or by the solid part of its bar, holds it in every dating that the evidence allows. So a home isn't certain if any such dating has the painting away. One that holds it in any such dating is listed, as certain or possible. A home is named after "away from", or its bar is broken, only if every such dating has the painting away. Every such dating lies within the ranges. A day counts as accounted for only if, in every such dating, a recorded clip holds it, or the painting is yet to be made and a recorded clip begins with the making. | That a holder is called certain or ruled out whenever that's so (on six clips, and see Limits), and that the page adds "or one that isn't recorded" to the possible holders on other days. Likewise that it says "away from" whenever it should, that the bars agree with the playhead, and where the timeline marks gaps. |
-| **Removing evidence never narrows a date range.** | Switching off or deleting a source, deleting a clip, and saving the form with rows removed and no other row changed all only take evidence away. Every range that's left is then at least as wide, and no contradiction appears (for up to a trillion clips). | That the buttons make those edits, and that no more facts go than were asked for. |
-| **Contradictions name the sources involved.** | Dates are worked out only if some dating fits all the evidence, and otherwise there's a contradiction. The facts that it names come from sources in use, and no dating makes them all true. Merging contradictions into disputes loses no fact and adds no source, and a dispute lists just the sources of its facts. | That none of the facts could be left out, and that contradictions with the same sources are merged. |
-| **A loan never changes the owner.** | Neither the playhead nor the provenance lists a loan among the owners. The provenance has a line for every owner and every loan, with temporary loans under "Exhibited" and the rest under "Loans and other custody". No dossier can have an owner directly followed by a loan, and an edit can't move a clip to another track. More evidence leaves a certain owner certain, unless it's reported as a contradiction. | That loans with no link to another track change no owner's dates except by dating the making, and, if no clip began with that, no word that the provenance says about the owners. Also the order in which temporary keepers are printed. |
-| **The provenance states its gaps.** | If an allowed dating leaves the painting with no recorded owner on some day, from its making on, a gap's line covers that day. It warns of 1933–1945 just if its dates overlap those years. Each owner in the history is known to come before the next, and one is listed apart only if the page found no order between it and one of them. Two owners have no gap between them only if every dating has a direct handover, and "from the above" stands just there. The copied text has every line, in order. | That the text has the same gaps as the playhead, and that switching a source off doesn't shrink them, leaving aside the day on which a gap opens or closes. That an owner who begins with the making in every dating comes first, with no gap before. Also the names in a gap's line, and the dates in an owner's or a keeper's. |
-| **The sources that a line cites support its dates.** | Every dating that fits just the cited sources lies within the ranges that the line was written from, and has the handover if it says "from the above". For a gap, every such dating keeps the gap within its dates. The search for a line's sources returns only those in use, with every one that mentions the clip that it's given. | That a line's words give those ranges, that it asks for its own clip's sources, that none of the added ones can be spared, and that the numbers ascend, each once. |
-| **A loan's town and lender are true, and its sources support them.** | Only a loan's line names either. In every allowed dating, the lender is an owner who had the painting on every day of the loan. The town is a place whose stay included those days, and where the painting was whenever the borrower had it. In every dating that fits just the cited sources, the loan's days fall within both. Neither is named if the page finds that another of its sort includes those days too, nor a home if a temporary place does. The town follows the borrower's name, and the lender ends the sentence. | That a town or a lender is named whenever it should be, and that the page finds every other that fits (on nine clips, and see Limits). Also that none of the added sources can be spared. |
+| **A holder is certain only when every allowed dating agrees.** | A holder who's called certain, at the playhead or by a solid bar, has the painting that day in every allowed dating. One who has it in any is listed, as certain or possible. "Away from" and a broken bar are true in every allowed dating, and so are the date ranges. The playhead rules out an unrecorded holder only if no allowed dating has room for one. | That a holder is called certain, ruled out or "away from" whenever that's so (on six clips, and see Limits). That the bars agree with the playhead, and where the timeline marks gaps. |
+| **Removing evidence never narrows a date range.** | If you switch off or delete a source, delete a clip, or only remove facts in a source's form, every range that's left is at least as wide, and no contradiction appears. | That no more facts go than you asked for. |
+| **Contradictions name the sources involved.** | There's a contradiction just when no dating fits the evidence. The facts that it names come from sources in use, and can't all be true. It lists just the sources of those facts. | That each fact is needed for the contradiction, and that contradictions with the same sources are shown as one. |
+| **A loan never changes the owner.** | Neither the playhead nor the provenance lists a loan among the owners. Every owner and every loan has a line, under the right heading. An owner can't be directly followed by a loan, and an edit can't move a clip to another track. More evidence leaves a certain owner certain, unless it's a contradiction. | That loans with no link to another track change no owner's dates, except by dating the making. If no clip began with the making, that they change no word about the owners. The order in which temporary keepers are printed. |
+| **The provenance states its gaps.** | Any day on which the painting may have existed with no recorded owner is within a printed gap. A gap warns of 1933–1945 just if it overlaps those years. Under "Provenance", each owner is known to come before the next, and either a gap or "from the above" stands between them. "From the above" is true in every allowed dating. An owner is listed apart only if the page can't tell whether it came before or after one who is under "Provenance". The copied text has every line, in order. | That no gap is printed where the playhead has none, and that switching a source off doesn't shrink a gap, leaving aside its first and last days. That an owner who begins with the making comes first, with no gap before. The names in a gap's line. |
+| **The sources that a line cites support its dates.** | The sources that are picked for a line are enough by themselves to give the date ranges that it's written from, and any "from the above". So are a gap's. | That the printed line has those dates and those sources, in ascending order, and that each number is the right one under "Sources". That a line cites only sources in use, and all that mention its clip. That none of the added ones can be spared. |
+| **A loan's town and lender fit the evidence, and its sources support them.** | Only a loan is given a town or a lender. In every allowed dating, the lender owned the painting on every day of the loan. The stay in the town included those days, and the painting was there whenever the borrower had it. The cited sources alone show that the loan's days fell within both. A temporary place is preferred to a home, and if the page finds two of the same sort that fit, it picks neither. The town follows the borrower's name, and the lender ends the sentence. | That a town or a lender is named whenever it should be, and that the page finds every other that fits (on nine clips, and see Limits). That a line with no lender doesn't say "lent by". |
+
+The proofs are about the functions in site/src/rules, with temporary clips or without. They show that an
+answer is right, and not that it comes, or how soon. They take on trust a few helpers, which are only
+tested: counting days (and so which days are 1933–1945), putting dates into words, the word for each kind of
+clip, and the marks that cite sources. All the rest is only tested too: reading dates, the sources given for
+a limit, the buttons and forms, showing the answers on the page, saving, Undo and files.
+
+A contradiction names enough sources to show it, and not every source that takes a side. If three give one
+date and a fourth gives another, it names the fourth and one of the three.
+
+"Lent by" means only that the lender was the owner at the time. It doesn't show that they agreed to the loan,
+and it's printed even if the painting had been seized from them.
 
 A loan *can* tighten an owner's dates, if a source says who lent the painting. It can also date the
 making, if the loan or an owner began with that. A painting that was on loan in 1925 had been made by
 then, so an owner who began with the making had it by 1925.
-
-The claims share a few helpers with the code, and those are only tested: counting days (and so which
-days are 1933–1945), putting dates into words, the word for each kind of clip (and so whether an
-artist "first owned" it), and the marks that cite sources. So is all the rest: reading dates, the sources
-given for a limit, the drawing, the forms' controls, saving, Undo and files.
 
 A dossier that's read from a file or from the browser is checked at run time. It's refused if two clips
 or two sources share an id, if an owner is temporary, or if a fact names a missing clip or hands over
