@@ -65,3 +65,55 @@ Each was seen, and may be as you want it.
 - **A killed browser loses recent edits without warning**, as Limits says. An edit made a second before was gone.
 - **A chain of 84 owners that's dated only at its ends takes 31 s to draft**, as Limits says, and the page is
   frozen meanwhile.
+
+## 8 January 2027, of 9677fbf
+
+This is a second look at the same code, where the first didn't look. I tried the released page in Chromium.
+
+- The timeline, on 1,550 dossiers that were drawn from a known history. On 25,000 days, the bars, the marked
+  gaps and the printed gaps agreed with the playhead. For 2,600 limits, the sources that the inspector names
+  gave the same limit by themselves. In 13, one of them could be spared, which README.md allows.
+- About 10,000 drafts of dossiers of up to 60 or so clips, some with half the sources off or with a random
+  link added. None panicked, or took a second. Nor did 84 clips in an open order take more than 1.4 s to load.
+- 6,400 random clicks, drags and entries, in runs of 120. Each run was undone, redone and reloaded exactly.
+- The list of sources in a clip's form, removing facts from the middle of a source, one source with 256 facts
+  (5 s to open its form), a phone's width, printing in dark mode, and blocked storage. Nothing went wrong.
+- A second tab at work while the first is asleep, has gone to another page, or is busy. The last loses work.
+
+### Bugs
+
+**1. A click in a busy tab erases what another tab saves meanwhile, even in other paintings.**
+
+*Input.* Have two paintings, Slow and Other, each open in its own tab. Slow is the chain that Limits
+describes: 84 owners, with a source for each direct handover, one that says the first began in 1650, and one
+that records the last in 2000.
+
+1. In Slow's tab, edit the painting's artist and save. Click "Provenance", which keeps the tab busy for about
+   half a minute. Two seconds in, click Undo.
+2. Switch to Other's tab. Add the source "Bill of sale", and then start a new painting, "Third". Both are
+   shown, and both are in the browser's storage, 13 s after the click on "Provenance".
+3. Wait for Slow's tab to finish.
+
+*Right answer.* Slow's artist is as it was, and Other keeps its source, and Third is still there. The Undo was
+for another painting, and came before either was entered. README.md says that work is saved in the browser,
+and names only a killed browser as a way to lose it.
+
+*What it did.* The source and the whole of Third were gone, from both tabs and after a reload. The second tab
+jumped from Third to another painting. There was no warning, Undo was disabled, and the storage had no copy of
+either. That happened in five runs of five, and nothing was lost in a run without the click on Undo.
+
+A shorter stall will do, if the other tab saves during it. It happened in three runs of three with the first
+review's 84 clips and 37 sources: save 1949 for 1649, and click Undo while the page is frozen.
+
+### For the owner to decide
+
+Each was seen, and may be as you want it.
+
+- **Two loans in one year put the list out of order.** Salon and Academy each began and ended in 1895, Tate in
+  1930 and Louvre in 1951, and none is temporary. "Loans and other custody" reads Salon, Tate, Louvre, Academy,
+  with nothing to say why an 1895 loan is last. README.md promises an order only for temporary keepers.
+- **A new clip's dates can go into a source that's switched off.** "According to" offers the example's
+  Harcourt House inventory with no sign that it's off. The form saves, and the new clip's record limits nothing.
+- **"Or one that isn't recorded" can be out of sight.** With five possible owners in 1941, three of them
+  dealers with long names, the playhead's box shows only names on a laptop until it's scrolled.
+- **Undo stops after 1,000 steps**, where README.md says that it goes back until a reload.
