@@ -1,0 +1,140 @@
+// A busy tab takes its clicks before it hears what other tabs have saved, and until then it reads
+// the storage as it was. So here it's in a browser of its own, and the two swap their writes later.
+// slow/busy_tab.mjs does the same with a tab that's really busy.
+import json
+import test_tabs { BrowserTab, css, open_blank_tab, role, wait }
+import ../rules/clip { Name }
+import ../rules/dossier { Dossier }
+import ../rules/helpers { dated, dossier_of }
+import ../rules/shelf { Shelf }
+
+with test_tabs
+
+// `shared` is what the storage held when both tabs last agreed.
+type Tabs { busy: BrowserTab, other: BrowserTab, shared: Map<Text, Text> }
+
+fn stored(tab: BrowserTab) -> Map<Text, Text> {
+  Map.of(tab.stored_keys(:local), key => (key, tab.stored(:local, key) else panic("it's listed")))
+}
+
+fn study(title: Name) -> Dossier {
+  var file = dossier_of([("Ann", :gift)], [dated(1, :seen, "1900"), dated(1, :seen, "1910")])
+  file.painting.title = title
+  file.painting.artist = "Vermeer"
+  file
+}
+
+// Both tabs have Slow open, and there's also Other.
+fn Tabs.new() -> Tabs {
+  var shelf = Shelf(study("Slow"))
+  _ = shelf.add(study("Other"))
+  (busy, other) = (open_blank_tab(browser: "busy"), open_blank_tab())
+  for tab in [busy, other] {
+    tab.store(:local, "paintings", json.encode(shelf))
+    tab.visit("/")
+  }
+
+  Tabs { busy, other, shared: stored(busy) }
+}
+
+// The busy tab wrote last, so its writes replace the other's.
+fn Tabs.catch_up(edit self) {
+  (late, early) = (stored(@busy), stored(@other))
+  keys = Set.of(late.keys() + early.keys() + @shared.keys()).keys()
+
+  // What's new arrives before what it replaces is removed.
+  for key in keys.sorted_by(key => @shared.has(key)) {
+    if late.get(key) != @shared.get(key) {
+      @other.store(:local, key, late.get(key))
+    } else if early.get(key) != @shared.get(key) {
+      @busy.store(:local, key, early.get(key))
+    }
+  }
+
+  @shared = stored(@busy)
+  wait(1s)
+}
+
+fn choose(tab: BrowserTab, item: Str) {
+  tab.click("Paintings")
+  tab.click(item)
+}
+
+fn open_painting(tab: BrowserTab, title: Str) {
+  tab.click("Paintings")
+  tab.click(role(:menuitemradio, title))
+}
+
+fn edit_artist(tab: BrowserTab, artist: Str) {
+  choose(tab, "Edit this painting…")
+  tab.type("Artist", artist)
+  tab.click("Save")
+}
+
+fn add_source(tab: BrowserTab, title: Str) {
+  tab.click("Add evidence")
+  tab.type("Source", title)
+  tab.click("Remove fact 1")
+  tab.click("Save")
+}
+
+fn start_painting(tab: BrowserTab, title: Str) {
+  choose(tab, "New painting…")
+  tab.type("Title", title)
+  tab.click("Save")
+}
+
+// Gives each painting's title and artist, and its sources in use.
+fn paintings(tab: BrowserTab) -> List<Text> {
+  tab.click("Paintings")
+  titles = tab.texts(role(:menuitemradio))
+  tab.press("escape")
+  titles.map(title => {
+    open_painting(tab, title)
+    tab.texts(css("h1, h1 + p:not(:empty), .source:not(.set-aside) cite")).join(", ")
+  })
+}
+
+fn refusals(tab: BrowserTab) -> List<Text> {
+  tab.texts(css(".masthead .alert p")).map(warning => "{warning.cut(',').0}")
+}
+
+const slow_refused = "A change to “Slow” was refused"
+
+fn Tabs.expect_to_show(self, expected: [Text], refused: [Text]) {
+  for tab in [@busy, @other] {
+    expect paintings(tab) == expected and refusals(tab) == refused
+    tab.reload()
+    expect paintings(tab) == expected and refusals(tab) == refused
+  }
+}
+
+test "Undo in a busy tab keeps what another has saved meanwhile in other paintings" {
+  var tabs = Tabs()
+  edit_artist(tabs.busy, "Van Meegeren")
+  tabs.catch_up()
+  open_painting(tabs.other, "Other")
+  add_source(tabs.other, "Bill of sale")
+  start_painting(tabs.other, "Third")
+  wait(30s)
+  tabs.busy.click("Undo")
+  tabs.catch_up()
+  tabs.expect_to_show(
+    ["Slow, Vermeer, S2, S1", "Other, Vermeer, Bill of sale, S2, S1", "Third"],
+    [],
+  )
+}
+
+test "Undo in a busy tab is refused if another has changed that painting meanwhile" {
+  var tabs = Tabs()
+  edit_artist(tabs.busy, "Van Meegeren")
+  tabs.catch_up()
+  add_source(tabs.other, "Bill of sale")
+  wait(30s)
+  tabs.busy.click("Undo")
+  tabs.catch_up()
+  tabs.expect_to_show(
+    ["Slow, Van Meegeren, Bill of sale, S2, S1", "Other, Vermeer, S2, S1"],
+    [slow_refused],
+  )
+}
