@@ -7,6 +7,7 @@ import ../rules/clip { Name }
 import ../rules/dossier { Dossier }
 import ../rules/helpers { dated, dossier_of }
 import ../rules/shelf { Shelf }
+import ../views/browsing { open_dossier }
 
 with test_tabs
 
@@ -136,5 +137,85 @@ test "Undo in a busy tab is refused if another has changed that painting meanwhi
   tabs.expect_to_show(
     ["Slow, Van Meegeren, Bill of sale, S2, S1", "Other, Vermeer, S2, S1"],
     [slow_refused],
+  )
+}
+
+// These are all the ways in which a tab can come to write. `slow` is how the deed leaves that
+// painting, and `added` is any new one.
+table Deed        | slow: Str                   | added: Str {
+  undo            | "Slow, Vermeer, S2, S1"     | ""
+  redo            | "Slow, Maes, S2, S1"        | ""
+  switch_source   | "Slow, Hals, S2"            | ""
+  delete_source   | "Slow, Hals, S1"            | ""
+  delete_clip     | "Slow, Hals, S2, S1"        | ""
+  add_source      | "Slow, Hals, Label, S2, S1" | ""
+  edit_twice      | "Slow, Steen, S2, S1"       | ""
+  delete_painting | ""                          | ""
+  switch_painting | "Slow, Hals, S2, S1"        | ""
+  start_painting  | "Slow, Hals, S2, S1"        | "Fourth"
+  open_file       | "Slow, Hals, S2, S1"        | "Filed, Vermeer, S2, S1"
+}
+
+fn Deed.changes_slow(self) -> Bool { self is not :switch_painting | :start_painting | :open_file }
+
+fn delete_painting(tab: BrowserTab) {
+  choose(tab, "Delete this painting…")
+  tab.click("Delete")
+}
+
+fn Deed.carry_out(self, tab: BrowserTab) {
+  match self {
+    :undo => tab.press("control+z")
+    :redo => tab.click("Redo")
+    :switch_source => tab.click("Use S1")
+    :delete_source => tab.click("Delete S2")
+    :delete_clip => {
+      tab.click("Ownership by Ann")
+      tab.click("Delete this clip")
+    }
+    :add_source => add_source(tab, "Label")
+    :edit_twice => for artist in ["Dou", "Steen"] { edit_artist(tab, artist) }
+    :delete_painting => delete_painting(tab)
+    :switch_painting => open_painting(tab, "Other")
+    :start_painting => start_painting(tab, "Fourth")
+    :open_file => open_dossier(tab, study("Filed"))
+  }
+}
+
+type Meanwhile = adds_to_slow | deletes_slow | adds_to_other | deletes_other | starts_third
+
+test "whatever a busy tab does, another's work is kept, and so is its own unless it's refused" {
+  set_time_limit(120s)
+  (deed, meanwhile) = (each(Deed.all), each(Meanwhile.all))
+  var tabs = Tabs()
+  for artist in ["Hals", "Maes"] { edit_artist(tabs.busy, artist) }
+  tabs.busy.click("Undo")
+  tabs.catch_up()
+
+  var expected: List<Text> = [deed.slow, "Other, Vermeer, S2, S1", "", deed.added]
+  if meanwhile is :adds_to_other | :deletes_other { open_painting(tabs.other, "Other") }
+  match meanwhile {
+    :adds_to_slow | :adds_to_other => add_source(tabs.other, "Bill of sale")
+    :deletes_slow | :deletes_other => delete_painting(tabs.other)
+    :starts_third => start_painting(tabs.other, "Third")
+  }
+
+  match meanwhile {
+    :adds_to_slow => expected[0] = "Slow, Hals, Bill of sale, S2, S1"
+    :deletes_slow => expected[0] = ""
+    :adds_to_other => expected[1] = "Other, Vermeer, Bill of sale, S2, S1"
+    :deletes_other => expected[1] = ""
+    :starts_third => expected[2] = "Third"
+  }
+
+  wait(30s)
+  deed.carry_out(tabs.busy)
+  tabs.catch_up()
+  is_refused = deed.changes_slow()
+    and (meanwhile == :adds_to_slow or (meanwhile == :deletes_slow and deed != :delete_painting))
+  left = expected.filter(painting => not painting.is_empty())
+  tabs.expect_to_show(
+    if left.is_empty() { ["Untitled painting"] } else { left },
+    if is_refused { [slow_refused] } else { [] },
   )
 }
