@@ -32,7 +32,13 @@ A form saves only the fields that you changed in it. It refuses to save if anoth
 of those meanwhile, or the facts of its source. Undo goes back until you reload or switch paintings, or
 another tab changes the same one.
 
-If the browser's saved work can't be read, the page opens with the example, and a warning offers the
+Each painting is saved by itself, so nothing that's done to one can lose work on another. A busy tab takes
+your clicks before it hears what other tabs have saved. If another changed the same painting first, that
+work stands, and the busy tab's change is refused once it has caught up. A deletion is refused too if the
+painting has changed since the page showed it, or asked about it. Every tab then has a warning that names
+the painting, until you dismiss it.
+
+If some of the browser's saved work can't be read, the page opens without it, and a warning offers the
 saved text as a download, exactly as it was. Each such text has its own warning, which stays through edits
 and reloads and isn't printed. Dismissing it deletes the text, so the page asks first.
 
@@ -163,6 +169,12 @@ trouble. Evidence that was contrived to tangle many open orders together could m
 
 A browser that's killed can lose the last minute's edits.
 
+Two saves of one painting at the very same moment can't both be kept. The later is refused, and if they fall
+in the same millisecond, one is lost with no warning. Which came first goes by the device's clock.
+
+Work that an earlier version of the page saved under one key still opens, and each painting moves out of it
+when it's next changed. That version can't see a painting that has moved, so reload any tab that still has it.
+
 With 84 clips, finding the sources of a clip's limits takes a tenth of a second, and naming a
 contradiction up to a second. With 196 clips, they take about one second and four.
 
@@ -183,7 +195,10 @@ ten undated trips, and ten more trips that all began on one day.
   `holders`, `blame`, `chain` and `provenance` read the answers, and `citations` finds a line's sources.
   `loans` finds a loan's town and lender, and `outings` whether the painting may have left town meanwhile.
   `shading` and `marked_gaps` say what the timeline draws. `removal` has the proof that ranges never narrow.
+  `version` decides which save of a painting stands.
 - site/src/state has what the page remembers, and site/src/views and site/src/forms draw it.
+- slow/busy_tab.mjs tries a tab that's really busy, in Chromium. It takes minutes, so run it by hand, after
+  `stet build`.
 
 It uses Stet's look, icons, dialog, toasts, tabs, menus, tooltips, shortcuts, combobox, range slider,
 file button, undo, and the dragging helper of extra/sortable. It leaves these out:
@@ -191,4 +206,5 @@ file button, undo, and the dragging helper of extra/sortable. It leaves these ou
 - extra/sortable's lists, since evidence decides the order of clips, and a hand doesn't.
 - extra/zoomable, which scales a whole picture. Here only time stretches, and the ruler is redrawn.
 - extra/panes, since the two halves have to become one scrolling column on a phone and on paper.
+- storage.records, in which the later of two saves wins, even if it comes from a tab that's behind.
 - extra/data_table, since a source is a quotation and some sentences, with no columns to compare.

@@ -1,37 +1,22 @@
-// A shelf has all of a researcher's dossiers, and is what the browser saves.
+// The shelf has the paintings that have no saved version yet. That's the example, or what an
+// earlier page saved, which kept every painting here.
 import json { Json }
-import ./dossier { Dossier, Painting }
+import ./dossier { Dossier }
 
 pub data Folder { key id: Int, dossier: Dossier }
 
-pub type Shelf { pub readonly folders: List<Folder>, pub last_opened: Int, next_id: Int }
-  claim not @folders.is_empty()
+pub data Shelf { folders: List<Folder>, last_opened: Int, next_id: Int }
 
 pub Shelf is Json
 
-pub fn Shelf.new(take dossier: Dossier) -> Shelf {
-  Shelf { folders: [Folder { id: 1, dossier }], last_opened: 1, next_id: 2 }
+pub fn Shelf.new(dossiers: [Dossier]) -> Shelf {
+  folders = List.filled_by(dossiers.size, at => Folder { id: at + 1, dossier: dossiers[at] })
+  Shelf { folders, last_opened: 1, next_id: dossiers.size + 1 }
 }
 
-// Another tab may have deleted the folder.
-pub fn Shelf.folder_or_first(self, id: Int) -> Folder {
-  @folders[@folders.find_where(folder => folder.id == id) else 0]
-}
-
-pub fn Shelf.put_back(edit self, take folder: Folder) {
-  at = @folders.find_where(other => other.id == folder.id) else return
-  @folders[at] = folder
-}
-
-pub fn Shelf.add(edit self, take dossier: Dossier) -> Int {
-  id = @next_id
+// Skipping an id changes even a shelf that lacks the painting, so that it's saved over any text
+// that couldn't be read.
+pub fn Shelf.release(edit self, id: Int) {
+  @folders.retain(folder => folder.id != id)
   @next_id += 1
-  @folders.push(Folder { id, dossier })
-  id
-}
-
-pub fn Shelf.remove(edit self, id: Int) {
-  at = @folders.find_where(folder => folder.id == id) else return
-  if @folders.size == 1 { _ = @add(Dossier(Painting { title: "Untitled painting" })) }
-  _ = @folders.remove(at)
 }

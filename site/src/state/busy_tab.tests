@@ -27,8 +27,7 @@ fn study(title: Name) -> Dossier {
 
 // Both tabs have Slow open, and there's also Other.
 fn Tabs.new() -> Tabs {
-  var shelf = Shelf(study("Slow"))
-  _ = shelf.add(study("Other"))
+  shelf = Shelf([study("Slow"), study("Other")])
   (busy, other) = (open_blank_tab(browser: "busy"), open_blank_tab())
   for tab in [busy, other] {
     tab.store(:local, "paintings", json.encode(shelf))
@@ -92,6 +91,7 @@ fn paintings(tab: BrowserTab) -> List<Text> {
   tab.press("escape")
   titles.map(title => {
     open_painting(tab, title)
+    if tab.is_visible("Show all the evidence") { tab.click("Show all the evidence") }
     tab.texts(css("h1, h1 + p:not(:empty), .source:not(.set-aside) cite")).join(", ")
   })
 }

@@ -5,10 +5,9 @@ import ../rules/blame
 import ../rules/chronology { Chronology }
 import ../rules/dossier { Dossier }
 import ../rules/evidence { Statement }
-import ../rules/sample
-import ../rules/shelf { Folder, Shelf }
-
-pub const storage_key = "paintings"
+import ../rules/shelf { Folder }
+import ../rules/version { Current, Version }
+import ./archive
 
 var history = undo.History<Dossier>.new()
 
@@ -16,20 +15,17 @@ var history = undo.History<Dossier>.new()
 // painting.
 var last_saved: Folder? = none
 
-live store = storage.slot(
-  storage_key,
-  Shelf(sample.ferry()),
-  on.outside_change: if @folder != @last_saved { @history.clear() },
-)
+live other_tabs = storage.watch(archive.shelf_key, on.outside_change: catch_up())
 
-// Each tab has its own painting open.
-var wanted_id = @store.value.last_opened
-live folder: Folder = @store.value.folder_or_first(@wanted_id)
+// Each tab has its own painting open, unless another tab has deleted it.
+var wanted_id = archive.last_opened
 
-pub live folders = @store.value.folders
-pub live open_id = @folder.id
-pub live dossier = @folder.dossier
-pub live is_unreadable = @store.is_unreadable
+pub live current: Current =
+  archive.paintings.first_where(it => it.folder.id == @wanted_id) else archive.paintings[0]
+
+pub live folders = archive.paintings.map(it => it.folder)
+pub live open_id = @current.folder.id
+pub live dossier = @current.folder.dossier
 pub live can_undo = @history.can_undo()
 pub live can_redo = @history.can_redo()
 
@@ -48,27 +44,25 @@ pub fn is_disputed(statement: Statement) -> Bool {
 
 // Makes a change as one step of Undo. One that fails leaves the dossier as it was.
 pub fn change<E>(make_change: fn(edit Dossier) fails E) fails E {
-  meant_id = @open_id
-  var changed = newest()
+  shown = copy @current
+  catch_up()
 
-  // Another tab has only just deleted this painting, and the change mustn't land on a different
-  // one.
-  if @open_id != meant_id { return }
-
-  make_change(edit changed)
-  if changed == @dossier { return }
-  @history.record(@dossier)
-  save(changed)
+  // If another tab has only just deleted this painting, the change mustn't land on a different one.
+  change_from(if @open_id == shown.folder.id { copy @current } else { shown }, make_change)
 }
 
+// This starts from what was on the screen, so it's refused if that had been changed elsewhere.
+// Otherwise it could take with it something that the user never saw.
+pub fn take_out(make_change: fn(edit Dossier)) { change_from(copy @current, make_change) }
+
 pub fn undo_change() {
-  var changed = newest()
-  if @history.undo(edit changed) { save(changed) }
+  var changed = copy @dossier
+  if @history.undo(edit changed) { save(copy @current, changed) }
 }
 
 pub fn redo_change() {
-  var changed = newest()
-  if @history.redo(edit changed) { save(changed) }
+  var changed = copy @dossier
+  if @history.redo(edit changed) { save(copy @current, changed) }
 }
 
 pub fn set_aside(source: Int, is_set_aside: Bool) {
@@ -78,30 +72,39 @@ pub fn set_aside(source: Int, is_set_aside: Bool) {
 pub fn open(id: Int) {
   if id != @open_id { @history.clear() }
   @wanted_id = id
-  @store.change(shelf => shelf.last_opened = id)
+  archive.remember_opened(id)
 }
 
-pub fn add(added: Dossier) { open(@store.change(shelf => shelf.add(added))) }
+pub fn add(added: Dossier) { open(file(added)) }
 
-pub fn remove(id: Int) {
+// It's refused if the painting is no longer as it was `shown`.
+pub fn remove(shown: Current) {
   @history.clear()
-  @store.change(shelf => shelf.remove(id))
+  if archive.paintings == [shown] { _ = file(version.untitled()) }
+  archive.save(shown.changed_to(none))
 }
 
-// Saves what's on the desk in place of text that can't be read, and keeps no copy of that text.
-pub fn save_afresh() {
-  shelf = copy @store.value
-  _ = Storage.set(:local, storage_key, none)
-  @store.set(shelf)
+fn file(added: Dossier) -> Int {
+  id = archive.new_id()
+  archive.save(Version { painting: id, dossier: added })
+  id
 }
 
-fn newest() -> Dossier {
-  @store.read_again()
-  @dossier
+fn change_from<E>(base: Current, make_change: fn(edit Dossier) fails E) fails E {
+  var changed = copy base.folder.dossier
+  make_change(edit changed)
+  if changed == base.folder.dossier { return }
+  @history.record(base.folder.dossier)
+  save(base, changed)
 }
 
-fn save(changed: Dossier) {
-  updated = Folder { id: @folder.id, dossier: changed }
-  @store.change(shelf => shelf.put_back(updated))
-  @last_saved = updated
+fn save(base: Current, changed: Dossier) {
+  @last_saved = Folder { id: base.folder.id, dossier: changed }
+  archive.save(base.changed_to(changed))
+  catch_up()
+}
+
+fn catch_up() {
+  archive.look_again()
+  if @current.folder != @last_saved { @history.clear() }
 }

@@ -1,7 +1,8 @@
 import json
-import test_tabs { BrowserTab, css, open_blank_tab, open_tab }
+import test_tabs { BrowserTab, css, open_blank_tab, open_tab, role }
 import ../rules/clip { Name }
 import ../rules/helpers { dated, dossier_of }
+import ../rules/shelf { Shelf }
 
 with test_tabs
 
@@ -28,10 +29,16 @@ test "two tabs keep each other's changes, and neither can undo past the other" {
   expect one.is_checked(inventory) and one.is_checked(will)
 }
 
+fn copy_unheard(from: BrowserTab, to: BrowserTab) {
+  for key in from.stored_keys(:local) {
+    to.store(:local, key, from.stored(:local, key), is_heard: false)
+  }
+}
+
 test "a change that this tab hasn't heard of yet isn't overwritten" {
   (tab, elsewhere) = (open_tab("/"), open_tab("/", browser: "other"))
   elsewhere.click(inventory)
-  tab.store(:local, "paintings", elsewhere.stored(:local, "paintings"), is_heard: false)
+  copy_unheard(elsewhere, tab)
   tab.click(will)
   expect tab.is_checked(inventory) and not tab.is_checked(will)
 }
@@ -39,8 +46,9 @@ test "a change that this tab hasn't heard of yet isn't overwritten" {
 test "Undo doesn't overwrite such a change either" {
   (tab, elsewhere) = (open_tab("/"), open_tab("/", browser: "other"))
   tab.click(will)
+  copy_unheard(tab, elsewhere)
   elsewhere.click(inventory)
-  tab.store(:local, "paintings", elsewhere.stored(:local, "paintings"), is_heard: false)
+  copy_unheard(elsewhere, tab)
   tab.click("Undo")
   expect tab.is_checked(inventory)
 }
@@ -97,8 +105,7 @@ fn sources_in_use(tab: BrowserTab) -> List<Text> {
 
 test "a tab keeps its Undo just as long as no other tab changes its painting" {
   set_time_limit(120s)
-  var shelf = Shelf(study("Apples"))
-  _ = shelf.add(study("Pears"))
+  shelf = Shelf([study("Apples"), study("Pears")])
   tab = open_blank_tab()
   tab.store(:local, "paintings", json.encode(shelf))
   tab.visit("/")
@@ -116,4 +123,78 @@ test "a tab keeps its Undo just as long as no other tab changes its painting" {
     tab.click("Undo")
     expect sources_in_use(tab) == ["Apples", "S2", "S1"]
   }
+}
+
+const is_refused = "A change to “The Ferry at Dusk” was refused"
+
+test "a deletion doesn't take with it a change that this tab hasn't heard of, and says so" {
+  (tab, elsewhere) = (open_tab("/"), open_tab("/", browser: "other"))
+  elsewhere.click(will)
+  copy_unheard(elsewhere, tab)
+  tab.click("Delete Will of Clara Lindauer, 1921")
+  expect not tab.is_checked(will) and tab.is_disabled("Undo")
+  expect tab.has_text(css(".masthead .alert"), is_refused)
+  tab.click(css(".masthead .alert button"))
+  tab.reload()
+  expect tab.count(css(".masthead .alert")) == 0 and not tab.is_checked(will)
+}
+
+test "a painting isn't deleted if another tab has changed it since the page asked" {
+  (tab, other) = (open_tab("/"), open_tab("/"))
+  for label in ["Paintings", "Delete this painting…"] { tab.click(label) }
+  other.click(will)
+  tab.click("Delete")
+  expect not tab.is_checked(will) and tab.has_text(css(".masthead .alert"), is_refused)
+  tab.click("Paintings")
+  expect tab.texts(role(:menuitemradio)) == ["The Ferry at Dusk"]
+}
+
+// This is just as the page wrote it while it kept every painting under one key.
+const old_shelf = `{"folders":[{"id":2,"dossier":{"painting":{"title":"Apples","artist":"","details":""},"clips":[],"sources":[],"next_id":1}},{"id":5,"dossier":{"painting":{"title":"Plums","artist":"","details":""},"clips":[{"id":1,"name":"Ann","kind":"gift","is_temporary":false}],"sources":[{"id":2,"title":"Deed","note":"","facts":[{"dated":[1,"began","1900"]}],"is_set_aside":false}],"next_id":3}}],"last_opened":5,"next_id":6}`
+
+fn times_stored(tab: BrowserTab, words: Str) -> Int {
+  tab.stored_keys(:local).count(key => tab.stored(:local, key)?.contains(words) == true)
+}
+
+test "work that an earlier page saved opens, is kept only once, and goes when it's deleted" {
+  tab = open_blank_tab()
+  tab.store(:local, "paintings", old_shelf)
+  tab.visit("/")
+  expect sources_in_use(tab) == ["Plums", "Deed"]
+  for _ in 0..3 { tab.click("Use Deed") }
+  tab.reload()
+  expect sources_in_use(tab) == ["Plums"] and times_stored(tab, "Plums") == 1
+  start_painting(tab)
+  tab.click("Paintings")
+  expect tab.texts(role(:menuitemradio)) == ["Apples", "Plums", "Pears"]
+  tab.click(role(:menuitemradio, each("Apples", "Plums")))
+  title = tab.texts(css("h1"))[0]
+  carry_out(tab, :delete_painting)
+  tab.reload()
+  expect tab.texts(css("h1")) != [title] and times_stored(tab, title) == 0
+}
+
+test "a change that there's no room for stays on the screen, and is saved with the next" {
+  tab = open_tab("/")
+  tab.set_storage_full(true)
+  tab.click(will)
+  expect not tab.is_checked(will)
+  expect tab.has_text(css(".toast"), "Your changes couldn't be saved on this device.")
+  tab.set_storage_full(false)
+  start_painting(tab)
+  expect tab.count(css(".toast")) == 0
+  tab.reload()
+  carry_out(tab, :switch_painting)
+  expect not tab.is_checked(will)
+}
+
+test "such a change doesn't replace what another tab has saved since" {
+  (tab, other) = (open_tab("/"), open_tab("/"))
+  tab.set_storage_full(true)
+  tab.click(will)
+  tab.set_storage_full(false)
+  other.click(inventory)
+  start_painting(tab)
+  expect other.is_checked(inventory) and other.is_checked(will)
+  expect tab.has_text(css(".masthead .alert"), is_refused)
 }

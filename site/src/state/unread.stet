@@ -2,18 +2,18 @@
 import json
 import storage
 import ../rules/shelf { Shelf }
-import ./desk
+import ./archive
 
-// The text stays under the desk's key until the next save. That copies it to this key, or to this
-// with a number after it if an earlier text is there.
-const copy_key = "{desk.storage_key}.unread"
+// A version's text stays where it is. The shelf's stays until the next save, which copies it to
+// this key, or to this with a number after it if an earlier text is there.
+const copy_key = "{archive.shelf_key}.unread"
 
 pub var texts = List<Text>()
 
-live other_tabs = storage.watch(desk.storage_key, on.outside_change: look_again())
+live other_tabs = storage.watch(archive.shelf_key, on.outside_change: look_again())
 
 task follow_saves {
-  restart on desk.is_unreadable, desk.folders
+  restart on archive.is_shelf_unreadable, archive.unreadable, archive.paintings
 
   look_again()
 }
@@ -23,8 +23,7 @@ fn look_again() { @texts = Set.of(on_file().values()).keys() }
 
 pub fn discard(dismissed: Str) {
   for key, text in on_file() {
-    if text != dismissed { continue }
-    if key == desk.storage_key { desk.save_afresh() } else { _ = Storage.set(:local, key, none) }
+    if text == dismissed { archive.discard(key) }
   }
 
   look_again()
@@ -32,13 +31,15 @@ pub fn discard(dismissed: Str) {
 
 // Gives each such text under its key.
 fn on_file() -> Map<Text, Text> {
-  var found = Map<Text, Text>()
+  var found = copy archive.unreadable
   for key in Storage.keys(:local) {
     text = Storage.get(:local, key) else continue
     if key.starts_with(copy_key) { found[key] = text }
 
-    // The desk may not have heard yet that another tab has saved good work there.
-    if key == desk.storage_key and desk.is_unreadable and json.try_decode<Shelf>(text) is none {
+    // The slot may not have heard yet that another tab has saved good work there.
+    if key == archive.shelf_key
+        and archive.is_shelf_unreadable
+        and json.try_decode<Shelf>(text) is none {
       found[key] = text
     }
   }

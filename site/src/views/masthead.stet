@@ -2,6 +2,8 @@
 import browser
 import icons
 import widgets/dialog
+import widgets/toasts
+import ../state/archive
 import ../state/commands
 import ../state/desk
 import ../state/unread
@@ -10,6 +12,14 @@ import ./parts { IconButton }
 
 pub view Masthead() {
   live painting = desk.dossier.painting
+
+  task warn_of_unsaved_changes {
+    run while archive.has_failed
+    restart on archive.paintings
+
+    warning = "Your changes couldn't be saved on this device."
+    _ = await toasts.show_with_button(warning, "OK", kind: :error, duration: 0s)
+  }
 
   <header class="masthead">
     <hgroup>
@@ -34,6 +44,14 @@ pub view Masthead() {
       <PaintingTools/>
     </div>
     for text in unread.texts { <UnreadWarning text={text}/> }
+    for key, title in archive.refused {
+      <section class="alert warning" role="alert">
+        <p>
+          "A change to “{title}” was refused, because another tab had changed that painting first. The other tab's work was kept."
+        </p>
+        <button class="small" on.click={archive.discard(key)}>"Dismiss"</button>
+      </section>
+    }
   </header>
 }
 

@@ -151,3 +151,32 @@ test "with no room for a copy, the text is still offered, and dismissing it lose
   tab.reload()
   expect warnings(tab) == 0 and not tab.is_checked(will)
 }
+
+fn damage_the_one_version(tab: BrowserTab) {
+  [key] = tab.stored_keys(:local).filter(it => it.starts_with("paintings/")) else panic("not one")
+  tab.store(:local, key, "[my work")
+}
+
+test "one painting that can't be read is offered, and the others still open" {
+  tab = open_tab("/")
+  for label in ["Paintings", "New painting…"] { tab.click(label) }
+  tab.type("Title", "Pears")
+  tab.click("Save")
+  damage_the_one_version(tab)
+  tab.reload()
+  tab.click(will)
+  expect offered(tab) == ["[my work"]
+  dismiss_first(tab)
+  tab.reload()
+  expect warnings(tab) == 0 and not tab.is_checked(will)
+}
+
+test "if that damage comes while the page is open, the painting stays, and is saved again" {
+  tab = open_tab("/")
+  tab.click(will)
+  damage_the_one_version(tab)
+  expect offered(tab) == ["[my work"] and not tab.is_checked(will)
+  dismiss_first(tab)
+  tab.reload()
+  expect warnings(tab) == 0 and not tab.is_checked(will)
+}

@@ -31,14 +31,14 @@ action open_file(file: File) {
 action delete_painting() {
   skip if running
 
-  id = desk.open_id
+  shown = copy desk.current
   is_sure = await dialog.confirm(
     "Delete “{desk.dossier.painting.title}”?",
     detail: "Its clips and evidence go with it. This can't be undone.",
     accept: "Delete",
     is_destructive: true,
   )
-  if is_sure { desk.remove(id) }
+  if is_sure { desk.remove(shown) }
 }
 
 pub view PaintingTools() {
