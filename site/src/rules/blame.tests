@@ -2,6 +2,7 @@ import ./clip { Kind }
 import ./dossier { Dossier }
 import ./exhibitions { academy, exhibited, house, lasted, louvre, summer_show, with_trips }
 import ./helpers { dated, dossier_of }
+import ./large
 import ./worlds { SmallFact, Tale, world }
 
 fn sale(extra: List<Fact>) -> Dossier {
@@ -180,4 +181,16 @@ test "with trips too, no statement of a contradiction can be spared, and every l
   for spared in named {
     expect work_out(clips, named.filter(other => other != spared)) is not none
   }
+}
+
+test "a mistyped making in the first of many sources is named twice at most, beside another mistake" {
+  set_time_limit(120s)
+  var dossier = large.signed("1949", 28)
+  zed = dossier.add_clip("Zed", :purchase)
+  _ = dossier.add_source("Deed", "", [dated(zed, :began, "2000")])
+  _ = dossier.add_source("Letter", "", [dated(zed, :began, "2010")])
+  found = disputes(dossier)
+  signed = found.count(named => named.starts_with("Signature "))
+  expect 1 <= signed <= 2 and found.size == signed + 1 and found.has("Deed Letter")
+  expect disputes(large.signed("1649", 28)).is_empty()
 }

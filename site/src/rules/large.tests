@@ -2,13 +2,12 @@ import ./dossier { Dossier, Painting }
 import ./evidence { Fact }
 import ./helpers { dated }
 
-// A much exhibited painting, with 12 owners, 36 loans and 36 places.
-pub fn well_travelled() -> Dossier {
-  var dossier = Dossier(Painting { title: "Well travelled" })
-  for number in 0..12 {
+// Each owner lends the painting three times, and each loan has a place and a catalogue.
+fn lend(edit dossier: Dossier, owners: Int, years_each: Int, years_apart: Int) {
+  for number in 0..owners {
     owner = dossier.add_clip("Owner {number}", :purchase)
     for trip in 0..3 {
-      year = 1650 + 30 * number + 8 * trip
+      year = 1650 + years_each * number + years_apart * trip
       loan = dossier.add_clip("Museum {year}", :loan)
       city = dossier.add_clip("City {year}", :location)
       facts: List<Fact> = [
@@ -18,8 +17,21 @@ pub fn well_travelled() -> Dossier {
       _ = dossier.add_source("Catalogue {year}", "", facts)
     }
   }
+}
 
+// A much exhibited painting, with 12 owners, 36 loans and 36 places.
+pub fn well_travelled() -> Dossier {
+  var dossier = Dossier(Painting { title: "Well travelled" })
+  lend(edit dossier, 12, 30, 8)
   dossier.set_aside(dossier.add_source("Rumor", "", [dated(1, :seen, "1990")]), true)
+  dossier
+}
+
+// Its first source says when it was made, and it has seven clips for each owner.
+pub fn signed(year: Str, owners: Int) -> Dossier {
+  var dossier = Dossier(Painting { title: "Much lent" })
+  _ = dossier.add_source("Signature", "", [:made(helpers.dates(year))])
+  lend(edit dossier, owners, 12, 4)
   dossier
 }
 
