@@ -66,6 +66,18 @@ pub fn weigh(clips: [Clip], statements: [Statement]) -> Verdict {
       }
   }
 
+  // One mistake can't set off a search for every statement that it clashes with.
+  claim if result is :disputed(contradictions, _) {
+    every statement: Statement { contradictions.count(named => named.has(statement)) <= 2 }
+  }
+
+  // No contradiction goes unshown among the statements that aren't named.
+  claim if result is :disputed(contradictions, sketch) {
+    not is_impossible(clips, sketch.statements) and every statement in statements {
+      sketch.statements.has(statement) or any named in contradictions { named.has(statement) }
+    }
+  }
+
   if work_out(clips, statements) is some(found) { return :agreed(found) }
 
   var contradictions = List<List<Statement>>()

@@ -3,7 +3,7 @@ import ./dossier { Dossier }
 import ./exhibitions { academy, exhibited, house, lasted, louvre, summer_show, with_trips }
 import ./helpers { dated, dossier_of }
 import ./large
-import ./worlds { SmallFact, Tale, world }
+import ./worlds { SmallFact, Story, Tale, world }
 
 fn sale(extra: List<Fact>) -> Dossier {
   facts: List<Fact> = [
@@ -193,4 +193,25 @@ test "a mistyped making in the first of many sources is named twice at most, bes
   signed = found.count(named => named.starts_with("Signature "))
   expect 1 <= signed <= 2 and found.size == signed + 1 and found.has("Deed Letter")
   expect disputes(large.signed("1649", 28)).is_empty()
+}
+
+// The story's own sources agree. Each slip is a source of its own, filed anywhere among them.
+test "no slip is named more than twice, and one that has nothing to do with another is shown" (
+  story: Story,
+  slip: SmallFact,
+  places: [u8; 3],
+) {
+  var dossier = story.dossier()
+  zed = dossier.add_clip("Zed", :seizure, is_temporary: true)
+  facts = [slip.story_fact(), dated(zed, :began, "2000"), dated(zed, :began, "2010")]
+  var statements = dossier.statements()
+  for i, fact in facts {
+    statements.insert(places[i] % (statements.size + 1), Statement { source: -1 - i, fact })
+  }
+
+  :disputed(contradictions, _) = weigh(dossier.clips, statements) else panic("Zed's dates disagree")
+  expect contradictions.any(named => source_ids(named).sorted() == [-3, -2])
+  for statement in statements {
+    expect contradictions.count(named => named.has(statement)) <= 2
+  }
 }
