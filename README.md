@@ -121,7 +121,7 @@ were laid, so a trip that nobody entered counts as time at home.
 |-|-|-|
 | **A holder is certain only when every allowed dating agrees.** | A holder who's called certain, at the playhead or by a solid bar, has the painting that day in every allowed dating. One who has it in any is listed, as certain or possible. "Away from" and a broken bar are true in every allowed dating, and so are the date ranges. The playhead rules out an unrecorded holder only if no allowed dating has room for one. | That a holder is called certain, ruled out or "away from" whenever that's so (on six clips, and see Limits). That the bars agree with the playhead, and where the timeline marks gaps. |
 | **Removing evidence never narrows a date range.** | If you switch off or delete a source, delete a clip, or only remove facts in a source's form, every range that's left is at least as wide, and no contradiction appears. | That no more facts go than you asked for. |
-| **Contradictions name the sources involved.** | There's a contradiction just when no dating fits the evidence. The facts that it names come from sources in use, and can't all be true. It lists just the sources of those facts. | That each fact is needed for the contradiction, and that contradictions with the same sources are shown as one. |
+| **Contradictions name the sources involved.** | There's a contradiction just when no dating fits the evidence. The facts that it names come from sources in use, and can't all be true. It lists just the sources of those facts. No fact is named more than twice, and the facts that aren't named can all be true together. | That each fact is needed for the contradiction, and that contradictions with the same sources are shown as one. |
 | **A loan never changes the owner.** | Neither the playhead nor the provenance lists a loan among the owners. Every owner and every loan has a line, under the right heading. An owner can't be directly followed by a loan, and an edit can't move a clip to another track. More evidence leaves a certain owner certain, unless it's a contradiction. | That loans with no link to another track change no owner's dates, except by dating the making. If no clip began with the making, that they change no word about the owners. The order in which temporary keepers are printed. |
 | **The provenance states its gaps.** | Any day on which the painting may have existed with no recorded owner is within a printed gap. A gap warns of 1933–1945 just if it overlaps those years. Under "Provenance", each owner is known to come before the next, and either a gap or "from the above" stands between them. "From the above" is true in every allowed dating. An owner is listed apart only if the page can't tell whether it came before or after one who is under "Provenance". The copied text has every line, in order. | That no gap is printed where the playhead has none, and that switching a source off doesn't shrink a gap, leaving aside its first and last days. That an owner who begins with the making comes first, with no gap before. The names in a gap's line. |
 | **The sources that a line cites support its dates.** | The sources that are picked for a line are enough by themselves to give the date ranges that it's written from, and any "from the above". So are a gap's. | That the printed line has those dates and those sources, in ascending order, and that each number is the right one under "Sources". That a line cites only sources in use, and all that mention its clip. That none of the added ones can be spared. |
@@ -134,7 +134,9 @@ clip, and the marks that cite sources. All the rest is only tested too: reading 
 a limit, the buttons and forms, showing the answers on the page, saving, Undo and files.
 
 A contradiction names enough sources to show it, and not every source that takes a side. If three give one
-date and a fourth gives another, it names the fourth and one of the three.
+date and a fourth gives another, it names the fourth and one or two of the three. No fact is named more than
+twice, so a mistyped year isn't listed against everything that it clashes with. A contradiction that has no
+fact in common with those that are shown is always shown too.
 
 "Lent by" means only that the lender was the owner at the time. It doesn't show that they agreed to the loan,
 and it's printed even if the painting had been seized from them.

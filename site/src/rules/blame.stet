@@ -20,7 +20,12 @@ pub fn contradiction(clips: [Clip], statements: [Statement]) -> List<Statement>?
   // The quick test can usually let off most of them first.
   suspects =
     fewest(statements, rest => plainly_disagree(mentioned(clips, rest), rest)) else copy statements
-  fewest(suspects, rest => work_out(clips, rest) is none)
+
+  // Statements that agree are quickly seen to, without putting all the other clips in order.
+  fewest(
+    suspects,
+    rest => work_out(mentioned(clips, rest), rest) is none and work_out(clips, rest) is none,
+  )
 }
 
 // A clip that no statement mentions can go anywhere, and would only slow the test down.
@@ -52,7 +57,7 @@ fn fewest(statements: [Statement], disagree: pure fn([Statement]) -> Bool) -> Li
 }
 
 // While there's a contradiction, no dating is allowed, so no dates are shown. The `sketch` leaves
-// out the newest statement of each, and serves only to keep the timeline's rows where they were.
+// out a part of each, and serves only to keep the timeline's rows where they were.
 pub type Verdict =
   | agreed(Chronology)
   | disputed(contradictions: List<List<Statement>>, sketch: Chronology)
@@ -78,17 +83,29 @@ pub fn weigh(clips: [Clip], statements: [Statement]) -> Verdict {
     }
   }
 
-  if work_out(clips, statements) is some(found) { return :agreed(found) }
-
   var contradictions = List<List<Statement>>()
-  var rest: List<Statement> = statements
-  while contradiction(clips, rest) is some(named) {
-    newest = named.last() else panic("clips alone can't contradict each other")
-    rest.retain(statement => statement != newest)
-    contradictions.push(named)
-  }
+  loop {
+    rest = without_suspects(statements, contradictions)
+    if work_out(clips, rest) is some(found) {
+      return if contradictions.is_empty() {
+        :agreed(found)
+      } else {
+        :disputed(contradictions, found)
+      }
+    }
 
-  :disputed(contradictions, work_out(clips, rest) else panic("no contradiction is left"))
+    contradictions.push(contradiction(clips, rest) else panic("these statements disagree"))
+  }
+}
+
+// Leaves out some of each contradiction, so that the next search finds another. The mistake is
+// likely to be among the statements that two have in common, and failing that it's the newest.
+fn without_suspects(statements: [Statement], contradictions: [List<Statement>]) -> List<Statement> {
+  repeated = statements.filter(it => contradictions.count(named => named.has(it)) > 1)
+  newest = contradictions
+    .filter(named => not named.any(it => repeated.has(it)))
+    .filter_map(named => named.last())
+  statements.filter(it => not repeated.has(it) and not newest.has(it))
 }
 
 pub spec fn cites(statements: [Statement], source: Int) -> Bool {
