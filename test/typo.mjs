@@ -26,6 +26,16 @@ function muchLent() {
   return dossier
 }
 
+// Each owner hands over to the next, and only the two ends are dated.
+function chain(began) {
+  const dossier = new Dossier("Chain")
+  for (let number = 1; number <= 196; number++) dossier.clip(`Owner ${number}`, "purchase")
+  dossier.source("Inventory", { dated: [1, "began", began] })
+  for (let id = 1; id < 196; id++) dossier.source(`Deed ${id}`, { linked: [id, "passed_to", id + 1] })
+  dossier.source("Sale", { dated: [196, "seen", "2000"] })
+  return dossier
+}
+
 // Returns the titles of each contradiction's sources.
 async function timed(tab, step, work) {
   const start = Date.now()
@@ -63,4 +73,12 @@ await withBrowser(async openTab => {
   const isZeds = named => named.join() === "Deed,Letter"
   assert(shown.some(isZeds))
   assertBlamesSignature(shown.filter(named => !isZeds(named)))
+
+  // These contradictions need every source.
+  const stray = chain("1650")
+  stray.source("Label", { dated: [stray.clip("Zed", "gift"), "seen", "1710"] })
+  for (const [step, mistaken] of [["Along a chain", chain("2650")], ["Inside a chain", stray]]) {
+    const titles = mistaken.sources.map(source => source.title)
+    assert.deepEqual(await timed(tab, step, () => tab.stock([mistaken])), [titles])
+  }
 })
