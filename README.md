@@ -178,7 +178,8 @@ Work that an earlier version of the page saved under one key still opens, and ea
 when it's next changed. That version can't see a painting that has moved, so reload any tab that still has it.
 
 With 84 clips, finding the sources of a clip's limits takes a tenth of a second, and naming a
-contradiction up to a second. With 196 clips, they take about one second and four.
+contradiction up to a second, wherever the mistake is filed. With 196 clips, they take about one second and
+four. Each further mistake adds a search of its own. test/typo.mjs times this in the built page.
 
 While the provenance is showing, it's redrafted at each edit. That takes up to a fifth of a second for 40
 clips and 200 sources, about as long for 84 clips and 36 sources, and a little over a second for 196
@@ -197,7 +198,7 @@ ten undated trips, and ten more trips that all began on one day.
   `holders`, `blame`, `chain` and `provenance` read the answers, and `citations` finds a line's sources.
   `loans` finds a loan's town and lender, and `outings` whether the painting may have left town meanwhile.
   `shading` and `marked_gaps` say what the timeline draws. `removal` has the proof that ranges never narrow.
-  `version` decides which save of a painting stands.
+  `glance` has quick tests that spare `blame` most of its networks, and `version` decides which save of a painting stands.
 - site/src/state has what the page remembers, and site/src/views and site/src/forms draw it.
 - slow/busy_tab.mjs tries a tab that's really busy, in Chromium. It takes minutes, so run it by hand, after
   `stet build`.

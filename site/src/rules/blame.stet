@@ -2,6 +2,7 @@
 import ./chronology { Chronology, plainly_disagree, work_out }
 import ./clip { Clip }
 import ./evidence { DateVerb, Fact, Statement }
+import ./glance
 import ./meaning { is_allowed }
 import ./network { Minute }
 import ./period { Period, distant_future, distant_past }
@@ -17,15 +18,28 @@ pub fn contradiction(clips: [Clip], statements: [Statement]) -> List<Statement>?
     is_impossible(clips, named) and every statement in named { statements.has(statement) }
   }
 
-  // The quick test can usually let off most of them first.
-  suspects =
-    fewest(statements, rest => plainly_disagree(mentioned(clips, rest), rest)) else copy statements
+  // The quicker tests can usually let off most of them first.
+  suspects = fewest(statements, rest => glance.disagree(clips, rest))
+    else fewest(
+      statements,
+      rest => may_disagree(clips, rest) and plainly_disagree(mentioned(clips, rest), rest),
+    )
+    else copy statements
+  fewest(suspects, rest => surely_disagree(clips, rest))
+}
 
-  // Statements that agree are quickly seen to, without putting all the other clips in order.
-  fewest(
-    suspects,
-    rest => work_out(mentioned(clips, rest), rest) is none and work_out(clips, rest) is none,
-  )
+fn may_disagree(clips: [Clip], statements: [Statement]) -> Bool {
+  not glance.agree(mentioned(clips, statements), statements)
+}
+
+// Only the last of these tests has to put every clip in order.
+fn surely_disagree(clips: [Clip], statements: [Statement]) -> Bool {
+  claim if result { is_impossible(clips, statements) }
+
+  glance.disagree(clips, statements)
+    or (may_disagree(clips, statements)
+      and work_out(mentioned(clips, statements), statements) is none
+      and work_out(clips, statements) is none)
 }
 
 // A clip that no statement mentions can go anywhere, and would only slow the test down.
@@ -86,7 +100,7 @@ pub fn weigh(clips: [Clip], statements: [Statement]) -> Verdict {
   var contradictions = List<List<Statement>>()
   loop {
     rest = without_suspects(statements, contradictions)
-    if work_out(clips, rest) is some(found) {
+    if not glance.disagree(clips, rest) and work_out(clips, rest) is some(found) {
       return if contradictions.is_empty() {
         :agreed(found)
       } else {
