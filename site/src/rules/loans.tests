@@ -1,7 +1,7 @@
 import ./clip { Kind }
 import ./clip_entry { ClipEntry }
 import ./dossier { Dossier }
-import ./evidence { Fact, LinkVerb }
+import ./evidence { Fact, LinkVerb, Source }
 import ./exhibitions { lasted, with_trips }
 import ./helpers { dated }
 import ./provenance
@@ -214,4 +214,63 @@ test "a loan keeps its town after many undated trips, which can't run on into a 
 
   expect line_of(dossier, "Museum")
     == "Museum, Basel, borrowed on 1 January 1950; until 1990. [1, 3, 4, 5]"
+}
+
+const gestapo = 2
+
+// Sources 1 and 2 date the ownership and the seizure, and source 3 the loan.
+fn seized(year: Int) -> Dossier {
+  var dossier = with_trips(
+    [("Ernst Lindauer", :purchase), ("Gestapo", :seizure)],
+    [],
+    [lasted(1, "1930", "1950"), lasted(gestapo, "1938", "1945")],
+  )
+  lay_loan(edit dossier, "Kunsthaus", "Vienna", "May {year}", "July {year}")
+  dossier
+}
+
+fn kunsthaus(year: Int) -> Text {
+  "Kunsthaus, Vienna, borrowed in May {year}; until July {year}"
+}
+
+test "the victim of a seizure isn't the lender, during it or afterward" {
+  year = each(1941, 1948)
+  expect line_of(seized(year), "Kunsthaus") == "{kunsthaus(year)}. [3]"
+}
+
+test "a seizure that's known to come later leaves the lender, and its source isn't cited" {
+  var dossier = seized(1935)
+  expect line_of(dossier, "Kunsthaus") == "{kunsthaus(1935)}; lent by Ernst Lindauer. [1, 3]"
+  dossier.set_aside(dossier.sources[1].id, true)
+  expect line_of(dossier, "Kunsthaus") == "{kunsthaus(1935)}. [3]"
+}
+
+test "a later owner is the lender only if the seizure is known to have ended" {
+  var dossier = seized(1960)
+  heirs = dossier.add_clip("Lindauer heirs", :inheritance)
+  _ = dossier.add_source("S4", "", [dated(heirs, :began, "1950"), dated(heirs, :seen, "1970")])
+  expect line_of(dossier, "Kunsthaus") == "{kunsthaus(1960)}; lent by Lindauer heirs. [3, 4]"
+  dossier.replace_source(Source { ..dossier.sources[1], facts: [dated(gestapo, :began, "1938")] })
+  expect line_of(dossier, "Kunsthaus") == "{kunsthaus(1960)}. [3]"
+}
+
+// Ann is clip 1, the seizure is 2, and the Salon is 3.
+fn keeps_lender(facts: List<Fact>) -> Bool {
+  dossier = with_trips(
+    [("Ann", :purchase), ("Police", :seizure)],
+    [("Salon", :loan)],
+    [[:linked(3, :within, 1)], facts],
+  )
+  line_of(dossier, "Salon").contains("lent by Ann")
+}
+
+// The same moment counts as before and as after, but the same day doesn't.
+test keeps_lender {
+  [:linked(3, :passed_to, 2)]                                      => true
+  [dated(3, :ended, "5 May 1938"), dated(2, :began, "5 May 1938")] => false
+  [dated(3, :ended, "5 May 1938"), dated(2, :began, "6 May 1938")] => true
+  [:linked(2, :began_with, 1), :linked(2, :passed_to, 3)]          => true
+  [:linked(2, :began_during, 1), :linked(2, :passed_to, 3)]        => false
+  [:linked(1, :began_during, 2), :linked(2, :before, 3)]           => true
+  [:linked(1, :began_during, 2)]                                   => false
 }
