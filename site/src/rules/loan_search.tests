@@ -1,9 +1,11 @@
 // Compares each loan's town and lender with a slow search, which tries one day after another. It's
 // written from README.md's words.
+import ./clip { Clip }
 import ./dossier { Dossier }
 import ./evidence { DateVerb, Fact, LinkVerb }
 import ./exhibitions { with_trips }
-import ./limits { end, on_or_after, on_or_before, start }
+import ./limits { end, on_or_after, on_or_before, start, strictly_in_order }
+import ./loans
 import ./period { Day, Period }
 import ./provenance
 import ./trip_search { Puzzle, puzzle_of }
@@ -115,4 +117,56 @@ test "a loan's sources bear out its town and its lender, and none that was added
   per_source: RunSize,
 ) {
   provenance.check_notes(provenance.refiled(dossier_with(events), per_source))
+}
+
+// The clips are two owners, a loan, a temporary loan, a seizure and a temporary seizure.
+fn with_seizures(facts: [worlds.SmallFact]) -> Dossier {
+  var dossier = with_trips(
+    [("Ann", :gift), ("Ben", :gift), ("Museum", :loan), ("Army", :seizure)],
+    [("Tate", :loan), ("Police", :seizure)],
+    [[:linked(3, :within, 2), :linked(5, :within, 2)]],
+  )
+  for small in facts { add_if_it_agrees(edit dossier, small.fact()) }
+  dossier
+}
+
+fn is_no_later(puzzle: Puzzle, a: Size, b: Size) -> Bool {
+  not puzzle.can([strictly_in_order(b, a)])
+}
+
+test "a lender is named only if each seizure began after the loan, or is known to be in the past" (
+  facts: List<worlds.SmallFact>,
+  orders: [Bool; 3],
+) {
+  // These settle each order that the facts have left open.
+  var dossier = with_seizures(facts)
+  for i, (a, b) in [(1, 2), (3, 4), (5, 6)] {
+    (first, second) = if orders[i] { (a, b) } else { (b, a) }
+    add_if_it_agrees(edit dossier, :linked(first, :before, second))
+    add_if_it_agrees(edit dossier, :linked(second, :before, first))
+  }
+
+  (found, puzzle) = (worked_out(dossier), puzzle_of(dossier))
+  var unseized = copy dossier
+  for id in [4, 6] {
+    unseized.replace_clip(Clip { ..dossier.clips[id - 1], kind: :storage })
+  }
+
+  for line in provenance.draft(dossier, found).flat_map(section => section.lines) {
+    loan = line.clip else continue
+    if dossier.clips[loan].kind != :loan { continue }
+    owner = loans.lender(worked_out(unseized), loan) else {
+      expect line.lender is none
+      continue
+    }
+
+    is_clear = [3, 5].all(
+      seizure => is_no_later(puzzle, end(loan), start(seizure))
+        or (is_no_later(puzzle, start(seizure), start(owner))
+          and is_no_later(puzzle, end(seizure), start(loan)))
+    )
+    if line.lender is some(at) { expect at == owner and is_clear }
+    if puzzle.has_no_open_order(found) { expect (line.lender is not none) == is_clear }
+    expect line.text.contains("lent by") == (line.lender is not none)
+  }
 }

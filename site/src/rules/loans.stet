@@ -19,6 +19,15 @@ pub spec fn fits(chronology: Chronology, loan: Size, at: Size, track: Track) -> 
     }
 }
 
+// In no dating did a seizure keep this owner from having a say in the loan.
+pub spec fn was_free_to_lend(chronology: Chronology, loan: Size, owner: Size) -> Bool {
+  every times: List<Minute> {
+    if chronology.network.allows(times) {
+      not meaning.is_out_of_hand(times, chronology.clips, owner, loan)
+    }
+  }
+}
+
 // No clip of the same sort is seen to include the loan's days too, and nor is a temporary one.
 spec fn has_no_rival(chronology: Chronology, loan: Size, at: Size) -> Bool {
   require at < chronology.clips.size
@@ -38,6 +47,8 @@ pub fn lender(chronology: Chronology, loan: Size) -> Size? {
   claim if result is some(at) {
     fits(chronology, loan, at, :ownership) and has_no_rival(chronology, loan, at)
   }
+
+  claim if result is some(at) { was_free_to_lend(chronology, loan, at) }
 
   // No owner is temporary, so the painting is never away from one.
   prove every times: List<Minute> {

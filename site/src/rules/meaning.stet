@@ -81,6 +81,15 @@ pub spec fn has_it_throughout(times: [Minute], clips: [Clip], at: Int, loan: Int
   }
 }
 
+// The painting was under seizure during the loan, or had been seized from this owner before it.
+pub spec fn is_out_of_hand(times: [Minute], clips: [Clip], owner: Int, loan: Int) -> Bool {
+  any at in 0..clips.size {
+    clips[at].kind == :seizure
+      and start(times, at) < end(times, loan)
+      and (start(times, loan) < end(times, at) or start(times, owner) < start(times, at))
+  }
+}
+
 pub spec fn is_true(times: [Minute], clips: [Clip], fact: Fact) -> Bool {
   match fact {
     :made(dates) => dates.first <= day_at(made(times)) <= dates.last

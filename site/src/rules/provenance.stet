@@ -55,7 +55,7 @@ pub spec fn Line.says_from_above(self, chronology: Chronology, at: Size) -> Bool
 
 // Only a loan's line names a town or a lender, and a lender ends the sentence. Each had the
 // painting throughout the loan, and the line's sources show that the loan's days fell within
-// theirs.
+// theirs. No seizure can have come between the lender and the loan.
 pub spec fn Line.credits(self, dossier: Dossier, chronology: Chronology, at: Size) -> Bool {
   require at < chronology.clips.size
 
@@ -65,6 +65,7 @@ pub spec fn Line.credits(self, dossier: Dossier, chronology: Chronology, at: Siz
     })
     and if @lender is some(owner) {
       loans.fits(chronology, at, owner, :ownership)
+        and loans.was_free_to_lend(chronology, at, owner)
         and @bears_out(dossier, chronology, at, owner)
         and @ends_with_lender(chronology.clips[owner].name)
     }
