@@ -98,6 +98,10 @@ Every loan's line, under "Exhibited" or "Loans and other custody", gives its tow
 > Northgate Gallery, London, borrowed on 4 May 1895; until 27 July 1895; lent by Sir Edmund Harcourt. [2]
 
 - The lender is the owner who had the painting on every day of the loan, even if another keeper sent it on.
+- The evidence can't show who agreed to a loan. So the lender is named only if each seizure, temporary or not,
+  is known either to have begun after the loan ended, or to have begun before that ownership began and ended
+  before the loan began. The same moment counts as before and as after. This withholds the lender even from an
+  owner who got the painting back within one ownership, and an undated seizure can withhold every lender.
 - The town is the place whose stay included all the loan's days, and where the painting was on every day
   that the borrower had it. So a long loan keeps its town though the borrower sends the painting on a trip.
   It loses it if the painting may have left town while it was still with the borrower.
@@ -109,7 +113,7 @@ Every loan's line, under "Exhibited" or "Loans and other custody", gives its tow
 - A part with nothing to name is left out. Names are as they were typed, and a lender such as "Agnew & Co."
   gets no second full stop.
 - The line also cites enough sources to show that the loan's days fell within that ownership and that stay.
-  It adds none to show that the painting stayed in town, or that nobody else fits.
+  It adds none to show that the painting stayed in town, or that nobody else fits, or to rule out a seizure.
 
 ## The rules, and how far they're proved
 
@@ -125,7 +129,7 @@ were laid, so a trip that nobody entered counts as time at home.
 | **A loan never changes the owner.** | Neither the playhead nor the provenance lists a loan among the owners. Every owner and every loan has a line, under the right heading. An owner can't be directly followed by a loan, and an edit can't move a clip to another track. More evidence leaves a certain owner certain, unless it's a contradiction. | That loans with no link to another track change no owner's dates, except by dating the making. If no clip began with the making, that they change no word about the owners. The order in which temporary keepers are printed. |
 | **The provenance states its gaps.** | Any day on which the painting may have existed with no recorded owner is within a printed gap. A gap warns of 1933–1945 just if it overlaps those years. Under "Provenance", each owner is known to come before the next, and either a gap or "from the above" stands between them. "From the above" is true in every allowed dating. An owner is listed apart only if the page can't tell whether it came before or after one who is under "Provenance". The copied text has every line, in order. | That no gap is printed where the playhead has none, and that switching a source off doesn't shrink a gap, leaving aside its first and last days. That an owner who begins with the making comes first, with no gap before. The names in a gap's line. |
 | **The sources that a line cites support its dates.** | The sources that are picked for a line are enough by themselves to give the date ranges that it's written from, and any "from the above". So are a gap's. | That the printed line has those dates and those sources, in ascending order, and that each number is the right one under "Sources". That a line cites only sources in use, and all that mention its clip. That none of the added ones can be spared. |
-| **A loan's town and lender fit the evidence, and its sources support them.** | Only a loan is given a town or a lender. In every allowed dating, the lender owned the painting on every day of the loan. The stay in the town included those days, and the painting was there whenever the borrower had it. The cited sources alone show that the loan's days fell within both. A temporary place is preferred to a home, and if the page finds two of the same sort that fit, it picks neither. The town follows the borrower's name, and the lender ends the sentence. | That a town or a lender is named whenever it should be, and that the page finds every other that fits (on nine clips, and see Limits). That a line with no lender doesn't say "lent by". |
+| **A loan's town and lender fit the evidence, and its sources support them.** | Only a loan is given a town or a lender. In every allowed dating, the lender owned the painting on every day of the loan, and it was neither under seizure during the loan nor seized from them before it. The stay in the town included those days, and the painting was there whenever the borrower had it. The cited sources alone show that the loan's days fell within both. A temporary place is preferred to a home, and if the page finds two of the same sort that fit, it picks neither. The town follows the borrower's name, and the lender ends the sentence. | That a town or a lender is named whenever it should be, and that the page finds every other that fits (on nine clips, or six with seizures, and see Limits). That a line with no lender doesn't say "lent by". |
 
 The proofs are about the functions in site/src/rules, with temporary clips or without. They show that an
 answer is right, and not that it comes, or how soon. They take on trust a few helpers, which are only
@@ -138,8 +142,8 @@ date and a fourth gives another, it names the fourth and one or two of the three
 twice, so a mistyped year isn't listed against everything that it clashes with. A contradiction that has no
 fact in common with those that are shown is always shown too.
 
-"Lent by" means only that the lender was the owner at the time. It doesn't show that they agreed to the loan,
-and it's printed even if the painting had been seized from them.
+"Lent by" means only that the lender was the owner at the time, and that no seizure on the timeline stood in
+the way. It doesn't show that they agreed to the loan.
 
 A loan *can* tighten an owner's dates, if a source says who lent the painting. It can also date the
 making, if the loan or an owner began with that. A painting that was on loan in 1925 had been made by

@@ -1,7 +1,7 @@
 // Finds the town and the lender that a loan's line names. Clips are named here by their positions.
 import ./chronology { Chronology }
 import ./clip { Track }
-import ./limits { shows_days_within }
+import ./limits { in_order, shows_days_within, start }
 import ./meaning { has_days_within, has_it_throughout }
 import ./network { Minute }
 import ./outings
@@ -57,7 +57,20 @@ pub fn lender(chronology: Chronology, loan: Size) -> Size? {
     }
   }
 
-  only(around(chronology, loan, :ownership, false))
+  owner = try only(around(chronology, loan, :ownership, false))
+  for at, clip in chronology.clips {
+    if clip.kind == :seizure and not is_clear_of(chronology, at, loan, owner) { return none }
+  }
+
+  owner
+}
+
+// The seizure is known to have come after the loan, or to have begun before this ownership and been
+// over before the loan.
+fn is_clear_of(chronology: Chronology, seizure: Size, loan: Size, owner: Size) -> Bool {
+  chronology.comes_before(loan, seizure)
+    or (chronology.network.implies(in_order(start(seizure), start(owner)))
+      and chronology.comes_before(seizure, loan))
 }
 
 // A temporary place has the painting throughout its stay, but a home may not.
