@@ -426,3 +426,20 @@ test "no trip is printed above one that's known to come before it" (tale: Tale) 
     }
   }
 }
+
+fn keepers_in(dossier: Dossier) -> List<Text> {
+  keepers_part(dossier)[1..].map(line => "{line.cut(',').0}")
+}
+
+test "two loans of one year both come before later ones, in the order laid unless one is known" {
+  var dossier = with_trips(
+    [("Salon", :loan), ("Academy", :loan), ("Tate", :loan), ("Louvre", :loan)],
+    [],
+    [(1, "1895"), (2, "1895"), (3, "1930"), (4, "1951")].map(
+      ((id, year)) => lasted(id, year, year)
+    ),
+  )
+  expect keepers_in(dossier) == ["Salon", "Academy", "Tate", "Louvre"]
+  _ = dossier.add_source("S5", "", [:linked(2, :before, 1)])
+  expect keepers_in(dossier) == ["Academy", "Salon", "Tate", "Louvre"]
+}
