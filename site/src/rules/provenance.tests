@@ -443,3 +443,33 @@ test "two loans of one year both come before later ones, in the order laid unles
   _ = dossier.add_source("S5", "", [:linked(2, :before, 1)])
   expect keepers_in(dossier) == ["Academy", "Salon", "Tate", "Louvre"]
 }
+
+test "keepers go by the evidence, then by the latest start, then as laid, and trips come last" (
+  facts: List<worlds.SmallFact>,
+  trips: [Bool; 2],
+) {
+  kinds = [Kind.loan, :storage, :consignment, :seizure, :storage, :consignment]
+  var dossier = dossier_of([], [])
+  for i, kind in kinds {
+    _ = dossier.add_clip("Keeper {i}", kind, is_temporary: i is 1 | 2 and trips[i - 1])
+  }
+
+  for small in facts { add_if_it_agrees(edit dossier, small.story_fact()) }
+  found = worked_out(dossier)
+  printed = draft(dossier, found).flat_map(section => section.lines).filter_map(line => line.clip)
+  expect printed.sorted() == [0, 1, 2, 3, 4, 5]
+  for i, below in printed {
+    for above in printed[..i] {
+      if dossier.clips[above].is_temporary != dossier.clips[below].is_temporary {
+        expect dossier.clips[below].is_temporary
+        continue
+      }
+
+      expect not found.comes_before(below, above)
+      (first, second) = (latest_start(found, above), latest_start(found, below))
+      expect first < second or (first == second and above < below)
+    }
+  }
+}
+
+fn latest_start(found: Chronology, at: Size) -> Int { -found.network.leads[start(at)][0] }
