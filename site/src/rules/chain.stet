@@ -94,20 +94,22 @@ fn best_known_first(chronology: Chronology, clips: [Size]) -> List<Size> {
   ranked.sorted().map(rank => rank.3)
 }
 
-// Lists a track's temporary clips by the latest that each can have begun. That keeps every order
-// that's known, even for a clip that a chain couldn't place.
-pub fn trips_in_order(chronology: Chronology, track: Track) -> List<Size> {
+// Lists a track's temporary clips, or else its homes, by the latest that each can have begun. That
+// keeps every order that's known, even for a clip that a chain couldn't place.
+pub fn by_latest_start(chronology: Chronology, track: Track, is_temporary: Bool) -> List<Size> {
   claim every at in result {
-    at < chronology.clips.size and chronology.clips[at].is_trip_on(track)
+    at < chronology.clips.size
+      and chronology.clips[at].track() == track
+      and chronology.clips[at].is_temporary == is_temporary
   }
 
   claim every at, clip in chronology.clips {
-    if clip.is_trip_on(track) { result.count_of(at) == 1 }
+    if clip.track() == track and clip.is_temporary == is_temporary { result.count_of(at) == 1 }
   }
 
-  var trips = chronology.of_sort(track, true)
-  trips.sort_by(at => -chronology.network.leads[limits.start(at)][origin])
-  trips
+  var listed = chronology.of_sort(track, is_temporary)
+  listed.sort_by(at => -chronology.network.leads[limits.start(at)][origin])
+  listed
 }
 
 // Someone unrecorded may have had the painting within these dates, `after` one clip and `before`

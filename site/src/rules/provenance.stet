@@ -224,7 +224,8 @@ fn exhibitions(chronology: Chronology) -> List<Size> {
     if is_exhibition(clip) { result.has(at) }
   }
 
-  chain.trips_in_order(chronology, :custody).filter(at => is_exhibition(chronology.clips[at]))
+  chain.by_latest_start(chronology, :custody, true)
+    .filter(at => is_exhibition(chronology.clips[at]))
 }
 
 // The homes come first, and then the trips.
@@ -235,8 +236,8 @@ fn other_custody(chronology: Chronology) -> List<Size> {
     if is_other_custody(clip) { result.has(at) }
   }
 
-  homes = chain.of(chronology, :custody)
-  keepers = homes.placed + homes.unplaced + chain.trips_in_order(chronology, :custody)
+  keepers = chain.by_latest_start(chronology, :custody, false)
+    + chain.by_latest_start(chronology, :custody, true)
   keepers.filter(at => is_other_custody(chronology.clips[at]))
 }
 
