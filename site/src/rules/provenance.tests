@@ -473,3 +473,43 @@ test "keepers go by the evidence, then by the latest start, then as laid, and tr
 }
 
 fn latest_start(found: Chronology, at: Size) -> Int { -found.network.leads[start(at)][0] }
+
+// The lines under "Other owners".
+fn listed_apart(dossier: Dossier) -> List<Text> {
+  lines = owners_part(dossier)
+  lines[(lines.find(other_owners_heading) else panic("no owner is listed apart")) + 1..]
+}
+
+test "a sale between owners who are listed apart is stated, and rests on no other source" {
+  var dossier = with_trips(
+    [
+      ("Ben", :purchase), ("Ann", :purchase), ("Cy", :purchase), ("Di", :purchase),
+      ("Ed", :purchase),
+    ],
+    [],
+    [
+      [:linked(2, :passed_to, 1), dated(1, :began, "1938")],
+      [:linked(3, :before, 4), :linked(4, :before, 5)],
+    ],
+  )
+  sale: List<Text> = ["Ann, purchased by 1938. [1]", "Ben, purchased from the above in 1938. [1]"]
+  expect listed_apart(dossier) == sale
+  expect draft(dossier, worked_out(dossier))[0].lines.filter_map(line => line.clip) == [2, 3, 4]
+  dossier.set_aside(dossier.sources[1].id, true)
+  expect drafted(dossier).has(sale[1])
+}
+
+test "a run of owners who are listed apart stands where its first owner was laid" {
+  dossier = with_trips(
+    ["Cy", "Vague", "Ann", "Loose", "Ben", "Known"].map(name => (name[..], Kind.gift)),
+    [],
+    [[:linked(3, :passed_to, 5), :linked(5, :passed_to, 1)], lasted(6, "1900", "1950")],
+  )
+  expect listed_apart(dossier) == [
+    "Vague, received as a gift at an unknown date.",
+    "Ann, received as a gift at an unknown date. [1]",
+    "Ben, received as a gift from the above at an unknown date. [1]",
+    "Cy, received as a gift from the above at an unknown date. [1]",
+    "Loose, received as a gift at an unknown date.",
+  ]
+}
