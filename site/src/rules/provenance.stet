@@ -143,6 +143,16 @@ pub spec fn belongs_in_history(lines: [Line], i: Int, chronology: Chronology) ->
     and if above is some(giver) { chronology.hands_over(giver, at) }
 }
 
+// Each line is a clip's, and says "from the above" just if the one above is known to hand over to
+// it.
+pub spec fn state_handovers(lines: [Line], chronology: Chronology) -> Bool {
+  every i, line in lines {
+    line.clip is some(at)
+      and line.says_from_above(chronology, at)
+        == (i > 0 and lines[i - 1].clip is some(giver) and chronology.hands_over(giver, at))
+  }
+}
+
 pub fn draft(dossier: Dossier, chronology: Chronology) -> List<Section> {
   claim result.size > 0 and result[0].heading == history_heading
 
@@ -158,6 +168,11 @@ pub fn draft(dossier: Dossier, chronology: Chronology) -> List<Section> {
   // The history has the owners in the order of the evidence, with gaps and nothing else between.
   claim result[0].lines.filter_map(line => line.clip) == chain.of(chronology, :ownership).placed
   claim every i in 0..result[0].lines.size { belongs_in_history(result[0].lines, i, chronology) }
+
+  // The other owners have their handovers too, and no gaps.
+  claim every section in result {
+    if section.heading == other_owners_heading { state_handovers(section.lines, chronology) }
+  }
 
   // No borrower is printed among the owners, and no owner anywhere else.
   claim every section in result {

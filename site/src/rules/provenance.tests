@@ -277,6 +277,16 @@ test "owners, gaps and loans each cite what their dates rest on" {
   ]
 }
 
+// The two lines stand together, the giver's has no ending, and the taker's says "from the above".
+fn states_handover(sections: [Section], giver: Size, taker: Size) -> Bool {
+  lines = sections.flat_map(section => section.lines)
+  i = lines.find_where(line => line.clip == taker) else panic("every owner has a line")
+  i > 0
+    and lines[i - 1].clip == giver
+    and not lines[i - 1].text.contains("; until ")
+    and lines[i].text.contains(" from the above ")
+}
+
 // Switches off all but these sources, as a checker might, and sees if the page still gives the
 // line's dates and any "from the above", and has a loan's days within the clips that it names.
 fn bear_out(numbers: [Int], dossier: Dossier, lines: [Line], i: Int) -> Bool {
@@ -293,8 +303,8 @@ fn bear_out(numbers: [Int], dossier: Dossier, lines: [Line], i: Int) -> Bool {
   (span, printed) = (found.span(at), worked_out(dossier).span(at))
   span.start == printed.start
     and (span.end == printed.end or not line.text.contains("; until "))
-    and (above.map(giver => found.hands_over(giver, at)) == true
-      or not line.text.contains("from the above"))
+    and (not line.text.contains("from the above")
+      or above.map(giver => states_handover(draft(cited, found), giver, at)) == true)
     and [line.town, line.lender].all(
       named => named.map(outer => limits.shows_days_within(found.network, at, outer)) else true
     )
@@ -512,4 +522,31 @@ test "a run of owners who are listed apart stands where its first owner was laid
     "Cy, received as a gift from the above at an unknown date. [1]",
     "Loose, received as a gift at an unknown date.",
   ]
+}
+
+fn check_handovers(dossier: Dossier) {
+  found = worked_out(dossier)
+  sections = draft(dossier, found)
+  for giver in 0..dossier.clips.size {
+    for taker in 0..dossier.clips.size {
+      expect states_handover(sections, giver, taker) == found.hands_over(giver, taker)
+    }
+  }
+}
+
+test "every direct handover between owners is stated, wherever they're listed, and no other" (
+  handovers: [(worlds.SmallId, worlds.SmallId); 3],
+  facts: List<worlds.SmallFact>,
+) {
+  var dossier = dossier_of(List.filled(6, ("Owner", Kind.gift)), [])
+  for (giver, taker) in handovers {
+    add_if_it_agrees(edit dossier, :linked(giver, :passed_to, taker))
+  }
+
+  for small in facts {
+    check_handovers(dossier)
+    add_if_it_agrees(edit dossier, small.story_fact())
+  }
+
+  check_handovers(dossier)
 }
