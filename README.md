@@ -50,7 +50,9 @@ exactly what each kind of fact means.
 - It takes three things for granted: a clip is one unbroken spell, none begins before the painting was
   made, and there's one owner, one keeper and one place at a time. So joint owners share a clip, and
   someone who had the painting twice needs two, unless it was only away on a temporary clip.
-- Order comes only from evidence. An owner who can't be placed is listed apart in the provenance.
+- Order comes only from evidence. An owner who can't be placed is listed apart in the provenance, under
+  "Other owners", in the order laid and with no gaps. Those who hand over directly stand together there, where
+  the first of them would, and read and cite as under "Provenance".
 - Keepers are printed in the order of the evidence, and where that's open, by the latest that each can have
   begun. Ties go in the order laid. Temporary keepers come after the others, and are ordered in the same way.
 - A clip on any track can begin with the making. It begins at that very moment, so a limit on either
@@ -128,7 +130,7 @@ were laid, so a trip that nobody entered counts as time at home.
 | **Removing evidence never narrows a date range.** | If you switch off or delete a source, delete a clip, or only remove facts in a source's form, every range that's left is at least as wide, and no contradiction appears. | That no more facts go than you asked for. |
 | **Contradictions name the sources involved.** | There's a contradiction just when no dating fits the evidence. The facts that it names come from sources in use, and can't all be true. It lists just the sources of those facts. No fact is named more than twice, and the facts that aren't named can all be true together. | That each fact is needed for the contradiction, and that contradictions with the same sources are shown as one. |
 | **A loan never changes the owner.** | Neither the playhead nor the provenance lists a loan among the owners. Every owner and every loan has a line, under the right heading. An owner can't be directly followed by a loan, and an edit can't move a clip to another track. More evidence leaves a certain owner certain, unless it's a contradiction. | That loans with no link to another track change no owner's dates, except by dating the making. If no clip began with the making, that they change no word about the owners. The order in which keepers are printed. |
-| **The provenance states its gaps.** | Any day on which the painting may have existed with no recorded owner is within a printed gap. A gap warns of 1933–1945 just if it overlaps those years. Under "Provenance", each owner is known to come before the next, and either a gap or "from the above" stands between them. "From the above" is true in every allowed dating. An owner is listed apart only if the page can't tell whether it came before or after one who is under "Provenance". The copied text has every line, in order. | That no gap is printed where the playhead has none, and that switching a source off doesn't shrink a gap, leaving aside its first and last days. That an owner who begins with the making comes first, with no gap before. The names in a gap's line. |
+| **The provenance states its gaps.** | Any day on which the painting may have existed with no recorded owner is within a printed gap. A gap warns of 1933–1945 just if it overlaps those years. Under "Provenance", each owner is known to come before the next, and either a gap or "from the above" stands between them. Under "Other owners", a line says "from the above" just if the owner above is known to hand over to it. "From the above" is true in every allowed dating. An owner is listed apart only if the page can't tell whether it came before or after one who is under "Provenance". The copied text has every line, in order. | That no gap is printed where the playhead has none, and that switching a source off doesn't shrink a gap, leaving aside its first and last days. That an owner who begins with the making comes first, with no gap before. That owners who hand over directly always stand together, with no "until" for the giver. The names in a gap's line. |
 | **The sources that a line cites support its dates.** | The sources that are picked for a line are enough by themselves to give the date ranges that it's written from, and any "from the above". So are a gap's. | That the printed line has those dates and those sources, in ascending order, and that each number is the right one under "Sources". That a line cites only sources in use, and all that mention its clip. That none of the added ones can be spared. |
 | **A loan's town and lender fit the evidence, and its sources support them.** | Only a loan is given a town or a lender. In every allowed dating, the lender owned the painting on every day of the loan, and it was neither under seizure during the loan nor seized from them before it. The stay in the town included those days, and the painting was there whenever the borrower had it. The cited sources alone show that the loan's days fell within both. A temporary place is preferred to a home, and if the page finds two of the same sort that fit, it picks neither. The town follows the borrower's name, and the lender ends the sentence. | That a town or a lender is named whenever it should be, and that the page finds every other that fits (on nine clips, or six with seizures, and see Limits). That a line with no lender doesn't say "lent by". |
 

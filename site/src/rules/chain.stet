@@ -59,10 +59,9 @@ fn are_ordered(chronology: Chronology, a: Size, b: Size) -> Bool {
   chronology.comes_before(a, b) or chronology.comes_before(b, a)
 }
 
-// Lists the clips that surely hold some day, alone or with those that they're joined to by direct
-// handovers. Their dates put them in order, unless two hold nothing but the same day.
-fn anchored(chronology: Chronology, clips: [Size]) -> List<Size> {
-  var found = List<Size>()
+// A run is a clip that none of the others hands over to, and those that follow it directly.
+fn runs(chronology: Chronology, clips: [Size]) -> List<List<Size>> {
+  var found = List<List<Size>>()
   for first in clips {
     if clips.any(other => chronology.hands_over(other, first)) { continue }
     var run: List<Size> = [first], last = first
@@ -71,10 +70,28 @@ fn anchored(chronology: Chronology, clips: [Size]) -> List<Size> {
       last = next
     }
 
-    if chronology.span(first).start.last <= chronology.span(last).end.first { found.append(run) }
+    found.push(run)
   }
 
   found
+}
+
+// Brings each run together, where its first clip stands. A chain places all of a run or none.
+pub fn in_runs(chronology: Chronology, clips: [Size]) -> List<Size> {
+  claim is_permutation(result, clips)
+
+  order = runs(chronology, clips).flat_map(run => run)
+  clips.sorted_by(at => order.find(at) else panic("every clip is in a run"))
+}
+
+// Lists the clips that surely hold some day, alone or with those that they're joined to by direct
+// handovers. Their dates put them in order, unless two hold nothing but the same day.
+fn anchored(chronology: Chronology, clips: [Size]) -> List<Size> {
+  runs(chronology, clips)
+    .filter(
+      run => chronology.span(run[0]).start.last <= chronology.span(run[run.size - 1]).end.first
+    )
+    .flat_map(run => run)
 }
 
 // Starting with these keeps vague clips from pushing the well documented ones out of the chain,

@@ -202,10 +202,11 @@ pub fn draft(dossier: Dossier, chronology: Chronology) -> List<Section> {
 
   citer = Citer(dossier)
   owners = chain.of(chronology, :ownership)
+  apart = chain.in_runs(chronology, owners.unplaced)
   (kept, shown) = (other_custody(chronology), exhibitions(chronology))
   sections: List<Section> = [
     Section { heading: history_heading, lines: history(citer, chronology, owners) },
-    Section { heading: other_owners_heading, lines: entries(citer, chronology, owners.unplaced) },
+    Section { heading: other_owners_heading, lines: other_owners(citer, chronology, apart) },
     Section { heading: custody_heading, lines: entries(citer, chronology, kept) },
     Section { heading: exhibited_heading, lines: entries(citer, chronology, shown) },
     Section { heading: "Sources", lines: bibliography(dossier) },
@@ -262,6 +263,26 @@ fn entries(citer: Citer, chronology: Chronology, positions: [Size]) -> List<Line
   claim every at in positions { has_entry(result, at) }
 
   positions.map(at => entry(citer, chronology, at))
+}
+
+fn other_owners(citer: Citer, chronology: Chronology, owners: [Size]) -> List<Line> {
+  claim are_entries(result, chronology, owners) and state_handovers(result, chronology)
+  claim give_due_credit(result, citer.dossier, chronology)
+  claim every at in owners { has_entry(result, at) }
+
+  var lines = List<Line>()
+  for i, at in owners {
+    giver = if owners.get(i - 1) is some(above) and chronology.hands_over(above, at) {
+      above
+    } else {
+      none
+    }
+
+    hands_on = owners.get(i + 1) is some(below) and chronology.hands_over(at, below)
+    lines.push(entry(citer, chronology, at, giver: giver, has_ending: not hands_on))
+  }
+
+  lines
 }
 
 fn history(citer: Citer, chronology: Chronology, owners: Chain) -> List<Line> {

@@ -1,4 +1,5 @@
 import test_tabs { BrowserTab, css, open_tab, role }
+import ../rules/clip { Kind }
 import ../rules/exhibitions { with_trips }
 import ../rules/helpers { dated, dates, dossier_of }
 import ./browsing { go_to, held, open_dossier }
@@ -152,4 +153,28 @@ test "a loan that's laid with only its dates gets a town and a lender, whose nam
   tab.type("Name", "the 3rd Lord Ashe")
   tab.click("Save")
   expect loan_lines(tab) == ["{loan}; lent by the 3rd Lord Ashe. [1, 2, 3]"]
+}
+
+test "a sale between owners who are listed apart is shown and copied" {
+  tab = open_tab("/")
+  open_dossier(
+    tab,
+    with_trips(
+      ["Ben", "Ann", "Cy", "Di", "Ed"].map(name => (name[..], Kind.purchase)),
+      [],
+      [
+        [:linked(2, :passed_to, 1), dated(1, :began, "1938")],
+        [:linked(3, :before, 4), :linked(4, :before, 5)],
+      ],
+    ),
+  )
+  tab.click(role(:tab, "Provenance"))
+  apart = """
+    Other owners, whose place in the order isn't known
+    Ann, purchased by 1938. [1]
+    Ben, purchased from the above in 1938. [1]
+    """
+  expect tab.texts(css(".draft h2, .draft p")).join("\n").contains("\n{apart}\nSources\n")
+  tab.click("Copy as text")
+  expect tab.copied()?.contains("\n{apart}\n\nSources\n") == true
 }
