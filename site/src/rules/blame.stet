@@ -76,6 +76,10 @@ pub type Verdict =
   | agreed(Chronology)
   | disputed(contradictions: List<List<Statement>>, sketch: Chronology)
 
+pub spec fn times_named(contradictions: [List<Statement>], statement: Statement) -> Int {
+  contradictions.count(named => named.has(statement))
+}
+
 pub fn weigh(clips: [Clip], statements: [Statement]) -> Verdict {
   claim match result {
     :agreed(found) => work_out(clips, statements) == found
@@ -87,7 +91,7 @@ pub fn weigh(clips: [Clip], statements: [Statement]) -> Verdict {
 
   // One mistake can't set off a search for every statement that it clashes with.
   claim if result is :disputed(contradictions, _) {
-    every statement: Statement { contradictions.count(named => named.has(statement)) <= 2 }
+    every statement: Statement { times_named(contradictions, statement) <= 2 }
   }
 
   // No contradiction goes unshown among the statements that aren't named.
@@ -99,6 +103,12 @@ pub fn weigh(clips: [Clip], statements: [Statement]) -> Verdict {
 
   var contradictions = List<List<Statement>>()
   loop {
+    invariant every named in contradictions {
+      is_impossible(clips, named) and every statement in named { statements.has(statement) }
+    }
+
+    invariant every statement: Statement { times_named(contradictions, statement) <= 2 }
+
     rest = without_suspects(statements, contradictions)
     if not glance.disagree(clips, rest) and work_out(clips, rest) is some(found) {
       return if contradictions.is_empty() {
@@ -115,6 +125,15 @@ pub fn weigh(clips: [Clip], statements: [Statement]) -> Verdict {
 // Leaves out some of each contradiction, so that the next search finds another. The mistake is
 // likely to be among the statements that two have in common, and failing that it's the newest.
 fn without_suspects(statements: [Statement], contradictions: [List<Statement>]) -> List<Statement> {
+  claim if contradictions.is_empty() { result == statements }
+  claim every statement in result {
+    statements.has(statement) and times_named(contradictions, statement) <= 1
+  }
+
+  claim every statement in statements {
+    result.has(statement) or any named in contradictions { named.has(statement) }
+  }
+
   repeated = statements.filter(it => contradictions.count(named => named.has(it)) > 1)
   newest = contradictions
     .filter(named => not named.any(it => repeated.has(it)))

@@ -82,8 +82,12 @@ fn earliest(size: Size, rules: [Rule]) -> List<Minute>? {
 
   // Limits that run in a circle would go on pushing, a minute at a time.
   for _ in 0..size {
+    invariant found.size == size and is_forced(found, rules)
+
     var has_moved = false
     for rule in rules {
+      invariant found.size == size and is_forced(found, rules)
+
       :always(limit) = rule else continue
       pushed = found[limit.from] + limit.lead
       if pushed <= found[limit.to] { continue }
@@ -96,4 +100,13 @@ fn earliest(size: Size, rules: [Rule]) -> List<Minute>? {
   }
 
   found
+}
+
+// No dating that follows the rules has any point earlier than this.
+spec fn is_forced(found: [Minute], rules: [Rule]) -> Bool {
+  every times: List<Minute> {
+    if is_dating(times, found.size) and follows_all(times, rules) {
+      every point in 0..found.size { found[point] <= times[point] }
+    }
+  }
 }
