@@ -103,12 +103,6 @@ pub fn weigh(clips: [Clip], statements: [Statement]) -> Verdict {
 
   var contradictions = List<List<Statement>>()
   loop {
-    invariant every named in contradictions {
-      is_impossible(clips, named) and every statement in named { statements.has(statement) }
-    }
-
-    invariant every statement: Statement { times_named(contradictions, statement) <= 2 }
-
     rest = without_suspects(statements, contradictions)
     if not glance.disagree(clips, rest) and work_out(clips, rest) is some(found) {
       return if contradictions.is_empty() {

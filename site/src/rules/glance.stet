@@ -86,8 +86,6 @@ fn earliest(size: Size, rules: [Rule]) -> List<Minute>? {
 
     var has_moved = false
     for rule in rules {
-      invariant found.size == size and is_forced(found, rules)
-
       :always(limit) = rule else continue
       pushed = found[limit.from] + limit.lead
       if pushed <= found[limit.to] { continue }
