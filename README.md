@@ -142,8 +142,8 @@ a limit, the buttons and forms, showing the answers on the page, saving, Undo an
 
 A contradiction names enough sources to show it, and not every source that takes a side. If three give one
 date and a fourth gives another, it names the fourth and one or two of the three. No fact is named more than
-twice, so a mistyped year isn't listed against everything that it clashes with. A contradiction that has no
-fact in common with those that are shown is always shown too.
+twice, so a mistyped year isn't listed against everything that it clashes with. A separate mistake is shown
+too. Any contradiction that isn't shown rests on a fact that's already named, and may appear once that's settled.
 
 "Lent by" means only that the lender was the owner at the time, and that no seizure on the timeline stood in
 the way. It doesn't show that they agreed to the loan.
@@ -179,7 +179,8 @@ trouble. Evidence that was contrived to tangle many open orders together could m
 A browser that's killed can lose the last minute's edits.
 
 Two saves of one painting at the very same moment can't both be kept. The later is refused, and if they fall
-in the same millisecond, one is lost with no warning. Which came first goes by the device's clock.
+in the same millisecond, one is lost with no warning. Which came first goes by the device's clock. A save
+needs room in the browser for a second copy of its painting, for a moment.
 
 Work that an earlier version of the page saved under one key still opens, and each painting moves out of it
 when it's next changed. That version can't see a painting that has moved, so reload any tab that still has it.
@@ -205,7 +206,8 @@ ten undated trips, and ten more trips that all began on one day.
   `holders`, `blame`, `chain` and `provenance` read the answers, and `citations` finds a line's sources.
   `loans` finds a loan's town and lender, and `outings` whether the painting may have left town meanwhile.
   `shading` and `marked_gaps` say what the timeline draws. `removal` has the proof that ranges never narrow.
-  `glance` has quick tests that spare `blame` most of its networks, and `version` decides which save of a painting stands.
+  `glance` has quick tests that spare `blame` most of its networks, and `version` decides which save of a
+  painting stands.
 - site/src/state has what the page remembers, and site/src/views and site/src/forms draw it.
 - slow/busy_tab.mjs tries a tab that's really busy, in Chromium. It takes minutes, so run it by hand, after
   `stet build`.
