@@ -104,16 +104,21 @@ pub fn weigh(clips: [Clip], statements: [Statement]) -> Verdict {
   var contradictions = List<List<Statement>>()
   loop {
     rest = without_suspects(statements, contradictions)
-    if not glance.disagree(clips, rest) and work_out(clips, rest) is some(found) {
-      return if contradictions.is_empty() {
-        :agreed(found)
-      } else {
-        :disputed(contradictions, found)
-      }
+    if worked_out(clips, rest) is some(found) {
+      if contradictions.is_empty() { return :agreed(found) }
+
+      // The rows stay put best if the older statements are kept, where that's enough.
+      older = statements.filter(it => not contradictions.any(named => named.last() == it))
+      sketch = if older == rest { found } else { worked_out(clips, older) else found }
+      return :disputed(contradictions, sketch)
     }
 
     contradictions.push(contradiction(clips, rest) else panic("these statements disagree"))
   }
+}
+
+fn worked_out(clips: [Clip], statements: [Statement]) -> Chronology? {
+  if glance.disagree(clips, statements) { none } else { work_out(clips, statements) }
 }
 
 // Leaves out some of each contradiction, so that the next search finds another. The mistake is
