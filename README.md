@@ -29,14 +29,14 @@ server: your work is saved in the browser, and a dossier can be downloaded and o
    ones.
 
 A form saves only the fields that you changed in it. It refuses to save if another tab has changed one
-of those meanwhile, or the facts of its source. Undo goes back until you reload or switch paintings, or
-another tab changes the same one.
+of those meanwhile, or the facts of its source. Undo goes back up to 1,000 steps. It forgets them when you
+reload or switch paintings, or another tab changes the same one.
 
 Each painting is saved by itself, so nothing that's done to one can lose work on another. A busy tab takes
 your clicks before it hears what other tabs have saved. If another changed the same painting first, that
-work stands, and the busy tab's change is refused once it has caught up. A deletion is refused too if the
-painting has changed since the page showed it, or asked about it. Every tab then has a warning that names
-the painting, until you dismiss it.
+work stands, and the busy tab's change is refused once it has caught up. What was typed for that change is
+lost. A deletion is refused too if the painting has changed since the page showed it, or asked about it.
+Every tab then has a warning that names the painting, until you dismiss it.
 
 If some of the browser's saved work can't be read, the page opens without it, and a warning offers the
 saved text as a download, exactly as it was. Each such text has its own warning, which stays through edits
