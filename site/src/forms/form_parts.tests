@@ -1,4 +1,5 @@
 import test_tabs { BrowserTab, css, open_tab }
+import ../views/browsing { choose_from_menu }
 
 with test_tabs
 
@@ -11,10 +12,7 @@ fn open_form(tab: BrowserTab, edited: Edited) {
       tab.click(css("[data-track=custody] .heading + .clip button.name"))
       tab.click("Edit this clip")
     }
-    :painting => {
-      tab.click("Paintings")
-      tab.click("Edit this painting…")
-    }
+    :painting => choose_from_menu(tab, "Edit this painting…")
   }
 }
 

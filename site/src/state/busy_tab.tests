@@ -2,12 +2,12 @@
 // the storage as it was. So here it's in a browser of its own, and the two swap their writes later.
 // slow/busy_tab.mjs does the same with a tab that's really busy.
 import json
-import test_tabs { BrowserTab, css, open_blank_tab, role, wait }
-import ../rules/clip { Name }
-import ../rules/dossier { Dossier }
-import ../rules/helpers { dated, dossier_of }
+import test_tabs { BrowserTab, css, wait }
 import ../rules/shelf { Shelf }
-import ../views/browsing { open_dossier }
+import ../views/browsing {
+  choose_from_menu, delete_painting, open_dossier, open_painting, open_with_shelf, painting_titles,
+  start_painting, study,
+}
 
 with test_tabs
 
@@ -18,22 +18,10 @@ fn stored(tab: BrowserTab) -> Map<Text, Text> {
   Map.of(tab.stored_keys(:local), key => (key, tab.stored(:local, key) else panic("it's listed")))
 }
 
-fn study(title: Name) -> Dossier {
-  var file = dossier_of([("Ann", :gift)], [dated(1, :seen, "1900"), dated(1, :seen, "1910")])
-  file.painting.title = title
-  file.painting.artist = "Vermeer"
-  file
-}
-
 // Both tabs have Slow open, and there's also Other.
 fn Tabs.new() -> Tabs {
-  shelf = Shelf([study("Slow"), study("Other")])
-  (busy, other) = (open_blank_tab(browser: "busy"), open_blank_tab())
-  for tab in [busy, other] {
-    tab.store(:local, "paintings", json.encode(shelf))
-    tab.visit("/")
-  }
-
+  shelf = json.encode(Shelf([study("Slow"), study("Other")]))
+  (busy, other) = (open_with_shelf(shelf, browser: "busy"), open_with_shelf(shelf))
   Tabs { busy, other, shared: stored(busy) }
 }
 
@@ -55,18 +43,8 @@ fn Tabs.catch_up(edit self) {
   wait(1s)
 }
 
-fn choose(tab: BrowserTab, item: Str) {
-  tab.click("Paintings")
-  tab.click(item)
-}
-
-fn open_painting(tab: BrowserTab, title: Str) {
-  tab.click("Paintings")
-  tab.click(role(:menuitemradio, title))
-}
-
 fn edit_artist(tab: BrowserTab, artist: Str) {
-  choose(tab, "Edit this painting…")
+  choose_from_menu(tab, "Edit this painting…")
   tab.type("Artist", artist)
   tab.click("Save")
 }
@@ -78,18 +56,9 @@ fn add_source(tab: BrowserTab, title: Str) {
   tab.click("Save")
 }
 
-fn start_painting(tab: BrowserTab, title: Str) {
-  choose(tab, "New painting…")
-  tab.type("Title", title)
-  tab.click("Save")
-}
-
 // Gives each painting's title and artist, and its sources in use.
 fn paintings(tab: BrowserTab) -> List<Text> {
-  tab.click("Paintings")
-  titles = tab.texts(role(:menuitemradio))
-  tab.press("escape")
-  titles.map(title => {
+  painting_titles(tab).map(title => {
     open_painting(tab, title)
     if tab.is_visible("Show all the evidence") { tab.click("Show all the evidence") }
     tab.texts(css("h1, h1 + p:not(:empty), .source:not(.set-aside) cite")).join(", ")
@@ -157,11 +126,6 @@ table Deed        | slow: Str                   | added: Str {
 }
 
 fn Deed.changes_slow(self) -> Bool { self is not :switch_painting | :start_painting | :open_file }
-
-fn delete_painting(tab: BrowserTab) {
-  choose(tab, "Delete this painting…")
-  tab.click("Delete")
-}
 
 fn Deed.carry_out(self, tab: BrowserTab) {
   match self {

@@ -1,13 +1,12 @@
 import json
-import test_tabs { BrowserTab, css, open_blank_tab, open_tab, role }
-import ../rules/clip { Name }
-import ../rules/helpers { dated, dossier_of }
+import test_tabs { BrowserTab, css, open_tab }
 import ../rules/shelf { Shelf }
+import ../views/browsing {
+  choose_from_menu, delete_painting, inventory, open_painting, open_with_shelf, painting_titles,
+  start_painting, study, will,
+}
 
 with test_tabs
-
-const inventory = "Use Harcourt House inventory, 1908"
-const will = "Use Will of Clara Lindauer, 1921"
 
 test "a change can be undone and redone, and outlasts a reload" {
   tab = open_tab("/")
@@ -59,17 +58,10 @@ test "damaged storage is reported" {
   expect tab.has_text(css(".masthead .alert"), "couldn't be read")
 }
 
-fn start_painting(tab: BrowserTab) {
-  tab.click("Paintings")
-  tab.click("New painting…")
-  tab.type("Title", "Pears")
-  tab.click("Save")
-}
-
 test "Undo brings back a deleted source, though another tab has started a painting since" {
   (tab, other) = (open_tab("/"), open_tab("/"))
   tab.click("Delete Will of Clara Lindauer, 1921")
-  start_painting(other)
+  start_painting(other, "Pears")
   expect not tab.is_disabled("Undo")
   tab.click("Undo")
   expect tab.is_checked(will) and other.texts(css("h1")) == ["Pears"]
@@ -79,24 +71,11 @@ type Deed = switch_painting | switch_source | undo | delete_painting
 
 fn carry_out(tab: BrowserTab, deed: Deed) {
   match deed {
-    :switch_painting => {
-      tab.click("Paintings")
-      tab.click(css("[role=menuitemradio][aria-checked=false]"))
-    }
+    :switch_painting => choose_from_menu(tab, css("[role=menuitemradio][aria-checked=false]"))
     :switch_source => tab.click(css(".source:last-child input"))
     :undo => if not tab.is_disabled("Undo") { tab.click("Undo") }
-    :delete_painting => {
-      tab.click("Paintings")
-      tab.click("Delete this painting…")
-      tab.click("Delete")
-    }
+    :delete_painting => delete_painting(tab)
   }
-}
-
-fn study(title: Name) -> Dossier {
-  var file = dossier_of([("Ann", :gift)], [dated(1, :seen, "1900"), dated(1, :seen, "1910")])
-  file.painting.title = title
-  file
 }
 
 fn sources_in_use(tab: BrowserTab) -> List<Text> {
@@ -105,10 +84,7 @@ fn sources_in_use(tab: BrowserTab) -> List<Text> {
 
 test "a tab keeps its Undo just as long as no other tab changes its painting" {
   set_time_limit(120s)
-  shelf = Shelf([study("Apples"), study("Pears")])
-  tab = open_blank_tab()
-  tab.store(:local, "paintings", json.encode(shelf))
-  tab.visit("/")
+  tab = open_with_shelf(json.encode(Shelf([study("Apples"), study("Pears")])))
   other = open_tab("/")
   tab.click("Delete S2")
 
@@ -141,12 +117,11 @@ test "a deletion doesn't take with it a change that this tab hasn't heard of, an
 
 test "a painting isn't deleted if another tab has changed it since the page asked" {
   (tab, other) = (open_tab("/"), open_tab("/"))
-  for label in ["Paintings", "Delete this painting…"] { tab.click(label) }
+  choose_from_menu(tab, "Delete this painting…")
   other.click(will)
   tab.click("Delete")
   expect not tab.is_checked(will) and tab.has_text(css(".masthead .alert"), is_refused)
-  tab.click("Paintings")
-  expect tab.texts(role(:menuitemradio)) == ["The Ferry at Dusk"]
+  expect painting_titles(tab) == ["The Ferry at Dusk"]
 }
 
 // This is just as the page wrote it while it kept every painting under one key.
@@ -157,19 +132,16 @@ fn times_stored(tab: BrowserTab, words: Str) -> Int {
 }
 
 test "work that an earlier page saved opens, is kept only once, and goes when it's deleted" {
-  tab = open_blank_tab()
-  tab.store(:local, "paintings", old_shelf)
-  tab.visit("/")
+  tab = open_with_shelf(old_shelf)
   expect sources_in_use(tab) == ["Plums", "Deed"]
   for _ in 0..3 { tab.click("Use Deed") }
   tab.reload()
   expect sources_in_use(tab) == ["Plums"] and times_stored(tab, "Plums") == 1
-  start_painting(tab)
-  tab.click("Paintings")
-  expect tab.texts(role(:menuitemradio)) == ["Apples", "Plums", "Pears"]
-  tab.click(role(:menuitemradio, each("Apples", "Plums")))
+  start_painting(tab, "Pears")
+  expect painting_titles(tab) == ["Apples", "Plums", "Pears"]
+  open_painting(tab, each("Apples", "Plums"))
   title = tab.texts(css("h1"))[0]
-  carry_out(tab, :delete_painting)
+  delete_painting(tab)
   tab.reload()
   expect tab.texts(css("h1")) != [title] and times_stored(tab, title) == 0
 }
@@ -181,7 +153,7 @@ test "a change that there's no room for stays on the screen, and is saved with t
   expect not tab.is_checked(will)
   expect tab.has_text(css(".toast"), "Your changes couldn't be saved on this device.")
   tab.set_storage_full(false)
-  start_painting(tab)
+  start_painting(tab, "Pears")
   expect tab.count(css(".toast")) == 0
   tab.reload()
   carry_out(tab, :switch_painting)
@@ -194,7 +166,7 @@ test "such a change doesn't replace what another tab has saved since" {
   tab.click(will)
   tab.set_storage_full(false)
   other.click(inventory)
-  start_painting(tab)
+  start_painting(tab, "Pears")
   expect other.is_checked(inventory) and other.is_checked(will)
   expect tab.has_text(css(".masthead .alert"), is_refused)
 }

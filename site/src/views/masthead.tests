@@ -1,15 +1,7 @@
-import test_tabs { BrowserTab, css, open_blank_tab, open_tab, wait }
+import test_tabs { BrowserTab, css, open_tab, wait }
+import ./browsing { open_with_shelf, start_painting, will }
 
 with test_tabs
-
-const will = "Use Will of Clara Lindauer, 1921"
-
-fn open_with(saved: Str) -> BrowserTab {
-  tab = open_blank_tab()
-  tab.store(:local, "paintings", saved)
-  tab.visit("/")
-  tab
-}
 
 fn warnings(tab: BrowserTab) -> Int { tab.count(css(".masthead .alert")) }
 
@@ -19,7 +11,7 @@ fn dismiss_first(tab: BrowserTab) {
 }
 
 test "work that can't be read can still be downloaded after an edit and a reload" {
-  tab = open_with("[my work")
+  tab = open_with_shelf("[my work")
   expect warnings(tab) == 1 and tab.texts(css("h1")) == ["The Ferry at Dusk"]
   tab.click(will)
   tab.reload()
@@ -55,7 +47,7 @@ test "whatever two tabs do, each text that couldn't be read is offered until it'
   steps: Steps,
 ) {
   set_time_limit(120s)
-  tabs = [open_with(unreadable[first]), open_tab("/")]
+  tabs = [open_with_shelf(unreadable[first]), open_tab("/")]
   var kept = Set.of([unreadable[first]])
   var is_unsaved = true
   for (is_second, step) in steps {
@@ -72,9 +64,7 @@ test "whatever two tabs do, each text that couldn't be read is offered until it'
         is_unsaved = false
       }
       :start_painting => {
-        for label in ["Paintings", "New painting…"] { tab.click(label) }
-        tab.type("Title", "Pears")
-        tab.click("Save")
+        start_painting(tab, "Pears")
         is_unsaved = false
       }
       :reload => tab.reload()
@@ -118,7 +108,7 @@ test "if the damage comes while the page is open, dismissing it saves the work o
 }
 
 test "the text is kept if the user thinks better of dismissing it" {
-  tab = open_with("[my work")
+  tab = open_with_shelf("[my work")
   tab.click("Dismiss…")
   tab.click("Cancel")
   tab.reload()
@@ -133,7 +123,7 @@ test "text that this tab first meets as it saves is offered too" {
 }
 
 test "dismissing doesn't delete work that another tab has saved meanwhile" {
-  (tab, other) = (open_with("[my work"), open_tab("/"))
+  (tab, other) = (open_with_shelf("[my work"), open_tab("/"))
   tab.click("Dismiss…")
   other.click(will)
   tab.click("Delete and dismiss")
@@ -142,7 +132,7 @@ test "dismissing doesn't delete work that another tab has saved meanwhile" {
 }
 
 test "with no room for a copy, the text is still offered, and dismissing it loses no edit" {
-  tab = open_with("[my work")
+  tab = open_with_shelf("[my work")
   tab.set_storage_full(true)
   tab.click(will)
   expect offered(tab) == ["[my work"]
@@ -159,9 +149,7 @@ fn damage_the_one_version(tab: BrowserTab) {
 
 test "one painting that can't be read is offered, and the others still open" {
   tab = open_tab("/")
-  for label in ["Paintings", "New painting…"] { tab.click(label) }
-  tab.type("Title", "Pears")
-  tab.click("Save")
+  start_painting(tab, "Pears")
   damage_the_one_version(tab)
   tab.reload()
   tab.click(will)
