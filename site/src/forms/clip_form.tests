@@ -1,6 +1,6 @@
 import test_tabs { BrowserTab, css, open_tab, role }
 import ../rules/dossier { Dossier }
-import ../rules/exhibitions { academy, exhibited, lent_on, summer_show, with_trips }
+import ../rules/exhibitions { academy, exhibited, lent_on, summer_show }
 import ../rules/helpers { dated, dates, dossier_of }
 import ../views/browsing { edges, go_to, held, open_dossier }
 
@@ -76,7 +76,7 @@ test "a clip can be renamed, deleted and brought back with its evidence" {
 
 test "a clip's dates go to the source that was picked, though another has the same title" {
   tab = open_tab("/")
-  var letters = dossier_of([], [])
+  var letters = dossier_of([])
   for writer in ["From Ann", "From Bea"] { _ = letters.add_source("Letter", writer, []) }
   open_dossier(tab, letters)
   tab.click("Add place")
@@ -91,7 +91,7 @@ test "a clip's dates go to the source that was picked, though another has the sa
 
 // It has two clips of every kind and two sources, and they all have the same name.
 fn namesakes() -> Dossier {
-  var dossier = dossier_of([], [])
+  var dossier = dossier_of([])
   for kind in Kind.all[..] + Kind.all { _ = dossier.add_clip("Voss", kind) }
   for _ in 0..2 { _ = dossier.add_source("Voss", "", []) }
   dossier
@@ -200,7 +200,7 @@ test "only a keeper's or a place's form offers the mark, and only a new keeper's
 
 fn start_exhibition_from_kent(tab: BrowserTab) {
   records = ["1900", "1930"].map(year => [dated(1, :seen, year), dated(2, :seen, year)].list())
-  open_dossier(tab, with_trips([("Lord Ashe", :purchase), ("Kent", :location)], [], records))
+  open_dossier(tab, dossier_of([("Lord Ashe", :purchase), ("Kent", :location)], sources: records))
   tab.click("Add keeper")
   tab.type("Name", "Academy")
   tab.type("How they came to have it", "Loan")

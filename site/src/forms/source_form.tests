@@ -119,7 +119,7 @@ test "removing a fact doesn't erase a note that another tab has written" {
 
 test "correcting a date about a file's clip 0 doesn't make it the date of making" {
   tab = open_tab("/")
-  file = json.encode(dossier_of([("Ann", :gift)], [])).replace(`"id":1`, `"id":0`)
+  file = json.encode(dossier_of([("Ann", :gift)])).replace(`"id":1`, `"id":0`)
   var dossier = json.decode<Dossier>(file)
   _ = dossier.add_source("S1", "", [dated(0, :seen, "1900")])
   open_dossier(tab, dossier)

@@ -1,8 +1,7 @@
 import ./dossier { Dossier }
-import ./exhibitions { academy, exhibited, house, lasted, louvre, summer_show, with_trips }
-import ./helpers { dated, day }
+import ./exhibitions { academy, exhibited, house, louvre, summer_show }
+import ./helpers { dated, day, dossier_of, lasted, worked_out }
 import ./holders { Standing, standing }
-import ./worlds { worked_out }
 
 fn house_on(dossier: Dossier, typed: Str) -> Standing {
   standing(worked_out(dossier), house - 1, day(typed))

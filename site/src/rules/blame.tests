@@ -1,7 +1,7 @@
 import ./clip { Kind }
 import ./dossier { Dossier }
-import ./exhibitions { academy, exhibited, house, lasted, louvre, summer_show, with_trips }
-import ./helpers { dated, dossier_of }
+import ./exhibitions { academy, exhibited, house, louvre, summer_show }
+import ./helpers { dated, dossier_of, lasted }
 import ./large
 import ./worlds { SmallFact, Story, Tale, world }
 
@@ -134,8 +134,12 @@ test "a loan in a household's time is a contradiction, unless it's temporary" {
 test "two temporary clips can overlap only on different tracks" {
   expect disputes(exhibited([summer_show, [dated(louvre, :began, "1 July 1912")]])) == ["S3 S4"]
   sources = [lasted(1, "1910", "1920"), lasted(2, "1915", "1925")]
-  expect disputes(with_trips([], [("Rome", :location), ("Bonn", :location)], sources)) == ["S1 S2"]
-  expect disputes(with_trips([], [("Rome", :location), ("Hall", :loan)], sources)).is_empty()
+  expect disputes(
+    dossier_of([], temporary: [("Rome", :location), ("Bonn", :location)], sources: sources)
+  ) == ["S1 S2"]
+  expect disputes(
+    dossier_of([], temporary: [("Rome", :location), ("Hall", :loan)], sources: sources)
+  ).is_empty()
 }
 
 test "a home can't be recorded on a day that one trip spans, though its spell includes it" {
@@ -152,12 +156,13 @@ test "a home can't be recorded on a day that one trip spans, though its spell in
 
 test "a record limits only the trips on its own track, and a trip's own record limits none" {
   sources: List<List<Fact>> = [lasted(2, "1910", "1920"), [dated(each(1, 2), :seen, "1915")]]
-  expect disputes(with_trips([("Kent", :location)], [("Hall", :loan)], sources)).is_empty()
+  expect disputes(dossier_of([("Kent", :location)], temporary: [("Hall", :loan)], sources: sources))
+    .is_empty()
 }
 
 test "the records of a home are the grounds for a trip's limits" {
   dossier = exhibited([[dated(academy, :seen, "1912")], [dated(house, :seen, "9 June 1921")]])
-  span = worlds.worked_out(dossier).span(academy - 1)
+  span = helpers.worked_out(dossier).span(academy - 1)
   expect "{span.start} / {span.end}" == "1900 to 1912 / 1912 to 9 June 1921"
   began = grounds(dossier.clips, dossier.statements(), academy, :began, span.start)
   ended = grounds(dossier.clips, dossier.statements(), academy, :ended, span.end)
@@ -171,7 +176,7 @@ test "with trips too, no statement of a contradiction can be spared, and every l
 ) {
   dossier = tale.dossier()
   (clips, statements) = (dossier.clips, dossier.statements())
-  range = worlds.worked_out(dossier).span(id - 1).end
+  range = helpers.worked_out(dossier).span(id - 1).end
   found = grounds(clips, statements, id, :ended, range)
   expect found.earliest.is_empty() != range.has_start()
   expect found.latest.is_empty() != range.has_end()

@@ -1,8 +1,7 @@
-import ./chronology { work_out }
 import ./evidence { DateVerb, Fact }
-import ./helpers { dated, dossier_of }
+import ./helpers { dated, dossier_of, worked_out }
 import ./holders
-import ./worlds { Story, story_days, worked_out }
+import ./worlds { Story, story_days }
 
 test "owners go in order of evidence, with a gap wherever no handover is shown" {
   dossier = dossier_of(
@@ -12,7 +11,7 @@ test "owners go in order of evidence, with a gap wherever no handover is shown" 
       dated(3, :seen, "1932"), dated(2, :seen, "1946"),
     ],
   )
-  found = work_out(dossier.clips, dossier.statements()) else panic("these agree")
+  found = worked_out(dossier)
   owners = of(found, :ownership)
   expect owners == Chain { placed: [3, 2, 1], unplaced: [0] }
   gaps = owners.gaps(found)
@@ -68,6 +67,6 @@ test "an owner who's certain through the war isn't pushed out by vaguer ones" {
     [("Ann", :gift), ("Bea", :gift), ("Cy", :gift)],
     [:linked(1, :passed_to, 2), dated(3, :throughout, "1930 to 1950")],
   )
-  found = work_out(dossier.clips, dossier.statements()) else panic("these agree")
+  found = worked_out(dossier)
   expect of(found, :ownership) == Chain { placed: [2], unplaced: [0, 1] }
 }

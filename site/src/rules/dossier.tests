@@ -66,5 +66,5 @@ test "the temporary mark is saved with its clip, and a file can't give it to an 
 test "a file from before there were temporary clips opens with none" {
   saved =
     `{"painting":{"title":"Study"},"clips":[{"id":1,"name":"Hall","kind":"loan"}],"next_id":2}`
-  expect json.try_decode<Dossier>(saved) == dossier_of([("Hall", :loan)], [])
+  expect json.try_decode<Dossier>(saved) == dossier_of([("Hall", :loan)])
 }

@@ -2,20 +2,7 @@
 import ./clip { Kind }
 import ./dossier { Dossier }
 import ./evidence { Fact }
-import ./helpers { dated, dossier_of }
-
-// The clips in `homes` get the first ids, and the temporary ones the next. Each list of facts is a
-// source: S1, S2, S3.
-pub fn with_trips(homes: [(Str, Kind)], trips: [(Str, Kind)], sources: [List<Fact>]) -> Dossier {
-  var dossier = dossier_of(homes, [])
-  for (name, kind) in trips { _ = dossier.add_clip(name, kind, is_temporary: true) }
-  for i, facts in sources { _ = dossier.add_source("S{i + 1}", "", facts) }
-  dossier
-}
-
-pub fn lasted(clip: Int, began: Str, ended: Str) -> List<Fact> {
-  [dated(clip, :began, began), dated(clip, :ended, ended)]
-}
+import ./helpers { dated, dossier_of, lasted }
 
 pub const house = 1
 pub const academy = 2
@@ -30,7 +17,7 @@ pub fn exhibited(sources: [List<Fact>]) -> Dossier {
   }
 
   records: List<List<Fact>> = [[dated(house, :seen, "1900")], [dated(house, :seen, "1930")]]
-  with_trips([("House", :possession)], trips, records + sources)
+  dossier_of([("House", :possession)], temporary: trips, sources: records + sources)
 }
 
 pub fn toured() -> Dossier {
@@ -41,9 +28,7 @@ pub fn toured() -> Dossier {
 }
 
 pub fn lent_on() -> Dossier {
-  with_trips(
-    [("Museum", :loan)],
-    [("Tate", :loan)],
-    [lasted(1, "1950", "1990"), lasted(2, "1970", "1970")],
-  )
+  dossier_of([("Museum", :loan)], temporary: [("Tate", :loan)], sources: [
+    lasted(1, "1950", "1990"), lasted(2, "1970", "1970"),
+  ])
 }

@@ -1,5 +1,5 @@
 import ./evidence { Fact }
-import ./helpers { dated, day, dossier_of }
+import ./helpers { dated, day, dossier_of, worked_out }
 
 // Ann owns it through 1900 and Bea through 1920. Nothing is known of Cy.
 fn shown(extra: List<Fact>, track: Track, typed: Str) -> Text {
@@ -10,7 +10,7 @@ fn shown(extra: List<Fact>, track: Track, typed: Str) -> Text {
       dated(4, :throughout, "May 1900"),
     ],
   )
-  found = work_out(dossier.clips, dossier.statements()) else panic("these agree")
+  found = worked_out(dossier)
   holders = on_day(found, track, day(typed))
   var words = holders.certain.map(at => "{dossier.clips[at].name}")
   words += holders.possible.map(at => "{dossier.clips[at].name}?")

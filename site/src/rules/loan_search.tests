@@ -3,13 +3,13 @@
 import ./clip { Clip }
 import ./dossier { Dossier }
 import ./evidence { DateVerb, Fact, LinkVerb }
-import ./exhibitions { with_trips }
+import ./helpers { dossier_of, worked_out }
 import ./limits { end, on_or_after, on_or_before, start, strictly_in_order }
 import ./loans
 import ./period { Day, Period }
 import ./provenance
 import ./trip_search { Puzzle, puzzle_of }
-import ./worlds { RunSize, SmallDay, add_if_it_agrees, worked_out }
+import ./worlds { RunSize, SmallDay, add_if_it_agrees, in_one_order }
 
 // These are positions, and each clip's id is one more.
 const owners: List<Size> = [0, 1]
@@ -55,21 +55,11 @@ fn Event.facts(self) -> List<Fact> {
 }
 
 fn dossier_with(events: [Event]) -> Dossier {
-  var dossier = with_trips(
+  var dossier = dossier_of(
     [("Ann", :gift), ("Ben", :gift), ("Basel", :location), ("Kent", :location), ("Museum", :loan)],
-    [("Tate", :loan), ("Louvre", :loan), ("London", :location), ("Paris", :location)],
-    [],
+    temporary: [("Tate", :loan), ("Louvre", :loan), ("London", :location), ("Paris", :location)],
   )
   for fact in events.flat_map(event => event.facts()) { add_if_it_agrees(edit dossier, fact) }
-  dossier
-}
-
-fn in_one_order(take dossier: Dossier) -> Dossier {
-  for (a, b) in [(1, 2), (3, 4), (6, 7), (8, 9)] {
-    add_if_it_agrees(edit dossier, :linked(a, :before, b))
-    add_if_it_agrees(edit dossier, :linked(b, :before, a))
-  }
-
   dossier
 }
 
@@ -94,7 +84,11 @@ test "a loan's town and lender fit, and while no order is open they're just what
   is_ordered: Bool,
 ) {
   set_time_limit(120s)
-  dossier = if is_ordered { in_one_order(dossier_with(events)) } else { dossier_with(events) }
+  var dossier = dossier_with(events)
+  if is_ordered {
+    dossier = in_one_order(dossier, [(1, 2), (3, 4), (6, 7), (8, 9)])
+  }
+
   (found, puzzle) = (worked_out(dossier), puzzle_of(dossier))
   for line in provenance.draft(dossier, found).flat_map(section => section.lines) {
     loan = line.clip else continue
@@ -121,10 +115,10 @@ test "a loan's sources bear out its town and its lender, and none that was added
 
 // The clips are two owners, a loan, a temporary loan, a seizure and a temporary seizure.
 fn with_seizures(facts: [worlds.SmallFact]) -> Dossier {
-  var dossier = with_trips(
+  var dossier = dossier_of(
     [("Ann", :gift), ("Ben", :gift), ("Museum", :loan), ("Army", :seizure)],
-    [("Tate", :loan), ("Police", :seizure)],
-    [[:linked(3, :within, 2), :linked(5, :within, 2)]],
+    temporary: [("Tate", :loan), ("Police", :seizure)],
+    sources: [[:linked(3, :within, 2), :linked(5, :within, 2)]],
   )
   for small in facts { add_if_it_agrees(edit dossier, small.fact()) }
   dossier
@@ -138,12 +132,9 @@ test "a lender is named only if each seizure began after the loan, or is known t
   facts: List<worlds.SmallFact>,
   orders: [Bool; 3],
 ) {
-  // These settle each order that the facts have left open.
   var dossier = with_seizures(facts)
   for i, (a, b) in [(1, 2), (3, 4), (5, 6)] {
-    (first, second) = if orders[i] { (a, b) } else { (b, a) }
-    add_if_it_agrees(edit dossier, :linked(first, :before, second))
-    add_if_it_agrees(edit dossier, :linked(second, :before, first))
+    dossier = in_one_order(dossier, [if orders[i] { (a, b) } else { (b, a) }])
   }
 
   (found, puzzle) = (worked_out(dossier), puzzle_of(dossier))

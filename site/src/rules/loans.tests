@@ -2,10 +2,8 @@ import ./clip { Kind }
 import ./clip_entry { ClipEntry }
 import ./dossier { Dossier }
 import ./evidence { Fact, LinkVerb, Source }
-import ./exhibitions { lasted, with_trips }
-import ./helpers { dated }
+import ./helpers { dated, dossier_of, lasted, worked_out }
 import ./provenance
-import ./worlds { worked_out }
 
 fn line_of(dossier: Dossier, name: Str) -> Text {
   provenance.check_notes(dossier)
@@ -16,7 +14,10 @@ fn line_of(dossier: Dossier, name: Str) -> Text {
 
 // Ann is clip 1, and the Salon is clip 2.
 fn salon(sources: [List<Fact>], owner: Str = "Ann") -> Text {
-  line_of(with_trips([(owner, :purchase)], [("Salon", :loan)], sources), "Salon")
+  line_of(
+    dossier_of([(owner, :purchase)], temporary: [("Salon", :loan)], sources: sources),
+    "Salon",
+  )
 }
 
 test "a link names the lender of a loan that has no dates" {
@@ -59,10 +60,10 @@ test "a line adds no dated source for a lender that its own source gives" {
 }
 
 test "a keeper who isn't a borrower has no town and no lender" {
-  dossier = with_trips(
+  dossier = dossier_of(
     [("Ann", :gift), ("Rome", :location)],
-    [("Bank", :storage)],
-    [[:linked(3, :within, 1), :linked(3, :within, 2)]],
+    temporary: [("Bank", :storage)],
+    sources: [[:linked(3, :within, 1), :linked(3, :within, 2)]],
   )
   expect line_of(dossier, "Bank") == "Bank, taken into storage at an unknown date. [1]"
 }
@@ -87,7 +88,7 @@ fn long_loan(trips: [(Str, Kind)] = [], sources: [List<Fact>] = []) -> Dossier {
   homes: List<(Str, Kind)> = [
     ("Museum", :loan), ("Basel", :location), ("Ann", :gift), ("Ben", :gift),
   ]
-  with_trips(homes, trips, given + sources)
+  dossier_of(homes, temporary: trips, sources: given + sources)
 }
 
 const in_basel = "Museum, Basel, borrowed in 1950; until 1990. [1]"
@@ -169,11 +170,9 @@ test "an exhibition at home keeps its town beside an undated one elsewhere, whic
 }
 
 fn day_of_sale() -> Dossier {
-  with_trips(
-    [("Ann", :purchase), ("Ben", :purchase), ("Kent", :location)],
-    [],
-    [[:linked(1, :passed_to, 2), dated(2, :began, "5 May 1960"), dated(3, :throughout, "1960")]],
-  )
+  dossier_of([("Ann", :purchase), ("Ben", :purchase), ("Kent", :location)], sources: [
+    [:linked(1, :passed_to, 2), dated(2, :began, "5 May 1960"), dated(3, :throughout, "1960")],
+  ])
 }
 
 test "on the day of a sale neither owner is the lender, and a temporary place beats a home" {
@@ -190,10 +189,10 @@ test "two temporary places that fit leave no town, though the home fits too" {
 }
 
 test "nor is either of two homes named on the day of a move" {
-  dossier = with_trips(
+  dossier = dossier_of(
     [("Kent", :location), ("Bath", :location)],
-    [("Fair", :loan)],
-    [
+    temporary: [("Fair", :loan)],
+    sources: [
       [:linked(1, :passed_to, 2), dated(2, :began, "5 May 1960")],
       lasted(3, "5 May 1960", "5 May 1960"),
     ],
@@ -220,11 +219,10 @@ const gestapo = 2
 
 // Sources 1 and 2 date the ownership and the seizure, and source 3 the loan.
 fn seized(year: Int) -> Dossier {
-  var dossier = with_trips(
-    [("Ernst Lindauer", :purchase), ("Gestapo", :seizure)],
-    [],
-    [lasted(1, "1930", "1950"), lasted(gestapo, "1938", "1945")],
-  )
+  var dossier = dossier_of([("Ernst Lindauer", :purchase), ("Gestapo", :seizure)], sources: [
+    lasted(1, "1930", "1950"),
+    lasted(gestapo, "1938", "1945"),
+  ])
   lay_loan(edit dossier, "Kunsthaus", "Vienna", "May {year}", "July {year}")
   dossier
 }
@@ -256,10 +254,10 @@ test "a later owner is the lender only if the seizure is known to have ended" {
 
 // Ann is clip 1, the seizure is 2, and the Salon is 3.
 fn keeps_lender(facts: List<Fact>) -> Bool {
-  dossier = with_trips(
+  dossier = dossier_of(
     [("Ann", :purchase), ("Police", :seizure)],
-    [("Salon", :loan)],
-    [[:linked(3, :within, 1)], facts],
+    temporary: [("Salon", :loan)],
+    sources: [[:linked(3, :within, 1)], facts],
   )
   line_of(dossier, "Salon").contains("lent by Ann")
 }

@@ -1,14 +1,13 @@
 import ./evidence { Fact }
-import ./exhibitions { lasted, with_trips }
-import ./helpers { dated }
-import ./worlds { Tale, worked_out }
+import ./helpers { dated, dossier_of, lasted, worked_out }
+import ./worlds { Tale }
 
 // The homes are 1 and 2, and the trips 3 and 4.
 fn marked(facts: List<Fact>) -> List<Text> {
-  dossier = with_trips(
+  dossier = dossier_of(
     [("House", :possession), ("Flat", :possession)],
-    [("Academy", :loan), ("Louvre", :loan)],
-    [facts],
+    temporary: [("Academy", :loan), ("Louvre", :loan)],
+    sources: [facts],
   )
   on_track(worked_out(dossier), :custody).map(dates => "{dates}")
 }

@@ -1,11 +1,9 @@
 import ./evidence { Fact, LinkVerb }
-import ./exhibitions { academy, exhibited, house, lasted, lent_on, summer_show, toured, with_trips }
-import ./helpers { dated, dossier_of }
+import ./exhibitions { academy, exhibited, house, lent_on, summer_show, toured }
+import ./helpers { dated, dossier_of, lasted, worked_out }
 import ./holders
 import ./sample
-import ./worlds {
-  Lineage, RunSize, Story, Tale, add_if_it_agrees, owner_names, story_days, worked_out,
-}
+import ./worlds { Lineage, RunSize, Story, Tale, add_if_it_agrees, owner_names, story_days }
 
 fn drafted(dossier: Dossier) -> List<Text> {
   text = as_text(dossier, draft(dossier, worked_out(dossier)))
@@ -49,7 +47,7 @@ test "an owner who can't be placed isn't given a place" {
 }
 
 test "an empty dossier is one gap" {
-  expect drafted(dossier_of([], []))[2..] == [
+  expect drafted(dossier_of([]))[2..] == [
     "[Gap: no owner is recorded. Others may have owned it at any time. This overlaps 1933–1945.]",
   ]
 }
@@ -221,7 +219,7 @@ test "undated owners don't push a documented sale across the war out of the hist
 }
 
 test "an artist who takes the picture back from a dealer doesn't own it first" {
-  var dossier = dossier_of([("Painter", :artist), ("Dealer", :purchase), ("Painter", :artist)], [])
+  var dossier = dossier_of([("Painter", :artist), ("Dealer", :purchase), ("Painter", :artist)])
   _ = dossier.add_source("S1", "", [:made(helpers.dates("1925")), dated(1, :began, "1925")])
   _ = dossier.add_source("S2", "", [:linked(1, :passed_to, 2), dated(2, :began, "1927")])
   _ = dossier.add_source("S3", "", [:linked(2, :passed_to, 3), dated(3, :began, "1931")])
@@ -364,7 +362,7 @@ test "so do the example's, whichever source is switched off" {
 }
 
 test "so do those in a long chain that's dated only at its ends, where each line needs many" {
-  var dossier = dossier_of([], [])
+  var dossier = dossier_of([])
   for number in 1..=16 { _ = dossier.add_clip("Owner {number}", :purchase) }
   verb = each(LinkVerb.passed_to, LinkVerb.before)
   for id in 1..16 {
@@ -407,20 +405,20 @@ test "an exhibition cites the records at home that limit it" {
 }
 
 test "other trips end the list of custody, in order and without plain possession" {
-  dossier = with_trips(
+  dossier = dossier_of(
     [("Bank", :storage)],
-    [("Dealer", :consignment), ("Cousin", :possession), ("Police", :seizure)],
-    [lasted(1, "1950", "1960"), lasted(2, "1930", "1931"), lasted(4, "1920", "1921")],
+    temporary: [("Dealer", :consignment), ("Cousin", :possession), ("Police", :seizure)],
+    sources: [lasted(1, "1950", "1960"), lasted(2, "1930", "1931"), lasted(4, "1920", "1921")],
   )
   expect keepers_part(dossier).map(line => "{line.cut(',').0}")
     == ["Loans and other custody", "Bank", "Police", "Dealer"]
 }
 
 test "two exhibitions of one year both come before a later one, though their own order is open" {
-  dossier = with_trips(
+  dossier = dossier_of(
     [],
-    [("Undated", :loan), ("Tate", :loan), ("Academy", :loan), ("Salon", :loan)],
-    [lasted(2, "1920", "1920"), lasted(3, "1912", "1912"), lasted(4, "1912", "1912")],
+    temporary: [("Undated", :loan), ("Tate", :loan), ("Academy", :loan), ("Salon", :loan)],
+    sources: [lasted(2, "1920", "1920"), lasted(3, "1912", "1912"), lasted(4, "1912", "1912")],
   )
   expect keepers_part(dossier).map(line => "{line.cut(',').0}")
     == ["Exhibited", "Academy", "Salon", "Tate", "Undated"]
@@ -442,10 +440,9 @@ fn keepers_in(dossier: Dossier) -> List<Text> {
 }
 
 test "two loans of one year both come before later ones, in the order laid unless one is known" {
-  var dossier = with_trips(
+  var dossier = dossier_of(
     [("Salon", :loan), ("Academy", :loan), ("Tate", :loan), ("Louvre", :loan)],
-    [],
-    [(1, "1895"), (2, "1895"), (3, "1930"), (4, "1951")].map(
+    sources: [(1, "1895"), (2, "1895"), (3, "1930"), (4, "1951")].map(
       ((id, year)) => lasted(id, year, year)
     ),
   )
@@ -459,7 +456,7 @@ test "keepers go by the evidence, then by the latest start, then as laid, and tr
   trips: [Bool; 2],
 ) {
   kinds = [Kind.loan, :storage, :consignment, :seizure, :storage, :consignment]
-  var dossier = dossier_of([], [])
+  var dossier = dossier_of([])
   for i, kind in kinds {
     _ = dossier.add_clip("Keeper {i}", kind, is_temporary: i is 1 | 2 and trips[i - 1])
   }
@@ -491,13 +488,12 @@ fn listed_apart(dossier: Dossier) -> List<Text> {
 }
 
 test "a sale between owners who are listed apart is stated, and rests on no other source" {
-  var dossier = with_trips(
+  var dossier = dossier_of(
     [
       ("Ben", :purchase), ("Ann", :purchase), ("Cy", :purchase), ("Di", :purchase),
       ("Ed", :purchase),
     ],
-    [],
-    [
+    sources: [
       [:linked(2, :passed_to, 1), dated(1, :began, "1938")],
       [:linked(3, :before, 4), :linked(4, :before, 5)],
     ],
@@ -510,10 +506,9 @@ test "a sale between owners who are listed apart is stated, and rests on no othe
 }
 
 test "a run of owners who are listed apart stands where its first owner was laid" {
-  dossier = with_trips(
+  dossier = dossier_of(
     ["Cy", "Vague", "Ann", "Loose", "Ben", "Known"].map(name => (name[..], Kind.gift)),
-    [],
-    [[:linked(3, :passed_to, 5), :linked(5, :passed_to, 1)], lasted(6, "1900", "1950")],
+    sources: [[:linked(3, :passed_to, 5), :linked(5, :passed_to, 1)], lasted(6, "1900", "1950")],
   )
   expect listed_apart(dossier) == [
     "Vague, received as a gift at an unknown date.",
@@ -538,7 +533,7 @@ test "every direct handover between owners is stated, wherever they're listed, a
   handovers: [(worlds.SmallId, worlds.SmallId); 3],
   facts: List<worlds.SmallFact>,
 ) {
-  var dossier = dossier_of(List.filled(6, ("Owner", Kind.gift)), [])
+  var dossier = dossier_of(List.filled(6, ("Owner", Kind.gift)))
   for (giver, taker) in handovers {
     add_if_it_agrees(edit dossier, :linked(giver, :passed_to, taker))
   }

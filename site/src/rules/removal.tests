@@ -1,5 +1,5 @@
-import ./helpers { dated, dossier_of }
-import ./worlds { SmallId, Story, worked_out }
+import ./helpers { dated, dossier_of, worked_out }
+import ./worlds { SmallId, Story }
 
 test "deleting any clip leaves every other range at least as wide" (story: Story, id: SmallId) {
   var dossier = story.dossier()

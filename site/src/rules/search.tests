@@ -4,10 +4,11 @@ import ./chain
 import ./chronology { Chronology, work_out }
 import ./clip { Clip }
 import ./evidence { Fact }
+import ./helpers { worked_out }
 import ./holders { Standing, standing }
 import ./limits { end, on_or_after, on_or_before, start }
 import ./network { Limit, Rule }
-import ./worlds { SmallDay, SmallFact, SmallId, add_if_it_agrees, story_days, worked_out, world }
+import ./worlds { SmallDay, SmallFact, SmallId, add_if_it_agrees, story_days, world }
 
 const points = 14
 

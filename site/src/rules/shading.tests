@@ -1,5 +1,6 @@
+import ./helpers { worked_out }
 import ./holders { standing }
-import ./worlds { Tale, worked_out }
+import ./worlds { Tale }
 
 test "a bar is drawn as the playhead reads, and no two of its parts overlap" (tale: Tale) {
   found = worked_out(tale.dossier())

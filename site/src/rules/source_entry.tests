@@ -29,7 +29,7 @@ test "a row that has been changed is read again" {
 }
 
 test "removing a row doesn't turn a fact about a file's clip 0 into the date of making" {
-  file = json.encode(dossier_of([("Ann", :gift)], [])).replace(`"id":1`, `"id":0`)
+  file = json.encode(dossier_of([("Ann", :gift)])).replace(`"id":1`, `"id":0`)
   var dossier = json.decode<Dossier>(file)
   _ = dossier.add_source("Will", "", [dated(0, :seen, "1900"), dated(0, :seen, "1910")])
   expect without_row(dossier, 0).sources[0].facts == [dated(0, :seen, "1910")]

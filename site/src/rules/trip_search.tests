@@ -4,11 +4,12 @@ import ./blame
 import ./chronology { Chronology }
 import ./clip { Clip }
 import ./dossier { Dossier, objection }
+import ./helpers { worked_out }
 import ./holders { Standing }
 import ./limits { end, in_order, making, on_or_after, on_or_before, start }
 import ./network { Limit }
 import ./period { Day, first_minute }
-import ./worlds { SmallFact, Tale, worked_out }
+import ./worlds { SmallFact, Tale, in_one_order }
 
 // These are a tale's temporary keepers.
 const tale_trips: List<Size> = [2, 3, 4]
@@ -129,21 +130,15 @@ pub fn Puzzle.has_no_open_order(self, found: Chronology) -> Bool {
   @choices.all(((a, b)) => found.network.implies(a) or found.network.implies(b))
 }
 
-// Takes each choice that's open one way or the other, by facts that a source could give.
-fn in_one_order(take dossier: Dossier) -> Dossier {
-  for (a, b) in [(1, 2), (3, 4), (3, 5), (4, 5)] {
-    worlds.add_if_it_agrees(edit dossier, :linked(a, :before, b))
-    worlds.add_if_it_agrees(edit dossier, :linked(b, :before, a))
-  }
-
-  dossier
-}
-
 test "the playhead agrees with a search, or while an order is open says only 'possible'" (
   tale: Tale,
   is_ordered: Bool,
 ) {
-  dossier = if is_ordered { in_one_order(tale.dossier()) } else { tale.dossier() }
+  var dossier = tale.dossier()
+  if is_ordered {
+    dossier = in_one_order(dossier, [(1, 2), (3, 4), (3, 5), (4, 5)])
+  }
+
   (found, puzzle) = (worked_out(dossier), puzzle_of(dossier))
   is_exact = puzzle.has_no_open_order(found)
   for day in 1..=10 {

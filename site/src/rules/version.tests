@@ -4,7 +4,7 @@ type Count = Int where 0 <= it <= 150
 
 // The artist's name says who saved a version.
 fn by(tab: Str, base: Version, now: Int) -> Version {
-  var dossier = dossier_of([], [])
+  var dossier = dossier_of([])
   dossier.painting.artist = tab
   Version { ..base, dossier }.saved_at(now, [])
 }

@@ -1,5 +1,5 @@
 // Generates small dossiers, in which facts often bear on each other.
-import ./chronology { Chronology, work_out }
+import ./chronology { work_out }
 import ./clip { Kind, Track }
 import ./dossier { Dossier, objection }
 import ./evidence { DateVerb, Fact, LinkVerb }
@@ -25,13 +25,10 @@ pub fn SmallFact.fact(self) -> Fact {
 
 // Clips 1 to 3 are owners, 4 and 5 are loans, and 6 is a place.
 pub fn world(facts: [SmallFact]) -> Dossier {
-  var dossier = dossier_of(
-    [
-      ("Ann", :purchase), ("Bea", :gift), ("Cy", :purchase), ("Hall", :loan), ("Museum", :loan),
-      ("Rome", :location),
-    ],
-    [],
-  )
+  var dossier = dossier_of([
+    ("Ann", :purchase), ("Bea", :gift), ("Cy", :purchase), ("Hall", :loan), ("Museum", :loan),
+    ("Rome", :location),
+  ])
   for i, small in facts {
     if objection(dossier.clips, small.fact()) is none {
       _ = dossier.add_source("S{i}", "", [small.fact()])
@@ -63,7 +60,7 @@ pub data Story {
 fn kind_on(track: Track, choice: u8) -> Kind { track.kinds()[choice % track.kinds().size] }
 
 pub fn Story.dossier(self) -> Dossier {
-  var dossier = dossier_of([], [])
+  var dossier = dossier_of([])
   for i, name in owner_names { _ = dossier.add_clip(name, kind_on(:ownership, @owners[i])) }
   for i, name in keeper_names { _ = dossier.add_clip(name, kind_on(:custody, @keepers[i])) }
   _ = dossier.add_clip("Rome", :location)
@@ -90,8 +87,15 @@ pub fn add_if_it_agrees(edit dossier: Dossier, fact: Fact) {
   if work_out(dossier.clips, dossier.statements()) is none { dossier.remove_source(id) }
 }
 
-pub fn worked_out(dossier: Dossier) -> Chronology {
-  work_out(dossier.clips, dossier.statements()) else panic("these agree")
+// Settles the order of each pair of clips, by facts that a source could give. A pair goes as it's
+// listed, unless the evidence has it the other way round.
+pub fn in_one_order(take dossier: Dossier, pairs: [(Int, Int)]) -> Dossier {
+  for (a, b) in pairs {
+    add_if_it_agrees(edit dossier, :linked(a, :before, b))
+    add_if_it_agrees(edit dossier, :linked(b, :before, a))
+  }
+
+  dossier
 }
 
 pub type Trip = Int where 3 <= it <= 5
@@ -108,7 +112,7 @@ pub type Episode =
 pub data Tale { kinds: [u8; 3], is_place_temporary: Bool, episodes: List<Episode> }
 
 pub fn Tale.dossier(self) -> Dossier {
-  var dossier = dossier_of([("House", :possession), ("Store", :storage)], [])
+  var dossier = dossier_of([("House", :possession), ("Store", :storage)])
   for i, kind in @kinds {
     _ = dossier.add_clip("Trip {i + 3}", kind_on(:custody, kind), is_temporary: true)
   }
@@ -135,7 +139,7 @@ pub data Run { size: RunSize, is_direct: Bool, is_loose: Bool, seen: (SmallDay, 
 pub data Lineage { runs: [Run; 3] }
 
 pub fn Lineage.dossier(self) -> Dossier {
-  var dossier = dossier_of([], [])
+  var dossier = dossier_of([])
   for run in @runs {
     var owners = List<Int>()
     for _ in 0..run.size {

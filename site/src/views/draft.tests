@@ -1,6 +1,5 @@
 import test_tabs { BrowserTab, css, open_tab, role }
 import ../rules/clip { Kind }
-import ../rules/exhibitions { with_trips }
 import ../rules/helpers { dated, dates, dossier_of }
 import ./browsing { go_to, held, open_dossier }
 
@@ -135,7 +134,7 @@ test "a loan that's laid with only its dates gets a town and a lender, whose nam
   (venue, town) = each(("", "Kent"), ("London", "London"))
   records = ["1900", "1930"].map(year => [dated(1, :seen, year), dated(2, :seen, year)].list())
   tab = open_tab("/")
-  open_dossier(tab, with_trips([("Lord Ashe", :purchase), ("Kent", :location)], [], records))
+  open_dossier(tab, dossier_of([("Lord Ashe", :purchase), ("Kent", :location)], sources: records))
   tab.click("Add keeper")
   tab.type("Name", "Academy")
   tab.type("How they came to have it", "Loan")
@@ -159,14 +158,10 @@ test "a sale between owners who are listed apart is shown and copied" {
   tab = open_tab("/")
   open_dossier(
     tab,
-    with_trips(
-      ["Ben", "Ann", "Cy", "Di", "Ed"].map(name => (name[..], Kind.purchase)),
-      [],
-      [
-        [:linked(2, :passed_to, 1), dated(1, :began, "1938")],
-        [:linked(3, :before, 4), :linked(4, :before, 5)],
-      ],
-    ),
+    dossier_of(["Ben", "Ann", "Cy", "Di", "Ed"].map(name => (name[..], Kind.purchase)), sources: [
+      [:linked(2, :passed_to, 1), dated(1, :began, "1938")],
+      [:linked(3, :before, 4), :linked(4, :before, 5)],
+    ]),
   )
   tab.click(role(:tab, "Provenance"))
   apart = """

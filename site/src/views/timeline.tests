@@ -1,6 +1,6 @@
 import test_tabs { BrowserTab, css, open_blank_tab, open_tab }
-import ../rules/exhibitions { lasted, lent_on, toured, with_trips }
-import ../rules/helpers { dated, dossier_of }
+import ../rules/exhibitions { lent_on, toured }
+import ../rules/helpers { dated, dossier_of, lasted }
 import ./browsing { drawn_years, go_to, open_dossier }
 
 with test_tabs
@@ -105,10 +105,13 @@ test "a home's uncertain edge is broken too, and so is a gap" {
   tab = open_tab("/")
   open_dossier(
     tab,
-    with_trips(
+    dossier_of(
       [("Kent", :location), ("Fife", :location)],
-      [("London", :location)],
-      [[dated(1, :seen, "1900"), dated(2, :seen, "1950")], lasted(3, "1 July 1920", "1 July 1930")],
+      temporary: [("London", :location)],
+      sources: [
+        [dated(1, :seen, "1900"), dated(2, :seen, "1950")],
+        lasted(3, "1 July 1920", "1 July 1930"),
+      ],
     ),
   )
   expect drawn_years(tab, "[data-clip=Kent] .away") == (1920, 1930)
