@@ -1,8 +1,40 @@
 import test_tabs { css, open_tab, role }
 import ./rules/large
-import ./views/browsing { edges, go_to, held, open_dossier }
+import ./views/browsing { edges, go_to, held, open_dossier, start_painting }
 
 with test_tabs
+
+test "README.md's example goes from a new painting to its draft" {
+  tab = open_tab("/")
+  start_painting(tab, "Pears")
+  tab.click("Add owner")
+  tab.type("Name", "Ann")
+  tab.type("Recorded", "4 May 1895")
+  tab.type("According to", "Catalogue")
+  tab.click("Save")
+
+  tab.click("Add owner")
+  tab.type("Name", "Bea")
+  tab.type("How they came to have it", "Purchase")
+  tab.type("Recorded", "9 June 1921")
+  tab.type("Directly follows", "Ann")
+  tab.type("According to", "Will")
+  tab.click("Save")
+
+  go_to(tab, "1910")
+  expect held(tab, :ownership) == "Possible / Ann or Bea"
+  tab.click(role(:tab, "Provenance"))
+  expect tab.texts(css(".draft h2, .draft p")) == [
+    "Provenance",
+    "[Gap: no earlier owner is established. Others may have owned it up to 4 May 1895.] [1]",
+    "Ann, acquired by 4 May 1895. [1, 2]",
+    "Bea, purchased from the above between 4 May 1895 and 9 June 1921; until at least 9 June 1921. [1, 2]",
+    "[No later owner is established. Others may have owned it from 9 June 1921 on. This overlaps 1933–1945.] [2]",
+    "Sources",
+    "[1] Catalogue",
+    "[2] Will",
+  ]
+}
 
 test "shortcuts work on the page, but not behind a form" {
   tab = open_tab("/")

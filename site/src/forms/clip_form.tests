@@ -2,7 +2,7 @@ import test_tabs { BrowserTab, css, open_tab, role }
 import ../rules/dossier { Dossier }
 import ../rules/exhibitions { academy, exhibited, lent_on, summer_show }
 import ../rules/helpers { dated, dates, dossier_of }
-import ../views/browsing { edges, go_to, held, open_dossier }
+import ../views/browsing { edges, go_to, held, inventory, open_dossier }
 
 with test_tabs
 
@@ -87,6 +87,19 @@ test "a clip's dates go to the source that was picked, though another has the sa
   tab.click("Save")
   expect tab.texts(css(".source .note, .source .facts li"))
     == ["From Bea", "The stay in Linz began in 1940."]
+}
+
+test "a clip's dates can go to a source that's switched off, and count once it's on" {
+  tab = open_tab("/")
+  tab.click("Add place")
+  tab.type("Name", "Linz")
+  tab.type("Began", "1940")
+  tab.type("According to", "Harcourt House inventory, 1908")
+  tab.press_in("Name", "enter")
+  expect not tab.is_checked(inventory)
+  expect edges(tab, "Linz").starts_with("Began no earlier than 3 October 1874.")
+  tab.click(inventory)
+  expect edges(tab, "Linz").starts_with("Began in 1940.")
 }
 
 // It has two clips of every kind and two sources, and they all have the same name.

@@ -46,6 +46,19 @@ test "an owner who can't be placed isn't given a place" {
   ]
 }
 
+test "a source that has no facts or is switched off isn't listed, and keeps its number" {
+  var dossier = dossier_of([("Ann", :purchase)], sources: [
+    [dated(1, :began, "1900")],
+    [],
+    [dated(1, :seen, "1905")],
+    [dated(1, :ended, "1910")],
+  ])
+  dossier.set_aside(dossier.sources[2].id, true)
+  lines = drafted(dossier)
+  expect lines.has("Ann, purchased in 1900; until 1910. [1, 4]")
+  expect lines[lines.size - 3..] == ["Sources", "[1] S1", "[4] S4"]
+}
+
 test "an empty dossier is one gap" {
   expect drafted(dossier_of([]))[2..] == [
     "[Gap: no owner is recorded. Others may have owned it at any time. This overlaps 1933–1945.]",

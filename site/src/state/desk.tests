@@ -1,5 +1,5 @@
 import json
-import test_tabs { BrowserTab, css, open_tab }
+import test_tabs { BrowserTab, css, open_blank_tab, open_tab }
 import ../rules/shelf { Shelf }
 import ../views/browsing {
   choose_from_menu, delete_painting, inventory, open_painting, open_with_shelf, painting_titles,
@@ -17,6 +17,14 @@ test "a change can be undone and redone, and outlasts a reload" {
   tab.click("Redo")
   tab.reload()
   expect tab.is_checked(inventory)
+}
+
+test "Undo goes back 1,000 steps, and no further" {
+  set_time_limit(120s)
+  tab = open_with_shelf(json.encode(Shelf([study("Pears")])))
+  for _ in 0..1001 { tab.click("Use S1") }
+  for _ in 0..1000 { tab.click("Undo") }
+  expect tab.is_disabled("Undo") and not tab.is_checked("Use S1")
 }
 
 test "two tabs keep each other's changes, and neither can undo past the other" {
@@ -144,6 +152,28 @@ test "work that an earlier page saved opens, is kept only once, and goes when it
   delete_painting(tab)
   tab.reload()
   expect tab.texts(css("h1")) != [title] and times_stored(tab, title) == 0
+}
+
+// Each line has a key and its text, just as an earlier page left them. The will was switched off,
+// Apples and Pears were started, Apples was deleted, and a deletion of Pears was refused.
+const earlier_storage: [u8] = embed "earlier_storage.txt"
+
+test "versions that an earlier page saved open as they did, and are written in the same form" {
+  tab = open_blank_tab()
+  for line in earlier_storage.utf8_lossy().trim().lines() {
+    (key, some(text)) = line.cut(' ') else panic("each line has both")
+    tab.store(:local, key, text)
+    if key == "paintings" { expect json.encode(json.decode<Shelf>(text)) == text }
+    if key.starts_with("paintings/") { expect json.encode(json.decode<Version>(text)) == text }
+  }
+
+  tab.visit("/")
+  expect tab.texts(css("h1")) == ["Pears"]
+  expect painting_titles(tab) == ["The Ferry at Dusk", "Pears"]
+  expect tab.count(css(".masthead .alert")) == 1
+  expect tab.has_text(css(".masthead .alert"), "A change to “Pears” was refused")
+  open_painting(tab, "The Ferry at Dusk")
+  expect not tab.is_checked(will)
 }
 
 test "a change that there's no room for stays on the screen, and is saved with the next" {

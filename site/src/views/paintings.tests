@@ -2,7 +2,7 @@ import test_tabs { css, open_tab }
 import ../rules/exhibitions { lent_on }
 import ./browsing {
   choose_from_menu, delete_painting, edges, held, inventory, open_dossier, open_file, open_painting,
-  start_painting,
+  painting_titles, start_painting,
 }
 
 with test_tabs
@@ -44,6 +44,15 @@ test "deleting the only painting leaves a blank one" {
   tab = open_tab("/")
   delete_painting(tab)
   expect tab.texts(css("h1")) == ["Untitled painting"]
+}
+
+test "the example doesn't come back once it's deleted" {
+  tab = open_tab("/")
+  delete_painting(tab)
+  start_painting(tab, "Pears")
+  tab.reload()
+  expect tab.texts(css("h1")) == ["Pears"]
+  expect painting_titles(tab) == ["Untitled painting", "Pears"]
 }
 
 test "a form doesn't outlive a painting that another tab deletes" {

@@ -1,5 +1,6 @@
 import test_tabs { css, open_tab }
-import ./browsing { edges, go_to, held }
+import ../rules/helpers { dated, dossier_of }
+import ./browsing { edges, go_to, held, open_dossier }
 
 with test_tabs
 
@@ -39,6 +40,18 @@ test "a contradiction names its sources, and nothing is dated until it's settled
   tab.click("Set aside Northgate Gallery catalogue, 1895")
   expect tab.count(css(".contradiction")) == 0
   expect edges(tab, "Sir Edmund Harcourt") == "Began on 12 March 1881. Ended in 1893."
+}
+
+test "of three sources that agree, a contradiction names the newest that's in use" {
+  tab = open_tab("/")
+  facts = ["1900", "1900", "1900", "1910"].map(year => dated(1, :began, year))
+  open_dossier(tab, dossier_of([("Ann", :gift)], facts))
+  expect tab.count(css(".contradiction")) == 1
+  expect tab.texts(css(".contradiction cite")) == ["S3", "S4"]
+  tab.click("Set aside S3")
+  expect tab.texts(css(".contradiction cite")) == ["S2", "S4"]
+  tab.click("Set aside S4")
+  expect tab.count(css(".contradiction")) == 0
 }
 
 test "a double click deletes one source, though the next slides under the pointer" {
