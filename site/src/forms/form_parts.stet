@@ -10,7 +10,7 @@ import ../state/editor
 
 // Makes the change and closes the form, or else returns what's wrong.
 pub fn attempt(make_change: fn(edit Dossier) fails Mistake | Refusal) -> Text? {
-  desk.change(make_change) catch failure {
+  desk.change_latest(make_change) catch failure {
     return match failure {
       Mistake(mistake) => mistake.message
       Refusal(refusal) => refusal.message

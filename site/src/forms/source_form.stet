@@ -31,7 +31,7 @@ pub view SourceForm(original: Source?) {
       return
     }
 
-    desk.change(it => @fields.save(edit it, original, title)) catch failure {
+    desk.change_latest(it => @fields.save(edit it, original, title)) catch failure {
       // A mistake in a fact is shown beside that fact.
       if failure is Refusal(refusal) { @problem = refusal.message }
       return

@@ -4,7 +4,6 @@
 import json { Json }
 import ./clip { Name }
 import ./dossier { Dossier, Painting }
-import ./shelf { Folder }
 
 // A version lists the saves of its last hour and the one before those, so that it doesn't grow for
 // ever. No tab goes on saving for that long without hearing from the others.
@@ -14,15 +13,24 @@ pub type Saves = List<Int> where it.size > 0
 
 // `saves` has the times, in milliseconds, of the latest saves that led to this version, ending with
 // its own. A painting that has been deleted has no dossier.
-pub data Version { painting: Int, saves: Saves = [0], dossier: Dossier? }
+pub data Version { painting_id: Int, saves: Saves = [0], dossier: Dossier? }
 
-pub Version is Json { is_saved = true }
+pub Version is Json {
+  is_saved = true
+  painting_id as "painting"
+}
 
 pub fn Version.time(self) -> Int { @saves[@saves.size - 1] }
 
+// Gives the dossier of a version that isn't a deletion, such as any that's `current`.
+pub fn Version.contents(self) -> read Dossier {
+  @dossier else panic("this painting has been deleted")
+}
+
 // Adds a save, at a time that tells it from all the others of its painting.
 pub fn Version.saved_at(self, now: Int, on_file: [Version]) -> Version {
-  taken = @saves + on_file.filter(other => other.painting == @painting).flat_map(it => it.saves)
+  taken =
+    @saves + on_file.filter(other => other.painting_id == @painting_id).flat_map(it => it.saves)
   var time = now
   while taken.has(time) { time += 1 }
   oldest = @saves.find_last_where(save => save < now - memory_ms) else 0
@@ -31,7 +39,7 @@ pub fn Version.saved_at(self, now: Int, on_file: [Version]) -> Version {
 
 // A save removes just the versions that it replaces.
 pub fn Version.replaces(self, other: Version) -> Bool {
-  @painting == other.painting and @saves[..@saves.size - 1].has(other.time())
+  @painting_id == other.painting_id and @saves[..@saves.size - 1].has(other.time())
 }
 
 // Where two versions part, the one that was saved first stands, since the other was saved without
@@ -49,38 +57,33 @@ fn Version.save_after(self, time: Int) -> Int? { @saves.get(try @saves.find(time
 fn standing(versions: [Version]) -> Map<Int, Version> {
   var chosen = Map<Int, Version>()
   for version in versions {
-    if chosen.get(version.painting) is some(rival) and not version.prevails_over(rival) { continue }
-    chosen[version.painting] = version
+    if chosen.get(version.painting_id) is some(rival) and not version.prevails_over(rival) {
+      continue
+    }
+
+    chosen[version.painting_id] = version
   }
 
   chosen
 }
 
-// A painting that hasn't been deleted, and the saves that a change to it would follow.
-pub data Current { folder: Folder, saves: Saves }
-
-pub fn Current.changed_to(self, take dossier: Dossier?) -> Version {
-  Version { painting: @folder.id, saves: @saves, dossier }
-}
-
 pub fn untitled() -> Dossier { Dossier(Painting { title: "Untitled painting" }) }
 
-// Lists the paintings, oldest first. If they've all been deleted, a blank one stands in.
-pub fn current(versions: [Version]) -> List<Current> {
+// Lists the version that stands for each painting that's left, oldest painting first. If they've
+// all been deleted, a blank one stands in.
+pub fn current(versions: [Version]) -> List<Version> {
   claim not result.is_empty()
+  claim every version in result { version.dossier is not none }
 
   found = standing(versions)
     .values()
-    .sorted_by(version => version.painting)
-    .filter_map(version => version.dossier.map(dossier => Current {
-      folder: Folder { id: version.painting, dossier },
-      saves: version.saves,
-    }))
-
+    .sorted_by(version => version.painting_id)
+    .filter(version => version.dossier is not none)
   if not found.is_empty() { return found }
-  id = (versions.map(version => version.painting).max() else 0) + 1
-  [Current { folder: Folder { id, dossier: untitled() }, saves: [0] }]
+  [Version { painting_id: highest_id(versions) + 1, dossier: untitled() }]
 }
+
+pub fn highest_id(versions: [Version]) -> Int { versions.map(it => it.painting_id).max() else 0 }
 
 // Gives the painting's title for each version that lost to another, under that version's key. It's
 // no loss if both deleted the painting.
@@ -88,7 +91,7 @@ pub fn refused(on_file: Map<Text, Version>) -> Map<Text, Name> {
   chosen = standing(on_file.values())
   var titles = Map<Text, Name>()
   for key, version in on_file {
-    winner = chosen.get(version.painting) else panic("each painting has one")
+    winner = chosen.get(version.painting_id) else panic("each painting has one")
     if winner.saves == version.saves or on_file.any((_, it) => it.replaces(version)) { continue }
     titles[key] = (winner.dossier else version.dossier else continue).painting.title
   }

@@ -29,14 +29,14 @@ test "the tab that changed a painting first keeps it, however the two go on" (
   burst: Count,
   afterward: List<Count>,
 ) {
-  var now = 0, first = Version { painting: 1, dossier: untitled() }
+  var now = 0, first = Version { painting_id: 1, dossier: untitled() }
   work_on(edit first, "Earlier", before, edit now)
   var second = copy first
   work_on(edit first, "First", [0] + meanwhile, edit now)
   work_on(edit second, "Second", List.filled(burst + 1, Count(0)), edit now)
   work_on(edit first, "First", afterward, edit now)
   for versions in [[first, second], [second, first]] {
-    expect current(versions).map(it => it.folder.dossier.painting.artist) == ["First"]
+    expect current(versions).map(it => it.contents().painting.artist) == ["First"]
     expect refused(filed(versions)).keys() == ["{second.time()}"]
   }
 
@@ -44,15 +44,15 @@ test "the tab that changed a painting first keeps it, however the two go on" (
 }
 
 test "a version doesn't grow with every save" {
-  var now = 0, version = Version { painting: 1, dossier: untitled() }
+  var now = 0, version = Version { painting_id: 1, dossier: untitled() }
   work_on(edit version, "One", List.filled(1000, Count(10)), edit now)
   expect version.saves.size == 7
 }
 
 test "a version that's still on file beside its successor isn't refused" {
-  earlier = by("One", Version { painting: 1, dossier: none }, 1000)
+  earlier = by("One", Version { painting_id: 1, dossier: none }, 1000)
   later = by("Other", earlier, each(999, 1000, 1001))
-  expect later.replaces(earlier) and not later.replaces(Version { ..earlier, painting: 2 })
+  expect later.replaces(earlier) and not later.replaces(Version { ..earlier, painting_id: 2 })
   for versions in [[earlier, later], [later, earlier]] {
     expect current(versions).map(it => it.saves) == [later.saves]
     expect refused(filed(versions)).is_empty()

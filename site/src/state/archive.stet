@@ -1,6 +1,7 @@
 // The paintings that the browser has saved. rules/version.stet says how tabs share them.
 import json
 import storage
+import ../rules/dossier { Dossier }
 import ../rules/sample
 import ../rules/shelf { Shelf }
 import ../rules/version { Version }
@@ -19,7 +20,7 @@ var on_file = decoded(@texts)
 var unsaved = Map<Int, Version>()
 pub var has_failed = false
 
-live shelved = @shelf_slot.value.folders.map(it => Version { painting: it.id, dossier: it.dossier })
+live shelved = @shelf_slot.value.versions()
 live versions = @unsaved.values() + @on_file.values() + @shelved
 
 pub live paintings = version.current(@versions)
@@ -30,12 +31,18 @@ pub live last_opened = @opened_slot.found else @shelf_slot.value.last_opened
 
 pub fn remember_opened(id: Int) { @opened_slot.set(id) }
 
+// Saves a new painting, and returns its id.
+pub fn add(dossier: Dossier) -> Int {
+  painting_id = new_id()
+  save(Version { painting_id, dossier })
+  painting_id
+}
+
 // Ids put the paintings in order, and tabs that know nothing of each other have to get different
 // ones.
-pub fn new_id() -> Int {
+fn new_id() -> Int {
   spread = 1_000_000
-  highest = @versions.map(it => it.painting).max() else 0
-  max(Clock.now().ms() * spread, highest) + 1 + Random.below(spread)
+  max(Clock.now().ms() * spread, version.highest_id(@versions)) + 1 + Random.below(spread)
 }
 
 pub fn look_again() {
@@ -47,7 +54,9 @@ pub fn look_again() {
     _ = @on_file.swap_remove(key)
 
     // Damage to the storage doesn't take work off the screen.
-    if found.has(key) and not fresh.has(key) { _ = @unsaved.get_or_insert(known.painting, known) }
+    if found.has(key) and not fresh.has(key) {
+      _ = @unsaved.get_or_insert(known.painting_id, known)
+    }
   }
 
   for key, arrived in fresh { @on_file[key] = arrived }
@@ -56,7 +65,7 @@ pub fn look_again() {
 
 // `changed` has the saves of the version that it was made from.
 pub fn save(changed: Version) {
-  @unsaved[changed.painting] = changed
+  @unsaved[changed.painting_id] = changed
   save_unsaved()
 }
 
@@ -77,8 +86,11 @@ fn save_unsaved() {
 
     // A busy tab can only put back on the shelf what has a version by now, which does no harm. The
     // slot keeps a copy of any text that it couldn't read.
-    if @is_shelf_unreadable or @shelved.any(it => it.painting == id) {
-      @shelf_slot.change(shelf => shelf.release(id))
+    if @is_shelf_unreadable or @shelf_slot.value.has(id) {
+      @shelf_slot.change(shelf => {
+        shelf.remove(id)
+        shelf.mark_as_changed()
+      })
     }
   }
 

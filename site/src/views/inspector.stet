@@ -22,7 +22,7 @@ fn span_of(clip: Clip) -> Span? {
 
 fn delete(clip: Clip) {
   toasts.show("{clip.name} was deleted, with the facts about it. Undo brings them back.")
-  desk.take_out(it => it.remove_clip(clip.id))
+  desk.change_as_shown(it => it.remove_clip(clip.id))
 }
 
 pub view Inspector(clip: Clip) {

@@ -7,6 +7,7 @@ import widgets/dialog
 import widgets/menus
 import widgets/toasts
 import ../rules/dossier { Dossier }
+import ../state/archive
 import ../state/desk
 import ../state/editor
 import ./parts { IconButton }
@@ -55,9 +56,10 @@ pub view PaintingTools() {
   </uploads.FileButton>
   <menus.Menu class="small">
     view label() { "Paintings" <Icon name={icons.chevron_down}/> }
-    for folder in desk.folders {
-      <menus.RadioItem checked={folder.id == desk.open_id} on.click={desk.open(folder.id)}>
-        {folder.dossier.painting.title}
+    for version in archive.paintings key version.painting_id {
+      id = version.painting_id
+      <menus.RadioItem checked={id == desk.open_id} on.click={desk.open(id)}>
+        {version.contents().painting.title}
       </menus.RadioItem>
     }
     <hr/>

@@ -37,7 +37,7 @@ pub view Sources() {
 
 fn delete(source: Source) {
   toasts.show("“{source.title}” was deleted. Undo brings it back.")
-  desk.take_out(it => it.remove_source(source.id))
+  desk.change_as_shown(it => it.remove_source(source.id))
 }
 
 view SourceCard(source: Source) {
