@@ -6,7 +6,6 @@ import widgets/toasts
 import ../state/archive
 import ../state/commands
 import ../state/desk
-import ../state/unread
 import ./paintings { PaintingTools }
 import ./parts { IconButton }
 
@@ -43,13 +42,13 @@ pub view Masthead() {
       />
       <PaintingTools/>
     </div>
-    for text in unread.texts { <UnreadWarning text={text}/> }
+    for text in archive.unreadable_texts { <UnreadWarning text={text}/> }
     for key, title in archive.refused {
       <section class="alert warning" role="alert">
         <p>
           "A change to “{title}” was refused, because another tab had changed that painting first. The other tab's work was kept."
         </p>
-        <button class="small" on.click={archive.discard(key)}>"Dismiss"</button>
+        <button class="small" on.click={archive.dismiss_refused(key)}>"Dismiss"</button>
       </section>
     }
   </header>
@@ -64,7 +63,7 @@ action dismiss(text: Text) {
     accept: "Delete and dismiss",
     is_destructive: true,
   )
-  if is_sure { unread.discard(text) }
+  if is_sure { archive.dismiss_unreadable(text) }
 }
 
 view UnreadWarning(text: Text) {
