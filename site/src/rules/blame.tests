@@ -1,25 +1,14 @@
 import ./clip { Kind }
 import ./dossier { Dossier }
+import ./evidence { Fact }
 import ./exhibitions { academy, exhibited, house, louvre, summer_show }
-import ./helpers { dated, dossier_of, lasted }
+import ./helpers { dated, dossier_of, lasted, sale, source_titles }
 import ./large
 import ./worlds { SmallFact, Story, Tale, world }
 
-fn sale(extra: List<Fact>) -> Dossier {
-  facts: List<Fact> = [
-    dated(3, :seen, "1895"), :linked(3, :within, 1), dated(1, :began, "1880"),
-    :linked(1, :passed_to, 2), dated(2, :began, "by 1921"),
-  ]
-  dossier_of([("Ann", :purchase), ("Bea", :purchase), ("Museum", :loan)], facts + extra)
-}
-
-fn titles(dossier: Dossier, ids: [Int]) -> Text {
-  ids.filter_map(id => dossier.source(id)).map(source => "{source.title}").join(" ")
-}
-
 fn blamed(dossier: Dossier) -> List<Text> {
   :disputed(contradictions, _) = weigh(dossier.clips, dossier.statements()) else return []
-  contradictions.map(named => titles(dossier, source_ids(named)))
+  contradictions.map(named => source_titles(dossier, source_ids(named)))
 }
 
 test "a contradiction names every source along the chain, and no bystander" {
@@ -32,34 +21,12 @@ test "separate contradictions are each named" {
     == ["S3 S6", "S5 S7"]
 }
 
-test "each end of a range has its grounds" {
-  dossier = sale([])
-  found = grounds(dossier.clips, dossier.statements(), 2, :began, helpers.dates("1895 to 1921"))
-  expect titles(dossier, found.earliest) == "S1 S2 S4"
-  expect titles(dossier, found.latest) == "S5"
-}
-
 test "no statement of a contradiction can be spared" (facts: List<SmallFact>) {
   dossier = world(facts)
   named = contradiction(dossier.clips, dossier.statements()) else return
   for spared in named {
     expect work_out(dossier.clips, named.filter(other => other != spared)) is not none
   }
-}
-
-test "clips that no statement mentions have no part in a contradiction" (facts: List<SmallFact>) {
-  dossier = world(facts)
-  (clips, statements) = (dossier.clips, dossier.statements())
-  expect plainly_disagree(mentioned(clips, statements), statements)
-    == plainly_disagree(clips, statements)
-}
-
-test "every limit rests on some source" (facts: List<SmallFact>, id: worlds.SmallId) {
-  dossier = world(facts)
-  range = (work_out(dossier.clips, dossier.statements()) else return).span(id - 1).end
-  found = grounds(dossier.clips, dossier.statements(), id, :ended, range)
-  expect found.earliest.is_empty() != range.has_start()
-  expect found.latest.is_empty() != range.has_end()
 }
 
 test "contradictions with the same sources become one dispute, and others stay apart" {
@@ -121,7 +88,7 @@ test "two owners can't both have begun with the making, though an owner and a ke
 
 fn disputes(dossier: Dossier) -> List<Text> {
   :disputed(contradictions, _) = weigh(dossier.clips, dossier.statements()) else return []
-  merged(contradictions).map(named => titles(dossier, source_ids(named)))
+  merged(contradictions).map(named => source_titles(dossier, source_ids(named)))
 }
 
 test "a loan in a household's time is a contradiction, unless it's temporary" {
@@ -160,27 +127,9 @@ test "a record limits only the trips on its own track, and a trip's own record l
     .is_empty()
 }
 
-test "the records of a home are the grounds for a trip's limits" {
-  dossier = exhibited([[dated(academy, :seen, "1912")], [dated(house, :seen, "9 June 1921")]])
-  span = helpers.worked_out(dossier).span(academy - 1)
-  expect "{span.start} / {span.end}" == "1900 to 1912 / 1912 to 9 June 1921"
-  began = grounds(dossier.clips, dossier.statements(), academy, :began, span.start)
-  ended = grounds(dossier.clips, dossier.statements(), academy, :ended, span.end)
-  expect (titles(dossier, began.earliest), titles(dossier, ended.latest)) == ("S1 S3", "S3 S4")
-}
-
-test "with trips too, no statement of a contradiction can be spared, and every limit has grounds" (
-  tale: Tale,
-  last: SmallFact,
-  id: worlds.SmallId,
-) {
+test "with trips too, no statement of a contradiction can be spared" (tale: Tale, last: SmallFact) {
   dossier = tale.dossier()
   (clips, statements) = (dossier.clips, dossier.statements())
-  range = helpers.worked_out(dossier).span(id - 1).end
-  found = grounds(clips, statements, id, :ended, range)
-  expect found.earliest.is_empty() != range.has_start()
-  expect found.latest.is_empty() != range.has_end()
-
   named =
     contradiction(clips, statements + [Statement { source: 0, fact: last.fact() }]) else return
   for spared in named {

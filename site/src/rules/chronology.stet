@@ -62,16 +62,6 @@ pub fn work_out(clips: [Clip], statements: [Statement]) -> Chronology? {
   Chronology { clips, statements, network: settled }
 }
 
-// This is quicker than `work_out`, since it tries no orders. It can miss a contradiction, but it
-// always sees a date that's outside a range.
-pub fn plainly_disagree(clips: [Clip], statements: [Statement]) -> Bool {
-  claim every times: List<Minute> {
-    if result { not is_allowed(times, clips, statements) }
-  }
-
-  Network(limits.point_count(clips)).settled(limits.rules(clips, statements)) is none
-}
-
 pub fn Chronology.span(self, at: Size) -> Span {
   require at < @clips.size
   claim every times: List<Minute> {

@@ -56,3 +56,18 @@ pub fn Source.mentions(self, id: Int) -> Bool { @facts.any(fact => fact.mentions
 
 // A statement is a fact together with the id of the source that gives it.
 pub data Statement { source: Int, fact: Fact }
+
+pub spec fn cites(statements: [Statement], source: Int) -> Bool {
+  any statement in statements { statement.source == source }
+}
+
+pub fn source_ids(statements: [Statement]) -> List<Int> {
+  claim every id: Int { result.has(id) == cites(statements, id) }
+
+  var ids = List<Int>()
+  for statement in statements {
+    if not ids.has(statement.source) { ids.push(statement.source) }
+  }
+
+  ids
+}

@@ -1,5 +1,6 @@
 // Two quick tests that need no network, and so stay quick along a chain of hundreds of clips.
-// Either can miss what it looks for, but neither is ever wrong when it says yes.
+// Either can miss what it looks for, but neither is ever wrong when it says yes. The rest of the
+// page asks them through disagreement.stet.
 import ./clip { Clip }
 import ./dossier { position }
 import ./evidence { Statement }
@@ -8,7 +9,7 @@ import ./meaning { is_allowed }
 import ./network { Limit, Minute, Rule, all_fit, follows_all, horizon, is_dating, origin }
 
 // Sees whether some date is pushed past a limit, whatever order the clips are in.
-pub fn disagree(clips: [Clip], statements: [Statement]) -> Bool {
+pub fn finds_clash(clips: [Clip], statements: [Statement]) -> Bool {
   claim every times: List<Minute> {
     if result { not is_allowed(times, clips, statements) }
   }
@@ -17,7 +18,7 @@ pub fn disagree(clips: [Clip], statements: [Statement]) -> Bool {
 }
 
 // Tries one dating, in which the clips come in the order that they can first have ended.
-pub fn agree(clips: [Clip], statements: [Statement]) -> Bool {
+pub fn finds_dating(clips: [Clip], statements: [Statement]) -> Bool {
   var rules = rules_but_order(clips, statements)
   loose = earliest(point_count(clips), rules) else return false
   order = by_ending(clips, statements, loose)

@@ -3,7 +3,11 @@ import ./worlds { SmallFact, Tale, world }
 
 fn check(clips: [Clip], statements: [Statement]) {
   has_dating = work_out(clips, statements) is not none
-  expect not if has_dating { disagree(clips, statements) } else { agree(clips, statements) }
+  expect not if has_dating {
+    finds_clash(clips, statements)
+  } else {
+    finds_dating(clips, statements)
+  }
 }
 
 test "neither quick test is wrong when it says yes" (facts: List<SmallFact>) {

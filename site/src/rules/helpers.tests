@@ -39,3 +39,16 @@ pub fn mark_temporary(edit dossier: Dossier, id: Int) {
 pub fn worked_out(dossier: Dossier) -> Chronology {
   work_out(dossier.clips, dossier.statements()) else panic("these agree")
 }
+
+pub fn source_titles(dossier: Dossier, ids: [Int]) -> Text {
+  ids.filter_map(id => dossier.source(id)).map(source => "{source.title}").join(" ")
+}
+
+// Ann lends it in 1895, and hands it over to Bea by 1921. Any `extra` facts are S6 and so on.
+pub fn sale(extra: List<Fact>) -> Dossier {
+  facts: List<Fact> = [
+    dated(3, :seen, "1895"), :linked(3, :within, 1), dated(1, :began, "1880"),
+    :linked(1, :passed_to, 2), dated(2, :began, "by 1921"),
+  ]
+  dossier_of([("Ann", :purchase), ("Bea", :purchase), ("Museum", :loan)], facts + extra)
+}

@@ -1,7 +1,6 @@
 // Names the sources that disagree, and offers to set one of them aside.
 import icons { Icon }
-import ../rules/blame
-import ../rules/evidence { Statement }
+import ../rules/evidence { Statement, source_ids }
 import ../rules/wording
 import ../state/desk
 import ../state/editor
@@ -13,7 +12,7 @@ pub view Contradictions() {
 }
 
 view Contradiction(named: List<Statement>) {
-  live sources = blame.source_ids(named).filter_map(id => desk.dossier.source(id))
+  live sources = source_ids(named).filter_map(id => desk.dossier.source(id))
 
   <section class="contradiction" role="alert">
     <h2>

@@ -1,11 +1,11 @@
 // Shows the selected clip's limits, and the sources that each one rests on.
 import icons
 import widgets/toasts
-import ../rules/blame
 import ../rules/chronology { Span }
 import ../rules/clip { Clip }
 import ../rules/dossier { position }
 import ../rules/evidence { DateVerb }
+import ../rules/grounds
 import ../rules/period { Day, Period }
 import ../rules/wording
 import ../state/desk
@@ -41,12 +41,12 @@ pub view Inspector(clip: Clip) {
 }
 
 view Edge(clip: Int, verb: DateVerb, range: Period) {
-  live grounds = blame.grounds(desk.dossier.clips, desk.statements, clip, verb, range)
+  live behind = grounds.of(desk.dossier.clips, desk.statements, clip, verb, range)
 
   <h3>{verb.words}</h3>
   <div class="limits">
-    <Limit label="No earlier than" day={range.first} sources={@grounds.earliest}/>
-    <Limit label="No later than" day={range.last} sources={@grounds.latest}/>
+    <Limit label="No earlier than" day={range.first} sources={@behind.earliest}/>
+    <Limit label="No later than" day={range.last} sources={@behind.latest}/>
   </div>
 }
 
