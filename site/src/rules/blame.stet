@@ -19,14 +19,26 @@ pub fn contradiction(clips: [Clip], statements: [Statement]) -> List<Statement>?
   fewest(suspects, rest => is_found(clips, rest, :in_every_order))
 }
 
-// While there's a contradiction, no dating is allowed, so no dates are shown. The `sketch` leaves
-// out a part of each, and serves only to keep the timeline's rows where they were.
+// While there's a contradiction, no dating is allowed, so no dates are shown. The `rest` is what
+// follows once a part of each contradiction is left out.
 pub type Verdict =
   | agreed(Chronology)
-  | disputed(contradictions: List<List<Statement>>, sketch: Chronology)
+  | disputed(contradictions: List<List<Statement>>, rest: Chronology)
 
 pub spec fn times_named(contradictions: [List<Statement>], statement: Statement) -> Int {
   contradictions.count(named => named.has(statement))
+}
+
+// The chronology rests on statements that can all be true, among them all that aren't named.
+pub spec fn keeps_the_unnamed(
+  kept: Chronology,
+  clips: [Clip],
+  statements: [Statement],
+  contradictions: [List<Statement>],
+) -> Bool {
+  not is_impossible(clips, kept.statements) and every statement in statements {
+    kept.statements.has(statement) or any named in contradictions { named.has(statement) }
+  }
 }
 
 pub fn weigh(clips: [Clip], statements: [Statement]) -> Verdict {
@@ -44,22 +56,19 @@ pub fn weigh(clips: [Clip], statements: [Statement]) -> Verdict {
   }
 
   // No contradiction goes unshown among the statements that aren't named.
-  claim if result is :disputed(contradictions, sketch) {
-    not is_impossible(clips, sketch.statements) and every statement in statements {
-      sketch.statements.has(statement) or any named in contradictions { named.has(statement) }
-    }
+  claim if result is :disputed(contradictions, rest) {
+    keeps_the_unnamed(rest, clips, statements, contradictions)
   }
 
   var contradictions = List<List<Statement>>()
   loop {
     rest = without_suspects(statements, contradictions)
     if work_out_quickly(clips, rest) is some(found) {
-      if contradictions.is_empty() { return :agreed(found) }
-
-      // The rows stay put best if the older statements are kept, where that's enough.
-      older = statements.filter(it => not contradictions.any(named => named.last() == it))
-      sketch = if older == rest { found } else { work_out_quickly(clips, older) else found }
-      return :disputed(contradictions, sketch)
+      return if contradictions.is_empty() {
+        :agreed(found)
+      } else {
+        :disputed(contradictions, found)
+      }
     }
 
     contradictions.push(contradiction(clips, rest) else panic("these statements disagree"))
