@@ -69,7 +69,7 @@ pub view NewClipForm(blank: ClipEntry) {
         on.input={(@entry.source, @entry.picked) = (value, none)}
         on.pick={(@entry.source, @entry.picked) = (value.title, value.id)}
       >
-        view row(source) { {wording.source_choice(desk.dossier, source)} }
+        view row(source) { {wording.numbered_title(desk.dossier, source)} }
       </Combobox>
     </label>
   </FormDialog>

@@ -3,6 +3,7 @@ import ./clip_entry { ClipEntry }
 import ./dossier { Dossier }
 import ./evidence { Fact, LinkVerb, Source }
 import ./helpers { dated, dossier_of, lasted, worked_out }
+import ./plain_text
 import ./provenance
 
 fn line_of(dossier: Dossier, name: Str) -> Text {
@@ -104,7 +105,7 @@ test "a long loan keeps its town when it's lent on, and the owner is the lender 
   expect line_of(dossier, "Museum") == in_basel
   expect line_of(dossier, "Tate")
     == "Tate, London, borrowed on 1 March 1980; until 30 June 1980; lent by Ben. [2, 3]"
-  expect provenance.as_text(dossier, provenance.draft(dossier, worked_out(dossier)))
+  expect plain_text.as_text(dossier, provenance.draft(dossier, worked_out(dossier)))
     .contains("\nExhibited\nTate, London, ")
 }
 

@@ -1,12 +1,16 @@
+import ./clip { Kind }
 import ./evidence { Fact, LinkVerb }
 import ./exhibitions { academy, exhibited, house, lent_on, summer_show, toured }
 import ./helpers { dated, dossier_of, lasted, worked_out }
 import ./holders
+import ./limits { start }
+import ./period { Period }
+import ./plain_text
 import ./sample
 import ./worlds { Lineage, RunSize, Story, Tale, add_if_it_agrees, owner_names, story_days }
 
 fn drafted(dossier: Dossier) -> List<Text> {
-  text = as_text(dossier, draft(dossier, worked_out(dossier)))
+  text = plain_text.as_text(dossier, draft(dossier, worked_out(dossier)))
   text.lines().filter(line => not line.is_empty()).map(line => "{line}")
 }
 

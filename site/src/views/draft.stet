@@ -2,6 +2,7 @@
 import icons { Icon }
 import widgets/toasts
 import ../rules/chronology { Chronology }
+import ../rules/plain_text
 import ../rules/provenance
 import ../state/desk
 
@@ -28,7 +29,7 @@ view Sections(found: Chronology) {
 
   <article class="draft">
     <div class="row tools">
-      <button class="small" on.click={copy_text(provenance.as_text(desk.dossier, @sections))}>
+      <button class="small" on.click={copy_text(plain_text.as_text(desk.dossier, @sections))}>
         <Icon name={icons.copy_icon}/>"Copy as text"
       </button>
       <button class="small" on.click={Window.print()}><Icon name={icons.printer}/>"Print"</button>

@@ -7,7 +7,6 @@ import ../rules/clip_entry { ClipEntry }
 import ../rules/evidence { Statement }
 import ../rules/marked_gaps
 import ../rules/period { Period }
-import ../rules/provenance
 import ../rules/shading { Shading }
 import ../rules/wording
 import ../state/desk
@@ -48,7 +47,7 @@ pub view TrackRows(track: Track) {
       </div>
       <LayingLane track={track}>
         for i, dates in @gaps key i {
-          <Stretch dates={dates} class="gap" data-tip="Gap {provenance.stretch(dates)}"/>
+          <Stretch dates={dates} class="gap" data-tip="Gap {wording.stretch(dates)}"/>
         }
       </LayingLane>
     </div>
