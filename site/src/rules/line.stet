@@ -71,6 +71,10 @@ pub spec fn Line.credits(self, dossier: Dossier, chronology: Chronology, at: Siz
     }
 }
 
+pub spec fn Line.is_entry_for(self, dossier: Dossier, chronology: Chronology, at: Size) -> Bool {
+  @clip == at and @names(chronology, at) and @credits(dossier, chronology, at)
+}
+
 spec fn Line.bears_out(
   self,
   dossier: Dossier,

@@ -6,7 +6,7 @@ import ./chronology { Chronology }
 import ./citations { Citer }
 import ./clip { Clip }
 import ./dossier { Dossier }
-import ./entries { clip_line, gap_line }
+import ./entries { gap_line, keeper_line, owner_line }
 import ./line {
   Line, Section, are_entries, belongs_in_history, give_due_credit, has_entry, has_gap_on,
   is_unowned, state_handovers,
@@ -129,7 +129,7 @@ fn keeper_lines(citer: Citer, chronology: Chronology, positions: [Size]) -> List
   claim give_due_credit(result, citer.dossier, chronology)
   claim every at in positions { has_entry(result, at) }
 
-  positions.map(at => clip_line(citer, chronology, at))
+  positions.map(at => keeper_line(citer, chronology, at))
 }
 
 fn other_owners(citer: Citer, chronology: Chronology, owners: [Size]) -> List<Line> {
@@ -137,19 +137,7 @@ fn other_owners(citer: Citer, chronology: Chronology, owners: [Size]) -> List<Li
   claim give_due_credit(result, citer.dossier, chronology)
   claim every at in owners { has_entry(result, at) }
 
-  var lines = List<Line>()
-  for i, at in owners {
-    giver = if owners.get(i - 1) is some(above) and chronology.hands_over(above, at) {
-      above
-    } else {
-      none
-    }
-
-    hands_on = owners.get(i + 1) is some(below) and chronology.hands_over(at, below)
-    lines.push(clip_line(citer, chronology, at, giver: giver, has_ending: not hands_on))
-  }
-
-  lines
+  List.filled_by(owners.size, i => owner_line(citer, chronology, owners, i))
 }
 
 fn history(citer: Citer, chronology: Chronology, owners: Chain) -> List<Line> {
@@ -181,12 +169,10 @@ fn history(citer: Citer, chronology: Chronology, owners: Chain) -> List<Line> {
       }
     }
 
-    gap = owners.gap_at(chronology, slot)
-    if gap is some(found) { lines.push(gap_line(citer, chronology, found)) }
-    at = owners.placed.get(slot) else continue
-    giver = if gap is none { owners.placed.get(slot - 1) } else { none }
-    has_ending = owners.gap_at(chronology, slot + 1) is not none
-    lines.push(clip_line(citer, chronology, at, giver: giver, has_ending: has_ending))
+    if owners.gap_at(chronology, slot) is some(gap) { lines.push(gap_line(citer, chronology, gap)) }
+    if slot < owners.placed.size {
+      lines.push(owner_line(citer, chronology, owners.placed, slot))
+    }
   }
 
   lines
