@@ -6,6 +6,7 @@ import ./evidence { DateVerb, Fact, LinkVerb }
 import ./helpers { dossier_of, worked_out }
 import ./limits { end, on_or_after, on_or_before, start, strictly_in_order }
 import ./loans
+import ./note_checks { check_notes, refiled }
 import ./period { Day, Period }
 import ./provenance
 import ./trip_search { Puzzle, puzzle_of }
@@ -110,7 +111,7 @@ test "a loan's sources bear out its town and its lender, and none that was added
   events: List<Event>,
   per_source: RunSize,
 ) {
-  provenance.check_notes(provenance.refiled(dossier_with(events), per_source))
+  check_notes(refiled(dossier_with(events), per_source))
 }
 
 // The clips are two owners, a loan, a temporary loan, a seizure and a temporary seizure.

@@ -3,11 +3,12 @@ import ./clip_entry { ClipEntry }
 import ./dossier { Dossier }
 import ./evidence { Fact, LinkVerb, Source }
 import ./helpers { dated, dossier_of, lasted, worked_out }
+import ./note_checks { check_notes }
 import ./plain_text
 import ./provenance
 
 fn line_of(dossier: Dossier, name: Str) -> Text {
-  provenance.check_notes(dossier)
+  check_notes(dossier)
   lines = provenance.draft(dossier, worked_out(dossier)).flat_map(section => section.lines)
   line = lines.first_where(it => it.text.starts_with("{name}, ")) else panic("it has no line")
   "{line.text}{line.marks()}"
