@@ -11,8 +11,8 @@ function muchLent() {
   dossier.source("Signature", { made: "1649" })
   for (let number = 0; number < 28; number++) {
     const owner = dossier.clip(`Owner ${number}`, "purchase")
-    for (let trip = 0; trip < 3; trip++) {
-      const year = 1650 + 12 * number + 4 * trip
+    for (let turn = 0; turn < 3; turn++) {
+      const year = 1650 + 12 * number + 4 * turn
       const loan = dossier.clip(`Museum ${year}`, "loan")
       dossier.source(
         `Catalogue ${year}`,

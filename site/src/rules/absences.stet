@@ -17,10 +17,10 @@ pub fn certain(chronology: Chronology, track: Track) -> List<Period> {
     }
   }
 
-  chronology.of_sort(track, true).filter_map(first => tour_from(chronology, first))
+  chronology.of_sort(track, :temporary).filter_map(first => tour_from(chronology, first))
 }
 
-// These days are surely within this trip, or those that it hands over to.
+// These days are surely within this temporary clip, or those that it hands over to.
 fn tour_from(chronology: Chronology, first: Size) -> Period? {
   proved require first < chronology.clips.size and chronology.clips[first].is_temporary
   spec track = chronology.clips[first].track()
@@ -34,7 +34,7 @@ fn tour_from(chronology: Chronology, first: Size) -> Period? {
 
   var last = first
   while chronology.successor(last) is some(next) {
-    invariant last < chronology.clips.size and chronology.clips[last].is_trip_on(track)
+    invariant last < chronology.clips.size and chronology.clips[last].is_temporary_on(track)
     invariant every times: List<Minute> {
       every minute in meaning.start(times, first)..meaning.end(times, last) {
         if chronology.network.allows(times) { is_out(times, chronology.clips, track, minute) }
@@ -61,46 +61,47 @@ pub fn possible(chronology: Chronology, track: Track) -> List<Period> {
     absence_is_seen(chronology, track, times, day)
   }
 
-  trips = chronology.of_sort(track, true)
-  if trips.is_empty() { return [] }
-  on_one_trip(chronology, track, trips) + changeovers(chronology, track, trips)
+  temporary = chronology.of_sort(track, :temporary)
+  if temporary.is_empty() { return [] }
+  spanned_days(chronology, track, temporary) + changeovers(chronology, track, temporary)
 }
 
-// One trip may span the day, or a tour may change hands on it.
+// One temporary clip may span the day, or a tour may change hands on it.
 pub spec fn may_be_away(chronology: Chronology, track: Track, day: Day) -> Bool {
-  may_be_on_one_trip(chronology, track, day) or may_change_hands(chronology, track, day)
+  may_be_spanned(chronology, track, day) or may_change_hands(chronology, track, day)
 }
 
-spec fn is_trip(chronology: Chronology, track: Track, at: Int) -> Bool {
-  0 <= at < chronology.clips.size and chronology.clips[at].is_trip_on(track)
+spec fn is_temporary(chronology: Chronology, track: Track, at: Int) -> Bool {
+  0 <= at < chronology.clips.size and chronology.clips[at].is_temporary_on(track)
 }
 
-spec fn are_the_trips(trips: [Size], chronology: Chronology, track: Track) -> Bool {
-  (every at in trips { is_trip(chronology, track, at) }) and every at in 0..chronology.clips.size {
-    if is_trip(chronology, track, at) { trips.has(at) }
-  }
+spec fn are_the_temporary(temporary: [Size], chronology: Chronology, track: Track) -> Bool {
+  (every at in temporary { is_temporary(chronology, track, at) })
+    and every at in 0..chronology.clips.size {
+      if is_temporary(chronology, track, at) { temporary.has(at) }
+    }
 }
 
-// A record of a day at home keeps any one trip from spanning it, even while it's open which side
-// the trip is on.
-spec fn may_be_on_one_trip(chronology: Chronology, track: Track, day: Day) -> Bool {
+// A record of a day at home keeps any one temporary clip from spanning it, even while it's open
+// which side that clip is on.
+spec fn may_be_spanned(chronology: Chronology, track: Track, day: Day) -> Bool {
   (any at in 0..chronology.clips.size {
-    is_trip(chronology, track, at) and may_span(chronology, at, at, day)
+    is_temporary(chronology, track, at) and may_span(chronology, at, at, day)
   })
     and every statement in chronology.statements {
       day_at_home(chronology.clips, track, statement.fact) != day
     }
 }
 
-fn on_one_trip(chronology: Chronology, track: Track, trips: [Size]) -> List<Period> {
-  proved require are_the_trips(trips, chronology, track)
+fn spanned_days(chronology: Chronology, track: Track, temporary: [Size]) -> List<Period> {
+  proved require are_the_temporary(temporary, chronology, track)
   claim every day: Day {
-    any_has(result, day) == may_be_on_one_trip(chronology, track, day)
+    any_has(result, day) == may_be_spanned(chronology, track, day)
   }
 
   at_home = chronology.statements.filter_map(it => day_at_home(chronology.clips, track, it.fact))
   without(
-    trips.filter_map(at => outer_days(chronology, at, at)),
+    temporary.filter_map(at => outer_days(chronology, at, at)),
     at_home.map(day => Period { first: day, last: day }),
   )
 }
@@ -129,55 +130,68 @@ spec fn may_change_hands(chronology: Chronology, track: Track, day: Day) -> Bool
 
 // On this day, a tour may have brought the painting in with `a` and taken it on with `b`.
 spec fn may_pass(chronology: Chronology, track: Track, a: Size, b: Size, day: Day) -> Bool {
-  is_trip(chronology, track, a)
-    and is_trip(chronology, track, b)
+  is_temporary(chronology, track, a)
+    and is_temporary(chronology, track, b)
     and may_precede(chronology, a, b)
     and chronology.span(a).end.has(day)
     and chronology.span(b).start.has(day)
     and may_span(chronology, a, b, day)
     and any next in 0..chronology.clips.size {
-      is_trip(chronology, track, next) and may_lead_to(chronology, a, next, b)
+      is_temporary(chronology, track, next) and may_lead_to(chronology, a, next, b)
     }
 }
 
-fn changeovers(chronology: Chronology, track: Track, trips: [Size]) -> List<Period> {
-  proved require are_the_trips(trips, chronology, track)
+fn changeovers(chronology: Chronology, track: Track, temporary: [Size]) -> List<Period> {
+  proved require are_the_temporary(temporary, chronology, track)
   claim every day: Day {
     any_has(result, day) == may_change_hands(chronology, track, day)
   }
 
   var found = List<Period>()
-  for i, a in trips {
+  for i, a in temporary {
     invariant every day: Day {
-      any_has(found, day) == any first in trips[..i] {
-        any b in trips { may_pass(chronology, track, first, b, day) }
+      any_has(found, day) == any first in temporary[..i] {
+        any b in temporary { may_pass(chronology, track, first, b, day) }
       }
     }
 
-    found += changeovers_from(chronology, track, trips, a)
+    found += changeovers_from(chronology, track, temporary, a)
   }
 
   found
 }
 
-fn changeovers_from(chronology: Chronology, track: Track, trips: [Size], a: Size) -> List<Period> {
-  proved require are_the_trips(trips, chronology, track) and trips.has(a)
+fn changeovers_from(
+  chronology: Chronology,
+  track: Track,
+  temporary: [Size],
+  a: Size,
+) -> List<Period> {
+  proved require are_the_temporary(temporary, chronology, track) and temporary.has(a)
   claim every day: Day {
-    any_has(result, day) == any b in trips { may_pass(chronology, track, a, b, day) }
+    any_has(result, day) == any b in temporary { may_pass(chronology, track, a, b, day) }
   }
 
-  trips.filter_map(b => changeover(chronology, track, trips, a, b))
+  temporary.filter_map(b => changeover(chronology, track, temporary, a, b))
 }
 
-fn changeover(chronology: Chronology, track: Track, trips: [Size], a: Size, b: Size) -> Period? {
-  proved require are_the_trips(trips, chronology, track) and trips.has(a) and trips.has(b)
+fn changeover(
+  chronology: Chronology,
+  track: Track,
+  temporary: [Size],
+  a: Size,
+  b: Size,
+) -> Period? {
+  proved require are_the_temporary(temporary, chronology, track)
+    and temporary.has(a)
+    and temporary.has(b)
   claim every day: Day {
     (result is some(dates) and dates.has(day)) == may_pass(chronology, track, a, b, day)
   }
 
   if not may_precede(chronology, a, b) { return none }
   meeting = try chronology.span(a).end.shared_with(chronology.span(b).start)
-  if not trips.any(next => may_lead_to(chronology, a, next, b)) { return none }
+  if not temporary.any(next => may_lead_to(chronology, a, next, b)) { return none }
   meeting.shared_with(try outer_days(chronology, a, b))
 }
 
@@ -194,8 +208,8 @@ fn may_precede(chronology: Chronology, a: Size, b: Size) -> Bool {
   not chronology.network.rules_out(in_order(end(a), start(b)))
 }
 
-// Take the trips that include the midnights before and after the day. Either one of them spans it,
-// or the first ends within it, and the trip that includes that moment begins then.
+// Take the temporary clips that include the midnights before and after the day. Either one of them
+// spans it, or the first ends within it, and the one that includes that moment begins then.
 proof fn absence_is_seen(chronology: Chronology, track: Track, times: List<Minute>, day: Day) {
   require chronology.allows(times) and is_away(times, chronology.clips, track, day)
   claim may_be_away(chronology, track, day)
@@ -222,7 +236,8 @@ spec fn includes(
   at: Int,
   minute: Int,
 ) -> Bool {
-  is_trip(chronology, track, at) and meaning.start(times, at) <= minute < meaning.end(times, at)
+  is_temporary(chronology, track, at)
+    and meaning.start(times, at) <= minute < meaning.end(times, at)
 }
 
 proof fn tour_is_seen(
@@ -238,7 +253,8 @@ proof fn tour_is_seen(
   require includes(times, chronology, track, b, last_minute(day))
   claim may_pass(chronology, track, a, b, day)
 
-  // The painting is still out when `a` ends, and only a trip that begins just then can have it.
+  // The painting is still out when `a` ends, and only a temporary clip that begins just then can
+  // have it.
   prove is_out(times, chronology.clips, track, meaning.end(times, a))
 }
 

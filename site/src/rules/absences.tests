@@ -7,13 +7,13 @@ fn house_on(dossier: Dossier, typed: Str) -> Standing {
   standing(worked_out(dossier), house - 1, day(typed))
 }
 
-test "a home is certain on the day of its record, though it's open which side a trip is on" {
+test "a home is certain on the day of its record, though a temporary clip may be on either side" {
   dossier = exhibited([[dated(house, :seen, "9 June 1921")]])
   expect house_on(dossier, "9 June 1921") == :certain
   expect house_on(dossier, each("8 June 1921", "10 June 1921")) == :possible
 }
 
-test "trips that meet on one day may be a tour, unless something came between them" {
+test "temporary clips that meet on one day may be a tour, unless something came between them" {
   sources = [summer_show, lasted(louvre, "27 July 1912", "1913")]
   expect house_on(exhibited(sources), "27 July 1912") == :possible
   var dossier = exhibited(sources)
@@ -25,7 +25,7 @@ test "trips that meet on one day may be a tour, unless something came between th
   expect house_on(dossier, "27 July 1912") == :certain
 }
 
-test "a record rules out one trip across its day, and not a tour that changes hands then" {
+test "a record rules out one temporary clip across its day, and not a tour that changes hands then" {
   record: List<Fact> = [dated(house, :seen, "27 July 1912")]
   tour: List<Fact> = [:linked(academy, :passed_to, louvre), dated(louvre, :ended, "1913")]
   expect house_on(exhibited([summer_show, record, tour]), "27 July 1912") == :ruled_out

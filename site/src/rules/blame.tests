@@ -109,7 +109,7 @@ test "two temporary clips can overlap only on different tracks" {
   ).is_empty()
 }
 
-test "a home can't be recorded on a day that one trip spans, though its spell includes it" {
+test "a home can't be recorded on a day that one temporary clip spans, though its spell includes it" {
   expect disputes(exhibited([summer_show, [dated(house, :seen, "1 June 1912")]])) == ["S3 S4"]
   fact = each(
     dated(house, :seen, "1912"),
@@ -121,13 +121,16 @@ test "a home can't be recorded on a day that one trip spans, though its spell in
   expect disputes(exhibited([summer_show, [fact]])).is_empty()
 }
 
-test "a record limits only the trips on its own track, and a trip's own record limits none" {
+test "only a home's record limits temporary clips, and only those on its own track" {
   sources: List<List<Fact>> = [lasted(2, "1910", "1920"), [dated(each(1, 2), :seen, "1915")]]
   expect disputes(dossier_of([("Kent", :location)], temporary: [("Hall", :loan)], sources: sources))
     .is_empty()
 }
 
-test "with trips too, no statement of a contradiction can be spared" (tale: Tale, last: SmallFact) {
+test "with temporary clips too, no statement of a contradiction can be spared" (
+  tale: Tale,
+  last: SmallFact,
+) {
   dossier = tale.dossier()
   (clips, statements) = (dossier.clips, dossier.statements())
   named =

@@ -1,7 +1,7 @@
 // Puts a track's clips in the order that the evidence gives them, and finds the gaps between them.
 // Temporary clips may overlap homes, so each sort has a chain of its own.
 import ./chronology { Chronology }
-import ./clip { Clip, Track }
+import ./clip { Clip, Sort, Track }
 import ./limits
 import ./meaning
 import ./network { Minute, horizon, origin }
@@ -12,12 +12,12 @@ import ./period { Day, Period, day_at, distant_future }
 pub data Chain { placed: List<Size>, unplaced: List<Size> }
 
 // The chain has each of the track's clips of this sort once, and no others.
-pub spec fn Chain.lists(self, clips: [Clip], track: Track, is_temporary: Bool) -> Bool {
+pub spec fn Chain.lists(self, clips: [Clip], track: Track, sort: Sort) -> Bool {
   (every at in @placed + @unplaced {
-    at < clips.size and clips[at].track() == track and clips[at].is_temporary == is_temporary
+    at < clips.size and clips[at].track() == track and clips[at].sort() == sort
   })
     and every at in 0..clips.size {
-      if clips[at].track() == track and clips[at].is_temporary == is_temporary {
+      if clips[at].track() == track and clips[at].sort() == sort {
         @placed.count_of(at) + @unplaced.count_of(at) == 1
       }
     }
@@ -27,8 +27,8 @@ pub spec fn Chain.is_in_order(self, chronology: Chronology) -> Bool {
   every i in 1..@placed.size { chronology.comes_before(@placed[i - 1], @placed[i]) }
 }
 
-pub fn of(chronology: Chronology, track: Track, is_temporary: Bool = false) -> Chain {
-  claim result.lists(chronology.clips, track, is_temporary)
+pub fn of(chronology: Chronology, track: Track, sort: Sort = :home) -> Chain {
+  claim result.lists(chronology.clips, track, sort)
   claim result.is_in_order(chronology)
 
   // A clip is left out only if its order against a placed one is open.
@@ -39,7 +39,7 @@ pub fn of(chronology: Chronology, track: Track, is_temporary: Bool = false) -> C
   }
 
   var placed = List<Size>(), unplaced = List<Size>()
-  ranked = best_known_first(chronology, chronology.of_sort(track, is_temporary))
+  ranked = best_known_first(chronology, chronology.of_sort(track, sort))
   for done, at in ranked {
     invariant is_permutation(placed + unplaced, ranked[..done])
     invariant every i in 1..placed.size { chronology.comes_before(placed[i - 1], placed[i]) }
@@ -111,20 +111,20 @@ fn best_known_first(chronology: Chronology, clips: [Size]) -> List<Size> {
   ranked.sorted().map(rank => rank.3)
 }
 
-// Lists a track's temporary clips, or else its homes, by the latest that each can have begun. That
-// keeps every order that's known, even for a clip that a chain couldn't place.
-pub fn by_latest_start(chronology: Chronology, track: Track, is_temporary: Bool) -> List<Size> {
+// Lists a track's clips of one sort by the latest that each can have begun. That keeps every order
+// that's known, even for a clip that a chain couldn't place.
+pub fn by_latest_start(chronology: Chronology, track: Track, sort: Sort) -> List<Size> {
   claim every at in result {
     at < chronology.clips.size
       and chronology.clips[at].track() == track
-      and chronology.clips[at].is_temporary == is_temporary
+      and chronology.clips[at].sort() == sort
   }
 
   claim every at, clip in chronology.clips {
-    if clip.track() == track and clip.is_temporary == is_temporary { result.count_of(at) == 1 }
+    if clip.track() == track and clip.sort() == sort { result.count_of(at) == 1 }
   }
 
-  var listed = chronology.of_sort(track, is_temporary)
+  var listed = chronology.of_sort(track, sort)
   listed.sort_by(at => -chronology.network.leads[limits.start(at)][origin])
   listed
 }

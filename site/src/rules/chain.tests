@@ -29,9 +29,10 @@ test "a day that the playhead can't account for is in a stated gap" (story: Stor
       :place => [5]
     }
 
-    trips = of(found, track, is_temporary: true)
-    expect (order.placed + order.unplaced + trips.placed + trips.unplaced).sorted() == expected
-    for placed in [order.placed, trips.placed] {
+    temporary = of(found, track, sort: :temporary)
+    expect (order.placed + order.unplaced + temporary.placed + temporary.unplaced).sorted()
+      == expected
+    for placed in [order.placed, temporary.placed] {
       for i in 1..placed.size { expect found.comes_before(placed[i - 1], placed[i]) }
     }
 

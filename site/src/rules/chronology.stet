@@ -1,5 +1,5 @@
 // Works out what follows from the evidence. Clips are named here by their positions in the list.
-import ./clip { Clip, Track }
+import ./clip { Clip, Sort, Track }
 import ./evidence { Statement }
 import ./limits { end, in_order, making, start }
 import ./meaning { is_allowed }
@@ -135,25 +135,22 @@ pub fn Chronology.on_track(self, track: Track) -> List<Size> {
   List.filled_by(@clips.size, at => Size(at)).filter(at => @clips[at].track() == track)
 }
 
-// Lists a track's temporary clips, or else its homes.
-pub fn Chronology.of_sort(self, track: Track, is_temporary: Bool) -> List<Size> {
+pub fn Chronology.of_sort(self, track: Track, sort: Sort) -> List<Size> {
   claim every at in result {
-    at < @clips.size and @clips[at].track() == track and @clips[at].is_temporary == is_temporary
+    at < @clips.size and @clips[at].track() == track and @clips[at].sort() == sort
   }
 
   claim every at in 0..@clips.size {
-    if @clips[at].track() == track and @clips[at].is_temporary == is_temporary {
-      result.count_of(at) == 1
-    }
+    if @clips[at].track() == track and @clips[at].sort() == sort { result.count_of(at) == 1 }
   }
 
-  @on_track(track).filter(at => @clips[at].is_temporary == is_temporary)
+  @on_track(track).filter(at => @clips[at].sort() == sort)
 }
 
 // Finds the clip of the same sort that's known to follow this one directly on its track.
 pub fn Chronology.successor(self, at: Size) -> Size? {
   clip = @clips[at]
-  @of_sort(clip.track(), clip.is_temporary).first_where(other => @hands_over(at, other))
+  @of_sort(clip.track(), clip.sort()).first_where(other => @hands_over(at, other))
 }
 
 // Whether some clip on its track is known to come before this one, directly or not.

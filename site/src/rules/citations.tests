@@ -44,7 +44,10 @@ test "so do those in a longer line of owners" (lineage: Lineage, per_source: Run
   check_notes(refiled(lineage.dossier(), per_source))
 }
 
-test "so do those of trips, which rest on records at home" (tale: Tale, per_source: RunSize) {
+test "so do those of temporary clips, which rest on records at home" (
+  tale: Tale,
+  per_source: RunSize,
+) {
   check_notes(refiled(tale.dossier(), per_source))
 }
 

@@ -28,8 +28,10 @@ pub fn Track.kinds(self) -> List<Kind> { Kind.all.filter(kind => kind.track == s
 
 pub type Name = Text where not it.is_blank(), "must not be blank"
 
-// A temporary clip is a trip, such as to an exhibition. The others are homes, whose spells go on
-// while the painting is away.
+// A home's spell goes on while the painting is away on a temporary clip, such as an exhibition. An
+// owner's clip is never temporary, so it counts as a home.
+pub type Sort = home | temporary
+
 pub data Clip { key id: Int, name: Name, kind: Kind, is_temporary: Bool = false }
   where not (is_temporary and kind.track == :ownership)
 
@@ -37,7 +39,13 @@ pub Clip is Json
 
 pub fn Clip.track(self) -> Track { @kind.track }
 
-pub fn Clip.is_trip_on(self, track: Track) -> Bool { @is_temporary and @track() == track }
+pub fn Clip.sort(self) -> Sort {
+  claim (result == :temporary) == @is_temporary
+
+  if @is_temporary { :temporary } else { :home }
+}
+
+pub fn Clip.is_temporary_on(self, track: Track) -> Bool { @is_temporary and @track() == track }
 
 // Two such clips can't overlap.
 pub fn Clip.excludes(self, other: Clip) -> Bool {

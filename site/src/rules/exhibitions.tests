@@ -11,13 +11,13 @@ pub const summer_show = lasted(academy, "4 May 1912", "27 July 1912")
 
 // Sources 1 and 2 record the House in 1900 and 1930. There's a Louvre only if a source mentions it.
 pub fn exhibited(sources: [List<Fact>]) -> Dossier {
-  var trips: List<(Str, Kind)> = [("Academy", :loan)]
+  var temporary: List<(Str, Kind)> = [("Academy", :loan)]
   if sources.any(facts => facts.any(fact => fact.mentions(louvre))) {
-    trips.push(("Louvre", :loan))
+    temporary.push(("Louvre", :loan))
   }
 
   records: List<List<Fact>> = [[dated(house, :seen, "1900")], [dated(house, :seen, "1930")]]
-  dossier_of([("House", :possession)], temporary: trips, sources: records + sources)
+  dossier_of([("House", :possession)], temporary: temporary, sources: records + sources)
 }
 
 pub fn toured() -> Dossier {

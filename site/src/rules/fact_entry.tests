@@ -3,7 +3,7 @@ import ./dossier { Dossier }
 import ./helpers { dated, dossier_of }
 import ./worlds { SmallFact }
 
-test "a fact is unchanged by a trip through the form" (small: SmallFact) {
+test "a fact is unchanged by going through the form" (small: SmallFact) {
   expect FactEntry.of(small.fact()).fact() == small.fact()
 }
 

@@ -15,7 +15,7 @@ test "neither quick test is wrong when it says yes" (facts: List<SmallFact>) {
   for count in 0..=dossier.statements().size { check(dossier.clips, dossier.statements()[..count]) }
 }
 
-test "nor is it with trips, and records at home" (tale: Tale, last: SmallFact) {
+test "nor is it with temporary clips, and records at home" (tale: Tale, last: SmallFact) {
   dossier = tale.dossier()
   check(dossier.clips, dossier.statements() + [Statement { source: 0, fact: last.fact() }])
 }

@@ -18,7 +18,7 @@ test "every limit rests on some source" (facts: List<SmallFact>, id: SmallId) {
   expect found.latest.is_empty() != range.has_end()
 }
 
-test "so does every limit in a dossier with trips" (tale: Tale, id: SmallId) {
+test "so does every limit in a dossier with temporary clips" (tale: Tale, id: SmallId) {
   dossier = tale.dossier()
   range = worked_out(dossier).span(id - 1).end
   found = of(dossier.clips, dossier.statements(), id, :ended, range)
@@ -26,7 +26,7 @@ test "so does every limit in a dossier with trips" (tale: Tale, id: SmallId) {
   expect found.latest.is_empty() != range.has_end()
 }
 
-test "the records of a home are the grounds for a trip's limits" {
+test "the records of a home are the grounds for a temporary clip's limits" {
   dossier = exhibited([[dated(academy, :seen, "1912")], [dated(house, :seen, "9 June 1921")]])
   span = worked_out(dossier).span(academy - 1)
   expect "{span.start} / {span.end}" == "1900 to 1912 / 1912 to 9 June 1921"

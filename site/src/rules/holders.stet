@@ -143,7 +143,7 @@ pub fn on_day(chronology: Chronology, track: Track, day: Day) -> Holders {
 
 fn away_from(chronology: Chronology, track: Track, day: Day) -> List<Size> {
   if not any_has(absences.certain(chronology, track), day) { return [] }
-  chronology.of_sort(track, false).filter(at => chronology.span(at).certain()?.has(day) == true)
+  chronology.of_sort(track, :home).filter(at => chronology.span(at).certain()?.has(day) == true)
 }
 
 // Whether this clip had surely begun by the day, or began with the making, and others carry on from
@@ -210,7 +210,7 @@ spec fn is_reached(chronology: Chronology, first: Size, at: Size) -> Bool {
 }
 
 // On a day after `a` began and before `b` did, the spell of `a` is still going on. Then either
-// it has the painting, or a trip does.
+// it has the painting, or a temporary clip does.
 proof fn is_reached_in_turn(chronology: Chronology, first: Size, a: Size, b: Size) {
   require first < chronology.clips.size and is_reached(chronology, first, a)
   require b < chronology.clips.size
@@ -219,7 +219,7 @@ proof fn is_reached_in_turn(chronology: Chronology, first: Size, a: Size, b: Siz
   claim is_reached(chronology, first, b)
 }
 
-// A home and a trip may overlap, so they need no handover.
+// A home and a temporary clip may overlap, so they need no handover.
 fn carries_on(chronology: Chronology, a: Size, b: Size) -> Bool {
   chronology.network.implies(limits.in_order(limits.start(b), limits.end(a)))
     and (chronology.comes_before(a, b) or not chronology.clips[a].excludes(chronology.clips[b]))

@@ -6,8 +6,8 @@ import ./helpers { dated }
 fn lend(edit dossier: Dossier, owners: Int, years_each: Int, years_apart: Int) {
   for number in 0..owners {
     owner = dossier.add_clip("Owner {number}", :purchase)
-    for trip in 0..3 {
-      year = 1650 + years_each * number + years_apart * trip
+    for turn in 0..3 {
+      year = 1650 + years_each * number + years_apart * turn
       loan = dossier.add_clip("Museum {year}", :loan)
       city = dossier.add_clip("City {year}", :location)
       facts: List<Fact> = [

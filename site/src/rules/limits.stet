@@ -79,11 +79,11 @@ pub spec fn respects_fact(network: Network, clips: [Clip], fact: Fact) -> Bool {
     }
 }
 
-// Once the network rules out that a trip began since a record at home, it has it over by then, and
-// the other way round.
+// Once the network rules out that a temporary clip began since a record at home, it has it over by
+// then, and the other way round.
 spec fn respects_presence(network: Network, clips: [Clip], track: Track, dates: Period) -> Bool {
   every at in 0..clips.size {
-    if clips[at].is_trip_on(track) { keeps_clear(network, at, dates) }
+    if clips[at].is_temporary_on(track) { keeps_clear(network, at, dates) }
   }
 }
 
@@ -214,12 +214,13 @@ pub fn date_rules(at: Size, verb: DateVerb, dates: Period) -> List<Rule> {
   }
 }
 
-// The painting was at home at some time within these dates, so no trip on the track spans them.
+// The painting was at home at some time within these dates, so no temporary clip on the track spans
+// them.
 fn presence_rules(clips: [Clip], track: Track, dates: Period) -> List<Rule> {
   claim all_fit(result, 2 * clips.size + 2)
   claim every times: List<Minute> {
     if is_dating(times, 2 * clips.size + 2) {
-      follows_all(times, result) == meaning.no_trip_spans(times, clips, track, dates)
+      follows_all(times, result) == meaning.no_temporary_spans(times, clips, track, dates)
     }
   }
 
@@ -229,7 +230,7 @@ fn presence_rules(clips: [Clip], track: Track, dates: Period) -> List<Rule> {
 
   var found = List<Rule>()
   for at, clip in clips {
-    if not clip.is_trip_on(track) { continue }
+    if not clip.is_temporary_on(track) { continue }
     (left_since, back_by) = (on_or_after(start(at), dates.first), on_or_before(end(at), dates.last))
     found.push(:either(left_since, back_by))
     found.push(:either(back_by, left_since))

@@ -1,5 +1,6 @@
 // Compares each loan's town and lender with a slow search, which tries one day after another. It's
 // written from README.md's words.
+import ./absence_search { Puzzle, puzzle_of }
 import ./clip { Clip }
 import ./dossier { Dossier }
 import ./evidence { DateVerb, Fact, LinkVerb }
@@ -9,7 +10,6 @@ import ./loans
 import ./note_checks { check_notes, refiled }
 import ./period { Day, Period }
 import ./provenance
-import ./trip_search { Puzzle, puzzle_of }
 import ./worlds { RunSize, SmallDay, add_if_it_agrees, in_one_order }
 
 // These are positions, and each clip's id is one more.
@@ -21,18 +21,18 @@ const venues: List<Size> = [7, 8]
 
 type AnyClip = Int where 1 <= it <= 9
 type Loan = Int where 5 <= it <= 7
-type Trip = Int where 6 <= it <= 9
+type TemporaryId = Int where 6 <= it <= 9
 
-// The later cases make loans at home, dated trips, and trips with their towns come up more often.
+// The later cases make loans at home, short spells, and shows with their towns come up more often.
 type Event =
   | dated(AnyClip, DateVerb, SmallDay, SmallDay)
   | linked(AnyClip, LinkVerb, AnyClip)
   | at_home(Loan)
   | lasted(AnyClip, SmallDay, SmallDay)
-  | trip(Trip, SmallDay, is_overnight: Bool)
+  | short_spell(TemporaryId, SmallDay, is_overnight: Bool)
   | shown_in(is_second_show: Bool, is_second_venue: Bool)
 
-// Facts use the days from 11 to 19, and the search tries enough on either side for a trip.
+// Facts use the days from 11 to 19, and the search tries enough on either side for a tour.
 const days_tried: List<Day> = List.filled_by(15, i => Day(8 + i))
 
 fn days(a: Int, b: Int) -> Period { Period { first: 10 + min(a, b), last: 10 + max(a, b) } }
@@ -47,7 +47,8 @@ fn Event.facts(self) -> List<Fact> {
     :linked(id, verb, other) => [:linked(id, verb, other)]
     :at_home(id) => [:linked(id, :within, 1), :linked(id, :within, 3)]
     :lasted(id, a, b) => spell(id, a, b)
-    :trip(id, day, is_overnight) => spell(id, day, min(day + if is_overnight { 1 } else { 3 }, 9))
+    :short_spell(id, day, is_overnight) =>
+      spell(id, day, min(day + if is_overnight { 1 } else { 3 }, 9))
     :shown_in(is_second_show, is_second_venue) => {
       (show, venue) = (6 + Int(is_second_show), 8 + Int(is_second_venue))
       [:linked(venue, :began_with, show), :linked(venue, :ended_with, show)]

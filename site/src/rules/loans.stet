@@ -1,10 +1,10 @@
 // Finds the town and the lender that a loan's line names. Clips are named here by their positions.
 import ./chronology { Chronology }
-import ./clip { Track }
+import ./clip { Sort, Track }
 import ./limits { in_order, shows_days_within, start }
 import ./meaning { has_days_within, has_it_throughout }
 import ./network { Minute }
-import ./outings
+import ./out_of_town
 import ./period { Day, last_minute }
 
 // The clip is on this track, and had the painting throughout the loan in every dating.
@@ -57,7 +57,7 @@ pub fn lender(chronology: Chronology, loan: Size) -> Size? {
     }
   }
 
-  owner = try only(around(chronology, loan, :ownership, false))
+  owner = try only(around(chronology, loan, :ownership, :home))
   for at, clip in chronology.clips {
     if clip.kind == :seizure and not is_clear_of(chronology, at, loan, owner) { return none }
   }
@@ -80,16 +80,15 @@ pub fn town(chronology: Chronology, loan: Size) -> Size? {
     fits(chronology, loan, at, :place) and has_no_rival(chronology, loan, at)
   }
 
-  visited = around(chronology, loan, :place, true)
+  visited = around(chronology, loan, :place, :temporary)
   if not visited.is_empty() { return only(visited) }
-  home = try only(around(chronology, loan, :place, false))
-  if outings.may_leave_town(chronology, loan) { none } else { home }
+  home = try only(around(chronology, loan, :place, :home))
+  if out_of_town.may_leave_town(chronology, loan) { none } else { home }
 }
 
 // Lists the clips of this sort whose spells surely include all the loan's days.
-fn around(chronology: Chronology, loan: Size, track: Track, is_temporary: Bool) -> List<Size> {
-  chronology.of_sort(track, is_temporary)
-    .filter(at => shows_days_within(chronology.network, loan, at))
+fn around(chronology: Chronology, loan: Size, track: Track, sort: Sort) -> List<Size> {
+  chronology.of_sort(track, sort).filter(at => shows_days_within(chronology.network, loan, at))
 }
 
 // Two clips both fit a loan that lasted only for the day on which one gave way to the other.

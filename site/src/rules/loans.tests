@@ -79,7 +79,7 @@ const museum = 1
 const basel = 2
 
 // The Museum has it in Basel from 1950 to 1990. Any temporary clips have the ids from 5 on.
-fn long_loan(trips: [(Str, Kind)] = [], sources: [List<Fact>] = []) -> Dossier {
+fn long_loan(temporary: [(Str, Kind)] = [], sources: [List<Fact>] = []) -> Dossier {
   given: List<List<Fact>> = [
     lasted(museum, "1950", "1990") + [:linked(museum, :within, basel)],
     [
@@ -90,7 +90,7 @@ fn long_loan(trips: [(Str, Kind)] = [], sources: [List<Fact>] = []) -> Dossier {
   homes: List<(Str, Kind)> = [
     ("Museum", :loan), ("Basel", :location), ("Ann", :gift), ("Ben", :gift),
   ]
-  dossier_of(homes, temporary: trips, sources: given + sources)
+  dossier_of(homes, temporary: temporary, sources: given + sources)
 }
 
 const in_basel = "Museum, Basel, borrowed in 1950; until 1990. [1]"
@@ -110,7 +110,7 @@ test "a long loan keeps its town when it's lent on, and the owner is the lender 
     .contains("\nExhibited\nTate, London, ")
 }
 
-test "it keeps it however loosely its trips are dated" {
+test "it keeps it however loosely its temporary clips are dated" {
   var dossier = long_loan()
   (began, ended) = each(("1980", "1980"), ("after 1960", ""), ("", ""))
   lay_loan(edit dossier, "Tate", "London", began, ended)
@@ -126,7 +126,8 @@ fn keeps_town(left: Str, came_back: Str) -> Bool {
   line_of(dossier, "Museum") == in_basel
 }
 
-// The painting isn't away on a trip's first day or its last, so a night out of town doesn't count.
+// The painting isn't away on a temporary clip's first day or its last, so a night out of town
+// doesn't count.
 test keeps_town {
   "1 March 1980", "30 June 1980"     => true
   "29 February 1980", "30 June 1980" => false
@@ -157,7 +158,7 @@ test "two nights out of town may make a day away, unless they're a day apart" {
   expect line_of(dossier, "Museum") == line
 }
 
-test "a home town isn't named while an undated trip may fall within the loan" {
+test "a home town isn't named while an undated temporary clip may fall within the loan" {
   expect line_of(long_loan([("Nice", :location)]), "Museum") == nowhere
   expect line_of(long_loan([("Nice", :location)], [[:linked(5, :before, museum)]]), "Museum")
     == "Museum, Basel, borrowed in 1950; until 1990. [1, 3]"
@@ -202,15 +203,16 @@ test "nor is either of two homes named on the day of a move" {
   expect line_of(dossier, "Fair") == "Fair, borrowed on 5 May 1960; until 5 May 1960. [2]"
 }
 
-// Trying every order of the trips, to see if they could lead up to the night away, would never end.
-test "a loan keeps its town after many undated trips, which can't run on into a night away" {
+// Trying every order of the temporary clips, to see if they could lead up to the night away, would
+// never end.
+test "a loan keeps its town after many undated temporary places, which can't lead to a night away" {
   var dossier = long_loan([("Bern", :location)], [lasted(5, "1 January 1950", "2 January 1950")])
   _ = dossier.add_source("Letter", "", [:linked(5, :within, museum)])
   store = dossier.add_clip("Store", :storage)
   _ = dossier.add_source("Receipt", "", [:linked(store, :before, museum)])
   for number in 1..=18 {
-    trip = dossier.add_clip("Spa {number}", :location, is_temporary: true)
-    _ = dossier.add_source("Diary", "", [:linked(trip, :before, store)])
+    spa = dossier.add_clip("Spa {number}", :location, is_temporary: true)
+    _ = dossier.add_source("Diary", "", [:linked(spa, :before, store)])
   }
 
   expect line_of(dossier, "Museum")

@@ -20,26 +20,26 @@ fn Run.new(chronology: Chronology, first: Size) -> Run {
 pub fn on_track(chronology: Chronology, track: Track) -> List<Period> {
   homes = chain.of(chronology, track)
   gaps = homes.gaps(chronology)
-  trips = chronology.of_sort(track, true)
-  if trips.is_empty() { return gaps.filter(is_between_homes).map(gap => gap.dates) }
+  temporary = chronology.of_sort(track, :temporary)
+  if temporary.is_empty() { return gaps.filter(is_between_homes).map(gap => gap.dates) }
 
-  // A trip may lie beyond the first home or the last.
-  amid = days_amid(chronology, homes.placed + trips)
+  // A temporary clip may lie beyond the first home or the last.
+  amid = days_amid(chronology, homes.placed + temporary)
   runs = chronology.on_track(track).map(first => Run(chronology, first))
   open = gaps.filter_map(gap => {
     dates = try left_open(gap, runs)
     if is_between_homes(gap) { dates } else { dates.shared_with(try amid) }
   })
 
-  // A gap keeps the days on which it opens and closes, unless a trip surely includes them.
+  // A gap keeps the days on which it opens and closes, unless a temporary clip surely has them.
   covered = runs.filter_map(run => strictly_between(run.from, run.until))
-    + trips.filter_map(at => chronology.span(at).certain())
+    + temporary.filter_map(at => chronology.span(at).certain())
   Set.of(without(open, covered)).keys()
 }
 
 fn is_between_homes(gap: Gap) -> Bool { gap.after is not none and gap.before is not none }
 
-// Trips may carry on from the home on one side of a gap, or lead up to the other, or do both.
+// Temporary clips may carry on from the home on one side of a gap, lead up to the other, or both.
 fn left_open(gap: Gap, runs: [Run]) -> Period? {
   var first = gap.dates.first, last = gap.dates.last
   for run in runs {

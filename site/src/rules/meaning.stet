@@ -50,12 +50,13 @@ pub spec fn has_days_within(times: [Minute], inner: Int, outer: Int) -> Bool {
 }
 
 // Temporary clips cover the whole of this day, and the midnight at either end. So the painting
-// isn't away on a trip's first day or its last, but it is when one trip hands over to the next.
+// isn't away on a temporary clip's first day or its last, but it is when one hands over
+// to the next.
 pub spec fn is_away(times: [Minute], clips: [Clip], track: Track, day: Day) -> Bool {
   every minute in first_minute(day) - 1..=last_minute(day) { is_out(times, clips, track, minute) }
 }
 
-// The painting is on a trip from this minute to the next.
+// The painting is on a temporary clip from this minute to the next.
 pub spec fn is_out(times: [Minute], clips: [Clip], track: Track, minute: Int) -> Bool {
   any at in 0..clips.size {
     clips[at].is_temporary
@@ -97,7 +98,7 @@ pub spec fn is_true(times: [Minute], clips: [Clip], fact: Fact) -> Bool {
       at = position(clips, clip) else return true
       has_dates(times, at, verb, dates)
         and if verb == :seen and not clips[at].is_temporary {
-          no_trip_spans(times, clips, clips[at].track(), dates)
+          no_temporary_spans(times, clips, clips[at].track(), dates)
         }
     }
     :linked(clip, verb, other) => {
@@ -124,7 +125,12 @@ pub spec fn has_dates(times: [Minute], at: Int, verb: DateVerb, dates: Period) -
 
 // A home that's recorded really had the painting, so no one temporary clip began before the
 // record's first day and ended after its last.
-pub spec fn no_trip_spans(times: [Minute], clips: [Clip], track: Track, dates: Period) -> Bool {
+pub spec fn no_temporary_spans(
+  times: [Minute],
+  clips: [Clip],
+  track: Track,
+  dates: Period,
+) -> Bool {
   every at in 0..clips.size {
     if clips[at].is_temporary and clips[at].track() == track {
       not (day_at(start(times, at)) < dates.first and day_at(end(times, at)) > dates.last)

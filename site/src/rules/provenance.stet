@@ -107,11 +107,11 @@ fn exhibitions(chronology: Chronology) -> List<Size> {
     if is_exhibition(clip) { result.has(at) }
   }
 
-  chain.by_latest_start(chronology, :custody, true)
+  chain.by_latest_start(chronology, :custody, :temporary)
     .filter(at => is_exhibition(chronology.clips[at]))
 }
 
-// The homes come first, and then the trips.
+// The homes come first, and then the temporary clips.
 fn other_custody(chronology: Chronology) -> List<Size> {
   spec clips = chronology.clips
   claim every at in result { at < clips.size and is_other_custody(clips[at]) }
@@ -119,8 +119,8 @@ fn other_custody(chronology: Chronology) -> List<Size> {
     if is_other_custody(clip) { result.has(at) }
   }
 
-  keepers = chain.by_latest_start(chronology, :custody, false)
-    + chain.by_latest_start(chronology, :custody, true)
+  keepers = chain.by_latest_start(chronology, :custody, :home)
+    + chain.by_latest_start(chronology, :custody, :temporary)
   keepers.filter(at => is_other_custody(chronology.clips[at]))
 }
 
@@ -141,7 +141,7 @@ fn other_owners(citer: Citer, chronology: Chronology, owners: [Size]) -> List<Li
 }
 
 fn history(citer: Citer, chronology: Chronology, owners: Chain) -> List<Line> {
-  proved require owners.lists(chronology.clips, :ownership, false)
+  proved require owners.lists(chronology.clips, :ownership, :home)
   claim not result.is_empty() and give_due_credit(result, citer.dossier, chronology)
   claim result.filter_map(line => line.clip) == owners.placed
   claim every i in 0..result.size { belongs_in_history(result, i, chronology) }

@@ -173,7 +173,7 @@ test "a temporary loan is listed as an exhibition" {
   ]
 }
 
-test "other trips end the list of custody, in order and without plain possession" {
+test "other temporary keepers end the list of custody, in order and without plain possession" {
   dossier = dossier_of(
     [("Bank", :storage)],
     temporary: [("Dealer", :consignment), ("Cousin", :possession), ("Police", :seizure)],
@@ -193,13 +193,14 @@ test "two exhibitions of one year both come before a later one, though their own
     == ["Exhibited", "Academy", "Salon", "Tate", "Undated"]
 }
 
-test "no trip is printed above one that's known to come before it" (tale: Tale) {
+test "no temporary keeper is printed above one that's known to come before it" (tale: Tale) {
   dossier = tale.dossier()
   found = worked_out(dossier)
   for section in draft(dossier, found) {
-    trips = section.lines.filter_map(line => line.clip).filter(at => dossier.clips[at].is_temporary)
-    for i, at in trips {
-      expect not trips[..i].any(above => found.comes_before(at, above))
+    temporary =
+      section.lines.filter_map(line => line.clip).filter(at => dossier.clips[at].is_temporary)
+    for i, at in temporary {
+      expect not temporary[..i].any(above => found.comes_before(at, above))
     }
   }
 }
@@ -222,14 +223,14 @@ test "two loans of one year both come before later ones, in the order laid unles
 
 fn latest_start(found: Chronology, at: Size) -> Int { -found.network.leads[start(at)][0] }
 
-test "keepers go by the evidence, then by the latest start, then as laid, and trips come last" (
+test "keepers go by the evidence, then by the latest start, then as laid, with temporary ones last" (
   facts: List<worlds.SmallFact>,
-  trips: [Bool; 2],
+  temporary: [Bool; 2],
 ) {
   kinds = [Kind.loan, :storage, :consignment, :seizure, :storage, :consignment]
   var dossier = dossier_of([])
   for i, kind in kinds {
-    _ = dossier.add_clip("Keeper {i}", kind, is_temporary: i is 1 | 2 and trips[i - 1])
+    _ = dossier.add_clip("Keeper {i}", kind, is_temporary: i is 1 | 2 and temporary[i - 1])
   }
 
   for small in facts { add_if_it_agrees(edit dossier, small.story_fact()) }

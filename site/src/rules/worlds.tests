@@ -48,11 +48,11 @@ pub const owner_names: List<Text> = ["Ann", "Bea", "Cy"]
 pub const keeper_names: List<Text> = ["Hall", "Museum"]
 
 // A story has the same six clips as a world, but its owners and keepers are of any kind, and it may
-// say when the painting was made. With `trips`, its keepers and its place may be temporary.
+// say when the painting was made. With `temporary`, its keepers and its place may be temporary.
 pub data Story {
   owners: [u8; 3],
   keepers: [u8; 2],
-  trips: [Bool; 3]?,
+  temporary: [Bool; 3]?,
   made: (SmallDay, SmallDay)?,
   facts: List<SmallFact>,
 }
@@ -64,8 +64,8 @@ pub fn Story.dossier(self) -> Dossier {
   for i, name in owner_names { _ = dossier.add_clip(name, kind_on(:ownership, @owners[i])) }
   for i, name in keeper_names { _ = dossier.add_clip(name, kind_on(:custody, @keepers[i])) }
   _ = dossier.add_clip("Rome", :location)
-  for i, is_trip in @trips else [false; 3] {
-    if is_trip { helpers.mark_temporary(edit dossier, i + 4) }
+  for i, is_temporary in @temporary else [false; 3] {
+    if is_temporary { helpers.mark_temporary(edit dossier, i + 4) }
   }
 
   if @made is some((a, b)) { add_if_it_agrees(edit dossier, :made(story_period(a, b))) }
@@ -98,14 +98,14 @@ pub fn in_one_order(take dossier: Dossier, pairs: [(Int, Int)]) -> Dossier {
   dossier
 }
 
-pub type Trip = Int where 3 <= it <= 5
+pub type TemporaryId = Int where 3 <= it <= 5
 
-// The other cases make records at home, dated trips and tours come up more often.
+// The other cases make records at home, dated spells and tours come up more often.
 pub type Episode =
   | other(SmallFact)
   | at_home(SmallDay)
-  | trip(Trip, SmallDay, SmallDay)
-  | tour(Trip, Trip)
+  | lasted(TemporaryId, SmallDay, SmallDay)
+  | tour(TemporaryId, TemporaryId)
 
 // A tale has six clips too: two keepers at home, three temporary keepers of any kind, and a place
 // that may be temporary. Its days are nine in a row.
@@ -114,7 +114,7 @@ pub data Tale { kinds: [u8; 3], is_place_temporary: Bool, episodes: List<Episode
 pub fn Tale.dossier(self) -> Dossier {
   var dossier = dossier_of([("House", :possession), ("Store", :storage)])
   for i, kind in @kinds {
-    _ = dossier.add_clip("Trip {i + 3}", kind_on(:custody, kind), is_temporary: true)
+    _ = dossier.add_clip("Keeper {i + 3}", kind_on(:custody, kind), is_temporary: true)
   }
 
   _ = dossier.add_clip("Rome", :location, is_temporary: @is_place_temporary)
@@ -122,7 +122,7 @@ pub fn Tale.dossier(self) -> Dossier {
     facts: List<SmallFact> = match episode {
       :other(small) => [small]
       :at_home(day) => [:dated(1, :seen, day, day)]
-      :trip(id, a, b) => [:dated(id, :began, a, a), :dated(id, :ended, b, b)]
+      :lasted(id, a, b) => [:dated(id, :began, a, a), :dated(id, :ended, b, b)]
       :tour(a, b) => [:linked(a, :passed_to, b)]
     }
 

@@ -79,7 +79,7 @@ test "the painting goes to an exhibition and comes home, whatever is said of the
   expect keeper_on(tab, "1 January 1920") == "Certain / House"
 }
 
-test "a home is only possible while a trip may have lasted, until a record brings it back" {
+test "a home is only possible while a temporary clip may have lasted, until a record brings it back" {
   tab = open_tab("/")
   open_dossier(tab, exhibited([
     [dated(academy, :seen, "1912")],

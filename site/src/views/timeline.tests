@@ -65,7 +65,7 @@ test "a touch that turns into a scroll lets go of the playhead" {
   expect tab.value("Playhead date") == left_at
 }
 
-test "a home keeps one row, and each trip's row says that it's temporary" {
+test "a home keeps one row, and each temporary clip's row is marked" {
   tab = open_tab("/")
   open_dossier(tab, toured())
   expect tab.texts(css(".clip .name > *"))

@@ -22,7 +22,7 @@ data Row { key id: Int, clip: Clip, span: Span?, shading: Shading, is_unplaced: 
 
 fn rows(track: Track) -> List<Row> {
   found = desk.sketched
-  orders = [chain.of(found, track), chain.of(found, track, is_temporary: true)]
+  orders = [chain.of(found, track), chain.of(found, track, sort: :temporary)]
   orders.flat_map(order => (order.placed + order.unplaced).map(at => {
     clip = found.clips[at]
     span = desk.chronology?.span(at)

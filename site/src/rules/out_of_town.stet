@@ -1,8 +1,8 @@
 // Looks for a day on which a keeper has the painting while it's away from its home town.
 //
-// Comparing ranges of days wouldn't do. A keeper's trip and its town may be known only to coincide,
-// and then the painting leaves town just when it leaves home, whenever that was. So this supposes
-// that there is such a day, and sees whether the evidence has room for it.
+// Comparing ranges of days wouldn't do. A temporary keeper and its town may be known only to
+// coincide, and then the painting leaves town just when it leaves home, whenever that was. So this
+// supposes that there is such a day, and sees whether the evidence has room for it.
 import ./chronology { Chronology }
 import ./limits { end, in_order, on_or_before, start, strictly_in_order }
 import ./meaning { has_painting, holds_on, is_away, is_out }
@@ -40,9 +40,9 @@ spec fn includes(scene: [Minute], at: Int, minute: Int) -> Bool {
   meaning.start(scene, at) <= minute < meaning.end(scene, at)
 }
 
-spec fn cover(scene: [Minute], trips: [Size], from: Int, until: Int) -> Bool {
+spec fn cover(scene: [Minute], temporary: [Size], from: Int, until: Int) -> Bool {
   every minute in from..until {
-    any at in trips { includes(scene, at, minute) }
+    any at in temporary { includes(scene, at, minute) }
   }
 }
 
@@ -86,8 +86,8 @@ pub fn may_leave_town(chronology: Chronology, keeper: Size) -> Bool {
     }
   }
 
-  outings = chronology.of_sort(:place, true)
-  if outings.is_empty() { return false }
+  temporary = chronology.of_sort(:place, :temporary)
+  if temporary.is_empty() { return false }
   rules = limits.rules(chronology.clips, chronology.statements)
   blank = Supposition {
     network: chronology.network.widened(3),
@@ -108,18 +108,18 @@ pub fn may_leave_town(chronology: Chronology, keeper: Size) -> Bool {
 
   prove every scene: List<Minute> {
     if leaves_town(scene, chronology, keeper) {
-      blank.allows(scene) and cover(scene, outings, scene[blank.eve()], scene[blank.night()] + 1)
+      blank.allows(scene) and cover(scene, temporary, scene[blank.eve()], scene[blank.night()] + 1)
     }
   } by {
     prove blank.allows(scene)
   }
 
   kept = blank.with_keeper(chronology, keeper) else return false
-  outings.any(at => kept.during(at, kept.moment()) is some(out) and out.may_be_away(outings))
+  temporary.any(at => kept.during(at, kept.moment()) is some(out) and out.may_be_away(temporary))
 }
 
 // The keeper has the painting that day, and a `moment` shows it. For a temporary keeper, that's a
-// minute of its spell, and for a home, it's a minute that no trip includes.
+// minute of its spell, and for a home, it's a minute that no temporary clip includes.
 fn Supposition.with_keeper(self, chronology: Chronology, keeper: Size) -> Supposition? {
   proved require @network.leads.size == chronology.network.leads.size + 3
   proved require keeper < chronology.clips.size
@@ -140,7 +140,7 @@ fn Supposition.with_keeper(self, chronology: Chronology, keeper: Size) -> Suppos
     strictly_in_order(eve, end(keeper)),
   ])
   if chronology.clips[keeper].is_temporary { return day.during(keeper, moment) }
-  at_home = chronology.of_sort(:custody, true).flat_map(trip => excluding(trip, moment))
+  at_home = chronology.of_sort(:custody, :temporary).flat_map(at => excluding(at, moment))
   prove every scene: List<Minute> {
     if @allows(scene) and is_kept(scene, chronology, keeper) { follows_all(scene, at_home) }
   }
@@ -148,89 +148,91 @@ fn Supposition.with_keeper(self, chronology: Chronology, keeper: Size) -> Suppos
   Supposition { ..day, open: at_home + day.open }.given([])
 }
 
-fn excluding(trip: Size, point: Size) -> List<Rule> {
+fn excluding(at: Size, point: Size) -> List<Rule> {
   claim every scene: List<Minute> {
-    if 2 * trip + 3 < scene.size
-        and point < scene.size
-        and not includes(scene, trip, scene[point]) {
+    if 2 * at + 3 < scene.size and point < scene.size and not includes(scene, at, scene[point]) {
       follows_all(scene, result)
     }
   }
 
-  (is_over, is_to_come) = (in_order(end(trip), point), strictly_in_order(point, start(trip)))
+  (is_over, is_to_come) = (in_order(end(at), point), strictly_in_order(point, start(at)))
   [:either(is_over, is_to_come), :either(is_to_come, is_over)]
 }
 
-// Whether these trips may cover the whole day.
-fn Supposition.may_be_away(self, trips: [Size]) -> Bool {
-  proved require @has(trips)
+// Whether these temporary clips may cover the whole day.
+fn Supposition.may_be_away(self, temporary: [Size]) -> Bool {
+  proved require @has(temporary)
   claim every scene: List<Minute> {
-    if @allows(scene) and cover(scene, trips, scene[@eve()], scene[@night()] + 1) { result }
+    if @allows(scene) and cover(scene, temporary, scene[@eve()], scene[@night()] + 1) { result }
   }
 
-  trips.any(last => @during(last, @night()) is some(late) and late.may_lead_up_to(trips, last))
+  temporary.any(
+    last => @during(last, @night()) is some(late) and late.may_lead_up_to(temporary, last)
+  )
 }
 
-// Whether these trips may cover the day from its `eve` until the `last` one begins.
-fn Supposition.may_lead_up_to(self, trips: [Size], last: Size) -> Bool {
-  proved require @has(trips) and trips.has(last)
+// Whether these temporary clips may cover the day from its `eve` until the `last` one begins.
+fn Supposition.may_lead_up_to(self, temporary: [Size], last: Size) -> Bool {
+  proved require @has(temporary) and temporary.has(last)
   claim every scene: List<Minute> {
     if @allows(scene)
         and includes(scene, last, scene[@night()])
-        and cover(scene, trips, scene[@eve()], scene[@night()] + 1) {
+        and cover(scene, temporary, scene[@eve()], scene[@night()] + 1) {
       result
     }
   }
 
   prove every scene: List<Minute> {
-    if @allows(scene) and cover(scene, trips, scene[@eve()], scene[@night()] + 1) {
-      any first in trips { includes(scene, first, scene[@eve()]) }
+    if @allows(scene) and cover(scene, temporary, scene[@eve()], scene[@night()] + 1) {
+      any first in temporary { includes(scene, first, scene[@eve()]) }
     }
   }
 
-  // This is less exact than supposing each first trip in turn, but far quicker.
-  if not @may_tour(trips, [@eve()], last) { return false }
-  trips.any(
-    first => @during(first, @eve()) is some(out) and out.may_tour(trips, [end(first)], last)
+  // This is less exact than supposing each first temporary clip in turn, but far quicker.
+  if not @may_tour(temporary, [@eve()], last) { return false }
+  temporary.any(
+    first => @during(first, @eve()) is some(out) and out.may_tour(temporary, [end(first)], last)
   )
 }
 
-// Whether these trips may carry on from one of the points `reached` until the `last` one begins. It
-// takes each handover by itself, since undated trips can go in too many orders to try.
-fn Supposition.may_tour(self, trips: [Size], reached: [Size], last: Size) -> Bool {
-  proved require @has(trips) and trips.has(last)
+// Whether these temporary clips may carry on from one of the points `reached` until the `last` one
+// begins. It takes each handover by itself, since undated ones can go in too many orders to try.
+fn Supposition.may_tour(self, temporary: [Size], reached: [Size], last: Size) -> Bool {
+  proved require @has(temporary) and temporary.has(last)
   proved require every point in reached { point < @network.leads.size }
   claim every scene: List<Minute> {
     every point in reached {
-      if @allows(scene) and cover(scene, trips, scene[point], meaning.start(scene, last)) { result }
+      if @allows(scene) and cover(scene, temporary, scene[point], meaning.start(scene, last)) {
+        result
+      }
     }
   }
 
   if reached.any(point => @given([in_order(start(last), point)]) is not none) { return true }
-  further = trips.filter(
+  further = temporary.filter(
     at => at != last
       and not reached.has(end(at))
       and reached.any(point => @has_room_for(including(at, point)))
   )
   if not further.is_empty() {
-    return @may_tour(trips, reached + further.map(at => end(at)), last)
+    return @may_tour(temporary, reached + further.map(at => end(at)), last)
   }
 
   // A tour can't get past the latest point that was reached.
   prove every scene: List<Minute> {
     every point in reached {
       if @allows(scene) {
-        not cover(scene, trips, scene[point], meaning.start(scene, last))
+        not cover(scene, temporary, scene[point], meaning.start(scene, last))
       }
     }
   } by {
-    prove every at in trips {
+    prove every at in temporary {
       every from in reached {
         if includes(scene, at, scene[from]) { reached.has(2 * at + 3) }
       }
     }
 
-    tour_falls_short(scene, trips, reached, point, meaning.start(scene, last))
+    tour_falls_short(scene, temporary, reached, point, meaning.start(scene, last))
   }
 
   false
@@ -238,23 +240,23 @@ fn Supposition.may_tour(self, trips: [Size], reached: [Size], last: Size) -> Boo
 
 proof fn tour_falls_short(
   scene: [Minute],
-  trips: [Size],
+  temporary: [Size],
   reached: [Size],
   point: Size,
   until: Int,
 ) {
   require reached.has(point) and every from in reached { from < scene.size and scene[from] < until }
-  require every at in trips {
+  require every at in temporary {
     every from in reached {
       if includes(scene, at, scene[from]) { reached.has(2 * at + 3) }
     }
   }
 
   decreases until - scene[point]
-  claim not cover(scene, trips, scene[point], until)
+  claim not cover(scene, temporary, scene[point], until)
 
-  if trips.first_where(at => includes(scene, at, scene[point])) is some(at) {
-    tour_falls_short(scene, trips, reached, 2 * at + 3, until)
+  if temporary.first_where(at => includes(scene, at, scene[point])) is some(at) {
+    tour_falls_short(scene, temporary, reached, 2 * at + 3, until)
   }
 }
 

@@ -12,7 +12,7 @@ import ./period { Day, first_minute }
 import ./worlds { SmallFact, Tale, in_one_order }
 
 // These are a tale's temporary keepers.
-const tale_trips: List<Size> = [2, 3, 4]
+const temporary_keepers: List<Size> = [2, 3, 4]
 
 // A dating meets all the limits, and one side of each choice. The point `moment` is any that a
 // question needs, and comes after those of the clips.
@@ -32,7 +32,7 @@ pub fn puzzle_of(dossier: Dossier) -> Puzzle {
   unmarked = dossier.clips.map(clip => Clip { ..clip, is_temporary: false })
   for statement in dossier.statements() {
     for rule in limits.fact_rules(unmarked, statement.fact) {
-      :always(limit) = rule else panic("without trips, no fact is a choice")
+      :always(limit) = rule else panic("without temporary clips, no fact is a choice")
       puzzle.limits.push(limit)
     }
 
@@ -67,8 +67,8 @@ pub fn Puzzle.can(self, more: [Limit], more_choices: [(Limit, Limit)] = []) -> B
 
 fn misses(times: [Int], limit: Limit) -> Bool { times[limit.to] - times[limit.from] < limit.lead }
 
-// Tries each tour of the trips that begins like this one, to see if it can span the day.
-pub fn Puzzle.can_be_away(self, trips: [Size], day: Day, tour: [Size] = []) -> Bool {
+// Tries each tour of the temporary clips that begins like this one, to see if it can span the day.
+pub fn Puzzle.can_be_away(self, temporary: [Size], day: Day, tour: [Size] = []) -> Bool {
   if tour is [first, ..] {
     var wanted: List<Limit> = [
       on_or_before(start(first), day - 1),
@@ -84,19 +84,21 @@ pub fn Puzzle.can_be_away(self, trips: [Size], day: Day, tour: [Size] = []) -> B
     if @can(wanted) { return true }
   }
 
-  trips.any(next => not tour.has(next) and @can_be_away(trips, day, tour + [next]))
+  temporary.any(next => not tour.has(next) and @can_be_away(temporary, day, tour + [next]))
 }
 
-// Adds that there's a moment that no trip includes, within the day or just before it.
-pub fn Puzzle.at_home(self, trips: [Size], day: Day) -> Puzzle {
+// Adds that there's a moment that no temporary clip includes, within the day or just before it.
+pub fn Puzzle.at_home(self, temporary: [Size], day: Day) -> Puzzle {
   moment = @moment
   that_day = [Limit { from: 0, to: moment, lead: first_minute(day) - 1 }, on_or_before(moment, day)]
   apart =
-    trips.map(at => (in_order(end(at), moment), Limit { from: moment, to: start(at), lead: 1 }))
+    temporary.map(at => (in_order(end(at), moment), Limit { from: moment, to: start(at), lead: 1 }))
   Puzzle { moment, limits: @limits + that_day, choices: @choices + apart }
 }
 
-fn Puzzle.can_be_home(self, day: Day, more: [Limit]) -> Bool { @at_home(tale_trips, day).can(more) }
+fn Puzzle.can_be_home(self, day: Day, more: [Limit]) -> Bool {
+  @at_home(temporary_keepers, day).can(more)
+}
 
 pub fn Puzzle.can_miss(self, at: Size, day: Day) -> Bool {
   @can([on_or_after(start(at), day + 1)]) or @can([on_or_before(end(at), day - 1)])
@@ -117,9 +119,9 @@ fn Puzzle.can_be_unheld(self, day: Day) -> Bool {
 
 fn Puzzle.standing(self, at: Size, day: Day) -> Standing {
   in_spell = [on_or_before(start(at), day), on_or_after(end(at), day)]
-  is_home = not tale_trips.has(at)
+  is_home = not temporary_keepers.has(at)
   if not (if is_home { @can_be_home(day, in_spell) } else { @can(in_spell) }) { return :ruled_out }
-  if @can_miss(at, day) or (is_home and @can_be_away(tale_trips, day)) {
+  if @can_miss(at, day) or (is_home and @can_be_away(temporary_keepers, day)) {
     :possible
   } else {
     :certain
