@@ -219,8 +219,8 @@ proof fn absence_is_seen(chronology: Chronology, track: Track, times: List<Minut
     and is_out(times, clips, track, last_minute(day))
   prove every a in 0..clips.size {
     every b in 0..clips.size {
-      if includes(times, chronology, track, a, first_minute(day) - 1)
-          and includes(times, chronology, track, b, last_minute(day)) {
+      if is_out_on(times, chronology, track, a, first_minute(day) - 1)
+          and is_out_on(times, chronology, track, b, last_minute(day)) {
         may_be_away(chronology, track, day)
       }
     }
@@ -229,15 +229,15 @@ proof fn absence_is_seen(chronology: Chronology, track: Track, times: List<Minut
   }
 }
 
-spec fn includes(
+// The painting is on this temporary clip of the track, from this minute to the next.
+spec fn is_out_on(
   times: [Minute],
   chronology: Chronology,
   track: Track,
   at: Int,
   minute: Int,
 ) -> Bool {
-  is_temporary(chronology, track, at)
-    and meaning.start(times, at) <= minute < meaning.end(times, at)
+  is_temporary(chronology, track, at) and meaning.holds_at(times, at, minute)
 }
 
 proof fn tour_is_seen(
@@ -249,8 +249,8 @@ proof fn tour_is_seen(
   b: Size,
 ) {
   require chronology.allows(times) and is_away(times, chronology.clips, track, day) and a != b
-  require includes(times, chronology, track, a, first_minute(day) - 1)
-  require includes(times, chronology, track, b, last_minute(day))
+  require is_out_on(times, chronology, track, a, first_minute(day) - 1)
+  require is_out_on(times, chronology, track, b, last_minute(day))
   claim may_pass(chronology, track, a, b, day)
 
   // The painting is still out when `a` ends, and only a temporary clip that begins just then can

@@ -160,7 +160,7 @@ pub fn Chronology.follows_another(self, at: Size) -> Bool {
   @on_track(@clips[at].track()).any(other => @comes_before(other, at))
 }
 
-pub spec fn includes(wide: Period, narrow: Period) -> Bool {
+pub spec fn encloses(wide: Period, narrow: Period) -> Bool {
   wide.first <= narrow.first and narrow.last <= wide.last
 }
 
@@ -173,7 +173,7 @@ pub proof fn less_evidence_never_narrows(
   require at < clips.size and every statement in less { more.has(statement) }
   claim if work_out(clips, more) is some(before) {
     work_out(clips, less) is some(after)
-      and includes(after.span(at).start, before.span(at).start)
-      and includes(after.span(at).end, before.span(at).end)
+      and encloses(after.span(at).start, before.span(at).start)
+      and encloses(after.span(at).end, before.span(at).end)
   }
 }

@@ -4,7 +4,7 @@ import ./exhibitions { academy, exhibited, house }
 import ./helpers { dated, dossier_of }
 import ./note_checks { check_notes, refiled }
 import ./sample
-import ./worlds { Lineage, RunSize, Story, Tale }
+import ./worlds { Lineage, SmallCount, Story, Tale }
 
 test "owners, gaps and loans each cite what their dates rest on" {
   dossier = dossier_of(
@@ -35,18 +35,18 @@ test "an exhibition cites the records at home that limit it" {
 
 test "a line's sources bear it out alone, and none that was added can be spared" (
   story: Story,
-  per_source: RunSize,
+  per_source: SmallCount,
 ) {
   check_notes(refiled(story.dossier(), per_source))
 }
 
-test "so do those in a longer line of owners" (lineage: Lineage, per_source: RunSize) {
+test "so do those in a longer line of owners" (lineage: Lineage, per_source: SmallCount) {
   check_notes(refiled(lineage.dossier(), per_source))
 }
 
 test "so do those of temporary clips, which rest on records at home" (
   tale: Tale,
-  per_source: RunSize,
+  per_source: SmallCount,
 ) {
   check_notes(refiled(tale.dossier(), per_source))
 }

@@ -158,7 +158,7 @@ fn leads_past(chronology: Chronology, first: Size, day: Day) -> Bool {
   }
 
   day >= covered_since(chronology, first)
-    and run_from(chronology, first).any(at => day <= chronology.span(at).end.first)
+    and relay_from(chronology, first).any(at => day <= chronology.span(at).end.first)
 }
 
 pub fn covered_since(chronology: Chronology, first: Size) -> Day {
@@ -169,27 +169,28 @@ pub fn covered_since(chronology: Chronology, first: Size) -> Day {
   }
 }
 
-// Lists this clip, and each that's reached from it with no room for anyone else on the way.
-pub fn run_from(chronology: Chronology, first: Size) -> List<Size> {
+// A relay is a clip, and each that's reached from it with no room for anyone else on the way. Its
+// clips may overlap, unlike those of a run in chain.stet.
+pub fn relay_from(chronology: Chronology, first: Size) -> List<Size> {
   require first < chronology.clips.size
   claim every at in result { is_reached(chronology, first, at) }
 
   clips = chronology.on_track(chronology.clips[first].track())
-  var run: List<Size> = [first], done = 0
-  while done < run.size {
-    invariant every at in run { is_reached(chronology, first, at) }
+  var relay: List<Size> = [first], done = 0
+  while done < relay.size {
+    invariant every at in relay { is_reached(chronology, first, at) }
 
     for next in clips {
-      if carries_on(chronology, run[done], next) and not run.has(next) {
-        proof is_reached_in_turn(chronology, first, run[done], next)
-        run.push(next)
+      if carries_on(chronology, relay[done], next) and not relay.has(next) {
+        proof is_reached_in_turn(chronology, first, relay[done], next)
+        relay.push(next)
       }
     }
 
     done += 1
   }
 
-  run
+  relay
 }
 
 // Every day is accounted for, from when `first` had surely begun until `at` begins.

@@ -10,7 +10,7 @@ import ./loans
 import ./note_checks { check_notes, refiled }
 import ./period { Day, Period }
 import ./provenance
-import ./worlds { RunSize, SmallDay, add_if_it_agrees, in_one_order }
+import ./worlds { SmallCount, SmallDay, add_if_it_agrees, in_one_order }
 
 // These are positions, and each clip's id is one more.
 const owners: List<Size> = [0, 1]
@@ -70,7 +70,7 @@ fn during(puzzle: Puzzle, loan: Size, day: Day) -> Puzzle {
   Puzzle { ..puzzle, limits: puzzle.limits + in_spell }
 }
 
-fn includes(puzzle: Puzzle, at: Size, loan: Size) -> Bool {
+fn has_every_day_of(puzzle: Puzzle, at: Size, loan: Size) -> Bool {
   days_tried.all(day => not during(puzzle, loan, day).can_miss(at, day))
 }
 
@@ -95,9 +95,10 @@ test "a loan's town and lender fit, and while no order is open they're just what
   for line in provenance.draft(dossier, found).flat_map(section => section.lines) {
     loan = line.clip else continue
     if owners.has(loan) { continue }
-    lenders = owners.filter(at => includes(puzzle, at, loan))
-    visited = venues.filter(at => includes(puzzle, at, loan))
-    homes = towns.filter(at => includes(puzzle, at, loan) and not can_leave_town(puzzle, loan))
+    lenders = owners.filter(at => has_every_day_of(puzzle, at, loan))
+    visited = venues.filter(at => has_every_day_of(puzzle, at, loan))
+    homes =
+      towns.filter(at => has_every_day_of(puzzle, at, loan) and not can_leave_town(puzzle, loan))
     if line.lender is some(at) { expect lenders.has(at) }
     if line.town is some(at) { expect (visited + homes).has(at) }
     if puzzle.has_no_open_order(found) {
@@ -110,7 +111,7 @@ test "a loan's town and lender fit, and while no order is open they're just what
 
 test "a loan's sources bear out its town and its lender, and none that was added can be spared" (
   events: List<Event>,
-  per_source: RunSize,
+  per_source: SmallCount,
 ) {
   check_notes(refiled(dossier_with(events), per_source))
 }

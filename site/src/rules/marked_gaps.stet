@@ -3,18 +3,18 @@
 import ./chain { Gap }
 import ./chronology { Chronology }
 import ./clip { Track }
-import ./holders { covered_since, run_from }
+import ./holders { covered_since, relay_from }
 import ./period { Day, Period, strictly_between, without }
 
 // These clips carry on from the `first` with no break, and surely cover the days `from` one `until`
 // another.
-data Run { first: Size, clips: List<Size>, from: Day, until: Day }
+data Relay { first: Size, clips: List<Size>, from: Day, until: Day }
 
-fn Run.new(chronology: Chronology, first: Size) -> Run {
-  clips = run_from(chronology, first)
+fn Relay.new(chronology: Chronology, first: Size) -> Relay {
+  clips = relay_from(chronology, first)
   until =
-    clips.map(at => chronology.span(at).end.first).max() else panic("a run has its first clip")
-  Run { first, clips, from: covered_since(chronology, first), until }
+    clips.map(at => chronology.span(at).end.first).max() else panic("a relay has its first clip")
+  Relay { first, clips, from: covered_since(chronology, first), until }
 }
 
 pub fn on_track(chronology: Chronology, track: Track) -> List<Period> {
@@ -25,14 +25,14 @@ pub fn on_track(chronology: Chronology, track: Track) -> List<Period> {
 
   // A temporary clip may lie beyond the first home or the last.
   amid = days_amid(chronology, homes.placed + temporary)
-  runs = chronology.on_track(track).map(first => Run(chronology, first))
+  relays = chronology.on_track(track).map(first => Relay(chronology, first))
   open = gaps.filter_map(gap => {
-    dates = try left_open(gap, runs)
+    dates = try left_open(gap, relays)
     if is_between_homes(gap) { dates } else { dates.shared_with(try amid) }
   })
 
   // A gap keeps the days on which it opens and closes, unless a temporary clip surely has them.
-  covered = runs.filter_map(run => strictly_between(run.from, run.until))
+  covered = relays.filter_map(relay => strictly_between(relay.from, relay.until))
     + temporary.filter_map(at => chronology.span(at).certain())
   Set.of(without(open, covered)).keys()
 }
@@ -40,13 +40,13 @@ pub fn on_track(chronology: Chronology, track: Track) -> List<Period> {
 fn is_between_homes(gap: Gap) -> Bool { gap.after is not none and gap.before is not none }
 
 // Temporary clips may carry on from the home on one side of a gap, lead up to the other, or both.
-fn left_open(gap: Gap, runs: [Run]) -> Period? {
+fn left_open(gap: Gap, relays: [Relay]) -> Period? {
   var first = gap.dates.first, last = gap.dates.last
-  for run in runs {
-    (leaves, arrives) = (run.first == gap.after, run.clips.any(at => at == gap.before))
+  for relay in relays {
+    (leaves, arrives) = (relay.first == gap.after, relay.clips.any(at => at == gap.before))
     if leaves and arrives { return none }
-    if leaves { first = max(first, run.until) }
-    if arrives { last = min(last, run.from) }
+    if leaves { first = max(first, relay.until) }
+    if arrives { last = min(last, relay.from) }
   }
 
   Period.of(first, last)

@@ -42,6 +42,11 @@ pub spec fn holds_on(times: [Minute], at: Int, day: Day) -> Bool {
   day_at(start(times, at)) <= day <= day_at(end(times, at))
 }
 
+// The clip's spell goes on from this minute to the next.
+pub spec fn holds_at(times: [Minute], at: Int, minute: Int) -> Bool {
+  start(times, at) <= minute < end(times, at)
+}
+
 // Every day of one clip's spell is a day of the other's. That's looser than "fell within", since on
 // a day that they share, either may begin or end first.
 pub spec fn has_days_within(times: [Minute], inner: Int, outer: Int) -> Bool {
@@ -61,7 +66,7 @@ pub spec fn is_out(times: [Minute], clips: [Clip], track: Track, minute: Int) ->
   any at in 0..clips.size {
     clips[at].is_temporary
       and clips[at].track() == track
-      and start(times, at) <= minute < end(times, at)
+      and holds_at(times, at, minute)
   }
 }
 

@@ -6,7 +6,7 @@ import ./limits
 import ./line { Line }
 import ./period { Period }
 import ./provenance { draft }
-import ./worlds { RunSize }
+import ./worlds { SmallCount }
 
 // Each line's sources bear it out alone, and none that was added to them can be spared.
 pub fn check_notes(dossier: Dossier) {
@@ -55,7 +55,7 @@ fn bear_out(numbers: [Int], dossier: Dossier, lines: [Line], i: Int) -> Bool {
 }
 
 // Files the facts a few to a source, behind a source that has them all and is switched off.
-pub fn refiled(dossier: Dossier, per_source: RunSize) -> Dossier {
+pub fn refiled(dossier: Dossier, per_source: SmallCount) -> Dossier {
   facts = dossier.statements().map(statement => statement.fact)
   var file = copy dossier
   for source in dossier.sources { file.remove_source(source.id) }

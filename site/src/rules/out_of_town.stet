@@ -5,7 +5,7 @@
 // supposes that there is such a day, and sees whether the evidence has room for it.
 import ./chronology { Chronology }
 import ./limits { end, in_order, on_or_before, start, strictly_in_order }
-import ./meaning { has_painting, holds_on, is_away, is_out }
+import ./meaning { has_painting, holds_at, holds_on, is_away, is_out }
 import ./network { Limit, Minute, Network, Rule, all_fit, fits, follows_all, meets, origin }
 import ./period { Day, day_at, first_minute, last_minute }
 
@@ -36,13 +36,9 @@ spec fn Supposition.has(self, clips: [Size]) -> Bool {
   every at in clips { 2 * at + 3 < @network.leads.size }
 }
 
-spec fn includes(scene: [Minute], at: Int, minute: Int) -> Bool {
-  meaning.start(scene, at) <= minute < meaning.end(scene, at)
-}
-
 spec fn cover(scene: [Minute], temporary: [Size], from: Int, until: Int) -> Bool {
   every minute in from..until {
-    any at in temporary { includes(scene, at, minute) }
+    any at in temporary { holds_at(scene, at, minute) }
   }
 }
 
@@ -54,7 +50,7 @@ spec fn is_kept(scene: [Minute], chronology: Chronology, keeper: Size) -> Bool {
   eve <= moment <= night
     and holds_on(scene, keeper, day_at(night))
     and if chronology.clips[keeper].is_temporary {
-      includes(scene, keeper, moment)
+      holds_at(scene, keeper, moment)
     } else {
       not is_out(scene, chronology.clips, :custody, moment)
     }
@@ -150,7 +146,7 @@ fn Supposition.with_keeper(self, chronology: Chronology, keeper: Size) -> Suppos
 
 fn excluding(at: Size, point: Size) -> List<Rule> {
   claim every scene: List<Minute> {
-    if 2 * at + 3 < scene.size and point < scene.size and not includes(scene, at, scene[point]) {
+    if 2 * at + 3 < scene.size and point < scene.size and not holds_at(scene, at, scene[point]) {
       follows_all(scene, result)
     }
   }
@@ -176,7 +172,7 @@ fn Supposition.may_lead_up_to(self, temporary: [Size], last: Size) -> Bool {
   proved require @has(temporary) and temporary.has(last)
   claim every scene: List<Minute> {
     if @allows(scene)
-        and includes(scene, last, scene[@night()])
+        and holds_at(scene, last, scene[@night()])
         and cover(scene, temporary, scene[@eve()], scene[@night()] + 1) {
       result
     }
@@ -184,7 +180,7 @@ fn Supposition.may_lead_up_to(self, temporary: [Size], last: Size) -> Bool {
 
   prove every scene: List<Minute> {
     if @allows(scene) and cover(scene, temporary, scene[@eve()], scene[@night()] + 1) {
-      any first in temporary { includes(scene, first, scene[@eve()]) }
+      any first in temporary { holds_at(scene, first, scene[@eve()]) }
     }
   }
 
@@ -228,7 +224,7 @@ fn Supposition.may_tour(self, temporary: [Size], reached: [Size], last: Size) ->
   } by {
     prove every at in temporary {
       every from in reached {
-        if includes(scene, at, scene[from]) { reached.has(2 * at + 3) }
+        if holds_at(scene, at, scene[from]) { reached.has(2 * at + 3) }
       }
     }
 
@@ -248,14 +244,14 @@ proof fn tour_falls_short(
   require reached.has(point) and every from in reached { from < scene.size and scene[from] < until }
   require every at in temporary {
     every from in reached {
-      if includes(scene, at, scene[from]) { reached.has(2 * at + 3) }
+      if holds_at(scene, at, scene[from]) { reached.has(2 * at + 3) }
     }
   }
 
   decreases until - scene[point]
   claim not cover(scene, temporary, scene[point], until)
 
-  if temporary.first_where(at => includes(scene, at, scene[point])) is some(at) {
+  if temporary.first_where(at => holds_at(scene, at, scene[point])) is some(at) {
     tour_falls_short(scene, temporary, reached, 2 * at + 3, until)
   }
 }
@@ -272,7 +268,7 @@ fn Supposition.during(self, clip: Size, point: Size) -> Supposition? {
   proved require 2 * clip + 3 < @network.leads.size and point < @network.leads.size
   claim if result is some(next) { next.network.leads.size == @network.leads.size }
   claim every scene: List<Minute> {
-    if @allows(scene) and includes(scene, clip, scene[point]) {
+    if @allows(scene) and holds_at(scene, clip, scene[point]) {
       result is some(next) and next.allows(scene)
     }
   }

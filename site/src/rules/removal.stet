@@ -4,7 +4,7 @@
 // Take the network of the fuller dossier, and drop the points of the clips that are gone. What's
 // left still respects the remaining evidence. The page finds the loosest network that does, so its
 // ranges are at least as wide.
-import ./chronology { Chronology, includes, work_out }
+import ./chronology { Chronology, encloses, work_out }
 import ./clip { Clip }
 import ./dossier { Dossier, position }
 import ./evidence { Fact, Statement }
@@ -17,11 +17,11 @@ pub const most_clips = 1_000_000_000_000
 
 // Every range is at least as wide as it was, for the making and for each clip that's still there.
 pub spec fn is_no_narrower(after: Chronology, before: Chronology) -> Bool {
-  includes(after.made(), before.made()) and every a, clip in after.clips {
+  encloses(after.made(), before.made()) and every a, clip in after.clips {
     every b, same in before.clips {
       if clip.id == same.id {
-        includes(after.span(a).start, before.span(b).start)
-          and includes(after.span(a).end, before.span(b).end)
+        encloses(after.span(a).start, before.span(b).start)
+          and encloses(after.span(a).end, before.span(b).end)
       }
     }
   }

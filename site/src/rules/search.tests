@@ -45,7 +45,7 @@ fn is_in_one_order(found: Chronology) -> Bool {
 }
 
 test "the page agrees with a search of every order" (facts: List<SmallFact>, day: SmallDay) {
-  // The longest run of facts that agree is the most telling.
+  // It tells most to keep as many of the first facts as agree.
   dossier = world(facts)
   var statements = dossier.statements()
   while work_out(dossier.clips, statements) is none { _ = statements.pop() }

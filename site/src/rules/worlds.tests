@@ -7,6 +7,7 @@ import ./helpers { dossier_of }
 import ./period { Day, Period }
 
 pub type SmallId = Int where 1 <= it <= 6
+pub type SmallCount = Int where 1 <= it <= 3
 pub type SmallDay = Int where 1 <= it <= 9
 
 pub type SmallFact =
@@ -132,28 +133,28 @@ pub fn Tale.dossier(self) -> Dossier {
   dossier
 }
 
-// A lineage has three runs of owners, and nothing links one run to another. In a run, each owner
-// comes before the next, and the first and the last may be recorded, on a day or more loosely.
-pub type RunSize = Int where 1 <= it <= 3
-pub data Run { size: RunSize, is_direct: Bool, is_loose: Bool, seen: (SmallDay, SmallDay)? }
-pub data Lineage { runs: [Run; 3] }
+// A lineage has three families of owners, and nothing links one family to another. In a family,
+// each owner comes before the next, and the first and the last may be recorded, on a day or more
+// loosely.
+pub data Family { size: SmallCount, is_direct: Bool, is_loose: Bool, seen: (SmallDay, SmallDay)? }
+pub data Lineage { families: [Family; 3] }
 
 pub fn Lineage.dossier(self) -> Dossier {
   var dossier = dossier_of([])
-  for run in @runs {
+  for family in @families {
     var owners = List<Int>()
-    for _ in 0..run.size {
+    for _ in 0..family.size {
       owners.push(dossier.add_clip("Owner {dossier.clips.size + 1}", :gift))
     }
 
-    verb: LinkVerb = if run.is_direct { :passed_to } else { :before }
-    for i in 1..run.size {
+    verb: LinkVerb = if family.is_direct { :passed_to } else { :before }
+    for i in 1..family.size {
       add_if_it_agrees(edit dossier, :linked(owners[i - 1], verb, owners[i]))
     }
 
-    (a, b) = run.seen else continue
-    for (owner, day) in [(owners[0], min(a, b)), (owners[run.size - 1], max(a, b))] {
-      until = if run.is_loose { min(day + 1, 9) } else { day }
+    (a, b) = family.seen else continue
+    for (owner, day) in [(owners[0], min(a, b)), (owners[family.size - 1], max(a, b))] {
+      until = if family.is_loose { min(day + 1, 9) } else { day }
       add_if_it_agrees(edit dossier, :dated(owner, :seen, story_period(day, until)))
     }
   }
