@@ -4,7 +4,7 @@ import ./chronology { Chronology }
 import ./clip { Clip, Sort, Track }
 import ./limits
 import ./meaning
-import ./network { Minute, horizon, origin }
+import ./network { Minute, horizon }
 import ./period { Day, Period, day_at, distant_future }
 
 // Each `placed` clip is known to come before the next. An `unplaced` one could go in several
@@ -125,7 +125,7 @@ pub fn by_latest_start(chronology: Chronology, track: Track, sort: Sort) -> List
   }
 
   var listed = chronology.of_sort(track, sort)
-  listed.sort_by(at => -chronology.network.leads[limits.start(at)][origin])
+  listed.sort_by(at => chronology.network.latest_minute(limits.start(at)))
   listed
 }
 

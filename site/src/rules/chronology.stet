@@ -2,8 +2,8 @@
 import ./clip { Clip, Sort, Track }
 import ./evidence { Statement }
 import ./limits { end, in_order, making, start }
-import ./meaning { is_allowed }
-import ./network { Minute, Network, origin }
+import ./meaning { dating_size, is_allowed }
+import ./network { Minute, Network }
 import ./ordering
 import ./period { Day, Period, day_at }
 
@@ -25,7 +25,7 @@ pub type Chronology {
   pub readonly statements: List<Statement>,
   pub readonly network: Network,
 }
-  claim @network.leads.size == 2 * @clips.size + 2
+  claim @network.leads.size == dating_size(@clips)
 
 // The network leaves some choices open, so it allows more datings than the evidence does.
 pub spec fn Chronology.allows(self, times: [Minute]) -> Bool {
@@ -51,7 +51,7 @@ pub fn work_out(clips: [Clip], statements: [Statement]) -> Chronology? {
   // The answer is the loosest network that respects the evidence.
   claim if result is some(found) { limits.respects(found.network, clips, statements) }
   claim every other: Network {
-    if other.leads.size == 2 * clips.size + 2 and limits.respects(other, clips, statements) {
+    if other.leads.size == dating_size(clips) and limits.respects(other, clips, statements) {
       if result is some(found) { other.is_as_tight_as(found.network) }
     }
   }
@@ -84,8 +84,8 @@ pub fn Chronology.made(self) -> Period {
 
 fn Chronology.range(self, point: Size) -> Period {
   Period {
-    first: day_at(@network.leads[origin][point]),
-    last: day_at(-@network.leads[point][origin]),
+    first: day_at(@network.earliest_minute(point)),
+    last: day_at(@network.latest_minute(point)),
   }
 }
 

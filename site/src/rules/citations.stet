@@ -3,7 +3,7 @@
 import ./chronology { Chronology, work_out }
 import ./dossier { Dossier }
 import ./limits { fact_rules, point_count, shows_days_within, track_rules }
-import ./meaning { has_days_within, is_orderly, is_true }
+import ./meaning { dating_size, has_days_within, is_orderly, is_true }
 import ./network { Limit, Minute, Network, Rule, all_fit, follows_all, is_dating, horizon, meets }
 
 // Most lines need only a few of the sources that are nearest in time, so those are tried first.
@@ -54,7 +54,7 @@ fn Known.new(start: Network, rules: [Rule]) -> Known {
 
 // This is what all the lines of a draft share. `blank` is what's known without any source.
 pub type Citer { pub readonly dossier: Dossier, blank: Known }
-  claim @blank.network.leads.size == 2 * @dossier.clips.size + 2
+  claim @blank.network.leads.size == dating_size(@dossier.clips)
   claim every times: List<Minute> {
     if is_orderly(times, @dossier.clips) { @blank.allows(times) }
   }

@@ -5,7 +5,7 @@ import ./clip { Clip }
 import ./dossier { position }
 import ./evidence { Statement }
 import ./limits { end, fact_rules, in_order, making, point_count, start, strictly_in_order }
-import ./meaning { is_allowed }
+import ./meaning { dating_size, is_allowed }
 import ./network { Limit, Minute, Rule, all_fit, follows_all, horizon, is_dating, origin }
 
 // Sees whether some date is pushed past a limit, whatever order the clips are in.
@@ -57,7 +57,7 @@ fn is_met(times: [Minute], limit: Limit) -> Bool {
 
 // These are all the rules, except that clips on one track can't overlap.
 fn rules_but_order(clips: [Clip], statements: [Statement]) -> List<Rule> {
-  claim all_fit(result, 2 * clips.size + 2)
+  claim all_fit(result, dating_size(clips))
   claim every times: List<Minute> {
     if is_allowed(times, clips, statements) { follows_all(times, result) }
   }

@@ -2,13 +2,14 @@
 import ./clip { Clip, Track }
 import ./dossier { position }
 import ./evidence { DateVerb, Fact, LinkVerb, Statement }
-import ./meaning
+import ./meaning { dating_size, end_point, start_point }
 import ./network {
   Limit, Minute, Network, Rule, all_fit, fits, follows_all, is_dating, meets, origin,
 }
 import ./period { Day, Period, day_at, first_minute, last_minute }
 
-// This point is when the painting was made. Each clip has two more.
+// This point is when the painting was made. Each clip has two more. Claims have their own names for
+// these numbers, and meaning.stet says why.
 pub const making = 1
 
 pub fn point_count(clips: [Clip]) -> Size { 2 * clips.size + 2 }
@@ -38,7 +39,7 @@ pub fn shows_days_within(network: Network, inner: Size, outer: Size) -> Bool {
 
 fn is_on_no_later_day(network: Network, a: Size, b: Size) -> Bool {
   network.implies(in_order(a, b))
-    or day_at(-network.leads[a][origin]) <= day_at(network.leads[origin][b])
+    or day_at(network.latest_minute(a)) <= day_at(network.earliest_minute(b))
 }
 
 // These say, clip by clip and fact by fact, that a network has taken in all the rules.
@@ -54,15 +55,17 @@ pub spec fn respects_tracks(network: Network, clips: [Clip]) -> Bool {
 pub spec fn respects_clip(network: Network, clips: [Clip], a: Size, count: Int) -> Bool {
   require a < clips.size and count <= clips.size
 
-  has_lead(network, making, 2 * a + 2, 0)
-    and has_lead(network, 2 * a + 2, 2 * a + 3, 1)
+  has_lead(network, making, start_point(a), 0)
+    and has_lead(network, start_point(a), end_point(a), 1)
     and every b in 0..count {
       if a != b and clips[a].excludes(clips[b]) { keeps_apart(network, a, b) }
     }
 }
 
 pub spec fn keeps_apart(network: Network, a: Int, b: Int) -> Bool {
-  if has_lead(network, 2 * b + 2, 2 * a + 3, 1) { has_lead(network, 2 * b + 3, 2 * a + 2, 0) }
+  if has_lead(network, start_point(b), end_point(a), 1) {
+    has_lead(network, end_point(b), start_point(a), 0)
+  }
 }
 
 pub spec fn has_lead(network: Network, from: Int, to: Int, lead: Int) -> Bool {
@@ -89,18 +92,18 @@ spec fn respects_presence(network: Network, clips: [Clip], track: Track, dates: 
 
 spec fn keeps_clear(network: Network, at: Int, dates: Period) -> Bool {
   (first, last) = (first_minute(dates.first), last_minute(dates.last))
-  (if has_lead(network, 2 * at + 2, origin, 1 - first) {
-    has_lead(network, 2 * at + 3, origin, -last)
+  (if has_lead(network, start_point(at), origin, 1 - first) {
+    has_lead(network, end_point(at), origin, -last)
   })
-    and if has_lead(network, origin, 2 * at + 3, last + 1) {
-      has_lead(network, origin, 2 * at + 2, first)
+    and if has_lead(network, origin, end_point(at), last + 1) {
+      has_lead(network, origin, start_point(at), first)
     }
 }
 
 pub fn rules(clips: [Clip], statements: [Statement]) -> List<Rule> {
-  claim all_fit(result, 2 * clips.size + 2)
+  claim all_fit(result, dating_size(clips))
   claim every times: List<Minute> {
-    if is_dating(times, 2 * clips.size + 2) {
+    if is_dating(times, dating_size(clips)) {
       follows_all(times, result) == meaning.is_allowed(times, clips, statements)
     }
   }
@@ -113,9 +116,9 @@ pub fn rules(clips: [Clip], statements: [Statement]) -> List<Rule> {
 }
 
 pub fn track_rules(clips: [Clip]) -> List<Rule> {
-  claim all_fit(result, 2 * clips.size + 2)
+  claim all_fit(result, dating_size(clips))
   claim every times: List<Minute> {
-    if is_dating(times, 2 * clips.size + 2) {
+    if is_dating(times, dating_size(clips)) {
       follows_all(times, result) == meaning.is_orderly(times, clips)
     }
   }
@@ -132,9 +135,9 @@ pub fn track_rules(clips: [Clip]) -> List<Rule> {
 
 fn clip_rules(clips: [Clip], a: Size) -> List<Rule> {
   require a < clips.size
-  claim all_fit(result, 2 * clips.size + 2)
+  claim all_fit(result, dating_size(clips))
   claim every times: List<Minute> {
-    if is_dating(times, 2 * clips.size + 2) {
+    if is_dating(times, dating_size(clips)) {
       follows_all(times, result) == meaning.is_apart(times, clips, a, clips.size)
     }
   }
@@ -146,7 +149,7 @@ fn clip_rules(clips: [Clip], a: Size) -> List<Rule> {
   var found = both(in_order(making, start(a)), strictly_in_order(start(a), end(a)))
   for b in 0..clips.size {
     invariant every times: List<Minute> {
-      if is_dating(times, 2 * clips.size + 2) {
+      if is_dating(times, dating_size(clips)) {
         follows_all(times, found) == meaning.is_apart(times, clips, a, b)
       }
     }
@@ -164,9 +167,9 @@ fn clip_rules(clips: [Clip], a: Size) -> List<Rule> {
 }
 
 pub fn fact_rules(clips: [Clip], fact: Fact) -> List<Rule> {
-  claim all_fit(result, 2 * clips.size + 2)
+  claim all_fit(result, dating_size(clips))
   claim every times: List<Minute> {
-    if is_dating(times, 2 * clips.size + 2) {
+    if is_dating(times, dating_size(clips)) {
       follows_all(times, result) == meaning.is_true(times, clips, fact)
     }
   }
@@ -217,9 +220,9 @@ pub fn date_rules(at: Size, verb: DateVerb, dates: Period) -> List<Rule> {
 // The painting was at home at some time within these dates, so no temporary clip on the track spans
 // them.
 fn presence_rules(clips: [Clip], track: Track, dates: Period) -> List<Rule> {
-  claim all_fit(result, 2 * clips.size + 2)
+  claim all_fit(result, dating_size(clips))
   claim every times: List<Minute> {
-    if is_dating(times, 2 * clips.size + 2) {
+    if is_dating(times, dating_size(clips)) {
       follows_all(times, result) == meaning.no_temporary_spans(times, clips, track, dates)
     }
   }

@@ -7,9 +7,16 @@ import ./network { Minute, is_dating }
 import ./period { Day, Period, day_at, first_minute, last_minute }
 
 // A dating lists a zero, the moment when the painting was made, and each clip's start and end.
+//
+// Claims number the points by these three, and code by their twins in limits.stet. A slip in one is
+// then caught against the other. These also take any Int, where the code's could overflow a Size.
+pub spec fn dating_size(clips: [Clip]) -> Int { 2 * clips.size + 2 }
+pub spec fn start_point(at: Int) -> Int { 2 * at + 2 }
+pub spec fn end_point(at: Int) -> Int { 2 * at + 3 }
+
 pub spec fn made(times: [Minute]) -> Minute { times.get(1) else 0 }
-pub spec fn start(times: [Minute], at: Int) -> Minute { times.get(2 * at + 2) else 0 }
-pub spec fn end(times: [Minute], at: Int) -> Minute { times.get(2 * at + 3) else 0 }
+pub spec fn start(times: [Minute], at: Int) -> Minute { times.get(start_point(at)) else 0 }
+pub spec fn end(times: [Minute], at: Int) -> Minute { times.get(end_point(at)) else 0 }
 
 pub spec fn is_allowed(times: [Minute], clips: [Clip], statements: [Statement]) -> Bool {
   is_orderly(times, clips)
@@ -19,7 +26,7 @@ pub spec fn is_allowed(times: [Minute], clips: [Clip], statements: [Statement]) 
 // These are the only things taken for granted: each clip takes some time, none begins before the
 // painting was made, and a track has at most one home and one temporary clip at a time.
 pub spec fn is_orderly(times: [Minute], clips: [Clip]) -> Bool {
-  is_dating(times, 2 * clips.size + 2)
+  is_dating(times, dating_size(clips))
     and every a in 0..clips.size { is_apart(times, clips, a, clips.size) }
 }
 
@@ -64,9 +71,7 @@ pub spec fn is_away(times: [Minute], clips: [Clip], track: Track, day: Day) -> B
 // The painting is on a temporary clip from this minute to the next.
 pub spec fn is_out(times: [Minute], clips: [Clip], track: Track, minute: Int) -> Bool {
   any at in 0..clips.size {
-    clips[at].is_temporary
-      and clips[at].track() == track
-      and holds_at(times, at, minute)
+    clips[at].is_temporary and clips[at].track() == track and holds_at(times, at, minute)
   }
 }
 

@@ -128,6 +128,12 @@ fn Network.lead_or_loosest(self, from: Size, to: Size) -> Lead {
   if from < @leads.size { @leads[from][target] } else { @leads[origin][target] - horizon }
 }
 
+pub fn Network.earliest_minute(self, point: Size) -> Minute { @leads[origin][point] }
+
+// The origin comes at least this lead after the point, so the point is at most its negation after
+// the origin.
+pub fn Network.latest_minute(self, point: Size) -> Minute { -@leads[point][origin] }
+
 // Puts every point as early as it can go.
 pub fn Network.earliest(self) -> List<Minute> {
   claim @allows(result)

@@ -5,7 +5,7 @@
 // supposes that there is such a day, and sees whether the evidence has room for it.
 import ./chronology { Chronology }
 import ./limits { end, in_order, on_or_before, start, strictly_in_order }
-import ./meaning { has_painting, holds_at, holds_on, is_away, is_out }
+import ./meaning { end_point, has_painting, holds_at, holds_on, is_away, is_out }
 import ./network { Limit, Minute, Network, Rule, all_fit, fits, follows_all, meets, origin }
 import ./period { Day, day_at, first_minute, last_minute }
 
@@ -33,7 +33,7 @@ spec fn Supposition.allows(self, scene: [Minute]) -> Bool {
 }
 
 spec fn Supposition.has(self, clips: [Size]) -> Bool {
-  every at in clips { 2 * at + 3 < @network.leads.size }
+  every at in clips { end_point(at) < @network.leads.size }
 }
 
 spec fn cover(scene: [Minute], temporary: [Size], from: Int, until: Int) -> Bool {
@@ -146,7 +146,7 @@ fn Supposition.with_keeper(self, chronology: Chronology, keeper: Size) -> Suppos
 
 fn excluding(at: Size, point: Size) -> List<Rule> {
   claim every scene: List<Minute> {
-    if 2 * at + 3 < scene.size and point < scene.size and not holds_at(scene, at, scene[point]) {
+    if end_point(at) < scene.size and point < scene.size and not holds_at(scene, at, scene[point]) {
       follows_all(scene, result)
     }
   }
@@ -224,7 +224,7 @@ fn Supposition.may_tour(self, temporary: [Size], reached: [Size], last: Size) ->
   } by {
     prove every at in temporary {
       every from in reached {
-        if holds_at(scene, at, scene[from]) { reached.has(2 * at + 3) }
+        if holds_at(scene, at, scene[from]) { reached.has(end_point(at)) }
       }
     }
 
@@ -244,7 +244,7 @@ proof fn tour_falls_short(
   require reached.has(point) and every from in reached { from < scene.size and scene[from] < until }
   require every at in temporary {
     every from in reached {
-      if holds_at(scene, at, scene[from]) { reached.has(2 * at + 3) }
+      if holds_at(scene, at, scene[from]) { reached.has(end_point(at)) }
     }
   }
 
@@ -252,7 +252,7 @@ proof fn tour_falls_short(
   claim not cover(scene, temporary, scene[point], until)
 
   if temporary.first_where(at => holds_at(scene, at, scene[point])) is some(at) {
-    tour_falls_short(scene, temporary, reached, 2 * at + 3, until)
+    tour_falls_short(scene, temporary, reached, end_point(at), until)
   }
 }
 
@@ -265,7 +265,7 @@ fn Supposition.has_room_for(self, supposed: [Limit]) -> Bool {
 }
 
 fn Supposition.during(self, clip: Size, point: Size) -> Supposition? {
-  proved require 2 * clip + 3 < @network.leads.size and point < @network.leads.size
+  proved require end_point(clip) < @network.leads.size and point < @network.leads.size
   claim if result is some(next) { next.network.leads.size == @network.leads.size }
   claim every scene: List<Minute> {
     if @allows(scene) and holds_at(scene, clip, scene[point]) {
@@ -291,8 +291,8 @@ fn Supposition.given(self, supposed: [Limit]) -> Supposition? {
   narrowed = Supposition { network, open: network.open_choices(@open) }
 
   // A network can't say that a day ends at midnight, so its range is rounded to whole days.
-  first = day_at(network.leads[origin][@night()])
-  last = day_at(1 - network.leads[@eve()][origin])
+  first = day_at(network.earliest_minute(@night()))
+  last = day_at(network.latest_minute(@eve()) + 1)
   rounded = [
     Limit { from: origin, to: @night(), lead: last_minute(first) },
     on_or_before(@night(), last),

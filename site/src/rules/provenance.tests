@@ -221,6 +221,7 @@ test "two loans of one year both come before later ones, in the order laid unles
   expect keepers_in(dossier) == ["Academy", "Salon", "Tate", "Louvre"]
 }
 
+// Reads the latest minute straight from the network, so as to share nothing with the page.
 fn latest_start(found: Chronology, at: Size) -> Int { -found.network.leads[start(at)][0] }
 
 test "keepers go by the evidence, then by the latest start, then as laid, with temporary ones last" (

@@ -9,7 +9,7 @@ import ./clip { Clip }
 import ./dossier { Dossier, position }
 import ./evidence { Fact, Statement }
 import ./limits { respects, respects_fact, respects_tracks }
-import ./meaning { is_allowed }
+import ./meaning { dating_size, is_allowed }
 import ./network { Minute, Network }
 
 // The proof builds a list of points, and a list has to have room for them.
@@ -97,9 +97,9 @@ fn former_place(few: [Clip], all: [Clip], at: Size) -> Size {
 // Gives the number that each point had before the other clips went.
 fn former_points(few: [Clip], all: [Clip]) -> List<Size> {
   proved require is_among(few, all) and few.size <= most_clips
-  claim result.size == 2 * few.size + 2
+  claim result.size == dating_size(few)
   claim every point in 0..result.size { result[point] == former_point(few, all, point) }
-  claim every point in result { point < 2 * all.size + 2 }
+  claim every point in result { point < dating_size(all) }
 
   List.filled_by(limits.point_count(few), point => former_point(few, all, point))
 }
@@ -107,13 +107,14 @@ fn former_points(few: [Clip], all: [Clip]) -> List<Size> {
 fn former_point(few: [Clip], all: [Clip], point: Size) -> Size {
   require point < 2 * few.size + 2
 
+  // The origin and the making stay where they are. Any other point is a start or an end of a clip.
   if point < 2 { point } else { 2 * former_place(few, all, point / 2 - 1) + 2 + point % 2 }
 }
 
 spec fn is_part(part: Network, few: [Clip], whole: Network, all: [Clip]) -> Bool {
   is_among(few, all)
-    and part.leads.size == 2 * few.size + 2
-    and whole.leads.size == 2 * all.size + 2
+    and part.leads.size == dating_size(few)
+    and whole.leads.size == dating_size(all)
     and every a in 0..part.leads.size {
       every b in 0..part.leads.size {
         part.leads[a][b] == whole.leads[former_point(few, all, a)][former_point(few, all, b)]
@@ -147,7 +148,7 @@ proof fn part_is_allowed(
 ) {
   require is_among(few, all) and is_allowed(whole, all, more)
   require every statement in less { more.has(statement) }
-  require part.size == 2 * few.size + 2
+  require part.size == dating_size(few)
   require every point in 0..part.size { part[point] == whole[former_point(few, all, point)] }
   claim is_allowed(part, few, less)
 }
