@@ -11,8 +11,8 @@ pub fn contradiction(clips: [Clip], statements: [Statement]) -> List<Statement>?
     is_impossible(clips, named) and every statement in named { statements.has(statement) }
   }
 
-  // The least effort that finds the disagreement lets off most statements. It may keep some that a
-  // greater effort could spare, so the last pass misses nothing.
+  // The least effort that finds the disagreement lets off most statements quickly. It may keep some
+  // that aren't needed, so the last pass takes the effort that misses nothing.
   suspects = fewest(statements, rest => is_found(clips, rest, :at_a_glance))
     else fewest(statements, rest => is_found(clips, rest, :pair_by_pair))
     else copy statements

@@ -130,8 +130,8 @@ fn Network.lead_or_loosest(self, from: Size, to: Size) -> Lead {
 
 pub fn Network.earliest_minute(self, point: Size) -> Minute { @leads[origin][point] }
 
-// The origin comes at least this lead after the point, so the point is at most its negation after
-// the origin.
+// A network keeps only lower limits. So "by minute 90" is kept as a lead of -90 from the point back
+// to the origin.
 pub fn Network.latest_minute(self, point: Size) -> Minute { -@leads[point][origin] }
 
 // Puts every point as early as it can go.
