@@ -3,6 +3,7 @@ import ./chronology { Chronology, work_out }
 import ./clip { Clip }
 import ./disagreement { fewest, is_found, is_impossible, work_out_quickly }
 import ./evidence { Statement, cites, source_ids }
+import ./sketch
 
 // Returns a few of the statements that can't all be true, of which none can be spared, or none if
 // the statements agree.
@@ -19,26 +20,14 @@ pub fn contradiction(clips: [Clip], statements: [Statement]) -> List<Statement>?
   fewest(suspects, rest => is_found(clips, rest, :in_every_order))
 }
 
-// While there's a contradiction, no dating is allowed, so no dates are shown. The `rest` is what
-// follows once a part of each contradiction is left out.
+// While there's a contradiction, no dating is allowed, so no dates are shown. The `sketch` serves
+// only to keep the timeline's rows in order.
 pub type Verdict =
   | agreed(Chronology)
-  | disputed(contradictions: List<List<Statement>>, rest: Chronology)
+  | disputed(contradictions: List<List<Statement>>, sketch: Chronology)
 
 pub spec fn times_named(contradictions: [List<Statement>], statement: Statement) -> Int {
   contradictions.count(named => named.has(statement))
-}
-
-// The chronology rests on statements that can all be true, among them all that aren't named.
-pub spec fn keeps_the_unnamed(
-  kept: Chronology,
-  clips: [Clip],
-  statements: [Statement],
-  contradictions: [List<Statement>],
-) -> Bool {
-  not is_impossible(clips, kept.statements) and every statement in statements {
-    kept.statements.has(statement) or any named in contradictions { named.has(statement) }
-  }
 }
 
 pub fn weigh(clips: [Clip], statements: [Statement]) -> Verdict {
@@ -56,21 +45,23 @@ pub fn weigh(clips: [Clip], statements: [Statement]) -> Verdict {
   }
 
   // No contradiction goes unshown among the statements that aren't named.
-  claim if result is :disputed(contradictions, rest) {
-    keeps_the_unnamed(rest, clips, statements, contradictions)
+  claim if result is :disputed(contradictions, sketched) {
+    not is_impossible(clips, sketched.statements) and every statement in statements {
+      sketched.statements.has(statement) or any named in contradictions { named.has(statement) }
+    }
   }
 
+  (contradictions, rest) = search(clips, statements)
+  if contradictions.is_empty() { return :agreed(rest) }
+  :disputed(contradictions, sketch.of(statements, contradictions, rest))
+}
+
+// Finds one contradiction after another, and then what follows from the statements that are left.
+fn search(clips: [Clip], statements: [Statement]) -> (List<List<Statement>>, Chronology) {
   var contradictions = List<List<Statement>>()
   loop {
     rest = without_suspects(statements, contradictions)
-    if work_out_quickly(clips, rest) is some(found) {
-      return if contradictions.is_empty() {
-        :agreed(found)
-      } else {
-        :disputed(contradictions, found)
-      }
-    }
-
+    if work_out_quickly(clips, rest) is some(found) { return (contradictions, found) }
     contradictions.push(contradiction(clips, rest) else panic("these statements disagree"))
   }
 }

@@ -1,10 +1,11 @@
+import ./blame
 import ./dossier { Dossier }
-import ./helpers { dated, dossier_of, lasted }
+import ./helpers { dated, dossier_of }
 
 fn sources_kept(dossier: Dossier) -> Text {
-  (clips, statements) = (dossier.clips, dossier.statements())
-  kept = of(blame.weigh(clips, statements), clips, statements).statements
-  helpers.source_titles(dossier, evidence.source_ids(kept))
+  :disputed(_, sketched) =
+    blame.weigh(dossier.clips, dossier.statements()) else panic("these disagree")
+  helpers.source_titles(dossier, evidence.source_ids(sketched.statements))
 }
 
 test "an old statement is kept, though two newer ones clash with it" {

@@ -5,7 +5,6 @@ import ../rules/blame
 import ../rules/chronology { Chronology }
 import ../rules/dossier { Dossier }
 import ../rules/evidence { Statement }
-import ../rules/sketch
 import ../rules/version { Version }
 import ./archive
 
@@ -29,11 +28,8 @@ pub live can_undo = @history.can_undo()
 pub live can_redo = @history.can_redo()
 
 pub live statements = @dossier.statements()
-live verdict = blame.weigh(@dossier.clips, @statements)
+pub live verdict = blame.weigh(@dossier.clips, @statements)
 pub live chronology: Chronology? = if @verdict is :agreed(found) { found } else { none }
-
-// The timeline's rows take their order from this, even while there's no chronology.
-pub live sketched = sketch.of(@verdict, @dossier.clips, @statements)
 
 pub live contradictions: List<List<Statement>> = match @verdict {
   :agreed(_) => []

@@ -21,14 +21,17 @@ import ./parts { IconButton }
 data Row { key id: Int, clip: Clip, span: Span?, shading: Shading, is_unplaced: Bool }
 
 fn rows(track: Track) -> List<Row> {
-  found = desk.sketched
-  orders = [chain.of(found, track), chain.of(found, track, sort: :temporary)]
-  orders.flat_map(order => (order.placed + order.unplaced).map(at => {
-    clip = found.clips[at]
-    span = desk.chronology?.span(at)
-    is_unplaced = span is not none and order.unplaced.has(at)
-    Row { id: clip.id, clip, span, shading: shading.of(found, at), is_unplaced }
-  }))
+  match desk.verdict {
+    :agreed(found) | :disputed(_, found) => {
+      orders = [chain.of(found, track), chain.of(found, track, sort: :temporary)]
+      orders.flat_map(order => (order.placed + order.unplaced).map(at => {
+        clip = found.clips[at]
+        span = desk.chronology?.span(at)
+        is_unplaced = span is not none and order.unplaced.has(at)
+        Row { id: clip.id, clip, span, shading: shading.of(found, at), is_unplaced }
+      }))
+    }
+  }
 }
 
 pub view TrackRows(track: Track) {
